@@ -1,0 +1,117 @@
+// The rules of moving day. Other modules can only change a Packing through these methods, so its
+// claims hold however the family walks, and whatever the viewer does.
+import ./pieces { Adult, Cargo, Kind, Piece, Place, whole_yurt }
+
+// `tied` has the carts whose loads are knotted down, and `rain_ticks` says how long it has rained.
+pub type Packing {
+  pub readonly pieces: List<Piece>,
+  pub readonly tied: List<Cargo> = [],
+  pub readonly rain_ticks: Int = 0,
+}
+  // The yurt comes apart from the outside in.
+  claim every outer in @pieces {
+    every inner in @pieces {
+      if outer.place == :standing and outer.kind.layer < inner.kind.layer {
+        inner.place == :standing
+      }
+    }
+  }
+  // Nothing is ever left standing without what holds it up.
+  claim every upper in @pieces {
+    every lower in @pieces {
+      if upper.place == :standing and rests_on(upper.kind, lower.kind) { lower.place == :standing }
+    }
+  }
+  // No cart is tied down without all of its load.
+  claim every piece in @pieces {
+    if @tied.has(piece.kind.cargo) { piece.place == :loaded }
+  }
+  // Nothing is left out in the rain, or loose on a cart.
+  claim if @rain_ticks != 0 {
+    every piece in @pieces { piece.place == :loaded }
+  }
+  claim if @rain_ticks != 0 {
+    every cargo: Cargo { @tied.has(cargo) }
+  }
+
+// This is how a yurt stands up. It doesn't use the layers, so that it can judge them.
+spec fn rests_on(upper: Kind, lower: Kind) -> Bool {
+  match upper {
+    :rope | :flap | :roof_felt | :wall_felt => lower is :pole | :crown | :door | :lattice
+    :pole => lower is :crown | :door | :lattice
+    :chest => lower is :rug
+    else => false
+  }
+}
+
+pub fn Packing.new() -> Packing { Packing { pieces: whole_yurt() } }
+
+// Moves a piece on, and returns false if it isn't ready to go there.
+pub fn Packing.move(edit self, id: Size, to: Place) -> Bool {
+  require id < @pieces.size
+  claim result == old @can_move(id, to)
+  claim if result {
+    @pieces[id] == Piece { ..old @pieces[id], place: to }
+  } else {
+    identical(self, old self)
+  }
+
+  // No piece is lost, and no other piece moves.
+  claim @pieces.size == old @pieces.size
+  claim every other in 0..@pieces.size { other == id or @pieces[other] == (old @pieces)[other] }
+
+  // A piece only travels in someone's hands, and never comes off its cart.
+  claim if result {
+    (old @pieces[id].place is :carried(_)) != (to is :carried(_))
+  }
+
+  claim if old @pieces[id].place == :loaded { not result }
+
+  if not @can_move(id, to) { return false }
+  @pieces[id].place = to
+  true
+}
+
+pub fn Packing.can_move(self, id: Size, to: Place) -> Bool {
+  require id < @pieces.size
+
+  match (@pieces[id].place, to) {
+    (:standing, :carried(_)) => @is_uncovered(@pieces[id].kind)
+    (:on_grass, :carried(_)) | (:carried(_), :on_grass) | (:carried(_), :loaded) => true
+    else => false
+  }
+}
+
+fn Packing.is_uncovered(self, kind: Kind) -> Bool {
+  @pieces.all(piece => piece.place != :standing or piece.kind.layer >= kind.layer)
+}
+
+pub fn Packing.is_full(self, cargo: Cargo) -> Bool {
+  @pieces.all(piece => piece.kind.cargo != cargo or piece.place == :loaded)
+}
+
+// Ties a cart's load down, and returns false if some of it has yet to come.
+pub fn Packing.tie(edit self, cargo: Cargo) -> Bool {
+  claim result == old @is_full(cargo) and result == @tied.has(cargo)
+  claim @pieces == old @pieces
+
+  if not @is_full(cargo) { return false }
+  if not @tied.has(cargo) { @tied.push(cargo) }
+  true
+}
+
+pub fn Packing.is_done(self) -> Bool { Cargo.all.all(cargo => @tied.has(cargo)) }
+
+// The rain waits for the last knot, and no longer.
+pub fn Packing.let_it_rain(edit self) {
+  spec is_all_tied = every cargo: Cargo { (old @tied).has(cargo) }
+  claim @rain_ticks == old @rain_ticks + (if is_all_tied { 1 } else { 0 })
+
+  if @is_done() { @rain_ticks += 1 }
+}
+
+pub fn Packing.loaded_count(self) -> Size { @pieces.count(piece => piece.place == :loaded) }
+
+pub fn Packing.carried_by(self, adult: Adult) -> List<Piece> {
+  @pieces.filter(piece => piece.place == :carried(adult))
+}

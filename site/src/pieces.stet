@@ -1,0 +1,39 @@
+// What a yurt is made of, and where each piece of it can be.
+
+// Each of the three carts takes one sort of load.
+pub type Cargo = felts | timber | household
+
+// A piece can't be taken down while any piece of a lower `layer` still stands.
+pub table Kind | count: Size | layer: Int | cargo: Cargo {
+  rope         | 5           | 0          | :felts
+  flap         | 1           | 1          | :felts
+  roof_felt    | 7           | 2          | :felts
+  wall_felt    | 7           | 3          | :felts
+  pole         | 49          | 4          | :timber
+  crown        | 1           | 5          | :household
+  door         | 1           | 6          | :household
+  lattice      | 5           | 7          | :timber
+  stove        | 1           | 8          | :household
+  chest        | 3           | 8          | :household
+  rug          | 4           | 9          | :household
+}
+
+// The five who do the carrying.
+pub type Adult = mother | father | grandmother | uncle | daughter
+
+pub type Place = standing | carried(Adult) | on_grass | loaded
+
+// `number` tells apart the pieces of one kind, and counts from 0.
+pub data Piece { kind: Kind, number: Size, place: Place = :standing }
+
+// The pieces of a whole yurt, from the outside in.
+pub fn whole_yurt() -> List<Piece> {
+  claim every piece in result { piece.place == :standing }
+
+  var pieces = List<Piece>()
+  for kind in Kind.all {
+    for number in 0..kind.count { pieces.push(Piece { kind, number }) }
+  }
+
+  pieces
+}
