@@ -1,0 +1,26 @@
+// Puts the layers of the picture together.
+import browser
+import graphics as g
+import shading { Camera2d, Rgb, Vec2 }
+import ../palette { Season, paper_white, to_light }
+import ../sheet { Sheet }
+import ./paper { Paper }
+
+pub type Picture { paper: Paper }
+
+pub fn Picture.new(sheet: Sheet, season: Season, pixels_per_metre: F32) -> Picture {
+  Picture { paper: Paper(sheet, season, pixels_per_metre) }
+}
+
+pub fn Picture.draw(self, canvas: HTMLCanvasElement, camera: Camera2d) {
+  g.Frame.new(canvas).render_to_screen(paper_white, (edit pass) => {
+    pass.camera = camera
+    pass.fill(pixel => to_light(@colour_at(pixel.position_2d())))
+  })
+}
+
+fn Picture.colour_at(self, at: Vec2) -> Rgb {
+  uv = @paper.sheet.uv(at)
+  (ground, grain) = (@paper.ground.sample(uv), @paper.grain.sample(uv))
+  paper_white.mix(ground.rgb(), ground.a * (1.04 - grain.r * 0.12))
+}

@@ -1,0 +1,22 @@
+// The paint box. Colours are kept as CSS writes them, and not as amounts of light, since they then
+// mix more as paint does. The last pass converts them.
+import shading { Rgb, srgb }
+
+// The steppe is in two dusty colours while it's dry, and in two deep ones once it has been soaked.
+pub table Season | title: Str    | grass: u32 | earth: u32 | wet_grass: u32 | wet_earth: u32 {
+  summer         | "Late summer" | 0x97a58c   | 0xb7ad88   | 0x3f7890       | 0x6fa793
+  autumn         | "Autumn"      | 0xbf9c6c   | 0xab8b78   | 0x5d5688       | 0xa77783
+  spring         | "Spring"      | 0x8ea6aa   | 0xa4b397   | 0x3f8570       | 0x9fba68
+}
+
+pub fn Season.next(self) -> Season { Season.all[(Int(self) + 1) % Season.all.size] }
+
+pub fn paint(hex: u32) -> Rgb {
+  Rgb { r: F32((hex >> 16) & 255), g: F32((hex >> 8) & 255), b: F32(hex & 255) } / 255
+}
+
+pub const paper_white: Rgb = paint(0xf7f1e3)
+
+pub fn to_light(colour: Rgb) -> Rgb {
+  colour.map(level => ((max(level, 0) + 0.055) / 1.055).pow(2.4))
+}
