@@ -1,0 +1,67 @@
+// The three carts, each behind a camel. The viewer says where they should wait, and they walk
+// there.
+import shading { Vec2, clamp, direction, mix, vec2 }
+import ./pieces { Cargo }
+import ./sheet { Sheet, bearing_of }
+import ./walker { Walker, tick_seconds }
+
+// A cart leaves the family room to work, and stays far enough in for its camel to be seen.
+pub const nearest: F32 = 8
+const margin: F32 = 3.6
+
+const speed_when_led: F32 = 6
+const speed_on_the_road: F32 = 1.1
+
+// `facing` is 1 for east and -1 for west, and passes through 0 as the cart turns.
+pub type Cart {
+  pub readonly cargo: Cargo,
+  pub readonly walker: Walker,
+  pub readonly goal: Vec2,
+  pub readonly facing: F32,
+}
+
+pub fn Cart.new(cargo: Cargo, wish: Vec2, sheet: Sheet) -> Cart {
+  goal = waiting_place(wish, sheet)
+  Cart { cargo, walker: Walker(goal), goal, facing: away_from_home(goal) }
+}
+
+// Where one cart would stand if all three gathered at a place.
+pub fn place_in_line(cargo: Cargo, gathering: Vec2, sheet: Sheet) -> Vec2 {
+  middle = waiting_place(gathering, sheet)
+  spacing = mix(3.4, 6, middle.normalize_or_zero().y.powi(4))
+  middle.rotate(direction(F32(Int(cargo) - 1) * spacing / middle.length()))
+}
+
+fn waiting_place(wish: Vec2, sheet: Sheet) -> Vec2 {
+  bearing = bearing_of(wish)
+  farthest = Sheet { size: sheet.size - vec2(3.6, 0) }.reach(bearing, margin)
+  direction(bearing) * clamp(wish.length(), nearest, farthest)
+}
+
+fn away_from_home(at: Vec2) -> F32 {
+  if at.x < 0 { -1 } else { 1 }
+}
+
+pub fn Cart.send_to(edit self, wish: Vec2, sheet: Sheet) { @goal = waiting_place(wish, sheet) }
+
+pub fn Cart.wait(edit self) {
+  distance = @walker.distance_to(@goal)
+  if distance < 0.15 {
+    @walker.stand()
+  } else {
+    @walker.go_round_to(@goal, min(speed_when_led, 0.8 + distance * 2))
+  }
+
+  @facing += clamp(away_from_home(@walker.at) - @facing, -5 * tick_seconds, 5 * tick_seconds)
+}
+
+// Sets off for the next pasture, and stops once it's well out of sight.
+pub fn Cart.leave(edit self, sheet: Sheet) {
+  if sheet.depth_of(@walker.at) < -8 { return @walker.stand() }
+  road = vec2(away_from_home(@walker.at), (@walker.at.x * 0.3).sin() * 0.2)
+  @facing = road.x
+  @walker.head_for(@walker.at + road, speed_on_the_road)
+}
+
+// A place to stand at the cart's near side. `along` runs from -1 at its tail to 1 at its head.
+pub fn Cart.beside(self, along: F32) -> Vec2 { @walker.at + vec2(along * @facing * 1.3, 1.1) }

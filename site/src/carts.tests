@@ -1,0 +1,31 @@
+import ./sheet { home_radius }
+
+test "a cart goes where it's sent, and faces away from home" {
+  sheet = Sheet(1.6)
+  var cart = Cart(:felts, vec2(15, 2), sheet)
+  cart.send_to(vec2(-12, -5), sheet)
+  for _ in 0..900 { cart.wait() }
+  expect cart.walker.distance_to(vec2(-12, -5)) < 0.2 and cart.facing == -1
+}
+
+test "wherever it's sent, a cart keeps clear of the yurt and ends up on the sheet" (
+  x: i8,
+  y: i8,
+  shape: u8,
+) {
+  sheet = Sheet(F32(shape) / 100)
+  var cart = Cart(:timber, vec2(10, 0), sheet)
+  cart.send_to(vec2(F32(x), F32(y)) / 3, sheet)
+  for _ in 0..1200 {
+    cart.wait()
+    expect cart.walker.at.length() > home_radius + 4
+  }
+
+  expect sheet.depth_of(cart.walker.at) > 3
+}
+
+test "carts that gather at one place don't stand on each other" (x: i8, y: i8) {
+  (sheet, gathering) = (Sheet(1.6), vec2(F32(x), F32(y)) / 4)
+  places = Cargo.all.map(cargo => Cart(cargo, place_in_line(cargo, gathering, sheet), sheet).goal)
+  expect (places[0] - places[1]).length() > 2.8 and (places[1] - places[2]).length() > 2.8
+}

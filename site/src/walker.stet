@@ -1,0 +1,43 @@
+// How anyone gets about, whether on two legs, four legs or wheels.
+import shading { Vec2, clamp, direction }
+import ./sheet { bearing_of, home_radius, turn_between }
+
+pub const ticks_per_second = 60
+pub const tick_seconds: F32 = 1.0 / 60.0
+
+// Radians in a second.
+const turning_speed: F32 = 7
+
+// `walked` is the length of the whole way so far, and `speed` is that of the last tick.
+pub type Walker {
+  pub readonly at: Vec2,
+  pub readonly heading: F32 = 0,
+  pub readonly speed: F32 = 0,
+  pub readonly walked: F32 = 0,
+}
+
+pub fn Walker.new(at: Vec2) -> Walker { Walker { at, heading: bearing_of(-at) } }
+
+pub fn Walker.distance_to(self, place: Vec2) -> F32 { (place - @at).length() }
+
+pub fn Walker.stand(edit self) { @speed = 0 }
+
+// Walks for one tick. A walker slows down for a sharp turn, and so can't end up circling a goal.
+pub fn Walker.head_for(edit self, goal: Vec2, speed: F32) {
+  turn = turn_between(@heading, bearing_of(goal - @at))
+  most = turning_speed * tick_seconds
+  @heading = turn_between(0, @heading + clamp(turn * 0.2, -most, most))
+  @speed = speed * max(turn.cos(), 0)
+  @at += direction(@heading) * (@speed * tick_seconds)
+  @walked += @speed * tick_seconds
+}
+
+// The same, but along a spiral that keeps out of the home. With a `roundness` above 1, most of the
+// going round is done first, and the walker comes up to the goal from the yurt's side.
+pub fn Walker.go_round_to(edit self, goal: Vec2, speed: F32, roundness: F32 = 1) {
+  (radius, outward) = (@at.length(), @at.normalize_or_zero())
+  round = turn_between(bearing_of(@at), bearing_of(goal)) * radius * roundness
+  way = (outward * (goal.length() - radius) + outward.perpendicular() * round).normalize_or_zero()
+  shyness = max(home_radius + 0.6 - radius, 0) * 2.5
+  @head_for(@at + way + outward * shyness, speed)
+}
