@@ -1,4 +1,6 @@
 // What a yurt is made of, and where each piece of it can be.
+import math { tau }
+import ./sheet { door_bearing }
 
 // Each of the three carts takes one sort of load.
 pub type Cargo = felts | timber | household
@@ -36,4 +38,17 @@ pub fn whole_yurt() -> List<Piece> {
   }
 
   pieces
+}
+
+// Which side of the yurt a piece is on. Each kind starts from a different side, so that one layer's
+// seams don't lie over the next one's.
+pub fn Piece.bearing(self) -> F32 {
+  share = (F32(@number) + 0.5) / F32(@kind.count)
+  door_bearing + match @kind {
+    :door | :crown | :stove => 0
+    :flap => tau * 0.55
+    :roof_felt => tau * (share + 0.5)
+    :chest => tau * (0.2 + share * 0.6)
+    else => tau * share
+  }
 }

@@ -1,0 +1,106 @@
+// The day's work, as a list of chores, and each chore as the steps that one person takes.
+import math { pi }
+import shading { Vec2, direction, random, vec2 }
+import ./pieces { Cargo, Kind, Piece, Place }
+import ./routes { Lean, by_the_wall }
+import ./sheet { door_bearing }
+
+const poles_in_a_bundle = 7
+
+// The roof poles are laid out on the grass one by one, and then gathered up in bundles. A number
+// here is a piece's position in the Packing.
+pub type Chore = carry(id: Size) | lay_out(id: Size) | gather(first: Size) | tie(Cargo)
+
+pub type Step =
+  | go_round_to(Vec2)
+  | go_straight_to(Vec2)
+  | go_to_cart(Cargo)
+  | go_to_pole(id: Size)
+  | pick_up(id: Size)
+  | lay_down(id: Size)
+  | load(id: Size)
+  | tie(Cargo)
+
+pub fn all_of(pieces: [Piece]) -> List<Chore> {
+  var chores = List<Chore>()
+  for id, piece in pieces {
+    chores.push(if piece.kind == :pole { :lay_out(id) } else { :carry(id) })
+    if piece.kind == :pole and piece.number + 1 == Kind.pole.count {
+      for first in id - piece.number..id by poles_in_a_bundle { chores.push(:gather(first)) }
+    }
+  }
+
+  chores + Cargo.all.map(cargo => Chore.tie(cargo))
+}
+
+pub fn Chore.cargo(self, pieces: [Piece]) -> Cargo {
+  match self {
+    :carry(id) | :lay_out(id) | :gather(id) => pieces[id].kind.cargo
+    :tie(cargo) => cargo
+  }
+}
+
+// Where a piece stands on the floor, unless it can be reached from outside.
+pub fn indoor_place(piece: Piece) -> Vec2? {
+  match piece.kind {
+    :crown | :stove => Vec2.zero()
+    :chest => direction(piece.bearing()) * 2.3
+    :rug => direction(piece.bearing()) * 1.7
+    else => none
+  }
+}
+
+pub fn Chore.steps(self, pieces: [Piece], lean: Lean, seed: Int) -> List<Step> {
+  match self {
+    :carry(id) => carry(id, pieces[id], lean, random(seed + id))
+    :lay_out(id) => lay_out(id, pieces[id], lean, random(seed + id))
+    :gather(first) => gather(first, pieces[first], lean)
+    :tie(cargo) => [:go_to_cart(cargo), :tie(cargo)]
+  }
+}
+
+// `whim` runs from 0 to 1, and keeps any two trips from being alike.
+fn carry(id: Size, piece: Piece, lean: Lean, whim: F32) -> List<Step> {
+  wall = by_the_wall(piece.bearing())
+  fetch: List<Step> = if indoor_place(piece) is some(inside) {
+    [
+      :go_round_to(wall),
+      :go_straight_to(inside.mix(wall, 0.15)),
+      :pick_up(id),
+      :go_straight_to(wall),
+    ]
+  } else {
+    [:go_round_to(wall), :pick_up(id)]
+  }
+
+  sweep = route_of(piece, lean, whim).map(at => Step.go_straight_to(at))
+  fetch + sweep + [:go_to_cart(piece.kind.cargo), :load(id)]
+}
+
+fn route_of(piece: Piece, lean: Lean, whim: F32) -> List<Vec2> {
+  bearing = piece.bearing()
+  match piece.kind {
+    :rope => lean.loops(bearing, 12 + whim * 2.5, 4)
+    :roof_felt => lean.petal(bearing, 7.2 + whim * 1.4, 1.9)
+    :wall_felt => lean.petal(bearing, 5 + whim * 1.4, 1.2)
+    :flap => lean.petal(bearing, 8 + whim * 2, 2.6)
+    :lattice => lean.petal(bearing, 3.6 + whim * 1.4, 1.3)
+    else => lean.petal(bearing, 2.2 + whim * 1.4, 0.8)
+  }
+}
+
+// The middle poles of a bundle go farthest, so that there's room to walk between the bundles.
+fn lay_out(id: Size, pole: Piece, lean: Lean, whim: F32) -> List<Step> {
+  arch = ((F32(pole.number % poles_in_a_bundle) + 0.5) / poles_in_a_bundle * pi).sin()
+  tip = lean.ray_tip(pole.bearing(), 5 + arch * 3.6 + whim * 0.7)
+  [:go_round_to(by_the_wall(pole.bearing())), :pick_up(id), :go_straight_to(tip), :lay_down(id)]
+}
+
+// A bundle is gathered from its far end, working toward the cart.
+fn gather(first: Size, pole: Piece, lean: Lean) -> List<Step> {
+  var ids = List<Size>.filled_by(poles_in_a_bundle, k => first + k)
+  if direction(pole.bearing() + 0.4).cross(lean.cart) < 0 { ids.reverse() }
+  ids.flat_map(id => [Step.go_to_pole(id), Step.pick_up(id)])
+    + [:go_to_cart(:timber)]
+    + ids.map(id => Step.load(id))
+}
