@@ -45,13 +45,7 @@ fn away_from_home(at: Vec2) -> F32 {
 pub fn Cart.send_to(edit self, wish: Vec2, sheet: Sheet) { @goal = waiting_place(wish, sheet) }
 
 pub fn Cart.wait(edit self) {
-  distance = @walker.distance_to(@goal)
-  if distance < 0.15 {
-    @walker.stand()
-  } else {
-    @walker.go_round_to(@goal, min(speed_when_led, 0.8 + distance * 2))
-  }
-
+  @walker.keep_up_with(@goal, speed_when_led)
   @facing += clamp(away_from_home(@walker.at) - @facing, -5 * tick_seconds, 5 * tick_seconds)
 }
 

@@ -11,10 +11,10 @@ const poles_in_a_bundle = 7
 // here is a piece's position in the Packing.
 pub type Chore = carry(id: Size) | lay_out(id: Size) | gather(first: Size) | tie(Cargo)
 
+// To load or to tie, a person first walks to the cart.
 pub type Step =
   | go_round_to(Vec2)
   | go_straight_to(Vec2)
-  | go_to_cart(Cargo)
   | go_to_pole(id: Size)
   | pick_up(id: Size)
   | lay_down(id: Size)
@@ -55,7 +55,7 @@ pub fn Chore.steps(self, pieces: [Piece], lean: Lean, seed: Int) -> List<Step> {
     :carry(id) => carry(id, pieces[id], lean, random(seed + id))
     :lay_out(id) => lay_out(id, pieces[id], lean, random(seed + id))
     :gather(first) => gather(first, pieces[first], lean)
-    :tie(cargo) => [:go_to_cart(cargo), :tie(cargo)]
+    :tie(cargo) => [:tie(cargo)]
   }
 }
 
@@ -74,7 +74,7 @@ fn carry(id: Size, piece: Piece, lean: Lean, whim: F32) -> List<Step> {
   }
 
   sweep = route_of(piece, lean, whim).map(at => Step.go_straight_to(at))
-  fetch + sweep + [:go_to_cart(piece.kind.cargo), :load(id)]
+  fetch + sweep + [:load(id)]
 }
 
 fn route_of(piece: Piece, lean: Lean, whim: F32) -> List<Vec2> {
@@ -100,7 +100,5 @@ fn lay_out(id: Size, pole: Piece, lean: Lean, whim: F32) -> List<Step> {
 fn gather(first: Size, pole: Piece, lean: Lean) -> List<Step> {
   var ids = List<Size>.filled_by(poles_in_a_bundle, k => first + k)
   if direction(pole.bearing() + 0.4).cross(lean.cart) < 0 { ids.reverse() }
-  ids.flat_map(id => [Step.go_to_pole(id), Step.pick_up(id)])
-    + [:go_to_cart(:timber)]
-    + ids.map(id => Step.load(id))
+  ids.flat_map(id => [Step.go_to_pole(id), Step.pick_up(id)]) + ids.map(id => Step.load(id))
 }

@@ -41,3 +41,9 @@ pub fn Walker.go_round_to(edit self, goal: Vec2, speed: F32, roundness: F32 = 1)
   shyness = max(home_radius + 0.6 - radius, 0) * 2.5
   @head_for(@at + way + outward * shyness, speed)
 }
+
+// Catches up with a place that may be moving, and then matches its pace.
+pub fn Walker.keep_up_with(edit self, goal: Vec2, top_speed: F32) {
+  distance = @distance_to(goal)
+  if distance < 0.15 { @stand() } else { @go_round_to(goal, min(top_speed, 0.3 + distance * 2)) }
+}

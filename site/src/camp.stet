@@ -1,0 +1,67 @@
+// One moving day, from the first rope to the last drop. Nothing here needs a GPU.
+import shading { Vec2, direction, random }
+import ./carts { Cart, place_in_line }
+import ./chores { Chore }
+import ./packing { Packing }
+import ./pieces { Adult, Cargo }
+import ./routes { Lean }
+import ./sheet { Sheet, door_bearing }
+import ./worker { Worker, Yard }
+
+pub type Camp {
+  pub readonly sheet: Sheet,
+  pub readonly yard: Yard,
+  pub readonly workers: List<Worker>,
+  pub readonly ticks: Int = 0,
+  chores: List<Chore>,
+  seed: Int,
+}
+
+pub fn Camp.new(sheet: Sheet, carts_at: Vec2, seed: Int) -> Camp {
+  packing = Packing()
+  carts = Cargo.all.map(cargo => Cart(cargo, place_in_line(cargo, carts_at, sheet), sheet))
+  workers = Adult.all.map(
+    adult => Worker(adult, direction(door_bearing + 0.3 + F32(Int(adult)) * 1.2) * 6.5)
+  )
+  Camp {
+    sheet,
+    chores: chores.all_of(packing.pieces),
+    yard: Yard { packing, carts },
+    workers,
+    seed,
+  }
+}
+
+pub fn Camp.is_packed(self) -> Bool { @yard.packing.is_done() }
+
+pub fn Camp.send_cart(edit self, cargo: Cargo, to: Vec2) {
+  @yard.carts[Int(cargo)].send_to(to, @sheet)
+}
+
+pub fn Camp.gather_carts(edit self, at: Vec2) {
+  for cargo in Cargo.all { @send_cart(cargo, place_in_line(cargo, at, @sheet)) }
+}
+
+pub fn Camp.tick(edit self) {
+  @ticks += 1
+  is_packed = @is_packed()
+  for edit cart in @yard.carts {
+    if is_packed { cart.leave(@sheet) } else { cart.wait() }
+  }
+
+  @hand_out_a_chore()
+  for edit worker in @workers { worker.tick(edit @yard) }
+  @yard.packing.let_it_rain()
+}
+
+// A route is planned as its chore begins, so moving a cart bends all the trips that are yet to
+// come.
+fn Camp.hand_out_a_chore(edit self) {
+  free = @workers.find_where(worker => worker.is_free()) else return
+  if @chores.is_empty() { return }
+  chore = @chores.remove(0)
+  pieces = @yard.packing.pieces
+  cart = @yard.carts[Int(chore.cargo(pieces))]
+  lean = Lean { sheet: @sheet, cart: cart.goal, swirl: random(@seed - 1) * 0.6 - 0.3 }
+  @workers[free].begin(chore.steps(pieces, lean, @seed))
+}

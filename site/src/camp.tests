@@ -1,0 +1,61 @@
+import shading { vec2 }
+import ./sheet { bearing_of, home_radius, turn_between }
+import ./walker { tick_seconds, ticks_per_second }
+
+const longest_day = 10 * 60 * ticks_per_second
+
+// The viewer sends a cart somewhere.
+data Whim { cargo: Cargo, x: i8, y: i8 }
+
+// Plays one tick, in which the viewer has their next whim if its time has come.
+fn tick_with(edit camp: Camp, whims: [Whim]) {
+  if camp.ticks % 1500 == 0 and whims.get(camp.ticks / 1500) is some(whim) {
+    camp.send_cart(whim.cargo, vec2(F32(whim.x), F32(whim.y)) / 4)
+  }
+
+  camp.tick()
+  expect camp.ticks < longest_day
+}
+
+test "wherever the carts are sent, each piece is carried to its own cart, and the day ends" (
+  shape: u8,
+  seed: u16,
+  whims: List<Whim>,
+) {
+  set_time_limit(5m)
+  expect_all_delivered(Sheet(F32(shape) / 100), seed, whims)
+}
+
+test "a cart that's led away in the middle of loading is followed" {
+  stay = Whim { cargo: :felts, x: 0, y: 0 }
+  expect_all_delivered(Sheet(0.5), 2, List.filled(6, stay) + [Whim { ..stay, cargo: :timber }])
+}
+
+fn expect_all_delivered(sheet: Sheet, seed: Int, whims: [Whim]) {
+  var camp = Camp(sheet, vec2(18, 6), seed)
+  while not camp.is_packed() {
+    before = camp.yard.packing.pieces
+    tick_with(edit camp, whims)
+    for id, piece in camp.yard.packing.pieces {
+      if piece.place == :loaded and before[id].place is :carried(adult) {
+        cart = camp.yard.carts[Int(piece.kind.cargo)]
+        expect camp.workers[Int(adult)].walker.distance_to(cart.walker.at) < 3
+      }
+    }
+  }
+
+  expect camp.yard.packing.loaded_count() == 84
+}
+
+test "while the walls stand, the only way in is the door" {
+  seed = each(0..4)
+  var camp = Camp(Sheet(1.6), direction(F32(seed) * 1.7) * 20, seed)
+  while camp.yard.packing.pieces.all(piece => piece.kind != :lattice or piece.place == :standing) {
+    camp.tick()
+    for worker in camp.workers {
+      if (worker.walker.at.length() - home_radius).abs() < 0.1 {
+        expect turn_between(door_bearing, bearing_of(worker.walker.at)).abs() < 0.2
+      }
+    }
+  }
+}

@@ -1,0 +1,88 @@
+// One grown member of the family, working through the steps of a chore.
+import shading { Vec2 }
+import ./carts { Cart }
+import ./chores { Step }
+import ./packing { Packing }
+import ./pieces { Adult, Cargo, Place }
+import ./walker { Walker }
+
+const speed: F32 = 3.1
+const ticks_to_handle = 22
+const ticks_to_tie = 200
+
+// What the workers share. `laid` says where each pole was put down on the grass.
+pub data Yard { packing: Packing, carts: List<Cart>, laid: Map<Size, Vec2> = Map() }
+
+pub fn Yard.cart(self, cargo: Cargo) -> Cart { @carts[Int(cargo)] }
+
+// `effort` counts the ticks that have gone into lifting or tying something.
+pub type Worker {
+  pub readonly adult: Adult,
+  pub readonly walker: Walker,
+  pub readonly effort: Int = 0,
+  steps: List<Step> = [],
+}
+
+pub fn Worker.new(adult: Adult, at: Vec2) -> Worker { Worker { adult, walker: Walker(at) } }
+
+pub fn Worker.is_free(self) -> Bool { @steps.is_empty() }
+
+pub fn Worker.begin(edit self, take steps: List<Step>) { @steps = steps }
+
+pub fn Worker.tick(edit self, edit yard: Yard) {
+  @walker.stand()
+  step = @steps.first() else return @stay_with_a_cart(yard)
+  if @work_on(step, edit yard) {
+    _ = @steps.remove(0)
+    @effort = 0
+  }
+}
+
+// Returns true once the step is done.
+fn Worker.work_on(edit self, step: Step, edit yard: Yard) -> Bool {
+  match step {
+    :go_straight_to(goal) => {
+      @walker.head_for(goal, speed)
+      @walker.distance_to(goal) < 0.7
+    }
+    :go_round_to(goal) => @go_round_to(goal)
+    :go_to_pole(id) => @go_round_to(yard.laid.get(id) else return false)
+    :pick_up(id) => @handle(id, :carried(@adult), edit yard.packing)
+    :load(id) => {
+      cargo = yard.packing.pieces[id].kind.cargo
+      @go_to_cart(yard.cart(cargo)) and @handle(id, :loaded, edit yard.packing)
+    }
+    :lay_down(id) => {
+      yard.laid[id] = @walker.at
+      @handle(id, :on_grass, edit yard.packing)
+    }
+    :tie(cargo) => {
+      if @go_to_cart(yard.cart(cargo)) and yard.packing.is_full(cargo) { @effort += 1 }
+      @effort >= ticks_to_tie and yard.packing.tie(cargo)
+    }
+  }
+}
+
+fn Worker.go_round_to(edit self, goal: Vec2, roundness: F32 = 1) -> Bool {
+  if @walker.distance_to(goal) < 0.3 { return true }
+  @walker.go_round_to(goal, speed, roundness: roundness)
+  false
+}
+
+// A cart may be led away at any moment, so whoever is loading it has to be ready to follow.
+fn Worker.go_to_cart(edit self, cart: Cart) -> Bool {
+  @go_round_to(@place_at(cart), roundness: 1.6 + F32(Int(@adult)) * 0.8)
+}
+
+// Someone who comes too early for a piece waits beside it.
+fn Worker.handle(edit self, id: Size, to: Place, edit packing: Packing) -> Bool {
+  if packing.can_move(id, to) { @effort += 1 }
+  @effort >= ticks_to_handle and packing.move(id, to)
+}
+
+fn Worker.stay_with_a_cart(edit self, yard: Yard) {
+  @walker.keep_up_with(@place_at(yard.carts[Int(@adult) % yard.carts.size]), speed)
+}
+
+// Each person has their own place at a cart.
+fn Worker.place_at(self, cart: Cart) -> Vec2 { cart.beside(F32(Int(@adult)) * 0.5 - 1) }
