@@ -1,5 +1,6 @@
 // One moving day, from the first rope to the last drop. Nothing here needs a GPU.
 import shading { Vec2, direction, random }
+import ./brush { Mark }
 import ./carts { Cart, place_in_line }
 import ./chores { Chore }
 import ./packing { Packing }
@@ -12,6 +13,7 @@ pub type Camp {
   pub readonly sheet: Sheet,
   pub readonly yard: Yard,
   pub readonly workers: List<Worker>,
+  pub readonly marks: List<Mark> = [],
   pub readonly ticks: Int = 0,
   chores: List<Chore>,
   seed: Int,
@@ -50,7 +52,11 @@ pub fn Camp.tick(edit self) {
   }
 
   @hand_out_a_chore()
-  for edit worker in @workers { worker.tick(edit @yard) }
+  for edit worker in @workers {
+    worker.tick(edit @yard)
+    if worker.paint(@yard.packing) is some(mark) { @marks.push(mark) }
+  }
+
   @yard.packing.let_it_rain()
 }
 

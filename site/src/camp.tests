@@ -1,4 +1,5 @@
 import shading { vec2 }
+import ./brush { Pigment, pigment_of }
 import ./sheet { bearing_of, home_radius, turn_between }
 import ./walker { tick_seconds, ticks_per_second }
 
@@ -58,4 +59,34 @@ test "while the walls stand, the only way in is the door" {
       }
     }
   }
+}
+
+// Where everyone is, and the colour that they ought to be leaving.
+fn footing(camp: Camp) -> List<(Vec2, Pigment)> {
+  camp.workers.map(worker => {
+    load = camp.yard.packing.pieces.first_where(piece => piece.place == :carried(worker.adult))
+    (worker.walker.at, load.map(piece => pigment_of(piece)) else Pigment.dust)
+  })
+}
+
+test "every mark carries on somebody's own trail, and every journey leaves one" {
+  var camp = Camp(Sheet(1.6), vec2(each(18.0, -9.0), 6), 1)
+  var trail_ends = footing(camp).map(foot => foot.0)
+  while camp.yard.packing.rain_ticks < 600 {
+    (before, mark_count) = (footing(camp), camp.marks.size)
+    tick_with(edit camp, [])
+    after = footing(camp)
+    for mark in camp.marks[mark_count..] {
+      who = after.find((mark.to.at, mark.pigment)) else panic("nobody made this mark")
+      expect mark.from.at == trail_ends[who]
+      trail_ends[who] = mark.to.at
+    }
+
+    for who, foot in after {
+      expect (foot.0 - before[who].0).length() < 5 * tick_seconds
+      expect (foot.0 - trail_ends[who]).length() < 0.2
+    }
+  }
+
+  expect Pigment.all.all(pigment => camp.marks.any(mark => mark.pigment == pigment))
 }

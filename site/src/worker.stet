@@ -1,5 +1,6 @@
 // One grown member of the family, working through the steps of a chore.
 import shading { Vec2 }
+import ./brush { Brush, Mark, pigment_of }
 import ./carts { Cart }
 import ./chores { Step }
 import ./packing { Packing }
@@ -21,9 +22,12 @@ pub type Worker {
   pub readonly walker: Walker,
   pub readonly effort: Int = 0,
   steps: List<Step> = [],
+  brush: Brush,
 }
 
-pub fn Worker.new(adult: Adult, at: Vec2) -> Worker { Worker { adult, walker: Walker(at) } }
+pub fn Worker.new(adult: Adult, at: Vec2) -> Worker {
+  Worker { adult, walker: Walker(at), brush: Brush(Walker(at)) }
+}
 
 pub fn Worker.is_free(self) -> Bool { @steps.is_empty() }
 
@@ -36,6 +40,15 @@ pub fn Worker.tick(edit self, edit yard: Yard) {
     _ = @steps.remove(0)
     @effort = 0
   }
+}
+
+// A load bears down while it's dragged along its route, and is held clear on the way to the cart.
+pub fn Worker.paint(edit self, packing: Packing) -> Mark? {
+  load = packing.carried_by(@adult)
+  piece = load.first() else return @brush.follow(@walker, :dust, 1)
+  is_dragging = @steps.first() is some(:go_straight_to(_))
+  pressure = if is_dragging { 1 } else { 0.22 + F32(load.size) * 0.06 }
+  @brush.follow(@walker, pigment_of(piece), pressure)
 }
 
 // Returns true once the step is done.
