@@ -2,11 +2,14 @@
 import browser
 import gpu
 import graphics
+import shading { vec2 }
+import ./camp { Camp }
 import ./draw/picture { Picture }
 import ./sheet { Sheet }
 
 var screen: HTMLCanvasElement? = none
 var has_gpu: Bool? = none
+var is_skipping = false
 
 // A browser may take its GPU away, as after a long sleep, and then have none for a while.
 task find_gpu {
@@ -26,9 +29,13 @@ task play {
 
   graphics.resize_to_display(canvas)
   sheet = Sheet(aspect_of(canvas))
-  picture = Picture(sheet, :summer, F32(canvas.height) / sheet.size.y)
+  var camp = Camp(sheet, vec2(19, 6), 1)
+  var picture = Picture(sheet, :summer, F32(canvas.height) / sheet.size.y)
   loop {
     _ = await Window.next_frame()
+    camp.tick()
+    while @is_skipping and not camp.is_packed() { camp.tick() }
+    picture.catch_up_with(camp)
     graphics.resize_to_display(canvas)
     picture.draw(canvas, sheet.fitted_to(aspect_of(canvas)))
   }
@@ -43,6 +50,7 @@ view Page() {
       aria-label="The steppe, from high above."
       on.mount={@screen = element}
     ></canvas>
+    <p><button on.click={@is_skipping = true}>"Skip ahead"</button></p>
     if @has_gpu == false { <p role="alert">"This page needs WebGPU."</p> }
   </main>
 }

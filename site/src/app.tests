@@ -1,17 +1,22 @@
-import test_tabs { BrowserTab, TestColor, css, open_blank_tab, open_tab, wait }
+import shading { vec2 }
+import test_tabs { open_tab, wait }
+import ./looking { colour_at, colours_along, colours_near, is_like, open_steppe, shows }
 
 with test_tabs
 
-test "the steppe is green, around a pale circle" {
-  tab = open_blank_tab()
-  tab.add_gpu()
-  tab.resize(480, 300)
-  tab.visit("/")
-  wait(50ms)
-  (home, steppe) =
-    (tab.color_at(css("canvas"), 240.0, 150.0), tab.color_at(css("canvas"), 100.0, 80.0))
-  expect home.b > 200
-  expect steppe.g > steppe.b + 15 and steppe.b < 160
+test "the packing draws a flower of dry strokes, around a pale circle" {
+  set_time_limit(3m)
+  tab = open_steppe()
+  expect not shows(colours_along(tab, vec2(-18, 0), vec2(-5, 0)), 0xfbf3dc)
+
+  tab.click("Skip ahead")
+  wait(500ms)
+  petals = colours_along(tab, vec2(-18, 0), vec2(-5, 0))
+  expect shows(petals, 0x33282c, slack: 40) and shows(petals, 0xfbf3dc)
+  expect shows(petals, 0x8a4038, slack: 40)
+  expect shows(colours_along(tab, vec2(13, -4), vec2(13, 2)), 0xe8681f)
+  expect colours_near(tab, vec2(0, 0), 2.9).all(colour => is_like(colour, 0xf0ead9, slack: 10))
+  expect is_like(colour_at(tab, vec2(-21, -11)), 0xa8aa8a)
 }
 
 test "a browser without WebGPU is told so" {

@@ -10,14 +10,14 @@ pub type Pattern = bristles | crosshatch | footprints
 pub table Pigment | half_width: F32 | pattern: Pattern {
   dust            | 0.2             | :footprints
   horsehair       | 0.14            | :bristles
-  cream           | 1.05            | :bristles
-  ivory           | 0.8             | :bristles
+  cream           | 1.25            | :bristles
+  ivory           | 0.95            | :bristles
   orange          | 0.085           | :bristles
-  willow          | 0.62            | :crosshatch
+  willow          | 0.75            | :crosshatch
   indigo          | 0.3             | :bristles
-  madder          | 0.34            | :bristles
-  saffron         | 0.3             | :bristles
-  turquoise       | 0.32            | :bristles
+  madder          | 0.42            | :bristles
+  saffron         | 0.42            | :bristles
+  turquoise       | 0.42            | :bristles
 }
 
 pub fn pigment_of(piece: Piece) -> Pigment {
@@ -81,5 +81,5 @@ pub fn Brush.follow(edit self, walker: Walker, pigment: Pigment, pressure: F32) 
 // A new stroke swells from a point.
 fn Brush.dip(edit self, pigment: Pigment) {
   (@pigment, @seed) = (pigment, @touch.walked)
-  (@touch.side, @touch.pressure) = (Vec2.zero(), 0.45)
+  (@touch.side, @touch.pressure) = (Vec2.zero(), 0.7)
 }

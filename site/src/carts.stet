@@ -45,7 +45,7 @@ fn away_from_home(at: Vec2) -> F32 {
 pub fn Cart.send_to(edit self, wish: Vec2, sheet: Sheet) { @goal = waiting_place(wish, sheet) }
 
 pub fn Cart.wait(edit self) {
-  @walker.keep_up_with(@goal, speed_when_led)
+  @walker.keep_up_with(@goal, speed_when_led, berth: nearest)
   @facing += clamp(away_from_home(@walker.at) - @facing, -5 * tick_seconds, 5 * tick_seconds)
 }
 

@@ -73,27 +73,28 @@ fn carry(id: Size, piece: Piece, lean: Lean, whim: F32) -> List<Step> {
     [:go_round_to(wall), :pick_up(id)]
   }
 
-  sweep = route_of(piece, lean, whim).map(at => Step.go_straight_to(at))
-  fetch + sweep + [:load(id)]
+  fetch + along(route_of(piece, lean, whim)) + [:load(id)]
 }
+
+fn along(route: [Vec2]) -> List<Step> { route.map(at => Step.go_straight_to(at)) }
 
 fn route_of(piece: Piece, lean: Lean, whim: F32) -> List<Vec2> {
   bearing = piece.bearing()
   match piece.kind {
-    :rope => lean.loops(bearing, 12 + whim * 2.5, 4)
-    :roof_felt => lean.petal(bearing, 7.2 + whim * 1.4, 1.9)
-    :wall_felt => lean.petal(bearing, 5 + whim * 1.4, 1.2)
+    :rope => lean.loops(bearing, 12.6 + whim * 2.6, 3)
+    :roof_felt => lean.petal(bearing, 6.8 + whim * 1.4, 1.6)
+    :wall_felt => lean.petal(bearing, 4.8 + whim * 1.2, 1)
     :flap => lean.petal(bearing, 8 + whim * 2, 2.6)
-    :lattice => lean.petal(bearing, 3.6 + whim * 1.4, 1.3)
-    else => lean.petal(bearing, 2.2 + whim * 1.4, 0.8)
+    :lattice => lean.petal(bearing, 4 + whim * 1.2, 1.5)
+    else => lean.petal(bearing, 2.2 + whim, 0.5)
   }
 }
 
 // The middle poles of a bundle go farthest, so that there's room to walk between the bundles.
 fn lay_out(id: Size, pole: Piece, lean: Lean, whim: F32) -> List<Step> {
   arch = ((F32(pole.number % poles_in_a_bundle) + 0.5) / poles_in_a_bundle * pi).sin()
-  tip = lean.ray_tip(pole.bearing(), 5 + arch * 3.6 + whim * 0.7)
-  [:go_round_to(by_the_wall(pole.bearing())), :pick_up(id), :go_straight_to(tip), :lay_down(id)]
+  ray = lean.ray(pole.bearing(), 4.2 + arch * 4.2 + whim * 0.8)
+  [Step.go_round_to(by_the_wall(pole.bearing())), :pick_up(id)] + along(ray) + [:lay_down(id)]
 }
 
 // A bundle is gathered from its far end, working toward the cart.

@@ -1,6 +1,7 @@
 // The paint box. Colours are kept as CSS writes them, and not as amounts of light, since they then
 // mix more as paint does. The last pass converts them.
-import shading { Rgb, srgb }
+import shading { Rgb }
+import ./brush { Pigment }
 
 // The steppe is in two dusty colours while it's dry, and in two deep ones once it has been soaked.
 pub table Season | title: Str    | grass: u32 | earth: u32 | wet_grass: u32 | wet_earth: u32 {
@@ -10,6 +11,19 @@ pub table Season | title: Str    | grass: u32 | earth: u32 | wet_grass: u32 | we
 }
 
 pub fn Season.next(self) -> Season { Season.all[(Int(self) + 1) % Season.all.size] }
+
+pub table dry_colour(pigment: Pigment) -> u32 {
+  :dust      => 0x5d5646
+  :horsehair => 0x33282c
+  :cream     => 0xfbf3dc
+  :ivory     => 0xf6dcb4
+  :orange    => 0xe8681f
+  :willow    => 0x8a4038
+  :indigo    => 0x3b4f86
+  :madder    => 0xbd3440
+  :saffron   => 0xf0b02c
+  :turquoise => 0x2f9a9c
+}
 
 pub fn paint(hex: u32) -> Rgb {
   Rgb { r: F32((hex >> 16) & 255), g: F32((hex >> 8) & 255), b: F32(hex & 255) } / 255

@@ -4,7 +4,7 @@ import shading { Vec2, direction, mix, smoothstep, vec2 }
 import ./sheet { Sheet, home_radius }
 
 // People stand this far from the middle to work on the walls.
-const working_radius: F32 = home_radius + 0.6
+const working_radius: F32 = home_radius + 0.5
 
 // What shapes a route. Everyone drifts toward the `cart` that their load is bound for, and `swirl`
 // is the day's habit of veering to one side.
@@ -15,7 +15,11 @@ pub fn by_the_wall(bearing: F32) -> Vec2 { direction(bearing) * working_radius }
 // The farther out a place is, the more it's moved.
 fn Lean.bend(self, at: Vec2) -> Vec2 {
   out = max(at.length() - working_radius, 0) / 8
-  pulled = at.rotate(direction(@swirl * out)) + @cart * (0.19 * min(out, 1.1).pow(1.4))
+  turned = at.rotate(direction(@swirl * out))
+
+  // The flower spreads along the sheet's longer side.
+  spare = @sheet.size / min(@sheet.size.x, @sheet.size.y) - 1
+  pulled = turned + (turned * spare * 0.42 + @cart * 0.17) * min(out, 1).pow(1.3)
 
   // A route that would leave the paper is eased back onto it.
   room = @sheet.size / 2 - 1.2
@@ -26,9 +30,9 @@ fn Lean.bend(self, at: Vec2) -> Vec2 {
 pub fn Lean.loops(self, bearing: F32, reach: F32, count: F32) -> List<Vec2> {
   List.filled_by(160, k => {
     along = F32(k + 1) / 160
-    round = bearing + along * tau * 0.8
-    out = smoothstep(0, 0.3, along)
-    loop_radius = (reach - working_radius) * 0.27 * out
+    round = bearing + along.pow(0.8) * tau * 0.5
+    out = smoothstep(0, 0.2, along)
+    loop_radius = (reach - working_radius) * 0.33 * out
     centre = direction(round) * mix(working_radius + 0.2, reach - loop_radius, out)
     @bend(centre - direction(round + along * tau * count) * loop_radius)
   })
@@ -39,14 +43,14 @@ pub fn Lean.loops(self, bearing: F32, reach: F32, count: F32) -> List<Vec2> {
 pub fn Lean.petal(self, bearing: F32, length: F32, width: F32) -> List<Vec2> {
   side: F32 = if direction(bearing).cross(@cart) < 0 { -1 } else { 1 }
   List.filled_by(48, k => {
-    angle = F32(k + 2) / 51 * pi
-    out = working_radius + length * angle.sin().pow(1.2)
+    angle = F32(k + 1) / 48 * pi
+    out = working_radius + length * max(angle.sin(), 0).pow(1.2)
     across = ((2 * angle).sin() * 0.9 + angle.cos() * 0.2) * -side * width
     @bend(vec2(out, across).rotate(direction(bearing)))
   })
 }
 
-// Where a roof pole is laid, once it has been drawn straight out from the crown.
-pub fn Lean.ray_tip(self, bearing: F32, length: F32) -> Vec2 {
-  @bend(direction(bearing) * (working_radius + length))
+// A roof pole is drawn out of the crown along its own length, and walked well clear.
+pub fn Lean.ray(self, bearing: F32, length: F32) -> List<Vec2> {
+  List.filled_by(8, k => @bend(direction(bearing) * (working_radius + length * F32(k + 1) / 8)))
 }

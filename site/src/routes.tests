@@ -6,8 +6,8 @@ test "petals are long on the carts' side, and short on the other" {
 }
 
 test "a ray to the north is bent toward the carts" {
-  expect lean_to(vec2(16, 0)).ray_tip(-pi / 2, 8).x > 2
-  expect lean_to(vec2(-16, 0)).ray_tip(-pi / 2, 8).x < -2
+  expect lean_to(vec2(16, 0)).ray(-pi / 2, 8)[7].x > 2
+  expect lean_to(vec2(-16, 0)).ray(-pi / 2, 8)[7].x < -2
 }
 
 test "routes stay on the sheet and out of the home" (bearing: u8, x: i8, y: i8, shape: u8) {

@@ -1,5 +1,5 @@
 // How anyone gets about, whether on two legs, four legs or wheels.
-import shading { Vec2, clamp, direction }
+import shading { Vec2, clamp, direction, exp, mix }
 import ./sheet { bearing_of, home_radius, turn_between }
 
 pub const ticks_per_second = 60
@@ -32,18 +32,23 @@ pub fn Walker.head_for(edit self, goal: Vec2, speed: F32) {
   @walked += @speed * tick_seconds
 }
 
-// The same, but along a spiral that keeps out of the home. With a `roundness` above 1, most of the
-// going round is done first, and the walker comes up to the goal from the yurt's side.
-pub fn Walker.go_round_to(edit self, goal: Vec2, speed: F32, roundness: F32 = 1) {
+// The same, but on a curve that swings in toward the home, round it and out again. It comes no
+// nearer to the middle than `berth`, unless the goal does.
+pub fn Walker.go_round_to(edit self, goal: Vec2, speed: F32, berth: F32 = 4.5) {
   (radius, outward) = (@at.length(), @at.normalize_or_zero())
-  round = turn_between(bearing_of(@at), bearing_of(goal)) * radius * roundness
-  way = (outward * (goal.length() - radius) + outward.perpendicular() * round).normalize_or_zero()
-  shyness = max(home_radius + 0.6 - radius, 0) * 2.5
-  @head_for(@at + way + outward * shyness, speed)
+  turn = turn_between(bearing_of(@at), bearing_of(goal))
+  wanted_radius = mix(min(berth, goal.length()), goal.length(), exp(-1.5 * turn.abs()))
+
+  // Coming in is more urgent than going out, or the curve could stray off a narrow sheet.
+  out = (wanted_radius - radius) * (if wanted_radius < radius { 2.5 } else { 1 })
+  way = outward * out + outward.perpendicular() * (turn * radius)
+  shyness = max(home_radius + 0.5 - radius, 0) * 3
+  @head_for(@at + way.normalize_or_zero() + outward * shyness, speed)
 }
 
 // Catches up with a place that may be moving, and then matches its pace.
-pub fn Walker.keep_up_with(edit self, goal: Vec2, top_speed: F32) {
+pub fn Walker.keep_up_with(edit self, goal: Vec2, top_speed: F32, berth: F32 = 4.5) {
   distance = @distance_to(goal)
-  if distance < 0.15 { @stand() } else { @go_round_to(goal, min(top_speed, 0.3 + distance * 2)) }
+  if distance < 0.15 { return @stand() }
+  @go_round_to(goal, min(top_speed, 0.3 + distance * 2), berth: berth)
 }

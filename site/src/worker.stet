@@ -7,7 +7,7 @@ import ./packing { Packing }
 import ./pieces { Adult, Cargo, Place }
 import ./walker { Walker }
 
-const speed: F32 = 3.1
+const speed: F32 = 3.4
 const ticks_to_handle = 22
 const ticks_to_tie = 200
 
@@ -47,7 +47,7 @@ pub fn Worker.paint(edit self, packing: Packing) -> Mark? {
   load = packing.carried_by(@adult)
   piece = load.first() else return @brush.follow(@walker, :dust, 1)
   is_dragging = @steps.first() is some(:go_straight_to(_))
-  pressure = if is_dragging { 1 } else { 0.22 + F32(load.size) * 0.06 }
+  pressure = if is_dragging { 1 } else { 0.36 + F32(load.size) * 0.05 }
   @brush.follow(@walker, pigment_of(piece), pressure)
 }
 
@@ -76,16 +76,14 @@ fn Worker.work_on(edit self, step: Step, edit yard: Yard) -> Bool {
   }
 }
 
-fn Worker.go_round_to(edit self, goal: Vec2, roundness: F32 = 1) -> Bool {
+fn Worker.go_round_to(edit self, goal: Vec2) -> Bool {
   if @walker.distance_to(goal) < 0.3 { return true }
-  @walker.go_round_to(goal, speed, roundness: roundness)
+  @walker.go_round_to(goal, speed, berth: 3.7 + F32(Int(@adult)) * 0.4)
   false
 }
 
 // A cart may be led away at any moment, so whoever is loading it has to be ready to follow.
-fn Worker.go_to_cart(edit self, cart: Cart) -> Bool {
-  @go_round_to(@place_at(cart), roundness: 1.6 + F32(Int(@adult)) * 0.8)
-}
+fn Worker.go_to_cart(edit self, cart: Cart) -> Bool { @go_round_to(@place_at(cart)) }
 
 // Someone who comes too early for a piece waits beside it.
 fn Worker.handle(edit self, id: Size, to: Place, edit packing: Packing) -> Bool {

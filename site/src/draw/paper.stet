@@ -9,8 +9,6 @@ import ../sheet { Sheet, home_radius }
 // slow mottle.
 pub data Paper { sheet: Sheet, ground: g.Texture, grain: g.Texture }
 
-pub const plain: g.Sampler = g.Sampler { repeats: false, srgb: false, mipmaps: false }
-
 pub fn Paper.new(sheet: Sheet, season: Season, pixels_per_metre: F32) -> Paper {
   (width, height) = extent(sheet, pixels_per_metre)
   (grass, earth) = (paint(season.grass), paint(season.earth))

@@ -2,15 +2,19 @@
 import browser
 import graphics as g
 import shading { Camera2d, Rgb, Vec2 }
+import ../camp { Camp }
 import ../palette { Season, paper_white, to_light }
 import ../sheet { Sheet }
+import ./chalk { Chalk }
 import ./paper { Paper }
 
-pub type Picture { paper: Paper }
+pub type Picture { paper: Paper, chalk: Chalk }
 
 pub fn Picture.new(sheet: Sheet, season: Season, pixels_per_metre: F32) -> Picture {
-  Picture { paper: Paper(sheet, season, pixels_per_metre) }
+  Picture { paper: Paper(sheet, season, pixels_per_metre), chalk: Chalk(sheet, pixels_per_metre) }
 }
+
+pub fn Picture.catch_up_with(edit self, camp: Camp) { @chalk.add_new(camp.marks, @paper) }
 
 pub fn Picture.draw(self, canvas: HTMLCanvasElement, camera: Camera2d) {
   g.Frame.new(canvas).render_to_screen(paper_white, (edit pass) => {
@@ -22,5 +26,7 @@ pub fn Picture.draw(self, canvas: HTMLCanvasElement, camera: Camera2d) {
 fn Picture.colour_at(self, at: Vec2) -> Rgb {
   uv = @paper.sheet.uv(at)
   (ground, grain) = (@paper.ground.sample(uv), @paper.grain.sample(uv))
-  paper_white.mix(ground.rgb(), ground.a * (1.04 - grain.r * 0.12))
+  steppe = paper_white.mix(ground.rgb(), ground.a * (1.04 - grain.r * 0.12))
+  strokes = @chalk.dry.sample(uv)
+  steppe * (1 - strokes.a) + strokes.rgb()
 }

@@ -1,0 +1,47 @@
+// Helpers for tests that open the page on a GPU, and look at what it draws.
+import shading { Vec2, direction, vec2 }
+import test_tabs { BrowserTab, TestColor, css, open_blank_tab, wait }
+
+with test_tabs
+
+// The canvas is 576 by 360, so the sheet is 48 by 30 metres, at 12 pixels to the metre.
+pub fn open_steppe() -> BrowserTab {
+  tab = open_blank_tab()
+  tab.add_gpu()
+  tab.resize(576, 360)
+  tab.set_frame_rate(4)
+  tab.visit("/")
+  wait(600ms)
+  tab
+}
+
+pub fn pixel_of(at: Vec2) -> (F64, F64) { (F64(at.x) * 12 + 288, F64(at.y) * 12 + 180) }
+
+pub fn colour_at(tab: BrowserTab, at: Vec2) -> TestColor {
+  (x, y) = pixel_of(at)
+  tab.color_at(css("canvas"), x, y)
+}
+
+// The colours at 40 points that are spread over a disc.
+pub fn colours_near(tab: BrowserTab, at: Vec2, radius: F32) -> List<TestColor> {
+  List.filled_by(
+    40,
+    k => colour_at(tab, at + direction(F32(k) * 2.4) * (radius * (F32(k) / 40).sqrt())),
+  )
+}
+
+// The colour of each pixel on a line.
+pub fn colours_along(tab: BrowserTab, from: Vec2, to: Vec2) -> List<TestColor> {
+  count = ((to - from).length() * 12).to_int_clamped(1, 1000)
+  List.filled_by(count, k => colour_at(tab, from.mix(to, F32(k) / F32(count))))
+}
+
+pub fn is_like(colour: TestColor, hex: Int, slack: Int = 24) -> Bool {
+  (colour.r - (hex >> 16)).abs() <= slack
+    and (colour.g - ((hex >> 8) & 255)).abs() <= slack
+    and (colour.b - (hex & 255)).abs() <= slack
+}
+
+pub fn shows(colours: [TestColor], hex: Int, slack: Int = 24) -> Bool {
+  colours.any(colour => is_like(colour, hex, slack: slack))
+}
