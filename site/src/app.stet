@@ -37,7 +37,7 @@ task play {
     while @is_skipping and not camp.is_packed() { camp.tick() }
     picture.catch_up_with(camp)
     graphics.resize_to_display(canvas)
-    picture.draw(canvas, sheet.fitted_to(aspect_of(canvas)))
+    picture.draw(canvas, sheet.fitted_to(aspect_of(canvas)), camp)
   }
 }
 

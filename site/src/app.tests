@@ -4,6 +4,14 @@ import ./looking { colour_at, colours_along, colours_near, is_like, open_steppe,
 
 with test_tabs
 
+test "the day begins with a whole yurt" {
+  set_time_limit(3m)
+  tab = open_steppe()
+  expect is_like(colour_at(tab, vec2(0, -2.45)), 0xe2651f)
+  expect shows(colours_near(tab, vec2(0, 2.4), 0.4), 0x2a8f94)
+  expect shows(colours_near(tab, vec2(-1.5, -3.8), 0.4), 0xe8e0d2)
+}
+
 test "the packing draws a flower of dry strokes, around a pale circle" {
   set_time_limit(3m)
   tab = open_steppe()

@@ -7,6 +7,7 @@ import ../palette { Season, paper_white, to_light }
 import ../sheet { Sheet }
 import ./chalk { Chalk }
 import ./paper { Paper }
+import ./scene { sketch_of }
 
 pub type Picture { paper: Paper, chalk: Chalk }
 
@@ -16,10 +17,12 @@ pub fn Picture.new(sheet: Sheet, season: Season, pixels_per_metre: F32) -> Pictu
 
 pub fn Picture.catch_up_with(edit self, camp: Camp) { @chalk.add_new(camp.marks, @paper) }
 
-pub fn Picture.draw(self, canvas: HTMLCanvasElement, camera: Camera2d) {
+pub fn Picture.draw(self, canvas: HTMLCanvasElement, camera: Camera2d, camp: Camp) {
+  pixel_size = camera.size.y / F32(max(canvas.height, 1))
   g.Frame.new(canvas).render_to_screen(paper_white, (edit pass) => {
     pass.camera = camera
     pass.fill(pixel => to_light(@colour_at(pixel.position_2d())))
+    sketch_of(camp).draw(edit pass, @paper, pixel_size)
   })
 }
 

@@ -1,0 +1,104 @@
+// Everything that stands on the steppe is sketched afresh for each frame, out of rounded patches of
+// flat colour. As in a Mongolian painting, the ground is seen from above and each thing from its
+// side.
+import gpu
+import graphics as g
+import shading { Quad, Rgb, Rgba, Vec2, saturate, smoothstep, vec2 }
+import ../palette { paint, to_light }
+import ../sheet { home_radius }
+import ./paper { Paper }
+
+pub const ink: Rgb = paint(0x3a2c2a)
+
+// All that's within `radius` of a convex patch. Its corners may coincide, to make a line or a disc.
+// A shape covers those of less `depth`.
+data Shape { a: Vec2, b: Vec2, c: Vec2, d: Vec2, radius: F32, colour: Rgba, depth: F32 }
+
+// Shapes are given with x forward and y up, from the `origin` of the thing that's being drawn.
+// Those at one depth share an outline.
+pub type Sketch {
+  shapes: List<Shape> = [],
+  origin: Vec2 = Vec2.zero(),
+  scale: Vec2 = vec2(1, -1),
+  pub depth: F32 = 0,
+}
+
+pub fn Sketch.new() -> Sketch { Sketch {} }
+
+// Depths from -50 to 50 are kept for the yurt and what's in it.
+pub fn Sketch.stand_at(edit self, at: Vec2, facing: F32 = 1, size: F32 = 1) {
+  (@origin, @scale) = (at, vec2(facing, -1) * size)
+  @depth = at.y + (if at.length() < home_radius { 0 } else if at.y < 0 { -50 } else { 50 })
+}
+
+// The same for something that lies flat, under everyone's feet.
+pub fn Sketch.lie_at(edit self, at: Vec2) { (@origin, @scale, @depth) = (at, vec2(1, 1), -200) }
+
+pub fn Sketch.patch(edit self, corners: [Vec2; 4], colour: Rgb, radius: F32 = 0.03) {
+  @add(corners, radius + 0.03, ink.with_alpha(0.8), @depth - 0.001)
+  @add(corners, radius, colour.opaque(), @depth)
+}
+
+pub fn Sketch.line(edit self, from: Vec2, to: Vec2, radius: F32, colour: Rgb) {
+  @patch([from, from, to, to], colour, radius: radius)
+}
+
+pub fn Sketch.disc(edit self, at: Vec2, radius: F32, colour: Rgb) { @line(at, at, radius, colour) }
+
+// `foot` is the middle of the box's bottom edge.
+pub fn Sketch.box(edit self, foot: Vec2, width: F32, height: F32, colour: Rgb) {
+  (half, up) = (vec2(width / 2, 0), vec2(0, height))
+  @patch([foot - half, foot + half, foot + half + up, foot - half + up], colour)
+}
+
+// A line with no outline.
+pub fn Sketch.stroke(edit self, from: Vec2, to: Vec2, radius: F32, colour: Rgb) {
+  @add([from, from, to, to], radius, colour.opaque(), @depth)
+}
+
+pub fn Sketch.shadow(edit self, from: Vec2, to: Vec2, radius: F32) {
+  @add([from, from, to, to], radius, paint(0x2c3050).with_alpha(0.3), -150)
+}
+
+fn Sketch.add(edit self, corners: [Vec2; 4], radius: F32, colour: Rgba, depth: F32) {
+  (a, b, c, d) = (@place(corners[0]), @place(corners[1]), @place(corners[2]), @place(corners[3]))
+  @shapes.push(Shape { a, b, c, d, radius: radius * @scale.y.abs(), colour, depth })
+}
+
+fn Sketch.place(self, point: Vec2) -> Vec2 { @origin + point * @scale }
+
+pub fn Sketch.draw(self, edit pass: g.RenderPass, paper: Paper, pixel_size: F32) {
+  if @shapes.is_empty() { return }
+  pass.draw_quads(
+    gpu.Buffer.of(@shapes.sorted_by(shape => shape.depth)),
+    :alpha,
+    shape => shape.bounds(pixel_size),
+    (pixel, shape) => {
+      at = pixel.position_2d()
+      tooth = paper.grain.sample(paper.sheet.uv(at)).r
+      coverage = saturate(0.5 - (shape.distance_to(at) - shape.radius) / pixel_size)
+      to_light(shape.colour.rgb() * (0.94 + tooth * 0.12)).with_alpha(shape.colour.a * coverage)
+    },
+  )
+}
+
+fn Shape.bounds(self, margin: F32) -> Quad {
+  (low, high) = (@a.min(@b).min(@c).min(@d), @a.max(@b).max(@c).max(@d))
+  half = (high - low) / 2 + (@radius + margin)
+  Quad { center: low.mix(high, 0.5), across: vec2(half.x, 0), down: vec2(0, half.y) }
+}
+
+// It's negative inside the patch, where a point is on the same side of all four edges.
+fn Shape.distance_to(self, at: Vec2) -> F32 {
+  corners = [@a, @b, @c, @d, @a]
+  var nearest: F32 = 1000, leftmost: F32 = 0, rightmost: F32 = 0
+  for k in 0..4 {
+    (edge, offset) = (corners[k + 1] - corners[k], at - corners[k])
+    along = saturate(offset.dot(edge) / max(edge.length_squared(), 0.000001))
+    nearest = min(nearest, (offset - edge * along).length())
+    (leftmost, rightmost) = (min(leftmost, edge.cross(offset)), max(rightmost, edge.cross(offset)))
+  }
+
+  has_area = (@c - @a).cross(@d - @b).abs() > 0.0001
+  if has_area and (leftmost == 0 or rightmost == 0) { -nearest } else { nearest }
+}
