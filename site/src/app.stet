@@ -6,6 +6,7 @@ import shading { vec2 }
 import ./camp { Camp }
 import ./draw/picture { Picture }
 import ./sheet { Sheet }
+import ./walker { ticks_per_second }
 
 var screen: HTMLCanvasElement? = none
 var has_gpu: Bool? = none
@@ -31,9 +32,18 @@ task play {
   sheet = Sheet(aspect_of(canvas))
   var camp = Camp(sheet, vec2(19, 6), 1)
   var picture = Picture(sheet, :summer, F32(canvas.height) / sheet.size.y)
+  var last_frame = await Window.next_frame(), ticks_due = 0.25
   loop {
-    _ = await Window.next_frame()
-    camp.tick()
+    now = await Window.next_frame()
+
+    // A hidden tab gets no frames, so the gap is limited.
+    ticks_due += min(now - last_frame, 500.0) / 1000.0 * ticks_per_second
+    last_frame = now
+    while ticks_due >= 1.0 {
+      camp.tick()
+      ticks_due -= 1.0
+    }
+
     while @is_skipping and not camp.is_packed() { camp.tick() }
     picture.catch_up_with(camp)
     graphics.resize_to_display(canvas)

@@ -1,6 +1,7 @@
 import shading { vec2 }
 import test_tabs { open_tab, wait }
-import ./looking { colour_at, colours_along, colours_near, is_like, open_steppe, shows }
+import ./draw/people { outfit_of }
+import ./looking { camp_after, colour_at, colours_along, colours_near, is_like, open_steppe, shows }
 
 with test_tabs
 
@@ -10,6 +11,18 @@ test "the day begins with a whole yurt" {
   expect is_like(colour_at(tab, vec2(0, -2.45)), 0xe2651f)
   expect shows(colours_near(tab, vec2(0, 2.4), 0.4), 0x2a8f94)
   expect shows(colours_near(tab, vec2(-1.5, -3.8), 0.4), 0xe8e0d2)
+}
+
+test "each of the family is drawn where they stand, in their own deel" {
+  set_time_limit(3m)
+  tab = open_steppe()
+  wait(8s)
+  for worker in camp_after(8).workers {
+    expect shows(
+      colours_near(tab, worker.walker.at - vec2(0, 1), 0.7),
+      outfit_of(worker.adult).deel,
+    )
+  }
 }
 
 test "the packing draws a flower of dry strokes, around a pale circle" {

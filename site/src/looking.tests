@@ -1,6 +1,8 @@
 // Helpers for tests that open the page on a GPU, and look at what it draws.
 import shading { Vec2, direction, vec2 }
 import test_tabs { BrowserTab, TestColor, css, open_blank_tab, wait }
+import ./camp { Camp }
+import ./sheet { Sheet }
 
 with test_tabs
 
@@ -13,6 +15,14 @@ pub fn open_steppe() -> BrowserTab {
   tab.visit("/")
   wait(600ms)
   tab
+}
+
+// The page's first camp, played here so that a test knows where to look. It's half a second old
+// when open_steppe returns.
+pub fn camp_after(seconds: F64) -> Camp {
+  var camp = Camp(Sheet(1.6), vec2(19, 6), 1)
+  while F64(camp.ticks) < (seconds + 0.5) * 60 { camp.tick() }
+  camp
 }
 
 pub fn pixel_of(at: Vec2) -> (F64, F64) { (F64(at.x) * 12 + 288, F64(at.y) * 12 + 180) }

@@ -5,6 +5,9 @@ import ./sheet { bearing_of, home_radius, turn_between }
 pub const ticks_per_second = 60
 pub const tick_seconds: F32 = 1.0 / 60.0
 
+// From one footprint to the next, in metres.
+pub const pace_length: F32 = 0.95
+
 // Radians in a second.
 const turning_speed: F32 = 7
 
@@ -19,6 +22,11 @@ pub type Walker {
 pub fn Walker.new(at: Vec2) -> Walker { Walker { at, heading: bearing_of(-at) } }
 
 pub fn Walker.distance_to(self, place: Vec2) -> F32 { (place - @at).length() }
+
+// It's 1 for east and -1 for west.
+pub fn Walker.facing(self) -> F32 {
+  if @heading.cos() < 0 { -1 } else { 1 }
+}
 
 pub fn Walker.stand(edit self) { @speed = 0 }
 
@@ -37,7 +45,7 @@ pub fn Walker.head_for(edit self, goal: Vec2, speed: F32) {
 pub fn Walker.go_round_to(edit self, goal: Vec2, speed: F32, berth: F32 = 4.5) {
   (radius, outward) = (@at.length(), @at.normalize_or_zero())
   turn = turn_between(bearing_of(@at), bearing_of(goal))
-  wanted_radius = mix(min(berth, goal.length()), goal.length(), exp(-1.5 * turn.abs()))
+  wanted_radius = mix(min(berth, goal.length()), goal.length(), exp(-2.2 * turn.abs()))
 
   // Coming in is more urgent than going out, or the curve could stray off a narrow sheet.
   out = (wanted_radius - radius) * (if wanted_radius < radius { 2.5 } else { 1 })

@@ -8,7 +8,7 @@ import ./pieces { Adult, Cargo, Place }
 import ./walker { Walker }
 
 const speed: F32 = 3.4
-const ticks_to_handle = 22
+pub const ticks_to_handle = 26
 const ticks_to_tie = 200
 
 // What the workers share. `laid` says where each pole was put down on the grass.
@@ -16,17 +16,20 @@ pub data Yard { packing: Packing, carts: List<Cart>, laid: Map<Size, Vec2> = Map
 
 pub fn Yard.cart(self, cargo: Cargo) -> Cart { @carts[Int(cargo)] }
 
-// `effort` counts the ticks that have gone into lifting or tying something.
+// `effort` counts the ticks that have gone into lifting or tying something. `train` is a chain of
+// places that trails behind, for a load that's dragged.
 pub type Worker {
   pub readonly adult: Adult,
   pub readonly walker: Walker,
   pub readonly effort: Int = 0,
+  pub readonly train: [Vec2; 6],
+  picked_up_at: F32 = 0,
   steps: List<Step> = [],
   brush: Brush,
 }
 
 pub fn Worker.new(adult: Adult, at: Vec2) -> Worker {
-  Worker { adult, walker: Walker(at), brush: Brush(Walker(at)) }
+  Worker { adult, walker: Walker(at), train: [at; 6], brush: Brush(Walker(at)) }
 }
 
 pub fn Worker.is_free(self) -> Bool { @steps.is_empty() }
@@ -37,17 +40,34 @@ pub fn Worker.tick(edit self, edit yard: Yard) {
   @walker.stand()
   step = @steps.first() else return @stay_with_a_cart(yard)
   if @work_on(step, edit yard) {
-    _ = @steps.remove(0)
+    if @steps.remove(0) is :pick_up(_) {
+      (@train, @picked_up_at) = ([@walker.at; 6], @walker.walked)
+    }
+
     @effort = 0
   }
+
+  @pull_train()
 }
+
+fn Worker.pull_train(edit self) {
+  var ahead = @walker.at
+  for edit link in @train {
+    link = ahead + (link - ahead).normalize_or_zero() * min((link - ahead).length(), 0.45)
+    ahead = link
+  }
+}
+
+// How far the worker has walked since last picking something up.
+pub fn Worker.carried_for(self) -> F32 { @walker.walked - @picked_up_at }
+
+pub fn Worker.is_on_a_route(self) -> Bool { @steps.first() is some(:go_straight_to(_)) }
 
 // A load bears down while it's dragged along its route, and is held clear on the way to the cart.
 pub fn Worker.paint(edit self, packing: Packing) -> Mark? {
   load = packing.carried_by(@adult)
   piece = load.first() else return @brush.follow(@walker, :dust, 1)
-  is_dragging = @steps.first() is some(:go_straight_to(_))
-  pressure = if is_dragging { 1 } else { 0.36 + F32(load.size) * 0.05 }
+  pressure = if @is_on_a_route() { 1 } else { 0.36 + F32(load.size) * 0.05 }
   @brush.follow(@walker, pigment_of(piece), pressure)
 }
 

@@ -5,6 +5,7 @@ import shading { Rgb, Vec2, floor, fract, mix, modulo, noise, smoothstep, transp
 import ../brush { Mark, Pattern, Touch }
 import ../palette { dry_colour, paint }
 import ../sheet { Sheet, home_radius }
+import ../walker { pace_length }
 import ./paper { Paper, extent }
 
 // The texture is premultiplied, and has the first `drawn` marks.
@@ -90,7 +91,7 @@ fn crosshatch(bristle: Bristle, tooth: F32) -> F32 {
 }
 
 fn footprints(bristle: Bristle) -> F32 {
-  paces = bristle.along / 0.62
+  paces = bristle.along / pace_length
   foot = modulo(floor(paces), 2) - 0.5
-  smoothstep(1, 0.5, vec2((fract(paces) - 0.5) * 4.5, (bristle.across - foot) * 3.2).length()) * 0.2
+  smoothstep(1, 0.5, vec2((fract(paces) - 0.5) * 6, (bristle.across - foot) * 3.2).length()) * 0.2
 }

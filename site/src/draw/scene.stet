@@ -1,12 +1,21 @@
 // Sketches the camp as it is at this moment. The Packing says where each piece is drawn.
 import ../camp { Camp }
+import ./carrying { add_laid_pole, add_worker }
 import ./sketch { Sketch }
 import ./yurt
 
 pub fn sketch_of(camp: Camp) -> Sketch {
   var sketch = Sketch()
-  for piece in camp.yard.packing.pieces {
+  packing = camp.yard.packing
+  for id, piece in packing.pieces {
     if piece.place == :standing { yurt.add_piece(edit sketch, piece, 1) }
+    if piece.place == :on_grass and camp.yard.laid.get(id) is some(at) {
+      add_laid_pole(edit sketch, at)
+    }
+  }
+
+  for worker in camp.workers {
+    add_worker(edit sketch, worker, packing.carried_by(worker.adult))
   }
 
   sketch

@@ -130,6 +130,14 @@ fn add_lattice(edit sketch: Sketch, piece: Piece, left: F32) {
   }
 }
 
+pub fn add_folded_lattice(edit sketch: Sketch, foot: Vec2) {
+  for k in -4..3 {
+    start = foot + vec2(F32(k) * 0.2, 0)
+    sketch.stroke(start, start + vec2(0.5, 0.5), 0.035, willow)
+    sketch.stroke(start + vec2(0, 0.5), start + vec2(0.5, 0), 0.035, willow * 0.7)
+  }
+}
+
 fn add_crown_on_posts(edit sketch: Sketch) {
   add_crown(edit sketch, vec2(0, crown_height))
   sketch.depth = 0
