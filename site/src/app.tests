@@ -25,6 +25,23 @@ test "each of the family is drawn where they stand, in their own deel" {
   }
 }
 
+test "the carts wait empty behind their camels, and end up piled with their own loads" {
+  set_time_limit(3m)
+  tab = open_steppe()
+  carts = camp_after(0).yard.carts.map(cart => cart.walker.at)
+  loads = [0xf6dcb4, 0x96502f, 0x2f9a9c]
+  for k, coat in [0xc98f52, 0xead6b0, 0xa06a42] {
+    expect shows(colours_near(tab, carts[k] + vec2(2.6, -1.2), 0.5), coat, slack: 12)
+    expect not shows(colours_near(tab, carts[k] + vec2(0, -1.6), 0.5), loads[k], slack: 16)
+  }
+
+  tab.click("Skip ahead")
+  wait(250ms)
+  for k, load in loads {
+    expect shows(colours_near(tab, carts[k] + vec2(0, -1.6), 0.5), load, slack: 16)
+  }
+}
+
 test "the packing draws a flower of dry strokes, around a pale circle" {
   set_time_limit(3m)
   tab = open_steppe()

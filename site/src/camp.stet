@@ -7,6 +7,7 @@ import ./packing { Packing }
 import ./pieces { Adult, Cargo }
 import ./routes { Lean }
 import ./sheet { Sheet, door_bearing }
+import ./walker { tick_seconds }
 import ./worker { Worker, Yard }
 
 pub type Camp {
@@ -33,6 +34,8 @@ pub fn Camp.new(sheet: Sheet, carts_at: Vec2, seed: Int) -> Camp {
     seed,
   }
 }
+
+pub fn Camp.seconds(self) -> F32 { F32(@ticks) * tick_seconds }
 
 pub fn Camp.is_packed(self) -> Bool { @yard.packing.is_done() }
 

@@ -1,5 +1,6 @@
 // Sketches the camp as it is at this moment. The Packing says where each piece is drawn.
 import ../camp { Camp }
+import ./caravan { add_cart }
 import ./carrying { add_laid_pole, add_worker }
 import ./sketch { Sketch }
 import ./yurt
@@ -14,6 +15,7 @@ pub fn sketch_of(camp: Camp) -> Sketch {
     }
   }
 
+  for cart in camp.yard.carts { add_cart(edit sketch, cart, packing, camp.seconds()) }
   for worker in camp.workers {
     add_worker(edit sketch, worker, packing.carried_by(worker.adult))
   }
