@@ -17,7 +17,14 @@ test "each of the family is drawn where they stand, in their own deel" {
   set_time_limit(3m)
   tab = open_steppe()
   wait(8s)
-  for worker in camp_after(8).workers {
+  camp = camp_after(8)
+  expect shows(
+    colours_near(tab, camp.play.child.walker.at - vec2(0, 0.6), 0.4),
+    0xe0447c,
+    slack: 14,
+  )
+  expect shows(colours_near(tab, camp.play.dog.walker.at - vec2(0, 0.5), 0.3), 0x2b2528, slack: 8)
+  for worker in camp.workers {
     expect shows(
       colours_near(tab, worker.walker.at - vec2(0, 1), 0.7),
       outfit_of(worker.adult).deel,

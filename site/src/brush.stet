@@ -18,6 +18,8 @@ pub table Pigment | half_width: F32 | pattern: Pattern {
   madder          | 0.42            | :bristles
   saffron         | 0.42            | :bristles
   turquoise       | 0.42            | :bristles
+  child_pink      | 0.06            | :bristles
+  dog_blue        | 0.05            | :bristles
 }
 
 pub fn pigment_of(piece: Piece) -> Pigment {

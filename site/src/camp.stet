@@ -5,6 +5,7 @@ import ./carts { Cart, place_in_line }
 import ./chores { Chore }
 import ./packing { Packing }
 import ./pieces { Adult, Cargo }
+import ./play { Play }
 import ./routes { Lean }
 import ./sheet { Sheet, door_bearing }
 import ./walker { tick_seconds }
@@ -14,6 +15,7 @@ pub type Camp {
   pub readonly sheet: Sheet,
   pub readonly yard: Yard,
   pub readonly workers: List<Worker>,
+  pub readonly play: Play = Play(),
   pub readonly marks: List<Mark> = [],
   pub readonly ticks: Int = 0,
   chores: List<Chore>,
@@ -60,7 +62,19 @@ pub fn Camp.tick(edit self) {
     if worker.paint(@yard.packing) is some(mark) { @marks.push(mark) }
   }
 
+  @let_the_young_play()
   @yard.packing.let_it_rain()
+}
+
+// They're called in when only the last few chores are left.
+fn Camp.let_the_young_play(edit self) {
+  if @chores.size > 4 {
+    @play.romp(@sheet, @ticks, @seed)
+  } else {
+    @play.come_to(@yard.cart(:household))
+  }
+
+  @play.paint(edit @marks)
 }
 
 // A route is planned as its chore begins, so moving a cart bends all the trips that are yet to

@@ -63,10 +63,12 @@ test "while the walls stand, the only way in is the door" {
 
 // Where everyone is, and the colour that they ought to be leaving.
 fn footing(camp: Camp) -> List<(Vec2, Pigment)> {
-  camp.workers.map(worker => {
+  adults = camp.workers.map(worker => {
     load = camp.yard.packing.pieces.first_where(piece => piece.place == :carried(worker.adult))
     (worker.walker.at, load.map(piece => pigment_of(piece)) else Pigment.dust)
   })
+
+  adults + [(camp.play.child.walker.at, :child_pink), (camp.play.dog.walker.at, :dog_blue)]
 }
 
 test "every mark carries on somebody's own trail, and every journey leaves one" {

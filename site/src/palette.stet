@@ -13,16 +13,18 @@ pub table Season | title: Str    | grass: u32 | earth: u32 | wet_grass: u32 | we
 pub fn Season.next(self) -> Season { Season.all[(Int(self) + 1) % Season.all.size] }
 
 pub table dry_colour(pigment: Pigment) -> u32 {
-  :dust      => 0x5d5646
-  :horsehair => 0x33282c
-  :cream     => 0xfbf3dc
-  :ivory     => 0xf6dcb4
-  :orange    => 0xe8681f
-  :willow    => 0x8a4038
-  :indigo    => 0x3b4f86
-  :madder    => 0xbd3440
-  :saffron   => 0xf0b02c
-  :turquoise => 0x2f9a9c
+  :dust       => 0x5d5646
+  :horsehair  => 0x33282c
+  :cream      => 0xfbf3dc
+  :ivory      => 0xf6dcb4
+  :orange     => 0xe8681f
+  :willow     => 0x8a4038
+  :indigo     => 0x3b4f86
+  :madder     => 0xbd3440
+  :saffron    => 0xf0b02c
+  :turquoise  => 0x2f9a9c
+  :child_pink => 0xe8558c
+  :dog_blue   => 0x4a7fd0
 }
 
 pub fn paint(hex: u32) -> Rgb {

@@ -25,6 +25,29 @@ pub fn add_camel(edit sketch: Sketch, at: Vec2, walker: Walker, coat: Rgb, time:
   sketch.stroke(head + vec2(0.1, 0.02), head + vec2(0.11, 0.02), 0.02, ink)
 }
 
+// A black and tan herding dog, with its tail curled over its back.
+pub fn add_dog(edit sketch: Sketch, walker: Walker, time: F32) {
+  (black, tan) = (paint(0x2b2528), paint(0xc98a4a))
+  sketch.stand_at(walker.at, facing: walker.facing(), size: 1.15)
+  sketch.shadow(vec2(-0.3, 0), vec2(0.3, 0), 0.1)
+  add_legs(
+    edit sketch,
+    Vec2.zero(),
+    vec2(0.22, 0.36),
+    (walker.walked * 4).sin() * saturate(walker.speed) * 1.6,
+    tan,
+  )
+
+  tail = vec2(-0.38 + (time * 11).sin() * 0.05, 0.68)
+  sketch.line(vec2(-0.32, 0.48), tail, 0.045, black)
+  sketch.line(tail, tail + vec2(0.12, 0.03), 0.05, tan)
+  sketch.line(vec2(-0.2, 0.42), vec2(0.2, 0.43), 0.15, black)
+  sketch.disc(vec2(0.29, 0.42), 0.08, paint(0xf3e8d2))
+  sketch.line(vec2(0.4, 0.59), vec2(0.55, 0.57), 0.055, tan)
+  sketch.disc(vec2(0.35, 0.63), 0.125, black)
+  sketch.stroke(vec2(0.4, 0.67), vec2(0.41, 0.67), 0.02, tan)
+}
+
 // `hip` is where the front legs start, and the back ones mirror it.
 fn add_legs(edit sketch: Sketch, at: Vec2, hip: Vec2, swing: F32, coat: Rgb) {
   for k in 0..4 {

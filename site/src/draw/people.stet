@@ -45,6 +45,12 @@ pub fn add_person(edit sketch: Sketch, walker: Walker, outfit: Outfit, pose: Pos
   add_arm(edit sketch, shoulder, pose.hands else vec2(-swing * 0.3, 0.82), deel)
 }
 
+pub fn add_child(edit sketch: Sketch, walker: Walker) {
+  outfit = Outfit { deel: 0xe0447c, sash: 0xfbe9a0, headwear: :bare, size: 0.74 }
+  pose = if walker.speed == 0 { Pose { stoop: 0.7, hands: vec2(0.5, 0.75) } } else { Pose {} }
+  add_person(edit sketch, walker, outfit, pose)
+}
+
 fn add_leg(edit sketch: Sketch, hip: Vec2, swing: F32) {
   heel = vec2(swing * 0.32, 0.05 + max(-swing, 0) * 0.07)
   sketch.line(hip, heel, 0.045, ink)

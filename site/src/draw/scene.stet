@@ -1,7 +1,9 @@
 // Sketches the camp as it is at this moment. The Packing says where each piece is drawn.
 import ../camp { Camp }
+import ./animals { add_dog }
 import ./caravan { add_cart }
 import ./carrying { add_laid_pole, add_worker }
+import ./people { add_child }
 import ./sketch { Sketch }
 import ./yurt
 
@@ -15,6 +17,8 @@ pub fn sketch_of(camp: Camp) -> Sketch {
     }
   }
 
+  add_child(edit sketch, camp.play.child.walker)
+  add_dog(edit sketch, camp.play.dog.walker, camp.seconds())
   for cart in camp.yard.carts { add_cart(edit sketch, cart, packing, camp.seconds()) }
   for worker in camp.workers {
     add_worker(edit sketch, worker, packing.carried_by(worker.adult))

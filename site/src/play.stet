@@ -1,0 +1,61 @@
+// The youngest and the dog, who have no chores, and scribble through everyone else's.
+import math { tau }
+import shading { Vec2, direction, mix, noise, random, smoothstep, vec2 }
+import ./brush { Brush, Mark, Pigment }
+import ./carts { Cart }
+import ./sheet { Sheet, home_radius }
+import ./walker { Walker, tick_seconds, ticks_per_second }
+
+// The child runs for the first part of each game, and then stops to look at something in the grass.
+const ticks_in_a_game = 19 * ticks_per_second
+const ticks_of_running = 8 * ticks_per_second
+
+// `twirl` is the way that a sudden fancy pulls. It keeps turning, which is what makes the loops.
+pub type Playmate { pub readonly walker: Walker, brush: Brush, pigment: Pigment, twirl: F32 = 0 }
+
+pub type Play { pub readonly child: Playmate, pub readonly dog: Playmate }
+
+pub fn Play.new() -> Play {
+  Play { child: playmate(vec2(2.2, 5.6), :child_pink), dog: playmate(vec2(3.8, 6), :dog_blue) }
+}
+
+fn playmate(at: Vec2, pigment: Pigment) -> Playmate {
+  Playmate { walker: Walker(at), brush: Brush(Walker(at)), pigment }
+}
+
+pub fn Play.romp(edit self, sheet: Sheet, ticks: Int, seed: Int) {
+  (game, ticks_played) = (ticks / ticks_in_a_game, ticks % ticks_in_a_game)
+  bearing = 2.6 + F32(game) * 0.85
+  goal = direction(bearing) * mix(7, sheet.reach(bearing, 3), random(seed + game).sqrt())
+  fancy = noise(vec2(F32(ticks) * 0.012, F32(seed % 100)))
+
+  @child.walker.stand()
+  @dog.walker.stand()
+  if ticks_played < ticks_of_running { @child.scamper_to(goal, 2.9, 1.6 + fancy * 3.6, sheet) }
+  if ticks_played < ticks_of_running or @dog.walker.distance_to(@child.walker.at) > 1.6 {
+    @dog.scamper_to(@child.walker.at, 4, fancy * 4 - 5.5, sheet)
+  }
+}
+
+fn Playmate.scamper_to(edit self, goal: Vec2, speed: F32, twirl_speed: F32, sheet: Sheet) {
+  at = @walker.at
+  @twirl = (@twirl + twirl_speed * tick_seconds) % tau
+  from_home = smoothstep(home_radius + 2.2, home_radius + 0.8, at.length())
+  from_edge = smoothstep(3, 1, sheet.depth_of(at))
+  way = (goal - at).normalize_or_zero() * 0.72
+    + direction(@twirl)
+    + at.normalize_or_zero().rotate(vec2(3, 1)) * (from_home - from_edge)
+  @walker.head_for(at + way, speed)
+}
+
+pub fn Play.come_to(edit self, cart: Cart) {
+  @child.walker.keep_up_with(cart.beside(-1.5), 3.2)
+  @dog.walker.keep_up_with(cart.beside(-2.4), 4)
+}
+
+pub fn Play.paint(edit self, edit marks: List<Mark>) {
+  if @child.paint() is some(mark) { marks.push(mark) }
+  if @dog.paint() is some(mark) { marks.push(mark) }
+}
+
+fn Playmate.paint(edit self) -> Mark? { @brush.follow(@walker, @pigment, 0.9) }
