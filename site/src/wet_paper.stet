@@ -1,0 +1,100 @@
+// How water and pigment pass between the cells of the paper. This runs on the GPU, but it's all in
+// whole numbers, so its claims hold there too. Shaders propose how things should flow, and these
+// methods decide.
+
+pub const most = 1_000_000
+pub const fully_lifted = 256
+
+pub type Amount = u32 where it <= most
+pub type Lifted = u32 where it <= fully_lifted
+
+// A share is in 1024ths, so a cell can't give its four neighbours more than it has.
+pub type Share = u32 where it <= 256
+
+// What a cell offers to each of its neighbours.
+pub data Shares { west: Share = 0, east: Share = 0, north: Share = 0, south: Share = 0 }
+
+// Pigment is measured by how much of the red, green and blue light it takes out.
+pub data Wash { water: Amount = 0, red: Amount = 0, green: Amount = 0, blue: Amount = 0 }
+
+// `lifted` says how much of the chalk here has dissolved into the `wash`.
+pub type Cell {
+  pub readonly has_had_rain: Bool = false,
+  pub readonly lifted: Lifted = 0,
+  pub readonly wash: Wash = Wash {},
+  pub shares: Shares = Shares {},
+}
+  // Where no rain has landed, no chalk has dissolved, and no water or pigment has run in.
+  claim if not @has_had_rain { @lifted == 0 and @wash == Wash {} }
+
+pub fn Cell.dry() -> Cell {
+  claim not result.has_had_rain
+
+  Cell {}
+}
+
+pub fn Cell.catch_rain(edit self, water: Amount) {
+  claim @has_had_rain == (old @has_had_rain or water > 0)
+
+  if water == 0 { return }
+  @has_had_rain = true
+  @wash.water = min(@wash.water + water, most)
+}
+
+pub fn Cell.evaporate(edit self, water: Amount) {
+  claim @has_had_rain == old @has_had_rain
+
+  @wash.water -= min(water, @wash.water)
+}
+
+// Lifts up to `wanted` more of the chalk, all of which would make the pigment in `chalk`.
+pub fn Cell.dissolve(edit self, chalk: Wash, wanted: Lifted) {
+  claim @has_had_rain == old @has_had_rain
+  claim if old @wash.water > 0 { @lifted == min(old @lifted + wanted, fully_lifted) }
+
+  if @wash.water == 0 { return }
+  part = min(wanted, fully_lifted - @lifted)
+  @lifted += part
+  @wash.red = min(@wash.red + chalk.red * part / fully_lifted, most)
+  @wash.green = min(@wash.green + chalk.green * part / fully_lifted, most)
+  @wash.blue = min(@wash.blue + chalk.blue * part / fully_lifted, most)
+}
+
+// What this cell becomes once it has traded shares with its neighbours.
+pub fn Cell.run(self, west: Cell, east: Cell, north: Cell, south: Cell) -> Cell {
+  claim result.has_had_rain == @has_had_rain
+
+  // A lone drop keeps all that it has.
+  claim if [west, east, north, south].all(cell => not cell.has_had_rain) { result.wash == @wash }
+
+  if not @has_had_rain { return self }
+  around = Neighbours { west, east, north, south }
+  wash = Wash {
+    water: @traded(around, held => held.water),
+    red: @traded(around, held => held.red),
+    green: @traded(around, held => held.green),
+    blue: @traded(around, held => held.blue),
+  }
+
+  Cell { ..self, wash }
+}
+
+data Neighbours { west: Cell, east: Cell, north: Cell, south: Cell }
+
+inline fn Cell.traded(self, around: Neighbours, of: pure fn(Wash) -> Amount) -> Amount {
+  Neighbours { west, east, north, south } = around
+  own = of(@wash)
+  given = west.accepted(own, @shares.west)
+    + east.accepted(own, @shares.east)
+    + north.accepted(own, @shares.north)
+    + south.accepted(own, @shares.south)
+  received = @accepted(of(west.wash), west.shares.east)
+    + @accepted(of(east.wash), east.shares.west)
+    + @accepted(of(north.wash), north.shares.south)
+    + @accepted(of(south.wash), south.shares.north)
+  min(own - given + received, most)
+}
+
+fn Cell.accepted(self, amount: Amount, share: Share) -> u32 {
+  if @has_had_rain { amount * share / 1024 } else { 0 }
+}
