@@ -30,7 +30,7 @@ task play {
 
   graphics.resize_to_display(canvas)
   sheet = Sheet(aspect_of(canvas))
-  var camp = Camp(sheet, vec2(19, 6), 1)
+  var camp = Camp(sheet, vec2(19, 6), 3.6, 1)
   var picture = Picture(sheet, :summer, F32(canvas.height) / sheet.size.y)
   var last_frame = await Window.next_frame(), ticks_due = 0.25
   loop {

@@ -8,6 +8,7 @@ import ./pieces { Adult, Cargo }
 import ./play { Play }
 import ./routes { Lean }
 import ./sheet { Sheet, door_bearing }
+import ./storm { Storm, ticks_per_beat }
 import ./walker { tick_seconds }
 import ./worker { Worker, Yard }
 
@@ -16,13 +17,14 @@ pub type Camp {
   pub readonly yard: Yard,
   pub readonly workers: List<Worker>,
   pub readonly play: Play = Play(),
+  pub readonly storm: Storm,
   pub readonly marks: List<Mark> = [],
   pub readonly ticks: Int = 0,
   chores: List<Chore>,
   seed: Int,
 }
 
-pub fn Camp.new(sheet: Sheet, carts_at: Vec2, seed: Int) -> Camp {
+pub fn Camp.new(sheet: Sheet, carts_at: Vec2, storm_from: F32, seed: Int) -> Camp {
   packing = Packing()
   carts = Cargo.all.map(cargo => Cart(cargo, place_in_line(cargo, carts_at, sheet), sheet))
   workers = Adult.all.map(
@@ -33,6 +35,7 @@ pub fn Camp.new(sheet: Sheet, carts_at: Vec2, seed: Int) -> Camp {
     chores: chores.all_of(packing.pieces),
     yard: Yard { packing, carts },
     workers,
+    storm: Storm(sheet, storm_from, seed),
     seed,
   }
 }
@@ -47,6 +50,25 @@ pub fn Camp.send_cart(edit self, cargo: Cargo, to: Vec2) {
 
 pub fn Camp.gather_carts(edit self, at: Vec2) {
   for cargo in Cargo.all { @send_cart(cargo, place_in_line(cargo, at, @sheet)) }
+}
+
+// The number of beats for which it has rained.
+pub fn Camp.beat(self) -> Int {
+  claim if result != 0 {
+    every piece in @yard.packing.pieces { piece.place == :loaded }
+  }
+
+  @yard.packing.rain_ticks / ticks_per_beat
+}
+
+// The storm can be moved until it breaks.
+pub fn Camp.turn_storm(edit self, bearing: F32) {
+  if not @is_packed() { @storm.bearing = bearing }
+}
+
+// The viewer's drops have to wait for the last knot, like any others.
+pub fn Camp.sprinkle(edit self, at: Vec2) {
+  if @is_packed() { @storm.sprinkle(@beat() + 1, at) }
 }
 
 pub fn Camp.tick(edit self) {

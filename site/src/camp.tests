@@ -33,7 +33,7 @@ test "a cart that's led away in the middle of loading is followed" {
 }
 
 fn expect_all_delivered(sheet: Sheet, seed: Int, whims: [Whim]) {
-  var camp = Camp(sheet, vec2(18, 6), seed)
+  var camp = Camp(sheet, vec2(18, 6), 0, seed)
   while not camp.is_packed() {
     before = camp.yard.packing.pieces
     tick_with(edit camp, whims)
@@ -50,7 +50,7 @@ fn expect_all_delivered(sheet: Sheet, seed: Int, whims: [Whim]) {
 
 test "while the walls stand, the only way in is the door" {
   seed = each(0..4)
-  var camp = Camp(Sheet(1.6), direction(F32(seed) * 1.7) * 20, seed)
+  var camp = Camp(Sheet(1.6), direction(F32(seed) * 1.7) * 20, 0, seed)
   while camp.yard.packing.pieces.all(piece => piece.kind != :lattice or piece.place == :standing) {
     camp.tick()
     for worker in camp.workers {
@@ -72,7 +72,7 @@ fn footing(camp: Camp) -> List<(Vec2, Pigment)> {
 }
 
 test "every mark carries on somebody's own trail, and every journey leaves one" {
-  var camp = Camp(Sheet(1.6), vec2(each(18.0, -9.0), 6), 1)
+  var camp = Camp(Sheet(1.6), vec2(each(18.0, -9.0), 6), 0, 1)
   var trail_ends = footing(camp).map(foot => foot.0)
   while camp.yard.packing.rain_ticks < 600 {
     (before, mark_count) = (footing(camp), camp.marks.size)
@@ -91,4 +91,21 @@ test "every mark carries on somebody's own trail, and every journey leaves one" 
   }
 
   expect Pigment.all.all(pigment => camp.marks.any(mark => mark.pigment == pigment))
+}
+
+test "the first drop falls within a second of the last knot, and the storm then holds its course" {
+  var camp = Camp(Sheet(1.6), vec2(18, 6), 0, 1)
+  camp.turn_storm(3)
+  camp.sprinkle(vec2(5, 5))
+  while not camp.is_packed() {
+    expect camp.beat() == 0
+    tick_with(edit camp, [])
+  }
+
+  camp.turn_storm(1)
+  for _ in 0..ticks_per_second { camp.tick() }
+  drops = List
+    .filled_by(camp.beat() + 1, beat => camp.storm.drops(beat))
+    .flat_map(some_drops => some_drops)
+  expect not drops.is_empty() and drops.all(drop => drop.at.x < -10)
 }

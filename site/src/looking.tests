@@ -20,7 +20,7 @@ pub fn open_steppe() -> BrowserTab {
 // The page's first camp, played here so that a test knows where to look. It's half a second old
 // when open_steppe returns.
 pub fn camp_after(seconds: F64) -> Camp {
-  var camp = Camp(Sheet(1.6), vec2(19, 6), 1)
+  var camp = Camp(Sheet(1.6), vec2(19, 6), 3.6, 1)
   while F64(camp.ticks) < (seconds + 0.5) * 60 { camp.tick() }
   camp
 }

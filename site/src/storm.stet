@@ -1,0 +1,65 @@
+// The storm, which waits off one edge of the sheet and then crosses it. Its drops are worked out
+// from the beat that they land on, so they can be drawn falling beforehand, or be painted again.
+import shading { Vec2, direction, noise, random, vec2 }
+import ./sheet { Sheet }
+import ./walker { ticks_per_second }
+
+// Rain lands, and paint runs, once in each beat.
+pub const beats_per_second = 20
+pub const ticks_per_beat = ticks_per_second / beats_per_second
+pub const beats_to_cross = 30 * beats_per_second
+const beats_to_dry = 10 * beats_per_second
+
+// From the first scattered drops to the last, in metres.
+const depth: F32 = 20
+const drops_per_square_metre: F32 = 2.7
+
+pub data Drop { at: Vec2, radius: F32 }
+
+// `bearing` is the side that it comes from. `sprinkles` has the viewer's own drops, by their beats.
+pub type Storm { sheet: Sheet, seed: Int, pub bearing: F32, sprinkles: Map<Int, Vec2> = Map() }
+
+pub fn Storm.new(sheet: Sheet, bearing: F32, seed: Int) -> Storm { Storm { sheet, bearing, seed } }
+
+pub fn Storm.wind(self) -> Vec2 { -direction(@bearing) }
+
+// How long the sheet is, when it's measured in some direction.
+fn Storm.span(self, way: Vec2) -> F32 { way.abs().dot(@sheet.size) }
+
+// How far downwind of the home the heaviest rain is falling.
+pub fn Storm.middle(self, beat: F32) -> F32 {
+  (beat / beats_to_cross - 0.5) * (@span(@wind()) + depth * 0.6)
+}
+
+pub fn Storm.drops(self, beat: Int) -> List<Drop> {
+  wind = @wind()
+  area = @span(wind.perpendicular()) * (@middle(1) - @middle(0))
+  count = if 0 < beat <= beats_to_cross {
+    (area * drops_per_square_metre).to_int_clamped(0, 63)
+  } else {
+    0
+  }
+
+  var drops = List.filled_by(count, k => @drop(beat, @seed + (beat * 64 + k) * 5))
+  if @sprinkles.get(beat) is some(at) { drops.push(Drop { at, radius: 0.7 + random(beat) * 0.9 }) }
+  drops.filter(drop => @sheet.depth_of(drop.at) > -drop.radius)
+}
+
+// The rain is thickest, and its drops are fattest, in the middle of the band.
+fn Storm.drop(self, beat: Int, seed: Int) -> Drop {
+  wind = @wind()
+  across = (random(seed) - 0.5) * @span(wind.perpendicular())
+  lead = random(seed + 1) - random(seed + 2)
+  along =
+    @middle(F32(beat)) + lead * depth / 2 + noise(vec2(across * 0.16, F32(beat) * 0.004)) * 6 - 3
+  radius = 0.13 + random(seed + 3).powi(3) * 2.5 * (1 - lead.abs())
+  Drop { at: wind * along + wind.perpendicular() * across, radius }
+}
+
+pub fn Storm.sprinkle(edit self, beat: Int, at: Vec2) { @sprinkles[beat] = at }
+
+// Whether any of the paper may still be wet.
+pub fn Storm.is_wet(self, beat: Int) -> Bool {
+  0 < beat <= beats_to_cross + beats_to_dry
+    or @sprinkles.any((landed, _) => landed <= beat <= landed + beats_to_dry)
+}
