@@ -1,7 +1,10 @@
 import shading { vec2 }
 import test_tabs { open_tab, wait }
 import ./draw/people { outfit_of }
-import ./looking { camp_after, colour_at, colours_along, colours_near, is_like, open_steppe, shows }
+import ./looking {
+  camp_after, colour_at, colours_along, colours_near, is_like, open_steppe, shows, vividness,
+  wait_unseen,
+}
 
 with test_tabs
 
@@ -62,6 +65,21 @@ test "the packing draws a flower of dry strokes, around a pale circle" {
   expect shows(colours_along(tab, vec2(13, -4), vec2(13, 2)), 0xe8681f)
   expect colours_near(tab, vec2(0, 0), 2.9).all(colour => is_like(colour, 0xf0ead9, slack: 10))
   expect is_like(colour_at(tab, vec2(-21, -11)), 0xa8aa8a)
+}
+
+test "the rain wets the strokes on its own side first, and leaves the rest exactly as they were" {
+  set_time_limit(8m)
+  tab = open_steppe()
+  tab.click("Skip ahead")
+  wait(500ms)
+  far_side = colours_along(tab, vec2(12, 1), vec2(12, 6))
+  near_side = colours_along(tab, vec2(-12, -3), vec2(-7, -3))
+
+  wait_unseen(tab, 12s)
+  expect colours_along(tab, vec2(12, 1), vec2(12, 6)) == far_side
+  soaked = colours_along(tab, vec2(-12, -3), vec2(-7, -3))
+  expect soaked.sum(vividness) > near_side.sum(vividness) * 5 / 4
+  expect colours_near(tab, vec2(-15, -5), 1.5).count(colour => colour.b > colour.r + 40) > 30
 }
 
 test "a browser without WebGPU is told so" {

@@ -55,3 +55,15 @@ pub fn is_like(colour: TestColor, hex: Int, slack: Int = 24) -> Bool {
 pub fn shows(colours: [TestColor], hex: Int, slack: Int = 24) -> Bool {
   colours.any(colour => is_like(colour, hex, slack: slack))
 }
+
+pub fn vividness(colour: TestColor) -> Int {
+  max(max(colour.r, colour.g), colour.b) - min(min(colour.r, colour.g), colour.b)
+}
+
+// Only the last half second is drawn, which is quicker. Any marks that are made before it are lost.
+pub fn wait_unseen(tab: BrowserTab, time: Duration) {
+  tab.set_gpu_drawing(false)
+  wait(time - 500ms)
+  tab.set_gpu_drawing(true)
+  wait(500ms)
+}

@@ -25,8 +25,8 @@ fn playmate(at: Vec2, pigment: Pigment) -> Playmate {
 
 pub fn Play.romp(edit self, sheet: Sheet, ticks: Int, seed: Int) {
   (game, ticks_played) = (ticks / ticks_in_a_game, ticks % ticks_in_a_game)
-  bearing = 2.6 + F32(game) * 0.85
-  goal = direction(bearing) * mix(7, sheet.reach(bearing, 3), random(seed + game).sqrt())
+  bearing = 2.3 + F32(game) * 0.48
+  goal = direction(bearing) * mix(6, sheet.reach(bearing, 2), random(seed + game).pow(0.35))
   fancy = noise(vec2(F32(ticks) * 0.012, F32(seed % 100)))
 
   @child.walker.stand()
@@ -42,7 +42,7 @@ fn Playmate.scamper_to(edit self, goal: Vec2, speed: F32, twirl_speed: F32, shee
   @twirl = (@twirl + twirl_speed * tick_seconds) % tau
   from_home = smoothstep(home_radius + 2.2, home_radius + 0.8, at.length())
   from_edge = smoothstep(3, 1, sheet.depth_of(at))
-  way = (goal - at).normalize_or_zero() * 0.72
+  way = (goal - at).normalize_or_zero() * 0.8
     + direction(@twirl)
     + at.normalize_or_zero().rotate(vec2(3, 1)) * (from_home - from_edge)
   @walker.head_for(at + way, speed)

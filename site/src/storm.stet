@@ -45,14 +45,14 @@ pub fn Storm.drops(self, beat: Int) -> List<Drop> {
   drops.filter(drop => @sheet.depth_of(drop.at) > -drop.radius)
 }
 
-// The rain is thickest, and its drops are fattest, in the middle of the band.
+// The rain is thickest in the middle of the band, and the drops that run ahead of it are small.
 fn Storm.drop(self, beat: Int, seed: Int) -> Drop {
   wind = @wind()
   across = (random(seed) - 0.5) * @span(wind.perpendicular())
   lead = random(seed + 1) - random(seed + 2)
   along =
     @middle(F32(beat)) + lead * depth / 2 + noise(vec2(across * 0.16, F32(beat) * 0.004)) * 6 - 3
-  radius = 0.13 + random(seed + 3).powi(3) * 2.5 * (1 - lead.abs())
+  radius = 0.13 + random(seed + 3).powi(3) * 2.4 * (1 - max(lead, 0))
   Drop { at: wind * along + wind.perpendicular() * across, radius }
 }
 

@@ -1,4 +1,4 @@
-// How water and pigment pass between the cells of the paper. This runs on the GPU, but it's all in
+// How pigment passes between the cells of the paper. This runs on the GPU, but it's all in
 // whole numbers, so its claims hold there too. Shaders propose how things should flow, and these
 // methods decide.
 
@@ -9,23 +9,24 @@ pub type Amount = u32 where it <= most
 pub type Lifted = u32 where it <= fully_lifted
 
 // A share is in 1024ths, so a cell can't give its four neighbours more than it has.
-pub type Share = u32 where it <= 256
+pub type Share = u8
 
 // What a cell offers to each of its neighbours.
 pub data Shares { west: Share = 0, east: Share = 0, north: Share = 0, south: Share = 0 }
 
 // Pigment is measured by how much of the red, green and blue light it takes out.
-pub data Wash { water: Amount = 0, red: Amount = 0, green: Amount = 0, blue: Amount = 0 }
+pub data Wash { red: Amount = 0, green: Amount = 0, blue: Amount = 0 }
 
 // `lifted` says how much of the chalk here has dissolved into the `wash`.
 pub type Cell {
   pub readonly has_had_rain: Bool = false,
   pub readonly lifted: Lifted = 0,
+  pub readonly water: Amount = 0,
   pub readonly wash: Wash = Wash {},
   pub shares: Shares = Shares {},
 }
-  // Where no rain has landed, no chalk has dissolved, and no water or pigment has run in.
-  claim if not @has_had_rain { @lifted == 0 and @wash == Wash {} }
+  // Where no rain has landed, no chalk has dissolved, and no pigment has run in.
+  claim if not @has_had_rain { @water == 0 and @lifted == 0 and @wash == Wash {} }
 
 pub fn Cell.dry() -> Cell {
   claim not result.has_had_rain
@@ -38,21 +39,21 @@ pub fn Cell.catch_rain(edit self, water: Amount) {
 
   if water == 0 { return }
   @has_had_rain = true
-  @wash.water = min(@wash.water + water, most)
+  @water = min(@water + water, most)
 }
 
 pub fn Cell.evaporate(edit self, water: Amount) {
   claim @has_had_rain == old @has_had_rain
 
-  @wash.water -= min(water, @wash.water)
+  @water -= min(water, @water)
 }
 
 // Lifts up to `wanted` more of the chalk, all of which would make the pigment in `chalk`.
 pub fn Cell.dissolve(edit self, chalk: Wash, wanted: Lifted) {
   claim @has_had_rain == old @has_had_rain
-  claim if old @wash.water > 0 { @lifted == min(old @lifted + wanted, fully_lifted) }
+  claim if old @water > 0 { @lifted == min(old @lifted + wanted, fully_lifted) }
 
-  if @wash.water == 0 { return }
+  if @water == 0 { return }
   part = min(wanted, fully_lifted - @lifted)
   @lifted += part
   @wash.red = min(@wash.red + chalk.red * part / fully_lifted, most)
@@ -70,7 +71,6 @@ pub fn Cell.run(self, west: Cell, east: Cell, north: Cell, south: Cell) -> Cell 
   if not @has_had_rain { return self }
   around = Neighbours { west, east, north, south }
   wash = Wash {
-    water: @traded(around, held => held.water),
     red: @traded(around, held => held.red),
     green: @traded(around, held => held.green),
     blue: @traded(around, held => held.blue),

@@ -1,16 +1,16 @@
-data Spot { rain: u8, red: u16, blue: u16, shares: Shares }
+data Spot { rain: u8, red: u16, green: u16 = 0, blue: u16 = 0, shares: Shares }
 
 fn cell_of(spot: Spot) -> Cell {
   var cell = Cell.dry()
   cell.catch_rain(spot.rain)
-  cell.dissolve(Wash { red: spot.red, blue: spot.blue }, fully_lifted)
+  cell.dissolve(Wash { red: spot.red, green: spot.green, blue: spot.blue }, fully_lifted)
   cell.shares = spot.shares
   cell
 }
 
 fn totals(cells: [Cell]) -> (Int, Int, Int) {
   (
-    cells.sum(cell => Int(cell.wash.water)),
+    cells.sum(cell => Int(cell.wash.green)),
     cells.sum(cell => Int(cell.wash.red)),
     cells.sum(cell => Int(cell.wash.blue)),
   )
@@ -32,10 +32,10 @@ test "running makes and loses nothing, on three rows of three that wrap around" 
 }
 
 test "pigment runs into a wet neighbour, and not into a dry one" {
-  inky = cell_of(Spot { rain: 9, red: 1000, blue: 0, shares: Shares { east: 256 } })
-  clear = cell_of(Spot { rain: 9, red: 0, blue: 0, shares: Shares {} })
-  dry = cell_of(Spot { rain: 0, red: 500, blue: 0, shares: Shares {} })
-  expect clear.run(inky, dry, dry, dry).wash.red == 250
-  expect inky.run(dry, clear, dry, dry).wash.red == 750
+  inky = cell_of(Spot { rain: 9, red: 1000, shares: Shares { east: 128 } })
+  clear = cell_of(Spot { rain: 9, red: 0, shares: Shares {} })
+  dry = cell_of(Spot { rain: 0, red: 500, shares: Shares {} })
+  expect clear.run(inky, dry, dry, dry).wash.red == 125
+  expect inky.run(dry, clear, dry, dry).wash.red == 875
   expect dry.run(inky, dry, dry, dry).wash.red == 0
 }

@@ -74,12 +74,12 @@ pub fn Worker.paint(edit self, packing: Packing) -> Mark? {
 // Returns true once the step is done.
 fn Worker.work_on(edit self, step: Step, edit yard: Yard) -> Bool {
   match step {
-    :go_straight_to(goal) => {
-      @walker.head_for(goal, speed)
-      @walker.distance_to(goal) < 0.7
-    }
+    :go_straight_to(goal) => @go_straight_to(goal)
     :go_round_to(goal) => @go_round_to(goal)
-    :go_to_pole(id) => @go_round_to(yard.laid.get(id) else return false)
+    :go_to_pole(id) => {
+      pole = yard.laid.get(id) else return false
+      if @walker.distance_to(pole) < 5 { @go_straight_to(pole) } else { @go_round_to(pole) }
+    }
     :pick_up(id) => @handle(id, :carried(@adult), edit yard.packing)
     :load(id) => {
       cargo = yard.packing.pieces[id].kind.cargo
@@ -94,6 +94,12 @@ fn Worker.work_on(edit self, step: Step, edit yard: Yard) -> Bool {
       @effort >= ticks_to_tie and yard.packing.tie(cargo)
     }
   }
+}
+
+// The goal counts as reached a little early, which rounds off the corners of a route.
+fn Worker.go_straight_to(edit self, goal: Vec2) -> Bool {
+  @walker.head_for(goal, speed)
+  @walker.distance_to(goal) < 0.7
 }
 
 fn Worker.go_round_to(edit self, goal: Vec2) -> Bool {

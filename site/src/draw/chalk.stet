@@ -3,13 +3,14 @@ import gpu
 import graphics as g
 import shading { Rgb, Vec2, floor, fract, mix, modulo, noise, smoothstep, transparent, vec2 }
 import ../brush { Mark, Pattern, Touch }
-import ../palette { dry_colour, paint }
+import ../palette { dry_colour, paint, stain, wet_colour }
 import ../sheet { Sheet, home_radius }
 import ../walker { pace_length }
 import ./paper { Paper, extent }
 
-// The texture is premultiplied, and has the first `drawn` marks.
-pub type Chalk { pub readonly dry: g.Texture, drawn: Size = 0 }
+// Both textures are premultiplied, and have the first `drawn` marks. `dry` is how they look, and
+// `wet` is the stain that each would make.
+pub type Chalk { pub readonly dry: g.Texture, pub readonly wet: g.Texture, drawn: Size = 0 }
 
 data Dab { from: Touch, to: Touch, colour: Rgb, half_width: F32, pattern: Pattern, seed: F32 }
 
@@ -17,7 +18,7 @@ data Dab { from: Touch, to: Touch, colour: Rgb, half_width: F32, pattern: Patter
 data Bristle { at: Vec2, across: F32, along: F32, pressure: F32 }
 
 pub fn Chalk.new(sheet: Sheet, pixels_per_metre: F32) -> Chalk {
-  Chalk { dry: blank(sheet, pixels_per_metre) }
+  Chalk { dry: blank(sheet, pixels_per_metre), wet: blank(sheet, pixels_per_metre) }
 }
 
 fn blank(sheet: Sheet, pixels_per_metre: F32) -> g.Texture {
@@ -28,7 +29,13 @@ fn blank(sheet: Sheet, pixels_per_metre: F32) -> g.Texture {
 pub fn Chalk.add_new(edit self, marks: [Mark], paper: Paper) {
   fresh = marks[@drawn..]
   if fresh.is_empty() { return }
-  draw_dabs(@dry, fresh.map(mark => dab_of(mark, paint(dry_colour(mark.pigment)))), paper)
+  draw_dabs(@dry, fresh.map(mark => dab_of(mark, paint(dry_colour(mark.pigment)))), paper, 0)
+  draw_dabs(
+    @wet,
+    fresh.map(mark => dab_of(mark, stain(wet_colour(mark.pigment, paper.season)))),
+    paper,
+    0.2,
+  )
   @drawn = marks.size
 }
 
@@ -37,8 +44,9 @@ fn dab_of(mark: Mark, colour: Rgb) -> Dab {
   Dab { from, to, colour, half_width: pigment.half_width, pattern: pigment.pattern, seed }
 }
 
-// Neighbouring marks share an edge, so a stroke is one ribbon with no gaps or overlaps.
-fn draw_dabs(texture: g.Texture, list: [Dab], paper: Paper) {
+// Neighbouring marks share an edge, so a stroke is one ribbon with no gaps or overlaps. `filling`
+// raises the paper's hollows, which water reaches and chalk skips.
+fn draw_dabs(texture: g.Texture, list: [Dab], paper: Paper, filling: F32) {
   (dabs, camera) = (gpu.Buffer.of(list), paper.sheet.camera())
   texture.redraw(none, (edit pass) => {
     pass.draw(
@@ -55,7 +63,7 @@ fn draw_dabs(texture: g.Texture, list: [Dab], paper: Paper) {
       },
       (_, bristle, index) => {
         dab = try dabs.items().get(index)
-        tooth = paper.grain.sample(paper.sheet.uv(bristle.at)).r
+        tooth = paper.grain.sample(paper.sheet.uv(bristle.at)).r + filling
 
         // The floor is trodden too hard to take a mark.
         outside_home = smoothstep(0, 0.3, bristle.at.length() - home_radius)

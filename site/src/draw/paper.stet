@@ -1,13 +1,22 @@
 // The paper, toned with the colours of the steppe. It never changes, so it's drawn just once.
 import graphics as g
-import shading { Rgba, Vec2, noise, rgba, smoothstep, transparent, vec2 }
-import ../palette { Season, paint, paper_white }
+import shading { Rgb, Rgba, Vec2, noise, rgb, rgba, smoothstep, vec2 }
+import ../palette { Season, paint, stain }
 import ../sheet { Sheet, home_radius }
 
-// `ground` has the dry steppe, and its alpha says how much tone there is. In `grain`, red is the
-// height of the paper's tooth, green and blue say which way its fibres pull water, and alpha is a
-// slow mottle.
-pub data Paper { sheet: Sheet, ground: g.Texture, grain: g.Texture }
+// `ground` has the dry steppe, and its alpha says how much tone there is. `wet_ground` has the
+// stain that it makes in the rain, and its alpha says how much of any stain the paper holds fast.
+// In `grain`, red is the height of the paper's tooth, green and blue say which way its fibres pull
+// water, and alpha is a slow mottle.
+pub data Paper {
+  sheet: Sheet,
+  season: Season,
+  ground: g.Texture,
+  wet_ground: g.Texture,
+  grain: g.Texture,
+}
+
+const floor_stain: Rgb = rgb(0, 0.015, 0.05)
 
 pub fn Paper.new(sheet: Sheet, season: Season, pixels_per_metre: F32) -> Paper {
   (width, height) = extent(sheet, pixels_per_metre)
@@ -24,7 +33,37 @@ pub fn Paper.new(sheet: Sheet, season: Season, pixels_per_metre: F32) -> Paper {
     (colour * (1 - tufts_at(at) * 0.13)).with_alpha(tone_at(at, sheet, texture, brushing))
   })
 
-  Paper { sheet, ground, grain }
+  Paper { sheet, season, ground, wet_ground: wet_ground(sheet, season), grain }
+}
+
+// It's deepest around the flower, to set it off, and thins out toward the corners.
+fn wet_ground(sheet: Sheet, season: Season) -> g.Texture {
+  (width, height) = extent(sheet, 6)
+  (deep, thin) = (stain(season.wet_grass), stain(season.wet_earth))
+  texture = g.create_writable_texture(width, height)
+  texture.fill((x, y) => {
+    at = place_of(x, y, sheet, 6)
+    out = (at / sheet.size).length() * 2 + (clouds(at * 0.14 + 9) - 0.5) * 1.3
+    strength = 0.3 + 0.55 * smoothstep(1.5, 0.6, out)
+    held_fast = 0.14 + 0.26 * smoothstep(0.35, 0.65, clouds(at * 0.2 - 20))
+    (deep.mix(thin, smoothstep(0.6, 1.2, out)) * strength).with_alpha(held_fast)
+  })
+
+  texture
+}
+
+// Wet colour is partly free to run, and partly held fast by the paper.
+pub data Stain { loose: Rgb, fast: Rgb }
+
+// All the colour at one place, from the ground and from the `strokes` over it. Less of the ground's
+// comes loose, or it would muddy the petals.
+pub fn Paper.stain_at(self, at: Vec2, strokes: Rgba) -> Stain {
+  uv = @sheet.uv(at)
+  (wet, bare) = (@wet_ground.sample(uv), @ground.sample(uv).a * (1 - strokes.a))
+  steppe = wet.rgb() * bare.powi(3)
+  floor = floor_stain * smoothstep(home_radius + 0.2, home_radius, at.length())
+  loose = (strokes.rgb() + steppe * 0.6 + floor) * (1 - wet.a)
+  Stain { loose, fast: strokes.rgb() + steppe + floor - loose }
 }
 
 // How many pixels, or cells, it takes to cover the sheet.

@@ -1,21 +1,29 @@
 // Puts the layers of the picture together.
 import browser
 import graphics as g
-import shading { Camera2d, Rgb, Vec2 }
+import shading { Camera2d, Rgb, Vec2, exp }
 import ../camp { Camp }
 import ../palette { Season, paper_white, to_light }
 import ../sheet { Sheet }
 import ./chalk { Chalk }
 import ./paper { Paper }
 import ./scene { sketch_of }
+import ./watercolour { Watercolour, finest }
 
-pub type Picture { paper: Paper, chalk: Chalk }
+pub type Picture { paper: Paper, chalk: Chalk, watercolour: Watercolour }
 
 pub fn Picture.new(sheet: Sheet, season: Season, pixels_per_metre: F32) -> Picture {
-  Picture { paper: Paper(sheet, season, pixels_per_metre), chalk: Chalk(sheet, pixels_per_metre) }
+  Picture {
+    paper: Paper(sheet, season, pixels_per_metre),
+    chalk: Chalk(sheet, pixels_per_metre),
+    watercolour: Watercolour(sheet, min(pixels_per_metre * 0.5, finest)),
+  }
 }
 
-pub fn Picture.catch_up_with(edit self, camp: Camp) { @chalk.add_new(camp.marks, @paper) }
+pub fn Picture.catch_up_with(edit self, camp: Camp) {
+  @chalk.add_new(camp.marks, @paper)
+  @watercolour.rain_until(camp.beat(), camp.storm, @paper, @chalk.wet)
+}
 
 pub fn Picture.draw(self, canvas: HTMLCanvasElement, camera: Camera2d, camp: Camp) {
   pixel_size = camera.size.y / F32(max(canvas.height, 1))
@@ -31,5 +39,15 @@ fn Picture.colour_at(self, at: Vec2) -> Rgb {
   (ground, grain) = (@paper.ground.sample(uv), @paper.grain.sample(uv))
   steppe = paper_white.mix(ground.rgb(), ground.a * (1.04 - grain.r * 0.12))
   strokes = @chalk.dry.sample(uv)
-  steppe * (1 - strokes.a) + strokes.rgb()
+  dry = steppe * (1 - strokes.a) + strokes.rgb()
+  paint = @watercolour.paint.sample(@paper.sheet.uv(at + (grain.gb() - 0.5) * 0.25))
+  if paint.a == 0 { return dry }
+
+  // A ghost of each stroke stays in the paper, and loose pigment settles into its hollows.
+  stain = @paper.stain_at(at, @chalk.wet.sample(uv))
+  density = (paint.rgb() + stain.fast * paint.a) * (1.28 - grain.r * 0.44)
+
+  // However thickly it gathers, a watercolour keeps its hue and never dries black.
+  thinning = 1 / (1 + (density.r + density.g + density.b).powi(2) / 30).sqrt()
+  dry.mix(paper_white, paint.a) * density.map(level => exp(-level * thinning))
 }

@@ -1,0 +1,138 @@
+// The wet paint. A grid of cells on the GPU catches the rain, dissolves the chalk and lets it run.
+import graphics as g
+import shading { Rgb, Vec2, mix, noise, saturate, smoothstep, vec2 }
+import ../sheet { Sheet, home_radius }
+import ../storm { Drop, Storm }
+import ../wet_paper { Amount, Cell, Share, Shares, Wash, fully_lifted, most }
+import ./paper { Paper, clouds, extent, place_of }
+
+// A cell's whole numbers, for a fat drop's depth of water or for a stain of strength 1.
+const unit: F32 = 100_000
+
+// The most cells that there are to a metre.
+pub const finest: F32 = 13
+
+// Any more would stall a frame, as when the whole storm has to be painted again.
+const most_beats_at_once = 80
+
+// `paint` has each cell's pigment, and in its alpha how much of the chalk has gone. `beat` is the
+// last one that has been painted.
+pub type Watercolour {
+  pub readonly paint: g.Texture,
+  cells: g.Grid<Cell>,
+  spare: g.Grid<Cell>,
+  cells_per_metre: F32,
+  beat: Int = 0,
+}
+
+pub fn Watercolour.new(sheet: Sheet, cells_per_metre: F32) -> Watercolour {
+  (width, height) = extent(sheet, cells_per_metre)
+  dry = g.Grid.filled(width, height, Cell.dry())
+  Watercolour {
+    paint: g.create_writable_texture(width, height),
+    cells: dry,
+    spare: dry,
+    cells_per_metre,
+  }
+}
+
+pub fn Watercolour.rain_until(
+  edit self,
+  beat: Int,
+  storm: Storm,
+  paper: Paper,
+  strokes: g.Texture,
+) {
+  var painted = 0
+  while @beat < beat and painted < most_beats_at_once {
+    @beat += 1
+    if not storm.is_wet(@beat) { continue }
+    @soak(storm.drops(@beat), storm.wind(), paper, strokes)
+    @run()
+    painted += 1
+  }
+
+  if painted > 0 { @copy_to_paint() }
+}
+
+fn Watercolour.soak(edit self, drops: [Drop], wind: Vec2, paper: Paper, strokes: g.Texture) {
+  (cells, per_metre) = (@cells, @cells_per_metre)
+  @spare.update((x, y, edit cell) => {
+    cell = cells.at(x, y)
+    at = place_of(x, y, paper.sheet, per_metre)
+
+    // The outermost cells are kept dry, since they have no neighbours beyond to trade with.
+    if paper.sheet.depth_of(at) < 1.2 / per_metre { return }
+    uv = paper.sheet.uv(at)
+    grain = paper.grain.sample(uv)
+    cell.catch_rain(amount(rain_at(at + (grain.gb() - 0.5) * 0.6, drops)))
+    if cell.water == 0 { return }
+
+    water = F32(cell.water) / unit
+    stain = paper.stain_at(at, strokes.sample(uv))
+    cell.dissolve(pigment(stain.loose), u32((7 + water * 40).to_int_clamped(0, 28)))
+    cell.evaporate(amount(0.0012 + water * 0.016))
+
+    gust = wind * (gust_at(at, wind) * smoothstep(1, 4, paper.sheet.depth_of(at)))
+    slope = Slope { at, water, per_metre, fibre: grain.g, wind: gust }
+    cell.shares = Shares {
+      west: slope.share(vec2(-1, 0), cells.at(x -% 1, y)),
+      east: slope.share(vec2(1, 0), cells.at(x +% 1, y)),
+      north: slope.share(vec2(0, -1), cells.at(x, y -% 1)),
+      south: slope.share(vec2(0, 1), cells.at(x, y +% 1)),
+    }
+  })
+}
+
+fn Watercolour.run(edit self) {
+  soaked = @spare
+  @cells.update((x, y, edit cell) => {
+    (west, east) = (soaked.at(x -% 1, y), soaked.at(x +% 1, y))
+    cell = soaked.at(x, y).run(west, east, soaked.at(x, y -% 1), soaked.at(x, y +% 1))
+  })
+}
+
+fn Watercolour.copy_to_paint(self) {
+  @paint.fill((x, y) => {
+    cell = @cells.at(x, y)
+    density = Rgb { r: F32(cell.wash.red), g: F32(cell.wash.green), b: F32(cell.wash.blue) } / unit
+    density.with_alpha(F32(cell.lifted) / fully_lifted)
+  })
+}
+
+fn amount(level: F32) -> Amount { u32((level * unit).to_int_clamped(0, most)) }
+
+fn pigment(density: Rgb) -> Wash {
+  Wash { red: amount(density.r), green: amount(density.g), blue: amount(density.b) }
+}
+
+// Each drop lands as a flat puddle, and a wider one is deeper.
+fn rain_at(at: Vec2, drops: [Drop]) -> F32 {
+  var depth: F32 = 0
+  for drop in drops {
+    depth += saturate((drop.radius - (at - drop.at).length()) * 9) * (0.06 + drop.radius * 0.26)
+  }
+
+  depth
+}
+
+// The wind pushes in long streaks.
+fn gust_at(at: Vec2, wind: Vec2) -> F32 {
+  smoothstep(0.3, 0.85, noise(vec2(at.dot(wind) * 0.1, at.cross(wind) * 1.3)))
+}
+
+// What makes water leave one cell. `fibre` is how open the paper is there.
+data Slope { at: Vec2, water: F32, per_metre: F32, fibre: F32, wind: Vec2 }
+
+// Pigment mingles wherever the water is deep, and is blown downwind. A little of it also strays
+// into shallower water and can't get back, which leaves the frilled edge of a bloom.
+fn Slope.share(self, way: Vec2, neighbour: Cell) -> Share {
+  if (@at + way / @per_metre).length() < home_radius + (@fibre - 0.5) * 0.3 { return 0 }
+  shallower = min(@water, F32(neighbour.water) / unit)
+  fineness = @per_metre / finest
+  mingling = mix(looseness(shallower), looseness(@water), 0.75) * 0.075 * fineness
+  blown = max(@wind.dot(way), 0) * smoothstep(0, 0.25, shallower) * 0.085
+  u8(((mingling + blown) * fineness * 1024).to_int_clamped(0, 255))
+}
+
+fn looseness(water: F32) -> F32 { water * water / (water * water + 0.09) }
