@@ -1,16 +1,20 @@
-// The page: it finds a GPU, and draws the picture on each frame.
+// The page: it passes the viewer's wishes to the day, lets time pass, and draws on each frame.
 import browser
 import gpu
 import graphics
-import shading { vec2 }
-import ./camp { Camp }
+import ./controls { Bar }
+import ./day { Day, Wish }
 import ./draw/picture { Picture }
-import ./sheet { Sheet }
-import ./walker { ticks_per_second }
+import ./report { Report }
 
-var screen: HTMLCanvasElement? = none
+// A hidden tab gets no frames, so the time that one frame can stand for is limited.
+const longest_frame_ms = 500.0
+
 var has_gpu: Bool? = none
-var is_skipping = false
+var gpus_lost = 0
+var pace = 1
+var wishes: List<Wish> = []
+var report = Report(Day(1))
 
 // A browser may take its GPU away, as after a long sleep, and then have none for a while.
 task find_gpu {
@@ -19,48 +23,57 @@ task find_gpu {
     if @has_gpu == true {
       await gpu.lost()
       @has_gpu = none
+      @gpus_lost += 1
     }
 
     await sleep(2s)
   }
 }
 
-task play {
-  run while @has_gpu == true and @screen is some(canvas)
-
+// The day outlives its pictures, so one that's lost with the GPU is just painted again.
+fn play(canvas: HTMLCanvasElement) {
   graphics.resize_to_display(canvas)
-  sheet = Sheet(aspect_of(canvas))
-  var camp = Camp(sheet, vec2(19, 6), 3.6, 1)
-  var picture = Picture(sheet, :summer, F32(canvas.height) / sheet.size.y)
-  var last_frame = await Window.next_frame(), ticks_due = 0.25
+  var day = Day(aspect_of(canvas))
   loop {
     now = await Window.next_frame()
-
-    // A hidden tab gets no frames, so the gap is limited.
-    ticks_due += min(now - last_frame, 500.0) / 1000.0 * ticks_per_second
-    last_frame = now
-    while ticks_due >= 1.0 {
-      camp.tick()
-      ticks_due -= 1.0
-    }
-
-    while @is_skipping and not camp.is_packed() { camp.tick() }
-    picture.catch_up_with(camp)
-    graphics.resize_to_display(canvas)
-    picture.draw(canvas, sheet.fitted_to(aspect_of(canvas)), camp)
+    if @has_gpu == true { await paint(edit day, canvas, now) }
   }
 }
 
-fn aspect_of(canvas: HTMLCanvasElement) -> F32 { F32(canvas.width) / F32(max(canvas.height, 1)) }
+// Plays the day on one picture, until a new one is needed.
+fn paint(edit day: Day, canvas: HTMLCanvasElement, start: F64) {
+  (number, lost_before) = (day.number, @gpus_lost)
+  var picture = Picture(day.camp.sheet, day.season, canvas), last_frame = start
+  while picture.is_sharp_enough_for(canvas) {
+    now = await Window.next_frame()
+    if @gpus_lost != lost_before { return }
+    for wish in replace(edit @wishes, []) { day.grant(wish, aspect_of(canvas)) }
+    if day.number != number { return }
+
+    day.pass(min(now - last_frame, longest_frame_ms) / 1000.0, @pace)
+    last_frame = now
+    @report = Report(day)
+
+    graphics.resize_to_display(canvas)
+    picture.catch_up_with(day.camp)
+    picture.draw(canvas, day.camp.sheet.fitted_to(aspect_of(canvas)), day.camp)
+  }
+}
+
+fn aspect_of(canvas: HTMLCanvasElement) -> F32 {
+  F32(max(canvas.width, 1)) / F32(max(canvas.height, 1))
+}
 
 view Page() {
-  <main>
-    <canvas
-      role="img"
-      aria-label="The steppe, from high above."
-      on.mount={@screen = element}
-    ></canvas>
-    <p><button on.click={@is_skipping = true}>"Skip ahead"</button></p>
-    if @has_gpu == false { <p role="alert">"This page needs WebGPU."</p> }
+  <main class="light">
+    <div class="stage">
+      <canvas
+        role="img"
+        aria-label="A family takes down their yurt, seen from high above the steppe. Each trip leaves a stroke of colour, until rain turns them all into a watercolour."
+        on.mount={await play(element)}
+      ></canvas>
+      if @has_gpu == false { <p class="hint" role="alert">"This page needs WebGPU."</p> }
+    </div>
+    <Bar report={@report} pace={edit @pace} on.wish={@wishes.push(value)}/>
   </main>
 }

@@ -1,16 +1,17 @@
 import shading { vec2 }
-import test_tabs { open_tab, wait }
+import test_tabs { css, open_tab, wait }
 import ./draw/people { outfit_of }
 import ./looking {
-  camp_after, colour_at, colours_along, colours_near, is_like, open_steppe, shows, vividness,
-  wait_unseen,
+  camp_after, colour_at, colours_along, colours_near, is_like, open_steppe, shows, skip_to_the_rain,
+  vividness, wait_unseen,
 }
 
 with test_tabs
 
-test "the day begins with a whole yurt" {
+test "the day begins with a whole yurt, and a cloud in the west" {
   set_time_limit(3m)
   tab = open_steppe()
+  expect shows(colours_near(tab, vec2(-21.2, -10.5), 1), 0x8494b8, slack: 12)
   expect is_like(colour_at(tab, vec2(0, -2.45)), 0xe2651f)
   expect shows(colours_near(tab, vec2(0, 2.4), 0.4), 0x2a8f94)
   expect shows(colours_near(tab, vec2(-1.5, -3.8), 0.4), 0xe8e0d2)
@@ -45,8 +46,7 @@ test "the carts wait empty behind their camels, and end up piled with their own 
     expect not shows(colours_near(tab, carts[k] + vec2(0, -1.6), 0.5), loads[k], slack: 16)
   }
 
-  tab.click("Skip ahead")
-  wait(250ms)
+  skip_to_the_rain(tab)
   for k, load in loads {
     expect shows(colours_near(tab, carts[k] + vec2(0, -1.6), 0.5), load, slack: 16)
   }
@@ -57,21 +57,19 @@ test "the packing draws a flower of dry strokes, around a pale circle" {
   tab = open_steppe()
   expect not shows(colours_along(tab, vec2(-18, 0), vec2(-5, 0)), 0xfbf3dc)
 
-  tab.click("Skip ahead")
-  wait(500ms)
+  skip_to_the_rain(tab)
   petals = colours_along(tab, vec2(-18, 0), vec2(-5, 0))
   expect shows(petals, 0x33282c, slack: 40) and shows(petals, 0xfbf3dc)
   expect shows(petals, 0x8a4038, slack: 40)
   expect shows(colours_along(tab, vec2(13, -4), vec2(13, 2)), 0xe8681f)
   expect colours_near(tab, vec2(0, 0), 2.9).all(colour => is_like(colour, 0xf0ead9, slack: 10))
-  expect is_like(colour_at(tab, vec2(-21, -11)), 0xa8aa8a)
+  expect is_like(colour_at(tab, vec2(-21, 11)), 0xa8aa8a)
 }
 
 test "the rain wets the strokes on its own side first, and leaves the rest exactly as they were" {
   set_time_limit(8m)
   tab = open_steppe()
-  tab.click("Skip ahead")
-  wait(500ms)
+  skip_to_the_rain(tab)
   far_side = colours_along(tab, vec2(12, 1), vec2(12, 6))
   near_side = colours_along(tab, vec2(-12, -3), vec2(-7, -3))
 
@@ -80,6 +78,26 @@ test "the rain wets the strokes on its own side first, and leaves the rest exact
   soaked = colours_along(tab, vec2(-12, -3), vec2(-7, -3))
   expect soaked.sum(vividness) > near_side.sum(vividness) * 5 / 4
   expect colours_near(tab, vec2(-15, -5), 1.5).count(colour => colour.b > colour.r + 40) > 30
+}
+
+test "the bar follows the day, and leads on to the next camp" {
+  set_time_limit(5m)
+  tab = open_steppe()
+  expect tab.texts(css("h1, hgroup span"))
+    == ["Footsteps Before the Rain Late summer", "Unwinding the ropes", "0 of 84 loaded"]
+  expect tab.value("Carts") == "east" and tab.value("Storm") == "north_west"
+  tab.type("Storm", "south")
+  wait(250ms)
+  expect shows(colours_near(tab, vec2(0, 12.2), 1), 0x8494b8, slack: 12)
+
+  skip_to_the_rain(tab)
+  expect tab.is_visible("84 of 84 loaded") and tab.is_disabled("Carts") and tab.is_disabled("Storm")
+
+  tab.click("Next camp")
+  wait(1s)
+  expect tab.texts(css("small, hgroup span")) == ["Autumn", "Unwinding the ropes", "0 of 84 loaded"]
+  expect colours_near(tab, vec2(12, 0), 2)
+    .all(colour => colour.r > colour.g + 10 and colour.r < 215)
 }
 
 test "a browser without WebGPU is told so" {

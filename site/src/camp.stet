@@ -44,6 +44,11 @@ pub fn Camp.seconds(self) -> F32 { F32(@ticks) * tick_seconds }
 
 pub fn Camp.is_packed(self) -> Bool { @yard.packing.is_done() }
 
+// It runs from 0 to 1 as the carts fill.
+pub fn Camp.progress(self) -> F32 {
+  F32(@yard.packing.loaded_count()) / F32(@yard.packing.pieces.size)
+}
+
 pub fn Camp.send_cart(edit self, cargo: Cargo, to: Vec2) {
   @yard.carts[Int(cargo)].send_to(to, @sheet)
 }
@@ -59,6 +64,13 @@ pub fn Camp.beat(self) -> Int {
   }
 
   @yard.packing.rain_ticks / ticks_per_beat
+}
+
+pub fn Camp.exact_beat(self) -> F32 { F32(@yard.packing.rain_ticks) / ticks_per_beat }
+
+// The cloud waits at the edge of the sheet, and then crosses with the heaviest rain.
+pub fn Camp.cloud_at(self) -> Vec2 {
+  @storm.wind() * max(-@sheet.reach(@storm.bearing, 2.8), @storm.middle(@exact_beat()))
 }
 
 // The storm can be moved until it breaks.

@@ -1,8 +1,8 @@
 // Helpers for tests that open the page on a GPU, and look at what it draws.
 import shading { Vec2, direction, vec2 }
-import test_tabs { BrowserTab, TestColor, css, open_blank_tab, wait }
+import test_tabs { BrowserTab, TestColor, becomes_true, css, open_blank_tab, wait }
 import ./camp { Camp }
-import ./sheet { Sheet }
+import ./day { Day }
 
 with test_tabs
 
@@ -10,7 +10,7 @@ with test_tabs
 pub fn open_steppe() -> BrowserTab {
   tab = open_blank_tab()
   tab.add_gpu()
-  tab.resize(576, 360)
+  tab.resize(576, 500)
   tab.set_frame_rate(4)
   tab.visit("/")
   wait(600ms)
@@ -20,9 +20,14 @@ pub fn open_steppe() -> BrowserTab {
 // The page's first camp, played here so that a test knows where to look. It's half a second old
 // when open_steppe returns.
 pub fn camp_after(seconds: F64) -> Camp {
-  var camp = Camp(Sheet(1.6), vec2(19, 6), 3.6, 1)
+  var camp = Day(1.6).camp
   while F64(camp.ticks) < (seconds + 0.5) * 60 { camp.tick() }
   camp
+}
+
+pub fn skip_to_the_rain(tab: BrowserTab) {
+  tab.click("Skip to the rain")
+  expect becomes_true(10s, () => tab.is_visible("Here comes the rain"))
 }
 
 pub fn pixel_of(at: Vec2) -> (F64, F64) { (F64(at.x) * 12 + 288, F64(at.y) * 12 + 180) }

@@ -1,23 +1,34 @@
 // Puts the layers of the picture together.
 import browser
 import graphics as g
-import shading { Camera2d, Rgb, Vec2, exp }
+import shading { Camera2d, Rgb, Vec2, clamp, exp }
 import ../camp { Camp }
 import ../palette { Season, paper_white, to_light }
 import ../sheet { Sheet }
 import ./chalk { Chalk }
 import ./paper { Paper }
 import ./scene { sketch_of }
+import ./sky { Gloom, draw_rain }
 import ./watercolour { Watercolour, finest }
 
-pub type Picture { paper: Paper, chalk: Chalk, watercolour: Watercolour }
+pub type Picture { paper: Paper, chalk: Chalk, watercolour: Watercolour, pixels_per_metre: F32 }
 
-pub fn Picture.new(sheet: Sheet, season: Season, pixels_per_metre: F32) -> Picture {
+pub fn Picture.new(sheet: Sheet, season: Season, canvas: HTMLCanvasElement) -> Picture {
+  pixels_per_metre = sharpness_for(canvas, sheet)
   Picture {
+    pixels_per_metre,
     paper: Paper(sheet, season, pixels_per_metre),
     chalk: Chalk(sheet, pixels_per_metre),
     watercolour: Watercolour(sheet, min(pixels_per_metre * 0.5, finest)),
   }
+}
+
+fn sharpness_for(canvas: HTMLCanvasElement, sheet: Sheet) -> F32 {
+  clamp(min(F32(canvas.width) / sheet.size.x, F32(canvas.height) / sheet.size.y), 8, 60)
+}
+
+pub fn Picture.is_sharp_enough_for(self, canvas: HTMLCanvasElement) -> Bool {
+  sharpness_for(canvas, @paper.sheet) < @pixels_per_metre * 1.3
 }
 
 pub fn Picture.catch_up_with(edit self, camp: Camp) {
@@ -26,10 +37,14 @@ pub fn Picture.catch_up_with(edit self, camp: Camp) {
 }
 
 pub fn Picture.draw(self, canvas: HTMLCanvasElement, camera: Camera2d, camp: Camp) {
+  gloom = Gloom(camp)
   pixel_size = camera.size.y / F32(max(canvas.height, 1))
   g.Frame.new(canvas).render_to_screen(paper_white, (edit pass) => {
     pass.camera = camera
-    pass.fill(pixel => to_light(@colour_at(pixel.position_2d())))
+    pass.fill(
+      pixel => to_light(@colour_at(pixel.position_2d()) * gloom.light_at(pixel.position_2d()))
+    )
+    draw_rain(edit pass, camp)
     sketch_of(camp).draw(edit pass, @paper, pixel_size)
   })
 }

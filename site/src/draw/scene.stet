@@ -5,6 +5,7 @@ import ./caravan { add_cart }
 import ./carrying { add_laid_pole, add_worker }
 import ./people { add_child }
 import ./sketch { Sketch }
+import ./sky { add_cloud }
 import ./yurt
 
 pub fn sketch_of(camp: Camp) -> Sketch {
@@ -17,6 +18,7 @@ pub fn sketch_of(camp: Camp) -> Sketch {
     }
   }
 
+  add_cloud(edit sketch, camp)
   add_child(edit sketch, camp.play.child.walker)
   add_dog(edit sketch, camp.play.dog.walker, camp.seconds())
   for cart in camp.yard.carts { add_cart(edit sketch, cart, packing, camp.seconds()) }

@@ -1,0 +1,69 @@
+// The bar under the picture.
+import icons { Icon }
+import ./compass { Compass }
+import ./day { Wish }
+import ./report { Report }
+
+const paces = [1, 3, 8]
+
+pub view Bar(report: Report, edit pace: Int, on.wish: Wish) {
+  <footer>
+    <hgroup>
+      <h1>"Footsteps Before the Rain " <small>{report.season.title}</small></h1>
+      <p>
+        <span role="status">{report.doing}</span>
+        <span class="count">"{report.loaded} of {report.total} loaded"</span>
+      </p>
+    </hgroup>
+    <div class="row">
+      <Side
+        label="Carts"
+        side={report.carts}
+        is_fixed={report.is_packed}
+        on.choose={on.wish(:gather_carts(value))}
+      />
+      <Side
+        label="Storm"
+        side={report.storm}
+        is_fixed={report.is_packed}
+        on.choose={on.wish(:bring_storm_from(value))}
+      />
+    </div>
+    <div class="row">
+      <Paces pace={edit @pace}/>
+      <button
+        class="onward"
+        class.primary={report.is_packed}
+        on.click={on.wish(if report.is_packed { :move_on } else { :skip_to_rain })}
+      >
+        if report.is_packed { "Next camp" } else { "Skip to the rain" }
+      </button>
+    </div>
+  </footer>
+}
+
+view Side(label: Str, side: Compass, is_fixed: Bool, on.choose: Compass) {
+  <label>
+    {label}
+    <select value={side} disabled={is_fixed} on.change={on.choose(value)}>
+      for choice in Compass.all {
+        <option value={choice.name}>{choice.title}</option>
+      }
+    </select>
+  </label>
+}
+
+view Paces(edit pace: Int) {
+  <div class="segmented" role="group" aria-label="Pace">
+    <button
+      aria-label="Pause"
+      aria-pressed={@pace == 0}
+      on.click={@pace = if @pace == 0 { 1 } else { 0 }}
+    >
+      <Icon name={icons.pause}/>
+    </button>
+    for choice in paces {
+      <button aria-pressed={@pace == choice} on.click={@pace = choice}>"{choice}×"</button>
+    }
+  </div>
+}

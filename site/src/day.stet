@@ -1,0 +1,50 @@
+// A camp as the viewer meets it: how fast its time goes, and what can be asked of it.
+import shading { Vec2, direction, vec2 }
+import ./camp { Camp }
+import ./compass { Compass }
+import ./palette { Season }
+import ./sheet { Sheet }
+import ./walker { ticks_per_second }
+
+// Skipping to the rain plays the rest of the work as a time lapse of a few seconds.
+const skipping_pace = 100
+
+pub type Wish = gather_carts(Compass) | bring_storm_from(Compass) | skip_to_rain | move_on
+
+// `number` counts the camps, from 1.
+pub type Day {
+  pub camp: Camp,
+  pub readonly number: Int = 1,
+  pub readonly season: Season = :summer,
+  is_skipping: Bool = false,
+  ticks_due: F64 = 0.25,
+}
+
+pub fn Day.new(aspect: F32) -> Day { Day { camp: Camp(Sheet(aspect), vec2(19, 6), 3.6, 1) } }
+
+// `aspect` is the window's, which gives a new sheet its shape.
+pub fn Day.grant(edit self, wish: Wish, aspect: F32) {
+  match wish {
+    :gather_carts(side) => @camp.gather_carts(direction(side.bearing()) * 20)
+    :bring_storm_from(side) => @camp.turn_storm(side.bearing())
+    :skip_to_rain => @is_skipping = not @camp.is_packed()
+    :move_on => self = @next(aspect)
+  }
+}
+
+// Each camp starts with its carts and its storm somewhere new.
+fn Day.next(self, aspect: F32) -> Day {
+  bearing = 0.3 + F32(@number) * 2.4
+  camp = Camp(Sheet(aspect), direction(bearing) * 20, bearing + 2.6, @number * 1_000_003)
+  Day { camp, number: @number + 1, season: @season.next() }
+}
+
+// A `pace` of 0 is a pause.
+pub fn Day.pass(edit self, seconds: F64, pace: Int) {
+  @ticks_due += seconds * F64(ticks_per_second * (if @is_skipping { skipping_pace } else { pace }))
+  while @ticks_due >= 1.0 {
+    @camp.tick()
+    @ticks_due -= 1.0
+    if @is_skipping and @camp.is_packed() { (@is_skipping, @ticks_due) = (false, 0.25) }
+  }
+}

@@ -1,0 +1,49 @@
+// What the page says in words about the day.
+import ./camp { Camp }
+import ./compass { Compass }
+import ./day { Day }
+import ./palette { Season }
+import ./pieces { Kind }
+import ./sheet { bearing_of }
+import ./storm { beats_to_cross }
+
+pub data Report {
+  season: Season,
+  doing: Text,
+  loaded: Size,
+  total: Size,
+  is_packed: Bool,
+  carts: Compass,
+  storm: Compass,
+}
+
+pub fn Report.new(day: Day) -> Report {
+  camp = day.camp
+  Report {
+    season: day.season,
+    doing: doing(camp),
+    loaded: camp.yard.packing.loaded_count(),
+    total: camp.yard.packing.pieces.size,
+    is_packed: camp.is_packed(),
+    carts: Compass.nearest(bearing_of(camp.yard.cart(:timber).goal)),
+    storm: Compass.nearest(camp.storm.bearing),
+  }
+}
+
+fn doing(camp: Camp) -> Text {
+  if camp.beat() > beats_to_cross { return "The rain has passed" }
+  if camp.is_packed() { return "Here comes the rain" }
+  if camp.progress() == 1 { return "Tying the last knots" }
+  latest = camp.yard.packing.pieces.last_where(piece => piece.place != :standing)
+  work_on(latest?.kind else :rope)
+}
+
+table work_on(kind: Kind) -> Str {
+  :rope                    => "Unwinding the ropes"
+  :flap or :roof_felt      => "Sliding off the roof felts"
+  :wall_felt               => "Unwrapping the walls"
+  :pole                    => "Drawing out the roof poles"
+  :crown or :door          => "Lowering the crown"
+  :lattice                 => "Folding the lattice walls"
+  :stove or :chest or :rug => "Loading the chests and rugs"
+}
