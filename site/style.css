@@ -12,6 +12,8 @@ main { position: fixed; inset: 0; display: grid; grid-template: minmax(0, 1fr) a
 
 .stage { position: relative; }
 canvas { position: absolute; inset: 0; width: 100%; height: 100%; touch-action: none; }
+canvas.handle { cursor: grab; }
+canvas.handle:active { cursor: grabbing; }
 .hint { position: absolute; inset: auto 0 0.25rem; width: fit-content; max-width: 92%; margin: auto; padding: 0.2rem 0.9rem; border-radius: 1rem; background: var(--paper); font-style: italic; text-align: center; pointer-events: none; }
 
 /* The bar's height mustn't depend on what it says, or the picture above it would jump. */
@@ -20,7 +22,7 @@ footer > * { margin: 0; }
 footer .row { flex-wrap: nowrap; }
 footer label { display: flex; align-items: center; gap: 6px; margin: 0; font-weight: normal; }
 footer select { width: auto; background-color: transparent; }
-footer .onward { min-width: 9.5em; }
+footer .onward { min-width: 9.5em; border: 1px solid var(--input); }
 footer button:not(.primary, [aria-pressed=true], :hover) { background-color: transparent; }
 
 h1, hgroup p { margin: 0; overflow: hidden; white-space: nowrap; text-overflow: ellipsis; }

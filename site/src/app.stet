@@ -2,6 +2,8 @@
 import browser
 import gpu
 import graphics
+import shading { Vec2, vec2 }
+import extra/gestures
 import ./controls { Bar }
 import ./day { Day, Wish }
 import ./draw/picture { Picture }
@@ -12,6 +14,7 @@ const longest_frame_ms = 500.0
 
 var has_gpu: Bool? = none
 var gpus_lost = 0
+var pointers = gestures.Pointers()
 var pace = 1
 var wishes: List<Wish> = []
 var report = Report(Day(1))
@@ -36,7 +39,7 @@ fn play(canvas: HTMLCanvasElement) {
   var day = Day(aspect_of(canvas))
   loop {
     now = await Window.next_frame()
-    if @has_gpu == true { await paint(edit day, canvas, now) }
+    if @has_gpu == true { await paint(edit day, canvas, now) } else { @wishes.clear() }
   }
 }
 
@@ -56,12 +59,32 @@ fn paint(edit day: Day, canvas: HTMLCanvasElement, start: F64) {
 
     graphics.resize_to_display(canvas)
     picture.catch_up_with(day.camp)
-    picture.draw(canvas, day.camp.sheet.fitted_to(aspect_of(canvas)), day.camp)
+    picture.draw(canvas, day.camera(aspect_of(canvas)), day.camp)
   }
 }
 
 fn aspect_of(canvas: HTMLCanvasElement) -> F32 {
   F32(max(canvas.width, 1)) / F32(max(canvas.height, 1))
+}
+
+fn place_of(event: PointerEvent) -> Vec2 {
+  vec2(F32(event.x / max(event.width, 1.0)), F32(event.y / max(event.height, 1.0)))
+}
+
+fn press(event: PointerEvent) {
+  if event.button != 0 { return }
+  @pointers.press(event)
+  @wishes.push(:press(place_of(event)))
+}
+
+fn move(event: PointerEvent) {
+  _ = @pointers.move(event)
+  @wishes.push(:point(place_of(event)))
+}
+
+fn cancel(event: PointerEvent) {
+  @pointers.cancel(event)
+  @wishes.push(:lift(false))
 }
 
 view Page() {
@@ -70,9 +93,18 @@ view Page() {
       <canvas
         role="img"
         aria-label="A family takes down their yurt, seen from high above the steppe. Each trip leaves a stroke of colour, until rain turns them all into a watercolour."
+        class.handle={@report.is_over_a_handle}
         on.mount={await play(element)}
+        on.pointerdown={press(event)}
+        on.pointermove={move(event)}
+        on.pointerup={@wishes.push(:lift(@pointers.lift(event)))}
+        on.pointercancel={cancel(event)}
       ></canvas>
-      if @has_gpu == false { <p class="hint" role="alert">"This page needs WebGPU."</p> }
+      if @has_gpu == false {
+        <p class="hint" role="alert">"This page needs WebGPU."</p>
+      } else if @report.hint is some(hint) {
+        <p class="hint">{hint}</p>
+      }
     </div>
     <Bar report={@report} pace={edit @pace} on.wish={@wishes.push(value)}/>
   </main>

@@ -2,8 +2,8 @@ import shading { vec2 }
 import test_tabs { css, open_tab, wait }
 import ./draw/people { outfit_of }
 import ./looking {
-  camp_after, colour_at, colours_along, colours_near, is_like, open_steppe, shows, skip_to_the_rain,
-  vividness, wait_unseen,
+  camp_after, colour_at, colours_along, colours_near, drag, is_like, open_steppe, shows,
+  skip_to_the_rain, vividness, wait_unseen,
 }
 
 with test_tabs
@@ -98,6 +98,31 @@ test "the bar follows the day, and leads on to the next camp" {
   expect tab.texts(css("small, hgroup span")) == ["Autumn", "Unwinding the ropes", "0 of 84 loaded"]
   expect colours_near(tab, vec2(12, 0), 2)
     .all(colour => colour.r > colour.g + 10 and colour.r < 215)
+}
+
+test "a cart that's dragged walks to its pennant, and the cloud can be dragged too" {
+  set_time_limit(5m)
+  tab = open_steppe()
+  expect tab.is_visible("Drag the carts to bend the flower, and the cloud to steer the storm.")
+  drag(tab, camp_after(0).yard.cart(:felts).walker.at - vec2(0, 1), vec2(-17, 7))
+  expect shows(colours_near(tab, vec2(-16.7, 6.5), 0.3), 0x3f9fe0)
+  drag(tab, vec2(-21, -10.5), vec2(0, -8))
+  expect shows(colours_near(tab, vec2(0, -12.2), 1), 0x8494b8, slack: 12)
+
+  tab.click("8×")
+  wait(2s)
+  expect shows(colours_near(tab, vec2(-19.6, 6.8), 0.5), 0xc98f52, slack: 12)
+}
+
+test "once it's raining, a touch wets the paper under it and nowhere else" {
+  set_time_limit(5m)
+  tab = open_steppe()
+  skip_to_the_rain(tab)
+  (under, beside) = (colours_near(tab, vec2(9, 0), 0.5), colours_near(tab, vec2(9, 3), 0.5))
+  drag(tab, vec2(9, 0), vec2(9, 0))
+  wait(2s)
+  expect colours_near(tab, vec2(9, 0), 0.5).sum(vividness) > under.sum(vividness) * 5 / 4
+  expect colours_near(tab, vec2(9, 3), 0.5) == beside
 }
 
 test "a browser without WebGPU is told so" {

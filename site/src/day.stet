@@ -1,7 +1,8 @@
 // A camp as the viewer meets it: how fast its time goes, and what can be asked of it.
-import shading { Vec2, direction, vec2 }
+import shading { Camera2d, Vec2, direction, vec2 }
 import ./camp { Camp }
 import ./compass { Compass }
+import ./hand { Hand }
 import ./palette { Season }
 import ./sheet { Sheet }
 import ./walker { ticks_per_second }
@@ -9,28 +10,43 @@ import ./walker { ticks_per_second }
 // Skipping to the rain plays the rest of the work as a time lapse of a few seconds.
 const skipping_pace = 100
 
-pub type Wish = gather_carts(Compass) | bring_storm_from(Compass) | skip_to_rain | move_on
+// A pointer's place runs from (0, 0) to (1, 1) across the canvas.
+pub type Wish =
+  | press(Vec2)
+  | point(Vec2)
+  | lift(is_tap: Bool)
+  | gather_carts(Compass)
+  | bring_storm_from(Compass)
+  | skip_to_rain
+  | move_on
 
 // `number` counts the camps, from 1.
 pub type Day {
-  pub camp: Camp,
+  pub readonly camp: Camp,
   pub readonly number: Int = 1,
   pub readonly season: Season = :summer,
+  pub readonly hand: Hand = Hand(),
   is_skipping: Bool = false,
   ticks_due: F64 = 0.25,
 }
 
 pub fn Day.new(aspect: F32) -> Day { Day { camp: Camp(Sheet(aspect), vec2(19, 6), 3.6, 1) } }
 
-// `aspect` is the window's, which gives a new sheet its shape.
+// `aspect` is the canvas's width over its height.
 pub fn Day.grant(edit self, wish: Wish, aspect: F32) {
+  camera = @camera(aspect)
   match wish {
+    :press(uv) => @hand.press(camera.top_left + camera.size * uv, edit @camp)
+    :point(uv) => @hand.move_to(camera.top_left + camera.size * uv, edit @camp)
+    :lift(is_tap) => @hand.lift(is_tap, edit @camp)
     :gather_carts(side) => @camp.gather_carts(direction(side.bearing()) * 20)
     :bring_storm_from(side) => @camp.turn_storm(side.bearing())
     :skip_to_rain => @is_skipping = not @camp.is_packed()
     :move_on => self = @next(aspect)
   }
 }
+
+pub fn Day.camera(self, aspect: F32) -> Camera2d { @camp.sheet.fitted_to(aspect) }
 
 // Each camp starts with its carts and its storm somewhere new.
 fn Day.next(self, aspect: F32) -> Day {
@@ -43,6 +59,7 @@ fn Day.next(self, aspect: F32) -> Day {
 pub fn Day.pass(edit self, seconds: F64, pace: Int) {
   @ticks_due += seconds * F64(ticks_per_second * (if @is_skipping { skipping_pace } else { pace }))
   while @ticks_due >= 1.0 {
+    @hand.hold(edit @camp)
     @camp.tick()
     @ticks_due -= 1.0
     if @is_skipping and @camp.is_packed() { (@is_skipping, @ticks_due) = (false, 0.25) }

@@ -72,3 +72,11 @@ pub fn wait_unseen(tab: BrowserTab, time: Duration) {
   tab.set_gpu_drawing(true)
   wait(500ms)
 }
+
+pub fn drag(tab: BrowserTab, from: Vec2, to: Vec2) {
+  tab.point_at(css("canvas"), pixel_of(from).0, pixel_of(from).1)
+  tab.pointer_down()
+  tab.point_at(css("canvas"), pixel_of(to).0, pixel_of(to).1)
+  wait(250ms)
+  tab.pointer_up()
+}

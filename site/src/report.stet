@@ -5,7 +5,7 @@ import ./day { Day }
 import ./palette { Season }
 import ./pieces { Kind }
 import ./sheet { bearing_of }
-import ./storm { beats_to_cross }
+import ./storm { beats_per_second, beats_to_cross }
 
 pub data Report {
   season: Season,
@@ -13,6 +13,8 @@ pub data Report {
   loaded: Size,
   total: Size,
   is_packed: Bool,
+  is_over_a_handle: Bool,
+  hint: Text?,
   carts: Compass,
   storm: Compass,
 }
@@ -25,9 +27,23 @@ pub fn Report.new(day: Day) -> Report {
     loaded: camp.yard.packing.loaded_count(),
     total: camp.yard.packing.pieces.size,
     is_packed: camp.is_packed(),
+    is_over_a_handle: day.hand.over(camp) is :cart(_) | :cloud,
+    hint: hint(camp),
     carts: Compass.nearest(bearing_of(camp.yard.cart(:timber).goal)),
     storm: Compass.nearest(camp.storm.bearing),
   }
+}
+
+fn hint(camp: Camp) -> Text? {
+  if camp.seconds() < 25 {
+    return "Drag the carts to bend the flower, and the cloud to steer the storm."
+  }
+
+  if 0 < camp.beat() - beats_to_cross < 12 * beats_per_second {
+    return "Touch the painting to add a little more rain."
+  }
+
+  none
 }
 
 fn doing(camp: Camp) -> Text {

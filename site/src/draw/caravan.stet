@@ -35,6 +35,18 @@ pub fn add_cart(edit sketch: Sketch, cart: Cart, packing: Packing, time: F32) {
   sketch.depth += 0.002
   if packing.tied.has(cart.cargo) { add_lashings(edit sketch) }
   add_body(edit sketch, cart.walker.walked)
+  if not packing.is_done() and cart.walker.distance_to(cart.goal) > 0.5 {
+    add_pennant(edit sketch, cart.goal, time)
+  }
+}
+
+// It marks the place that a cart has been sent to.
+fn add_pennant(edit sketch: Sketch, at: Vec2, time: F32) {
+  sketch.stand_at(at)
+  tip = vec2(1, 1.5 + (time * 6).sin() * 0.1)
+  sketch.shadow(vec2(-0.15, 0), vec2(0.15, 0), 0.1)
+  sketch.patch([vec2(0, 1.8), tip, tip, vec2(0, 1.2)], paint(0x3f9fe0))
+  sketch.line(Vec2.zero(), vec2(0, 1.85), 0.035, wood)
 }
 
 fn add_body(edit sketch: Sketch, rolled: F32) {

@@ -1,0 +1,52 @@
+// What the viewer's pointer does to the camp.
+import shading { Vec2, vec2 }
+import ./camp { Camp }
+import ./pieces { Cargo }
+import ./sheet { bearing_of }
+
+pub type Grip = cart(Cargo) | cloud | ground | rain
+
+// `offset` is from the hand to the cart that it holds, so that the cart doesn't jump when it's
+// taken.
+pub type Hand {
+  at: Vec2 = Vec2.zero(),
+  pub readonly grip: Grip? = none,
+  offset: Vec2 = Vec2.zero(),
+}
+
+pub fn Hand.new() -> Hand { Hand {} }
+
+// What a press would take hold of.
+pub fn Hand.over(self, camp: Camp) -> Grip {
+  if camp.is_packed() { return :rain }
+  if ((@at - camp.cloud_at()) / vec2(2.4, 1.5)).length() < 1 { return :cloud }
+  for cart in camp.yard.carts {
+    middle = cart.walker.at + vec2(cart.facing * 1.3, -0.9)
+    if ((@at - middle) / vec2(3.2, 1.6)).length() < 1 { return :cart(cart.cargo) }
+  }
+
+  :ground
+}
+
+pub fn Hand.press(edit self, at: Vec2, edit camp: Camp) {
+  @at = at
+  @grip = @over(camp)
+  if @grip is some(:cart(cargo)) { @offset = camp.yard.cart(cargo).walker.at - at }
+  @hold(edit camp)
+}
+
+pub fn Hand.move_to(edit self, at: Vec2, edit camp: Camp) {
+  @at = at
+  if @grip is some(:cart(cargo)) { camp.send_cart(cargo, at + @offset) }
+  if @grip == :cloud { camp.turn_storm(bearing_of(at)) }
+}
+
+// Drops keep falling for as long as the hand is down.
+pub fn Hand.hold(self, edit camp: Camp) {
+  if @grip == :rain { camp.sprinkle(@at) }
+}
+
+pub fn Hand.lift(edit self, is_tap: Bool, edit camp: Camp) {
+  if is_tap and @grip == :ground { camp.gather_carts(@at) }
+  @grip = none
+}

@@ -1,0 +1,30 @@
+import ./sheet { Sheet }
+
+fn new_camp() -> Camp { Camp(Sheet(1.6), vec2(16, 0), 3, 1) }
+
+fn goals(camp: Camp) -> List<Vec2> { camp.yard.carts.map(cart => cart.goal) }
+
+test "dragging a cart sends that cart alone, until it's let go" {
+  var camp = new_camp(), hand = Hand()
+  hand.press(vec2(17, -1), edit camp)
+  hand.move_to(vec2(-9, 4), edit camp)
+  hand.lift(false, edit camp)
+  hand.move_to(vec2(0, -9), edit camp)
+  expect (goals(camp)[1] - vec2(-10, 5)).length() < 0.01
+  expect goals(camp)[0] == goals(new_camp())[0] and goals(camp)[2] == goals(new_camp())[2]
+}
+
+test "a tap on the grass calls all three carts, and a drag across it calls none" {
+  is_tap = each(true, false)
+  var camp = new_camp(), hand = Hand()
+  hand.press(vec2(-12, -6), edit camp)
+  hand.lift(is_tap, edit camp)
+  expect goals(camp).all(goal => ((goal - vec2(-12, -6)).length() < 4) == is_tap)
+}
+
+test "the cloud follows the hand round the edge" {
+  var camp = new_camp(), hand = Hand()
+  hand.press(camp.cloud_at(), edit camp)
+  hand.move_to(vec2(0, -5), edit camp)
+  expect (camp.cloud_at() - vec2(0, -12.2)).length() < 0.01
+}
