@@ -10,10 +10,10 @@
 
 main { position: fixed; inset: 0; display: grid; grid-template: minmax(0, 1fr) auto / minmax(0, 1fr); background: var(--paper); }
 
-.stage { position: relative; }
-canvas { position: absolute; inset: 0; width: 100%; height: 100%; touch-action: none; }
-canvas.handle { cursor: grab; }
-canvas.handle:active { cursor: grabbing; }
+.stage { position: relative; touch-action: none; user-select: none; }
+canvas { position: absolute; inset: 0; width: 100%; height: 100%; }
+.handle { cursor: grab; }
+.handle:active { cursor: grabbing; }
 .hint { position: absolute; inset: auto 0 0.25rem; width: fit-content; max-width: 92%; margin: auto; padding: 0.2rem 0.9rem; border-radius: 1rem; background: var(--paper); font-style: italic; text-align: center; pointer-events: none; }
 
 /* The bar's height mustn't depend on what it says, or the picture above it would jump. */

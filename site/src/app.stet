@@ -2,19 +2,17 @@
 import browser
 import gpu
 import graphics
-import shading { Vec2, vec2 }
-import extra/gestures
 import ./controls { Bar }
 import ./day { Day, Wish }
 import ./draw/picture { Picture }
 import ./report { Report }
+import ./stage { Stage }
 
 // A hidden tab gets no frames, so the time that one frame can stand for is limited.
 const longest_frame_ms = 500.0
 
 var has_gpu: Bool? = none
 var gpus_lost = 0
-var pointers = gestures.Pointers()
 var pace = 1
 var wishes: List<Wish> = []
 var report = Report(Day(1))
@@ -55,7 +53,8 @@ fn paint(edit day: Day, canvas: HTMLCanvasElement, start: F64) {
 
     day.pass(min(now - last_frame, longest_frame_ms) / 1000.0, @pace)
     last_frame = now
-    @report = Report(day)
+    latest = Report(day)
+    if latest != @report { @report = latest }
 
     graphics.resize_to_display(canvas)
     picture.catch_up_with(day.camp)
@@ -67,45 +66,20 @@ fn aspect_of(canvas: HTMLCanvasElement) -> F32 {
   F32(max(canvas.width, 1)) / F32(max(canvas.height, 1))
 }
 
-fn place_of(event: PointerEvent) -> Vec2 {
-  vec2(F32(event.x / max(event.width, 1.0)), F32(event.y / max(event.height, 1.0)))
-}
-
-fn press(event: PointerEvent) {
-  if event.button != 0 { return }
-  @pointers.press(event)
-  @wishes.push(:press(place_of(event)))
-}
-
-fn move(event: PointerEvent) {
-  _ = @pointers.move(event)
-  @wishes.push(:point(place_of(event)))
-}
-
-fn cancel(event: PointerEvent) {
-  @pointers.cancel(event)
-  @wishes.push(:lift(false))
-}
-
 view Page() {
   <main class="light">
-    <div class="stage">
+    <Stage is_over_a_handle={@report.is_over_a_handle} on.wish={@wishes.push(value)}>
       <canvas
         role="img"
         aria-label="A family takes down their yurt, seen from high above the steppe. Each trip leaves a stroke of colour, until rain turns them all into a watercolour."
-        class.handle={@report.is_over_a_handle}
         on.mount={await play(element)}
-        on.pointerdown={press(event)}
-        on.pointermove={move(event)}
-        on.pointerup={@wishes.push(:lift(@pointers.lift(event)))}
-        on.pointercancel={cancel(event)}
       ></canvas>
       if @has_gpu == false {
         <p class="hint" role="alert">"This page needs WebGPU."</p>
       } else if @report.hint is some(hint) {
         <p class="hint">{hint}</p>
       }
-    </div>
+    </Stage>
     <Bar report={@report} pace={edit @pace} on.wish={@wishes.push(value)}/>
   </main>
 }

@@ -125,6 +125,19 @@ test "once it's raining, a touch wets the paper under it and nowhere else" {
   expect colours_near(tab, vec2(9, 3), 0.5) == beside
 }
 
+test "a pinch leans in on the yurt" {
+  set_time_limit(5m)
+  tab = open_steppe()
+  tab.finger_down(css("canvas"), 258.0, 180.0)
+  tab.finger_down(css("canvas"), 318.0, 180.0, finger: 2)
+  tab.finger_move(css("canvas"), 198.0, 180.0)
+  tab.finger_move(css("canvas"), 378.0, 180.0, finger: 2)
+  wait(250ms)
+
+  // The door is now three times as far from the middle.
+  expect shows(colours_near(tab, vec2(0, 7.2), 1), 0x2a8f94, slack: 12)
+}
+
 test "a browser without WebGPU is told so" {
   expect open_tab("/").is_visible("This page needs WebGPU.")
 }

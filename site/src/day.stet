@@ -3,6 +3,7 @@ import shading { Camera2d, Vec2, direction, vec2 }
 import ./camp { Camp }
 import ./compass { Compass }
 import ./hand { Hand }
+import ./lens { Lens, Slide }
 import ./palette { Season }
 import ./sheet { Sheet }
 import ./walker { ticks_per_second }
@@ -15,6 +16,7 @@ pub type Wish =
   | press(Vec2)
   | point(Vec2)
   | lift(is_tap: Bool)
+  | slide(Slide)
   | gather_carts(Compass)
   | bring_storm_from(Compass)
   | skip_to_rain
@@ -26,6 +28,7 @@ pub type Day {
   pub readonly number: Int = 1,
   pub readonly season: Season = :summer,
   pub readonly hand: Hand = Hand(),
+  lens: Lens = Lens(),
   is_skipping: Bool = false,
   ticks_due: F64 = 0.25,
 }
@@ -39,6 +42,7 @@ pub fn Day.grant(edit self, wish: Wish, aspect: F32) {
     :press(uv) => @hand.press(camera.top_left + camera.size * uv, edit @camp)
     :point(uv) => @hand.move_to(camera.top_left + camera.size * uv, edit @camp)
     :lift(is_tap) => @hand.lift(is_tap, edit @camp)
+    :slide(slide) => if @hand.grip is none | some(:ground) { @lens.follow(slide) }
     :gather_carts(side) => @camp.gather_carts(direction(side.bearing()) * 20)
     :bring_storm_from(side) => @camp.turn_storm(side.bearing())
     :skip_to_rain => @is_skipping = not @camp.is_packed()
@@ -46,7 +50,7 @@ pub fn Day.grant(edit self, wish: Wish, aspect: F32) {
   }
 }
 
-pub fn Day.camera(self, aspect: F32) -> Camera2d { @camp.sheet.fitted_to(aspect) }
+pub fn Day.camera(self, aspect: F32) -> Camera2d { @lens.narrow(@camp.sheet.fitted_to(aspect)) }
 
 // Each camp starts with its carts and its storm somewhere new.
 fn Day.next(self, aspect: F32) -> Day {
