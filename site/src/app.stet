@@ -2,6 +2,7 @@
 import browser
 import gpu
 import graphics
+import widgets/tooltips
 import ./controls { Bar }
 import ./day { Day, Wish }
 import ./draw/picture { Picture }
@@ -62,6 +63,13 @@ fn paint(edit day: Day, canvas: HTMLCanvasElement, start: F64) {
   }
 }
 
+fn save() {
+  canvas = document.element("canvas")
+
+  png = await canvas.blob("image/png") else panic("the browser couldn't make a picture")
+  Files.download(File([png], "footsteps-before-the-rain.png", type: "image/png"))
+}
+
 fn aspect_of(canvas: HTMLCanvasElement) -> F32 {
   F32(max(canvas.width, 1)) / F32(max(canvas.height, 1))
 }
@@ -80,6 +88,7 @@ view Page() {
         <p class="hint">{hint}</p>
       }
     </Stage>
-    <Bar report={@report} pace={edit @pace} on.wish={@wishes.push(value)}/>
+    <Bar report={@report} pace={edit @pace} on.wish={@wishes.push(value)} on.save={await save()}/>
+    <tooltips.Tooltips/>
   </main>
 }

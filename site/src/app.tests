@@ -1,5 +1,5 @@
 import shading { vec2 }
-import test_tabs { css, open_tab, wait }
+import test_tabs { becomes_true, css, open_tab, wait }
 import ./draw/people { outfit_of }
 import ./looking {
   camp_after, colour_at, colours_along, colours_near, drag, is_like, open_steppe, shows,
@@ -136,6 +136,41 @@ test "a pinch leans in on the yurt" {
 
   // The door is now three times as far from the middle.
   expect shows(colours_near(tab, vec2(0, 7.2), 1), 0x2a8f94, slack: 12)
+}
+
+test "a pause holds the picture still, and it can be saved" {
+  set_time_limit(5m)
+  tab = open_steppe()
+  tab.click("Pause")
+  child = camp_after(0).play.child.walker.at - vec2(0, 0.6)
+  before = colours_near(tab, child, 0.5)
+  tab.click("Save the picture")
+  wait(1s)
+  expect shows(before, 0xe0447c) and colours_near(tab, child, 0.5) == before
+
+  // A blank picture would pack into a few kilobytes.
+  expect becomes_true(5s, () => tab.downloads().size == 1)
+  expect tab.downloads()[0].body[1..].starts_with("PNG") and tab.downloads()[0].body.size > 100_000
+}
+
+test "strokes and rain are painted again when a lost GPU comes back" {
+  set_time_limit(8m)
+  tab = open_steppe()
+  skip_to_the_rain(tab)
+  drag(tab, vec2(-8, 0), vec2(-8, 0))
+  wait(1s)
+  tab.click("Pause")
+  before = colours_near(tab, vec2(-8, 0), 3)
+  tab.lose_gpu(missing_for: 1s)
+  wait(4s)
+  expect colours_near(tab, vec2(-8, 0), 3) == before
+}
+
+test "the controls fit a phone" {
+  set_time_limit(3m)
+  tab = open_tab("/")
+  tab.resize(360, 700)
+  expect not tab.overflows_horizontally(css("footer, footer .row"))
 }
 
 test "a browser without WebGPU is told so" {

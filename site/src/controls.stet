@@ -6,7 +6,7 @@ import ./report { Report }
 
 const paces = [1, 3, 8]
 
-pub view Bar(report: Report, edit pace: Int, on.wish: Wish) {
+pub view Bar(report: Report, edit pace: Int, on.wish: Wish, on.save) {
   <footer>
     <hgroup>
       <h1>"Footsteps Before the Rain " <small>{report.season.title}</small></h1>
@@ -31,6 +31,14 @@ pub view Bar(report: Report, edit pace: Int, on.wish: Wish) {
     </div>
     <div class="row">
       <Paces pace={edit @pace}/>
+      <button
+        class="ghost icon"
+        aria-label="Save the picture"
+        data-tip="Save the picture"
+        on.click={on.save()}
+      >
+        <Icon name={icons.download}/>
+      </button>
       <button
         class="onward"
         class.primary={report.is_packed}
@@ -57,6 +65,7 @@ view Paces(edit pace: Int) {
   <div class="segmented" role="group" aria-label="Pace">
     <button
       aria-label="Pause"
+      data-tip="Pause"
       aria-pressed={@pace == 0}
       on.click={@pace = if @pace == 0 { 1 } else { 0 }}
     >
