@@ -71,11 +71,11 @@ test "the rain wets the strokes on its own side first, and leaves the rest exact
   tab = open_steppe()
   skip_to_the_rain(tab)
   far_side = colours_along(tab, vec2(12, 1), vec2(12, 6))
-  near_side = colours_along(tab, vec2(-12, -3), vec2(-7, -3))
+  near_side = colours_along(tab, vec2(-10.4, -0.8), vec2(-10.4, 1.4))
 
   wait_unseen(tab, 12s)
   expect colours_along(tab, vec2(12, 1), vec2(12, 6)) == far_side
-  soaked = colours_along(tab, vec2(-12, -3), vec2(-7, -3))
+  soaked = colours_along(tab, vec2(-10.4, -0.8), vec2(-10.4, 1.4))
   expect soaked.sum(vividness) > near_side.sum(vividness) * 5 / 4
   expect colours_near(tab, vec2(-15, -5), 1.5).count(colour => colour.b > colour.r + 40) > 30
 }

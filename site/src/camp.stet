@@ -1,7 +1,7 @@
 // One moving day, from the first rope to the last drop. Nothing here needs a GPU.
 import shading { Vec2, direction, random }
 import ./brush { Mark }
-import ./carts { Cart, place_in_line }
+import ./carts { Cart, place_in_line, way_out }
 import ./chores { Chore }
 import ./packing { Packing }
 import ./pieces { Adult, Cargo }
@@ -11,6 +11,9 @@ import ./sheet { Sheet, door_bearing }
 import ./storm { Storm, ticks_per_beat }
 import ./walker { tick_seconds }
 import ./worker { Worker, Yard }
+
+// The family takes a last look at their home, which gives the viewer time to place the carts.
+const seconds_of_looking = 4
 
 pub type Camp {
   pub readonly sheet: Sheet,
@@ -85,19 +88,22 @@ pub fn Camp.sprinkle(edit self, at: Vec2) {
 
 pub fn Camp.tick(edit self) {
   @ticks += 1
-  is_packed = @is_packed()
+  (is_packed, way) = (@is_packed(), way_out(@yard.carts))
   for edit cart in @yard.carts {
-    if is_packed { cart.leave(@sheet) } else { cart.wait() }
+    if is_packed { cart.leave(way, @sheet) } else { cart.wait() }
   }
 
+  if @seconds() > seconds_of_looking { @work() }
+  @let_the_young_play()
+  @yard.packing.let_it_rain()
+}
+
+fn Camp.work(edit self) {
   @hand_out_a_chore()
   for edit worker in @workers {
     worker.tick(edit @yard)
     if worker.paint(@yard.packing) is some(mark) { @marks.push(mark) }
   }
-
-  @let_the_young_play()
-  @yard.packing.let_it_rain()
 }
 
 // They're called in when only the last few chores are left.

@@ -1,6 +1,6 @@
 // The three carts, each behind a camel. The viewer says where they should wait, and they walk
 // there.
-import shading { Vec2, clamp, direction, mix, vec2 }
+import shading { Vec2, clamp, direction, mix, step, vec2 }
 import ./pieces { Cargo }
 import ./sheet { Sheet, bearing_of }
 import ./walker { Walker, tick_seconds }
@@ -46,15 +46,27 @@ pub fn Cart.send_to(edit self, wish: Vec2, sheet: Sheet) { @goal = waiting_place
 
 pub fn Cart.wait(edit self) {
   @walker.keep_up_with(@goal, speed_when_led, berth: nearest)
-  @facing += clamp(away_from_home(@walker.at) - @facing, -5 * tick_seconds, 5 * tick_seconds)
+  @turn_to(away_from_home(@walker.at))
 }
 
-// Sets off for the next pasture, and stops once it's well out of sight.
-pub fn Cart.leave(edit self, sheet: Sheet) {
-  if sheet.depth_of(@walker.at) < -8 { return @walker.stand() }
-  road = vec2(away_from_home(@walker.at), (@walker.at.x * 0.3).sin() * 0.2)
-  @facing = road.x
-  @walker.head_for(@walker.at + road, speed_on_the_road)
+// The family leaves together, by whichever side most of the carts are on. It's 1 for the east.
+pub fn way_out(carts: [Cart]) -> F32 {
+  if carts.count(cart => cart.goal.x < 0) * 2 > carts.size { -1 } else { 1 }
+}
+
+// Sets off for the next pasture, and stops once it's well out of sight. A cart that starts on the
+// wrong side steers clear of the place where the home stood.
+pub fn Cart.leave(edit self, way: F32, sheet: Sheet) {
+  at = @walker.at
+  if sheet.depth_of(at) < -8 { return @walker.stand() }
+  is_home_ahead = at.x * way < 0 and at.y.abs() < 6
+  drift = if is_home_ahead { step(0, at.y) * 2 - 1 } else { (at.x * 0.3).sin() * 0.15 }
+  @turn_to(way)
+  @walker.head_for(at + vec2(way, drift), speed_on_the_road)
+}
+
+fn Cart.turn_to(edit self, way: F32) {
+  @facing += clamp(way - @facing, -5 * tick_seconds, 5 * tick_seconds)
 }
 
 // A place to stand at the cart's near side. `along` runs from -1 at its tail to 1 at its head.

@@ -29,3 +29,17 @@ test "carts that gather at one place don't stand on each other" (x: i8, y: i8) {
   places = Cargo.all.map(cargo => Cart(cargo, place_in_line(cargo, gathering, sheet), sheet).goal)
   expect (places[0] - places[1]).length() > 2.8 and (places[1] - places[2]).length() > 2.8
 }
+
+test "scattered carts all leave by the same side, and none drives over the home" {
+  (sheet, places) = (Sheet(1.6), [vec2(-8, 0), vec2(1, -11), vec2(15, 3)])
+  var carts = Cargo.all.map(cargo => Cart(cargo, places[Int(cargo)], sheet))
+  way = way_out(carts)
+  for edit cart in carts {
+    for _ in 0..4000 {
+      cart.leave(way, sheet)
+      expect cart.walker.at.length() > home_radius + 1
+    }
+
+    expect cart.walker.at.x > 30 and cart.facing == 1
+  }
+}

@@ -33,7 +33,11 @@ pub type Day {
   ticks_due: F64 = 0.25,
 }
 
-pub fn Day.new(aspect: F32) -> Day { Day { camp: Camp(Sheet(aspect), vec2(19, 6), 3.6, 1) } }
+// The carts start at one end of the sheet, and the storm at the other.
+pub fn Day.new(aspect: F32) -> Day {
+  carts_at = if aspect < 1 { vec2(5, 19) } else { vec2(19, 6) }
+  Day { camp: Camp(Sheet(aspect), carts_at, if aspect < 1 { 4.3 } else { 3.6 }, 1) }
+}
 
 // `aspect` is the canvas's width over its height.
 pub fn Day.grant(edit self, wish: Wish, aspect: F32) {

@@ -6,8 +6,8 @@ import ./brush { Pigment }
 // The steppe is in two dusty colours while it's dry, and in two deep ones once it has been soaked.
 pub table Season | title: Str    | grass: u32 | earth: u32 | wet_grass: u32 | wet_earth: u32 {
   summer         | "Late summer" | 0x97a58c   | 0xb7ad88   | 0x4a8cb4       | 0x7ab08a
-  autumn         | "Autumn"      | 0xbf9c6c   | 0xab8b78   | 0x5d5688       | 0xa77783
-  spring         | "Spring"      | 0x8ea6aa   | 0xa4b397   | 0x3f8570       | 0x9fba68
+  autumn         | "Autumn"      | 0xbf9c6c   | 0xae8e70   | 0x7670ac       | 0xc98a78
+  spring         | "Spring"      | 0x8fa8a0   | 0xa4b390   | 0x52a8bc       | 0x9fc270
 }
 
 pub fn Season.next(self) -> Season { Season.all[(Int(self) + 1) % Season.all.size] }
@@ -30,6 +30,7 @@ pub table dry_colour(pigment: Pigment) -> u32 {
 // What the rain brings out of each one. The felts have kept the colours of the season's flowers.
 pub table wet_colour(pigment: Pigment, season: Season) -> u32 {
   :dust       | _       => 0x8a8478
+  :horsehair  | :spring => 0x0e2a58
   :horsehair  | _       => 0x14123c
   :cream      | :summer => 0xf7e296
   :cream      | :autumn => 0xf7cf7a

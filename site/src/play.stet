@@ -25,8 +25,16 @@ fn playmate(at: Vec2, pigment: Pigment) -> Playmate {
 
 pub fn Play.romp(edit self, sheet: Sheet, ticks: Int, seed: Int) {
   (game, ticks_played) = (ticks / ticks_in_a_game, ticks % ticks_in_a_game)
-  bearing = 2.3 + F32(game) * 0.48
-  goal = direction(bearing) * mix(6, sheet.reach(bearing, 2), random(seed + game).pow(0.35))
+  bearing = 2.3 + F32(game) * 0.52
+
+  // Every third game is played right under the grown-ups' feet.
+  distance = if game % 3 == 2 {
+    5
+  } else {
+    mix(9, sheet.reach(bearing, 2), random(seed + game).sqrt())
+  }
+
+  goal = direction(bearing) * distance
   fancy = noise(vec2(F32(ticks) * 0.012, F32(seed % 100)))
 
   @child.walker.stand()

@@ -19,7 +19,8 @@ fn Lean.bend(self, at: Vec2) -> Vec2 {
 
   // The flower spreads along the sheet's longer side.
   spare = @sheet.size / min(@sheet.size.x, @sheet.size.y) - 1
-  pulled = turned + (turned * spare * 0.42 + @cart * 0.17) * min(out, 1).pow(1.3)
+  pull = @cart.normalize_or_zero() * 2.2 + @cart * 0.09
+  pulled = turned + (turned * spare * 0.42 + pull) * min(out, 1).pow(1.3)
 
   // A route that would leave the paper is eased back onto it.
   room = @sheet.size / 2 - 1.2

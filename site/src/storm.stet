@@ -12,7 +12,7 @@ const beats_to_dry = 10 * beats_per_second
 
 // From the first scattered drops to the last, in metres.
 const depth: F32 = 20
-const drops_per_square_metre: F32 = 2.7
+const drops_per_square_metre: F32 = 3.4
 
 pub data Drop { at: Vec2, radius: F32 }
 
@@ -45,14 +45,27 @@ pub fn Storm.drops(self, beat: Int) -> List<Drop> {
   drops.filter(drop => @sheet.depth_of(drop.at) > -drop.radius)
 }
 
-// The rain is thickest in the middle of the band, and the drops that run ahead of it are small.
+// The rain is thickest in the middle of the band, and the drops that run ahead of it are small. A
+// few fat ones straggle behind, and make blooms in paint that has begun to dry.
 fn Storm.drop(self, beat: Int, seed: Int) -> Drop {
   wind = @wind()
   across = (random(seed) - 0.5) * @span(wind.perpendicular())
-  lead = random(seed + 1) - random(seed + 2)
+  is_straggler = random(seed + 4) < 0.011
+  lead = if is_straggler {
+    -1 - random(seed + 1) * 0.5
+  } else {
+    random(seed + 1) - random(seed + 2)
+  }
+
   along =
     @middle(F32(beat)) + lead * depth / 2 + noise(vec2(across * 0.16, F32(beat) * 0.004)) * 6 - 3
-  radius = 0.13 + random(seed + 3).powi(3) * 2.4 * (1 - max(lead, 0))
+  size = random(seed + 3)
+  radius = if is_straggler {
+    1.2 + size * 1.6
+  } else {
+    0.13 + size.powi(3) * 2.4 * (1 - lead.abs() * 0.7)
+  }
+
   Drop { at: wind * along + wind.perpendicular() * across, radius }
 }
 

@@ -23,18 +23,24 @@ pub type Cell {
   pub readonly lifted: Lifted = 0,
   pub readonly water: Amount = 0,
   pub readonly wash: Wash = Wash {},
-  pub shares: Shares = Shares {},
+  shares: Shares = Shares {},
 }
-  // Where no rain has landed, no chalk has dissolved, and no pigment has run in.
-  claim if not @has_had_rain { @water == 0 and @lifted == 0 and @wash == Wash {} }
+
+// Where no rain has landed, no chalk has dissolved and no pigment has run in. A type's own claim
+// can't be proved through a shader that has floats, so every function that makes or changes a Cell
+// claims this instead.
+spec fn Cell.is_clean_if_dry(self) -> Bool {
+  @has_had_rain or (@water == 0 and @lifted == 0 and @wash == Wash {})
+}
 
 pub fn Cell.dry() -> Cell {
-  claim not result.has_had_rain
+  claim result.is_clean_if_dry() and not result.has_had_rain
 
   Cell {}
 }
 
 pub fn Cell.catch_rain(edit self, water: Amount) {
+  claim if old @is_clean_if_dry() { @is_clean_if_dry() }
   claim @has_had_rain == (old @has_had_rain or water > 0)
 
   if water == 0 { return }
@@ -43,6 +49,7 @@ pub fn Cell.catch_rain(edit self, water: Amount) {
 }
 
 pub fn Cell.evaporate(edit self, water: Amount) {
+  claim if old @is_clean_if_dry() { @is_clean_if_dry() }
   claim @has_had_rain == old @has_had_rain
 
   @water -= min(water, @water)
@@ -50,6 +57,7 @@ pub fn Cell.evaporate(edit self, water: Amount) {
 
 // Lifts up to `wanted` more of the chalk, all of which would make the pigment in `chalk`.
 pub fn Cell.dissolve(edit self, chalk: Wash, wanted: Lifted) {
+  claim if old @is_clean_if_dry() { @is_clean_if_dry() }
   claim @has_had_rain == old @has_had_rain
   claim if old @water > 0 { @lifted == min(old @lifted + wanted, fully_lifted) }
 
@@ -61,12 +69,24 @@ pub fn Cell.dissolve(edit self, chalk: Wash, wanted: Lifted) {
   @wash.blue = min(@wash.blue + chalk.blue * part / fully_lifted, most)
 }
 
+pub fn Cell.offer(edit self, shares: Shares) {
+  claim if old @is_clean_if_dry() { @is_clean_if_dry() }
+  claim @has_had_rain == old @has_had_rain
+
+  @shares = shares
+}
+
 // What this cell becomes once it has traded shares with its neighbours.
 pub fn Cell.run(self, west: Cell, east: Cell, north: Cell, south: Cell) -> Cell {
+  claim if @is_clean_if_dry() { result.is_clean_if_dry() }
   claim result.has_had_rain == @has_had_rain
 
   // A lone drop keeps all that it has.
-  claim if [west, east, north, south].all(cell => not cell.has_had_rain) { result.wash == @wash }
+  claim if [west, east, north, south].all(
+    cell => cell.is_clean_if_dry() and not cell.has_had_rain
+  ) {
+    result.wash == @wash
+  }
 
   if not @has_had_rain { return self }
   around = Neighbours { west, east, north, south }

@@ -4,7 +4,7 @@ fn cell_of(spot: Spot) -> Cell {
   var cell = Cell.dry()
   cell.catch_rain(spot.rain)
   cell.dissolve(Wash { red: spot.red, green: spot.green, blue: spot.blue }, fully_lifted)
-  cell.shares = spot.shares
+  cell.offer(spot.shares)
   cell
 }
 

@@ -67,7 +67,8 @@ fn draw_dabs(texture: g.Texture, list: [Dab], paper: Paper, filling: F32) {
 
         // The floor is trodden too hard to take a mark.
         outside_home = smoothstep(0, 0.3, bristle.at.length() - home_radius)
-        dab.colour.opaque() * (coverage(dab, bristle, tooth) * outside_home)
+        on_sheet = smoothstep(0.15, 0.6, paper.sheet.depth_of(bristle.at))
+        dab.colour.opaque() * (coverage(dab, bristle, tooth) * outside_home * on_sheet)
       },
     )
   })

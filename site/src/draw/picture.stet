@@ -1,7 +1,7 @@
 // Puts the layers of the picture together.
 import browser
 import graphics as g
-import shading { Camera2d, Rgb, Vec2, clamp, exp }
+import shading { Camera2d, Rgb, Vec2, clamp, exp, white }
 import ../camp { Camp }
 import ../palette { Season, paper_white, to_light }
 import ../sheet { Sheet }
@@ -41,9 +41,12 @@ pub fn Picture.draw(self, canvas: HTMLCanvasElement, camera: Camera2d, camp: Cam
   pixel_size = camera.size.y / F32(max(canvas.height, 1))
   g.Frame.new(canvas).render_to_screen(paper_white, (edit pass) => {
     pass.camera = camera
-    pass.fill(
-      pixel => to_light(@colour_at(pixel.position_2d()) * gloom.light_at(pixel.position_2d()))
-    )
+    pass.fill(pixel => {
+      at = pixel.position_2d()
+      light = white.mix(gloom.light_at(at), @paper.ground.sample(@paper.sheet.uv(at)).a)
+      to_light(@colour_at(at) * light)
+    })
+
     draw_rain(edit pass, camp)
     sketch_of(camp).draw(edit pass, @paper, pixel_size)
   })

@@ -77,7 +77,9 @@ pub fn Sketch.draw(self, edit pass: g.RenderPass, paper: Paper, pixel_size: F32)
       at = pixel.position_2d()
       tooth = paper.grain.sample(paper.sheet.uv(at)).r
       coverage = saturate(0.5 - (shape.distance_to(at) - shape.radius) / pixel_size)
-      to_light(shape.colour.rgb() * (0.94 + tooth * 0.12)).with_alpha(shape.colour.a * coverage)
+      on_sheet = smoothstep(-0.6, 0, paper.sheet.depth_of(at))
+      to_light(shape.colour.rgb() * (0.94 + tooth * 0.12))
+        .with_alpha(shape.colour.a * coverage * on_sheet)
     },
   )
 }

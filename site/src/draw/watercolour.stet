@@ -75,12 +75,12 @@ fn Watercolour.soak(edit self, drops: [Drop], wind: Vec2, paper: Paper, strokes:
 
     gust = wind * (gust_at(at, wind) * smoothstep(1, 4, paper.sheet.depth_of(at)))
     slope = Slope { at, water, per_metre, fibre: grain.g, wind: gust }
-    cell.shares = Shares {
+    cell.offer(Shares {
       west: slope.share(vec2(-1, 0), cells.at(x -% 1, y)),
       east: slope.share(vec2(1, 0), cells.at(x +% 1, y)),
       north: slope.share(vec2(0, -1), cells.at(x, y -% 1)),
       south: slope.share(vec2(0, 1), cells.at(x, y +% 1)),
-    }
+    })
   })
 }
 
