@@ -1,9 +1,8 @@
 // The day's work, as a list of chores, and each chore as the steps that one person takes.
 import math { pi }
-import shading { Vec2, direction, random, vec2 }
-import ./pieces { Cargo, Kind, Piece, Place }
+import shading { Vec2, direction, random }
+import ./pieces { Cargo, Kind, Piece }
 import ./routes { Lean, by_the_wall }
-import ./sheet { door_bearing }
 
 const poles_in_a_bundle = 7
 

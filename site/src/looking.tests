@@ -1,5 +1,5 @@
 // Helpers for tests that open the page on a GPU, and look at what it draws.
-import shading { Vec2, direction, vec2 }
+import shading { Vec2, direction }
 import test_tabs { BrowserTab, TestColor, becomes_true, css, open_blank_tab, wait }
 import ./camp { Camp }
 import ./day { Day }

@@ -8,11 +8,12 @@ import ./walker { ticks_per_second }
 pub const beats_per_second = 20
 pub const ticks_per_beat = ticks_per_second / beats_per_second
 pub const beats_to_cross = 30 * beats_per_second
-const beats_to_dry = 10 * beats_per_second
+const beats_to_dry = 16 * beats_per_second
 
 // From the first scattered drops to the last, in metres.
 const depth: F32 = 20
 const drops_per_square_metre: F32 = 3.4
+const share_of_stragglers: F32 = 0.011
 
 pub data Drop { at: Vec2, radius: F32 }
 
@@ -50,22 +51,16 @@ pub fn Storm.drops(self, beat: Int) -> List<Drop> {
 fn Storm.drop(self, beat: Int, seed: Int) -> Drop {
   wind = @wind()
   across = (random(seed) - 0.5) * @span(wind.perpendicular())
-  is_straggler = random(seed + 4) < 0.011
-  lead = if is_straggler {
-    -1 - random(seed + 1) * 0.5
-  } else {
-    random(seed + 1) - random(seed + 2)
-  }
-
-  along =
-    @middle(F32(beat)) + lead * depth / 2 + noise(vec2(across * 0.16, F32(beat) * 0.004)) * 6 - 3
   size = random(seed + 3)
-  radius = if is_straggler {
-    1.2 + size * 1.6
+  (lead, radius) = if random(seed + 4) < share_of_stragglers {
+    (-1 - random(seed + 1) * 0.5, 1.2 + size * 1.6)
   } else {
-    0.13 + size.powi(3) * 2.4 * (1 - lead.abs() * 0.7)
+    in_band = random(seed + 1) - random(seed + 2)
+    (in_band, 0.13 + size.powi(3) * 2.4 * (1 - in_band.abs() * 0.7))
   }
 
+  raggedness = noise(vec2(across * 0.16, F32(beat) * 0.004)) * 6 - 3
+  along = @middle(F32(beat)) + lead * depth / 2 + raggedness
   Drop { at: wind * along + wind.perpendicular() * across, radius }
 }
 

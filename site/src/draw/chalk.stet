@@ -1,7 +1,7 @@
 // The dry strokes. Each mark is drawn once, onto a texture that keeps it.
 import gpu
 import graphics as g
-import shading { Rgb, Vec2, floor, fract, mix, modulo, noise, smoothstep, transparent, vec2 }
+import shading { Rgb, Vec2, floor, fract, mix, modulo, noise, smoothstep, vec2 }
 import ../brush { Mark, Pattern, Touch }
 import ../palette { dry_colour, paint, stain, wet_colour }
 import ../sheet { Sheet, home_radius }
@@ -29,13 +29,10 @@ fn blank(sheet: Sheet, pixels_per_metre: F32) -> g.Texture {
 pub fn Chalk.add_new(edit self, marks: [Mark], paper: Paper) {
   fresh = marks[@drawn..]
   if fresh.is_empty() { return }
-  draw_dabs(@dry, fresh.map(mark => dab_of(mark, paint(dry_colour(mark.pigment)))), paper, 0)
-  draw_dabs(
-    @wet,
-    fresh.map(mark => dab_of(mark, stain(wet_colour(mark.pigment, paper.season)))),
-    paper,
-    0.2,
-  )
+  dry_dabs = fresh.map(mark => dab_of(mark, paint(dry_colour(mark.pigment))))
+  wet_dabs = fresh.map(mark => dab_of(mark, stain(wet_colour(mark.pigment, paper.season))))
+  draw_dabs(@dry, dry_dabs, paper)
+  draw_dabs(@wet, wet_dabs, paper, filling: 0.2)
   @drawn = marks.size
 }
 
@@ -46,7 +43,7 @@ fn dab_of(mark: Mark, colour: Rgb) -> Dab {
 
 // Neighbouring marks share an edge, so a stroke is one ribbon with no gaps or overlaps. `filling`
 // raises the paper's hollows, which water reaches and chalk skips.
-fn draw_dabs(texture: g.Texture, list: [Dab], paper: Paper, filling: F32) {
+fn draw_dabs(texture: g.Texture, list: [Dab], paper: Paper, filling: F32 = 0) {
   (dabs, camera) = (gpu.Buffer.of(list), paper.sheet.camera())
   texture.redraw(none, (edit pass) => {
     pass.draw(

@@ -5,7 +5,7 @@ import ../chores { indoor_place }
 import ../palette { dry_colour, paint }
 import ../pieces { Piece }
 import ./sketch { Sketch }
-import ./yurt { felt, gold, orange }
+import ./yurt { felt, gold }
 
 const iron: Rgb = paint(0x424a66)
 

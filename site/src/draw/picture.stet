@@ -9,7 +9,7 @@ import ./chalk { Chalk }
 import ./paper { Paper }
 import ./scene { sketch_of }
 import ./sky { Gloom, draw_rain }
-import ./watercolour { Watercolour, finest }
+import ./watercolour { Watercolour, most_cells_per_metre }
 
 pub type Picture { paper: Paper, chalk: Chalk, watercolour: Watercolour, pixels_per_metre: F32 }
 
@@ -19,7 +19,7 @@ pub fn Picture.new(sheet: Sheet, season: Season, canvas: HTMLCanvasElement) -> P
     pixels_per_metre,
     paper: Paper(sheet, season, pixels_per_metre),
     chalk: Chalk(sheet, pixels_per_metre),
-    watercolour: Watercolour(sheet, min(pixels_per_metre * 0.5, finest)),
+    watercolour: Watercolour(sheet, min(pixels_per_metre * 0.5, most_cells_per_metre)),
   }
 }
 

@@ -2,7 +2,7 @@
 import gpu
 import graphics as g
 import math { pi }
-import shading { Quad, Rgb, Rgba, Vec2, direction, noise, rgb, saturate, smoothstep, vec2, white }
+import shading { Quad, Rgb, Vec2, direction, noise, rgb, saturate, smoothstep, vec2, white }
 import ../camp { Camp }
 import ../palette { paint }
 import ../storm { Drop }

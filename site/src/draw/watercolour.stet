@@ -4,13 +4,12 @@ import shading { Rgb, Vec2, mix, noise, saturate, smoothstep, vec2 }
 import ../sheet { Sheet, home_radius }
 import ../storm { Drop, Storm }
 import ../wet_paper { Amount, Cell, Share, Shares, Wash, fully_lifted, most }
-import ./paper { Paper, clouds, extent, place_of }
+import ./paper { Paper, extent, place_of }
 
 // A cell's whole numbers, for a fat drop's depth of water or for a stain of strength 1.
 const unit: F32 = 100_000
 
-// The most cells that there are to a metre.
-pub const finest: F32 = 13
+pub const most_cells_per_metre: F32 = 13
 
 // Any more would stall a frame, as when the whole storm has to be painted again.
 const most_beats_at_once = 80
@@ -55,6 +54,7 @@ pub fn Watercolour.rain_until(
   if painted > 0 { @copy_to_paint() }
 }
 
+// Wets each cell, and works out what it offers to its neighbours. `run` then makes the trades.
 fn Watercolour.soak(edit self, drops: [Drop], wind: Vec2, paper: Paper, strokes: g.Texture) {
   (cells, per_metre) = (@cells, @cells_per_metre)
   @spare.update((x, y, edit cell) => {
@@ -121,15 +121,18 @@ fn gust_at(at: Vec2, wind: Vec2) -> F32 {
   smoothstep(0.3, 0.85, noise(vec2(at.dot(wind) * 0.1, at.cross(wind) * 1.3)))
 }
 
-// What makes water leave one cell. `fibre` is how open the paper is there.
+// What makes pigment leave one cell. `fibre` is how open the paper is there.
 data Slope { at: Vec2, water: F32, per_metre: F32, fibre: F32, wind: Vec2 }
 
 // Pigment mingles wherever the water is deep, and is blown downwind. A little of it also strays
 // into shallower water and can't get back, which leaves the frilled edge of a bloom.
 fn Slope.share(self, way: Vec2, neighbour: Cell) -> Share {
+  // Nothing runs onto the floor, so it stays pale.
   if (@at + way / @per_metre).length() < home_radius + (@fibre - 0.5) * 0.3 { return 0 }
   shallower = min(@water, F32(neighbour.water) / unit)
-  fineness = @per_metre / finest
+
+  // A coarser grid trades less, so that paint runs about as far on any screen.
+  fineness = @per_metre / most_cells_per_metre
   mingling = mix(looseness(shallower), looseness(@water), 0.75) * 0.075 * fineness
   blown = max(@wind.dot(way), 0) * smoothstep(0, 0.25, shallower) * 0.085
   u8(((mingling + blown) * fineness * 1024).to_int_clamped(0, 255))

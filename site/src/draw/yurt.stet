@@ -3,7 +3,7 @@ import math { pi, tau }
 import shading { Rgb, Vec2, mix, random, vec2 }
 import ../palette { paint }
 import ../pieces { Piece }
-import ../sheet { door_bearing, home_radius, turn_between }
+import ../sheet { door_bearing, home_radius }
 import ./furniture
 import ./sketch { Sketch, ink }
 
