@@ -28,11 +28,34 @@ test "each of the family is drawn where they stand, in their own deel" {
     slack: 14,
   )
   expect shows(colours_near(tab, camp.play.dog.walker.at - vec2(0, 0.5), 0.3), 0x2b2528, slack: 8)
+  scribble = camp.marks.filter(mark => mark.pigment == :child_pink)[..40]
+  expect shows(scribble.map(mark => colour_at(tab, mark.to.at)), 0xe8558c, slack: 30)
   for worker in camp.workers {
     expect shows(
       colours_near(tab, worker.walker.at - vec2(0, 1), 0.7),
       outfit_of(worker.adult).deel,
     )
+  }
+}
+
+test "with the roof off, the frame and the furniture show, and poles lie where they were left" {
+  set_time_limit(8m)
+  tab = open_steppe(pixel_ratio: 3.0)
+  tab.click("8×")
+
+  // The strokes of this time aren't drawn, so nothing here can be mistaken for one.
+  wait_unseen(tab, 15s)
+  camp = camp_after(112)
+  expect shows(colours_along(tab, vec2(0, -3.4), vec2(0, -2.8)), 0xf4bf45, slack: 30)
+  expect shows(colours_near(tab, vec2(-1.2, 1.2), 0.7), 0xbd3440, slack: 30)
+  expect shows(colours_near(tab, vec2(-1.6, 2.2), 0.4), 0x96502f, slack: 30)
+  expect shows(colours_along(tab, vec2(0.8, 0), vec2(2.8, 0)), 0xe2651f, slack: 30)
+
+  expect camp.yard.laid.size > 5
+  for id, at in camp.yard.laid {
+    if id % 5 == 0 and camp.yard.packing.pieces[id].place == :on_grass {
+      expect shows(colours_near(tab, at, 0.2), 0xe2651f)
+    }
   }
 }
 
@@ -78,6 +101,15 @@ test "the rain wets the strokes on its own side first, and leaves the rest exact
   soaked = colours_along(tab, vec2(-10.4, -0.8), vec2(-10.4, 1.4))
   expect soaked.sum(vividness) > near_side.sum(vividness) * 5 / 4
   expect colours_near(tab, vec2(-15, -5), 1.5).count(colour => colour.b > colour.r + 40) > 30
+}
+
+test "each drop splashes where it lands" {
+  set_time_limit(5m)
+  tab = open_steppe()
+  skip_to_the_rain(tab)
+  expect colours_near(tab, vec2(-19, 9), 0.6).all(colour => colour.b < 160)
+  drag(tab, vec2(-19, 9), vec2(-19, 9))
+  expect colours_near(tab, vec2(-19, 9), 0.6).any(colour => colour.b > 210)
 }
 
 test "the bar follows the day, and leads on to the next camp" {

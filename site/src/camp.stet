@@ -122,8 +122,8 @@ fn Camp.let_the_young_play(edit self) {
 fn Camp.hand_out_a_chore(edit self) {
   free = @workers.find_where(worker => worker.is_free()) else return
   if @chores.is_empty() { return }
-  chore = @chores.remove(0)
   pieces = @yard.packing.pieces
+  chore = @chores.remove(chores.next_for(@workers[free].walker.at, @chores, pieces))
   cart = @yard.carts[Int(chore.cargo(pieces))]
   lean = Lean { sheet: @sheet, cart: cart.goal, swirl: random(@seed - 1) * 0.6 - 0.3 }
   @workers[free].begin(chore.steps(pieces, lean, @seed))

@@ -109,3 +109,12 @@ test "the first drop falls within a second of the last knot, and the storm then 
     .flat_map(some_drops => some_drops)
   expect not drops.is_empty() and drops.all(drop => drop.at.x < -10)
 }
+
+test "when half of the poles are out, the crown is still held from every side" {
+  var camp = Camp(Sheet(1.6), vec2(18, 6), 0, 1)
+  while camp.yard.laid.size < 24 { tick_with(edit camp, []) }
+  poles = camp.yard.packing.pieces.filter(piece => piece.kind == :pole and piece.place == :standing)
+  for side in 0..7 {
+    expect poles.any(pole => turn_between(pole.bearing(), F32(side)).abs() < 0.6)
+  }
+}

@@ -23,13 +23,32 @@ pub type Step =
 pub fn all_of(pieces: [Piece]) -> List<Chore> {
   var chores = List<Chore>()
   for id, piece in pieces {
-    chores.push(if piece.kind == :pole { :lay_out(id) } else { :carry(id) })
-    if piece.kind == :pole and piece.number + 1 == Kind.pole.count {
-      for first in id - piece.number..id by poles_in_a_bundle { chores.push(:gather(first)) }
-    }
+    if piece.kind != :pole { chores.push(:carry(id)) }
+    if piece.kind == :pole and piece.number == 0 { chores += pole_chores(id) }
   }
 
   chores + Cargo.all.map(cargo => Chore.tie(cargo))
+}
+
+// Every tenth pole is taken, round and round, so that the crown stays balanced on those that are
+// left.
+fn pole_chores(first: Size) -> List<Chore> {
+  count = Kind.pole.count
+  List.filled_by(count, k => Chore.lay_out(first + k * 10 % count))
+    + List.filled_by(count / poles_in_a_bundle, k => Chore.gather(first + k * poles_in_a_bundle))
+}
+
+// The position of the chore that someone at this place should do next. That's the first, except
+// that they pick the nearest of the next few poles.
+pub fn next_for(at: Vec2, chores: [Chore], pieces: [Piece]) -> Size {
+  var best = 0, least: F32 = 1000
+  for k, chore in chores[..min(chores.size, 5)] {
+    :lay_out(id) = chore else break
+    distance = (by_the_wall(pieces[id].bearing()) - at).length()
+    if distance < least { (best, least) = (k, distance) }
+  }
+
+  best
 }
 
 pub fn Chore.cargo(self, pieces: [Piece]) -> Cargo {

@@ -7,10 +7,10 @@ import ./day { Day }
 with test_tabs
 
 // The canvas is 576 by 360, so the sheet is 48 by 30 metres, at 12 pixels to the metre.
-pub fn open_steppe() -> BrowserTab {
+pub fn open_steppe(pixel_ratio: F64 = 1.0) -> BrowserTab {
   tab = open_blank_tab()
   tab.add_gpu()
-  tab.resize(576, 500)
+  tab.resize(576, 500, pixel_ratio: pixel_ratio)
   tab.set_frame_rate(4)
   tab.visit("/")
   wait(600ms)
