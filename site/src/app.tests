@@ -103,6 +103,44 @@ test "the rain wets the strokes on its own side first, and leaves the rest exact
   expect colours_near(tab, vec2(-15, -5), 1.5).count(colour => colour.b > colour.r + 40) > 30
 }
 
+test "a wet rope bleeds into the paper beside it, but nothing runs into the circle" {
+  set_time_limit(8m)
+  tab = open_steppe()
+  skip_to_the_rain(tab)
+  ropes = camp_after(60).marks.filter(mark => mark.pigment == :horsehair)
+  rope = (ropes.max_by(mark => mark.to.at.y) else panic("no rope was carried")).to.at
+  for at in [rope, vec2(3.4, 0)] {
+    drag(tab, at, at)
+    drag(tab, at, at)
+  }
+
+  wait_unseen(tab, 4s)
+
+  expect colour_at(tab, rope + vec2(0, 0.25)).g < colour_at(tab, rope + vec2(0, 0.7)).g - 15
+  expect colours_near(tab, vec2(2.2, 0), 0.6).all(colour => is_like(colour, 0xf4ecda, slack: 10))
+}
+
+test "a felt is seen trailing behind whoever drags it" {
+  set_time_limit(8m)
+  tab = open_steppe()
+  tab.click("8×")
+  tab.set_gpu_drawing(false)
+  wait(7s)
+  tab.click("Pause")
+  wait_unseen(tab, 500ms)
+
+  camp = camp_after(56)
+  draggers = camp.workers.filter(worker => {
+    worker.walker.at.length() > 7
+      and camp.yard.packing.carried_by(worker.adult).any(piece => piece.kind == :roof_felt)
+  })
+
+  expect not draggers.is_empty()
+  for worker in draggers {
+    expect shows(colours_near(tab, worker.train[3], 0.3), 0xfaf2de)
+  }
+}
+
 test "each drop splashes where it lands" {
   set_time_limit(5m)
   tab = open_steppe()
