@@ -117,7 +117,8 @@ test "a wet rope bleeds into the paper beside it, but nothing runs into the circ
   wait_unseen(tab, 4s)
 
   expect colour_at(tab, rope + vec2(0, 0.25)).g < colour_at(tab, rope + vec2(0, 0.7)).g - 15
-  expect colours_near(tab, vec2(2.2, 0), 0.6).all(colour => is_like(colour, 0xf4ecda, slack: 10))
+  expect colours_along(tab, vec2(1.6, 0), vec2(3.02, 0))
+    .all(colour => is_like(colour, 0xf4ecda, slack: 10))
 }
 
 test "a felt is seen trailing behind whoever drags it" {
@@ -137,7 +138,7 @@ test "a felt is seen trailing behind whoever drags it" {
 
   expect not draggers.is_empty()
   for worker in draggers {
-    expect shows(colours_near(tab, worker.train[3], 0.3), 0xfaf2de)
+    expect colours_near(tab, worker.train[3], 0.5).count(colour => is_like(colour, 0xfaf2de)) > 20
   }
 }
 
