@@ -18,7 +18,7 @@ It's written in Stet, and needs a browser that has WebGPU.
 
 **The yurt comes apart in a sensible order** (packing.stet).
 - Proved: no pole, crown, door or lattice is taken while a rope or a felt is still on, and the crown, door and lattice stay while any pole does. A piece only travels in someone's hands, moving it disturbs no other, and it never comes off its cart.
-- Only tested: the family always finishes, wherever the carts are sent. Each piece is loaded beside its own cart, the poles come out evenly, and nobody walks through a standing wall.
+- Only tested: the family always finishes, wherever the carts are sent. Each piece is loaded beside its own cart, the poles come out evenly, and while the wall is whole the only way in is the door.
 
 **Every piece is loaded before the first drop** (packing.stet).
 - Proved: the rain's clock can't start until every piece is loaded and every cart is tied, and nothing else holds it back.
