@@ -33,18 +33,56 @@ pub type Packing {
   claim if @rain_ticks != 0 {
     every cargo: Cargo { @tied.has(cargo) }
   }
+  // Whatever the method, a piece only travels in someone's hands, and no work is undone.
+  claim every method {
+    @follows(old self)
+      and every id in 0..@pieces.size { is_by_hand((old @pieces)[id].place, @pieces[id].place) }
+  }
+  // Each method does its own job, and no other's.
+  claim every method except [move] { @pieces == old @pieces }
+  claim every method except [tie] { @tied == old @tied }
+  claim every method except [let_it_rain] { @rain_ticks == old @rain_ticks }
+
+// A piece stays where it is, or is picked up, or is put down.
+spec fn is_by_hand(from: Place, to: Place) -> Bool {
+  from == to or (from is :carried(_)) != (to is :carried(_))
+}
+
+// The day only goes forward. No piece is lost, swapped, put back on the yurt or taken off its cart,
+// no knot is undone, and the rain's clock doesn't run back.
+pub spec fn Packing.follows(self, earlier: Packing) -> Bool {
+  @pieces.size == earlier.pieces.size
+    and (every id in 0..@pieces.size { is_no_less_packed(@pieces[id], earlier.pieces[id]) })
+    and (every cargo: Cargo {
+      if earlier.tied.has(cargo) { @tied.has(cargo) }
+    })
+    and @rain_ticks >= earlier.rain_ticks
+}
+
+spec fn is_no_less_packed(piece: Piece, earlier: Piece) -> Bool {
+  piece.kind == earlier.kind
+    and piece.number == earlier.number
+    and (piece.place != :standing or earlier.place == :standing)
+    and (piece.place == :loaded or earlier.place != :loaded)
+}
 
 // This is how a yurt stands up. It doesn't use the layers, so that it can judge them.
 spec fn rests_on(upper: Kind, lower: Kind) -> Bool {
   match upper {
-    :rope | :flap | :roof_felt | :wall_felt => lower is :pole | :crown | :door | :lattice
+    :rope => lower is :flap | :roof_felt | :wall_felt | :pole | :crown | :door | :lattice
+    :flap | :roof_felt | :wall_felt => lower is :pole | :crown | :door | :lattice
     :pole => lower is :crown | :door | :lattice
     :chest => lower is :rug
     else => false
   }
 }
 
-pub fn Packing.new() -> Packing { Packing { pieces: whole_yurt() } }
+pub fn Packing.new() -> Packing {
+  claim every piece in result.pieces { piece.place == :standing }
+  claim result.tied.is_empty() and result.rain_ticks == 0
+
+  Packing { pieces: whole_yurt() }
+}
 
 // Moves a piece on, and returns false if it isn't ready to go there.
 pub fn Packing.move(edit self, id: Size, to: Place) -> Bool {
