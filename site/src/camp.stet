@@ -26,6 +26,25 @@ pub type Camp {
   chores: List<Chore>,
   seed: Int,
 }
+  // Workers can reach the Packing, but nothing that they or the viewer do can undo any of the work.
+  claim every method { @yard.packing.follows(old @yard.packing) }
+  // Nobody can add a drop before the last knot, or turn the storm after it.
+  claim every method {
+    if old @is_packed() {
+      identical(@storm.bearing, old @storm.bearing)
+    } else {
+      identical(@storm.sprinkles, old @storm.sprinkles)
+    }
+  }
+
+// If any drop has landed by now, the storm's or the viewer's, then nothing was left out in it.
+pub proof fn no_drop_lands_early(camp: Camp, beat: Int) {
+  claim if beat <= camp.beat() and not camp.storm.drops(beat).is_empty() {
+    every piece in camp.yard.packing.pieces {
+      piece.place == :loaded and camp.yard.packing.tied.has(piece.kind.cargo)
+    }
+  }
+}
 
 pub fn Camp.new(sheet: Sheet, carts_at: Vec2, storm_from: F32, seed: Int) -> Camp {
   packing = Packing()

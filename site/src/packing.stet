@@ -26,6 +26,7 @@ pub type Packing {
   claim every piece in @pieces {
     if @tied.has(piece.kind.cargo) { piece.place == :loaded }
   }
+  claim @rain_ticks >= 0
   // Nothing is left out in the rain, or loose on a cart.
   claim if @rain_ticks != 0 {
     every piece in @pieces { piece.place == :loaded }

@@ -18,7 +18,13 @@ const share_of_stragglers: F32 = 0.011
 pub data Drop { at: Vec2, radius: F32 }
 
 // `bearing` is the side that it comes from. `sprinkles` has the viewer's own drops, by their beats.
-pub type Storm { sheet: Sheet, seed: Int, pub bearing: F32, sprinkles: Map<Int, Vec2> = Map() }
+pub type Storm {
+  sheet: Sheet,
+  seed: Int,
+  pub bearing: F32,
+  pub readonly sprinkles: Map<Int, Vec2> = Map(),
+}
+  claim every beat, _ in @sprinkles { beat > 0 }
 
 pub fn Storm.new(sheet: Sheet, bearing: F32, seed: Int) -> Storm { Storm { sheet, bearing, seed } }
 
@@ -33,6 +39,9 @@ pub fn Storm.middle(self, beat: F32) -> F32 {
 }
 
 pub fn Storm.drops(self, beat: Int) -> List<Drop> {
+  // Nothing lands until the rain's clock has started.
+  claim if beat <= 0 { result.is_empty() }
+
   wind = @wind()
   area = @span(wind.perpendicular()) * (@middle(1) - @middle(0))
   count = if 0 < beat <= beats_to_cross {
@@ -64,7 +73,11 @@ fn Storm.drop(self, beat: Int, seed: Int) -> Drop {
   Drop { at: wind * along + wind.perpendicular() * across, radius }
 }
 
-pub fn Storm.sprinkle(edit self, beat: Int, at: Vec2) { @sprinkles[beat] = at }
+pub fn Storm.sprinkle(edit self, beat: Int, at: Vec2) {
+  proved require beat > 0
+
+  @sprinkles[beat] = at
+}
 
 // Whether any of the paper may still be wet.
 pub fn Storm.is_wet(self, beat: Int) -> Bool {
