@@ -51,6 +51,11 @@ pub fn Brush.new(walker: Walker) -> Brush {
   Brush { touch: Touch { at: walker.at, side: Vec2.zero(), pressure: 0, walked: walker.walked } }
 }
 
+// The mark runs from where this brush last touched to where the walker stands.
+pub spec fn Mark.joins(self, brush: Brush, walker: Walker) -> Bool {
+  identical(@from.at, brush.touch.at) and identical(@to.at, walker.at)
+}
+
 // Returns a mark whenever the walker has gone far enough for one.
 pub fn Brush.follow(edit self, walker: Walker, pigment: Pigment, pressure: F32) -> Mark? {
   // A mark goes from where the last one ended to where the walker is, in the colour that's carried.
@@ -60,6 +65,7 @@ pub fn Brush.follow(edit self, walker: Walker, pigment: Pigment, pressure: F32) 
       and mark.pigment == pigment
   }
 
+  claim (result is none) == (walker.walked - old @touch.walked < mark_length)
   claim identical(@touch.at, if result is none { old @touch.at } else { walker.at })
 
   if walker.walked - @touch.walked < mark_length { return none }

@@ -36,6 +36,25 @@ pub type Camp {
       identical(@storm.sprinkles, old @storm.sprinkles)
     }
   }
+  // No mark is ever changed or rubbed out, and each new one carries on somebody's own trail.
+  claim every method {
+    @marks.size >= old @marks.size
+      and every k in 0..old @marks.size { identical(@marks[k], (old @marks)[k]) }
+  }
+  claim every method {
+    every k in old @marks.size..@marks.size {
+      is_from_work(@marks[k], old @workers, @workers) or is_from_play(@marks[k], old @play, @play)
+    }
+  }
+
+spec fn is_from_work(mark: Mark, before: [Worker], after: [Worker]) -> Bool {
+  any who in 0..min(before.size, after.size) { mark.joins(before[who].brush, after[who].walker) }
+}
+
+spec fn is_from_play(mark: Mark, before: Play, after: Play) -> Bool {
+  mark.joins(before.child.brush, after.child.walker)
+    or mark.joins(before.dog.brush, after.dog.walker)
+}
 
 // If any drop has landed by now, the storm's or the viewer's, then nothing was left out in it.
 pub proof fn no_drop_lands_early(camp: Camp, beat: Int) {
@@ -47,6 +66,8 @@ pub proof fn no_drop_lands_early(camp: Camp, beat: Int) {
 }
 
 pub fn Camp.new(sheet: Sheet, carts_at: Vec2, storm_from: F32, seed: Int) -> Camp {
+  claim result.marks.is_empty()
+
   packing = Packing()
   carts = Cargo.all.map(cargo => Cart(cargo, place_in_line(cargo, carts_at, sheet), sheet))
   workers = Adult.all.map(
@@ -118,6 +139,9 @@ pub fn Camp.tick(edit self) {
 }
 
 fn Camp.work(edit self) {
+  claim identical(@play, old @play)
+  claim every k in old @marks.size..@marks.size { is_from_work(@marks[k], old @workers, @workers) }
+
   @hand_out_a_chore()
   for edit worker in @workers {
     worker.tick(edit @yard)
@@ -127,6 +151,9 @@ fn Camp.work(edit self) {
 
 // They're called in when only the last few chores are left.
 fn Camp.let_the_young_play(edit self) {
+  claim identical(@workers, old @workers)
+  claim every k in old @marks.size..@marks.size { is_from_play(@marks[k], old @play, @play) }
+
   if @chores.size > 4 {
     @play.romp(@sheet, @ticks, @seed)
   } else {

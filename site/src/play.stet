@@ -11,7 +11,13 @@ const ticks_in_a_game = 19 * ticks_per_second
 const ticks_of_running = 8 * ticks_per_second
 
 // `twirl` is the way that a sudden fancy pulls. It keeps turning, which is what makes the loops.
-pub type Playmate { pub readonly walker: Walker, brush: Brush, pigment: Pigment, twirl: F32 = 0 }
+pub type Playmate {
+  pub readonly walker: Walker,
+  pub readonly brush: Brush,
+  pigment: Pigment,
+  twirl: F32 = 0,
+}
+  claim every method except [paint] { identical(@brush, old @brush) }
 
 pub type Play { pub readonly child: Playmate, pub readonly dog: Playmate }
 
@@ -66,4 +72,8 @@ pub fn Play.paint(edit self, edit marks: List<Mark>) {
   if @dog.paint() is some(mark) { marks.push(mark) }
 }
 
-fn Playmate.paint(edit self) -> Mark? { @brush.follow(@walker, @pigment, 0.9) }
+fn Playmate.paint(edit self) -> Mark? {
+  claim identical(@brush.touch.at, if result is none { old @brush.touch.at } else { @walker.at })
+
+  @brush.follow(@walker, @pigment, 0.9)
+}

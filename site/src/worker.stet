@@ -1,6 +1,6 @@
 // One grown member of the family, working through the steps of a chore.
 import shading { Vec2 }
-import ./brush { Brush, Mark, pigment_of }
+import ./brush { Brush, Mark, Pigment, pigment_of }
 import ./carts { Cart }
 import ./chores { Step }
 import ./packing { Packing }
@@ -25,8 +25,10 @@ pub type Worker {
   pub readonly train: [Vec2; 6],
   picked_up_at: F32 = 0,
   steps: List<Step> = [],
-  brush: Brush,
+  pub readonly brush: Brush,
 }
+  // The brush only moves by painting, so a worker's marks make one unbroken trail.
+  claim every method except [paint] { identical(@brush, old @brush) }
 
 pub fn Worker.new(adult: Adult, at: Vec2) -> Worker {
   Worker { adult, walker: Walker(at), train: [at; 6], brush: Brush(Walker(at)) }
@@ -65,10 +67,27 @@ pub fn Worker.is_on_a_route(self) -> Bool { @steps.first() is some(:go_straight_
 
 // A load bears down while it's dragged along its route, and is held clear on the way to the cart.
 pub fn Worker.paint(edit self, packing: Packing) -> Mark? {
+  claim identical(self, Worker { ..old self, brush: @brush })
+  claim identical(@brush.touch.at, if result is none { old @brush.touch.at } else { @walker.at })
+  claim if result is some(mark) {
+    mark.joins(old @brush, @walker) and is_in_hand(mark.pigment, @adult, packing)
+  }
+
   load = packing.carried_by(@adult)
   piece = load.first() else return @brush.follow(@walker, :dust, 1)
   pressure = if @is_on_a_route() { 1 } else { 0.36 + F32(load.size) * 0.05 }
   @brush.follow(@walker, pigment_of(piece), pressure)
+}
+
+// It's the colour of something that this person is carrying, or dust if their hands are empty.
+spec fn is_in_hand(pigment: Pigment, adult: Adult, packing: Packing) -> Bool {
+  if pigment == :dust {
+    every piece in packing.pieces { piece.place != :carried(adult) }
+  } else {
+    any piece in packing.pieces {
+      piece.place == :carried(adult) and pigment_of(piece) == pigment
+    }
+  }
 }
 
 // Returns true once the step is done.
