@@ -25,10 +25,18 @@ pub type Cell {
   pub readonly wash: Wash = Wash {},
   shares: Shares = Shares {},
 }
+  claim every method {
+    if old @is_clean_if_dry() { @is_clean_if_dry() }
+  }
+  // Only rain wets a cell, and only dissolving its chalk makes pigment.
+  claim every method except [catch_rain] {
+    @has_had_rain == old @has_had_rain and @water <= old @water
+  }
+  claim every method except [dissolve] { @wash == old @wash and @lifted == old @lifted }
 
 // Where no rain has landed, no chalk has dissolved and no pigment has run in. A type's own claim
-// can't be proved through a shader that has floats, so every function that makes or changes a Cell
-// claims this instead.
+// can't be proved through a shader that has floats, so every method keeps this instead, and a
+// function that returns a Cell has to claim it.
 spec fn Cell.is_clean_if_dry(self) -> Bool {
   @has_had_rain or (@water == 0 and @lifted == 0 and @wash == Wash {})
 }
@@ -40,7 +48,6 @@ pub fn Cell.dry() -> Cell {
 }
 
 pub fn Cell.catch_rain(edit self, water: Amount) {
-  claim if old @is_clean_if_dry() { @is_clean_if_dry() }
   claim @has_had_rain == (old @has_had_rain or water > 0)
 
   if water == 0 { return }
@@ -48,17 +55,10 @@ pub fn Cell.catch_rain(edit self, water: Amount) {
   @water = min(@water + water, most)
 }
 
-pub fn Cell.evaporate(edit self, water: Amount) {
-  claim if old @is_clean_if_dry() { @is_clean_if_dry() }
-  claim @has_had_rain == old @has_had_rain
-
-  @water -= min(water, @water)
-}
+pub fn Cell.evaporate(edit self, water: Amount) { @water -= min(water, @water) }
 
 // Lifts up to `wanted` more of the chalk, all of which would make the pigment in `chalk`.
 pub fn Cell.dissolve(edit self, chalk: Wash, wanted: Lifted) {
-  claim if old @is_clean_if_dry() { @is_clean_if_dry() }
-  claim @has_had_rain == old @has_had_rain
   claim if old @water > 0 { @lifted == min(old @lifted + wanted, fully_lifted) }
 
   if @water == 0 { return }
@@ -69,17 +69,25 @@ pub fn Cell.dissolve(edit self, chalk: Wash, wanted: Lifted) {
   @wash.blue = min(@wash.blue + chalk.blue * part / fully_lifted, most)
 }
 
-pub fn Cell.offer(edit self, shares: Shares) {
-  claim if old @is_clean_if_dry() { @is_clean_if_dry() }
-  claim @has_had_rain == old @has_had_rain
-
-  @shares = shares
-}
+pub fn Cell.offer(edit self, shares: Shares) { @shares = shares }
 
 // What this cell becomes once it has traded shares with its neighbours.
 pub fn Cell.run(self, west: Cell, east: Cell, north: Cell, south: Cell) -> Cell {
   claim if @is_clean_if_dry() { result.is_clean_if_dry() }
   claim result.has_had_rain == @has_had_rain
+
+  // What one cell loses its neighbour gains, so no pigment is made, and none is lost below `most`.
+  spec are_clean = [self, west, east, north, south].all(cell => cell.is_clean_if_dry())
+  claim not are_clean or every light: Light {
+    result.held(light) == min(
+      @held(light)
+        + gain(self, @shares.west, west, west.shares.east, light)
+        + gain(self, @shares.north, north, north.shares.south, light)
+        - gain(east, east.shares.west, self, @shares.east, light)
+        - gain(south, south.shares.north, self, @shares.south, light),
+      most,
+    )
+  }
 
   // A lone drop keeps all that it has.
   claim if [west, east, north, south].all(
@@ -97,6 +105,22 @@ pub fn Cell.run(self, west: Cell, east: Cell, north: Cell, south: Cell) -> Cell 
   }
 
   Cell { ..self, wash }
+}
+
+type Light = red | green | blue
+
+spec fn Cell.held(self, light: Light) -> Int {
+  match light {
+    :red => @wash.red
+    :green => @wash.green
+    :blue => @wash.blue
+  }
+}
+
+// How much pigment crosses the edge between two cells, on balance, toward the first.
+spec fn gain(cell: Cell, gives: Share, neighbour: Cell, gets: Share, light: Light) -> Int {
+  if not (cell.has_had_rain and neighbour.has_had_rain) { return 0 }
+  neighbour.held(light) * gets / 1024 - cell.held(light) * gives / 1024
 }
 
 data Neighbours { west: Cell, east: Cell, north: Cell, south: Cell }
