@@ -21,3 +21,4 @@ pub fn Compass.nearest(bearing: F32) -> Compass {
 
 expect Compass.nearest(-1.5) == :north
 expect Compass.all.all(side => Compass.nearest(side.bearing()) == side)
+expect Compass.all.all(side => side.title == side.name.replace("_", "-"))

@@ -1,3 +1,5 @@
+import ./report { Report }
+
 test "time goes at the pace that's asked for" {
   var day = Day(1.6)
   day.pass(2.0, 0)
@@ -12,4 +14,66 @@ test "skipping stops at the last knot, and makes just the marks that watching wo
   skipped.pass(60.0, 1)
   while not watched.camp.is_packed() { watched.pass(0.01, 1) }
   expect skipped.camp.beat() == 0 and skipped.camp.marks == watched.camp.marks
+}
+
+// These are as on a map, with y running down the page.
+table way_to(side: Compass) -> Vec2 {
+  :north      => vec2(0, -1)
+  :north_east => vec2(1, -1)
+  :east       => vec2(1, 0)
+  :south_east => vec2(1, 1)
+  :south      => vec2(0, 1)
+  :south_west => vec2(-1, 1)
+  :west       => vec2(-1, 0)
+  :north_west => vec2(-1, -1)
+}
+
+fn lies_to(side: Compass, at: Vec2) -> Bool {
+  at.normalize_or_zero().dot(way_to(side).normalize_or_zero()) > 0.98
+}
+
+test "the bar sends the carts to the side that's chosen, and then says so" {
+  (side, aspect) = (Compass.all[each(0..8)], F32(each(0.5, 1.0, 2.0)))
+  var day = Day(aspect)
+  day.grant(:gather_carts(side), aspect)
+  expect Report(day).carts == side and Report(day).storm == Report(Day(aspect)).storm
+
+  day.pass(20.0, 1)
+  places = day.camp.yard.carts.map(cart => cart.walker.at)
+  expect lies_to(side, places[1]) and lies_to(side, places[0] + places[2])
+  expect places.all(at => (at - places[1]).length() < 7)
+}
+
+test "the bar brings the cloud and the rain from the side that's chosen, and then says so" {
+  (side, aspect) = (Compass.all[each(0..8)], F32(each(0.5, 1.0, 2.0)))
+  var day = Day(aspect)
+  day.grant(:bring_storm_from(side), aspect)
+  expect Report(day).storm == side and Report(day).carts == Report(Day(aspect)).carts
+  expect lies_to(side, day.camp.cloud_at()) and lies_to(side, -day.camp.storm.wind())
+}
+
+test "after leaning in, a tap calls the carts to the grass that's under it" {
+  var day = Day(1.6)
+
+  // This leaves the sheet's north-west quarter in view.
+  day.grant(:slide(Slide { at: Vec2.zero(), by: Vec2.zero(), scale: 2 }), 1.6)
+  for wish in [Wish.press(vec2(0.5, 0.5)), :lift(true)] { day.grant(wish, 1.6) }
+  expect (day.camp.yard.cart(:timber).goal - vec2(-12, -7.5)).length() < 0.01
+}
+
+test "after leaning in, dragging the cloud moves it alone, and dragging the grass moves the view" {
+  var day = Day(1.6)
+  day.grant(:slide(Slide { at: Vec2.zero(), by: Vec2.zero(), scale: 2 }), 1.6)
+  drag(edit day, vec2(0.12, 0.3), vec2(0.5, 0.2))
+  expect day.camera(1.6).top_left == vec2(-24, -15)
+  expect (day.camp.cloud_at() - vec2(-12.2, -12.2)).length() < 0.01
+
+  drag(edit day, vec2(0.75, 0.75), vec2(0.25, 0.75))
+  expect day.camera(1.6).top_left == vec2(-12, -15)
+  expect (day.camp.cloud_at() - vec2(-12.2, -12.2)).length() < 0.01
+}
+
+fn drag(edit day: Day, from: Vec2, to: Vec2) {
+  slide = Slide { at: to, by: to - from, scale: 1 }
+  for wish in [Wish.press(from), :slide(slide), :point(to), :lift(false)] { day.grant(wish, 1.6) }
 }
