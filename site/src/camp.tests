@@ -1,5 +1,6 @@
 import shading { vec2 }
 import ./brush { Pigment, pigment_of }
+import ./pieces { Place }
 import ./sheet { bearing_of, home_radius, turn_between }
 import ./walker { tick_seconds, ticks_per_second }
 
@@ -7,6 +8,13 @@ const longest_day = 10 * 60 * ticks_per_second
 
 // The viewer sends a cart somewhere.
 data Whim { cargo: Cargo, x: i8, y: i8 }
+
+// Any shape of window, with the carts on any side.
+data Start { shape: u8, side: u8, seed: u16 }
+
+fn Start.camp(self) -> Camp {
+  Camp(Sheet(F32(@shape) / 100), direction(F32(@side)) * 20, 0, @seed)
+}
 
 // Plays one tick, in which the viewer has their next whim if its time has come.
 fn tick_with(edit camp: Camp, whims: [Whim]) {
@@ -35,24 +43,51 @@ test "a cart that's led away in the middle of loading is followed" {
 fn expect_all_delivered(sheet: Sheet, seed: Int, whims: [Whim]) {
   var camp = Camp(sheet, vec2(18, 6), 0, seed)
   while not camp.is_packed() {
-    before = camp.yard.packing.pieces
+    before = camp.yard.packing
     tick_with(edit camp, whims)
     for id, piece in camp.yard.packing.pieces {
-      if piece.place == :loaded and before[id].place is :carried(adult) {
-        cart = camp.yard.carts[Int(piece.kind.cargo)]
-        expect camp.workers[Int(adult)].walker.distance_to(cart.walker.at) < 3
-      }
+      if piece != before.pieces[id] { expect_moved_by_hand(camp, id, before.pieces[id].place) }
+    }
+
+    for cargo in camp.yard.packing.tied[before.tied.size..] {
+      expect camp.workers.any(
+        worker => worker.walker.distance_to(camp.yard.cart(cargo).walker.at) < 3
+      )
     }
   }
 
   expect camp.yard.packing.loaded_count() == 84
 }
 
+// The piece has just moved, so whoever moved it has to be standing there.
+fn expect_moved_by_hand(camp: Camp, id: Size, from: Place) {
+  piece = camp.yard.packing.pieces[id]
+  (adult, place, reach) = match (from, piece.place) {
+    (:standing, :carried(who)) =>
+      (who, chores.indoor_place(piece) else (direction(piece.bearing()) * home_radius), F32(1.5))
+    (:on_grass, :carried(who)) | (:carried(who), :on_grass) =>
+      (who, camp.yard.laid.get(id) else panic("it was never laid down"), F32(1))
+    (:carried(who), :loaded) => (who, camp.yard.cart(piece.kind.cargo).walker.at, F32(3))
+    else => panic("a piece moved by itself")
+  }
+
+  expect camp.workers[Int(adult)].walker.distance_to(place) < reach
+}
+
 test "while the walls stand, the only way in is the door" {
   seed = each(0..4)
-  var camp = Camp(Sheet(1.6), direction(F32(seed) * 1.7) * 20, 0, seed)
+  expect_use_of_the_door(Camp(Sheet(1.6), direction(F32(seed) * 1.7) * 20, 0, seed), [])
+}
+
+test "wherever the carts are sent, nobody walks through a wall" (start: Start, whims: [Whim; 12]) {
+  set_time_limit(5m)
+  expect_use_of_the_door(start.camp(), whims)
+}
+
+fn expect_use_of_the_door(take camp: Camp, whims: [Whim]) {
   while camp.yard.packing.pieces.all(piece => piece.kind != :lattice or piece.place == :standing) {
-    camp.tick()
+    tick_with(edit camp, whims)
+    expect min(camp.play.child.walker.at.length(), camp.play.dog.walker.at.length()) > home_radius
     for worker in camp.workers {
       if (worker.walker.at.length() - home_radius).abs() < 0.1 {
         expect turn_between(door_bearing, bearing_of(worker.walker.at)).abs() < 0.2
@@ -72,11 +107,19 @@ fn footing(camp: Camp) -> List<(Vec2, Pigment)> {
 }
 
 test "every mark carries on somebody's own trail, and every journey leaves one" {
-  var camp = Camp(Sheet(1.6), vec2(each(18.0, -9.0), 6), 0, 1)
+  expect_true_trails(Camp(Sheet(1.6), vec2(each(18.0, -9.0), 6), 0, 1), [])
+}
+
+test "wherever the carts are sent, the marks follow the family" (start: Start, whims: [Whim; 12]) {
+  set_time_limit(5m)
+  expect_true_trails(start.camp(), whims)
+}
+
+fn expect_true_trails(take camp: Camp, whims: [Whim]) {
   var trail_ends = footing(camp).map(foot => foot.0)
   while camp.yard.packing.rain_ticks < 600 {
     (before, mark_count) = (footing(camp), camp.marks.size)
-    tick_with(edit camp, [])
+    tick_with(edit camp, whims)
     after = footing(camp)
     for mark in camp.marks[mark_count..] {
       who = after.find((mark.to.at, mark.pigment)) else panic("nobody made this mark")
