@@ -92,8 +92,11 @@ pub fn Camp.progress(self) -> F32 {
   F32(@yard.packing.loaded_count()) / F32(@yard.packing.pieces.size)
 }
 
+// Where the carts wait at the last knot decides the way out, so they can't be sent after it.
 pub fn Camp.send_cart(edit self, cargo: Cargo, to: Vec2) {
-  @yard.carts[Int(cargo)].send_to(to, @sheet)
+  claim if old @is_packed() { identical(self, old self) }
+
+  if not @is_packed() { @yard.carts[Int(cargo)].send_to(to, @sheet) }
 }
 
 pub fn Camp.gather_carts(edit self, at: Vec2) {

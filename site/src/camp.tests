@@ -199,3 +199,16 @@ test "a cart draws the routes of its own load toward it, and no others" {
     }
   }
 }
+
+test "within five minutes the family sets off, and all of them leave by one side" (start: Start) {
+  set_time_limit(5m)
+  var camp = start.camp()
+  while not camp.is_packed() { tick_with(edit camp, []) }
+
+  // The walks are shortest on a square sheet, and longest toward the end of a long one.
+  expect 150 < camp.seconds() < 300
+
+  for _ in 0..60 * ticks_per_second { camp.tick() }
+  places = footing(camp).map(foot => foot.0) + camp.yard.carts.map(cart => cart.walker.at)
+  expect places.all(at => camp.sheet.depth_of(at) < 0 and at.x * places[0].x > 0)
+}

@@ -28,3 +28,13 @@ test "the cloud follows the hand round the edge" {
   hand.move_to(vec2(0, -5), edit camp)
   expect (camp.cloud_at() - vec2(0, -12.2)).length() < 0.01
 }
+
+test "a cart that's still held at the last knot can't turn the family back" {
+  var camp = new_camp(), hand = Hand()
+  camp.send_cart(:felts, vec2(-16, 0))
+  hand.press(vec2(17, -1), edit camp)
+  while camp.beat() < 400 { camp.tick() }
+  hand.move_to(vec2(-16, 0), edit camp)
+  while camp.beat() < 2000 { camp.tick() }
+  expect camp.yard.carts.map(cart => cart.walker.at.x > 24) == [true, true, true]
+}

@@ -19,3 +19,36 @@ test "once the storm has passed, only the viewer's drops fall" {
   expect drops_in(storm, beats_to_cross + 1, 6000).map(drop => drop.at) == [vec2(3, 4)]
   expect storm.is_wet(5001) and not storm.is_wet(6000)
 }
+
+test "from any side, and on any sheet, the rain reaches the whole page" (
+  bearing: u8,
+  shape: u8,
+  seed: u32,
+) {
+  set_time_limit(3m)
+  sheet = Sheet(F32(shape) / 100)
+  drops = drops_in(Storm(sheet, F32(bearing), seed), 0, beats_to_cross + 1)
+
+  // These make a grid of 12 by 12, which runs right into the corners of the toned ground.
+  places = List.filled_by(144, k => (vec2(F32(k % 12), F32(k / 12)) / 11 - 0.5) * (sheet.size - 2))
+  missed = places.filter(at => not is_rained_on(at, drops, 0))
+
+  // Rain leaves specks between its drops, but never a patch.
+  expect missed.size <= 7
+  expect missed.all(at => is_rained_on(at, drops, 1))
+}
+
+fn is_rained_on(at: Vec2, drops: [Drop], slack: F32) -> Bool {
+  drops.any(drop => (drop.at - at).length() < drop.radius + slack)
+}
+
+// Beats that aren't wet are never painted.
+test "the paper counts as wet whenever a drop lands, and for ten seconds after" {
+  var storm = Storm(Sheet(1.6), 0, 1)
+  storm.sprinkle(2000, vec2(3, 4))
+  for beat in 0..2100 {
+    if not storm.drops(beat).is_empty() {
+      expect storm.is_wet(beat) and storm.is_wet(beat + 10 * beats_per_second)
+    }
+  }
+}
