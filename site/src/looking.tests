@@ -1,5 +1,5 @@
 // Helpers for tests that open the page on a GPU, and look at what it draws.
-import shading { Vec2, direction }
+import shading { Vec2, direction, vec2 }
 import test_tabs { BrowserTab, TestColor, becomes_true, css, open_blank_tab, wait }
 import ./camp { Camp }
 import ./day { Day }
@@ -23,6 +23,18 @@ pub fn camp_after(seconds: F64) -> Camp {
   var camp = Day(1.6).camp
   while F64(camp.ticks) < (seconds + 0.5) * 60 { camp.tick() }
   camp
+}
+
+// The same camp, at its last knot.
+pub fn packed_camp() -> Camp {
+  var camp = Day(1.6).camp
+  while not camp.is_packed() { camp.tick() }
+  camp
+}
+
+// A place every two metres, over all of the sheet but its bare margin.
+pub fn places_all_over() -> List<Vec2> {
+  List.filled_by(23 * 14, k => vec2(F32(k % 23) * 2 - 22, F32(k / 23) * 2 - 13))
 }
 
 pub fn skip_to_the_rain(tab: BrowserTab) {
@@ -79,4 +91,11 @@ pub fn drag(tab: BrowserTab, from: Vec2, to: Vec2) {
   tab.point_at(css("canvas"), pixel_of(to).0, pixel_of(to).1)
   wait(250ms)
   tab.pointer_up()
+}
+
+pub fn tap(tab: BrowserTab, at: Vec2) {
+  tab.point_at(css("canvas"), pixel_of(at).0, pixel_of(at).1)
+  tab.pointer_down()
+  tab.pointer_up()
+  wait(250ms)
 }

@@ -9,7 +9,7 @@ import ./sheet { Sheet, bearing_of, turn_between }
 
 // The marks that each piece of a kind leaves along its route. They're found by who was carrying
 // what, and not by their pigment.
-pub fn strokes_of(kind: Kind, take camp: Camp) -> List<List<Mark>> {
+fn strokes_of(kind: Kind, take camp: Camp) -> List<List<Mark>> {
   var strokes = List.filled(kind.count, List<Mark>())
   while not camp.is_packed() {
     count = camp.marks.size

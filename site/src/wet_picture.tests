@@ -1,0 +1,90 @@
+// Looks closely at what the rain makes of the strokes.
+import math { tau }
+import shading { Vec2, direction, vec2 }
+import test_tabs { BrowserTab, TestColor }
+import ./brush { Mark }
+import ./looking {
+  colour_at, colours_near, is_like, open_steppe, packed_camp, places_all_over, skip_to_the_rain,
+  tap, vividness, wait_unseen,
+}
+
+with test_tabs
+
+fn difference(a: TestColor, b: TestColor) -> Int {
+  (a.r - b.r).abs() + (a.g - b.g).abs() + (a.b - b.b).abs()
+}
+
+fn colours_round(tab: BrowserTab, at: Vec2, radius: F32) -> List<TestColor> {
+  List.filled_by(40, k => colour_at(tab, at + direction(F32(k) * tau / 40) * radius))
+}
+
+test "one drop wets the paper to within half a metre of its own edge" {
+  set_time_limit(8m)
+  (tab, at) = (open_steppe(), vec2(8, -3))
+  var camp = packed_camp()
+  camp.sprinkle(at)
+  drop = camp.storm.drops(1).first_where(drop => drop.at == at) else panic("the drop never fell")
+
+  // The pause makes sure that the page's drop falls on the first beat too.
+  tab.click("Pause")
+  skip_to_the_rain(tab)
+  inside = colours_round(tab, at, drop.radius - 0.3)
+  outside = colours_round(tab, at, drop.radius + 0.5)
+  tap(tab, at)
+  tab.click("1×")
+  wait_unseen(tab, 4s)
+
+  expect colours_round(tab, at, drop.radius + 0.5) == outside
+  for k, colour in colours_round(tab, at, drop.radius - 0.3) {
+    expect difference(colour, inside[k]) > 20
+  }
+}
+
+test "the finished painting is wet all over, around a pale circle" {
+  set_time_limit(8m)
+  tab = open_steppe()
+  skip_to_the_rain(tab)
+  places = places_all_over().filter(at => at.length() > 3.5)
+  dry = places.map(at => (at, colour_at(tab, at)))
+  dry_petals = colours_round(tab, Vec2.zero(), 7)
+
+  wait_unseen(tab, 40s)
+  expect tab.is_visible("The rain has passed")
+  expect dry.count(((at, colour)) => difference(colour_at(tab, at), colour) < 25) < dry.size / 20
+  expect colours_round(tab, Vec2.zero(), 7).sum(vividness) > dry_petals.sum(vividness) * 5 / 4
+  floor = colours_near(tab, Vec2.zero(), 2.5) + colours_round(tab, Vec2.zero(), 2.85)
+  expect floor.all(colour => is_like(colour, 0xf4ecda, slack: 10))
+}
+
+// Once a storm has passed, this is how much lighter the picture is just east of a rope than just
+// west of it, and just south than just north, on average.
+fn lightening_across_ropes(storm_from: Str) -> Vec2 {
+  tab = open_steppe()
+  tab.type("Storm", storm_from)
+  skip_to_the_rain(tab)
+  wait_unseen(tab, 36s)
+
+  ropes = packed_camp().marks.filter(mark => mark.pigment == :horsehair)
+  across = vec2(lightening(tab, ropes, vec2(1, 0)), lightening(tab, ropes, vec2(0, 1)))
+  tab.close()
+  across
+}
+
+// Only the stretches that lie across this way count, and that are clear of the petals.
+fn lightening(tab: BrowserTab, ropes: [Mark], way: Vec2) -> F32 {
+  places = ropes
+    .filter(
+      mark => mark.to.at.length() > 11 and mark.to.side.normalize_or_zero().dot(way).abs() > 0.9
+    )
+    .chunks(3)
+    .map(marks => marks[0].to.at)
+  total = places.sum(at => colour_at(tab, at + way * 0.3).g - colour_at(tab, at - way * 0.3).g)
+  F32(total) / F32(places.size)
+}
+
+// The same flower is painted under opposite winds, so whatever lies beside its ropes cancels out.
+test "the paint runs downwind, and leaves a rope's upwind side the lighter" {
+  set_time_limit(12m)
+  upwind = lightening_across_ropes("north_east") - lightening_across_ropes("south_west")
+  expect upwind.x > 5 and upwind.y < -5
+}
