@@ -3,7 +3,7 @@ import test_tabs { becomes_true, css, open_tab, wait }
 import ./draw/people { outfit_of }
 import ./looking {
   camp_after, colour_at, colours_along, colours_near, drag, is_like, open_steppe, shows,
-  skip_to_the_rain, vividness, wait_unseen,
+  skip_to_the_rain, tap, vividness, wait_unseen,
 }
 
 with test_tabs
@@ -171,6 +171,27 @@ test "the bar follows the day, and leads on to the next camp" {
     .all(colour => colour.r > colour.g + 10 and colour.r < 215)
 }
 
+test "carts that the bar sends west wait there, and the flower reaches out to them" {
+  set_time_limit(5m)
+  tab = open_steppe()
+  tab.type("Carts", "west")
+  skip_to_the_rain(tab)
+  expect tab.value("Carts") == "west"
+  expect shows(colours_near(tab, vec2(-21.2, -1.2), 0.5), 0xead6b0, slack: 12)
+  expect shows(colours_along(tab, vec2(-13, -6), vec2(-13, 6)), 0xfbf3dc)
+  expect not shows(colours_along(tab, vec2(13, -6), vec2(13, 6)), 0xfbf3dc)
+}
+
+test "a tap on the grass calls the carts, and a drag across it doesn't" {
+  set_time_limit(5m)
+  tab = open_steppe()
+  drag(tab, vec2(-12, 0), vec2(-12, 6))
+  wait(250ms)
+  expect tab.value("Carts") == "east"
+  tap(tab, vec2(-8, 8))
+  expect tab.value("Carts") == "south_west"
+}
+
 test "a cart that's dragged walks to its pennant, and the cloud can be dragged too" {
   set_time_limit(5m)
   tab = open_steppe()
@@ -207,6 +228,17 @@ test "a pinch leans in on the yurt" {
 
   // The door is now three times as far from the middle.
   expect shows(colours_near(tab, vec2(0, 7.2), 1), 0x2a8f94, slack: 12)
+}
+
+test "the wheel leans in, and back out" {
+  set_time_limit(5m)
+  tab = open_steppe()
+  for _ in 0..20 { tab.scroll_by(css("canvas"), 0.0, -100.0) }
+  wait(250ms)
+  expect shows(colours_near(tab, vec2(0, 8.4), 1), 0x2a8f94, slack: 12)
+  for _ in 0..20 { tab.scroll_by(css("canvas"), 0.0, 100.0) }
+  wait(250ms)
+  expect shows(colours_near(tab, vec2(0, 2.4), 0.4), 0x2a8f94)
 }
 
 test "a pause holds the picture still, and it can be saved" {
