@@ -4,7 +4,7 @@ From high above the steppe, a family takes down their yurt, and whatever they ca
 
 - **Drag a cart,** or tap the grass to call all three. Each takes its own sort of load, and the trips that are still to come lean toward it.
 - **Drag the cloud** round the edge. The rain comes from there, and the paint runs downwind.
-- **Touch the paper** once the rain has begun, to add drops of your own.
+- **Touch the paper** once the rain has begun, to add drops of your own. During a pause, only your last touch is kept.
 - **Scroll or pinch** to lean in, and drag the grass to look around.
 - The bar can also place the carts and the storm. It pauses, hurries, skips to the rain, saves the picture, and moves on to the next camp, in another season.
 
@@ -16,23 +16,30 @@ It's written in Stet, and needs a browser that has WebGPU.
 
 ## The rules
 
-**The yurt comes apart in a sensible order** (packing.stet).
-- Proved: no pole, crown, door or lattice is taken while a rope or a felt is still on, and the crown, door and lattice stay while any pole does. A piece only travels in someone's hands, moving it disturbs no other, and it never comes off its cart.
-- Only tested: the family always finishes, wherever the carts are sent. Each piece is loaded beside its own cart, the poles come out evenly, and while the wall is whole the only way in is the door.
+**The yurt comes apart in a sensible order** (packing.stet, camp.stet).
+- Proved: no felt is taken while a rope is on, no pole, crown, door or lattice while a rope or a felt is, and the crown, door and lattice stay while any pole does. No method of a Packing moves a piece except into or out of someone's hands, and moving one disturbs no other. Nothing that happens in a camp loses a piece, puts it back on the yurt, takes it off its cart or undoes a knot.
+- Only tested: whoever picks a piece up, lays it down, loads it or ties its cart is standing there, since the proofs know nothing of distances. The family always finishes, wherever the carts are sent. The poles come out evenly, and while the wall is whole the only way in is the door.
 
-**Every piece is loaded before the first drop** (packing.stet).
-- Proved: the rain's clock can't start until every piece is loaded and every cart is tied, and nothing else holds it back.
-- Only tested: drops fall by that clock, the viewer's too, and they cross from the storm's side.
+**Every piece is loaded before the first drop** (packing.stet, camp.stet).
+- Proved: the rain's clock can't start until every piece is loaded and every cart is tied, and then it goes on whenever it's asked to. By that clock no drop lands before then, the storm's or the viewer's, and a touch that comes too early isn't kept for later. After the last knot, the storm can't be turned or a cart sent elsewhere.
+- Only tested: the first drop follows within a second, and the page paints the drops by that clock.
 
-**Every stroke follows a journey that somebody made** (brush.stet).
-- Proved: each mark runs from where its brush last touched to where the walker that it's given stands.
-- Only tested: each brush is given its own walker, and the colour of what they carry. Nobody jumps, and no journey goes unmarked.
+**Every stroke follows a journey that somebody made** (brush.stet, worker.stet, camp.stet).
+- Proved: a camp starts with no marks, and none is ever changed or rubbed out. Each new one runs from where someone's own brush last touched to where they now stand. A grown-up's brush gives the pigment of a piece in their own hands, or dust if they have none.
+- Only tested: nobody jumps, no journey goes unmarked, and a mark is kept in the pigment that it was given. Ropes make wide dark loops, felts broad cream sweeps, poles fine orange rays and the lattice a crosshatch. The picture has strokes where the marks are, and bare ground elsewhere.
 
 **Pigment runs only where rain has landed** (wet_paper.stet).
-- Proved: a cell of the paper starts with no loose pigment, and none of its methods dissolves its chalk or lets pigment in until it has been given rain. These are the methods that the GPU runs.
-- Only tested: pigment does run between wet cells, and at ordinary strengths none is made or lost. The shaders give rain to the cells under a drop, and leave the rest of the picture as it was. The grid is smoothed for the screen, so a wet edge is good to a cell or two.
+- Proved: a cell of the paper starts with no loose pigment, and none of its methods dissolves its chalk or lets pigment in until it has been given rain. Pigment passes only between two cells that have both had rain, and what one loses the other gains, up to the most that a cell can hold. These are the methods that the GPU runs.
+- Only tested: the shaders that call them, since the proofs stop at a cell and the neighbours that it's given. They wet the paper under a drop, and leave the rest as it was. The paper's fibres fray a wet edge and the grid is smoothed for the screen, so that edge is good to about half a metre.
 
-Nothing about the drawing is proved. app.tests looks in the picture for the yurt, the family, the carts, the strokes, the cloud and the wet paint, and reads the bar. It has only been run on a software GPU.
+**The viewer shapes the painting.** All of this is only tested.
+- A drag, a tap or the bar sends the carts where it says. Each cart draws the routes of its own load toward it, and no others.
+- The rain comes from the side that's chosen, and crosses the whole page, missing only specks. The paint runs downwind, and the circle stays pale.
+- The family all leave by one side.
+
+Most of the claims are on a type, so they cover any method that's added to change it. They don't cover a plain function in the type's own file, a new method that returns a Cell as `run` does, or code that replaces a whole Cell or Camp, as "Next camp" does.
+
+Nothing about the drawing is proved. app.tests looks in the picture for the yurt, the family, the carts, the strokes, the cloud and the wet paint, and reads the bar. dry_picture.tests and wet_picture.tests look more closely at the strokes and the finished painting. They sample the first camp's painting, in one shape of window, and have only been run on a software GPU.
 
 Two liberties are taken. The trodden floor takes no marks, which keeps the circle pale, and people and carts pass through one another.
 
