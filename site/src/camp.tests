@@ -74,6 +74,21 @@ fn expect_moved_by_hand(camp: Camp, id: Size, from: Place) {
   expect camp.workers[Int(adult)].walker.distance_to(place) < reach
 }
 
+test "no pole is drawn out while the last felt is still sliding off the wall" {
+  set_time_limit(3m)
+  side = each(0..12)
+  var camp = Camp(Sheet(1.6), direction(F32(side) / 2) * 20, 0, 1)
+  while camp.yard.packing.pieces.all(piece => piece.kind != :pole or piece.place == :standing) {
+    tick_with(edit camp, [])
+  }
+
+  for piece in camp.yard.packing.pieces {
+    if piece.kind == :wall_felt and piece.place is :carried(adult) {
+      expect camp.workers[Int(adult)].carried_for() >= piece.kind.metres_to_free
+    }
+  }
+}
+
 test "while the walls stand, the only way in is the door" {
   seed = each(0..4)
   expect_use_of_the_door(Camp(Sheet(1.6), direction(F32(seed) * 1.7) * 20, 0, seed), [])

@@ -5,19 +5,20 @@ import ./sheet { door_bearing }
 // Each of the three carts takes one sort of load.
 pub type Cargo = felts | timber | household
 
-// A piece can't be taken down while any piece of a lower `layer` still stands.
-pub table Kind | count: Size | layer: Int | cargo: Cargo {
-  rope         | 5           | 0          | :felts
-  flap         | 1           | 1          | :felts
-  roof_felt    | 7           | 2          | :felts
-  wall_felt    | 7           | 3          | :felts
-  pole         | 49          | 4          | :timber
-  crown        | 1           | 5          | :household
-  door         | 1           | 6          | :household
-  lattice      | 5           | 7          | :timber
-  stove        | 1           | 8          | :household
-  chest        | 3           | 8          | :household
-  rug          | 4           | 9          | :household
+// A piece can't be taken down while any piece of a lower `layer` still stands. `metres_to_free` is
+// how far it has to be pulled before the last of it leaves the yurt.
+pub table Kind | count: Size | layer: Int | cargo: Cargo | metres_to_free: F32 {
+  rope         | 5           | 0          | :felts | 16
+  flap         | 1           | 1          | :felts | 2.4
+  roof_felt    | 7           | 2          | :felts | 2.4
+  wall_felt    | 7           | 3          | :felts | 2.4
+  pole         | 49          | 4          | :timber | 1.2
+  crown        | 1           | 5          | :household | 0
+  door         | 1           | 6          | :household | 0
+  lattice      | 5           | 7          | :timber | 1.2
+  stove        | 1           | 8          | :household | 0
+  chest        | 3           | 8          | :household | 0
+  rug          | 4           | 9          | :household | 0
 }
 
 // The five who do the carrying.

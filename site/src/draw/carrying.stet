@@ -1,20 +1,12 @@
 // A worker, with whatever they have in their hands.
 import math { pi }
 import shading { Rgb, Vec2, saturate, vec2 }
-import ../pieces { Kind, Piece }
+import ../pieces { Piece }
 import ../worker { Worker, ticks_to_handle }
 import ./furniture { add_chest, add_stove, colour_of }
 import ./people { Pose, add_person, outfit_of }
 import ./sketch { Sketch, ink }
 import ./yurt
-
-// How far a piece has to be pulled before the last of it leaves the yurt.
-table metres_to_free(kind: Kind) -> F32 {
-  :rope                             => 16
-  :roof_felt or :wall_felt or :flap => 2.4
-  :pole or :lattice                 => 1.2
-  else                              => 0
-}
 
 pub fn add_worker(edit sketch: Sketch, worker: Worker, load: [Piece]) {
   add_person(edit sketch, worker.walker, outfit_of(worker.adult), pose_of(worker, load))
@@ -23,8 +15,8 @@ pub fn add_worker(edit sketch: Sketch, worker: Worker, load: [Piece]) {
 
   if load is [piece]
       and worker.is_on_a_route()
-      and worker.carried_for() < metres_to_free(piece.kind) {
-    yurt.add_piece(edit sketch, piece, 1 - worker.carried_for() / metres_to_free(piece.kind))
+      and worker.carried_for() < piece.kind.metres_to_free {
+    yurt.add_piece(edit sketch, piece, 1 - worker.carried_for() / piece.kind.metres_to_free)
   }
 }
 
