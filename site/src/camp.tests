@@ -46,7 +46,9 @@ fn expect_all_delivered(sheet: Sheet, seed: Int, whims: [Whim]) {
     before = camp.yard.packing
     tick_with(edit camp, whims)
     for id, piece in camp.yard.packing.pieces {
-      if piece != before.pieces[id] { expect_moved_by_hand(camp, id, before.pieces[id].place) }
+      if piece.place != before.pieces[id].place {
+        expect_moved_by_hand(camp, id, before.pieces[id].place)
+      }
     }
 
     for cargo in camp.yard.packing.tied[before.tied.size..] {

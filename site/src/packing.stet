@@ -8,18 +8,20 @@ pub type Packing {
   pub readonly tied: List<Cargo> = [],
   pub readonly rain_ticks: Int = 0,
 }
+  // A piece leaves the yurt in someone's hands, before it's put down.
+  claim every piece in @pieces {
+    piece.place is :carried(_) or piece.is_on_the_yurt == (piece.place == :standing)
+  }
   // The yurt comes apart from the outside in.
   claim every outer in @pieces {
     every inner in @pieces {
-      if outer.place == :standing and outer.kind.layer < inner.kind.layer {
-        inner.place == :standing
-      }
+      if outer.is_on_the_yurt and outer.kind.layer < inner.kind.layer { inner.place == :standing }
     }
   }
-  // Nothing is ever left standing without what holds it up.
+  // Nothing is ever left on the yurt without what holds it up.
   claim every upper in @pieces {
     every lower in @pieces {
-      if upper.place == :standing and rests_on(upper.kind, lower.kind) { lower.place == :standing }
+      if upper.is_on_the_yurt and rests_on(upper.kind, lower.kind) { lower.place == :standing }
     }
   }
   // No cart is tied down without all of its load.
@@ -40,7 +42,7 @@ pub type Packing {
       and every id in 0..@pieces.size { is_by_hand((old @pieces)[id].place, @pieces[id].place) }
   }
   // Each method does its own job, and no other's.
-  claim every method except [move] { @pieces == old @pieces }
+  claim every method except [move, pull_clear] { @pieces == old @pieces }
   claim every method except [tie] { @tied == old @tied }
   claim every method except [let_it_rain] { @rain_ticks == old @rain_ticks }
 
@@ -64,6 +66,7 @@ spec fn is_no_less_packed(piece: Piece, earlier: Piece) -> Bool {
   piece.kind == earlier.kind
     and piece.number == earlier.number
     and (piece.place != :standing or earlier.place == :standing)
+    and (not piece.is_on_the_yurt or earlier.is_on_the_yurt)
     and (piece.place == :loaded or earlier.place != :loaded)
 }
 
@@ -116,13 +119,23 @@ pub fn Packing.can_move(self, id: Size, to: Place) -> Bool {
 
   match (@pieces[id].place, to) {
     (:standing, :carried(_)) => @is_uncovered(@pieces[id].kind)
-    (:on_grass, :carried(_)) | (:carried(_), :on_grass) | (:carried(_), :loaded) => true
+    (:on_grass, :carried(_)) => true
+    (:carried(_), :on_grass) | (:carried(_), :loaded) => not @pieces[id].is_on_the_yurt
     else => false
   }
 }
 
 fn Packing.is_uncovered(self, kind: Kind) -> Bool {
   @pieces.all(piece => piece.place != :standing or piece.kind.layer >= kind.layer)
+}
+
+// The last of a piece that's in someone's hands comes off the yurt.
+pub fn Packing.pull_clear(edit self, id: Size) {
+  require id < @pieces.size and @pieces[id].place is :carried(_)
+  claim @pieces[id] == Piece { ..old @pieces[id], is_on_the_yurt: false }
+  claim every other in 0..@pieces.size { other == id or @pieces[other] == (old @pieces)[other] }
+
+  @pieces[id].is_on_the_yurt = false
 }
 
 pub fn Packing.is_full(self, cargo: Cargo) -> Bool {

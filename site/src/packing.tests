@@ -5,7 +5,9 @@ fn first_of(packing: Packing, kind: Kind) -> Size {
 fn with_loaded(count: Int) -> Packing {
   var packing = Packing()
   for id in 0..count {
-    expect packing.move(id, :carried(:mother)) and packing.move(id, :loaded)
+    expect packing.move(id, :carried(:mother)) and not packing.move(id, :loaded)
+    packing.pull_clear(id)
+    expect packing.move(id, :loaded)
   }
 
   packing
@@ -18,6 +20,8 @@ test "a pole can't be drawn out until the last felt is off" {
   var packing = with_loaded(pole - 1)
   expect not packing.move(pole, :carried(:father))
   expect packing.move(pole - 1, :carried(:mother))
+  expect not packing.move(pole, :carried(:father))
+  packing.pull_clear(pole - 1)
   expect packing.move(pole, :carried(:father))
 }
 
@@ -31,7 +35,9 @@ test "a piece can't load itself, or be in two people's hands" {
 
 test "one rug on the grass holds back the last knot, and so the rain" {
   var packing = with_loaded(83)
-  expect packing.move(83, :carried(:daughter)) and packing.move(83, :on_grass)
+  expect packing.move(83, :carried(:daughter))
+  packing.pull_clear(83)
+  expect packing.move(83, :on_grass)
   expect packing.tie(:felts) and packing.tie(:timber) and not packing.tie(:household)
   packing.let_it_rain()
   expect packing.rain_ticks == 0

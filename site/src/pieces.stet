@@ -5,20 +5,20 @@ import ./sheet { door_bearing }
 // Each of the three carts takes one sort of load.
 pub type Cargo = felts | timber | household
 
-// A piece can't be taken down while any piece of a lower `layer` still stands. `metres_to_free` is
-// how far it has to be pulled before the last of it leaves the yurt.
+// A piece can't be taken down while any piece of a lower `layer` is on the yurt. `metres_to_free`
+// is how far it has to be pulled before the last of it leaves the yurt.
 pub table Kind | count: Size | layer: Int | cargo: Cargo | metres_to_free: F32 {
-  rope         | 5           | 0          | :felts | 16
-  flap         | 1           | 1          | :felts | 2.4
-  roof_felt    | 7           | 2          | :felts | 2.4
-  wall_felt    | 7           | 3          | :felts | 2.4
-  pole         | 49          | 4          | :timber | 1.2
-  crown        | 1           | 5          | :household | 0
-  door         | 1           | 6          | :household | 0
-  lattice      | 5           | 7          | :timber | 1.2
-  stove        | 1           | 8          | :household | 0
-  chest        | 3           | 8          | :household | 0
-  rug          | 4           | 9          | :household | 0
+  rope         | 5           | 0          | :felts       | 16
+  flap         | 1           | 1          | :felts       | 2.4
+  roof_felt    | 7           | 2          | :felts       | 2.4
+  wall_felt    | 7           | 3          | :felts       | 2.4
+  pole         | 49          | 4          | :timber      | 1.2
+  crown        | 1           | 5          | :household   | 0
+  door         | 1           | 6          | :household   | 0
+  lattice      | 5           | 7          | :timber      | 1.2
+  stove        | 1           | 8          | :household   | 0
+  chest        | 3           | 8          | :household   | 0
+  rug          | 4           | 9          | :household   | 0
 }
 
 // The five who do the carrying.
@@ -26,12 +26,13 @@ pub type Adult = mother | father | grandmother | uncle | daughter
 
 pub type Place = standing | carried(Adult) | on_grass | loaded
 
-// `number` tells apart the pieces of one kind, and counts from 0.
-pub data Piece { kind: Kind, number: Size, place: Place = :standing }
+// `number` tells apart the pieces of one kind, and counts from 0. A piece stays on the yurt after
+// someone has taken hold of it, until they've pulled it clear.
+pub data Piece { kind: Kind, number: Size, place: Place = :standing, is_on_the_yurt: Bool = true }
 
 // The pieces of a whole yurt, from the outside in.
 pub fn whole_yurt() -> List<Piece> {
-  claim every piece in result { piece.place == :standing }
+  claim every piece in result { piece.place == :standing and piece.is_on_the_yurt }
 
   var pieces = List<Piece>()
   for kind in Kind.all {

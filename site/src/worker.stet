@@ -50,6 +50,16 @@ pub fn Worker.tick(edit self, edit yard: Yard) {
   }
 
   @pull_train()
+  @pull_load_clear(edit yard.packing)
+}
+
+// A load comes free once it has been pulled far enough, and at the latest where its route ends.
+fn Worker.pull_load_clear(self, edit packing: Packing) {
+  id = packing.pieces.find_where(piece => piece.is_on_the_yurt and piece.place == :carried(@adult))
+    else return
+  if @carried_for() >= packing.pieces[id].kind.metres_to_free or not @is_on_a_route() {
+    packing.pull_clear(id)
+  }
 }
 
 fn Worker.pull_train(edit self) {

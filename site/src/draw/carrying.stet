@@ -13,9 +13,7 @@ pub fn add_worker(edit sketch: Sketch, worker: Worker, load: [Piece]) {
   sketch.depth -= 0.005
   for k, piece in load { add_load(edit sketch, worker, piece, F32(k)) }
 
-  if load is [piece]
-      and worker.is_on_a_route()
-      and worker.carried_for() < piece.kind.metres_to_free {
+  if load is [piece] and piece.is_on_the_yurt {
     yurt.add_piece(edit sketch, piece, 1 - worker.carried_for() / piece.kind.metres_to_free)
   }
 }
