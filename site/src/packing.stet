@@ -126,7 +126,7 @@ pub fn Packing.can_move(self, id: Size, to: Place) -> Bool {
 }
 
 fn Packing.is_uncovered(self, kind: Kind) -> Bool {
-  @pieces.all(piece => piece.place != :standing or piece.kind.layer >= kind.layer)
+  @pieces.all(piece => not piece.is_on_the_yurt or piece.kind.layer >= kind.layer)
 }
 
 // The last of a piece that's in someone's hands comes off the yurt.
