@@ -1,3 +1,4 @@
+import math { tau }
 import shading { vec2 }
 import ./brush { Pigment, pigment_of }
 import ./pieces { Place }
@@ -99,6 +100,34 @@ test "while the walls stand, the only way in is the door" {
 test "wherever the carts are sent, nobody walks through a wall" (start: Start, whims: [Whim; 12]) {
   set_time_limit(5m)
   expect_use_of_the_door(start.camp(), whims)
+}
+
+test "someone who comes early for a chest doesn't walk through the lattice in front of it" {
+  var camp = Camp(Sheet(0.5), vec2(40, 0), 0, 49)
+  while not camp.is_packed() {
+    // This restless viewer holds up one lattice's carrier until all the others are done.
+    whim = camp.ticks * 7 + 637_001_911
+    if random(whim) < 0.0007 {
+      camp.send_cart(
+        Cargo.all[whim % 3],
+        direction(random(whim + 2) * tau) * (random(whim + 3) * 40),
+      )
+    }
+
+    tick_with(edit camp, [])
+    expect not camp.workers.any(worker => is_in_a_wall(worker.walker.at, camp))
+  }
+}
+
+// Whether a place is in a panel of the lattice that's still standing.
+fn is_in_a_wall(at: Vec2, camp: Camp) -> Bool {
+  (at.length() - home_radius).abs() < 0.1
+    and turn_between(door_bearing, bearing_of(at)).abs() >= 0.2
+    and camp.yard.packing.pieces.any(piece => {
+      piece.kind == :lattice
+        and piece.place == :standing
+        and turn_between(piece.bearing(), bearing_of(at)).abs() <= tau / 10
+    })
 }
 
 fn expect_use_of_the_door(take camp: Camp, whims: [Whim]) {
