@@ -104,7 +104,7 @@ test "wherever the carts are sent, nobody walks through a wall" (start: Start, w
 
 test "someone who comes early for a chest doesn't walk through the lattice in front of it" {
   var camp = Camp(Sheet(0.5), vec2(40, 0), 0, 49)
-  while not camp.is_packed() {
+  while has_any_wall(camp) {
     // This restless viewer holds up one lattice's carrier until all the others are done.
     whim = camp.ticks * 7 + 637_001_911
     if random(whim) < 0.0007 {
@@ -115,29 +115,26 @@ test "someone who comes early for a chest doesn't walk through the lattice in fr
     }
 
     tick_with(edit camp, [])
-    expect not camp.workers.any(worker => is_in_a_wall(worker.walker.at, camp))
+    expect_nobody_in_the_wall(camp)
   }
 }
 
-// Whether a place is in a panel of the lattice that's still standing.
-fn is_in_a_wall(at: Vec2, camp: Camp) -> Bool {
-  (at.length() - home_radius).abs() < 0.1
-    and turn_between(door_bearing, bearing_of(at)).abs() >= 0.2
-    and camp.yard.packing.pieces.any(piece => {
-      piece.kind == :lattice
-        and piece.place == :standing
-        and turn_between(piece.bearing(), bearing_of(at)).abs() <= tau / 10
-    })
+fn expect_use_of_the_door(take camp: Camp, whims: [Whim]) {
+  while has_any_wall(camp) {
+    tick_with(edit camp, whims)
+    expect_nobody_in_the_wall(camp)
+  }
 }
 
-fn expect_use_of_the_door(take camp: Camp, whims: [Whim]) {
-  while camp.yard.packing.pieces.all(piece => piece.kind != :lattice or piece.place == :standing) {
-    tick_with(edit camp, whims)
-    expect min(camp.play.child.walker.at.length(), camp.play.dog.walker.at.length()) > home_radius
-    for worker in camp.workers {
-      if (worker.walker.at.length() - home_radius).abs() < 0.1 {
-        expect turn_between(door_bearing, bearing_of(worker.walker.at)).abs() < 0.2
-      }
+fn has_any_wall(camp: Camp) -> Bool {
+  camp.yard.packing.pieces.any(piece => piece.kind == :lattice and piece.is_on_the_yurt)
+}
+
+fn expect_nobody_in_the_wall(camp: Camp) {
+  expect min(camp.play.child.walker.at.length(), camp.play.dog.walker.at.length()) > home_radius
+  for worker in camp.workers {
+    if (worker.walker.at.length() - home_radius).abs() < 0.1 {
+      expect turn_between(door_bearing, bearing_of(worker.walker.at)).abs() < 0.2
     }
   }
 }
