@@ -10,11 +10,13 @@ const poles_in_a_bundle = 7
 // here is a piece's position in the Packing.
 pub type Chore = carry(id: Size) | lay_out(id: Size) | gather(first: Size) | tie(Cargo)
 
-// To load or to tie, a person first walks to the cart.
+// To load or to tie, a person first walks to the cart. They wait for a piece that's indoors before
+// they go in, since until it can be taken there may be a wall in the way.
 pub type Step =
   | go_round_to(Vec2)
   | go_straight_to(Vec2)
   | go_to_pole(id: Size)
+  | wait_for(id: Size)
   | pick_up(id: Size)
   | lay_down(id: Size)
   | load(id: Size)
@@ -83,6 +85,7 @@ fn carry(id: Size, piece: Piece, lean: Lean, whim: F32) -> List<Step> {
   fetch: List<Step> = if indoor_place(piece) is some(inside) {
     [
       :go_round_to(wall),
+      :wait_for(id),
       :go_straight_to(inside.mix(wall, 0.15)),
       :pick_up(id),
       :go_straight_to(wall),

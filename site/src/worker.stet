@@ -109,6 +109,7 @@ fn Worker.work_on(edit self, step: Step, edit yard: Yard) -> Bool {
       pole = yard.laid.get(id) else return false
       if @walker.distance_to(pole) < 5 { @go_straight_to(pole) } else { @go_round_to(pole) }
     }
+    :wait_for(id) => yard.packing.can_move(id, :carried(@adult))
     :pick_up(id) => @handle(id, :carried(@adult), edit yard.packing)
     :load(id) => {
       cargo = yard.packing.pieces[id].kind.cargo
