@@ -179,6 +179,12 @@ fn expect_true_trails(take camp: Camp, whims: [Whim]) {
   expect Pigment.all.all(pigment => camp.marks.any(mark => mark.pigment == pigment))
 }
 
+test "on a wide sheet with the carts in a corner, no stroke runs off the edge" {
+  var camp = Camp(Sheet(2), direction(9) * 40, 0, 1)
+  while not camp.is_packed() { tick_with(edit camp, []) }
+  expect camp.marks.count(mark => camp.sheet.depth_of(mark.to.at) < 0) == 0
+}
+
 test "the first drop falls within a second of the last knot, and the storm then holds its course" {
   var camp = Camp(Sheet(1.6), vec2(18, 6), 0, 1)
   camp.turn_storm(3)

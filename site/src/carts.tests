@@ -24,6 +24,16 @@ test "wherever it's sent, a cart keeps clear of the yurt and ends up on the shee
   expect sheet.depth_of(cart.walker.at) > 3
 }
 
+test "a cart that's sent from corner to corner of a wide sheet stays in sight" {
+  sheet = Sheet(2)
+  var cart = Cart(:felts, vec2(-29, 12), sheet)
+  cart.send_to(vec2(29, -11), sheet)
+  for _ in 0..1200 {
+    cart.wait()
+    expect sheet.depth_of(cart.walker.at) > 0
+  }
+}
+
 test "carts that gather at one place don't stand on each other" (x: i8, y: i8) {
   (sheet, gathering) = (Sheet(1.6), vec2(F32(x), F32(y)) / 4)
   places = Cargo.all.map(cargo => Cart(cargo, place_in_line(cargo, gathering, sheet), sheet).goal)
