@@ -153,7 +153,10 @@ test "every mark carries on somebody's own trail, and every journey leaves one" 
   expect_true_trails(Camp(Sheet(1.6), vec2(each(18.0, -9.0), 6), 0, 1), [])
 }
 
-test "wherever the carts are sent, the marks follow the family" (start: Start, whims: [Whim; 12]) {
+test "wherever the carts are sent, the marks follow the family on the sheet" (
+  start: Start,
+  whims: [Whim; 12],
+) {
   set_time_limit(5m)
   expect_true_trails(start.camp(), whims)
 }
@@ -173,6 +176,11 @@ fn expect_true_trails(take camp: Camp, whims: [Whim]) {
     for who, foot in after {
       expect (foot.0 - before[who].0).length() < 5 * tick_seconds
       expect (foot.0 - trail_ends[who]).length() < 0.2
+      expect camp.sheet.depth_of(foot.0) > 0.6 or camp.is_packed()
+    }
+
+    for cart in camp.yard.carts {
+      expect camp.sheet.depth_of(cart.walker.at) > 0.6 or camp.is_packed()
     }
   }
 
