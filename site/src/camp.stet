@@ -9,7 +9,7 @@ import ./play { Play }
 import ./routes { Lean }
 import ./sheet { Sheet, door_bearing }
 import ./storm { Storm, ticks_per_beat }
-import ./walker { tick_seconds }
+import ./walker { Walker, tick_seconds }
 import ./worker { Worker, Yard }
 
 // The family takes a last look at their home, which gives the viewer time to place the carts.
@@ -19,7 +19,7 @@ pub type Camp {
   pub readonly sheet: Sheet,
   pub readonly yard: Yard,
   pub readonly workers: List<Worker>,
-  pub readonly play: Play = Play(),
+  pub readonly play: Play,
   pub readonly storm: Storm,
   pub readonly marks: List<Mark> = [],
   pub readonly ticks: Int = 0,
@@ -71,13 +71,17 @@ pub fn Camp.new(sheet: Sheet, carts_at: Vec2, storm_from: F32, seed: Int) -> Cam
   packing = Packing()
   carts = Cargo.all.map(cargo => Cart(cargo, place_in_line(cargo, carts_at, sheet), sheet))
   workers = Adult.all.map(
-    adult => Worker(adult, direction(door_bearing + 0.3 + F32(Int(adult)) * 1.2) * 6.5)
+    adult => Worker(
+      adult,
+      Walker(direction(door_bearing + 0.3 + F32(Int(adult)) * 1.2) * 6.5, sheet),
+    )
   )
   Camp {
     sheet,
     chores: chores.all_of(packing.pieces),
     yard: Yard { packing, carts },
     workers,
+    play: Play(sheet),
     storm: Storm(sheet, storm_from, seed),
     seed,
   }

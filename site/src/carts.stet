@@ -22,7 +22,7 @@ pub type Cart {
 
 pub fn Cart.new(cargo: Cargo, wish: Vec2, sheet: Sheet) -> Cart {
   goal = waiting_place(wish, sheet)
-  Cart { cargo, walker: Walker(goal), goal, facing: away_from_home(goal) }
+  Cart { cargo, walker: Walker(goal, sheet), goal, facing: away_from_home(goal) }
 }
 
 // Where one cart would stand if all three gathered at a place.

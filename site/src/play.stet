@@ -21,12 +21,15 @@ pub type Playmate {
 
 pub type Play { pub readonly child: Playmate, pub readonly dog: Playmate }
 
-pub fn Play.new() -> Play {
-  Play { child: playmate(vec2(2.2, 5.6), :child_pink), dog: playmate(vec2(3.8, 6), :dog_blue) }
+pub fn Play.new(sheet: Sheet) -> Play {
+  Play {
+    child: playmate(Walker(vec2(2.2, 5.6), sheet), :child_pink),
+    dog: playmate(Walker(vec2(3.8, 6), sheet), :dog_blue),
+  }
 }
 
-fn playmate(at: Vec2, pigment: Pigment) -> Playmate {
-  Playmate { walker: Walker(at), brush: Brush(Walker(at)), pigment }
+fn playmate(walker: Walker, pigment: Pigment) -> Playmate {
+  Playmate { walker, brush: Brush(walker), pigment }
 }
 
 pub fn Play.romp(edit self, sheet: Sheet, ticks: Int, seed: Int) {

@@ -4,7 +4,7 @@ test "the child and the dog roam widely, but keep out of the home and on the she
 ) {
   set_time_limit(3m)
   sheet = Sheet(F32(shape) / 100)
-  var play = Play(), quarters = Set<(Bool, Bool)>()
+  var play = Play(sheet), quarters = Set<(Bool, Bool)>()
   for ticks in 0..200 * ticks_per_second {
     play.romp(sheet, ticks, seed)
     for at in [play.child.walker.at, play.dog.walker.at] {

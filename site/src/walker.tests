@@ -1,8 +1,9 @@
 import shading { vec2 }
-import ./sheet { Sheet }
+
+const open_steppe: Sheet = Sheet { size: vec2(60, 60) }
 
 test "a walker reaches a goal that's just beside them" (angle: u8) {
-  var walker = Walker(vec2(9, 0))
+  var walker = Walker(vec2(9, 0), open_steppe)
   goal = walker.at + direction(F32(angle)) * 0.5
   for _ in 0..60 {
     if walker.distance_to(goal) > 0.2 { walker.head_for(goal, 3) }
@@ -12,7 +13,7 @@ test "a walker reaches a goal that's just beside them" (angle: u8) {
 }
 
 test "going round gets there, and never enters the home" (from: u8, to: u8, far: u8) {
-  var walker = Walker(direction(F32(from)) * 3.9)
+  var walker = Walker(direction(F32(from)) * 3.9, open_steppe)
   goal = direction(F32(to)) * (3.9 + F32(far) / 16)
   for _ in 0..20 * ticks_per_second {
     if walker.distance_to(goal) > 0.3 { walker.go_round_to(goal, 3) }
@@ -29,7 +30,7 @@ test "going round from edge to edge gets there, and keeps to the sheet" (
   shape: u8,
 ) {
   sheet = Sheet(F32(shape) / 100)
-  var walker = Walker(direction(F32(from)) * sheet.reach(F32(from), 1.2))
+  var walker = Walker(direction(F32(from)) * sheet.reach(F32(from), 1.2), sheet)
   goal = direction(F32(to)) * sheet.reach(F32(to), 1.2)
   for _ in 0..40 * ticks_per_second {
     if walker.distance_to(goal) > 0.3 { walker.go_round_to(goal, 3) }

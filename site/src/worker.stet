@@ -30,8 +30,8 @@ pub type Worker {
   // The brush only moves by painting, so a worker's marks make one unbroken trail.
   claim every method except [paint] { identical(@brush, old @brush) }
 
-pub fn Worker.new(adult: Adult, at: Vec2) -> Worker {
-  Worker { adult, walker: Walker(at), train: [at; 6], brush: Brush(Walker(at)) }
+pub fn Worker.new(adult: Adult, walker: Walker) -> Worker {
+  Worker { adult, walker, train: [walker.at; 6], brush: Brush(walker) }
 }
 
 pub fn Worker.is_free(self) -> Bool { @steps.is_empty() }
