@@ -16,6 +16,19 @@ test "skipping stops at the last knot, and makes just the marks that watching wo
   expect skipped.camp.beat() == 0 and skipped.camp.marks == watched.camp.marks
 }
 
+test "each touch that's made during a pause becomes a drop" {
+  var day = Day(1.6)
+  day.grant(:skip_to_rain, 1.6)
+  day.pass(60.0, 1)
+  for uv in [vec2(0.75, 0.5), vec2(0.5, 0.75)] {
+    for wish in [Wish.press(uv), :lift(true)] { day.grant(wish, 1.6) }
+    day.pass(1.0, 0)
+  }
+
+  places = day.camp.storm.drops(1).map(drop => drop.at)
+  expect places.has(vec2(12, 0)) and places.has(vec2(0, 7.5))
+}
+
 // These are as on a map, with y running down the page.
 table way_to(side: Compass) -> Vec2 {
   :north      => vec2(0, -1)
