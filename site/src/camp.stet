@@ -8,7 +8,7 @@ import ./pieces { Adult, Cargo }
 import ./play { Play }
 import ./routes { Lean }
 import ./sheet { Sheet, door_bearing }
-import ./storm { Storm, ticks_per_beat }
+import ./storm { Storm, are_all_kept, ticks_per_beat }
 import ./walker { Walker, tick_seconds }
 import ./worker { Worker, Yard }
 
@@ -28,10 +28,11 @@ pub type Camp {
 }
   // Workers can reach the Packing, but nothing that they or the viewer do can undo any of the work.
   claim every method { @yard.packing.follows(old @yard.packing) }
-  // Nobody can add a drop before the last knot, or turn the storm after it.
+  // Nobody can add a drop before the last knot, or lose one or turn the storm after it.
   claim every method {
     if old @is_packed() {
       identical(@storm.bearing, old @storm.bearing)
+        and are_all_kept(old @storm.sprinkles, @storm.sprinkles)
     } else {
       identical(@storm.sprinkles, old @storm.sprinkles)
     }

@@ -22,9 +22,19 @@ pub type Storm {
   sheet: Sheet,
   seed: Int,
   pub bearing: F32,
-  pub readonly sprinkles: Map<Int, Vec2> = Map(),
+  pub readonly sprinkles: Map<Int, List<Vec2>> = Map(),
 }
   claim every beat, _ in @sprinkles { beat > 0 }
+  claim every method { are_all_kept(old @sprinkles, @sprinkles) }
+
+// Each drop that the viewer had added is still there, on the same beat and in the same place.
+pub spec fn are_all_kept(earlier: Map<Int, List<Vec2>>, later: Map<Int, List<Vec2>>) -> Bool {
+  every beat, before in earlier {
+    later.get(beat) is some(now)
+      and now.size >= before.size
+      and every k in 0..before.size { identical(now[k], before[k]) }
+  }
+}
 
 pub fn Storm.new(sheet: Sheet, bearing: F32, seed: Int) -> Storm { Storm { sheet, bearing, seed } }
 
@@ -51,7 +61,12 @@ pub fn Storm.drops(self, beat: Int) -> List<Drop> {
   }
 
   var drops = List.filled_by(count, k => @drop(beat, @seed + (beat * 64 + k) * 5))
-  if @sprinkles.get(beat) is some(at) { drops.push(Drop { at, radius: 0.7 + random(beat) * 0.9 }) }
+  if @sprinkles.get(beat) is some(places) {
+    for k, at in places {
+      drops.push(Drop { at, radius: 0.7 + random(beat + k) * 0.9 })
+    }
+  }
+
   drops.filter(drop => @sheet.depth_of(drop.at) > -drop.radius)
 }
 
@@ -75,8 +90,9 @@ fn Storm.drop(self, beat: Int, seed: Int) -> Drop {
 
 pub fn Storm.sprinkle(edit self, beat: Int, at: Vec2) {
   proved require beat > 0
+  claim @sprinkles.get(beat) is some(places) and identical(places.last(), some(at))
 
-  @sprinkles[beat] = at
+  @sprinkles[beat] = [at]
 }
 
 // Whether any of the paper may still be wet.
