@@ -32,7 +32,7 @@ pub fn Hand.press(edit self, at: Vec2, edit camp: Camp) {
   @at = at
   @grip = @over(camp)
   if @grip is some(:cart(cargo)) { @offset = camp.yard.cart(cargo).walker.at - at }
-  @hold(edit camp)
+  if @grip == :rain { camp.sprinkle(at) }
 }
 
 pub fn Hand.move_to(edit self, at: Vec2, edit camp: Camp) {
@@ -41,9 +41,9 @@ pub fn Hand.move_to(edit self, at: Vec2, edit camp: Camp) {
   if @grip == :cloud { camp.turn_storm(bearing_of(at)) }
 }
 
-// Drops keep falling for as long as the hand is down.
+// Drops keep falling for as long as the hand is down, one on each beat.
 pub fn Hand.hold(self, edit camp: Camp) {
-  if @grip == :rain { camp.sprinkle(@at) }
+  if @grip == :rain and not camp.storm.sprinkles.has(camp.beat() + 1) { camp.sprinkle(@at) }
 }
 
 pub fn Hand.lift(edit self, is_tap: Bool, edit camp: Camp) {

@@ -38,3 +38,15 @@ test "a cart that's still held at the last knot can't turn the family back" {
   while camp.beat() < 2000 { camp.tick() }
   expect camp.yard.carts.map(cart => cart.walker.at.x > 24) == [true, true, true]
 }
+
+test "a hand that rests on the wet paper adds one drop on each beat" {
+  var camp = new_camp(), hand = Hand()
+  while camp.beat() < 700 { camp.tick() }
+  hand.press(vec2(5, 5), edit camp)
+  while camp.beat() < 703 {
+    hand.hold(edit camp)
+    camp.tick()
+  }
+
+  expect List.filled_by(5, k => camp.storm.drops(700 + k).size) == [0, 1, 1, 1, 0]
+}

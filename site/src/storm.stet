@@ -92,7 +92,7 @@ pub fn Storm.sprinkle(edit self, beat: Int, at: Vec2) {
   proved require beat > 0
   claim @sprinkles.get(beat) is some(places) and identical(places.last(), some(at))
 
-  @sprinkles[beat] = [at]
+  @sprinkles.get_or_insert(beat, []).push(at)
 }
 
 // Whether any of the paper may still be wet.
