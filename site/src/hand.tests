@@ -14,6 +14,14 @@ test "dragging a cart sends that cart alone, until it's let go" {
   expect goals(camp)[0] == goals(new_camp())[0] and goals(camp)[2] == goals(new_camp())[2]
 }
 
+test "a press on a cart takes it, and not one that's parked behind it" {
+  var camp = new_camp(), hand = Hand()
+  camp.send_cart(:felts, vec2(16, -0.6))
+  for _ in 0..300 { camp.tick() }
+  hand.press(vec2(16, -0.5), edit camp)
+  expect hand.grip == :cart(:timber)
+}
+
 test "a tap on the grass calls all three carts, and a drag across it calls none" {
   is_tap = each(true, false)
   var camp = new_camp(), hand = Hand()
