@@ -22,6 +22,21 @@ test "a press on a cart takes it, and not one that's parked behind it" {
   expect hand.grip == :cart(:timber)
 }
 
+test "however closely the carts are parked, each can be taken by its middle" (
+  offsets: [(i8, i8); 3],
+) {
+  var camp = new_camp(), hand = Hand()
+  for k, (x, y) in offsets {
+    camp.send_cart(Cargo.all[k], vec2(14, 0) + vec2(F32(x), F32(y)) / 40)
+  }
+
+  for _ in 0..300 { camp.tick() }
+  for cart in copy camp.yard.carts {
+    hand.press(cart.walker.at + vec2(1.3, -0.9), edit camp)
+    expect hand.grip is some(:cart(cargo)) and camp.yard.cart(cargo).walker.at == cart.walker.at
+  }
+}
+
 test "a tap on the grass calls all three carts, and a drag across it calls none" {
   is_tap = each(true, false)
   var camp = new_camp(), hand = Hand()
