@@ -1,6 +1,7 @@
 // What the viewer's pointer does to the camp.
 import shading { Vec2, vec2 }
 import ./camp { Camp }
+import ./carts { Cart }
 import ./pieces { Cargo }
 import ./sheet { bearing_of }
 
@@ -20,12 +21,14 @@ pub fn Hand.new() -> Hand { Hand {} }
 pub fn Hand.over(self, camp: Camp) -> Grip {
   if camp.is_packed() { return :rain }
   if ((@at - camp.cloud_at()) / vec2(2.4, 1.5)).length() < 1 { return :cloud }
-  for cart in camp.yard.carts {
-    middle = cart.walker.at + vec2(cart.facing * 1.3, -0.9)
-    if ((@at - middle) / vec2(3.2, 1.6)).length() < 1 { return :cart(cart.cargo) }
-  }
+  cart = camp.yard.carts.min_by(cart => @reach_to(cart)) else panic("a camp has three carts")
+  if @reach_to(cart) < 1 { :cart(cart.cargo) } else { :ground }
+}
 
-  :ground
+// It's 0 midway between a cart and its camel, and 1 at the edge of an oval round the two.
+fn Hand.reach_to(self, cart: Cart) -> F32 {
+  middle = cart.walker.at + vec2(cart.facing * 1.3, -0.9)
+  ((@at - middle) / vec2(3.2, 1.6)).length()
 }
 
 pub fn Hand.press(edit self, at: Vec2, edit camp: Camp) {
