@@ -230,6 +230,25 @@ test "a pinch leans in on the yurt" {
   expect shows(colours_near(tab, vec2(0, 7.2), 1), 0x2a8f94, slack: 12)
 }
 
+test "a pinch leaves no blot on the painting" {
+  set_time_limit(8m)
+  tab = open_steppe()
+  skip_to_the_rain(tab)
+  before = colours_near(tab, vec2(6, 0), 0.5)
+  tab.finger_down(css("canvas"), 360.0, 180.0)
+  tab.finger_down(css("canvas"), 460.0, 180.0, finger: 2)
+  tab.finger_move(css("canvas"), 420.0, 180.0, finger: 2)
+  tab.finger_up()
+  tab.finger_up(finger: 2)
+  wait(1s)
+  expect colours_near(tab, vec2(6, 0), 0.5) == before
+
+  tab.finger_down(css("canvas"), 360.0, 180.0)
+  tab.finger_up()
+  wait(1s)
+  expect colours_near(tab, vec2(6, 0), 0.5).sum(vividness) > before.sum(vividness) * 5 / 4
+}
+
 test "the wheel leans in, and back out" {
   set_time_limit(5m)
   tab = open_steppe()
