@@ -4,26 +4,36 @@ import extra/gestures
 import ./day { Wish }
 import ./lens { Slide }
 
-pub type Pointers { down: gestures.Pointers }
+// A finger may be the first of a pinch, so it doesn't press until it has tapped or dragged. Till
+// then, `resting_at` is where it landed.
+pub type Pointers { down: gestures.Pointers, resting_at: Vec2? = none }
 
 pub fn Pointers.new() -> Pointers { Pointers { down: gestures.Pointers() } }
 
 pub fn Pointers.press(edit self, event: PointerEvent) -> List<Wish> {
   if event.button != 0 { return [] }
   @down.press(event)
+  @resting_at = none
 
   // A second finger begins a pinch, so the first lets go of whatever it held.
   if @down.count() > 1 { return [:lift(false)] }
-  [:press(share_of(event, event.x, event.y))]
+  @resting_at = share_of(event, event.x, event.y)
+  if event.touch { [] } else { @take_hold() }
+}
+
+fn Pointers.take_hold(edit self) -> List<Wish> {
+  if @resting_at.take() is some(at) { [:press(at)] } else { [] }
 }
 
 pub fn Pointers.move(edit self, event: PointerEvent) -> List<Wish> {
   point = Wish.point(share_of(event, event.x, event.y))
   motion = @down.move(event) else return [point]
-  [slide_of(motion, event), point]
+  @take_hold() + [slide_of(motion, event), point]
 }
 
-pub fn Pointers.lift(edit self, event: PointerEvent) -> List<Wish> { [:lift(@down.lift(event))] }
+pub fn Pointers.lift(edit self, event: PointerEvent) -> List<Wish> {
+  if @down.lift(event) { @take_hold() + [:lift(true)] } else { [:lift(false)] }
+}
 
 pub fn Pointers.cancel(edit self, event: PointerEvent) -> List<Wish> {
   @down.cancel(event)
