@@ -260,6 +260,25 @@ test "the wheel leans in, and back out" {
   expect shows(colours_near(tab, vec2(0, 2.4), 0.4), 0x2a8f94)
 }
 
+test "the keyboard alone can call the carts, add a drop and lean in" {
+  set_time_limit(8m)
+  tab = open_steppe()
+  for key in ["tab", "left", "left", "left", "left", "left", "left", "enter"] { tab.press(key) }
+  wait(250ms)
+  expect tab.value("Carts") == "west"
+
+  skip_to_the_rain(tab)
+  before = colours_near(tab, vec2(-7.2, 0), 0.5)
+  tab.press_in(css(".stage"), "space")
+  wait(2s)
+  expect colours_near(tab, vec2(-7.2, 0), 0.5).sum(vividness) > before.sum(vividness) * 5 / 4
+
+  for _ in 0..6 { tab.press("right") }
+  for _ in 0..8 { tab.press("+") }
+  wait(250ms)
+  expect colours_near(tab, vec2(3, 0), 6).count(colour => is_like(colour, 0xf0ead9)) > 30
+}
+
 test "a pause holds the picture still, and it can be saved" {
   set_time_limit(5m)
   tab = open_steppe()
