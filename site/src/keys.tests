@@ -1,0 +1,71 @@
+import shading { Vec2, vec2 }
+import ./day { Day }
+import ./pointers { Pointers }
+
+// A place in the box, in fortieths of its width and height.
+type Steps = Int where 0 <= it <= 40
+data Spot { x: Steps, y: Steps }
+
+fn mouse_at(spot: Spot) -> PointerEvent {
+  PointerEvent {
+    x: F64(spot.x) * 24,
+    y: F64(spot.y) * 15,
+    width: 960.0,
+    height: 600.0,
+    pressure: 0.5,
+  }
+}
+
+fn grant(edit day: Day, wishes: [Wish]) {
+  for wish in wishes { day.grant(wish, 1.6) }
+}
+
+fn press(edit day: Day, edit keys: Keys, key: Str, times: Int = 1) {
+  for _ in 0..times { grant(edit day, keys.press(KeyEvent { key }) else []) }
+}
+
+fn steer(edit day: Day, edit keys: Keys, from: Spot, to: Spot) {
+  press(
+    edit day,
+    edit keys,
+    if to.x < from.x { "ArrowLeft" } else { "ArrowRight" },
+    times: (to.x - from.x).abs(),
+  )
+  press(
+    edit day,
+    edit keys,
+    if to.y < from.y { "ArrowUp" } else { "ArrowDown" },
+    times: (to.y - from.y).abs(),
+  )
+}
+
+test "whatever a mouse can tap or drag, the keys can too" (
+  is_raining: Bool,
+  is_tap: Bool,
+  start: u8,
+  anywhere: [Spot; 2],
+) {
+  set_time_limit(3m)
+  var by_mouse = Day(1.6), pointers = Pointers(), keys = Keys()
+  if is_raining {
+    by_mouse.grant(:skip_to_rain, 1.6)
+    by_mouse.pass(60.0, 1)
+  }
+
+  var by_keys = copy by_mouse
+  (cloud, cart) = (Spot { x: 2, y: 6 }, Spot { x: 36, y: 26 })
+  from = [cloud, cart, anywhere[0]][start % 3]
+  to = if is_tap { from } else { anywhere[1] }
+
+  grant(edit by_mouse, pointers.press(mouse_at(from)))
+  if to != from { grant(edit by_mouse, pointers.move(mouse_at(to))) }
+  grant(edit by_mouse, pointers.lift(mouse_at(to)))
+
+  steer(edit by_keys, edit keys, Spot { x: 20, y: 20 }, from)
+  press(edit by_keys, edit keys, " ")
+  steer(edit by_keys, edit keys, from, to)
+  grant(edit by_keys, keys.release(KeyEvent { key: " " }))
+
+  expect by_keys.camp.storm == by_mouse.camp.storm
+  expect by_keys.camp.yard.carts == by_mouse.camp.yard.carts and by_keys.hand.grip is none
+}
