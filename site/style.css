@@ -15,6 +15,9 @@ canvas { position: absolute; inset: 0; width: 100%; height: 100%; }
 .handle { cursor: grab; }
 .handle:active { cursor: grabbing; }
 .hint { position: absolute; inset: auto 0 0.25rem; width: fit-content; max-width: 92%; margin: auto; padding: 0.2rem 0.9rem; border-radius: 1rem; background: var(--paper); font-style: italic; text-align: center; pointer-events: none; }
+.ring { position: absolute; width: 22px; height: 22px; translate: -50% -50%; border: 3px solid #3a2c2a; border-radius: 50%; box-shadow: 0 0 0 2px var(--paper); pointer-events: none; }
+#keys { inset: 0.25rem 0 auto; }
+.stage:not(:focus-visible) :is(.ring, #keys) { display: none; }
 
 /* The bar's height mustn't depend on what it says, or the picture above it would jump. */
 footer { display: grid; grid-template-columns: minmax(0, 1fr) auto auto; align-items: center; gap: 0 24px; height: 60px; padding: 0 20px 4px; }

@@ -69,3 +69,30 @@ test "whatever a mouse can tap or drag, the keys can too" (
   expect by_keys.camp.storm == by_mouse.camp.storm
   expect by_keys.camp.yard.carts == by_mouse.camp.yard.carts and by_keys.hand.grip is none
 }
+
+test "the keys lean in on the ring, drag the view, and lean back out" {
+  var day = Day(1.6), keys = Keys()
+  press(edit day, edit keys, "ArrowLeft", times: 30)
+  press(edit day, edit keys, "+", times: 3)
+  expect day.camera(1.6).top_left.x == -24 and day.camera(1.6).size.x < 25
+
+  press(edit day, edit keys, "ArrowRight", times: 20)
+  press(edit day, edit keys, "Enter")
+  press(edit day, edit keys, "ArrowLeft", times: 10)
+  expect (day.camera(1.6).top_left.x + 24 - day.camera(1.6).size.x / 4).abs() < 0.01
+
+  press(edit day, edit keys, "-", times: 4)
+  expect day.camera(1.6) == Day(1.6).camera(1.6)
+}
+
+test "a key that repeats presses once, and lets go without a tap when the focus leaves" {
+  var keys = Keys()
+  expect keys.press(KeyEvent { key: " " }) == some([Wish.press(vec2(0.5, 0.5))])
+  expect keys.press(KeyEvent { key: " ", repeat: true }) is some([])
+  expect keys.lose_focus() == [:lift(false)] and keys.release(KeyEvent { key: " " }).is_empty()
+}
+
+test "Tab and the browser's own zoom are left alone" {
+  var keys = Keys()
+  expect keys.press(each(KeyEvent { key: "Tab" }, KeyEvent { key: "+", ctrl: true })) is none
+}
