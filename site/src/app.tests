@@ -171,6 +171,15 @@ test "the bar follows the day, and leads on to the next camp" {
     .all(colour => colour.r > colour.g + 10 and colour.r < 215)
 }
 
+test "a second click on the way to the rain doesn't throw the painting away" {
+  set_time_limit(8m)
+  tab = open_steppe()
+  skip_to_the_rain(tab)
+  tab.click(css(".onward"))
+  wait(1s)
+  expect tab.texts(css("small, .count")) == ["Late summer", "84 of 84 loaded"]
+}
+
 test "carts that the bar sends west wait there, and the flower reaches out to them" {
   set_time_limit(5m)
   tab = open_steppe()
