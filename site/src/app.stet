@@ -2,6 +2,7 @@
 import browser
 import gpu
 import graphics
+import widgets/dialog
 import widgets/tooltips
 import ./controls { Bar }
 import ./day { Day, Wish }
@@ -15,6 +16,7 @@ const longest_frame_ms = 500.0
 var has_gpu: Bool? = none
 var gpus_lost = 0
 var pace = 1
+var camp_wanted = 1
 var wishes: List<Wish> = []
 var report = Report(Day(1))
 
@@ -44,13 +46,16 @@ fn play(canvas: HTMLCanvasElement) {
 
 // Plays the day on one picture, until a new one is needed.
 fn paint(edit day: Day, canvas: HTMLCanvasElement, start: F64) {
-  (number, lost_before) = (day.number, @gpus_lost)
+  lost_before = @gpus_lost
   var picture = Picture(day.camp.sheet, day.season, canvas), last_frame = start
   while picture.is_sharp_enough_for(canvas) {
     now = await Window.next_frame()
     if @gpus_lost != lost_before { return }
     for wish in replace(edit @wishes, []) { day.grant(wish, aspect_of(canvas)) }
-    if day.number != number { return }
+    if day.number < @camp_wanted {
+      day = day.next(aspect_of(canvas))
+      return
+    }
 
     day.pass(min(now - last_frame, longest_frame_ms) / 1000.0, @pace)
     last_frame = now
@@ -62,6 +67,11 @@ fn paint(edit day: Day, canvas: HTMLCanvasElement, start: F64) {
     picture.draw(canvas, day.camera(aspect_of(canvas)), day.camp)
   }
 }
+
+// A painting can't be had back, so it only goes once the viewer has agreed.
+claim before move_on() { dialog.confirm returned true }
+
+fn move_on() { @camp_wanted += 1 }
 
 fn save() {
   canvas = document.element("canvas")
@@ -88,7 +98,13 @@ view Page() {
         <p class="hint">{hint}</p>
       }
     </Stage>
-    <Bar report={@report} pace={edit @pace} on.wish={@wishes.push(value)} on.save={await save()}/>
+    <Bar
+      report={@report}
+      pace={edit @pace}
+      on.wish={@wishes.push(value)}
+      on.save={await save()}
+      on.move_on={move_on()}
+    />
     <tooltips.Tooltips/>
   </main>
 }

@@ -48,6 +48,13 @@ pub type Camp {
     }
   }
 
+// Every mark is still there, and every drop that the viewer added.
+pub spec fn Camp.keeps_painting_of(self, earlier: Camp) -> Bool {
+  @marks.size >= earlier.marks.size
+    and (every k in 0..earlier.marks.size { identical(@marks[k], earlier.marks[k]) })
+    and are_all_kept(earlier.storm.sprinkles, @storm.sprinkles)
+}
+
 spec fn is_from_work(mark: Mark, before: [Worker], after: [Worker]) -> Bool {
   any who in 0..min(before.size, after.size) { mark.joins(before[who].brush, after[who].walker) }
 }

@@ -6,7 +6,7 @@ import ./report { Report }
 
 const paces = [1, 3, 8]
 
-pub view Bar(report: Report, edit pace: Int, on.wish: Wish, on.save) {
+pub view Bar(report: Report, edit pace: Int, on.wish: Wish, on.save, on.move_on) {
   <footer>
     <hgroup>
       <h1>"Footsteps Before the Rain " <small>{report.season.title}</small></h1>
@@ -42,7 +42,7 @@ pub view Bar(report: Report, edit pace: Int, on.wish: Wish, on.save) {
       <button
         class="onward"
         class.primary={report.is_packed}
-        on.click={on.wish(if report.is_packed { :move_on } else { :skip_to_rain })}
+        on.click={if report.is_packed { on.move_on() } else { on.wish(:skip_to_rain) }}
       >
         if report.is_packed { "Next camp" } else { "Skip to the rain" }
       </button>

@@ -20,7 +20,6 @@ pub type Wish =
   | gather_carts(Compass)
   | bring_storm_from(Compass)
   | skip_to_rain
-  | move_on
 
 // `number` counts the camps, from 1.
 pub type Day {
@@ -32,6 +31,8 @@ pub type Day {
   is_skipping: Bool = false,
   ticks_due: F64 = 0.25,
 }
+  // No wish, and no time that passes, loses any of the painting.
+  claim every method { @camp.keeps_painting_of(old @camp) }
 
 // The carts start at one end of the sheet, and the storm at the other.
 pub fn Day.new(aspect: F32) -> Day {
@@ -50,14 +51,13 @@ pub fn Day.grant(edit self, wish: Wish, aspect: F32) {
     :gather_carts(side) => @camp.gather_carts(direction(side.bearing()) * 20)
     :bring_storm_from(side) => @camp.turn_storm(side.bearing())
     :skip_to_rain => @is_skipping = not @camp.is_packed()
-    :move_on => self = @next(aspect)
   }
 }
 
 pub fn Day.camera(self, aspect: F32) -> Camera2d { @lens.narrow(@camp.sheet.fitted_to(aspect)) }
 
 // Each camp starts with its carts and its storm somewhere new.
-fn Day.next(self, aspect: F32) -> Day {
+pub fn Day.next(self, aspect: F32) -> Day {
   bearing = 0.3 + F32(@number) * 2.4
   camp = Camp(Sheet(aspect), direction(bearing) * 20, bearing + 2.6, @number * 1_000_003)
   Day { camp, number: @number + 1, season: @season.next() }
@@ -67,6 +67,8 @@ fn Day.next(self, aspect: F32) -> Day {
 pub fn Day.pass(edit self, seconds: F64, pace: Int) {
   @ticks_due += seconds * F64(ticks_per_second * (if @is_skipping { skipping_pace } else { pace }))
   while @ticks_due >= 1.0 {
+    invariant @camp.keeps_painting_of(old @camp)
+
     @hand.hold(edit @camp)
     @camp.tick()
     @ticks_due -= 1.0
