@@ -73,6 +73,17 @@ claim before move_on() { dialog.confirm returned true }
 
 fn move_on() { @camp_wanted += 1 }
 
+fn ask_to_move_on() {
+  is_agreed = await dialog.confirm(
+    "Leave this painting behind?",
+    detail: "It will be gone, unless you've saved it.",
+    accept: "Move on",
+    decline: "Stay",
+    is_destructive: true,
+  )
+  if is_agreed { move_on() }
+}
+
 fn save() {
   canvas = document.element("canvas")
 
@@ -103,8 +114,9 @@ view Page() {
       pace={edit @pace}
       on.wish={@wishes.push(value)}
       on.save={await save()}
-      on.move_on={move_on()}
+      on.move_on={await ask_to_move_on()}
     />
+    <dialog.ConfirmDialog/>
     <tooltips.Tooltips/>
   </main>
 }

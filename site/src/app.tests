@@ -165,6 +165,7 @@ test "the bar follows the day, and leads on to the next camp" {
   expect tab.is_visible("84 of 84 loaded") and tab.is_disabled("Carts") and tab.is_disabled("Storm")
 
   tab.click("Next camp")
+  tab.click("Move on")
   wait(1s)
   expect tab.texts(css("small, hgroup span")) == ["Autumn", "Unwinding the ropes", "0 of 84 loaded"]
   expect colours_near(tab, vec2(12, 0), 2)
@@ -177,6 +178,12 @@ test "a second click on the way to the rain doesn't throw the painting away" {
   skip_to_the_rain(tab)
   tab.click(css(".onward"))
   wait(1s)
+  expect tab.texts(css("small, .count")) == ["Late summer", "84 of 84 loaded"]
+
+  // Nor does one Enter too many.
+  expect tab.is_focused("Stay")
+  tab.press("enter")
+  wait(500ms)
   expect tab.texts(css("small, .count")) == ["Late summer", "84 of 84 loaded"]
 }
 
