@@ -1,5 +1,5 @@
 import shading { vec2 }
-import test_tabs { becomes_true, css, open_tab, wait }
+import test_tabs { becomes_true, css, open_tab, role, wait }
 import ./draw/people { outfit_of }
 import ./looking {
   camp_after, colour_at, colours_along, colours_near, drag, is_like, open_steppe, shows,
@@ -321,6 +321,17 @@ test "strokes and rain are painted again when a lost GPU comes back" {
   tab.lose_gpu(missing_for: 1s)
   wait(4s)
   expect colours_near(tab, vec2(-8, 0), 3) == before
+}
+
+test "while the GPU is away, no blank picture is saved, and the viewer is asked to wait" {
+  set_time_limit(8m)
+  tab = open_steppe()
+  tab.lose_gpu(missing_for: 3s)
+  wait(2500ms)
+  if tab.is_enabled("Save the picture") { tab.click("Save the picture") }
+  wait(500ms)
+  expect tab.downloads().map(file => file.body.size) == []
+  expect tab.texts(role(:alert)) == ["Waiting for the GPU. Your painting will come back with it."]
 }
 
 test "the controls fit a phone" {
