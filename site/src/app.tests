@@ -334,6 +334,31 @@ test "while the GPU is away, no blank picture is saved, and the viewer is asked 
   expect tab.texts(role(:alert)) == ["Waiting for the GPU. Your painting will come back with it."]
 }
 
+test "during a repainting, the picture can be saved only if it has the latest drop" {
+  set_time_limit(15m)
+  (tab, at) = (open_steppe(), vec2(9, 0))
+  skip_to_the_rain(tab)
+  wait_unseen(tab, 4500ms)
+  dry = colours_near(tab, at, 0.5).sum(vividness)
+  tap(tab, at)
+  wait_unseen(tab, 2s)
+  tab.click("Pause")
+
+  if each(true, false) {
+    tab.lose_gpu(missing_for: 1s)
+  } else {
+    tab.resize(576, 500, pixel_ratio: 1.5)
+  }
+
+  for _ in 0..14 {
+    is_wet = colours_near(tab, at, 0.5).sum(vividness) > dry * 5 / 4
+    expect is_wet or tab.is_disabled("Save the picture")
+    wait(250ms)
+  }
+
+  expect tab.is_enabled("Save the picture")
+}
+
 test "the controls fit a phone" {
   set_time_limit(3m)
   tab = open_tab("/")
@@ -341,6 +366,7 @@ test "the controls fit a phone" {
   expect not tab.overflows_horizontally(css("footer, footer .row"))
 }
 
-test "a browser without WebGPU is told so" {
-  expect open_tab("/").is_visible("This page needs WebGPU.")
+test "a browser without WebGPU is told so, and has nothing to save" {
+  tab = open_tab("/")
+  expect tab.is_visible("This page needs WebGPU.") and tab.is_disabled("Save the picture")
 }
