@@ -15,6 +15,7 @@ const longest_frame_ms = 500.0
 
 var has_gpu: Bool? = none
 var gpus_lost = 0
+var is_painted = false
 var pace = 1
 var camp_wanted = 1
 var wishes: List<Wish> = []
@@ -28,6 +29,7 @@ task find_gpu {
       await gpu.lost()
       @has_gpu = none
       @gpus_lost += 1
+      @is_painted = false
     }
 
     await sleep(2s)
@@ -65,6 +67,7 @@ fn paint(edit day: Day, canvas: HTMLCanvasElement, start: F64) {
     graphics.resize_to_display(canvas)
     picture.catch_up_with(day.camp)
     picture.draw(canvas, day.camera(aspect_of(canvas)), day.camp)
+    @is_painted = picture.has_caught_up_with(day.camp)
   }
 }
 
@@ -103,7 +106,11 @@ view Page() {
         aria-label="A family takes down their yurt, seen from high above the steppe. Each trip leaves a stroke of colour, until rain turns them all into a watercolour."
         on.mount={await play(element)}
       ></canvas>
-      if @has_gpu == false {
+      if @has_gpu != true and @gpus_lost > 0 {
+        <p class="hint" role="alert">
+          "Waiting for the GPU. Your painting will come back with it."
+        </p>
+      } else if @has_gpu == false {
         <p class="hint" role="alert">"This page needs WebGPU."</p>
       } else if @report.hint is some(hint) {
         <p class="hint">{hint}</p>
@@ -111,6 +118,7 @@ view Page() {
     </Stage>
     <Bar
       report={@report}
+      can_save={@is_painted}
       pace={edit @pace}
       on.wish={@wishes.push(value)}
       on.save={await save()}

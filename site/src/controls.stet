@@ -6,7 +6,7 @@ import ./report { Report }
 
 const paces = [1, 3, 8]
 
-pub view Bar(report: Report, edit pace: Int, on.wish: Wish, on.save, on.move_on) {
+pub view Bar(report: Report, can_save: Bool, edit pace: Int, on.wish: Wish, on.save, on.move_on) {
   <footer>
     <hgroup>
       <h1>"Footsteps Before the Rain " <small>{report.season.title}</small></h1>
@@ -35,6 +35,7 @@ pub view Bar(report: Report, edit pace: Int, on.wish: Wish, on.save, on.move_on)
         class="ghost icon"
         aria-label="Save the picture"
         data-tip="Save the picture"
+        disabled={not can_save}
         on.click={on.save()}
       >
         <Icon name={icons.download}/>

@@ -36,6 +36,9 @@ pub fn Picture.catch_up_with(edit self, camp: Camp) {
   @watercolour.rain_until(camp.beat(), camp.storm, @paper, @chalk.wet)
 }
 
+// A new picture takes several frames to catch up with rain that has already fallen.
+pub fn Picture.has_caught_up_with(self, camp: Camp) -> Bool { @watercolour.beat == camp.beat() }
+
 pub fn Picture.draw(self, canvas: HTMLCanvasElement, camera: Camera2d, camp: Camp) {
   gloom = Gloom(camp)
   pixel_size = camera.size.y / F32(max(canvas.height, 1))

@@ -21,7 +21,7 @@ pub type Watercolour {
   cells: g.Grid<Cell>,
   spare: g.Grid<Cell>,
   cells_per_metre: F32,
-  beat: Int = 0,
+  pub readonly beat: Int = 0,
 }
 
 pub fn Watercolour.new(sheet: Sheet, cells_per_metre: F32) -> Watercolour {
