@@ -37,6 +37,10 @@ pub type Camp {
       identical(@storm.sprinkles, old @storm.sprinkles)
     }
   }
+  // Nor can anything send a cart elsewhere after it.
+  claim every method {
+    if old @is_packed() { have_same_goals(@yard.carts, old @yard.carts) }
+  }
   // No mark is ever changed or rubbed out, and each new one carries on somebody's own trail.
   claim every method {
     @marks.size >= old @marks.size
@@ -53,6 +57,11 @@ pub spec fn Camp.keeps_painting_of(self, earlier: Camp) -> Bool {
   @marks.size >= earlier.marks.size
     and (every k in 0..earlier.marks.size { identical(@marks[k], earlier.marks[k]) })
     and are_all_kept(earlier.storm.sprinkles, @storm.sprinkles)
+}
+
+spec fn have_same_goals(carts: [Cart], others: [Cart]) -> Bool {
+  carts.size == others.size
+    and every k in 0..carts.size { identical(carts[k].goal, others[k].goal) }
 }
 
 spec fn is_from_work(mark: Mark, before: [Worker], after: [Worker]) -> Bool {
@@ -97,7 +106,11 @@ pub fn Camp.new(sheet: Sheet, carts_at: Vec2, storm_from: F32, seed: Int) -> Cam
 
 pub fn Camp.seconds(self) -> F32 { F32(@ticks) * tick_seconds }
 
-pub fn Camp.is_packed(self) -> Bool { @yard.packing.is_done() }
+pub fn Camp.is_packed(self) -> Bool {
+  claim result == every cargo: Cargo { @yard.packing.tied.has(cargo) }
+
+  @yard.packing.is_done()
+}
 
 // It runs from 0 to 1 as the carts fill.
 pub fn Camp.progress(self) -> F32 {

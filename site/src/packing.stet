@@ -83,6 +83,7 @@ spec fn rests_on(upper: Kind, lower: Kind) -> Bool {
 
 pub fn Packing.new() -> Packing {
   claim every piece in result.pieces { piece.place == :standing }
+  claim result.pieces == whole_yurt()
   claim result.tied.is_empty() and result.rain_ticks == 0
 
   Packing { pieces: whole_yurt() }

@@ -33,6 +33,11 @@ pub data Piece { kind: Kind, number: Size, place: Place = :standing, is_on_the_y
 // The pieces of a whole yurt, from the outside in.
 pub fn whole_yurt() -> List<Piece> {
   claim every piece in result { piece.place == :standing and piece.is_on_the_yurt }
+  claim every kind: Kind {
+    every number in 0..kind.count {
+      any piece in result { piece.kind == kind and piece.number == number }
+    }
+  }
 
   var pieces = List<Piece>()
   for kind in Kind.all {

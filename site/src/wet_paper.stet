@@ -74,7 +74,7 @@ pub fn Cell.offer(edit self, shares: Shares) { @shares = shares }
 // What this cell becomes once it has traded shares with its neighbours.
 pub fn Cell.run(self, west: Cell, east: Cell, north: Cell, south: Cell) -> Cell {
   claim if @is_clean_if_dry() { result.is_clean_if_dry() }
-  claim result.has_had_rain == @has_had_rain
+  claim result == Cell { ..self, wash: result.wash }
 
   // What one cell loses its neighbour gains, so no pigment is made, and none is lost below `most`.
   spec are_clean = [self, west, east, north, south].all(cell => cell.is_clean_if_dry())
