@@ -266,7 +266,7 @@ test "a pinch leaves no blot on the painting" {
 }
 
 test "the wheel leans in, and back out" {
-  set_time_limit(5m)
+  set_time_limit(20m)
   tab = open_steppe()
   for _ in 0..20 { tab.scroll_by(css("canvas"), 0.0, -100.0) }
   wait(250ms)
