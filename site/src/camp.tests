@@ -50,6 +50,11 @@ fn expect_all_delivered(sheet: Sheet, seed: Int, whims: [Whim]) {
       if piece.place != before.pieces[id].place {
         expect_moved_by_hand(camp, id, before.pieces[id].place)
       }
+
+      if before.pieces[id].is_on_the_yurt and not piece.is_on_the_yurt {
+        expect piece.place is :carried(adult)
+          and camp.workers[Int(adult)].carried_for() >= piece.kind.metres_to_free
+      }
     }
 
     for cargo in camp.yard.packing.tied[before.tied.size..] {
