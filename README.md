@@ -1,12 +1,13 @@
 # Footsteps Before the Rain
 
-From high above the steppe, a family takes down their yurt, and whatever they carry draws its colour along the way they walk. Ropes make dark loops, felts cream sweeps, poles orange rays and the lattice a crosshatch, while a child and a dog scribble through it all. After three or four minutes the last knot is tied. The family sets off, and rain turns the chalky flower into a watercolour, around the pale circle where their home stood.
+From high above the steppe, a family takes down their yurt, and whatever they carry draws its colour along the way they walk. Ropes make dark loops, felts cream sweeps, poles orange rays and the lattice a crosshatch, while a child and a dog scribble through it all. After some three to five minutes the last knot is tied. The family sets off, and rain turns the chalky flower into a watercolour, around the pale circle where their home stood.
 
 - **Drag a cart,** or tap the grass to call all three. Each takes its own sort of load, and the trips that are still to come lean toward it.
 - **Drag the cloud** round the edge. The rain comes from there, and the paint runs downwind.
-- **Touch the paper** once the rain has begun, to add drops of your own. During a pause, only your last touch is kept.
-- **Scroll or pinch** to lean in, and drag the grass to look around.
-- The bar can also place the carts and the storm. It pauses, hurries, skips to the rain, saves the picture, and moves on to the next camp, in another season.
+- **Touch the paper** once the rain has begun, to add drops of your own. Any that you add during a pause land when it ends.
+- **Scroll or pinch** to lean in. Two fingers look around, and until the rain so does a drag on the grass.
+- **Without a pointer,** Tab to the picture. The arrows move a ring, Space or Enter taps or drags with it, and + and − lean in and out.
+- The bar can also place the carts and the storm. It pauses, hurries, skips to the rain, saves what's in view, and moves on to the next camp, in another season. It asks before that, since a painting isn't kept.
 
 It's written in Stet, and needs a browser that has WebGPU.
 
@@ -14,11 +15,21 @@ It's written in Stet, and needs a browser that has WebGPU.
     stet prove    # proves the claims
     stet test     # runs the tests, some of them on a GPU that's drawn in software
 
+## Open questions
+
+The spec doesn't settle these.
+- **Should a painting survive a reload?** Today it's lost, with no warning. The page could ask first, or store the viewer's choices and play them again.
+- **Should Save give the whole sheet?** Someone who has leaned in gets only the part that they see.
+- **Should the family wait for the carts to be placed?** All five ropes' routes are settled four seconds in, so a later choice doesn't bend their loops. Pausing gives more time.
+- **Should people and carts keep out of one another's way?** They pass through one another, and one cart can be parked on another.
+- **Should the trodden floor take marks?** It takes none, which keeps the circle pale, so the first steps with a chest or a rug leave no stroke.
+- **Should a repainting be exact?** After a lost GPU, or in a much larger window, the rain is played again over all the marks. The trail that the family left on wet paper then bleeds more than it did.
+
 ## The rules
 
 **The yurt comes apart in a sensible order** (packing.stet, camp.stet).
-- Proved: no felt is taken while a rope is on, no pole, crown, door or lattice while a rope or a felt is, and the crown, door and lattice stay while any pole does. No method of a Packing moves a piece except into or out of someone's hands, and moving one disturbs no other. Nothing that happens in a camp loses a piece, puts it back on the yurt, takes it off its cart or undoes a knot.
-- Only tested: whoever picks a piece up, lays it down, loads it or ties its cart is standing there, since the proofs know nothing of distances. The family always finishes, wherever the carts are sent. The poles come out evenly, and while the wall is whole the only way in is the door.
+- Proved: the yurt starts with every piece. No felt is taken while a rope is on, no pole, crown, door or lattice while a rope or a felt is, and the crown, door and lattice stay while any pole does. A piece counts as on the yurt until it has been pulled clear. No method of a Packing moves a piece except into or out of someone's hands, and moving one disturbs no other. Nothing that happens in a camp loses a piece, puts it back on the yurt, takes it off its cart or undoes a knot.
+- Only tested: whoever picks a piece up, lays it down, loads it or ties its cart is standing there, and each piece is pulled far enough before it counts as clear, since the proofs know nothing of distances. The family always finishes, wherever the carts are sent. The poles come out evenly, and while any of the wall stands the only way in is the door.
 
 **Every piece is loaded before the first drop** (packing.stet, camp.stet).
 - Proved: the rain's clock can't start until every piece is loaded and every cart is tied, and then it goes on whenever it's asked to. By that clock no drop lands before then, the storm's or the viewer's, and a touch that comes too early isn't kept for later. After the last knot, the storm can't be turned or a cart sent elsewhere.
@@ -26,25 +37,27 @@ It's written in Stet, and needs a browser that has WebGPU.
 
 **Every stroke follows a journey that somebody made** (brush.stet, worker.stet, camp.stet).
 - Proved: a camp starts with no marks, and none is ever changed or rubbed out. Each new one runs from where someone's own brush last touched to where they now stand. A grown-up's brush gives the pigment of a piece in their own hands, or dust if they have none.
-- Only tested: nobody jumps, no journey goes unmarked, and a mark is kept in the pigment that it was given. Ropes make wide dark loops, felts broad cream sweeps, poles fine orange rays and the lattice a crosshatch. The picture has strokes where the marks are, and bare ground elsewhere.
+- Only tested: nobody jumps, nobody strays off the paper before the last knot, no journey goes unmarked, and a mark is kept in the pigment that it was given. Ropes make wide dark loops, felts broad cream sweeps, poles fine orange rays and the lattice a crosshatch. The picture has strokes where the marks are, and bare ground elsewhere.
 
 **Pigment runs only where rain has landed** (wet_paper.stet).
 - Proved: a cell of the paper starts with no loose pigment, and none of its methods dissolves its chalk or lets pigment in until it has been given rain. Pigment passes only between two cells that have both had rain, and what one loses the other gains, up to the most that a cell can hold. These are the methods that the GPU runs.
 - Only tested: the shaders that call them, since the proofs stop at a cell and the neighbours that it's given. They wet the paper under a drop, and leave the rest as it was. The paper's fibres fray a wet edge and the grid is smoothed for the screen, so that edge is good to about half a metre.
 
 **The viewer shapes the painting.** All of this is only tested.
-- A drag, a tap or the bar sends the carts where it says. Each cart draws the routes of its own load toward it, and no others.
+- A drag, a tap or the bar sends the carts where it says, and the keys can make the same taps and drags as a mouse. Each cart draws the routes of its own load toward it, and no others.
 - The rain comes from the side that's chosen, and crosses the whole page, missing only specks. The paint runs downwind, and the circle stays pale.
 - The family all leave by one side.
 
-Most of the claims are on a type, so they cover any method that's added to change it. They don't cover a plain function in the type's own file, a new method that returns a Cell as `run` does, or code that replaces a whole Cell or Camp, as "Next camp" does.
+**What the viewer makes isn't lost** (storm.stet, day.stet, app.stet).
+- Proved: within a day, nothing that the viewer does and no time that passes removes a mark, or a drop that they added. The page's `move_on` is only called after a yes.
+- Only tested: each touch becomes a drop and lands, and a pinch changes nothing but the view. The picture can't be saved while it's blank or half repainted.
+
+Most of the claims are on a type, so they cover any method that's added to change it. They don't cover a plain function in the type's own file, a new method that returns a Cell as `run` does, or code that replaces a whole Cell or Day.
 
 Nothing about the drawing is proved. app.tests looks in the picture for the yurt, the family, the carts, the strokes, the cloud and the wet paint, and reads the bar. dry_picture.tests and wet_picture.tests look more closely at the strokes and the finished painting. They sample the first camp's painting, in one shape of window, and have only been run on a software GPU.
 
-Two liberties are taken. The trodden floor takes no marks, which keeps the circle pale, and people and carts pass through one another.
-
 ## The code
 
-It's all in site/src. camp.stet plays one moving day, with no GPU: chores.stet and routes.stet plan the trips, worker.stet and play.stet walk them, and storm.stet says where the drops land. day.stet adds the viewer, and app.stet is the page. In draw/, start with picture.stet, which lays chalk.stet's dry strokes and watercolour.stet's wet paint on the paper, and then sketches the scene over them. There are no image files.
+It's all in site/src. camp.stet plays one moving day, with no GPU: chores.stet and routes.stet plan the trips, worker.stet and play.stet walk them, and storm.stet says where the drops land. day.stet adds the viewer, whose wishes come from pointers.stet and keys.stet, and app.stet is the page. In draw/, start with picture.stet, which lays chalk.stet's dry strokes and watercolour.stet's wet paint on the paper, and then sketches the scene over them. There are no image files.
 
-The page uses Stet's look, icons, tooltips and extra/gestures. It leaves out extra/zoomable, which zooms markup, since the figures have to be drawn afresh at each scale and a drag may belong to a cart. It leaves out widgets/shortcuts, since its few controls are all in sight and can be reached by Tab.
+The page uses Stet's look, icons, tooltips, dialog and extra/gestures. It leaves out extra/zoomable, which zooms markup, since the figures have to be drawn afresh at each scale and a drag may belong to a cart. It leaves out widgets/shortcuts, since the bar's controls can be reached by Tab, and the picture has to hear when a key is released.
