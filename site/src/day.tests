@@ -90,3 +90,20 @@ fn drag(edit day: Day, from: Vec2, to: Vec2) {
   slide = Slide { at: to, by: to - from, scale: 1 }
   for wish in [Wish.press(from), :slide(slide), :point(to), :lift(false)] { day.grant(wish, 1.6) }
 }
+
+// How far the ropes' loops reach to the west and to the east. The way to the cart is left out.
+fn reach_of_ropes(camp: Camp) -> (F32, F32) {
+  loops = camp.marks.filter(mark => mark.pigment == :horsehair and mark.to.pressure > 0.9)
+  places = loops.map(mark => mark.to.at.x).sorted()
+  (-places[0], places[places.size - 1])
+}
+
+test "carts that are sent west at 12 seconds draw the ropes' loops west" {
+  var day = Day(1.6)
+  day.pass(12.0, 1)
+  day.grant(:gather_carts(:west), 1.6)
+  day.grant(:skip_to_rain, 1.6)
+  day.pass(60.0, 1)
+  (west, east) = reach_of_ropes(day.camp)
+  expect west > east + 3
+}
