@@ -9,7 +9,7 @@ import ./play { Play }
 import ./routes { Lean }
 import ./sheet { Sheet, door_bearing }
 import ./storm { Storm, are_all_kept, ticks_per_beat }
-import ./walker { Walker, tick_seconds }
+import ./walker { Walker, tick_seconds, ticks_per_second }
 import ./worker { Worker, Yard }
 
 // The family takes a last look at their home, which gives the viewer time to place the carts.
@@ -26,6 +26,10 @@ pub type Camp {
   chores: List<Chore>,
   seed: Int,
 }
+  // Nobody touches a piece before the viewer has had time to place the carts.
+  claim if @ticks < 15 * ticks_per_second {
+    every piece in @yard.packing.pieces { piece.place == :standing }
+  }
   // Workers can reach the Packing, but nothing that they or the viewer do can undo any of the work.
   claim every method { @yard.packing.follows(old @yard.packing) }
   // Nobody can add a drop before the last knot, or lose one or turn the storm after it.

@@ -1,0 +1,76 @@
+// The family's last look, and how the viewer draws it out.
+import shading { Vec2, vec2 }
+import ./day { Day, Wish }
+import ./pointers { Pointers }
+
+const second = 60
+
+// The last has nothing to do with the carts.
+type Means = bar | tap | mouse_hold | mouse_drag | finger_hold | finger_drag | storm
+
+// The viewer waits, and then acts for a while. Both are in twentieths of a second.
+data Act { after: u8, means: Means, lasting: u8 }
+
+// A pointer at a place on the sheet, in a box that shows all of it at 20 pixels to the metre.
+fn pointer_at(at: Vec2, touch: Bool = false) -> PointerEvent {
+  (x, y) = (F64(at.x) * 20 + 480, F64(at.y) * 20 + 300)
+  PointerEvent { x, y, width: 960.0, height: 600.0, touch, pressure: 0.5 }
+}
+
+fn grant(edit day: Day, wishes: [Wish]) {
+  for wish in wishes { day.grant(wish, 1.6) }
+}
+
+fn has_begun(day: Day) -> Bool { day.camp.workers.any(worker => not worker.is_free()) }
+
+// `due` is the tick on which work ought to begin.
+data Watch { day: Day, due: Int = 15 * second }
+
+fn Watch.allow_more_time(edit self) {
+  now = @day.camp.ticks
+  if now < @due { @due = min(max(@due, now + 8 * second), 60 * second) }
+}
+
+fn Watch.pass(edit self, ticks: Int, is_holding: Bool) {
+  for _ in 0..ticks {
+    if is_holding { @allow_more_time() }
+    @day.pass(1.0 / 60.0, 1)
+    if @day.camp.ticks <= @due { expect has_begun(@day) == (@day.camp.ticks == @due) }
+  }
+}
+
+fn Watch.act(edit self, means: Means, ticks: Int) {
+  var pointers = Pointers()
+  (cart, touch) = (@day.camp.yard.cart(:timber), means is :finger_hold | :finger_drag)
+  from = pointer_at(cart.walker.at + vec2(cart.facing, -1), touch: touch)
+  match means {
+    :bar => grant(edit @day, [:gather_carts(:west)])
+    :tap => grant(edit @day, [:press(vec2(0.5, 0.5)), :lift(true)])
+    :storm => return grant(edit @day, [:bring_storm_from(:north_west)])
+    else => {
+      to = if means is :mouse_drag | :finger_drag {
+        pointer_at(vec2(1, 9), touch: touch)
+      } else {
+        from
+      }
+
+      grant(edit @day, pointers.press(from) + pointers.move(to))
+      @pass(ticks, true)
+      grant(edit @day, pointers.lift(to))
+    }
+  }
+
+  @allow_more_time()
+}
+
+test "work begins at 15 seconds, or 8 after a cart was last sent or held, and by 60 at the latest" (
+  acts: [Act; 10],
+) {
+  var watch = Watch { day: Day(1.6) }
+  for act in acts {
+    watch.pass(Int(act.after) * 3, false)
+    watch.act(act.means, Int(act.lasting) * 3)
+  }
+
+  watch.pass(60 * second - watch.day.camp.ticks, false)
+}
