@@ -2,7 +2,7 @@ import shading { vec2 }
 import test_tabs { becomes_true, css, open_tab, role, wait }
 import ./draw/people { outfit_of }
 import ./looking {
-  camp_after, colour_at, colours_along, colours_near, drag, is_like, open_steppe, shows,
+  camp_after, colour_at, colours_along, colours_near, drag, is_like, open_steppe, pixel_of, shows,
   skip_to_the_rain, tap, vividness, wait_unseen,
 }
 
@@ -20,8 +20,8 @@ test "the day begins with a whole yurt, and a cloud in the west" {
 test "each of the family is drawn where they stand, in their own deel" {
   set_time_limit(3m)
   tab = open_steppe()
-  wait(8s)
-  camp = camp_after(8)
+  wait(19s)
+  camp = camp_after(19)
   expect shows(
     colours_near(tab, camp.play.child.walker.at - vec2(0, 0.6), 0.4),
     0xe0447c,
@@ -41,11 +41,12 @@ test "each of the family is drawn where they stand, in their own deel" {
 test "with the roof off, the frame and the furniture show, and poles lie where they were left" {
   set_time_limit(8m)
   tab = open_steppe(pixel_ratio: 3.0)
+  wait_unseen(tab, 11s)
   tab.click("8×")
 
   // The strokes of this time aren't drawn, so nothing here can be mistaken for one.
   wait_unseen(tab, 15s)
-  camp = camp_after(112)
+  camp = camp_after(123)
   expect shows(colours_along(tab, vec2(0, -3.4), vec2(0, -2.8)), 0xf4bf45, slack: 30)
   expect shows(colours_near(tab, vec2(-1.2, 1.2), 0.7), 0xbd3440, slack: 30)
   expect shows(colours_near(tab, vec2(-1.6, 2.2), 0.4), 0x96502f, slack: 30)
@@ -107,7 +108,7 @@ test "a wet rope bleeds into the paper beside it, but nothing runs into the circ
   set_time_limit(8m)
   tab = open_steppe()
   skip_to_the_rain(tab)
-  ropes = camp_after(60).marks.filter(mark => mark.pigment == :horsehair)
+  ropes = camp_after(71).marks.filter(mark => mark.pigment == :horsehair)
   rope = (ropes.max_by(mark => mark.to.at.y) else panic("no rope was carried")).to.at
   for at in [rope, vec2(3.4, 0)] {
     drag(tab, at, at)
@@ -124,13 +125,14 @@ test "a wet rope bleeds into the paper beside it, but nothing runs into the circ
 test "a felt is seen trailing behind whoever drags it" {
   set_time_limit(8m)
   tab = open_steppe()
-  tab.click("8×")
   tab.set_gpu_drawing(false)
+  wait(11s)
+  tab.click("8×")
   wait(7s)
   tab.click("Pause")
   wait_unseen(tab, 500ms)
 
-  camp = camp_after(56)
+  camp = camp_after(67)
   draggers = camp.workers.filter(worker => {
     worker.walker.at.length() > 7
       and camp.yard.packing.carried_by(worker.adult).any(piece => piece.kind == :roof_felt)
@@ -155,7 +157,7 @@ test "the bar follows the day, and leads on to the next camp" {
   set_time_limit(5m)
   tab = open_steppe()
   expect tab.texts(css("h1, hgroup span"))
-    == ["Footsteps Before the Rain Late summer", "Unwinding the ropes", "0 of 84 loaded"]
+    == ["Footsteps Before the Rain Late summer", "Taking a last look", "0 of 84 loaded"]
   expect tab.value("Carts") == "east" and tab.value("Storm") == "north_west"
   tab.type("Storm", "south")
   wait(250ms)
@@ -167,9 +169,24 @@ test "the bar follows the day, and leads on to the next camp" {
   tab.click("Next camp")
   tab.click("Move on")
   wait(1s)
-  expect tab.texts(css("small, hgroup span")) == ["Autumn", "Unwinding the ropes", "0 of 84 loaded"]
+  expect tab.texts(css("small, hgroup span")) == ["Autumn", "Taking a last look", "0 of 84 loaded"]
   expect colours_near(tab, vec2(12, 0), 2)
     .all(colour => colour.r > colour.g + 10 and colour.r < 215)
+}
+
+test "a finger that rests on a cart keeps the family looking, for 8 seconds after it lifts" {
+  set_time_limit(5m)
+  tab = open_steppe()
+  tab.set_gpu_drawing(false)
+  (x, y) = pixel_of(camp_after(0).yard.cart(:felts).walker.at)
+  wait(13s)
+  tab.finger_down(css("canvas"), x, y)
+  wait(10s)
+  tab.finger_up()
+  wait(7500ms)
+  expect tab.texts(role(:status)) == ["Taking a last look"]
+  wait(1s)
+  expect tab.texts(role(:status)) == ["Unwinding the ropes"]
 }
 
 test "a second click on the way to the rain doesn't throw the painting away" {

@@ -13,8 +13,11 @@ import ./walker { Walker, tick_seconds, ticks_per_second }
 import ./worker { Worker, Yard }
 
 // The family takes a last look at their home, which gives the viewer time to place the carts.
-const seconds_of_looking = 4
+const shortest_look = 15 * ticks_per_second
+const longest_look = 60 * ticks_per_second
+const look_after_a_cart = 8 * ticks_per_second
 
+// `work_begins` is the tick on which the last look ends.
 pub type Camp {
   pub readonly sheet: Sheet,
   pub readonly yard: Yard,
@@ -23,12 +26,18 @@ pub type Camp {
   pub readonly storm: Storm,
   pub readonly marks: List<Mark> = [],
   pub readonly ticks: Int = 0,
+  pub readonly work_begins: Int = shortest_look,
   chores: List<Chore>,
   seed: Int,
 }
   // Nobody touches a piece before the viewer has had time to place the carts.
-  claim if @ticks < 15 * ticks_per_second {
+  claim 15 * ticks_per_second <= @work_begins <= 60 * ticks_per_second
+  claim if @is_looking() {
     every piece in @yard.packing.pieces { piece.place == :standing }
+  }
+  // The look is never cut short, and once it's over it stays over.
+  claim every method {
+    @work_begins >= old @work_begins and (old @is_looking() or not @is_looking())
   }
   // Workers can reach the Packing, but nothing that they or the viewer do can undo any of the work.
   claim every method { @yard.packing.follows(old @yard.packing) }
@@ -110,6 +119,28 @@ pub fn Camp.new(sheet: Sheet, carts_at: Vec2, storm_from: F32, seed: Int) -> Cam
 
 pub fn Camp.seconds(self) -> F32 { F32(@ticks) * tick_seconds }
 
+pub fn Camp.is_looking(self) -> Bool { @ticks < @work_begins }
+
+pub fn Camp.keep_looking_for(edit self, ticks: u16) {
+  if @is_looking() {
+    @work_begins = max(@work_begins, min(@ticks + ticks, longest_look))
+  }
+}
+
+// A viewer who has just sent or held a cart may not have finished with them.
+pub fn Camp.allow_time_for_carts(edit self) {
+  claim @has_allowed_time_since(old self)
+
+  @keep_looking_for(look_after_a_cart)
+}
+
+// A look that was still going on has 8 more seconds to run, or else lasts for the whole 60.
+spec fn Camp.has_allowed_time_since(self, earlier: Camp) -> Bool {
+  if earlier.is_looking() {
+    @work_begins >= min(earlier.ticks + 8 * ticks_per_second, 60 * ticks_per_second)
+  }
+}
+
 pub fn Camp.is_packed(self) -> Bool {
   claim result == every cargo: Cargo { @yard.packing.tied.has(cargo) }
 
@@ -123,9 +154,11 @@ pub fn Camp.progress(self) -> F32 {
 
 // Where the carts wait at the last knot decides the way out, so they can't be sent after it.
 pub fn Camp.send_cart(edit self, cargo: Cargo, to: Vec2) {
-  claim if old @is_packed() { identical(self, old self) }
+  claim if old @is_packed() { identical(self, old self) } else { @has_allowed_time_since(old self) }
 
-  if not @is_packed() { @yard.carts[Int(cargo)].send_to(to, @sheet) }
+  if @is_packed() { return }
+  @yard.carts[Int(cargo)].send_to(to, @sheet)
+  @allow_time_for_carts()
 }
 
 pub fn Camp.gather_carts(edit self, at: Vec2) {
@@ -165,12 +198,13 @@ pub fn Camp.tick(edit self) {
     if is_packed { cart.leave(way, @sheet) } else { cart.wait() }
   }
 
-  if @seconds() > seconds_of_looking { @work() }
+  if not @is_looking() { @work() }
   @let_the_young_play()
   @yard.packing.let_it_rain()
 }
 
 fn Camp.work(edit self) {
+  proved require not @is_looking()
   claim identical(@play, old @play)
   claim every k in old @marks.size..@marks.size { is_from_work(@marks[k], old @workers, @workers) }
 

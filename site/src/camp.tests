@@ -248,7 +248,7 @@ test "a cart draws the routes of its own load toward it, and no others" {
 
   // The first ropes are already on their way when the cart is sent.
   var camp = Camp(Sheet(1.6), vec2(18, 6), 0, 1)
-  while camp.seconds() < 10 { camp.tick() }
+  while camp.seconds() < 21 { camp.tick() }
 
   toward = middles_of_routes(camp, cargo, way * 20)
   away = middles_of_routes(camp, cargo, way * -20)

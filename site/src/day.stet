@@ -11,8 +11,9 @@ import ./walker { ticks_per_second }
 // Skipping to the rain plays the rest of the work as a time lapse of a few seconds.
 const skipping_pace = 100
 
-// A pointer's place runs from (0, 0) to (1, 1) across the canvas.
+// A pointer's place runs from (0, 0) to (1, 1) across the canvas. A finger rests before it presses.
 pub type Wish =
+  | rest(Vec2)
   | press(Vec2)
   | point(Vec2)
   | lift(is_tap: Bool)
@@ -44,6 +45,7 @@ pub fn Day.new(aspect: F32) -> Day {
 pub fn Day.grant(edit self, wish: Wish, aspect: F32) {
   camera = @camera(aspect)
   match wish {
+    :rest(uv) => @hand.rest(camera.top_left + camera.size * uv, @camp)
     :press(uv) => @hand.press(camera.top_left + camera.size * uv, edit @camp)
     :point(uv) => @hand.move_to(camera.top_left + camera.size * uv, edit @camp)
     :lift(is_tap) => @hand.lift(is_tap, edit @camp)

@@ -8,11 +8,12 @@ import ./sheet { bearing_of }
 pub type Grip = cart(Cargo) | cloud | ground | rain
 
 // `offset` is from the hand to the cart that it holds, so that the cart doesn't jump when it's
-// taken.
+// taken. `is_resting_on_a_cart` is for a finger that has landed there, but has yet to press.
 pub type Hand {
   at: Vec2 = Vec2.zero(),
   pub readonly grip: Grip? = none,
   offset: Vec2 = Vec2.zero(),
+  is_resting_on_a_cart: Bool = false,
 }
 
 pub fn Hand.new() -> Hand { Hand {} }
@@ -31,8 +32,13 @@ fn Hand.reach_to(self, cart: Cart) -> F32 {
   ((@at - middle) / vec2(3.2, 1.6)).length()
 }
 
-pub fn Hand.press(edit self, at: Vec2, edit camp: Camp) {
+pub fn Hand.rest(edit self, at: Vec2, camp: Camp) {
   @at = at
+  @is_resting_on_a_cart = @over(camp) is :cart(_)
+}
+
+pub fn Hand.press(edit self, at: Vec2, edit camp: Camp) {
+  (@at, @is_resting_on_a_cart) = (at, false)
   @grip = @over(camp)
   if @grip is some(:cart(cargo)) { @offset = camp.yard.cart(cargo).walker.at - at }
   if @grip == :rain { camp.sprinkle(at) }
@@ -44,12 +50,19 @@ pub fn Hand.move_to(edit self, at: Vec2, edit camp: Camp) {
   if @grip == :cloud { camp.turn_storm(bearing_of(at)) }
 }
 
-// Drops keep falling for as long as the hand is down, one on each beat.
+// What the hand does before each tick, just by staying down.
 pub fn Hand.hold(self, edit camp: Camp) {
+  if @grip is some(:cart(_)) { camp.allow_time_for_carts() }
+
+  // This finger may yet begin a pinch, so for now the look only has to outlast the coming tick.
+  if @is_resting_on_a_cart { camp.keep_looking_for(2) }
+
+  // Drops keep falling, one on each beat.
   if @grip == :rain and not camp.storm.sprinkles.has(camp.beat() + 1) { camp.sprinkle(@at) }
 }
 
 pub fn Hand.lift(edit self, is_tap: Bool, edit camp: Camp) {
   if is_tap and @grip == :ground { camp.gather_carts(@at) }
-  @grip = none
+  if @grip is some(:cart(_)) { camp.allow_time_for_carts() }
+  (@grip, @is_resting_on_a_cart) = (none, false)
 }

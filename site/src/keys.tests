@@ -50,6 +50,8 @@ test "whatever a mouse can tap or drag, the keys can too" (
   if is_raining {
     by_mouse.grant(:skip_to_rain, 1.6)
     by_mouse.pass(60.0, 1)
+  } else {
+    by_mouse.pass(10.0, 1)
   }
 
   var by_keys = copy by_mouse
@@ -67,6 +69,7 @@ test "whatever a mouse can tap or drag, the keys can too" (
   grant(edit by_keys, keys.release(KeyEvent { key: " " }))
 
   expect by_keys.camp.storm == by_mouse.camp.storm
+  expect by_keys.camp.work_begins == by_mouse.camp.work_begins
   expect by_keys.camp.yard.carts == by_mouse.camp.yard.carts and by_keys.hand.grip is none
 }
 

@@ -2,6 +2,7 @@
 import shading { Vec2, vec2 }
 import ./day { Day, Wish }
 import ./pointers { Pointers }
+import ./report { Report }
 
 const second = 60
 
@@ -73,4 +74,51 @@ test "work begins at 15 seconds, or 8 after a cart was last sent or held, and by
   }
 
   watch.pass(60 * second - watch.day.camp.ticks, false)
+}
+
+test "left alone, the family is still looking at 14 seconds, and is at the ropes by 16" {
+  var day = Day(1.6)
+  day.pass(14.0, 1)
+  expect Report(day).doing == "Taking a last look" and Report(day).hint is not none
+  expect day.camp.yard.packing.pieces.all(piece => piece.place == :standing)
+  day.pass(2.0, 1)
+  expect Report(day).doing == "Unwinding the ropes" and Report(day).hint is none
+}
+
+test "with the carts sent at 12 seconds, the family is still looking at 19, and has begun at 21" {
+  var day = Day(1.6)
+  day.pass(12.0, 1)
+  grant(edit day, [:gather_carts(:west)])
+  day.pass(7.0, 1)
+  expect Report(day).doing == "Taking a last look" and not has_begun(day)
+  day.pass(2.0, 1)
+  expect Report(day).doing == "Unwinding the ropes" and has_begun(day)
+}
+
+test "the look goes by the camp's time, so a pause holds it and hurrying shortens it" {
+  var day = Day(1.6)
+  day.pass(100.0, 0)
+  day.pass(1.75, 8)
+  expect not has_begun(day)
+  day.pass(0.25, 8)
+  expect has_begun(day)
+}
+
+test "a cart that's never let go holds the family for 60 seconds, and a skip still finds the rain" {
+  var day = Day(1.6), pointers = Pointers()
+  cart = day.camp.yard.cart(:felts).walker.at
+  grant(edit day, pointers.press(pointer_at(cart, touch: each(false, true))) + [:skip_to_rain])
+  day.pass(60.0, 1)
+  expect day.camp.work_begins == 60 * second and Report(day).doing == "Here comes the rain"
+}
+
+test "a pinch that begins on a cart doesn't draw the look out" {
+  var day = Day(1.6), pointers = Pointers()
+  first = pointer_at(day.camp.yard.cart(:felts).walker.at, touch: true)
+  day.pass(12.0, 1)
+  grant(edit day, pointers.press(first))
+  day.pass(0.5, 1)
+  grant(edit day, pointers.press(PointerEvent { ..first, id: 2, x: 100.0 }))
+  day.pass(2.5, 1)
+  expect has_begun(day)
 }

@@ -17,8 +17,9 @@ pub fn Pointers.press(edit self, event: PointerEvent) -> List<Wish> {
 
   // A second finger begins a pinch, so the first lets go of whatever it held.
   if @down.count() > 1 { return [:lift(false)] }
-  @resting_at = share_of(event, event.x, event.y)
-  if event.touch { [] } else { @take_hold() }
+  at = share_of(event, event.x, event.y)
+  @resting_at = at
+  if event.touch { [:rest(at)] } else { @take_hold() }
 }
 
 fn Pointers.take_hold(edit self) -> List<Wish> {

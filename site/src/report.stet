@@ -35,7 +35,7 @@ pub fn Report.new(day: Day) -> Report {
 }
 
 fn hint(camp: Camp) -> Text? {
-  if camp.seconds() < 25 {
+  if camp.is_looking() {
     return "Drag the carts to bend the flower, and the cloud to steer the storm."
   }
 
@@ -47,6 +47,7 @@ fn hint(camp: Camp) -> Text? {
 }
 
 fn doing(camp: Camp) -> Text {
+  if camp.is_looking() { return "Taking a last look" }
   if camp.beat() > beats_to_cross { return "The rain has passed" }
   if camp.is_packed() { return "Here comes the rain" }
   if camp.progress() == 1 { return "Tying the last knots" }

@@ -6,6 +6,7 @@ test "the day is told in order, and each thing is said once" {
   }
 
   expect told == [
+    "Taking a last look",
     "Unwinding the ropes",
     "Sliding off the roof felts",
     "Unwrapping the walls",
