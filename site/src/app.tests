@@ -174,6 +174,21 @@ test "the bar follows the day, and leads on to the next camp" {
     .all(colour => colour.r > colour.g + 10 and colour.r < 215)
 }
 
+test "whatever the pace was, the next camp starts at 1×, with all of its last look to come" {
+  set_time_limit(8m)
+  tab = open_steppe()
+  tab.set_gpu_drawing(false)
+  skip_to_the_rain(tab)
+  tab.click(each("8×", "3×", "Pause"))
+  tab.click("Next camp")
+  tab.click("Move on")
+  wait(14s)
+  expect tab.texts(css("small, [role=status]")) == ["Autumn", "Taking a last look"]
+  expect tab.texts(css("[aria-pressed=true]")) == ["1×"]
+  wait(2s)
+  expect tab.texts(role(:status)) == ["Unwinding the ropes"]
+}
+
 test "a finger that rests on a cart keeps the family looking, for 8 seconds after it lifts" {
   set_time_limit(5m)
   tab = open_steppe()
