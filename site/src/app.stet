@@ -56,6 +56,7 @@ fn paint(edit day: Day, canvas: HTMLCanvasElement, start: F64) {
     for wish in replace(edit @wishes, []) { day.grant(wish, aspect_of(canvas)) }
     if day.number < @camp_wanted {
       day = day.next(aspect_of(canvas))
+      @pace = 1
       return
     }
 
