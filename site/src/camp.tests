@@ -41,6 +41,20 @@ test "a cart that's led away in the middle of loading is followed" {
   expect_all_delivered(Sheet(0.5), 2, List.filled(6, stay) + [Whim { ..stay, cargo: :timber }])
 }
 
+test "with a cart sent somewhere new every 5 seconds, work begins at 60, and the day still ends" {
+  var camp = Camp(Sheet(1.6), vec2(19, 6), 0, 1)
+  while camp.beat() == 0 {
+    if camp.ticks % 300 == 0 {
+      camp.send_cart(:felts, direction(F32(camp.ticks / 300) * 2.4) * 20)
+    }
+
+    tick_with(edit camp, [])
+    expect camp.is_looking() == (camp.ticks < 60 * ticks_per_second)
+  }
+
+  expect camp.yard.packing.loaded_count() == 84
+}
+
 fn expect_all_delivered(sheet: Sheet, seed: Int, whims: [Whim]) {
   var camp = Camp(sheet, vec2(18, 6), 0, seed)
   while not camp.is_packed() {
