@@ -55,30 +55,56 @@ test "with a cart sent somewhere new every 5 seconds, work begins at 60, and the
   expect camp.yard.packing.loaded_count() == 84
 }
 
-fn expect_all_delivered(sheet: Sheet, seed: Int, whims: [Whim]) {
-  var camp = Camp(sheet, vec2(18, 6), 0, seed)
-  while not camp.is_packed() {
-    before = camp.yard.packing
-    tick_with(edit camp, whims)
-    for id, piece in camp.yard.packing.pieces {
-      if piece.place != before.pieces[id].place {
-        expect_moved_by_hand(camp, id, before.pieces[id].place)
-      }
+// All day long, from once in 8 seconds to once in each tick, the viewer sends one cart or all three
+// a bit farther round the home. The distances take turns.
+data Habit { cargo: Cargo?, pause: u8, turn: i8, distances: [u8; 2] }
 
-      if before.pieces[id].is_on_the_yurt and not piece.is_on_the_yurt {
-        expect piece.place is :carried(adult)
-          and camp.workers[Int(adult)].carried_for() >= piece.kind.metres_to_free
-      }
+test "however often the carts are sent, each piece is carried to its own cart before the rain" (
+  start: Start,
+  habit: Habit,
+) {
+  set_time_limit(5m)
+  var camp = start.camp()
+  period = Int(habit.pause) * 2 + 1
+  while camp.beat() == 0 {
+    if camp.ticks % period == 0 {
+      count = camp.ticks / period
+      to = direction(F32(count * habit.turn) / 40) * (8 + F32(habit.distances[count % 2]) / 10)
+      if habit.cargo is some(cargo) { camp.send_cart(cargo, to) } else { camp.gather_carts(to) }
     }
 
-    for cargo in camp.yard.packing.tied[before.tied.size..] {
-      expect camp.workers.any(
-        worker => worker.walker.distance_to(camp.yard.cart(cargo).walker.at) < 3
-      )
-    }
+    expect_work_by_hand(edit camp, [])
   }
 
   expect camp.yard.packing.loaded_count() == 84
+}
+
+fn expect_all_delivered(sheet: Sheet, seed: Int, whims: [Whim]) {
+  var camp = Camp(sheet, vec2(18, 6), 0, seed)
+  while not camp.is_packed() { expect_work_by_hand(edit camp, whims) }
+  expect camp.yard.packing.loaded_count() == 84
+}
+
+// Plays one tick, in which whatever is done has to be done by someone who's there.
+fn expect_work_by_hand(edit camp: Camp, whims: [Whim]) {
+  before = camp.yard.packing
+  tick_with(edit camp, whims)
+  for id, piece in camp.yard.packing.pieces {
+    if piece.place != before.pieces[id].place {
+      expect_moved_by_hand(camp, id, before.pieces[id].place)
+    }
+
+    if before.pieces[id].is_on_the_yurt and not piece.is_on_the_yurt {
+      expect piece.place is :carried(adult)
+        and camp.workers[Int(adult)].carried_for() >= piece.kind.metres_to_free
+    }
+  }
+
+  for cargo in camp.yard.packing.tied[before.tied.size..] {
+    expect camp.workers.any(
+      worker => worker.walker.distance_to(camp.yard.cart(cargo).walker.at) < 3
+    )
+  }
 }
 
 // The piece has just moved, so whoever moved it has to be standing there.
