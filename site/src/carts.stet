@@ -18,6 +18,7 @@ pub type Cart {
   pub readonly walker: Walker,
   pub readonly goal: Vec2,
   pub readonly facing: F32,
+  is_hailed: Bool = false,
 }
 
 pub fn Cart.new(cargo: Cargo, wish: Vec2, sheet: Sheet) -> Cart {
@@ -44,8 +45,13 @@ fn away_from_home(at: Vec2) -> F32 {
 
 pub fn Cart.send_to(edit self, wish: Vec2, sheet: Sheet) { @goal = waiting_place(wish, sheet) }
 
+// For its next tick, the cart goes slowly enough to be caught and loaded. It doesn't stop, since it
+// may be passing through another.
+pub fn Cart.hail(edit self) { @is_hailed = true }
+
 pub fn Cart.wait(edit self) {
-  @walker.keep_up_with(@goal, speed_when_led, berth: nearest)
+  speed = if replace(edit @is_hailed, false) { speed_on_the_road } else { speed_when_led }
+  @walker.keep_up_with(@goal, speed, berth: nearest)
   @turn_to(away_from_home(@walker.at))
 }
 

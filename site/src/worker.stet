@@ -5,11 +5,12 @@ import ./carts { Cart }
 import ./chores { Step }
 import ./packing { Packing }
 import ./pieces { Adult, Cargo, Place }
-import ./walker { Walker }
+import ./walker { Walker, ticks_per_second }
 
 const speed: F32 = 3.4
 pub const ticks_to_handle = 26
 const ticks_to_tie = 200
+const longest_chase = 8 * ticks_per_second
 
 // What the workers share. `laid` says where each pole was put down on the grass.
 pub data Yard { packing: Packing, carts: List<Cart>, laid: Map<Size, Vec2> = Map() }
@@ -17,13 +18,15 @@ pub data Yard { packing: Packing, carts: List<Cart>, laid: Map<Size, Vec2> = Map
 pub fn Yard.cart(self, cargo: Cargo) -> Cart { @carts[Int(cargo)] }
 
 // `effort` counts the ticks that have gone into lifting or tying something. `train` is a chain of
-// places that trails behind, for a load that's dragged.
+// places that trails behind, for a load that's dragged. `chased` counts the ticks of this chore that
+// have gone into following a cart on the move.
 pub type Worker {
   pub readonly adult: Adult,
   pub readonly walker: Walker,
   pub readonly effort: Int = 0,
   pub readonly train: [Vec2; 6],
   picked_up_at: F32 = 0,
+  chased: Int = 0,
   steps: List<Step> = [],
   pub readonly brush: Brush,
 }
@@ -36,7 +39,7 @@ pub fn Worker.new(adult: Adult, walker: Walker) -> Worker {
 
 pub fn Worker.is_free(self) -> Bool { @steps.is_empty() }
 
-pub fn Worker.begin(edit self, take steps: List<Step>) { @steps = steps }
+pub fn Worker.begin(edit self, take steps: List<Step>) { (@steps, @chased) = (steps, 0) }
 
 pub fn Worker.tick(edit self, edit yard: Yard) {
   @walker.stand()
@@ -113,14 +116,14 @@ fn Worker.work_on(edit self, step: Step, edit yard: Yard) -> Bool {
     :pick_up(id) => @handle(id, :carried(@adult), edit yard.packing)
     :load(id) => {
       cargo = yard.packing.pieces[id].kind.cargo
-      @go_to_cart(yard.cart(cargo)) and @handle(id, :loaded, edit yard.packing)
+      @go_to_cart(edit yard.carts[Int(cargo)]) and @handle(id, :loaded, edit yard.packing)
     }
     :lay_down(id) => {
       yard.laid[id] = @walker.at
       @handle(id, :on_grass, edit yard.packing)
     }
     :tie(cargo) => {
-      if @go_to_cart(yard.cart(cargo)) and yard.packing.is_full(cargo) { @effort += 1 }
+      if @go_to_cart(edit yard.carts[Int(cargo)]) and yard.packing.is_full(cargo) { @effort += 1 }
       @effort >= ticks_to_tie and yard.packing.tie(cargo)
     }
   }
@@ -138,8 +141,13 @@ fn Worker.go_round_to(edit self, goal: Vec2) -> Bool {
   false
 }
 
-// A cart may be led away at any moment, so whoever is loading it has to be ready to follow.
-fn Worker.go_to_cart(edit self, cart: Cart) -> Bool { @go_round_to(@place_at(cart)) }
+// A cart may be led away at any moment, so whoever is loading it has to be ready to follow. It's
+// quicker than they are, and may never be left to stand, so in the end they hail it.
+fn Worker.go_to_cart(edit self, edit cart: Cart) -> Bool {
+  if cart.walker.speed > 0 { @chased += 1 }
+  if @chased > longest_chase { cart.hail() }
+  @go_round_to(@place_at(cart))
+}
 
 // Someone who comes too early for a piece waits beside it.
 fn Worker.handle(edit self, id: Size, to: Place, edit packing: Packing) -> Bool {
