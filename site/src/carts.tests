@@ -24,6 +24,16 @@ test "wherever it's sent, a cart keeps clear of the yurt and ends up on the shee
   expect sheet.depth_of(cart.walker.at) > 3
 }
 
+test "a cart that's whirled round the home doesn't spiral in on it" {
+  sheet = Sheet(1.6)
+  var cart = Cart(:felts, vec2(8, 0), sheet)
+  for tick in 0..6000 {
+    cart.send_to(direction(F32(tick) * 0.2) * 8, sheet)
+    cart.wait()
+    expect cart.walker.at.length() > home_radius + 4
+  }
+}
+
 test "a cart that's sent from corner to corner of a wide sheet stays in sight" {
   sheet = Sheet(2)
   var cart = Cart(:felts, vec2(-29, 12), sheet)
