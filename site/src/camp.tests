@@ -74,6 +74,10 @@ test "however often the carts are sent, each piece is carried to its own cart be
     }
 
     expect_work_by_hand(edit camp, [])
+    if has_any_wall(camp) { expect_nobody_in_the_wall(camp) }
+    for cart in camp.yard.carts {
+      expect cart.walker.at.length() > home_radius + 4 and camp.sheet.depth_of(cart.walker.at) > 0.6
+    }
   }
 
   expect camp.yard.packing.loaded_count() == 84
