@@ -51,7 +51,14 @@ pub fn Cart.hail(edit self) { @is_hailed = true }
 
 pub fn Cart.wait(edit self) {
   speed = if replace(edit @is_hailed, false) { speed_on_the_road } else { speed_when_led }
-  @walker.keep_up_with(@goal, speed, berth: nearest)
+
+  // A goal that's whirled round the home would draw the cart in, a little at each turn.
+  if @walker.at.length() < nearest - 0.5 {
+    @walker.head_for(@walker.at * 2, speed)
+  } else {
+    @walker.keep_up_with(@goal, speed, berth: nearest)
+  }
+
   @turn_to(away_from_home(@walker.at))
 }
 
