@@ -1,5 +1,6 @@
 import shading { vec2 }
 import test_tabs { becomes_true, css, open_tab, role, wait }
+import ./day { Day }
 import ./draw/people { outfit_of }
 import ./looking {
   camp_after, colour_at, colours_along, colours_near, drag, is_like, open_steppe, pixel_of, shows,
@@ -64,15 +65,39 @@ test "the carts wait empty behind their camels, and end up piled with their own 
   set_time_limit(3m)
   tab = open_steppe()
   carts = camp_after(0).yard.carts.map(cart => cart.walker.at)
-  loads = [0xf6dcb4, 0x96502f, 0x2f9a9c]
+
+  // The timber is looked for to one side, since its banner has a lattice on the other.
+  loads = [(vec2(0, -1.6), 0xf6dcb4), (vec2(-0.6, -1.6), 0x96502f), (vec2(0, -1.6), 0x2f9a9c)]
   for k, coat in [0xc98f52, 0xead6b0, 0xa06a42] {
     expect shows(colours_near(tab, carts[k] + vec2(2.6, -1.2), 0.5), coat, slack: 12)
-    expect not shows(colours_near(tab, carts[k] + vec2(0, -1.6), 0.5), loads[k], slack: 16)
+    expect not shows(colours_near(tab, carts[k] + loads[k].0, 0.5), loads[k].1, slack: 16)
   }
 
   skip_to_the_rain(tab)
-  for k, load in loads {
-    expect shows(colours_near(tab, carts[k] + vec2(0, -1.6), 0.5), load, slack: 16)
+  for k, (place, load) in loads {
+    expect shows(colours_near(tab, carts[k] + place, 0.5), load, slack: 16)
+  }
+
+  expect not shows(colours_near(tab, carts[0] + vec2(0, -1.7), 1), 0x6f9fd0, slack: 16)
+}
+
+// The scale here is 12 pixels to the metre, and a phone's is about the same.
+test "in a new camp, each empty cart shows its own load, large enough for a phone" {
+  set_time_limit(5m)
+  tab = open_steppe()
+  skip_to_the_rain(tab)
+  tab.click("Next camp")
+  tab.click("Move on")
+  wait(1s)
+
+  // These are a rope, a pole and a chest.
+  loads = [0x3a2c2a, 0xe2651f, 0xf4bf45]
+  for k, cart in Day(1.6).next(1.6).camp.yard.carts {
+    banner = List
+      .filled_by(12, row => cart.walker.at - vec2(0, 1.25 + F32(row) / 12))
+      .flat_map(middle => colours_along(tab, middle - vec2(1.1, 0), middle + vec2(1.1, 0)))
+    pixels = loads.map(load => banner.count(colour => is_like(colour, load, slack: 20)))
+    expect pixels[k] >= 25 and pixels.sum() - pixels[k] < 10
   }
 }
 

@@ -84,3 +84,16 @@ fn Cart.turn_to(edit self, way: F32) {
 
 // A place to stand at the cart's near side. `along` runs from -1 at its tail to 1 at its head.
 pub fn Cart.beside(self, along: F32) -> Vec2 { @walker.at + vec2(along * @facing * 1.3, 1.1) }
+
+// The part of the picture that a cart takes up, with its camel and its load or its banner.
+pub data Outline { west: F32, east: F32, north: F32, south: F32 }
+
+pub fn Outline.new(at: Vec2, facing: F32) -> Outline {
+  (tail, nose) = (at.x - facing * 1.7, at.x + facing * 4.4)
+  Outline { west: min(tail, nose), east: max(tail, nose), north: at.y - 2.55, south: at.y + 0.05 }
+}
+
+pub fn Cart.covers(self, at: Vec2) -> Bool {
+  outline = Outline(@walker.at, @facing)
+  outline.west <= at.x <= outline.east and outline.north <= at.y <= outline.south
+}

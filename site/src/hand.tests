@@ -37,6 +37,16 @@ test "however closely the carts are parked, each can be taken by its middle" (
   }
 }
 
+test "a cart can be taken by any corner of its banner" {
+  var camp = new_camp(), hand = Hand()
+  cargo = Cargo.all[each(0..3)]
+  hand.press(
+    camp.yard.cart(cargo).walker.at + vec2(each(-1.25, 1.25), each(-1.0, -2.45)),
+    edit camp,
+  )
+  expect hand.grip == :cart(cargo)
+}
+
 test "a tap on the grass calls all three carts, and a drag across it calls none" {
   is_tap = each(true, false)
   var camp = new_camp(), hand = Hand()

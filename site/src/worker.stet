@@ -18,8 +18,8 @@ pub data Yard { packing: Packing, carts: List<Cart>, laid: Map<Size, Vec2> = Map
 pub fn Yard.cart(self, cargo: Cargo) -> Cart { @carts[Int(cargo)] }
 
 // `effort` counts the ticks that have gone into lifting or tying something. `train` is a chain of
-// places that trails behind, for a load that's dragged. `chased` counts the ticks of this chore that
-// have gone into following a cart on the move.
+// places that trails behind, for a load that's dragged. `chased` counts the ticks of this chore
+// that have gone into following a cart on the move.
 pub type Worker {
   pub readonly adult: Adult,
   pub readonly walker: Walker,

@@ -6,6 +6,7 @@ import ../packing { Packing }
 import ../palette { paint }
 import ../pieces { Cargo, Piece }
 import ./animals { add_camel }
+import ./banners { add_banner }
 import ./furniture { add_chest, add_stove, colour_of }
 import ./sketch { Sketch, ink }
 import ./yurt
@@ -25,11 +26,11 @@ pub fn add_cart(edit sketch: Sketch, cart: Cart, packing: Packing, time: F32) {
   coat = paint(coat_of(cart.cargo))
   add_camel(edit sketch, vec2(2.6, 0), cart.walker, coat, time + F32(Int(cart.cargo)) * 7)
 
-  for piece in packing.pieces {
-    if piece.place == :loaded and piece.kind.cargo == cart.cargo {
-      sketch.depth += 0.002
-      add_stowed(edit sketch, piece)
-    }
+  load = packing.pieces.filter(piece => piece.place == :loaded and piece.kind.cargo == cart.cargo)
+  if load.is_empty() { add_banner(edit sketch, cart.cargo, bed + vec2(0, 0.15)) }
+  for piece in load {
+    sketch.depth += 0.002
+    add_stowed(edit sketch, piece)
   }
 
   sketch.depth += 0.002

@@ -28,10 +28,10 @@ pub fn add_stove(edit sketch: Sketch, foot: Vec2) {
   sketch.box(foot + vec2(0, 0.12), 0.2, 0.14, iron * 1.7)
 }
 
-pub fn add_chest(edit sketch: Sketch, foot: Vec2) {
-  sketch.box(foot, 0.74, 0.52, gold)
-  sketch.box(foot + vec2(0, 0.11), 0.52, 0.28, paint(0xbd3440))
-  sketch.disc(foot + vec2(0, 0.25), 0.08, gold)
+pub fn add_chest(edit sketch: Sketch, foot: Vec2, size: F32 = 1) {
+  sketch.box(foot, 0.74 * size, 0.52 * size, gold)
+  sketch.box(foot + vec2(0, 0.11 * size), 0.52 * size, 0.28 * size, paint(0xbd3440))
+  sketch.disc(foot + vec2(0, 0.25 * size), 0.08 * size, gold)
 }
 
 fn add_rug(edit sketch: Sketch, rug: Piece, at: Vec2) {
