@@ -99,3 +99,11 @@ pub fn tap(tab: BrowserTab, at: Vec2) {
   tab.pointer_up()
   wait(250ms)
 }
+
+// Returns the file that the viewer is given.
+pub fn save(tab: BrowserTab) -> List<u8> {
+  count = tab.downloads().size
+  tab.click("Save the picture")
+  expect becomes_true(5s, () => tab.downloads().size > count)
+  tab.downloads()[count].body
+}

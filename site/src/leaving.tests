@@ -1,0 +1,48 @@
+// Whether the browser asks before the page is left.
+import shading { vec2 }
+import test_tabs { BrowserTab, wait }
+import ./looking { open_steppe, save, skip_to_the_rain, tap }
+
+with test_tabs
+
+// Nothing here looks at the picture.
+fn open_undrawn() -> BrowserTab {
+  tab = open_steppe()
+  tab.set_gpu_drawing(false)
+  tab
+}
+
+fn asks_at_a_reload(tab: BrowserTab) -> Bool {
+  tab.reload()
+  tab.browser_messages() == ["Leave site?"]
+}
+
+test "a reload at 5 seconds doesn't ask" {
+  set_time_limit(3m)
+  tab = open_undrawn()
+  wait(5s)
+  expect not asks_at_a_reload(tab)
+}
+
+test "a reload at 30 seconds asks, even just after a save" {
+  set_time_limit(5m)
+  tab = open_undrawn()
+  wait(30s)
+  if each(false, true) { _ = save(tab) }
+  expect asks_at_a_reload(tab)
+}
+
+test "once the rain has passed, a reload doesn't ask after a save, until a drop is added" {
+  set_time_limit(12m)
+  tab = open_undrawn()
+  skip_to_the_rain(tab)
+  tab.click("8×")
+  wait(4s)
+  tab.click("Pause")
+  expect tab.is_visible("The rain has passed")
+
+  _ = save(tab)
+  adds_a_drop = each(false, true)
+  if adds_a_drop { tap(tab, vec2(9, 0)) }
+  expect asks_at_a_reload(tab) == adds_a_drop
+}
