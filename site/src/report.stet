@@ -7,6 +7,9 @@ import ./pieces { Kind }
 import ./sheet { bearing_of }
 import ./storm { beats_per_second, beats_to_cross }
 
+// Once the rain has passed, a camp's painting only changes with the drops that the viewer adds.
+pub data Finished { camp: Int, drops: Int }
+
 pub data Report {
   season: Season,
   doing: Text,
@@ -17,6 +20,7 @@ pub data Report {
   hint: Text?,
   carts: Compass,
   storm: Compass,
+  finished: Finished?,
 }
 
 pub fn Report.new(day: Day) -> Report {
@@ -31,8 +35,12 @@ pub fn Report.new(day: Day) -> Report {
     hint: hint(camp),
     carts: Compass.nearest(bearing_of(camp.yard.cart(:timber).goal)),
     storm: Compass.nearest(camp.storm.bearing),
+    finished: none,
   }
 }
+
+// `saved` is what `finished` was in the last picture that was saved.
+pub fn Report.has_something_to_lose(self, saved: Finished?) -> Bool { false }
 
 fn hint(camp: Camp) -> Text? {
   if camp.is_looking() {

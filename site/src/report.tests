@@ -1,3 +1,6 @@
+import shading { vec2 }
+import ./day { Wish }
+
 test "the day is told in order, and each thing is said once" {
   var day = Day(1.6), told = List<Text>()
   for _ in 0..1500 {
@@ -18,4 +21,46 @@ test "the day is told in order, and each thing is said once" {
     "Here comes the rain",
     "The rain has passed",
   ]
+}
+
+type Move = wait(seconds: u8) | skip | touch | save | finish_and_save | move_on
+
+test "there's something to lose from the first work on, unless the finished painting is saved" (
+  moves: [Move; 10],
+) {
+  set_time_limit(5m)
+  var day = Day(1.6), saved: Finished? = none, is_safe = false
+  for move in moves {
+    if move is :skip | :finish_and_save {
+      day.grant(:skip_to_rain, 1.6)
+      day.pass(if day.camp.is_packed() { 0.0 } else { 60.0 }, 1)
+    }
+
+    if move == :finish_and_save { day.pass(31.0, 1) }
+    match move {
+      :wait(seconds) => day.pass(F64(seconds) / 4, 1)
+      :skip => {}
+      :touch => {
+        for wish in [Wish.press(vec2(0.7, 0.5)), :lift(false)] { day.grant(wish, 1.6) }
+        is_safe = false
+      }
+      :save | :finish_and_save =>
+        (saved, is_safe) = (Report(day).finished, Report(day).doing == "The rain has passed")
+      :move_on => (day, is_safe) = (day.next(1.6), false)
+    }
+
+    has_begun = Report(day).doing != "Taking a last look"
+    expect Report(day).has_something_to_lose(saved) == (has_begun and not is_safe)
+  }
+}
+
+test "saving one camp's painting doesn't make the next one's safe" {
+  var day = Day(1.6), saved: Finished? = none
+  for _ in 0..2 {
+    day.grant(:skip_to_rain, 1.6)
+    for _ in 0..2 { day.pass(60.0, 1) }
+    expect Report(day).has_something_to_lose(saved)
+    saved = Report(day).finished
+    day = day.next(1.6)
+  }
 }
