@@ -2,12 +2,13 @@
 import browser
 import gpu
 import graphics
+import router
 import widgets/dialog
 import widgets/tooltips
 import ./controls { Bar }
 import ./day { Day, Wish }
 import ./draw/picture { Picture }
-import ./report { Report }
+import ./report { Finished, Report }
 import ./stage { Stage }
 
 // A hidden tab gets no frames, so the time that one frame can stand for is limited.
@@ -20,6 +21,7 @@ var pace = 1
 var camp_wanted = 1
 var wishes: List<Wish> = []
 var report = Report(Day(1))
+var saved: Finished? = none
 
 // A browser may take its GPU away, as after a long sleep, and then have none for a while.
 task find_gpu {
@@ -34,6 +36,12 @@ task find_gpu {
 
     await sleep(2s)
   }
+}
+
+task ask_before_leaving {
+  run while @report.has_something_to_lose(@saved)
+
+  await router.ask_before_leaving("Leave this painting behind?")
 }
 
 // The day outlives its pictures, so one that's lost with the GPU is just painted again.
@@ -89,10 +97,11 @@ fn ask_to_move_on() {
 }
 
 fn save() {
-  canvas = document.element("canvas")
+  (canvas, finished) = (document.element("canvas"), @report.finished)
 
   png = await canvas.blob("image/png") else panic("the browser couldn't make a picture")
   Files.download(File([png], "footsteps-before-the-rain.png", type: "image/png"))
+  @saved = finished
 }
 
 fn aspect_of(canvas: HTMLCanvasElement) -> F32 {

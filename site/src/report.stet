@@ -15,6 +15,7 @@ pub data Report {
   doing: Text,
   loaded: Size,
   total: Size,
+  is_looking: Bool,
   is_packed: Bool,
   is_over_a_handle: Bool,
   hint: Text?,
@@ -30,17 +31,27 @@ pub fn Report.new(day: Day) -> Report {
     doing: doing(camp),
     loaded: camp.yard.packing.loaded_count(),
     total: camp.yard.packing.pieces.size,
+    is_looking: camp.is_looking(),
     is_packed: camp.is_packed(),
     is_over_a_handle: day.hand.over(camp) is :cart(_) | :cloud,
     hint: hint(camp),
     carts: Compass.nearest(bearing_of(camp.yard.cart(:timber).goal)),
     storm: Compass.nearest(camp.storm.bearing),
-    finished: none,
+    finished: finished(day),
   }
 }
 
 // `saved` is what `finished` was in the last picture that was saved.
-pub fn Report.has_something_to_lose(self, saved: Finished?) -> Bool { false }
+pub fn Report.has_something_to_lose(self, saved: Finished?) -> Bool {
+  not @is_looking and (@finished is none or @finished != saved)
+}
+
+fn finished(day: Day) -> Finished? {
+  if not has_rain_passed(day.camp) { return none }
+  Finished { camp: day.number, drops: day.camp.storm.sprinkle_count() }
+}
+
+fn has_rain_passed(camp: Camp) -> Bool { camp.beat() > beats_to_cross }
 
 fn hint(camp: Camp) -> Text? {
   if camp.is_looking() {
@@ -56,7 +67,7 @@ fn hint(camp: Camp) -> Text? {
 
 fn doing(camp: Camp) -> Text {
   if camp.is_looking() { return "Taking a last look" }
-  if camp.beat() > beats_to_cross { return "The rain has passed" }
+  if has_rain_passed(camp) { return "The rain has passed" }
   if camp.is_packed() { return "Here comes the rain" }
   if camp.progress() == 1 { return "Tying the last knots" }
   latest = camp.yard.packing.pieces.last_where(piece => piece.place != :standing)

@@ -95,6 +95,12 @@ pub fn Storm.sprinkle(edit self, beat: Int, at: Vec2) {
   @sprinkles.get_or_insert(beat, []).push(at)
 }
 
+pub fn Storm.sprinkle_count(self) -> Int {
+  var count = 0
+  for _, places in @sprinkles { count += places.size }
+  count
+}
+
 // Whether any of the paper may still be wet.
 pub fn Storm.is_wet(self, beat: Int) -> Bool {
   0 < beat <= beats_to_cross + beats_to_dry
