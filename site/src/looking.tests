@@ -7,10 +7,15 @@ import ./day { Day }
 with test_tabs
 
 // The canvas is 576 by 360, so the sheet is 48 by 30 metres, at 12 pixels to the metre.
-pub fn open_steppe(pixel_ratio: F64 = 1.0) -> BrowserTab {
+pub fn open_steppe(pixel_ratio: F64 = 1.0) -> BrowserTab { open_window(576, 500, pixel_ratio) }
+
+// The canvas is 390 by 660, so the sheet is 30 by about 51 metres, at 13 pixels to the metre.
+pub fn open_phone() -> BrowserTab { open_window(390, 800, 1.0) }
+
+fn open_window(width: Int, height: Int, pixel_ratio: F64) -> BrowserTab {
   tab = open_blank_tab()
   tab.add_gpu()
-  tab.resize(576, 500, pixel_ratio: pixel_ratio)
+  tab.resize(width, height, pixel_ratio: pixel_ratio)
   tab.set_frame_rate(4)
   tab.visit("/")
   wait(600ms)
@@ -61,6 +66,29 @@ pub fn colours_near(tab: BrowserTab, at: Vec2, radius: F32) -> List<TestColor> {
 pub fn colours_along(tab: BrowserTab, from: Vec2, to: Vec2) -> List<TestColor> {
   count = ((to - from).length() * 12).to_int_clamped(1, 1000)
   List.filled_by(count, k => colour_at(tab, from.mix(to, F32(k) / F32(count))))
+}
+
+// A whole sheet, as it ought to lie in a window of any shape. `scale` is in pixels to the metre.
+pub data Sight { tab: BrowserTab, middle: Vec2, scale: F32 }
+
+pub fn Sight.new(tab: BrowserTab, sheet_size: Vec2) -> Sight {
+  box = tab.bounding_box(css("canvas"))
+  size = vec2(F32(box.width), F32(box.height))
+  Sight { tab, middle: size / 2, scale: min(size.x / sheet_size.x, size.y / sheet_size.y) }
+}
+
+pub fn Sight.pixel_of(self, at: Vec2) -> (F64, F64) {
+  pixel = @middle + at * @scale
+  (F64(pixel.x), F64(pixel.y))
+}
+
+pub fn Sight.colour_at(self, at: Vec2) -> TestColor {
+  (x, y) = @pixel_of(at)
+  @tab.color_at(css("canvas"), x, y)
+}
+
+pub fn difference(a: TestColor, b: TestColor) -> Int {
+  (a.r - b.r).abs() + (a.g - b.g).abs() + (a.b - b.b).abs()
 }
 
 pub fn is_like(colour: TestColor, hex: Int, slack: Int = 24) -> Bool {

@@ -4,15 +4,11 @@ import shading { Vec2, direction, vec2 }
 import test_tabs { BrowserTab, TestColor }
 import ./brush { Mark }
 import ./looking {
-  colour_at, colours_near, is_like, open_steppe, packed_camp, places_all_over, skip_to_the_rain,
+  colour_at, colours_near, difference, is_like, open_steppe, packed_camp, places_all_over, skip_to_the_rain,
   tap, vividness, wait_unseen,
 }
 
 with test_tabs
-
-fn difference(a: TestColor, b: TestColor) -> Int {
-  (a.r - b.r).abs() + (a.g - b.g).abs() + (a.b - b.b).abs()
-}
 
 fn colours_round(tab: BrowserTab, at: Vec2, radius: F32) -> List<TestColor> {
   List.filled_by(40, k => colour_at(tab, at + direction(F32(k) * tau / 40) * radius))
