@@ -17,6 +17,7 @@ const longest_frame_ms = 500.0
 var has_gpu: Bool? = none
 var gpus_lost = 0
 var is_painted = false
+var is_save_wanted = false
 var pace = 1
 var camp_wanted = 1
 var wishes: List<Wish> = []
@@ -61,8 +62,13 @@ fn paint(edit day: Day, canvas: HTMLCanvasElement, start: F64) {
   while picture.is_sharp_enough_for(canvas) {
     now = await Window.next_frame()
     if @gpus_lost != lost_before { return }
+    if @is_save_wanted and picture.has_caught_up_with(day.camp) {
+      @is_save_wanted = false
+      save(picture.whole_sheet(canvas, day.camp), Report(day).finished)
+    }
+
     for wish in replace(edit @wishes, []) { day.grant(wish, aspect_of(canvas)) }
-    if day.number < @camp_wanted {
+    if day.number < @camp_wanted and not @is_save_wanted and not save.running {
       day = day.next(aspect_of(canvas))
       @pace = 1
       return
@@ -96,10 +102,20 @@ fn ask_to_move_on() {
   if is_agreed { move_on() }
 }
 
-fn save() {
-  (canvas, finished) = (document.element("canvas"), @report.finished)
+// The day goes on while the file is made.
+action save(sheet: HTMLCanvasElement, finished: Finished?) {
+  overlap if running
 
-  png = await canvas.blob("image/png") else panic("the browser couldn't make a picture")
+  // The canvas is black until its frame has gone to the GPU, and stays so if that's lost.
+  lost_before = @gpus_lost
+  _ = await Window.next_frame()
+  blob = await sheet.blob("image/png")
+  if @gpus_lost != lost_before {
+    @is_save_wanted = true
+    return
+  }
+
+  png = blob else panic("the browser couldn't make a picture")
   Files.download(File([png], "footsteps-before-the-rain.png", type: "image/png"))
   @saved = finished
 }
@@ -131,7 +147,7 @@ view Page() {
       can_save={@is_painted}
       pace={edit @pace}
       on.wish={@wishes.push(value)}
-      on.save={await save()}
+      on.save={@is_save_wanted = true}
       on.move_on={await ask_to_move_on()}
     />
     <dialog.ConfirmDialog/>

@@ -1,22 +1,19 @@
 // Looks at the files that Save gives.
 import shading { Vec2, vec2 }
-import test_tabs { BrowserTab, css, wait }
+import test_tabs { BrowserTab, TestColor, becomes_true, css, wait }
 import ./looking {
-  Sight, colours_near, difference, open_phone, open_steppe, save, skip_to_the_rain, wait_unseen,
+  Sight, colours_near, open_phone, open_steppe, save, skip_to_the_rain, wait_unseen,
 }
 import ./png_file { Png }
 
 with test_tabs
 
 fn lean_in_on_a_corner(tab: BrowserTab) {
-  tab.focus(css(".stage"))
-  tab.set_gpu_drawing(false)
-  for _ in 0..20 {
-    for key in ["left", "up"] { tab.press(key) }
-  }
-
-  for _ in 0..6 { tab.press("+") }
-  tab.set_gpu_drawing(true)
+  tab.finger_down(css("canvas"), 10.0, 10.0)
+  tab.finger_down(css("canvas"), 40.0, 30.0, finger: 2)
+  tab.finger_move(css("canvas"), 160.0, 110.0, finger: 2)
+  tab.finger_up()
+  tab.finger_up(finger: 2)
   wait(250ms)
 }
 
@@ -39,7 +36,7 @@ test "leaning in on a finished painting changes nothing in the file, and saving 
   tab.resize(390, 800)
   wait(250ms)
   is_still_the_same_file = save(tab) == whole_file
-  expect is_still_the_same_file
+  expect is_still_the_same_file and whole_file.size > 100_000
 }
 
 test "in any window and any view, the file is the whole sheet, in its own shape and no less sharp" {
@@ -59,20 +56,72 @@ test "in any window and any view, the file is the whole sheet, in its own shape 
   tab.resize(width, height, pixel_ratio: ratio)
   wait(750ms)
   sight = Sight(tab, size)
-  shares = List.filled_by(400, k => (vec2(F32(k % 20), F32(k / 20)) * 1.04 + 0.13) / 20)
+  shares = List.filled_by(144, k => vec2(F32(k % 12), F32(k / 12)) * 0.089 + 0.01)
   seen = shares.map(share => (share, sight.colour_at((share - 0.5) * size)))
 
   lean_in_on_a_corner(tab)
+  expect seen.any(((share, colour)) => sight.colour_at((share - 0.5) * size) != colour)
   file = Png(save(tab))
   pixels = vec2(F32(file.width), F32(file.height))
   expect (pixels.x / size.x * size.y - pixels.y).abs() < 1.5
   expect pixels.x + 0.5 >= size.x * sight.scale * F32(ratio)
 
-  // Where the scales differ, a point at the edge of a stroke may fall on either side of it.
+  // Where the scales differ, a pixel on the screen is a blend of several in the file.
   unlike = seen.count(((share, colour)) => {
-    at = share * pixels
-    difference(file.colour_at(at.x.to_int_clamped(), at.y.to_int_clamped()), colour) > 40
+    (x, y) = ((share.x * pixels.x).to_int_clamped(), (share.y * pixels.y).to_int_clamped())
+    not is_a_blend_of(List.filled_by(9, k => file.colour_at(x + k % 3 - 1, y + k / 3 - 1)), colour)
   })
 
-  expect unlike < 40
+  expect unlike < 3
+}
+
+fn is_a_blend_of(parts: [TestColor], colour: TestColor) -> Bool {
+  [(colour.r, parts.map(part => part.r)), (colour.b, parts.map(part => part.b))].all(
+    ((level, levels)) => {
+      levels.any(other => other <= level + 10) and levels.any(other => other >= level - 10)
+    }
+  )
+}
+
+test "a save that's asked for just as the picture goes is of that painting, once it's back" {
+  set_time_limit(8m)
+  tab = open_steppe()
+  tab.click("Pause")
+  skip_to_the_rain(tab)
+  painting = save(tab)
+
+  // The viewer moves on before the file has been made, and the GPU may go too.
+  tab.click("Save the picture")
+  frames_before_a_loss = each(none, some(0), some(1))
+  if frames_before_a_loss is some(frames) {
+    wait(250ms * frames)
+    tab.lose_gpu(missing_for: 1s)
+  }
+
+  tab.click("Next camp")
+  tab.click("Move on")
+
+  expect becomes_true(10s, () => tab.is_visible("Autumn") and tab.downloads().size == 2)
+  is_the_same_file = tab.downloads()[1].body == painting
+  expect is_the_same_file and painting.size > 100_000
+}
+
+test "saving in the rain changes nothing in the painting, or in any frame" {
+  set_time_limit(8m)
+  frames = [false, true].map(saves => {
+    tab = open_steppe()
+    skip_to_the_rain(tab)
+    wait_unseen(tab, 8s)
+    if saves { tab.click("Save the picture") }
+    colours = List.filled_by(4, _ => {
+      wait(250ms)
+      colours_near(tab, Vec2.zero(), 14)
+    })
+
+    expect not saves or becomes_true(5s, () => tab.downloads().size == 1)
+    tab.close()
+    colours
+  })
+
+  expect frames[0] == frames[1]
 }

@@ -6,7 +6,7 @@ import ../camp { Camp }
 import ../palette { Season, paper_white, to_light }
 import ../sheet { Sheet }
 import ./chalk { Chalk }
-import ./paper { Paper }
+import ./paper { Paper, extent }
 import ./scene { sketch_of }
 import ./sky { Gloom, draw_rain }
 import ./watercolour { Watercolour, most_cells_per_metre }
@@ -23,8 +23,13 @@ pub fn Picture.new(sheet: Sheet, season: Season, canvas: HTMLCanvasElement) -> P
   }
 }
 
+// How many of the canvas's pixels there are to a metre, when it shows the whole sheet.
+fn scale_of(canvas: HTMLCanvasElement, sheet: Sheet) -> F32 {
+  min(F32(canvas.width) / sheet.size.x, F32(canvas.height) / sheet.size.y)
+}
+
 fn sharpness_for(canvas: HTMLCanvasElement, sheet: Sheet) -> F32 {
-  clamp(min(F32(canvas.width) / sheet.size.x, F32(canvas.height) / sheet.size.y), 8, 60)
+  clamp(scale_of(canvas, sheet), 8, 60)
 }
 
 pub fn Picture.is_sharp_enough_for(self, canvas: HTMLCanvasElement) -> Bool {
@@ -37,7 +42,19 @@ pub fn Picture.catch_up_with(edit self, camp: Camp) {
 }
 
 // A new picture takes several frames to catch up with rain that has already fallen.
-pub fn Picture.has_caught_up_with(self, camp: Camp) -> Bool { @watercolour.beat == camp.beat() }
+pub fn Picture.has_caught_up_with(self, camp: Camp) -> Bool {
+  @chalk.drawn == camp.marks.size and @watercolour.beat == camp.beat()
+}
+
+// Draws all of the sheet on a canvas of its own, at least as sharply as `on_screen` would show it.
+pub fn Picture.whole_sheet(self, on_screen: HTMLCanvasElement, camp: Camp) -> HTMLCanvasElement {
+  (width, height) = extent(camp.sheet, max(@pixels_per_metre, scale_of(on_screen, camp.sheet)))
+  canvas = document.create_element("canvas")
+  canvas.width = width
+  canvas.height = height
+  @draw(canvas, camp.sheet.camera(), camp)
+  canvas
+}
 
 pub fn Picture.draw(self, canvas: HTMLCanvasElement, camera: Camera2d, camp: Camp) {
   gloom = Gloom(camp)
