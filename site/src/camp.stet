@@ -4,6 +4,7 @@ import ./brush { Mark }
 import ./carts { Cart, place_in_line, way_out }
 import ./chores { Chore }
 import ./packing { Packing }
+import ./parking { are_apart }
 import ./pieces { Adult, Cargo }
 import ./play { Play }
 import ./routes { Lean }
@@ -38,6 +39,10 @@ pub type Camp {
   // The look is never cut short, and once it's over it stays over.
   claim every method {
     @work_begins >= old @work_begins and (old @is_looking() or not @is_looking())
+  }
+  // No two carts are ever bound for places where they'd overlap.
+  claim every later in 0..@yard.carts.size {
+    every earlier in 0..later { are_apart(@yard.carts[earlier].goal, @yard.carts[later].goal) }
   }
   // Workers can reach the Packing, but nothing that they or the viewer do can undo any of the work.
   claim every method { @yard.packing.follows(old @yard.packing) }

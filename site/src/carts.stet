@@ -1,6 +1,7 @@
 // The three carts, each behind a camel. The viewer says where they should wait, and they walk
 // there.
 import shading { Vec2, clamp, direction, mix, step, vec2 }
+import ./parking { Outline, away_from_home }
 import ./pieces { Cargo }
 import ./sheet { Sheet, bearing_of }
 import ./walker { Walker, tick_seconds }
@@ -37,10 +38,6 @@ fn waiting_place(wish: Vec2, sheet: Sheet) -> Vec2 {
   bearing = bearing_of(wish)
   farthest = Sheet { size: sheet.size - vec2(3.6, 0) }.reach(bearing, margin)
   direction(bearing) * clamp(wish.length(), nearest, farthest)
-}
-
-fn away_from_home(at: Vec2) -> F32 {
-  if at.x < 0 { -1 } else { 1 }
 }
 
 pub fn Cart.send_to(edit self, wish: Vec2, sheet: Sheet) { @goal = waiting_place(wish, sheet) }
@@ -84,14 +81,6 @@ fn Cart.turn_to(edit self, way: F32) {
 
 // A place to stand at the cart's near side. `along` runs from -1 at its tail to 1 at its head.
 pub fn Cart.beside(self, along: F32) -> Vec2 { @walker.at + vec2(along * @facing * 1.3, 1.1) }
-
-// The part of the picture that a cart takes up, with its camel and its load or its banner.
-pub data Outline { west: F32, east: F32, north: F32, south: F32 }
-
-pub fn Outline.new(at: Vec2, facing: F32) -> Outline {
-  (tail, nose) = (at.x - facing * 1.7, at.x + facing * 4.4)
-  Outline { west: min(tail, nose), east: max(tail, nose), north: at.y - 2.55, south: at.y + 0.05 }
-}
 
 pub fn Cart.covers(self, at: Vec2) -> Bool {
   outline = Outline(@walker.at, @facing)

@@ -1,10 +1,11 @@
-import shading { Vec2, vec2 }
+import math { tau }
+import shading { Vec2, direction, vec2 }
 import ./camp { Camp }
 import ./carts { Cart }
 import ./draw/caravan { add_cart }
 import ./draw/sketch { Sketch, corners_of }
 import ./pieces { Cargo }
-import ./sheet { Sheet }
+import ./sheet { Sheet, home_radius }
 
 // These tests go by what's drawn.
 fn corners_of_cart(cart: Cart, camp: Camp) -> (Vec2, Vec2) {
@@ -17,6 +18,7 @@ fn expect_all_in_plain_sight(camp: Camp) {
   boxes = camp.yard.carts.map(cart => corners_of_cart(cart, camp))
   for k, (low, high) in boxes {
     expect camp.sheet.depth_of(low) > 0.5 and camp.sheet.depth_of(high) > 0.5
+    expect Vec2.zero().max(low).min(high).length() > home_radius + 1
     for (other_low, other_high) in boxes[..k] {
       gap = (low - other_high).max(other_low - high)
       expect max(gap.x, gap.y) > 0
@@ -40,4 +42,58 @@ test "of three carts that are sent to one place, the first stops there and the o
   expect_all_in_plain_sight(camp)
   expect camp.yard.cart(:felts).walker.distance_to(place) < 0.2
   expect camp.yard.carts.all(cart => cart.walker.distance_to(place) < 6.5)
+}
+
+data Spot { x: i8, y: i8 }
+
+fn Spot.place(self) -> Vec2 { vec2(F32(@x), F32(@y)) / 4 }
+
+type Call = send(Cargo, Spot) | send_beside(Cargo, Cargo, Spot) | gather(Spot) | wait(ticks: u8)
+
+test "however the carts are sent, they come to rest in plain sight, and none is pushed aside" (
+  shape: u8,
+  start: Spot,
+  calls: [Call; 6],
+) {
+  set_time_limit(3m)
+  var camp = Camp(Sheet(F32(shape) / 100), start.place(), 0, 1)
+  expect_all_in_plain_sight(camp)
+  for call in calls {
+    match call {
+      :send(cargo, spot) => send_one(edit camp, cargo, spot.place())
+      :send_beside(cargo, other, spot) =>
+        send_one(edit camp, cargo, camp.yard.cart(other).goal + spot.place() / 5)
+      :gather(spot) => camp.gather_carts(spot.place())
+      :wait(ticks) => for _ in 0..ticks { camp.tick() }
+    }
+  }
+
+  let_the_carts_stop(edit camp)
+  expect_all_in_plain_sight(camp)
+
+  // A load takes up more room than an empty cart does.
+  while camp.progress() < 1 { camp.tick() }
+  expect_all_in_plain_sight(camp)
+}
+
+fn send_one(edit camp: Camp, cargo: Cargo, to: Vec2) {
+  others = camp.yard.carts.filter(cart => cart.cargo != cargo)
+  if_alone = Cart(cargo, to, camp.sheet).goal
+  camp.send_cart(cargo, to)
+  expect camp.yard.carts.filter(cart => cart.cargo != cargo) == others
+
+  is_free = others.all(cart => are_apart(cart.goal, if_alone))
+  expect (camp.yard.cart(cargo).goal - if_alone).length() < (if is_free { 0.01 } else { 9 })
+}
+
+test "carts that are called together wait in a line, in order and in plain sight" {
+  (sheet, distance) = (Sheet(each(0.5, 1.0, 2.0)), F32(each(8, 13, 40)))
+  for side in 0..72 {
+    way = direction(F32(side) * tau / 72)
+    camp = Camp(sheet, way * distance, 0, 1)
+    expect_all_in_plain_sight(camp)
+    [first, middle, last] = camp.yard.carts.map(cart => cart.goal) else panic("there are three")
+    expect middle.normalize_or_zero().dot(way) > 0.999 and way.cross(first) < 0 < way.cross(last)
+    expect max((first - middle).length(), (last - middle).length()) < 8
+  }
 }

@@ -13,6 +13,9 @@ const turning_speed: F32 = 7
 
 const edge_margin: F32 = 2
 
+// Someone who's keeping up with a place stops once they're this near to it.
+pub const near_enough: F32 = 0.15
+
 // `walked` is the length of the whole way so far, and `speed` is that of the last tick.
 pub type Walker {
   pub readonly at: Vec2,
@@ -65,6 +68,6 @@ pub fn Walker.go_round_to(edit self, goal: Vec2, speed: F32, berth: F32 = 4.5) {
 // Catches up with a place that may be moving, and then matches its pace.
 pub fn Walker.keep_up_with(edit self, goal: Vec2, top_speed: F32, berth: F32 = 4.5) {
   distance = @distance_to(goal)
-  if distance < 0.15 { return @stand() }
+  if distance < near_enough { return @stand() }
   @go_round_to(goal, min(top_speed, 0.3 + distance * 2), berth: berth)
 }
