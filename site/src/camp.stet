@@ -1,10 +1,10 @@
 // One moving day, from the first rope to the last drop. Nothing here needs a GPU.
 import shading { Vec2, direction, random }
 import ./brush { Mark }
-import ./carts { Cart, place_in_line, way_out }
+import ./carts { Cart, way_out }
 import ./chores { Chore }
 import ./packing { Packing }
-import ./parking { are_apart }
+import ./parking { are_apart, free_place, line_up }
 import ./pieces { Adult, Cargo }
 import ./play { Play }
 import ./routes { Lean }
@@ -41,8 +41,11 @@ pub type Camp {
     @work_begins >= old @work_begins and (old @is_looking() or not @is_looking())
   }
   // No two carts are ever bound for places where they'd overlap.
+  claim @yard.carts.size == 3
   claim every later in 0..@yard.carts.size {
-    every earlier in 0..later { are_apart(@yard.carts[earlier].goal, @yard.carts[later].goal) }
+    every earlier in 0..later {
+      are_apart(@yard.carts[earlier].goal, @yard.carts[later].goal)
+    }
   }
   // Workers can reach the Packing, but nothing that they or the viewer do can undo any of the work.
   claim every method { @yard.packing.follows(old @yard.packing) }
@@ -104,7 +107,8 @@ pub fn Camp.new(sheet: Sheet, carts_at: Vec2, storm_from: F32, seed: Int) -> Cam
   claim result.marks.is_empty()
 
   packing = Packing()
-  carts = Cargo.all.map(cargo => Cart(cargo, place_in_line(cargo, carts_at, sheet), sheet))
+  places = line_up(carts_at, sheet)
+  carts = Cargo.all.map(cargo => Cart(cargo, places[Int(cargo)], sheet))
   workers = Adult.all.map(
     adult => Worker(
       adult,
@@ -161,13 +165,23 @@ pub fn Camp.progress(self) -> F32 {
 pub fn Camp.send_cart(edit self, cargo: Cargo, to: Vec2) {
   claim if old @is_packed() { identical(self, old self) } else { @has_allowed_time_since(old self) }
 
+  claim every k in 0..3 {
+    k == Int(cargo) or identical(@yard.carts[k], old @yard.carts[k])
+  }
+
   if @is_packed() { return }
-  @yard.carts[Int(cargo)].send_to(to, @sheet)
+  own = Int(cargo)
+  taken = [@yard.carts[(own + 1) % 3].goal, @yard.carts[(own + 2) % 3].goal]
+  @yard.carts[own].send_to(free_place(to, taken, @sheet))
   @allow_time_for_carts()
 }
 
 pub fn Camp.gather_carts(edit self, at: Vec2) {
-  for cargo in Cargo.all { @send_cart(cargo, place_in_line(cargo, at, @sheet)) }
+  claim old @is_packed() or @has_allowed_time_since(old self)
+
+  if @is_packed() { return }
+  for k, place in line_up(at, @sheet) { @yard.carts[k].send_to(place) }
+  @allow_time_for_carts()
 }
 
 // The number of beats for which it has rained.

@@ -1,14 +1,10 @@
 // The three carts, each behind a camel. The viewer says where they should wait, and they walk
 // there.
-import shading { Vec2, clamp, direction, mix, step, vec2 }
-import ./parking { Outline, away_from_home }
+import shading { Vec2, clamp, step, vec2 }
+import ./parking { Outline, away_from_home, nearest }
 import ./pieces { Cargo }
-import ./sheet { Sheet, bearing_of }
+import ./sheet { Sheet }
 import ./walker { Walker, tick_seconds }
-
-// A cart leaves the family room to work, and stays far enough in for its camel to be seen.
-pub const nearest: F32 = 8
-const margin: F32 = 3.6
 
 const speed_when_led: F32 = 6
 const speed_on_the_road: F32 = 1.1
@@ -22,25 +18,11 @@ pub type Cart {
   is_hailed: Bool = false,
 }
 
-pub fn Cart.new(cargo: Cargo, wish: Vec2, sheet: Sheet) -> Cart {
-  goal = waiting_place(wish, sheet)
-  Cart { cargo, walker: Walker(goal, sheet), goal, facing: away_from_home(goal) }
+pub fn Cart.new(cargo: Cargo, place: Vec2, sheet: Sheet) -> Cart {
+  Cart { cargo, walker: Walker(place, sheet), goal: place, facing: away_from_home(place) }
 }
 
-// Where one cart would stand if all three gathered at a place.
-pub fn place_in_line(cargo: Cargo, gathering: Vec2, sheet: Sheet) -> Vec2 {
-  middle = waiting_place(gathering, sheet)
-  spacing = mix(3.4, 6, middle.normalize_or_zero().y.powi(4))
-  middle.rotate(direction(F32(Int(cargo) - 1) * spacing / middle.length()))
-}
-
-fn waiting_place(wish: Vec2, sheet: Sheet) -> Vec2 {
-  bearing = bearing_of(wish)
-  farthest = Sheet { size: sheet.size - vec2(3.6, 0) }.reach(bearing, margin)
-  direction(bearing) * clamp(wish.length(), nearest, farthest)
-}
-
-pub fn Cart.send_to(edit self, wish: Vec2, sheet: Sheet) { @goal = waiting_place(wish, sheet) }
+pub fn Cart.send_to(edit self, place: Vec2) { @goal = place }
 
 // For its next tick, the cart goes slowly enough to be caught and loaded. It doesn't stop, since it
 // may be passing through another.
@@ -56,7 +38,8 @@ pub fn Cart.wait(edit self) {
     @walker.keep_up_with(@goal, speed, berth: nearest)
   }
 
-  @turn_to(away_from_home(@walker.at))
+  // Due north or south of the home, it may stop on the other side of the line from its goal.
+  @turn_to(away_from_home(if @walker.distance_to(@goal) < 0.5 { @goal } else { @walker.at }))
 }
 
 // The family leaves together, by whichever side most of the carts are on. It's 1 for the east.

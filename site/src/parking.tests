@@ -1,11 +1,9 @@
-import math { tau }
-import shading { Vec2, direction, vec2 }
 import ./camp { Camp }
 import ./carts { Cart }
 import ./draw/caravan { add_cart }
 import ./draw/sketch { Sketch, corners_of }
 import ./pieces { Cargo }
-import ./sheet { Sheet, home_radius }
+import ./sheet { home_radius }
 
 // These tests go by what's drawn.
 fn corners_of_cart(cart: Cart, camp: Camp) -> (Vec2, Vec2) {
@@ -78,12 +76,19 @@ test "however the carts are sent, they come to rest in plain sight, and none is 
 
 fn send_one(edit camp: Camp, cargo: Cargo, to: Vec2) {
   others = camp.yard.carts.filter(cart => cart.cargo != cargo)
-  if_alone = Cart(cargo, to, camp.sheet).goal
+  if_alone = waiting_place(to, camp.sheet)
   camp.send_cart(cargo, to)
   expect camp.yard.carts.filter(cart => cart.cargo != cargo) == others
 
-  is_free = others.all(cart => are_apart(cart.goal, if_alone))
-  expect (camp.yard.cart(cargo).goal - if_alone).length() < (if is_free { 0.01 } else { 9 })
+  // It's about as near as any free place that can be found on a grid.
+  best = List
+      .filled_by(41 * 41, k => if_alone + vec2(F32(k % 41 - 20), F32(k / 41 - 20)) / 2)
+      .filter(at => others.all(cart => are_apart(cart.goal, at)))
+      .filter(at => (waiting_place(at, camp.sheet) - at).length() < 0.001)
+      .map(at => (at - if_alone).length())
+      .min()
+    else panic("there's no room within 10 metres")
+  expect (camp.yard.cart(cargo).goal - if_alone).length() < best * 1.1 + 0.1
 }
 
 test "carts that are called together wait in a line, in order and in plain sight" {
@@ -94,6 +99,9 @@ test "carts that are called together wait in a line, in order and in plain sight
     expect_all_in_plain_sight(camp)
     [first, middle, last] = camp.yard.carts.map(cart => cart.goal) else panic("there are three")
     expect middle.normalize_or_zero().dot(way) > 0.999 and way.cross(first) < 0 < way.cross(last)
-    expect max((first - middle).length(), (last - middle).length()) < 8
+
+    // A line that bends round the far corner of a tall sheet is drawn out along its side.
+    longest = if middle.y.abs() > 15 { 12 } else { 8 }
+    expect max((first - middle).length(), (last - middle).length()) < F32(longest)
   }
 }

@@ -1,4 +1,5 @@
-// Reads back a PNG file of the kind that an opaque canvas writes (RFC 2083, and RFC 1951 for DEFLATE).
+// Reads back a PNG file of the kind that an opaque canvas writes (RFC 2083, and RFC 1951 for
+// DEFLATE).
 import test_tabs { TestColor }
 
 pub data Png { width: Int, height: Int, rgb: List<u8> }

@@ -4,8 +4,8 @@ import shading { Vec2, direction, vec2 }
 import test_tabs { BrowserTab, TestColor }
 import ./brush { Mark }
 import ./looking {
-  colour_at, colours_near, difference, is_like, open_steppe, packed_camp, places_all_over, skip_to_the_rain,
-  tap, vividness, wait_unseen,
+  colour_at, colours_near, difference, is_like, open_steppe, packed_camp, places_all_over,
+  skip_to_the_rain, tap, vividness, wait_unseen,
 }
 
 with test_tabs

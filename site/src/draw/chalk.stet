@@ -10,7 +10,11 @@ import ./paper { Paper, extent }
 
 // Both textures are premultiplied, and have the first `drawn` marks. `dry` is how they look, and
 // `wet` is the stain that each would make.
-pub type Chalk { pub readonly dry: g.Texture, pub readonly wet: g.Texture, pub readonly drawn: Size = 0 }
+pub type Chalk {
+  pub readonly dry: g.Texture,
+  pub readonly wet: g.Texture,
+  pub readonly drawn: Size = 0,
+}
 
 data Dab { from: Touch, to: Touch, colour: Rgb, half_width: F32, pattern: Pattern, seed: F32 }
 
