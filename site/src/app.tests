@@ -3,7 +3,7 @@ import test_tabs { becomes_true, css, open_tab, role, wait }
 import ./day { Day }
 import ./draw/people { outfit_of }
 import ./looking {
-  camp_after, colour_at, colours_along, colours_near, drag, is_like, open_steppe, pixel_of, shows,
+  Sight, camp_after, colour_at, colours_along, colours_near, drag, is_like, open_phone, open_steppe, pixel_of, shows,
   skip_to_the_rain, tap, vividness, wait_unseen,
 }
 
@@ -277,6 +277,26 @@ test "a cart that's dragged walks to its pennant, and the cloud can be dragged t
   tab.click("8×")
   wait(2s)
   expect shows(colours_near(tab, vec2(-19.6, 6.8), 0.5), 0xc98f52, slack: 12)
+}
+
+test "three carts that are dragged to the cloud's corner of a phone can all be seen there" {
+  set_time_limit(8m)
+  (tab, corner) = (open_phone(), vec2(-9.6, -21.7))
+  var camp = Day(390.0 / 660).camp
+  sight = Sight(tab, camp.sheet.size)
+  tab.click("Pause")
+  for cart in copy camp.yard.carts {
+    sight.drag(cart.walker.at - vec2(0, 1), corner - vec2(0, 1))
+    camp.send_cart(cart.cargo, corner)
+  }
+
+  tab.click("1×")
+  wait_unseen(tab, 13s)
+  for k, (banner, coat) in [(0x6f9fd0, 0xc98f52), (0xfdf6e4, 0xead6b0), (0xe9a7a0, 0xa06a42)] {
+    at = camp.yard.carts[k].goal
+    expect sight.count(at + vec2(0, -2.3), vec2(2, 0.3), banner) > 25
+    expect sight.count(at + vec2(-2.6, -1.2), vec2(1.2, 0.3), coat) > 10
+  }
 }
 
 test "once it's raining, a touch wets the paper under it and nowhere else" {

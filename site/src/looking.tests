@@ -87,6 +87,21 @@ pub fn Sight.colour_at(self, at: Vec2) -> TestColor {
   @tab.color_at(css("canvas"), x, y)
 }
 
+// How many pixels of a rectangle have a colour.
+pub fn Sight.count(self, middle: Vec2, size: Vec2, hex: Int) -> Int {
+  (columns, rows) = ((size.x * @scale).to_int_clamped(), (size.y * @scale).to_int_clamped())
+  List
+    .filled_by(columns * rows, k => middle - size / 2 + vec2(F32(k % columns), F32(k / columns)) / @scale)
+    .count(at => is_like(@colour_at(at), hex, slack: 14))
+}
+
+pub fn Sight.drag(self, from: Vec2, to: Vec2) {
+  @tab.point_at(css("canvas"), @pixel_of(from).0, @pixel_of(from).1)
+  @tab.pointer_down()
+  @tab.point_at(css("canvas"), @pixel_of(to).0, @pixel_of(to).1)
+  @tab.pointer_up()
+}
+
 pub fn difference(a: TestColor, b: TestColor) -> Int {
   (a.r - b.r).abs() + (a.g - b.g).abs() + (a.b - b.b).abs()
 }
