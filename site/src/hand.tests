@@ -62,6 +62,19 @@ test "the cloud follows the hand round the edge" {
   expect (camp.cloud_at() - vec2(0, -12.2)).length() < 0.01
 }
 
+test "wherever the cloud waits, a cart that's in front of it is taken first" (side: u8) {
+  var camp = new_camp(), hand = Hand()
+  camp.turn_storm(F32(side))
+  camp.gather_carts(camp.cloud_at())
+  for _ in 0..14 * 60 { camp.tick() }
+  for cart in copy camp.yard.carts {
+    for ahead in [0.0, 2.6] {
+      hand.press(cart.walker.at + vec2(cart.facing * F32(ahead), -1.2), edit camp)
+      expect hand.grip == :cart(cart.cargo)
+    }
+  }
+}
+
 test "a cart that's still held at the last knot can't turn the family back" {
   var camp = new_camp(), hand = Hand()
   camp.send_cart(:felts, vec2(-16, 0))
