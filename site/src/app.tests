@@ -3,8 +3,8 @@ import test_tabs { becomes_true, css, open_tab, role, wait }
 import ./day { Day }
 import ./draw/people { outfit_of }
 import ./looking {
-  Sight, camp_after, colour_at, colours_along, colours_near, drag, is_like, open_phone, open_steppe, pixel_of, shows,
-  skip_to_the_rain, tap, vividness, wait_unseen,
+  Sight, camp_after, colour_at, colours_along, colours_near, drag, is_like, open_phone, open_steppe,
+  pixel_of, shows, skip_to_the_rain, tap, vividness, wait_unseen,
 }
 
 with test_tabs
@@ -294,7 +294,7 @@ test "three carts that are dragged to the cloud's corner of a phone can all be s
   wait_unseen(tab, 13s)
   for k, (banner, coat) in [(0x6f9fd0, 0xc98f52), (0xfdf6e4, 0xead6b0), (0xe9a7a0, 0xa06a42)] {
     at = camp.yard.carts[k].goal
-    expect sight.count(at + vec2(0, -2.3), vec2(2, 0.3), banner) > 25
+    expect sight.count(at + vec2(0, -1.7), vec2(2.2, 1.2), banner) > 60
     expect sight.count(at + vec2(-2.6, -1.2), vec2(1.2, 0.3), coat) > 10
   }
 }

@@ -21,10 +21,11 @@ pub fn Hand.new() -> Hand { Hand {} }
 // What a press would take hold of.
 pub fn Hand.over(self, camp: Camp) -> Grip {
   if camp.is_packed() { return :rain }
-  if ((@at - camp.cloud_at()) / vec2(2.4, 1.5)).length() < 1 { return :cloud }
   cart = camp.yard.carts.min_by(cart => (not cart.covers(@at), @reach_to(cart)))
     else panic("a camp has three carts")
-  if cart.covers(@at) or @reach_to(cart) < 1 { :cart(cart.cargo) } else { :ground }
+  if cart.covers(@at) { return :cart(cart.cargo) }
+  if ((@at - camp.cloud_at()) / vec2(2.4, 1.5)).length() < 1 { return :cloud }
+  if @reach_to(cart) < 1 { :cart(cart.cargo) } else { :ground }
 }
 
 // It's 0 midway between a cart and its camel, and 1 at the edge of an oval round the two.

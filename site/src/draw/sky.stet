@@ -28,7 +28,9 @@ pub fn add_cloud(edit sketch: Sketch, camp: Camp) {
   bob = vec2(0, (camp.seconds() * 0.9).sin() * 0.1)
   facing: F32 = if camp.storm.wind().x < 0 { -1 } else { 1 }
   sketch.stand_at(camp.cloud_at() + bob, facing: facing, size: 1 + camp.progress() * 0.3)
-  sketch.depth = 300
+
+  // Until the storm breaks, it keeps behind any cart that waits on the same side.
+  sketch.depth = if camp.is_packed() { 300 } else { -120 }
   for k, (at, radius) in curls {
     sketch.depth += 1
     sketch.disc(at, radius, paint(0x4c5884).mix(paint(0x8494b8), F32(k) / 7))
