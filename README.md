@@ -1,13 +1,13 @@
 # Footsteps Before the Rain
 
-From high above the steppe, a family takes down their yurt, and whatever they carry draws its colour along the way they walk. Ropes make dark loops, felts cream sweeps, poles orange rays and the lattice a crosshatch, while a child and a dog scribble through it all. After some three to five minutes the last knot is tied. The family sets off, and rain turns the chalky flower into a watercolour, around the pale circle where their home stood.
+From high above the steppe, a family takes down their yurt, and whatever they carry draws its colour along the way they walk. Ropes make dark loops, felts cream sweeps, poles orange rays and the lattice a crosshatch, while a child and a dog scribble through it all. They take a last look first, which is your time to place the carts, and after some three to five minutes the last knot is tied. The family sets off, and rain turns the chalky flower into a watercolour, around the pale circle where their home stood.
 
-- **Drag a cart,** or tap the grass to call all three. Each takes its own sort of load, and the trips that are still to come lean toward it.
+- **Drag a cart,** or tap the grass to call all three. Each takes its own sort of load, which a banner shows while it's empty, and the trips that are still to come lean toward it. The ropes go first, so to bend their loops, place the carts during the last look.
 - **Drag the cloud** round the edge. The rain comes from there, and the paint runs downwind.
 - **Touch the paper** once the rain has begun, to add drops of your own. Any that you add during a pause land when it ends.
 - **Scroll or pinch** to lean in. Two fingers look around, and until the rain so does a drag on the grass.
 - **Without a pointer,** Tab to the picture. The arrows move a ring, Space or Enter taps or drags with it, and + and − lean in and out.
-- The bar can also place the carts and the storm. It pauses, hurries, skips to the rain, saves what's in view, and moves on to the next camp, in another season. It asks before that, since a painting isn't kept.
+- The bar can also place the carts and the storm. It pauses, hurries, skips to the rain, saves the whole sheet, and moves on to the next camp, in another season and at 1×. It asks before that, since a painting isn't kept.
 
 It's written in Stet, and needs a browser that has WebGPU.
 
@@ -15,21 +15,28 @@ It's written in Stet, and needs a browser that has WebGPU.
     stet prove    # proves the claims
     stet test     # runs the tests, some of them on a GPU that's drawn in software
 
-## Open questions
+## Limits
 
-The spec doesn't settle these.
-- **Should a painting survive a reload?** Today it's lost, with no warning. The page could ask first, or store the viewer's choices and play them again.
-- **Should Save give the whole sheet?** Someone who has leaned in gets only the part that they see.
-- **Should the family wait for the carts to be placed?** All five ropes' routes are settled four seconds in, so a later choice doesn't bend their loops. Pausing gives more time.
-- **Should people and carts keep out of one another's way?** They pass through one another, and one cart can be parked on another.
-- **Should the trodden floor take marks?** It takes none, which keeps the circle pale, so the first steps with a chest or a rug leave no stroke.
-- **Should a repainting be exact?** After a lost GPU, or in a much larger window, the rain is played again over all the marks. The trail that the family left on wet paper then bleeds more than it did.
+- **A painting doesn't survive a reload.** The page has the browser ask first, but some browsers won't, especially on phones or if the page has never been touched.
+- **People, and carts on the move, may pass through one another.**
+- **The trodden floor takes no marks.** That keeps the circle pale, so the first steps with a chest or a rug leave no stroke.
+- **A repainting may bleed the family's parting trail slightly more.** After a lost GPU, or in a much larger window, the rain is played again over all the marks.
+- **A drop that's added during a pause isn't in a picture saved during that pause,** since it has yet to land. That save still counts as the latest, so the browser won't ask.
+- **The cloud waits behind the carts,** so one may hide it. The bar can still move the storm.
 
 ## The rules
 
+**There's time to place the carts** (camp.stet, hand.stet).
+- Proved: no piece is touched during the last look, which lasts from 15 to 60 seconds of the camp's time. It's never cut short, and never starts again. Sending one cart or calling all three during it leaves at least 8 more seconds, up to the 60.
+- Only tested: holding a cart does the same, by mouse, finger or keys. Nothing else draws the look out, except that it won't end under a finger that rests on a cart. Work begins as soon as it's over.
+
+**Waiting carts don't overlap** (parking.stet, camp.stet).
+- Proved: no two carts are ever bound for places where their outlines would overlap, and sending one leaves the others as they were. Each place is checked as it's chosen, and that a free one is always found is only tested.
+- Only tested: a cart stops at its place, and it fits its outline with its camel and its load. One that's sent to a taken place stops at about the nearest free one, and all three line up when they're called. They stay on the paper and clear of the yurt.
+
 **The yurt comes apart in a sensible order** (packing.stet, camp.stet).
 - Proved: the yurt starts with every piece. No felt is taken while a rope is on, no pole, crown, door or lattice while a rope or a felt is, and the crown, door and lattice stay while any pole does. A piece counts as on the yurt until it has been pulled clear. No method of a Packing moves a piece except into or out of someone's hands, and moving one disturbs no other. Nothing that happens in a camp loses a piece, puts it back on the yurt, takes it off its cart or undoes a knot.
-- Only tested: whoever picks a piece up, lays it down, loads it or ties its cart is standing there, and each piece is pulled far enough before it counts as clear, since the proofs know nothing of distances. The family always finishes, wherever the carts are sent. The poles come out evenly, and while any of the wall stands the only way in is the door.
+- Only tested: whoever picks a piece up, lays it down, loads it or ties its cart is standing there, and each piece is pulled far enough before it counts as clear, since the proofs know nothing of distances. The family always finishes, wherever and however often the carts are sent, since a cart that's been chased for 8 seconds slows down until it's loaded. The poles come out evenly, and while any of the wall stands the only way in is the door.
 
 **Every piece is loaded before the first drop** (packing.stet, camp.stet).
 - Proved: the rain's clock can't start until every piece is loaded and every cart is tied, and then it goes on whenever it's asked to. By that clock no drop lands before then, the storm's or the viewer's, and a touch that comes too early isn't kept for later. After the last knot, the storm can't be turned or a cart sent elsewhere.
@@ -50,14 +57,16 @@ The spec doesn't settle these.
 
 **What the viewer makes isn't lost** (storm.stet, day.stet, app.stet).
 - Proved: within a day, nothing that the viewer does and no time that passes removes a mark, or a drop that they added. The page's `move_on` is only called after a yes.
-- Only tested: each touch becomes a drop and lands, and a pinch changes nothing but the view. The picture can't be saved while it's blank or half repainted.
+- Only tested: each touch becomes a drop and lands, and a pinch changes nothing but the view.
+- Only tested: Save gives the whole sheet as it stands, in its own shape and at least as sharp as the window would show it, and changes neither the painting nor the view. It waits while the picture is blank or half repainted.
+- Only tested: once work has begun, the browser is told to ask before the page is reloaded, closed or left, unless the picture was saved after the rain had passed and no drop has been added since. The tests leave by reloading.
 
 Most of the claims are on a type, so they cover any method that's added to change it. They don't cover a plain function in the type's own file, a new method that returns a Cell as `run` does, or code that replaces a whole Cell or Day.
 
-Nothing about the drawing is proved. app.tests looks in the picture for the yurt, the family, the carts, the strokes, the cloud and the wet paint, and reads the bar. dry_picture.tests and wet_picture.tests look more closely at the strokes and the finished painting. They sample the first camp's painting, in one shape of window, and have only been run on a software GPU.
+Nothing about the drawing is proved. app.tests looks in the picture for the yurt, the family, the carts, the strokes, the cloud and the wet paint, and reads the bar. dry_picture.tests and wet_picture.tests look more closely at the strokes and the finished painting. tall_picture.tests does so on a phone's tall sheet, and saving.tests reads the saved file back. They sample the first camp's painting, and have only been run on a software GPU.
 
 ## The code
 
-It's all in site/src. camp.stet plays one moving day, with no GPU: chores.stet and routes.stet plan the trips, worker.stet and play.stet walk them, and storm.stet says where the drops land. day.stet adds the viewer, whose wishes come from pointers.stet and keys.stet, and app.stet is the page. In draw/, start with picture.stet, which lays chalk.stet's dry strokes and watercolour.stet's wet paint on the paper, and then sketches the scene over them. There are no image files.
+It's all in site/src. camp.stet plays one moving day, with no GPU: chores.stet and routes.stet plan the trips, worker.stet and play.stet walk them, parking.stet finds the carts their places, and storm.stet says where the drops land. day.stet adds the viewer, whose wishes come from pointers.stet and keys.stet, and app.stet is the page. In draw/, start with picture.stet, which lays chalk.stet's dry strokes and watercolour.stet's wet paint on the paper, and then sketches the scene over them. There are no image files.
 
 The page uses Stet's look, icons, tooltips, dialog and extra/gestures. It leaves out extra/zoomable, which zooms markup, since the figures have to be drawn afresh at each scale and a drag may belong to a cart. It leaves out widgets/shortcuts, since the bar's controls can be reached by Tab, and the picture has to hear when a key is released.

@@ -91,7 +91,10 @@ pub fn Sight.colour_at(self, at: Vec2) -> TestColor {
 pub fn Sight.count(self, middle: Vec2, size: Vec2, hex: Int) -> Int {
   (columns, rows) = ((size.x * @scale).to_int_clamped(), (size.y * @scale).to_int_clamped())
   List
-    .filled_by(columns * rows, k => middle - size / 2 + vec2(F32(k % columns), F32(k / columns)) / @scale)
+    .filled_by(
+      columns * rows,
+      k => middle - size / 2 + vec2(F32(k % columns), F32(k / columns)) / @scale,
+    )
     .count(at => is_like(@colour_at(at), hex, slack: 14))
 }
 
