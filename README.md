@@ -8,6 +8,8 @@ From high above the steppe, a family takes down their yurt, and whatever they ca
 - **Scroll or pinch** to lean in. Two fingers look around, and until the rain so does a drag on the grass.
 - **Without a pointer,** Tab to the picture. The arrows move a ring, Space or Enter taps or drags with it, and + and − lean in and out.
 - The bar can also place the carts and the storm. It pauses, hurries, skips to the rain, saves the whole sheet, and moves on to the next camp, in another season and at 1×. It asks before that, since a painting isn't kept.
+- **Move the slider** to look back through the day, and choose a pace or skip to replay it from there. You can lean in and look around, but change nothing until you're back at now.
+- **Paint it another way.** "Change it from here" discards all that came after the moment that's shown, and "Rain again" all since the last whole second before the last knot. Both ask first.
 
 It's written in Stet, and needs a browser that has WebGPU.
 
@@ -20,8 +22,6 @@ It's written in Stet, and needs a browser that has WebGPU.
 - **A painting doesn't survive a reload.** The page has the browser ask first, but some browsers won't, especially on phones or if the page has never been touched.
 - **People, and carts on the move, may pass through one another.**
 - **The trodden floor takes no marks.** That keeps the circle pale, so the first steps with a chest or a rug leave no stroke.
-- **A repainting may bleed the family's parting trail slightly more.** After a lost GPU, or in a much larger window, the rain is played again over all the marks.
-- **A drop that's added during a pause isn't in a picture saved during that pause,** since it has yet to land. That save still counts as the latest, so the browser won't ask.
 - **The cloud waits behind the carts,** so one may hide it. The bar can still move the storm.
 
 ## The rules
@@ -52,14 +52,21 @@ It's written in Stet, and needs a browser that has WebGPU.
 
 **The viewer shapes the painting.** All of this is only tested.
 - A drag, a tap or the bar sends the carts where it says, and the keys can make the same taps and drags as a mouse. Each cart draws the routes of its own load toward it, and no others.
-- The rain comes from the side that's chosen, and crosses the whole page, missing only specks. The paint runs downwind, and the circle stays pale.
-- The family all leave by one side.
+- The bar names the carts' side if all three were last placed together, and otherwise says "scattered".
+- The rain comes from the side that's chosen, and leaves no dry speck. The cloud swells as it crosses. The paint trails downwind, the flower stays legible, and the circle stays pale.
+- The family all leave by one side. The child and the dog scribble as they go, and the grown-ups walk clear of the loads.
+
+**A moment looks as it first did.**
+- The slider runs from the camp's start to the latest moment, in whole seconds. Its far end is always now, even partway through a second.
+- A moment is shown as it first arrived. Whatever the viewer did in it, as during a pause, comes after it, so a change from that moment discards that too.
+- The day's clock stops while the paper is dry and the family has gone, and a new drop starts it again.
+- Looking back never changes what happens next.
 
 **What the viewer makes isn't lost** (storm.stet, day.stet, app.stet).
 - Proved: within a day, nothing that the viewer does and no time that passes removes a mark, or a drop that they added. The page's `move_on` is only called after a yes.
 - Only tested: each touch becomes a drop and lands, and a pinch changes nothing but the view.
 - Only tested: Save gives the whole sheet as it stands, in its own shape and at least as sharp as the window would show it, and changes neither the painting nor the view. It waits while the picture is blank or half repainted.
-- Only tested: once work has begun, the browser is told to ask before the page is reloaded, closed or left, unless the picture was saved after the rain had passed and no drop has been added since. The tests leave by reloading.
+- Only tested: once work has begun, the browser is told to ask before the page is reloaded, closed or left, unless the picture was saved after the rain had passed, with every drop landed, and there's been no new drop or change since. That goes by the latest moment, and a save that's made while looking back counts neither way. The tests leave by reloading.
 
 Most of the claims are on a type, so they cover any method that's added to change it. They don't cover a plain function in the type's own file, a new method that returns a Cell as `run` does, or code that replaces a whole Cell or Day.
 
