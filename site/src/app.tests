@@ -6,6 +6,7 @@ import ./looking {
   Sight, camp_after, colour_at, colours_along, colours_near, drag, is_like, open_phone, open_steppe,
   pixel_of, shows, skip_to_the_rain, tap, vividness, wait_unseen,
 }
+import ./parking { away_from_home, line_up }
 
 with test_tabs
 
@@ -277,6 +278,26 @@ test "a cart that's dragged walks to its pennant, and the cloud can be dragged t
   tab.click("8×")
   wait(2s)
   expect shows(colours_near(tab, vec2(-19.6, 6.8), 0.5), 0xc98f52, slack: 12)
+}
+
+test "on a phone, a cart that's dragged away scatters them, and their old side lines them up again" {
+  set_time_limit(5m)
+  (tab, camp) = (open_phone(), Day(390.0 / 660).camp)
+  sight = Sight(tab, camp.sheet.size)
+  expect tab.value("Carts") == "south" and tab.count(css("option", text: "scattered")) == 0
+  sight.drag(camp.yard.cart(:felts).walker.at - vec2(0, 1), vec2(9, -9))
+  wait(250ms)
+  expect tab.value("Carts") == "" and tab.count(css(`option[value=""]`, text: "scattered")) == 1
+
+  tab.type("Carts", "south")
+  tab.click("8×")
+  wait_unseen(tab, 1s)
+  expect tab.value("Carts") == "south" and tab.count(css("option", text: "scattered")) == 0
+  places = line_up(vec2(0, 20), camp.sheet)
+  for k, coat in [0xc98f52, 0xead6b0, 0xa06a42] {
+    camel = places[k] + vec2(away_from_home(places[k]) * 2.6, -1.2)
+    expect sight.count(camel, vec2(1.2, 0.3), coat) > 10
+  }
 }
 
 test "three carts that are dragged to the cloud's corner of a phone can all be seen there" {

@@ -18,7 +18,8 @@ const shortest_look = 15 * ticks_per_second
 const longest_look = 60 * ticks_per_second
 const look_after_a_cart = 8 * ticks_per_second
 
-// `work_begins` is the tick on which the last look ends.
+// `work_begins` is the tick on which the last look ends. The carts are scattered unless all three
+// were last placed together.
 pub type Camp {
   pub readonly sheet: Sheet,
   pub readonly yard: Yard,
@@ -28,6 +29,7 @@ pub type Camp {
   pub readonly marks: List<Mark> = [],
   pub readonly ticks: Int = 0,
   pub readonly work_begins: Int = shortest_look,
+  pub readonly are_carts_scattered: Bool = false,
   chores: List<Chore>,
   seed: Int,
 }
@@ -173,6 +175,7 @@ pub fn Camp.send_cart(edit self, cargo: Cargo, to: Vec2) {
   own = Int(cargo)
   taken = [@yard.carts[(own + 1) % 3].goal, @yard.carts[(own + 2) % 3].goal]
   @yard.carts[own].send_to(free_place(to, taken, @sheet))
+  @are_carts_scattered = true
   @allow_time_for_carts()
 }
 
@@ -181,6 +184,7 @@ pub fn Camp.gather_carts(edit self, at: Vec2) {
 
   if @is_packed() { return }
   for k, place in line_up(at, @sheet) { @yard.carts[k].send_to(place) }
+  @are_carts_scattered = false
   @allow_time_for_carts()
 }
 

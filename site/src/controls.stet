@@ -51,10 +51,15 @@ pub view Bar(report: Report, can_save: Bool, edit pace: Int, on.wish: Wish, on.s
   </footer>
 }
 
-view Side(label: Str, side: Compass, is_fixed: Bool, on.choose: Compass) {
+view Side(label: Str, side: Compass?, is_fixed: Bool, on.choose: Compass) {
   <label>
     {label}
-    <select value={side} disabled={is_fixed} on.change={on.choose(value)}>
+    <select
+      value={side}
+      disabled={is_fixed}
+      on.change={if value is some(chosen) { on.choose(chosen) }}
+    >
+      if side is none { <option value="" disabled>"scattered"</option> }
       for choice in Compass.all {
         <option value={choice.name}>{choice.title}</option>
       }

@@ -10,6 +10,7 @@ import ./storm { beats_per_second, beats_to_cross }
 // Once the rain has passed, a camp's painting only changes with the drops that the viewer adds.
 pub data Finished { camp: Int, drops: Int }
 
+// `carts` is none while they're scattered.
 pub data Report {
   season: Season,
   doing: Text,
@@ -19,7 +20,7 @@ pub data Report {
   is_packed: Bool,
   is_over_a_handle: Bool,
   hint: Text?,
-  carts: Compass,
+  carts: Compass?,
   storm: Compass,
   finished: Finished?,
 }
@@ -35,7 +36,7 @@ pub fn Report.new(day: Day) -> Report {
     is_packed: camp.is_packed(),
     is_over_a_handle: day.hand.over(camp) is :cart(_) | :cloud,
     hint: hint(camp),
-    carts: Compass.nearest(bearing_of(camp.yard.cart(:timber).goal)),
+    carts: side_of_carts(camp),
     storm: Compass.nearest(camp.storm.bearing),
     finished: finished(day),
   }
@@ -49,6 +50,11 @@ pub fn Report.has_something_to_lose(self, saved: Finished?) -> Bool {
 fn finished(day: Day) -> Finished? {
   if not has_rain_passed(day.camp) { return none }
   Finished { camp: day.number, drops: day.camp.storm.sprinkle_count() }
+}
+
+fn side_of_carts(camp: Camp) -> Compass? {
+  if camp.are_carts_scattered { return none }
+  Compass.nearest(bearing_of(camp.yard.cart(:timber).goal))
 }
 
 fn has_rain_passed(camp: Camp) -> Bool { camp.beat() > beats_to_cross }
