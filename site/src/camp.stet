@@ -246,7 +246,7 @@ fn Camp.let_the_young_play(edit self) {
   if @chores.size > 4 {
     @play.romp(@sheet, @ticks, @seed)
   } else {
-    @play.come_to(@yard.cart(:household))
+    @play.follow(@yard.cart(:household), if @is_packed() { none } else { @sheet }, @ticks, @seed)
   }
 
   @play.paint(edit @marks)

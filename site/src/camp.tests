@@ -318,3 +318,33 @@ test "within five minutes the family sets off, and all of them leave by one side
   places = footing(camp).map(foot => foot.0) + camp.yard.carts.map(cart => cart.walker.at)
   expect places.all(at => camp.sheet.depth_of(at) < 0 and at.x * places[0].x > 0)
 }
+
+// The share of each four metres of a trail that got its walker anywhere, which is 1 for a straight
+// line. Only what's on the sheet counts.
+fn straightness(trail: [Mark], sheet: Sheet) -> List<F32> {
+  trail
+    .filter(mark => sheet.depth_of(mark.to.at) > 0)
+    .chunks(22)
+    .filter(marks => marks.size == 22)
+    .map(marks => {
+      (marks[21].to.at - marks[0].from.at).length() / (marks[21].to.walked - marks[0].from.walked)
+    })
+}
+
+test "the child and the dog scribble as they go, from when they're called in" (start: Start) {
+  set_time_limit(5m)
+  var camp = start.camp()
+  while camp.chores.size > 4 { tick_with(edit camp, []) }
+  called_in = camp.marks.size
+  while camp.beat() < 1200 {
+    camp.tick()
+    expect min(camp.play.child.walker.at.length(), camp.play.dog.walker.at.length()) > home_radius
+  }
+
+  for pigment in [Pigment.child_pink, :dog_blue] {
+    parts =
+      straightness(camp.marks[called_in..].filter(mark => mark.pigment == pigment), camp.sheet)
+    expect parts.size >= 2 and parts.sum() / F32(parts.size) < 0.75
+    expect parts.chunks(3).all(run => run.size < 3 or run.any(part => part < 0.9))
+  }
+}

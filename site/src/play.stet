@@ -44,7 +44,7 @@ pub fn Play.romp(edit self, sheet: Sheet, ticks: Int, seed: Int) {
   }
 
   goal = direction(bearing) * distance
-  fancy = noise(vec2(F32(ticks) * 0.012, F32(seed % 100)))
+  fancy = fancy_at(ticks, seed)
 
   @child.walker.stand()
   @dog.walker.stand()
@@ -54,20 +54,40 @@ pub fn Play.romp(edit self, sheet: Sheet, ticks: Int, seed: Int) {
   }
 }
 
-fn Playmate.scamper_to(edit self, goal: Vec2, speed: F32, twirl_speed: F32, sheet: Sheet) {
+// It wanders between 0 and 1.
+fn fancy_at(ticks: Int, seed: Int) -> F32 { noise(vec2(F32(ticks) * 0.012, F32(seed % 100))) }
+
+// With no `sheet`, there's no edge to keep from.
+fn Playmate.scamper_to(edit self, goal: Vec2, speed: F32, twirl_speed: F32, sheet: Sheet?) {
   at = @walker.at
   @twirl = (@twirl + twirl_speed * tick_seconds) % tau
   from_home = smoothstep(home_radius + 2.2, home_radius + 0.8, at.length())
-  from_edge = smoothstep(3, 1, sheet.depth_of(at))
+  from_edge = sheet.map(paper => smoothstep(3, 1, paper.depth_of(at))) else 0
   way = (goal - at).normalize_or_zero() * 0.8
     + direction(@twirl)
     + at.normalize_or_zero().rotate(vec2(3, 1)) * (from_home - from_edge)
   @walker.head_for(at + way, speed)
 }
 
-pub fn Play.come_to(edit self, cart: Cart) {
-  @child.walker.keep_up_with(cart.beside(-1.5), 3.2)
-  @dog.walker.keep_up_with(cart.beside(-2.4), 4)
+// They scribble all the way to a cart and after it, and only rest beside one that stands still.
+// They keep to the `sheet`, which is none once it's time to leave.
+pub fn Play.follow(edit self, cart: Cart, sheet: Sheet?, ticks: Int, seed: Int) {
+  fancy = fancy_at(ticks, seed)
+  @child.tag_along(cart, -1.8, 3.4, 2.6 + fancy * 3, sheet)
+  @dog.tag_along(cart, -2.4, 4, fancy * 3 - 5.5, sheet)
+}
+
+fn Playmate.tag_along(
+  edit self,
+  cart: Cart,
+  along: F32,
+  speed: F32,
+  twirl_speed: F32,
+  sheet: Sheet?,
+) {
+  goal = cart.beside(along)
+  if cart.walker.speed == 0 and @walker.distance_to(goal) < 1.6 { return @walker.stand() }
+  @scamper_to(goal, speed, twirl_speed, sheet)
 }
 
 pub fn Play.paint(edit self, edit marks: List<Mark>) {
