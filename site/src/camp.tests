@@ -348,3 +348,42 @@ test "the child and the dog scribble as they go, from when they're called in" (s
     expect parts.chunks(3).all(run => run.size < 3 or run.any(part => part < 0.9))
   }
 }
+
+// As they're drawn, a grown-up is 0.6 wide and 2.1 tall, and a load is up to 3.2 wide and lies from
+// 0.6 to 2.1 above its cart's wheels.
+fn is_over_a_load(worker: Worker, camp: Camp) -> Bool {
+  camp.yard.carts.any(cart => {
+    offset = worker.walker.at - cart.walker.at
+    camp.sheet.depth_of(cart.walker.at) > -1.6 and offset.x.abs() < 1.9 and -2.1 < offset.y < 1.5
+  })
+}
+
+// Once they've had three seconds to fall in, this is how long the unluckiest spends over a load.
+fn seconds_over_loads(take camp: Camp, whims: [Whim]) -> F32 {
+  while camp.beat() < 60 { tick_with(edit camp, whims) }
+  var ticks = [0; 5]
+  while camp.beat() < 1200 {
+    camp.tick()
+    for k, worker in camp.workers {
+      if is_over_a_load(worker, camp) { ticks[k] += 1 }
+    }
+  }
+
+  F32(ticks.max() else 0) * tick_seconds
+}
+
+test "on the road, the grown-ups walk clear of the loads" {
+  set_time_limit(3m)
+  (aspect, side) = (F32(each(0.6, 1.6)), F32(each(0..8)))
+  expect seconds_over_loads(Camp(Sheet(aspect), direction(side * tau / 8) * 20, 0, 1), []) == 0
+}
+
+// Carts on the move may close up. It then takes about a second to drop back past each of the three.
+test "wherever the carts wait, nobody is over a load but to get past it" (
+  start: Start,
+  whims: [Whim; 3],
+  are_scattered: Bool,
+) {
+  set_time_limit(5m)
+  expect seconds_over_loads(start.camp(), whims[..if are_scattered { 3 } else { 0 }]) < 3
+}

@@ -65,6 +65,21 @@ fn Cart.turn_to(edit self, way: F32) {
 // A place to stand at the cart's near side. `along` runs from -1 at its tail to 1 at its head.
 pub fn Cart.beside(self, along: F32) -> Vec2 { @walker.at + vec2(along * @facing * 1.3, 1.1) }
 
+// Where someone can follow this cart on the road: `offset` from its middle, with x running backward.
+// If that would put them over another's load, they follow that one instead.
+pub fn Cart.place_behind(self, offset: Vec2, carts: [Cart]) -> Vec2 {
+  way = way_out(carts)
+  var place = @walker.at + vec2(offset.x * -way, offset.y)
+  for cart in carts.sorted_by(cart => cart.walker.at.x * -way) {
+    from_cart = place - cart.walker.at
+    if from_cart.x.abs() < 2.2 and -2.4 < from_cart.y < 1.8 {
+      place.x = cart.walker.at.x - offset.x * way
+    }
+  }
+
+  place
+}
+
 pub fn Cart.covers(self, at: Vec2) -> Bool {
   outline = Outline(@walker.at, @facing)
   outline.west <= at.x <= outline.east and outline.north <= at.y <= outline.south

@@ -1,11 +1,11 @@
 // One grown member of the family, working through the steps of a chore.
-import shading { Vec2 }
+import shading { Vec2, vec2 }
 import ./brush { Brush, Mark, Pigment, pigment_of }
 import ./carts { Cart }
 import ./chores { Step }
 import ./packing { Packing }
 import ./pieces { Adult, Cargo, Place }
-import ./walker { Walker, ticks_per_second }
+import ./walker { Walker, near_enough, ticks_per_second }
 
 const speed: F32 = 3.4
 pub const ticks_to_handle = 26
@@ -156,7 +156,18 @@ fn Worker.handle(edit self, id: Size, to: Place, edit packing: Packing) -> Bool 
 }
 
 fn Worker.stay_with_a_cart(edit self, yard: Yard) {
+  if yard.packing.is_done() { return @walk_with(yard.carts) }
   @walker.keep_up_with(@place_at(yard.carts[Int(@adult) % yard.carts.size]), speed)
+}
+
+// Each follows the nearest cart. Close to it there's no room for a curve, which might swing across a load.
+fn Worker.walk_with(edit self, carts: [Cart]) {
+  offset = vec2(2.4 + F32(Int(@adult) / 3) * 0.7, F32(Int(@adult) % 3) * 0.3)
+  place = carts.map(cart => cart.place_behind(offset, carts)).min_by(at => @walker.distance_to(at))
+    else panic("a camp has three carts")
+  distance = @walker.distance_to(place)
+  if distance > 4 { return @walker.go_round_to(place, speed) }
+  if distance > near_enough { @walker.head_for(place, min(speed, 0.3 + distance * 4)) }
 }
 
 // Each person has their own place at a cart.
