@@ -158,6 +158,19 @@ pub fn Camp.is_packed(self) -> Bool {
   @yard.packing.is_done()
 }
 
+// Once the paper is dry and the family has gone, nothing more can happen without a new drop.
+pub fn Camp.is_at_rest(self) -> Bool {
+  @is_packed()
+    and @yard.carts.all(cart => @is_out_of_sight(cart.walker))
+    and @workers.all(worker => @is_out_of_sight(worker.walker))
+    and @is_out_of_sight(@play.child.walker)
+    and @is_out_of_sight(@play.dog.walker)
+    and not @storm.is_wet(@beat() + 1)
+}
+
+// This allows for a cart's tail, and for the way that things fade just past the edge.
+fn Camp.is_out_of_sight(self, walker: Walker) -> Bool { @sheet.depth_of(walker.at) < -2.4 }
+
 // It runs from 0 to 1 as the carts fill.
 pub fn Camp.progress(self) -> F32 {
   F32(@yard.packing.loaded_count()) / F32(@yard.packing.pieces.size)

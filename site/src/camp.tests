@@ -387,3 +387,17 @@ test "wherever the carts wait, nobody is over a load but to get past it" (
   set_time_limit(5m)
   expect seconds_over_loads(start.camp(), whims[..if are_scattered { 3 } else { 0 }]) < 3
 }
+
+test "wherever the carts wait, the camp comes to rest, and then nothing more is seen" (
+  start: Start,
+  whims: [Whim; 3],
+) {
+  set_time_limit(5m)
+  var camp = start.camp()
+  while not camp.is_at_rest() { tick_with(edit camp, whims) }
+  expect 45 * 20 < camp.beat() < 70 * 20
+
+  count = camp.marks.size
+  for _ in 0..30 * ticks_per_second { camp.tick() }
+  expect camp.marks[count..].all(mark => camp.sheet.depth_of(mark.to.at) < 0)
+}

@@ -72,7 +72,7 @@ pub fn Day.pass(edit self, seconds: F64, pace: Int) {
     invariant @camp.keeps_painting_of(old @camp)
 
     @hand.hold(edit @camp)
-    @camp.tick()
+    if not @camp.is_at_rest() { @camp.tick() }
     @ticks_due -= 1.0
     if @is_skipping and @camp.is_packed() { (@is_skipping, @ticks_due) = (false, 0.25) }
   }

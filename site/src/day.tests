@@ -107,3 +107,18 @@ test "carts that are sent west at 12 seconds draw the ropes' loops west" {
   (west, east) = reach_of_ropes(day.camp)
   expect west > east + 3
 }
+
+test "the clock stops once the paper is dry and the family has gone, until a drop is added" {
+  var day = Day(1.6)
+  day.grant(:skip_to_rain, 1.6)
+  for _ in 0..2 { day.pass(60.0, 1) }
+  end = day.camp.ticks
+  day.pass(300.0, 1)
+  expect day.camp.ticks == end
+
+  for wish in [Wish.press(vec2(0.7, 0.5)), :lift(true)] { day.grant(wish, 1.6) }
+  day.pass(1.0, 1)
+  expect day.camp.ticks == end + 60
+  day.pass(300.0, 1)
+  expect (day.camp.ticks - end) / 60 == 16
+}
