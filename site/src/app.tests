@@ -308,7 +308,7 @@ test "three carts that are dragged to the cloud's corner of a phone can all be s
   tab.click("Pause")
   for cart in copy camp.yard.carts {
     sight.drag(cart.walker.at - vec2(0, 1), corner - vec2(0, 1))
-    camp.send_cart(cart.cargo, corner)
+    camp.apply(:send_cart(cart.cargo, corner))
   }
 
   tab.click("1×")

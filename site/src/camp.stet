@@ -18,8 +18,18 @@ const shortest_look = 15 * ticks_per_second
 const longest_look = 60 * ticks_per_second
 const look_after_a_cart = 8 * ticks_per_second
 
+// All that the viewer can do to a camp. A finger that rests on a cart may yet begin a pinch.
+pub type Deed =
+  | send_cart(Cargo, Vec2)
+  | gather_carts(Vec2)
+  | hold_a_cart
+  | rest_on_a_cart
+  | turn_storm(bearing: F32)
+  | sprinkle(Vec2)
+
 // `work_begins` is the tick on which the last look ends. The carts are scattered unless all three
-// were last placed together.
+// were last placed together. `deeds` has what the viewer did after each tick, which is all that it
+// takes to live the day again.
 pub type Camp {
   pub readonly sheet: Sheet,
   pub readonly yard: Yard,
@@ -30,6 +40,7 @@ pub type Camp {
   pub readonly ticks: Int = 0,
   pub readonly work_begins: Int = shortest_look,
   pub readonly are_carts_scattered: Bool = false,
+  pub readonly deeds: Map<Int, List<Deed>> = Map(),
   chores: List<Chore>,
   seed: Int,
 }
@@ -132,14 +143,42 @@ pub fn Camp.seconds(self) -> F32 { F32(@ticks) * tick_seconds }
 
 pub fn Camp.is_looking(self) -> Bool { @ticks < @work_begins }
 
-pub fn Camp.keep_looking_for(edit self, ticks: u16) {
+// This is the only way in for the viewer, so nothing that they do goes unrecorded.
+pub fn Camp.apply(edit self, deed: Deed) {
+  claim if deed is :send_cart(_, _) | :gather_carts(_) | :hold_a_cart {
+    old @is_packed() or @has_allowed_time_since(old self)
+  }
+
+  @deeds.get_or_insert(@ticks, []).push(deed)
+  match deed {
+    :send_cart(cargo, to) => @send_cart(cargo, to)
+    :gather_carts(at) => @gather_carts(at)
+    :hold_a_cart => @allow_time_for_carts()
+
+    // For now the look only has to outlast the coming tick.
+    :rest_on_a_cart => @keep_looking_for(2)
+    :turn_storm(bearing) => @turn_storm(bearing)
+    :sprinkle(at) => @sprinkle(at)
+  }
+}
+
+// Lives one more tick just as it was lived on the way to `later`.
+pub fn Camp.retrace(edit self, later: Camp) {
+  if later.deeds.get(@ticks) is some(deeds) {
+    for deed in deeds { @apply(deed) }
+  }
+
+  @tick()
+}
+
+fn Camp.keep_looking_for(edit self, ticks: u16) {
   if @is_looking() {
     @work_begins = max(@work_begins, min(@ticks + ticks, longest_look))
   }
 }
 
 // A viewer who has just sent or held a cart may not have finished with them.
-pub fn Camp.allow_time_for_carts(edit self) {
+fn Camp.allow_time_for_carts(edit self) {
   claim @has_allowed_time_since(old self)
 
   @keep_looking_for(look_after_a_cart)
@@ -177,7 +216,7 @@ pub fn Camp.progress(self) -> F32 {
 }
 
 // Where the carts wait at the last knot decides the way out, so they can't be sent after it.
-pub fn Camp.send_cart(edit self, cargo: Cargo, to: Vec2) {
+fn Camp.send_cart(edit self, cargo: Cargo, to: Vec2) {
   claim if old @is_packed() { identical(self, old self) } else { @has_allowed_time_since(old self) }
 
   claim every k in 0..3 {
@@ -192,7 +231,7 @@ pub fn Camp.send_cart(edit self, cargo: Cargo, to: Vec2) {
   @allow_time_for_carts()
 }
 
-pub fn Camp.gather_carts(edit self, at: Vec2) {
+fn Camp.gather_carts(edit self, at: Vec2) {
   claim old @is_packed() or @has_allowed_time_since(old self)
 
   if @is_packed() { return }
@@ -218,12 +257,12 @@ pub fn Camp.cloud_at(self) -> Vec2 {
 }
 
 // The storm can be moved until it breaks.
-pub fn Camp.turn_storm(edit self, bearing: F32) {
+fn Camp.turn_storm(edit self, bearing: F32) {
   if not @is_packed() { @storm.bearing = bearing }
 }
 
 // The viewer's drops have to wait for the last knot, like any others.
-pub fn Camp.sprinkle(edit self, at: Vec2) {
+fn Camp.sprinkle(edit self, at: Vec2) {
   if @is_packed() { @storm.sprinkle(@beat() + 1, at) }
 }
 

@@ -50,8 +50,8 @@ pub fn Day.grant(edit self, wish: Wish, aspect: F32) {
     :point(uv) => @hand.move_to(camera.top_left + camera.size * uv, edit @camp)
     :lift(is_tap) => @hand.lift(is_tap, edit @camp)
     :slide(slide) => if @hand.grip is none | some(:ground) { @lens.follow(slide) }
-    :gather_carts(side) => @camp.gather_carts(direction(side.bearing()) * 20)
-    :bring_storm_from(side) => @camp.turn_storm(side.bearing())
+    :gather_carts(side) => @camp.apply(:gather_carts(direction(side.bearing()) * 20))
+    :bring_storm_from(side) => @camp.apply(:turn_storm(side.bearing()))
     :skip_to_rain => @is_skipping = not @camp.is_packed()
   }
 }

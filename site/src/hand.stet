@@ -43,28 +43,26 @@ pub fn Hand.press(edit self, at: Vec2, edit camp: Camp) {
   (@at, @is_resting_on_a_cart) = (at, false)
   @grip = @over(camp)
   if @grip is some(:cart(cargo)) { @offset = camp.yard.cart(cargo).walker.at - at }
-  if @grip == :rain { camp.sprinkle(at) }
+  if @grip == :rain { camp.apply(:sprinkle(at)) }
 }
 
 pub fn Hand.move_to(edit self, at: Vec2, edit camp: Camp) {
   @at = at
-  if @grip is some(:cart(cargo)) { camp.send_cart(cargo, at + @offset) }
-  if @grip == :cloud { camp.turn_storm(bearing_of(at)) }
+  if @grip is some(:cart(cargo)) { camp.apply(:send_cart(cargo, at + @offset)) }
+  if @grip == :cloud { camp.apply(:turn_storm(bearing_of(at))) }
 }
 
 // What the hand does before each tick, just by staying down.
 pub fn Hand.hold(self, edit camp: Camp) {
-  if @grip is some(:cart(_)) { camp.allow_time_for_carts() }
-
-  // This finger may yet begin a pinch, so for now the look only has to outlast the coming tick.
-  if @is_resting_on_a_cart { camp.keep_looking_for(2) }
+  if camp.is_looking() and @grip is some(:cart(_)) { camp.apply(:hold_a_cart) }
+  if camp.is_looking() and @is_resting_on_a_cart { camp.apply(:rest_on_a_cart) }
 
   // Drops keep falling, one on each beat.
-  if @grip == :rain and not camp.storm.sprinkles.has(camp.beat() + 1) { camp.sprinkle(@at) }
+  if @grip == :rain and not camp.storm.sprinkles.has(camp.beat() + 1) { camp.apply(:sprinkle(@at)) }
 }
 
 pub fn Hand.lift(edit self, is_tap: Bool, edit camp: Camp) {
-  if is_tap and @grip == :ground { camp.gather_carts(@at) }
-  if @grip is some(:cart(_)) { camp.allow_time_for_carts() }
+  if is_tap and @grip == :ground { camp.apply(:gather_carts(@at)) }
+  if @grip is some(:cart(_)) { camp.apply(:hold_a_cart) }
   (@grip, @is_resting_on_a_cart) = (none, false)
 }

@@ -16,7 +16,7 @@ test "dragging a cart sends that cart alone, until it's let go" {
 
 test "a press on a cart takes it, and not one that's parked behind it" {
   var camp = new_camp(), hand = Hand()
-  camp.send_cart(:felts, vec2(16, -0.6))
+  camp.apply(:send_cart(:felts, vec2(16, -0.6)))
   for _ in 0..300 { camp.tick() }
   hand.press(vec2(16, -0.5), edit camp)
   expect hand.grip == :cart(:timber)
@@ -27,7 +27,7 @@ test "however closely the carts are parked, each can be taken by its middle" (
 ) {
   var camp = new_camp(), hand = Hand()
   for k, (x, y) in offsets {
-    camp.send_cart(Cargo.all[k], vec2(14, 0) + vec2(F32(x), F32(y)) / 40)
+    camp.apply(:send_cart(Cargo.all[k], vec2(14, 0) + vec2(F32(x), F32(y)) / 40))
   }
 
   for _ in 0..300 { camp.tick() }
@@ -64,8 +64,8 @@ test "the cloud follows the hand round the edge" {
 
 test "wherever the cloud waits, a cart that's in front of it is taken first" (side: u8) {
   var camp = new_camp(), hand = Hand()
-  camp.turn_storm(F32(side))
-  camp.gather_carts(camp.cloud_at())
+  camp.apply(:turn_storm(F32(side)))
+  camp.apply(:gather_carts(camp.cloud_at()))
   for _ in 0..14 * 60 { camp.tick() }
   for cart in copy camp.yard.carts {
     for ahead in [0.0, 2.6] {
@@ -77,7 +77,7 @@ test "wherever the cloud waits, a cart that's in front of it is taken first" (si
 
 test "a cart that's still held at the last knot can't turn the family back" {
   var camp = new_camp(), hand = Hand()
-  camp.send_cart(:felts, vec2(-16, 0))
+  camp.apply(:send_cart(:felts, vec2(-16, 0)))
   hand.press(vec2(17, -1), edit camp)
   while camp.beat() < 400 { camp.tick() }
   hand.move_to(vec2(-16, 0), edit camp)
@@ -95,4 +95,38 @@ test "a hand that rests on the wet paper adds one drop on each beat" {
   }
 
   expect List.filled_by(5, k => camp.storm.drops(700 + k).size) == [0, 1, 1, 1, 0]
+}
+
+// The hand comes down on a cart, the cloud or the grass, moves, and stays a while before it lifts.
+data Gesture { after: u8, target: u8, to: (i8, i8), lasting: u8, is_tap: Bool, only_rests: Bool }
+
+test "whatever the hand does, a camp that retraces the day is the same at every tick" (
+  gestures: [Gesture; 8],
+  starts_in_the_rain: Bool,
+) {
+  set_time_limit(3m)
+  var camp = new_camp(), hand = Hand()
+  while starts_in_the_rain and not camp.is_packed() { camp.tick() }
+  var again = copy camp
+  for gesture in gestures {
+    for _ in 0..Int(gesture.after) * 3 { tick_both(edit camp, edit again) }
+    places = camp.yard.carts.map(cart => cart.walker.at) + [camp.cloud_at(), vec2(-9, 4)]
+    at = places[gesture.target % 5]
+    if gesture.only_rests { hand.rest(at, camp) } else { hand.press(at, edit camp) }
+    hand.move_to(vec2(F32(gesture.to.0), F32(gesture.to.1)) / 5, edit camp)
+    for _ in 0..gesture.lasting {
+      hand.hold(edit camp)
+      tick_both(edit camp, edit again)
+    }
+
+    hand.lift(gesture.is_tap, edit camp)
+    tick_both(edit camp, edit again)
+    expect again == camp
+  }
+}
+
+fn tick_both(edit camp: Camp, edit again: Camp) {
+  camp.tick()
+  again.retrace(camp)
+  expect again.yard == camp.yard and again.work_begins == camp.work_begins
 }

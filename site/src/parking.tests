@@ -35,7 +35,7 @@ test "of three carts that are sent to one place, the first stops there and the o
     each((Sheet(1.6), vec2(-14, 0)), (phone, vec2(-9.6, -21.7)), (phone, vec2(9.6, 21.7)))
 
   var camp = Camp(sheet, vec2(19, 6), 0, 1)
-  for cargo in Cargo.all { camp.send_cart(cargo, place) }
+  for cargo in Cargo.all { camp.apply(:send_cart(cargo, place)) }
   let_the_carts_stop(edit camp)
   expect_all_in_plain_sight(camp)
   expect camp.yard.cart(:felts).walker.distance_to(place) < 0.2
@@ -61,7 +61,7 @@ test "however the carts are sent, they come to rest in plain sight, and none is 
       :send(cargo, spot) => send_one(edit camp, cargo, spot.place())
       :send_beside(cargo, other, spot) =>
         send_one(edit camp, cargo, camp.yard.cart(other).goal + spot.place() / 5)
-      :gather(spot) => camp.gather_carts(spot.place())
+      :gather(spot) => camp.apply(:gather_carts(spot.place()))
       :wait(ticks) => for _ in 0..ticks { camp.tick() }
     }
   }
@@ -77,7 +77,7 @@ test "however the carts are sent, they come to rest in plain sight, and none is 
 fn send_one(edit camp: Camp, cargo: Cargo, to: Vec2) {
   others = camp.yard.carts.filter(cart => cart.cargo != cargo)
   if_alone = waiting_place(to, camp.sheet)
-  camp.send_cart(cargo, to)
+  camp.apply(:send_cart(cargo, to))
   expect camp.yard.carts.filter(cart => cart.cargo != cargo) == others
 
   // It's about as near as any free place that can be found on a grid.

@@ -99,7 +99,7 @@ test "on a phone, a drop at the far end wets the paper to within half a metre of
   (storm, at) = each(("south", vec2(7, -21)), ("north", vec2(-10, 21)))
   sight = Sight(open_phone(), size)
   var camp = packed_camp()
-  camp.sprinkle(at)
+  camp.apply(:sprinkle(at))
   drop = camp.storm.drops(1).first_where(drop => drop.at == at) else panic("the drop never fell")
 
   // The pause makes sure that the page's drop falls on the first beat too.

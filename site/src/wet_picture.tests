@@ -18,7 +18,7 @@ test "one drop wets the paper to within half a metre of its own edge" {
   set_time_limit(8m)
   (tab, at) = (open_steppe(), vec2(8, -3))
   var camp = packed_camp()
-  camp.sprinkle(at)
+  camp.apply(:sprinkle(at))
   drop = camp.storm.drops(1).first_where(drop => drop.at == at) else panic("the drop never fell")
 
   // The pause makes sure that the page's drop falls on the first beat too.
