@@ -139,6 +139,17 @@ pub fn Camp.new(sheet: Sheet, carts_at: Vec2, storm_from: F32, seed: Int) -> Cam
   }
 }
 
+// A camp at some earlier tick. Its marks are only counted, since the later camp has them all.
+pub type Bookmark { unmarked: Camp, mark_count: Size }
+
+pub fn Camp.bookmark(self) -> Bookmark {
+  Bookmark { unmarked: Camp { ..self, marks: [] }, mark_count: @marks.size }
+}
+
+pub fn Camp.back_at(self, bookmark: Bookmark) -> Camp {
+  Camp { ..bookmark.unmarked, marks: @marks[..bookmark.mark_count] }
+}
+
 pub fn Camp.seconds(self) -> F32 { F32(@ticks) * tick_seconds }
 
 pub fn Camp.is_looking(self) -> Bool { @ticks < @work_begins }

@@ -1,0 +1,170 @@
+// Going back through the day, without a picture.
+import shading { Vec2, vec2 }
+import ./camp { Camp }
+import ./compass { Compass }
+import ./day { Day, Wish }
+import ./lens { Slide }
+
+fn grant(edit day: Day, wishes: [Wish]) {
+  for wish in wishes { day.grant(wish, 1.6) }
+}
+
+fn uv_of(at: Vec2) -> Vec2 { at / vec2(48, 30) + 0.5 }
+
+fn finish(edit day: Day) { day.pass(600.0, 1) }
+
+type Act =
+  | wait(seconds: u8)
+  | call_carts(Compass)
+  | turn_storm(Compass)
+  | drag_cart(to: (i8, i8))
+  | touch(at: (i8, i8))
+  | let_go
+
+fn place_of(spot: (i8, i8)) -> Vec2 { uv_of(vec2(F32(spot.0) / 6, F32(spot.1) / 9)) }
+
+fn wishes_for(act: Act, day: Day) -> List<Wish> {
+  match act {
+    :wait(_) => []
+    :call_carts(side) => [:gather_carts(side)]
+    :turn_storm(side) => [:bring_storm_from(side)]
+    :drag_cart(to) => [:press(uv_of(day.camp.yard.cart(:felts).walker.at)), :point(place_of(to))]
+    :touch(at) => [:press(place_of(at)), :lift(true)]
+    :let_go => [:lift(false)]
+  }
+}
+
+// A day, and a copy of each of its whole seconds as that first arrived.
+data Diary { day: Day, seconds: List<Camp> }
+
+fn Diary.new() -> Diary { Diary { day: Day(1.6), seconds: [Day(1.6).camp] } }
+
+fn Diary.live(edit self, acts: [Act]) {
+  for act in acts {
+    grant(edit @day, wishes_for(act, @day))
+    for _ in 0..(if act is :wait(seconds) { Int(seconds) * 30 } else { 17 }) {
+      @day.pass(1.0 / 60.0, 1)
+      if @day.camp.ticks == @seconds.size * 60 { @seconds.push(@day.camp) }
+    }
+  }
+}
+
+test "each second is just as it first was, whether it's slid to or replayed at any pace" (
+  acts: [Act; 12],
+  visits: [(u16, u8); 4],
+) {
+  set_time_limit(5m)
+  var diary = Diary()
+  diary.live([Act.wait(2)] + acts[..6] + [Act.wait(255), :wait(150)] + acts[6..])
+  var day = copy diary.day
+  last = day.camp.ticks / 60
+  for (place, pace) in visits {
+    second = place % last
+    day.grant(:look_at(second), 1.6)
+    expect day.shown() == diary.seconds[second]
+
+    ahead = Int(pace) % 8 + 1
+    if second + ahead < last {
+      for _ in 0..4 { day.pass(0.25, ahead) }
+      expect day.shown() == diary.seconds[second + ahead]
+    }
+
+    expect day.camp == diary.day.camp
+  }
+
+  day.grant(:look_at(last), 1.6)
+  expect not day.is_looking_back() and day.shown() == diary.day.camp
+}
+
+test "a replay has the viewer's own moves and drops, when they were made" {
+  var day = Day(1.6)
+  day.pass(12.0, 1)
+  day.grant(:gather_carts(:west), 1.6)
+  day.pass(48.0, 1)
+  grant(edit day, [:bring_storm_from(:south), :skip_to_rain])
+  finish(edit day)
+  for x in [0.2, 0.4, 0.7] {
+    day.pass(5.0, 1)
+    grant(edit day, [:press(vec2(F32(x), 0.5)), :lift(true)])
+  }
+
+  finish(edit day)
+  day.grant(:look_at(0), 1.6)
+  day.pass(1.5, 8)
+  expect day.shown().yard.carts.all(cart => cart.walker.speed == 0)
+  day.pass(0.125, 8)
+  expect day.shown().yard.carts.all(cart => cart.walker.speed > 0 and cart.goal.x < 0)
+  day.pass(0.75, 8)
+  expect day.shown().is_looking()
+  day.pass(0.125, 8)
+  expect not day.shown().is_looking()
+  day.pass(5.0, 8)
+  expect Compass.nearest(day.shown().storm.bearing) == :north_west
+  day.pass(0.125, 8)
+  expect Compass.nearest(day.shown().storm.bearing) == :south
+
+  day.grant(:skip_to_rain, 1.6)
+  finish(edit day)
+  expect day.is_looking_back() and day.shown().is_packed() and day.shown().beat() == 0
+  for drops in 0..3 {
+    day.pass(5.0, 1)
+    expect day.shown().storm.sprinkle_count() == drops
+  }
+
+  finish(edit day)
+  expect not day.is_looking_back() and day.camp.storm.sprinkles.keys() == [101, 201, 301]
+}
+
+test "whatever is tried while looking back, the day ends as if the slider was never touched" (
+  tries: [(u8, Act); 6],
+  replays: Bool,
+) {
+  set_time_limit(5m)
+  var day = Day(1.6), untouched = Day(1.6)
+  day.pass(100.4, 1)
+  for (second, act) in tries {
+    day.grant(:look_at(second % 100), 1.6)
+    grant(edit day, wishes_for(act, day))
+  }
+
+  if not replays { day.grant(:look_at(100), 1.6) }
+  finish(edit day)
+  finish(edit untouched)
+  expect day.shown() == untouched.camp
+}
+
+test "the slider ends a skip, and a skip from the past goes on through now to the rain" {
+  var day = Day(1.6)
+  day.grant(:skip_to_rain, 1.6)
+  day.pass(0.5, 0)
+  day.grant(:look_at(each(20, 50)), 1.6)
+  day.pass(5.0, 0)
+  expect day.camp.ticks == 50 * 60
+
+  day.grant(:skip_to_rain, 1.6)
+  day.pass(5.0, 0)
+  expect not day.is_looking_back() and day.camp.is_packed() and day.camp.beat() == 0
+}
+
+test "the slider makes the hand let go, so that no drops fall from it afterward" {
+  var day = Day(1.6)
+  day.grant(:skip_to_rain, 1.6)
+  finish(edit day)
+  grant(edit day, [:press(vec2(0.7, 0.5)), :look_at(5), :lift(false), :look_at(1000)])
+  day.pass(5.0, 1)
+  expect day.camp.storm.sprinkle_count() == 1
+}
+
+test "the slider leaves the view as it is, and while looking back any drag looks around" {
+  var day = Day(1.6)
+  day.pass(30.0, 1)
+  day.grant(:slide(Slide { at: Vec2.zero(), by: Vec2.zero(), scale: 2 }), 1.6)
+  view = day.camera(1.6)
+  day.grant(:look_at(3), 1.6)
+  expect day.camera(1.6) == view
+
+  // This begins on the cloud.
+  (from, to) = (vec2(0.12, 0.3), vec2(0.02, 0.3))
+  grant(edit day, [:press(from), :slide(Slide { at: to, by: to - from, scale: 1 }), :point(to)])
+  expect (day.camera(1.6).top_left - vec2(-21.6, -15)).length() < 0.01
+}
