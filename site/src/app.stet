@@ -7,7 +7,7 @@ import widgets/dialog
 import widgets/tooltips
 import ./controls { Bar }
 import ./day { Day, Wish }
-import ./draw/picture { Picture }
+import ./draw/picture { Picture, sharpness_for }
 import ./report { Finished, Report }
 import ./stage { Stage }
 
@@ -45,20 +45,28 @@ task ask_before_leaving {
   await router.ask_before_leaving("Leave this painting behind?")
 }
 
-// The day outlives its pictures, so one that's lost with the GPU is just painted again.
+// The day outlives its pictures, so one that's lost with the GPU is just painted again. It keeps
+// its sharpness, on which every grain of it depends.
 fn play(canvas: HTMLCanvasElement) {
   graphics.resize_to_display(canvas)
-  var day = Day(aspect_of(canvas))
+  var day = Day(aspect_of(canvas)), sharpness = sharpness_for(canvas, day.camp.sheet)
   loop {
     now = await Window.next_frame()
-    if @has_gpu == true { await paint(edit day, canvas, now) } else { @wishes.clear() }
+    if @has_gpu != true {
+      @wishes.clear()
+      continue
+    }
+
+    lost_before = @gpus_lost
+    await paint(edit day, canvas, sharpness, now)
+    if @gpus_lost == lost_before { sharpness = sharpness_for(canvas, day.camp.sheet) }
   }
 }
 
 // Plays the day on one picture, until a new one is needed.
-fn paint(edit day: Day, canvas: HTMLCanvasElement, start: F64) {
+fn paint(edit day: Day, canvas: HTMLCanvasElement, sharpness: F32, start: F64) {
   lost_before = @gpus_lost
-  var picture = Picture(day.camp.sheet, day.season, canvas), last_frame = start
+  var picture = Picture(day.camp.sheet, day.season, sharpness), last_frame = start
   while picture.is_sharp_enough_for(canvas) {
     now = await Window.next_frame()
     if @gpus_lost != lost_before { return }

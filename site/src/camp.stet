@@ -29,7 +29,7 @@ pub type Deed =
 
 // `work_begins` is the tick on which the last look ends. The carts are scattered unless all three
 // were last placed together. `deeds` has what the viewer did after each tick, which is all that it
-// takes to live the day again.
+// takes to live the day again. `mark_counts` says how many marks there were on each beat of rain.
 pub type Camp {
   pub readonly sheet: Sheet,
   pub readonly yard: Yard,
@@ -41,6 +41,7 @@ pub type Camp {
   pub readonly work_begins: Int = shortest_look,
   pub readonly are_carts_scattered: Bool = false,
   pub readonly deeds: Map<Int, List<Deed>> = Map(),
+  mark_counts: List<Size> = [],
   chores: List<Chore>,
   seed: Int,
 }
@@ -260,6 +261,9 @@ pub fn Camp.beat(self) -> Int {
   @yard.packing.rain_ticks / ticks_per_beat
 }
 
+// The family still leaves marks in the rain. These are the ones that a beat found on the paper.
+pub fn Camp.marks_by(self, beat: Int) -> [Mark] { @marks[..@mark_counts[beat - 1]] }
+
 pub fn Camp.exact_beat(self) -> F32 { F32(@yard.packing.rain_ticks) / ticks_per_beat }
 
 // The cloud waits at the edge of the sheet, and then crosses with the heaviest rain.
@@ -287,6 +291,7 @@ pub fn Camp.tick(edit self) {
   if not @is_looking() { @work() }
   @let_the_young_play()
   @yard.packing.let_it_rain()
+  if @beat() > @mark_counts.size { @mark_counts.push(@marks.size) }
 }
 
 fn Camp.work(edit self) {

@@ -125,3 +125,23 @@ test "saving in the rain changes nothing in the painting, or in any frame" {
 
   expect frames[0] == frames[1]
 }
+
+// The family is leaving all this while, so their trail is laid on paper that's wet.
+test "a painting comes back just as it was after a lost GPU, even in a window that has shrunk" {
+  set_time_limit(12m)
+  tab = open_steppe()
+  tab.type("Carts", "west")
+  skip_to_the_rain(tab)
+  tab.click("8×")
+  wait(1500ms)
+  tab.click("Pause")
+  tab.resize(500, 480)
+  wait(250ms)
+  painting = save(tab)
+
+  tab.lose_gpu(missing_for: 1s)
+  wait(1s)
+  expect becomes_true(10s, () => tab.is_enabled("Save the picture"))
+  is_the_same_file = save(tab) == painting
+  expect is_the_same_file and painting.size > 100_000
+}

@@ -13,8 +13,7 @@ import ./watercolour { Watercolour, most_cells_per_metre }
 
 pub type Picture { paper: Paper, chalk: Chalk, watercolour: Watercolour, pixels_per_metre: F32 }
 
-pub fn Picture.new(sheet: Sheet, season: Season, canvas: HTMLCanvasElement) -> Picture {
-  pixels_per_metre = sharpness_for(canvas, sheet)
+pub fn Picture.new(sheet: Sheet, season: Season, pixels_per_metre: F32) -> Picture {
   Picture {
     pixels_per_metre,
     paper: Paper(sheet, season, pixels_per_metre),
@@ -28,7 +27,7 @@ fn scale_of(canvas: HTMLCanvasElement, sheet: Sheet) -> F32 {
   min(F32(canvas.width) / sheet.size.x, F32(canvas.height) / sheet.size.y)
 }
 
-fn sharpness_for(canvas: HTMLCanvasElement, sheet: Sheet) -> F32 {
+pub fn sharpness_for(canvas: HTMLCanvasElement, sheet: Sheet) -> F32 {
   clamp(scale_of(canvas, sheet), 8, 60)
 }
 
@@ -37,8 +36,8 @@ pub fn Picture.is_sharp_enough_for(self, canvas: HTMLCanvasElement) -> Bool {
 }
 
 pub fn Picture.catch_up_with(edit self, camp: Camp) {
-  @chalk.add_new(camp.marks, @paper)
-  @watercolour.rain_until(camp.beat(), camp.storm, @paper, @chalk.wet)
+  @watercolour.catch_up_with(camp, @paper, edit @chalk)
+  if @watercolour.beat == camp.beat() { @chalk.add_new(camp.marks, @paper) }
 }
 
 // A new picture takes several frames to catch up with rain that has already fallen.

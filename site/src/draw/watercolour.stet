@@ -1,9 +1,11 @@
 // The wet paint. A grid of cells on the GPU catches the rain, dissolves the chalk and lets it run.
 import graphics as g
 import shading { Rgb, Vec2, mix, noise, saturate, smoothstep, vec2 }
+import ../camp { Camp }
 import ../sheet { Sheet, home_radius }
-import ../storm { Drop, Storm }
+import ../storm { Drop }
 import ../wet_paper { Amount, Cell, Share, Shares, Wash, fully_lifted, most }
+import ./chalk { Chalk }
 import ./paper { Paper, extent, place_of }
 
 // A cell's whole numbers, for a fat drop's depth of water or for a stain of strength 1.
@@ -35,18 +37,14 @@ pub fn Watercolour.new(sheet: Sheet, cells_per_metre: F32) -> Watercolour {
   }
 }
 
-pub fn Watercolour.rain_until(
-  edit self,
-  beat: Int,
-  storm: Storm,
-  paper: Paper,
-  strokes: g.Texture,
-) {
+// Each beat works on just the marks that it found, so that it always comes out the same.
+pub fn Watercolour.catch_up_with(edit self, camp: Camp, paper: Paper, edit chalk: Chalk) {
   var painted = 0
-  while @beat < beat and painted < most_beats_at_once {
+  while @beat < camp.beat() and painted < most_beats_at_once {
     @beat += 1
-    if not storm.is_wet(@beat) { continue }
-    @soak(storm.drops(@beat), storm.wind(), paper, strokes)
+    if not camp.storm.is_wet(@beat) { continue }
+    chalk.add_new(camp.marks_by(@beat), paper)
+    @soak(camp.storm.drops(@beat), camp.storm.wind(), paper, chalk.wet)
     @run()
     painted += 1
   }
