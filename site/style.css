@@ -20,7 +20,7 @@ canvas { position: absolute; inset: 0; width: 100%; height: 100%; }
 .stage:not(:focus-visible) :is(.ring, #keys) { display: none; }
 
 /* The bar's height mustn't depend on what it says, or the picture above it would jump. */
-footer { display: grid; grid-template-columns: minmax(0, 1fr) auto auto; align-items: center; gap: 0 24px; height: 60px; padding: 0 20px 4px; }
+footer { display: grid; grid-template-columns: minmax(0, 1fr) auto auto; align-items: center; gap: 0 24px; height: 100px; padding: 0 20px 4px; }
 footer > * { margin: 0; }
 footer .row { flex-wrap: nowrap; }
 footer label { display: flex; align-items: center; gap: 6px; margin: 0; font-weight: normal; }
@@ -28,18 +28,30 @@ footer select { width: auto; background-color: transparent; }
 footer .onward { min-width: 9.5em; border: 1px solid var(--input); }
 footer button:not(.primary, [aria-pressed=true], :hover) { background-color: transparent; }
 
+.timeline { grid-column: 1 / -1; display: grid; grid-template-columns: minmax(0, 1fr) auto; align-items: center; gap: 2px 24px; }
+.timeline button { border: 1px solid var(--input); }
+.slider { display: flex; align-items: center; gap: 10px; white-space: nowrap; }
+.track { position: relative; flex: 1; min-width: 0; }
+.track input { display: block; width: 100%; height: 32px; margin: 0; touch-action: none; }
+.time { min-width: 5.2em; font-variant-numeric: tabular-nums; text-align: right; }
+
+/* The thumb's middle stops half of its width short of each end. */
+.marks { position: absolute; inset: 0 8px; pointer-events: none; }
+.knot { position: absolute; top: 19px; translate: -100%; padding: 2px 3px 0; border-right: 2px solid; color: var(--primary-text); font-size: 0.75rem; font-style: italic; line-height: 1; }
+
 h1, hgroup p { margin: 0; overflow: hidden; white-space: nowrap; text-overflow: ellipsis; }
 h1 { font-size: 1.15rem; font-weight: normal; }
 h1 small { font-size: 0.8rem; font-style: italic; color: var(--primary-text); }
 .count::before { content: " · "; }
 
 @media (max-width: 1100px) {
-  footer { grid-template-columns: auto auto; justify-content: space-between; height: 100px; }
+  footer { grid-template-columns: auto auto; justify-content: space-between; height: 140px; }
   hgroup { grid-column: 1 / -1; }
 }
 
 @media (max-width: 760px) {
-  footer { grid-template-columns: minmax(0, 1fr); height: 140px; padding-inline: 10px; }
+  footer { grid-template-columns: minmax(0, 1fr); height: 210px; padding-inline: 10px; }
+  .timeline { grid-template-columns: minmax(0, 1fr); }
   footer .row { justify-content: space-between; gap: 4px; }
   footer .onward { min-width: 0; }
   footer button { padding-inline: 9px; }

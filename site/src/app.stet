@@ -10,6 +10,7 @@ import ./day { Day, Wish }
 import ./draw/picture { Picture, sharpness_for }
 import ./report { Finished, Report }
 import ./stage { Stage }
+import ./timeline { Timeline }
 
 // A hidden tab gets no frames, so the time that one frame can stand for is limited.
 const longest_frame_ms = 500.0
@@ -53,7 +54,7 @@ fn play(canvas: HTMLCanvasElement) {
   loop {
     now = await Window.next_frame()
     if @has_gpu != true {
-      @wishes.clear()
+      @wishes.retain(wish => wish is :look_at(_))
       continue
     }
 
@@ -66,16 +67,20 @@ fn play(canvas: HTMLCanvasElement) {
 // Plays the day on one picture, until a new one is needed.
 fn paint(edit day: Day, canvas: HTMLCanvasElement, sharpness: F32, start: F64) {
   lost_before = @gpus_lost
-  var picture = Picture(day.camp.sheet, day.season, sharpness), last_frame = start
+  var picture = Picture(day.camp.sheet, day.season, sharpness), last_frame = start, is_new = true
   while picture.is_sharp_enough_for(canvas) {
     now = await Window.next_frame()
     if @gpus_lost != lost_before { return }
-    if @is_save_wanted and picture.has_caught_up_with(day.camp) {
+    if @is_save_wanted and picture.has_caught_up_with(day.shown()) {
       @is_save_wanted = false
-      save(picture.whole_sheet(canvas, day.camp), Report(day).finished)
+      save(picture.whole_sheet(canvas, day.shown()), Report(day).finished)
     }
 
-    for wish in replace(edit @wishes, []) { day.grant(wish, aspect_of(canvas)) }
+    // A save is of the moment that it was asked for in, so the slider has to wait for it.
+    if not @is_save_wanted {
+      for wish in replace(edit @wishes, []) { day.grant(wish, aspect_of(canvas)) }
+    }
+
     if day.number < @camp_wanted and not @is_save_wanted and not save.running {
       day = day.next(aspect_of(canvas))
       @pace = 1
@@ -87,11 +92,22 @@ fn paint(edit day: Day, canvas: HTMLCanvasElement, sharpness: F32, start: F64) {
     latest = Report(day)
     if latest != @report { @report = latest }
 
-    graphics.resize_to_display(canvas)
-    picture.catch_up_with(day.camp)
-    picture.draw(canvas, day.camera(aspect_of(canvas)), day.camp)
-    @is_painted = picture.has_caught_up_with(day.camp)
+    picture.catch_up_with(day.shown())
+    @is_painted = picture.has_caught_up_with(day.shown())
+    if @is_painted { is_new = false }
+
+    // One moment stays on the canvas until the next is whole. A new picture has none to keep.
+    if @is_painted or is_new {
+      graphics.resize_to_display(canvas)
+      picture.draw(canvas, day.camera(aspect_of(canvas)), day.shown())
+    }
   }
+}
+
+fn look_at(second: Int) {
+  @wishes.push(:look_at(second))
+  @report.slide_to(second)
+  (@pace, @is_painted) = (0, false)
 }
 
 // A painting can't be had back, so it only goes once the viewer has agreed.
@@ -157,7 +173,9 @@ view Page() {
       on.wish={@wishes.push(value)}
       on.save={@is_save_wanted = true}
       on.move_on={await ask_to_move_on()}
-    />
+    >
+      <Timeline report={@report} on.look_at={look_at(value)}/>
+    </Bar>
     <dialog.ConfirmDialog/>
     <tooltips.Tooltips/>
   </main>

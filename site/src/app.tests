@@ -445,7 +445,7 @@ test "during a repainting, the picture can be saved only if it has the latest dr
   if each(true, false) {
     tab.lose_gpu(missing_for: 1s)
   } else {
-    tab.resize(576, 500, pixel_ratio: 1.5)
+    tab.resize(576, 570, pixel_ratio: 1.5)
   }
 
   for _ in 0..14 {

@@ -222,6 +222,11 @@ pub fn Camp.is_at_rest(self) -> Bool {
 // This allows for a cart's tail, and for the way that things fade just past the edge.
 fn Camp.is_out_of_sight(self, walker: Walker) -> Bool { @sheet.depth_of(walker.at) < -2.4 }
 
+// The first tick on which the camp was packed.
+pub fn Camp.last_knot(self) -> Int? {
+  if @is_packed() { @ticks - @yard.packing.rain_ticks + 1 } else { none }
+}
+
 // It runs from 0 to 1 as the carts fill.
 pub fn Camp.progress(self) -> F32 {
   F32(@yard.packing.loaded_count()) / F32(@yard.packing.pieces.size)

@@ -65,8 +65,8 @@ fn Cart.turn_to(edit self, way: F32) {
 // A place to stand at the cart's near side. `along` runs from -1 at its tail to 1 at its head.
 pub fn Cart.beside(self, along: F32) -> Vec2 { @walker.at + vec2(along * @facing * 1.3, 1.1) }
 
-// Where someone can follow this cart on the road: `offset` from its middle, with x running backward.
-// If that would put them over another's load, they follow that one instead.
+// Where someone can follow this cart on the road: `offset` from its middle, with x running
+// backward. If that would put them over another's load, they follow that one instead.
 pub fn Cart.place_behind(self, offset: Vec2, carts: [Cart]) -> Vec2 {
   way = way_out(carts)
   var place = @walker.at + vec2(offset.x * -way, offset.y)

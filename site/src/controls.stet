@@ -6,8 +6,19 @@ import ./report { Report }
 
 const paces = [1, 3, 8]
 
-pub view Bar(report: Report, can_save: Bool, edit pace: Int, on.wish: Wish, on.save, on.move_on) {
+pub view Bar(
+  report: Report,
+  can_save: Bool,
+  edit pace: Int,
+  on.wish: Wish,
+  on.save,
+  on.move_on,
+  children: view(),
+) {
+  live is_fixed = report.is_packed or report.is_looking_back()
+
   <footer>
+    children()
     <hgroup>
       <h1>"Footsteps Before the Rain " <small>{report.season.title}</small></h1>
       <p>
@@ -19,13 +30,13 @@ pub view Bar(report: Report, can_save: Bool, edit pace: Int, on.wish: Wish, on.s
       <Side
         label="Carts"
         side={report.carts}
-        is_fixed={report.is_packed}
+        is_fixed={@is_fixed}
         on.choose={on.wish(:gather_carts(value))}
       />
       <Side
         label="Storm"
         side={report.storm}
-        is_fixed={report.is_packed}
+        is_fixed={@is_fixed}
         on.choose={on.wish(:bring_storm_from(value))}
       />
     </div>

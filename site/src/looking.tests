@@ -7,10 +7,10 @@ import ./day { Day }
 with test_tabs
 
 // The canvas is 576 by 360, so the sheet is 48 by 30 metres, at 12 pixels to the metre.
-pub fn open_steppe(pixel_ratio: F64 = 1.0) -> BrowserTab { open_window(576, 500, pixel_ratio) }
+pub fn open_steppe(pixel_ratio: F64 = 1.0) -> BrowserTab { open_window(576, 570, pixel_ratio) }
 
 // The canvas is 390 by 660, so the sheet is 30 by about 51 metres, at 13 pixels to the metre.
-pub fn open_phone() -> BrowserTab { open_window(390, 800, 1.0) }
+pub fn open_phone() -> BrowserTab { open_window(390, 870, 1.0) }
 
 fn open_window(width: Int, height: Int, pixel_ratio: F64) -> BrowserTab {
   tab = open_blank_tab()
@@ -152,4 +152,29 @@ pub fn save(tab: BrowserTab) -> List<u8> {
   tab.click("Save the picture")
   expect becomes_true(5s, () => tab.downloads().size > count)
   tab.downloads()[count].body
+}
+
+pub fn wait_until_painted(tab: BrowserTab) {
+  expect becomes_true(10s, () => tab.is_enabled("Save the picture"))
+}
+
+pub fn slide_to(tab: BrowserTab, second: Int) {
+  tab.type("The day", "{second}")
+  wait_until_painted(tab)
+}
+
+// The time that's shown, and the time at the slider's end.
+pub fn times(tab: BrowserTab) -> Text { tab.texts(css(".time"))[0] }
+
+// Hurries on until the paper is dry and the family has gone, and pauses there.
+pub fn finish_the_day(tab: BrowserTab) {
+  tab.click("8×")
+  loop {
+    before = times(tab)
+    wait(500ms)
+    if times(tab) == before { break }
+  }
+
+  tab.click("Pause")
+  expect tab.is_visible("The rain has passed")
 }

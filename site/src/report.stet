@@ -6,45 +6,73 @@ import ./palette { Season }
 import ./pieces { Kind }
 import ./sheet { bearing_of }
 import ./storm { beats_per_second, beats_to_cross }
+import ./walker { ticks_per_second }
 
 // Once the rain has passed, a camp's painting only changes with the drops that the viewer adds.
 pub data Finished { camp: Int, drops: Int }
 
-// `carts` is none while they're scattered.
+// It tells of the moment that's shown, except that `has_work_begun`, `finished`, `latest_second`
+// and `last_knot` go by the latest. `carts` is none while they're scattered. `past_tick` is none
+// unless the viewer is looking back.
 pub data Report {
   season: Season,
   doing: Text,
   loaded: Size,
   total: Size,
-  is_looking: Bool,
+  has_work_begun: Bool,
   is_packed: Bool,
   is_over_a_handle: Bool,
   hint: Text?,
   carts: Compass?,
   storm: Compass,
   finished: Finished?,
+  past_tick: Int?,
+  latest_second: Int,
+  last_knot: Int?,
 }
 
 pub fn Report.new(day: Day) -> Report {
-  camp = day.camp
+  camp = day.shown()
   Report {
     season: day.season,
     doing: doing(camp),
     loaded: camp.yard.packing.loaded_count(),
     total: camp.yard.packing.pieces.size,
-    is_looking: camp.is_looking(),
+    has_work_begun: not day.camp.is_looking(),
     is_packed: camp.is_packed(),
-    is_over_a_handle: day.hand.over(camp) is :cart(_) | :cloud,
-    hint: hint(camp),
+    is_over_a_handle: not day.is_looking_back() and day.hand.over(camp) is :cart(_) | :cloud,
+    hint: hint(day),
     carts: side_of_carts(camp),
     storm: Compass.nearest(camp.storm.bearing),
     finished: finished(day),
+    past_tick: if day.is_looking_back() { camp.ticks } else { none },
+    latest_second: day.camp.ticks / ticks_per_second,
+    last_knot: day.camp.last_knot(),
   }
+}
+
+pub fn Report.is_looking_back(self) -> Bool { @past_tick is not none }
+
+pub fn Report.second(self) -> Int {
+  @past_tick.map(tick => tick / ticks_per_second) else @latest_second
+}
+
+// The slider doesn't wait a frame for the day to follow it, or it would spring back meanwhile.
+pub fn Report.slide_to(edit self, second: Int) {
+  @past_tick = if second < @latest_second { second * ticks_per_second } else { none }
+}
+
+pub fn as_time(seconds: Int) -> Text { "{seconds / 60}:{(seconds % 60).zero_pad(2)}" }
+
+test as_time {
+  5    => "0:05"
+  100  => "1:40"
+  3600 => "60:00"
 }
 
 // `saved` is what `finished` was in the last picture that was saved.
 pub fn Report.has_something_to_lose(self, saved: Finished?) -> Bool {
-  not @is_looking and (@finished is none or @finished != saved)
+  @has_work_begun and (@finished is none or @finished != saved)
 }
 
 fn finished(day: Day) -> Finished? {
@@ -59,7 +87,10 @@ fn side_of_carts(camp: Camp) -> Compass? {
 
 fn has_rain_passed(camp: Camp) -> Bool { camp.beat() > beats_to_cross }
 
-fn hint(camp: Camp) -> Text? {
+// Each is about something to do, and nothing can be done in the past.
+fn hint(day: Day) -> Text? {
+  if day.is_looking_back() { return none }
+  camp = day.camp
   if camp.is_looking() {
     return "Drag the carts to bend the flower, and the cloud to steer the storm."
   }

@@ -33,7 +33,7 @@ test "leaning in on a finished painting changes nothing in the file, and saving 
   is_the_same_file = save(tab) == whole_file
   expect is_the_same_file and colours_near(tab, Vec2.zero(), 14) == corner
 
-  tab.resize(390, 800)
+  tab.resize(390, 870)
   wait(250ms)
   is_still_the_same_file = save(tab) == whole_file
   expect is_still_the_same_file and whole_file.size > 100_000
@@ -52,7 +52,7 @@ test "in any window and any view, the file is the whole sheet, in its own shape 
 
   // Each sheet is left as it is, turned, stretched a little, and painted again for a sharper
   // screen.
-  (width, height, ratio) = each((576, 500, 1.0), (390, 800, 1.0), (700, 580, 1.0), (440, 900, 1.5))
+  (width, height, ratio) = each((576, 570, 1.0), (390, 870, 1.0), (700, 650, 1.0), (440, 970, 1.5))
   tab.resize(width, height, pixel_ratio: ratio)
   wait(750ms)
   sight = Sight(tab, size)
@@ -135,7 +135,7 @@ test "a painting comes back just as it was after a lost GPU, even in a window th
   tab.click("8×")
   wait(1500ms)
   tab.click("Pause")
-  tab.resize(500, 480)
+  tab.resize(500, 550)
   wait(250ms)
   painting = save(tab)
 

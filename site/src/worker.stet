@@ -160,7 +160,8 @@ fn Worker.stay_with_a_cart(edit self, yard: Yard) {
   @walker.keep_up_with(@place_at(yard.carts[Int(@adult) % yard.carts.size]), speed)
 }
 
-// Each follows the nearest cart. Close to it there's no room for a curve, which might swing across a load.
+// Each follows the nearest cart. Close to it there's no room for a curve, which might swing across
+// a load.
 fn Worker.walk_with(edit self, carts: [Cart]) {
   offset = vec2(2.4 + F32(Int(@adult) / 3) * 0.7, F32(Int(@adult) % 3) * 0.3)
   place = carts.map(cart => cart.place_behind(offset, carts)).min_by(at => @walker.distance_to(at))

@@ -1,7 +1,7 @@
 // The dry strokes. Each mark is drawn once, onto a texture that keeps it.
 import gpu
 import graphics as g
-import shading { Rgb, Vec2, floor, fract, mix, modulo, noise, smoothstep, vec2 }
+import shading { Rgb, Vec2, floor, fract, mix, modulo, noise, smoothstep, transparent, vec2 }
 import ../brush { Mark, Pattern, Touch }
 import ../palette { dry_colour, paint, stain, wet_colour }
 import ../sheet { Sheet, home_radius }
@@ -30,7 +30,16 @@ fn blank(sheet: Sheet, pixels_per_metre: F32) -> g.Texture {
   g.create_writable_texture(width, height)
 }
 
-pub fn Chalk.add_new(edit self, marks: [Mark], paper: Paper) {
+// No single mark can be rubbed out, so to show fewer it starts again.
+pub fn Chalk.show(edit self, marks: [Mark], paper: Paper) {
+  if marks.size < @drawn {
+    for texture in [@dry, @wet] {
+      texture.redraw(transparent, (edit _) => {})
+    }
+
+    @drawn = 0
+  }
+
   fresh = marks[@drawn..]
   if fresh.is_empty() { return }
   dry_dabs = fresh.map(mark => dab_of(mark, paint(dry_colour(mark.pigment))))

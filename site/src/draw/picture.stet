@@ -37,10 +37,10 @@ pub fn Picture.is_sharp_enough_for(self, canvas: HTMLCanvasElement) -> Bool {
 
 pub fn Picture.catch_up_with(edit self, camp: Camp) {
   @watercolour.catch_up_with(camp, @paper, edit @chalk)
-  if @watercolour.beat == camp.beat() { @chalk.add_new(camp.marks, @paper) }
+  if @watercolour.beat == camp.beat() { @chalk.show(camp.marks, @paper) }
 }
 
-// A new picture takes several frames to catch up with rain that has already fallen.
+// It can take several frames to catch up with rain that has already fallen.
 pub fn Picture.has_caught_up_with(self, camp: Camp) -> Bool {
   @chalk.drawn == camp.marks.size and @watercolour.beat == camp.beat()
 }

@@ -2,6 +2,7 @@
 import graphics as g
 import shading { Rgb, Vec2, mix, noise, saturate, smoothstep, vec2 }
 import ../camp { Camp }
+import ../milestones { Milestones }
 import ../sheet { Sheet, home_radius }
 import ../storm { Drop }
 import ../wet_paper { Amount, Cell, Share, Shares, Wash, fully_lifted, most }
@@ -16,12 +17,16 @@ pub const most_cells_per_metre: F32 = 13
 // Any more would stall a frame, as when the whole storm has to be painted again.
 const most_beats_at_once = 80
 
+// Each copy of the cells takes up to 12 MB. From these, any beat of one storm is two frames away.
+const most_copies = 8
+
 // `paint` has each cell's pigment, and in its alpha how much of the chalk has gone. `beat` is the
 // last one that has been painted.
 pub type Watercolour {
   pub readonly paint: g.Texture,
   cells: g.Grid<Cell>,
   spare: g.Grid<Cell>,
+  copies: Milestones<g.Grid<Cell>>,
   cells_per_metre: F32,
   pub readonly beat: Int = 0,
 }
@@ -33,23 +38,31 @@ pub fn Watercolour.new(sheet: Sheet, cells_per_metre: F32) -> Watercolour {
     paint: g.create_writable_texture(width, height),
     cells: dry,
     spare: dry,
+    copies: Milestones(dry, most_beats_at_once, most_copies),
     cells_per_metre,
   }
 }
 
 // Each beat works on just the marks that it found, so that it always comes out the same.
 pub fn Watercolour.catch_up_with(edit self, camp: Camp, paper: Paper, edit chalk: Chalk) {
+  if @beat == camp.beat() { return }
+  nearest = @copies.last_by(camp.beat())
+  if not (nearest <= @beat < camp.beat()) { (@cells, @beat) = (@copies.state_by(nearest), nearest) }
+
   var painted = 0
   while @beat < camp.beat() and painted < most_beats_at_once {
     @beat += 1
-    if not camp.storm.is_wet(@beat) { continue }
-    chalk.add_new(camp.marks_by(@beat), paper)
-    @soak(camp.storm.drops(@beat), camp.storm.wind(), paper, chalk.wet)
-    @run()
-    painted += 1
+    if camp.storm.is_wet(@beat) {
+      chalk.show(camp.marks_by(@beat), paper)
+      @soak(camp.storm.drops(@beat), camp.storm.wind(), paper, chalk.wet)
+      @run()
+      painted += 1
+    }
+
+    if @copies.is_due(@beat) { @copies.add(@cells) }
   }
 
-  if painted > 0 { @copy_to_paint() }
+  @copy_to_paint()
 }
 
 // Wets each cell, and works out what it offers to its neighbours. `run` then makes the trades.
