@@ -73,7 +73,7 @@ fn paint(edit day: Day, canvas: HTMLCanvasElement, sharpness: F32, start: F64) {
     if @gpus_lost != lost_before { return }
     if @is_save_wanted and picture.has_caught_up_with(day.shown()) {
       @is_save_wanted = false
-      save(picture.whole_sheet(canvas, day.shown()), Report(day).finished)
+      save(picture.whole_sheet(canvas, day.shown()), Report(day).kept_by_a_save())
     }
 
     // A save is of the moment that it was asked for in, so the slider has to wait for it.
@@ -141,7 +141,7 @@ action save(sheet: HTMLCanvasElement, finished: Finished?) {
 
   png = blob else panic("the browser couldn't make a picture")
   Files.download(File([png], "footsteps-before-the-rain.png", type: "image/png"))
-  @saved = finished
+  if finished is not none { @saved = finished }
 }
 
 fn aspect_of(canvas: HTMLCanvasElement) -> F32 {

@@ -1,7 +1,7 @@
 // Whether the browser asks before the page is left.
 import shading { vec2 }
 import test_tabs { BrowserTab, wait }
-import ./looking { open_steppe, save, skip_to_the_rain, tap }
+import ./looking { open_steppe, packed_camp, save, skip_to_the_rain, slide_to, tap, wait_until_painted }
 
 with test_tabs
 
@@ -45,4 +45,26 @@ test "once the rain has passed, a reload doesn't ask after a save, until a drop 
   adds_a_drop = each(false, true)
   if adds_a_drop { tap(tab, vec2(9, 0)) }
   expect asks_at_a_reload(tab) == adds_a_drop
+}
+
+test "a reload goes by the latest moment, and a save made while looking back counts neither way" {
+  set_time_limit(15m)
+  tab = open_undrawn()
+  skip_to_the_rain(tab)
+  tab.click("8×")
+  wait(4s)
+  slide_to(tab, packed_camp().ticks / 60)
+  _ = save(tab)
+  slide_to(tab, 5)
+
+  saves_the_painting = each(false, true)
+  if saves_the_painting {
+    tab.click("Back to now")
+    wait_until_painted(tab)
+    _ = save(tab)
+    slide_to(tab, 120)
+    _ = save(tab)
+  }
+
+  expect asks_at_a_reload(tab) != saves_the_painting
 }

@@ -26,6 +26,7 @@ pub data Report {
   carts: Compass?,
   storm: Compass,
   finished: Finished?,
+  is_drop_falling: Bool,
   past_tick: Int?,
   latest_second: Int,
   last_knot: Int?,
@@ -45,6 +46,7 @@ pub fn Report.new(day: Day) -> Report {
     carts: side_of_carts(camp),
     storm: Compass.nearest(camp.storm.bearing),
     finished: finished(day),
+    is_drop_falling: camp.storm.sprinkles.has(camp.beat() + 1),
     past_tick: if day.is_looking_back() { camp.ticks } else { none },
     latest_second: day.camp.ticks / ticks_per_second,
     last_knot: day.camp.last_knot(),
@@ -70,7 +72,12 @@ test as_time {
   3600 => "60:00"
 }
 
-// `saved` is what `finished` was in the last picture that was saved.
+// The finished painting that a save would keep, if it's all in the picture that's shown.
+pub fn Report.kept_by_a_save(self) -> Finished? {
+  if @is_looking_back() or @is_drop_falling { none } else { @finished }
+}
+
+// `saved` is the last finished painting that was kept.
 pub fn Report.has_something_to_lose(self, saved: Finished?) -> Bool {
   @has_work_begun and (@finished is none or @finished != saved)
 }

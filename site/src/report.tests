@@ -24,33 +24,46 @@ test "the day is told in order, and each thing is said once" {
   ]
 }
 
-type Move = wait(seconds: u8) | skip | touch | save | finish_and_save | move_on
+type Move =
+  | wait(seconds: u8)
+  | skip
+  | touch
+  | save
+  | finish_and_save
+  | move_on
+  | look_back(second: u8)
+  | back_to_now
 
 test "there's something to lose from the first work on, unless the finished painting is saved" (
   moves: [Move; 10],
 ) {
   set_time_limit(5m)
-  var day = Day(1.6), saved: Finished? = none, is_safe = false
+  var day = Day(1.6), saved: Finished? = none, is_safe = false, last_drop = -10
   for move in moves {
+    if move is :back_to_now | :finish_and_save { day.grant(:look_at(10_000), 1.6) }
     if move is :skip | :finish_and_save {
       day.grant(:skip_to_rain, 1.6)
-      day.pass(if day.camp.is_packed() { 0.0 } else { 60.0 }, 1)
+      day.pass(if day.shown().is_packed() { 0.0 } else { 60.0 }, 1)
     }
 
     if move == :finish_and_save { day.pass(31.0, 1) }
     match move {
       :wait(seconds) => day.pass(F64(seconds) / 4, 1)
-      :skip => {}
+      :skip | :back_to_now => {}
       :touch => {
         for wish in [Wish.press(vec2(0.7, 0.5)), :lift(false)] { day.grant(wish, 1.6) }
-        is_safe = false
+        if not day.is_looking_back() { (is_safe, last_drop) = (false, day.camp.ticks) }
       }
-      :save | :finish_and_save =>
-        (saved, is_safe) = (Report(day).finished, Report(day).doing == "The rain has passed")
-      :move_on => (day, is_safe) = (day.next(1.6), false)
+      :save | :finish_and_save => {
+        if Report(day).kept_by_a_save() is some(painting) { saved = painting }
+        is_finished = Report(day).doing == "The rain has passed" and last_drop < day.camp.ticks
+        if is_finished and not day.is_looking_back() { is_safe = true }
+      }
+      :move_on => (day, is_safe, last_drop) = (day.next(1.6), false, -10)
+      :look_back(second) => day.grant(:look_at(Int(second) * 2), 1.6)
     }
 
-    has_begun = Report(day).doing != "Taking a last look"
+    has_begun = day.camp.ticks >= 15 * 60
     expect Report(day).has_something_to_lose(saved) == (has_begun and not is_safe)
   }
 }
@@ -61,7 +74,7 @@ test "saving one camp's painting doesn't make the next one's safe" {
     day.grant(:skip_to_rain, 1.6)
     for _ in 0..2 { day.pass(60.0, 1) }
     expect Report(day).has_something_to_lose(saved)
-    saved = Report(day).finished
+    saved = Report(day).kept_by_a_save()
     day = day.next(1.6)
   }
 }
@@ -88,4 +101,17 @@ test "the carts are scattered unless all three were last placed together" {
   expect Report(day).carts is none
   day.grant(:gather_carts(:east), 1.6)
   expect Report(day).carts == :east
+}
+
+test "a save doesn't keep the painting while looking back, or until the last drop has landed" {
+  var day = Day(1.6)
+  day.grant(:skip_to_rain, 1.6)
+  for _ in 0..2 { day.pass(60.0, 1) }
+  day.grant(:look_at(day.camp.ticks / 60 - 1), 1.6)
+  expect Report(day).doing == "The rain has passed" and Report(day).kept_by_a_save() is none
+
+  for wish in [Wish.look_at(10_000), :press(vec2(0.7, 0.5)), :lift(false)] { day.grant(wish, 1.6) }
+  expect Report(day).kept_by_a_save() is none
+  day.pass(0.05, 1)
+  expect not Report(day).has_something_to_lose(Report(day).kept_by_a_save())
 }

@@ -2,7 +2,8 @@
 import shading { Vec2, vec2 }
 import test_tabs { BrowserTab, TestColor, becomes_true, css, wait }
 import ./looking {
-  Sight, colours_near, open_phone, open_steppe, save, skip_to_the_rain, wait_unseen,
+  Sight, colours_near, open_phone, open_steppe, packed_camp, save, shows, skip_to_the_rain, slide_to,
+  wait_unseen,
 }
 import ./png_file { Png }
 
@@ -144,4 +145,25 @@ test "a painting comes back just as it was after a lost GPU, even in a window th
   expect becomes_true(10s, () => tab.is_enabled("Save the picture"))
   is_the_same_file = save(tab) == painting
   expect is_the_same_file and painting.size > 100_000
+}
+
+test "at the last second before the last knot, the file is the whole dry flower, with no rain" {
+  set_time_limit(12m)
+  tab = open_steppe()
+  skip_to_the_rain(tab)
+  wait_unseen(tab, 12s)
+  slide_to(tab, (packed_camp().ticks - 1) / 60)
+  lean_in_on_a_corner(tab)
+
+  // The slider moves on again before the file has been made.
+  tab.click("Save the picture")
+  tab.type("The day", "5")
+  expect becomes_true(5s, () => tab.downloads().size == 1)
+  file = Png(tab.downloads()[0].body)
+  expect (file.width, file.height) == (576, 360)
+
+  // This runs from 18 metres west of the home to 5, where the rain had already been.
+  petals = List.filled_by(156, k => file.colour_at(72 + k, 180))
+  expect shows(petals, 0x33282c, slack: 40) and shows(petals, 0xfbf3dc)
+  expect petals[..40].all(colour => colour.b < colour.r + 20)
 }
