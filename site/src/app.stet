@@ -6,11 +6,12 @@ import router
 import widgets/dialog
 import widgets/tooltips
 import ./controls { Bar }
-import ./day { Day, Wish }
+import ./day { Change, Day, Wish }
 import ./draw/picture { Picture, sharpness_for }
-import ./report { Finished, Report }
+import ./report { Finished, Report, as_time }
 import ./stage { Stage }
 import ./timeline { Timeline }
+import ./walker { ticks_per_second }
 
 // A hidden tab gets no frames, so the time that one frame can stand for is limited.
 const longest_frame_ms = 500.0
@@ -21,6 +22,7 @@ var is_painted = false
 var is_save_wanted = false
 var pace = 1
 var camp_wanted = 1
+var change_wanted: Change? = none
 var wishes: List<Wish> = []
 var report = Report(Day(1))
 var saved: Finished? = none
@@ -76,12 +78,18 @@ fn paint(edit day: Day, canvas: HTMLCanvasElement, sharpness: F32, start: F64) {
       save(picture.whole_sheet(canvas, day.shown()), Report(day).kept_by_a_save())
     }
 
-    // A save is of the moment that it was asked for in, so the slider has to wait for it.
-    if not @is_save_wanted {
+    is_saving = @is_save_wanted or save.running
+    if not is_saving and @change_wanted.take() is some(change) {
+      day.change(change)
+      picture.cut_back_to(day.camp)
+    }
+
+    // A save is of the moment that it was asked for in, and later wishes are for the changed day.
+    if not @is_save_wanted and @change_wanted is none {
       for wish in replace(edit @wishes, []) { day.grant(wish, aspect_of(canvas)) }
     }
 
-    if day.number < @camp_wanted and not @is_save_wanted and not save.running {
+    if day.number < @camp_wanted and not is_saving {
       day = day.next(aspect_of(canvas))
       @pace = 1
       return
@@ -124,6 +132,39 @@ fn ask_to_move_on() {
     is_destructive: true,
   )
   if is_agreed { move_on() }
+}
+
+// Nor can the end of a day that's been changed.
+claim before cut_short(_) { dialog.confirm returned true }
+
+fn cut_short(change: Change) {
+  @wishes.clear()
+  (@change_wanted, @pace, @is_painted) = (change, 0, false)
+}
+
+// The question names its moment, since a replay goes on behind it.
+fn ask_to_change(change: Change) {
+  (question, detail, accept) = match change {
+    :from_tick(tick) => (
+      "Change the day from {as_time(tick / ticks_per_second)}?",
+      "All that came after it will be gone.",
+      "Change it",
+    )
+    :rain_again => (
+      "Go back to before the rain?",
+      "The dry flower stays. This rain will be gone, with any drops of your own.",
+      "Go back",
+    )
+  }
+
+  is_agreed = await dialog.confirm(
+    question,
+    detail: detail,
+    accept: accept,
+    decline: "Keep it",
+    is_destructive: true,
+  )
+  if is_agreed { cut_short(change) }
 }
 
 // The day goes on while the file is made.
@@ -174,7 +215,11 @@ view Page() {
       on.save={@is_save_wanted = true}
       on.move_on={await ask_to_move_on()}
     >
-      <Timeline report={@report} on.look_at={look_at(value)}/>
+      <Timeline
+        report={@report}
+        on.look_at={look_at(value)}
+        on.change={await ask_to_change(value)}
+      />
     </Bar>
     <dialog.ConfirmDialog/>
     <tooltips.Tooltips/>

@@ -29,13 +29,18 @@ pub type Wish =
   | skip_to_rain
   | look_at(second: Int)
 
+// Where the day is cut short, to be painted another way.
+pub type Change = from_tick(Int) | rain_again
+
 // `camp` is at the latest moment, and `past` at the one that the viewer is looking back on.
-// `number` counts the camps, from 1.
+// `number` counts the camps, from 1, and `changes` the times that this one has been cut short.
 pub type Day {
   pub readonly camp: Camp,
   pub readonly number: Int = 1,
   pub readonly season: Season = :summer,
   pub readonly hand: Hand = Hand(),
+  pub readonly changes: Int = 0,
+  pub readonly is_about_to_rain_again: Bool = false,
   past: Camp? = none,
   bookmarks: Milestones<Bookmark>,
   lens: Lens = Lens(),
@@ -43,9 +48,9 @@ pub type Day {
   ticks_due: F64 = 0.25,
 }
   // No wish, and no time that passes, loses any of the painting.
-  claim every method { @camp.keeps_painting_of(old @camp) }
+  claim every method except [change] { @camp.keeps_painting_of(old @camp) }
   // Nothing that's done while looking back touches the day itself. Time may pass on through now.
-  claim every method except [pass] {
+  claim every method except [pass, change] {
     if old @is_looking_back() { identical(@camp, old @camp) }
   }
 
@@ -86,9 +91,32 @@ pub fn Day.grant(edit self, wish: Wish, aspect: F32) {
 }
 
 fn Day.look_at(edit self, second: Int) {
-  (@hand, @is_skipping, @ticks_due) = (Hand(), false, 0.25)
   is_now = second >= @camp.ticks / ticks_per_second
-  @past = if is_now { none } else { @camp_at(second * ticks_per_second) }
+  @show(if is_now { none } else { @camp_at(second * ticks_per_second) })
+}
+
+// A jump to another moment ends any skip, and the hand lets go.
+fn Day.show(edit self, take past: Camp?) {
+  (@past, @hand, @is_skipping, @ticks_due) = (past, Hand(), false, 0.25)
+}
+
+// Discards all that came after a moment, which becomes the latest. That moment may itself have gone
+// while the viewer was being asked, and then there's nothing to do.
+pub fn Day.change(edit self, change: Change) {
+  tick = match change {
+    :from_tick(tick) => tick
+    :rain_again => {
+      knot = @camp.last_knot() else return
+      (knot - 1) / ticks_per_second * ticks_per_second
+    }
+  }
+
+  if tick > @camp.ticks { return }
+  @camp = @camp_at(tick)
+  @bookmarks.forget_after(tick)
+  @show(none)
+  @changes += 1
+  @is_about_to_rain_again = change == :rain_again
 }
 
 // The camp as it arrived at an earlier tick, before anything that the viewer did there.
@@ -129,5 +157,6 @@ fn Day.tick(edit self) {
   @hand.hold(edit @camp)
   if @camp.is_at_rest() { return }
   @camp.tick()
+  @is_about_to_rain_again = false
   if @bookmarks.is_due(@camp.ticks) { @bookmarks.add(@camp.bookmark()) }
 }

@@ -1,7 +1,9 @@
 // Whether the browser asks before the page is left.
 import shading { vec2 }
 import test_tabs { BrowserTab, wait }
-import ./looking { open_steppe, packed_camp, save, skip_to_the_rain, slide_to, tap, wait_until_painted }
+import ./looking {
+  open_steppe, packed_camp, save, skip_to_the_rain, slide_to, tap, wait_until_painted,
+}
 
 with test_tabs
 

@@ -4,6 +4,7 @@ import ./camp { Camp }
 import ./compass { Compass }
 import ./day { Day, Wish }
 import ./lens { Slide }
+import ./report { Report }
 
 fn grant(edit day: Day, wishes: [Wish]) {
   for wish in wishes { day.grant(wish, 1.6) }
@@ -167,4 +168,61 @@ test "the slider leaves the view as it is, and while looking back any drag looks
   (from, to) = (vec2(0.12, 0.3), vec2(0.02, 0.3))
   grant(edit day, [:press(from), :slide(Slide { at: to, by: to - from, scale: 1 }), :point(to)])
   expect (day.camera(1.6).top_left - vec2(-21.6, -15)).length() < 0.01
+}
+
+test "after a change, the day is the one that the viewer would have had by acting so at first" (
+  first: [Act; 6],
+  second: [Act; 6],
+  place: u16,
+) {
+  set_time_limit(5m)
+  var diary = Diary()
+  diary.live([Act.wait(2)] + first + [Act.wait(255), :wait(200)] + first)
+  from = place % (diary.seconds.size - 1)
+  diary.day.grant(:look_at(from), 1.6)
+  diary.day.change(:from_tick(from * 60))
+  diary.seconds.truncate(from + 1)
+  expect not diary.day.is_looking_back() and diary.day.camp == diary.seconds[from]
+
+  // Nothing of the old day comes back, however the new one is looked at.
+  diary.live(second + [Act.wait(40)])
+  for at in max(from - 1, 0)..diary.seconds.size - 1 by 7 {
+    diary.day.grant(:look_at(at), 1.6)
+    expect diary.day.shown() == diary.seconds[at]
+  }
+}
+
+test "a change can be made partway through a second, but not from a moment that has gone" {
+  var day = Day(1.6)
+  day.pass(30.0, 1)
+  day.grant(:look_at(10), 1.6)
+  day.pass(0.5, 1)
+  shown = copy day.shown()
+  day.change(:from_tick(Report(day).past_tick else panic("it isn't looking back")))
+  expect day.camp == shown and shown.ticks == 630
+
+  day.change(:from_tick(20 * 60))
+  day.change(:rain_again)
+  expect day.camp == shown and day.changes == 1
+}
+
+test "raining again goes back to the last whole second before the last knot, with a hint" {
+  var day = Day(1.6), knot = 0
+  day.grant(:gather_carts(Compass.all[each(0..8)]), 1.6)
+  while not day.camp.is_packed() {
+    day.pass(1.0 / 60.0, 1)
+    knot += 1
+  }
+
+  grant(edit day, [:press(vec2(0.7, 0.5)), :lift(true)])
+  day.pass(each(0.0, 40.0), 1)
+  day.grant(:look_at(each(5, 1000)), 1.6)
+  day.change(:rain_again)
+  expect day.camp.ticks % 60 == 0 and knot - 60 <= day.camp.ticks < knot
+  expect day.shown().storm.sprinkle_count() == 0 and not day.shown().is_packed()
+
+  day.grant(:bring_storm_from(:east), 1.6)
+  expect Report(day).hint == "Move the cloud, and then choose a pace."
+  day.pass(1.0, 1)
+  expect Report(day).hint is none and Report(day).storm == :east and day.camp.last_knot() == knot
 }

@@ -18,6 +18,8 @@ pub fn Milestones.add<T>(edit self, take state: T) {
   @spacing *= 2
 }
 
+pub fn Milestones.forget_after<T>(edit self, step: Int) { @kept.truncate(step / @spacing + 1) }
+
 // The last step that was kept, up to this one.
 pub fn Milestones.last_by<T>(self, step: Int) -> Int {
   min(step / @spacing, @kept.size - 1) * @spacing

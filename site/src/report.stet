@@ -8,8 +8,8 @@ import ./sheet { bearing_of }
 import ./storm { beats_per_second, beats_to_cross }
 import ./walker { ticks_per_second }
 
-// Once the rain has passed, a camp's painting only changes with the drops that the viewer adds.
-pub data Finished { camp: Int, drops: Int }
+// Once the rain has passed, a camp's painting only differs by the viewer's changes and drops.
+pub data Finished { camp: Int, changes: Int, drops: Int }
 
 // It tells of the moment that's shown, except that `has_work_begun`, `finished`, `latest_second`
 // and `last_knot` go by the latest. `carts` is none while they're scattered. `past_tick` is none
@@ -84,7 +84,7 @@ pub fn Report.has_something_to_lose(self, saved: Finished?) -> Bool {
 
 fn finished(day: Day) -> Finished? {
   if not has_rain_passed(day.camp) { return none }
-  Finished { camp: day.number, drops: day.camp.storm.sprinkle_count() }
+  Finished { camp: day.number, changes: day.changes, drops: day.camp.storm.sprinkle_count() }
 }
 
 fn side_of_carts(camp: Camp) -> Compass? {
@@ -97,6 +97,7 @@ fn has_rain_passed(camp: Camp) -> Bool { camp.beat() > beats_to_cross }
 // Each is about something to do, and nothing can be done in the past.
 fn hint(day: Day) -> Text? {
   if day.is_looking_back() { return none }
+  if day.is_about_to_rain_again { return "Move the cloud, and then choose a pace." }
   camp = day.camp
   if camp.is_looking() {
     return "Drag the carts to bend the flower, and the cloud to steer the storm."

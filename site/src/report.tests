@@ -1,5 +1,5 @@
 import shading { Vec2, vec2 }
-import ./day { Wish }
+import ./day { Change, Wish }
 import ./pieces { Cargo }
 
 test "the day is told in order, and each thing is said once" {
@@ -33,6 +33,7 @@ type Move =
   | move_on
   | look_back(second: u8)
   | back_to_now
+  | change
 
 test "there's something to lose from the first work on, unless the finished painting is saved" (
   moves: [Move; 10],
@@ -58,6 +59,13 @@ test "there's something to lose from the first work on, unless the finished pain
         if Report(day).kept_by_a_save() is some(painting) { saved = painting }
         is_finished = Report(day).doing == "The rain has passed" and last_drop < day.camp.ticks
         if is_finished and not day.is_looking_back() { is_safe = true }
+      }
+      :change => {
+        change = Report(day).past_tick.map(tick => Change.from_tick(tick)) else Change.rain_again
+        if day.is_looking_back() or day.camp.is_packed() {
+          day.change(change)
+          (is_safe, last_drop) = (false, -10)
+        }
       }
       :move_on => (day, is_safe, last_drop) = (day.next(1.6), false, -10)
       :look_back(second) => day.grant(:look_at(Int(second) * 2), 1.6)
@@ -114,4 +122,18 @@ test "a save doesn't keep the painting while looking back, or until the last dro
   expect Report(day).kept_by_a_save() is none
   day.pass(0.05, 1)
   expect not Report(day).has_something_to_lose(Report(day).kept_by_a_save())
+}
+
+test "a save from before a change doesn't make the new painting safe, even with as many drops" {
+  var day = Day(1.6), saved: Finished? = none
+  for _ in 0..2 {
+    day.grant(:skip_to_rain, 1.6)
+    day.pass(60.0, 1)
+    for wish in [Wish.press(vec2(0.7, 0.5)), :lift(false)] { day.grant(wish, 1.6) }
+    day.pass(60.0, 1)
+    expect Report(day).has_something_to_lose(saved)
+    saved = Report(day).kept_by_a_save()
+    expect not Report(day).has_something_to_lose(saved)
+    day.change(:rain_again)
+  }
 }

@@ -2,8 +2,8 @@
 import shading { Vec2, vec2 }
 import test_tabs { BrowserTab, TestColor, becomes_true, css, wait }
 import ./looking {
-  Sight, colours_near, open_phone, open_steppe, packed_camp, save, shows, skip_to_the_rain, slide_to,
-  wait_unseen,
+  Sight, colours_near, open_phone, open_steppe, packed_camp, save, shows, skip_to_the_rain,
+  slide_to, wait_unseen,
 }
 import ./png_file { Png }
 

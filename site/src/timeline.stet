@@ -1,13 +1,23 @@
 // The part of the bar that goes back through the day.
+import ./day { Change }
 import ./report { Report, as_time }
 import ./walker { ticks_per_second }
 
-pub view Timeline(report: Report, on.look_at: Int) {
+pub view Timeline(report: Report, on.look_at: Int, on.change: Change) {
   <div class="timeline">
     <Slider report={report} on.look_at={on.look_at(value)}/>
     <div class="row">
       <button disabled={not report.is_looking_back()} on.click={on.look_at(report.latest_second)}>
         "Back to now"
+      </button>
+      <button
+        disabled={not report.is_looking_back()}
+        on.click={if report.past_tick is some(tick) { on.change(:from_tick(tick)) }}
+      >
+        "Change it from here"
+      </button>
+      <button disabled={report.last_knot is none} on.click={on.change(:rain_again)}>
+        "Rain again"
       </button>
     </div>
   </div>

@@ -40,6 +40,12 @@ pub fn Picture.catch_up_with(edit self, camp: Camp) {
   if @watercolour.beat == camp.beat() { @chalk.show(camp.marks, @paper) }
 }
 
+// The day has been cut short, so nothing that was painted after this may ever be seen again.
+pub fn Picture.cut_back_to(edit self, camp: Camp) {
+  @watercolour.forget_after(camp.beat())
+  @catch_up_with(camp)
+}
+
 // It can take several frames to catch up with rain that has already fallen.
 pub fn Picture.has_caught_up_with(self, camp: Camp) -> Bool {
   @chalk.drawn == camp.marks.size and @watercolour.beat == camp.beat()

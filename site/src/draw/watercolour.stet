@@ -65,6 +65,8 @@ pub fn Watercolour.catch_up_with(edit self, camp: Camp, paper: Paper, edit chalk
   @copy_to_paint()
 }
 
+pub fn Watercolour.forget_after(edit self, beat: Int) { @copies.forget_after(beat) }
+
 // Wets each cell, and works out what it offers to its neighbours. `run` then makes the trades.
 fn Watercolour.soak(edit self, drops: [Drop], wind: Vec2, paper: Paper, strokes: g.Texture) {
   (cells, per_metre) = (@cells, @cells_per_metre)

@@ -1,0 +1,90 @@
+// Paints the day another way, on the page.
+import shading { vec2 }
+import test_tabs { BrowserTab, css, wait }
+import ./looking {
+  colours_along, finish_the_day, open_steppe, open_window, packed_camp, save, shows,
+  skip_to_the_rain, slide_to, times, wait_until_painted,
+}
+
+with test_tabs
+
+fn agree_to(tab: BrowserTab, button: Str, answer: Str) {
+  tab.click(button)
+  wait(750ms)
+  tab.click(answer)
+  wait(750ms)
+  wait_until_painted(tab)
+}
+
+test "a no keeps the whole day, and a yes at 0:05 leaves no trace of the old flower" {
+  set_time_limit(15m)
+  files = [true, false].map(changes => {
+    tab = open_steppe()
+    wait(4400ms)
+    if changes {
+      skip_to_the_rain(tab)
+      wait(5s)
+      slide_to(tab, 5)
+      whole_day = times(tab)
+      agree_to(tab, "Change it from here", "Keep it")
+      expect times(tab) == whole_day and whole_day.starts_with("0:05 / 4:")
+      agree_to(tab, "Change it from here", "Change it")
+      expect tab.attribute("Pause", "aria-pressed") == "true" and tab.count(css(".knot")) == 0
+    }
+
+    expect times(tab) == "0:05 / 0:05" and tab.is_disabled("Rain again")
+    tab.type("Carts", "west")
+    if not changes { tab.click("Pause") }
+    skip_to_the_rain(tab)
+    expect shows(colours_along(tab, vec2(-21, -3), vec2(-17, -3)), 0x33282c, slack: 40)
+    expect not shows(colours_along(tab, vec2(17, -3), vec2(21, -3)), 0x33282c, slack: 40)
+    tab.click("8×")
+    wait(750ms)
+    tab.click("Pause")
+    file = save(tab)
+    tab.close()
+    file
+  })
+
+  is_the_same_file = files[0] == files[1]
+  expect is_the_same_file
+}
+
+test "a yes during a replay cuts the day where the question was asked" {
+  set_time_limit(5m)
+  tab = open_steppe()
+  tab.set_gpu_drawing(false)
+  wait(12s)
+  slide_to(tab, 3)
+  tab.click("3×")
+  wait(1s)
+  tab.click("Change it from here")
+  wait(4s)
+  expect tab.is_visible("Change the day from 0:06?")
+  tab.click("Change it")
+  wait(2s)
+  expect times(tab) == "0:06 / 0:06" and tab.is_enabled("Carts")
+}
+
+test "at 390 by 800 every control is in sight, and the picture keeps its size" {
+  set_time_limit(8m)
+  tab = open_window(390, 800, 1.0)
+  tab.set_gpu_drawing(false)
+  picture = tab.bounding_box(css("canvas"))
+  skip_to_the_rain(tab)
+  for second in [100, packed_camp().ticks / 60] {
+    slide_to(tab, second)
+    expect tab.bounding_box(css("canvas")) == picture
+    boxes = tab.bounding_boxes(css("footer :is(button, select, input, .time, hgroup)"))
+    expect boxes.size == 14 and not tab.overflows_horizontally(css("footer, footer .row, .slider"))
+    for k, box in boxes {
+      expect box.x >= 0.0 and box.x + box.width <= 390.0
+      expect box.y >= picture.height and box.y + box.height <= 800.0
+      expect boxes[..k].all(other => not other.overlaps(box))
+    }
+  }
+
+  agree_to(tab, "Rain again", "Go back")
+  expect tab.is_visible("Move the cloud, and then choose a pace.")
+  expect tab.bounding_box(css("canvas")) == picture
+}
