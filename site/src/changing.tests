@@ -1,20 +1,13 @@
 // Paints the day another way, on the page.
 import shading { vec2 }
 import test_tabs { BrowserTab, css, wait }
+import ./png_file { Png }
 import ./looking {
-  colours_along, finish_the_day, open_steppe, open_window, packed_camp, save, shows,
-  skip_to_the_rain, slide_to, times, wait_until_painted,
+  ask_and_answer, colours_along, difference, is_like, finish_the_day, open_steppe, open_window,
+  packed_camp, save, shows, skip_to_the_rain, slide_to, tap, times, wait_until_painted,
 }
 
 with test_tabs
-
-fn agree_to(tab: BrowserTab, button: Str, answer: Str) {
-  tab.click(button)
-  wait(750ms)
-  tab.click(answer)
-  wait(750ms)
-  wait_until_painted(tab)
-}
 
 test "a no keeps the whole day, and a yes at 0:05 leaves no trace of the old flower" {
   set_time_limit(15m)
@@ -26,9 +19,9 @@ test "a no keeps the whole day, and a yes at 0:05 leaves no trace of the old flo
       wait(5s)
       slide_to(tab, 5)
       whole_day = times(tab)
-      agree_to(tab, "Change it from here", "Keep it")
+      ask_and_answer(tab, "Change it from here", "Keep it")
       expect times(tab) == whole_day and whole_day.starts_with("0:05 / 4:")
-      agree_to(tab, "Change it from here", "Change it")
+      ask_and_answer(tab, "Change it from here", "Change it")
       expect tab.attribute("Pause", "aria-pressed") == "true" and tab.count(css(".knot")) == 0
     }
 
@@ -84,7 +77,65 @@ test "at 390 by 800 every control is in sight, and the picture keeps its size" {
     }
   }
 
-  agree_to(tab, "Rain again", "Go back")
+  ask_and_answer(tab, "Rain again", "Go back")
   expect tab.is_visible("Move the cloud, and then choose a pace.")
   expect tab.bounding_box(css("canvas")) == picture
+}
+
+// How many places of two pixels by two are just as they were when dry, though they had some tone.
+// The storm's shadow lies on a different side in each of the dry pictures.
+fn dry_specks(wet: Png, dry_ones: [Png]) -> Int {
+  var count = 0
+  for dry in dry_ones {
+    for y in 0..wet.height - 1 {
+      for x in 0..wet.width - 1 {
+        is_speck = [(x, y), (x + 1, y), (x, y + 1), (x + 1, y + 1)].all(((u, v)) => {
+          before = dry.colour_at(u, v)
+          not is_like(before, 0xf7f1e3) and difference(before, wet.colour_at(u, v)) < 6
+        })
+
+        if is_speck { count += 1 }
+      }
+    }
+  }
+
+  count
+}
+
+// Paints from the dry flower on, with one drop of the viewer's own.
+fn finish_with_a_drop(tab: BrowserTab) -> List<u8> {
+  tab.click("1×")
+  wait(1500ms)
+  tap(tab, vec2(0, 12))
+  finish_the_day(tab)
+  save(tab)
+}
+
+test "one flower is rained on from the west and then from the east, and neither has a dry speck" {
+  set_time_limit(25m)
+  tab = open_steppe()
+  tab.type("Storm", "west")
+  skip_to_the_rain(tab)
+  wait(1s)
+  slide_to(tab, (packed_camp().ticks - 1) / 60)
+  (flower, time) = (save(tab), times(tab)[..4] + "")
+  tab.click("Back to now")
+  from_the_west = Png(finish_with_a_drop(tab))
+
+  ask_and_answer(tab, "Rain again", "Go back")
+  is_the_same_flower = save(tab) == flower
+  expect is_the_same_flower and times(tab) == "{time} / {time}"
+  tab.type("Storm", "east")
+  wait(250ms)
+  dry_ones = [Png(flower), Png(save(tab))]
+  second_file = finish_with_a_drop(tab)
+  from_the_east = Png(second_file)
+  expect (dry_specks(from_the_west, dry_ones), dry_specks(from_the_east, dry_ones)) == (0, 0)
+
+  // Nothing of the first rain is found on the way back through the second.
+  slide_to(tab, packed_camp().ticks / 60 + 5)
+  tab.click("Back to now")
+  wait_until_painted(tab)
+  is_the_second_painting = save(tab) == second_file
+  expect is_the_second_painting
 }

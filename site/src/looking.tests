@@ -178,3 +178,12 @@ pub fn finish_the_day(tab: BrowserTab) {
   tab.click("Pause")
   expect tab.is_visible("The rain has passed")
 }
+
+// The waits keep these from being taken for a double click.
+pub fn ask_and_answer(tab: BrowserTab, button: Str, answer: Str) {
+  tab.click(button)
+  wait(750ms)
+  tab.click(answer)
+  wait(750ms)
+  wait_until_painted(tab)
+}

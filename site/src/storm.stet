@@ -15,6 +15,9 @@ const depth: F32 = 20
 const drops_per_square_metre: F32 = 3.4
 const share_of_stragglers: F32 = 0.011
 
+// The steady drops fall no farther apart than this, along the wind and across it.
+const lane_width: F32 = 2.4
+
 pub data Drop { at: Vec2, radius: F32 }
 
 // `bearing` is the side that it comes from. `sprinkles` has the viewer's own drops, by their beats.
@@ -61,6 +64,7 @@ pub fn Storm.drops(self, beat: Int) -> List<Drop> {
   }
 
   var drops = List.filled_by(count, k => @drop(beat, @seed + (beat * 64 + k) * 5))
+  if 0 < beat <= beats_to_cross { drops += @steady_drops(beat) }
   if @sprinkles.get(beat) is some(places) {
     for k, at in places {
       drops.push(Drop { at, radius: 0.7 + random(beat + k) * 0.9 })
@@ -86,6 +90,24 @@ fn Storm.drop(self, beat: Int, seed: Int) -> Drop {
   raggedness = noise(vec2(across * 0.16, F32(beat) * 0.004)) * 6 - 3
   along = @middle(F32(beat)) + lead * depth / 2 + raggedness
   Drop { at: wind * along + wind.perpendicular() * across, radius }
+}
+
+// Drops that fall by chance always miss a few specks. So in the thickest rain, others step down
+// lanes that lie side by side. They overlap by more than the paper's fibres can pull them aside.
+fn Storm.steady_drops(self, beat: Int) -> List<Drop> {
+  wind = @wind()
+  width = @span(wind.perpendicular())
+  beats_apart = (lane_width / (@middle(1) - @middle(0))).to_int_clamped(1, beats_to_cross)
+  var drops = List<Drop>()
+  for lane in 0..=(width / lane_width).ceil().to_int_clamped() {
+    seed = @seed - 2 - lane * 2
+    if (beat + (random(seed) * 100).to_int_clamped()) % beats_apart != 0 { continue }
+    along = @middle(F32(beat)) + random(seed - 1) * 3 - 1.5
+    at = wind * along + wind.perpendicular() * (F32(lane) * lane_width - width / 2)
+    drops.push(Drop { at, radius: lane_width * 0.71 + 0.5 + random(seed + beat) * 0.3 })
+  }
+
+  drops
 }
 
 pub fn Storm.sprinkle(edit self, beat: Int, at: Vec2) {

@@ -20,7 +20,7 @@ test "once the storm has passed, only the viewer's drops fall" {
   expect storm.is_wet(5001) and not storm.is_wet(6000)
 }
 
-test "from any side, and on any sheet, the rain reaches the whole page" (
+test "from any side, and on any sheet, the rain misses no part of the page" (
   bearing: u8,
   shape: u8,
   seed: u32,
@@ -29,17 +29,11 @@ test "from any side, and on any sheet, the rain reaches the whole page" (
   sheet = Sheet(F32(shape) / 100)
   drops = drops_in(Storm(sheet, F32(bearing), seed), 0, beats_to_cross + 1)
 
-  // These make a grid of 12 by 12, which runs right into the corners of the toned ground.
-  places = List.filled_by(144, k => (vec2(F32(k % 12), F32(k / 12)) / 11 - 0.5) * (sheet.size - 2))
-  missed = places.filter(at => not is_rained_on(at, drops, 0))
-
-  // Rain leaves specks between its drops, but never a patch.
-  expect missed.size <= 7
-  expect missed.all(at => is_rained_on(at, drops, 1))
-}
-
-fn is_rained_on(at: Vec2, drops: [Drop], slack: F32) -> Bool {
-  drops.any(drop => (drop.at - at).length() < drop.radius + slack)
+  // These make a grid of 40 by 40, which runs right into the corners. Each has to lie well inside a
+  // drop, since the paper's fibres fray its edge.
+  places = List.filled_by(1600, k => (vec2(F32(k % 40), F32(k / 40)) / 39 - 0.5) * sheet.size)
+  wide = drops.filter(drop => drop.radius > 1)
+  expect places.filter(at => wide.all(drop => (drop.at - at).length() > drop.radius - 0.5)) == []
 }
 
 // Beats that aren't wet are never painted.
