@@ -2,7 +2,8 @@
 import shading { vec2 }
 import test_tabs { BrowserTab, wait }
 import ./looking {
-  open_steppe, packed_camp, save, skip_to_the_rain, slide_to, tap, wait_until_painted,
+  ask_and_answer, open_steppe, packed_camp, save, skip_to_the_rain, slide_to, tap,
+  wait_until_painted,
 }
 
 with test_tabs
@@ -47,6 +48,22 @@ test "once the rain has passed, a reload doesn't ask after a save, until a drop 
   adds_a_drop = each(false, true)
   if adds_a_drop { tap(tab, vec2(9, 0)) }
   expect asks_at_a_reload(tab) == adds_a_drop
+}
+
+test "after raining again, a reload asks until the new painting is saved" {
+  set_time_limit(20m)
+  tab = open_undrawn()
+  saves_again = each(false, true)
+  for is_first in [true, false] {
+    skip_to_the_rain(tab)
+    tap(tab, vec2(9, 0))
+    tab.click("8×")
+    wait(4s)
+    if is_first or saves_again { _ = save(tab) }
+    if is_first { ask_and_answer(tab, "Rain again", "Go back") }
+  }
+
+  expect asks_at_a_reload(tab) != saves_again
 }
 
 test "a reload goes by the latest moment, and a save made while looking back counts neither way" {
