@@ -102,6 +102,21 @@ fn dry_specks(wet: Png, dry_ones: [Png]) -> Int {
   count
 }
 
+// How much the green changes over a third of a metre from north to south, on average, in the
+// columns between these.
+fn streakiness(painting: Png, left: Int, right: Int) -> F64 {
+  var total = 0
+  for y in 40..320 {
+    steps = List.filled_by(
+      right - left,
+      k => painting.colour_at(left + k, y).g - painting.colour_at(left + k, y + 4).g,
+    )
+    total += steps.sum().abs()
+  }
+
+  F64(total) / F64(280 * (right - left))
+}
+
 // Paints from the dry flower on, with one drop of the viewer's own.
 fn finish_with_a_drop(tab: BrowserTab) -> List<u8> {
   tab.click("1×")
@@ -111,7 +126,7 @@ fn finish_with_a_drop(tab: BrowserTab) -> List<u8> {
   save(tab)
 }
 
-test "one flower is rained on from the west and then from the east, and neither has a dry speck" {
+test "one flower under a west wind and an east one trails each way, and neither has a dry speck" {
   set_time_limit(25m)
   tab = open_steppe()
   tab.type("Storm", "west")
@@ -131,6 +146,14 @@ test "one flower is rained on from the west and then from the east, and neither 
   second_file = finish_with_a_drop(tab)
   from_the_east = Png(second_file)
   expect (dry_specks(from_the_west, dry_ones), dry_specks(from_the_east, dry_ones)) == (0, 0)
+
+  // Each is streaked on its lee side, and smooth on the other.
+  for (left, lee, weather) in [
+    (40, from_the_east, from_the_west),
+    (470, from_the_west, from_the_east),
+  ] {
+    expect streakiness(lee, left, left + 70) > max(8.0, streakiness(weather, left, left + 70) * 2.0)
+  }
 
   // Nothing of the first rain is found on the way back through the second.
   slide_to(tab, packed_camp().ticks / 60 + 5)

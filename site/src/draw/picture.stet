@@ -1,7 +1,7 @@
 // Puts the layers of the picture together.
 import browser
 import graphics as g
-import shading { Camera2d, Rgb, Vec2, clamp, exp, white }
+import shading { Camera2d, Rgb, Vec2, clamp, exp, saturate, white }
 import ../camp { Camp }
 import ../palette { Season, paper_white, to_light }
 import ../sheet { Sheet }
@@ -86,11 +86,19 @@ fn Picture.colour_at(self, at: Vec2) -> Rgb {
   paint = @watercolour.paint.sample(@paper.sheet.uv(at + (grain.gb() - 0.5) * 0.25))
   if paint.a == 0 { return dry }
 
-  // A ghost of each stroke stays in the paper, and loose pigment settles into its hollows.
-  stain = @paper.stain_at(at, @chalk.wet.sample(uv))
-  density = (paint.rgb() + stain.fast * paint.a) * (1.28 - grain.r * 0.44)
+  // Chalk looks wet long before all of it has come loose, and a ghost of each stroke stays for
+  // good.
+  (wetted, wet_strokes) = (saturate(paint.a * 12), @chalk.wet.sample(uv))
+  stain = @paper.stain_at(at, wet_strokes)
+  staying = stain.fast * wetted + stain.loose * (wetted - paint.a)
+
+  // A warm trail covers the ground's blue, which would otherwise turn it to mud.
+  showing = exp(-max(paint.b - paint.r * 0.8, 0) * 7 * (1 - wet_strokes.a))
+
+  // Pigment settles into the paper's hollows.
+  density = (paint.rgb() + staying * showing) * (1.28 - grain.r * 0.44)
 
   // However thickly it gathers, a watercolour keeps its hue and never dries black.
   thinning = 1 / (1 + (density.r + density.g + density.b).powi(2) / 30).sqrt()
-  dry.mix(paper_white, paint.a) * density.map(level => exp(-level * thinning))
+  dry.mix(paper_white, wetted) * density.map(level => exp(-level * thinning))
 }

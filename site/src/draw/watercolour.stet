@@ -1,6 +1,6 @@
 // The wet paint. A grid of cells on the GPU catches the rain, dissolves the chalk and lets it run.
 import graphics as g
-import shading { Rgb, Vec2, mix, noise, saturate, smoothstep, vec2 }
+import shading { Rgb, Vec2, mix, saturate, smoothstep, vec2 }
 import ../camp { Camp }
 import ../milestones { Milestones }
 import ../sheet { Sheet, home_radius }
@@ -8,6 +8,7 @@ import ../storm { Drop }
 import ../wet_paper { Amount, Cell, Share, Shares, Wash, fully_lifted, most }
 import ./chalk { Chalk }
 import ./paper { Paper, extent, place_of }
+import ./wind { Wind }
 
 // A cell's whole numbers, for a fat drop's depth of water or for a stain of strength 1.
 const unit: F32 = 100_000
@@ -54,7 +55,8 @@ pub fn Watercolour.catch_up_with(edit self, camp: Camp, paper: Paper, edit chalk
     @beat += 1
     if camp.storm.is_wet(@beat) {
       chalk.show(camp.marks_by(@beat), paper)
-      @soak(camp.storm.drops(@beat), camp.storm.wind(), paper, chalk.wet)
+      wind = Wind { way: camp.storm.wind(), middle: camp.storm.middle(F32(@beat)) }
+      @soak(camp.storm.drops(@beat), wind, paper, chalk.wet)
       @run()
       painted += 1
     }
@@ -68,7 +70,7 @@ pub fn Watercolour.catch_up_with(edit self, camp: Camp, paper: Paper, edit chalk
 pub fn Watercolour.forget_after(edit self, beat: Int) { @copies.forget_after(beat) }
 
 // Wets each cell, and works out what it offers to its neighbours. `run` then makes the trades.
-fn Watercolour.soak(edit self, drops: [Drop], wind: Vec2, paper: Paper, strokes: g.Texture) {
+fn Watercolour.soak(edit self, drops: [Drop], wind: Wind, paper: Paper, strokes: g.Texture) {
   (cells, per_metre) = (@cells, @cells_per_metre)
   @spare.update((x, y, edit cell) => {
     cell = cells.at(x, y)
@@ -81,12 +83,16 @@ fn Watercolour.soak(edit self, drops: [Drop], wind: Vec2, paper: Paper, strokes:
     cell.catch_rain(amount(rain_at(at + (grain.gb() - 0.5) * 0.6, drops)))
     if cell.water == 0 { return }
 
-    water = F32(cell.water) / unit
-    stain = paper.stain_at(at, strokes.sample(uv))
-    cell.dissolve(pigment(stain.loose), u32((7 + water * 40).to_int_clamped(0, 28)))
+    // In a streak a stroke gives up more pigment, a little at a time, which makes an unbroken
+    // trail.
+    (water, chalk, streak) = (F32(cell.water) / unit, strokes.sample(uv), wind.streak_at(at))
+    loose = paper.stain_at(at, chalk).loose + chalk.rgb() * (streak * 0.9)
+    rate = mix(min(7 + water * 40, 28), 1, saturate(streak * 2))
+    cell.dissolve(pigment(loose), u32(rate.to_int_clamped(1, 28)))
     cell.evaporate(amount(0.0012 + water * 0.016))
 
-    gust = wind * (gust_at(at, wind) * smoothstep(1, 4, paper.sheet.depth_of(at)))
+    exposure = streak * (1 - chalk.a * 0.25) * smoothstep(0.3, 5, paper.sheet.depth_of(at))
+    gust = wind.push_at(at, water) * exposure
     slope = Slope { at, water, per_metre, fibre: grain.g, wind: gust }
     cell.offer(Shares {
       west: slope.share(vec2(-1, 0), cells.at(x -% 1, y)),
@@ -129,11 +135,6 @@ fn rain_at(at: Vec2, drops: [Drop]) -> F32 {
   depth
 }
 
-// The wind pushes in long streaks.
-fn gust_at(at: Vec2, wind: Vec2) -> F32 {
-  smoothstep(0.3, 0.85, noise(vec2(at.dot(wind) * 0.1, at.cross(wind) * 1.3)))
-}
-
 // What makes pigment leave one cell. `fibre` is how open the paper is there.
 data Slope { at: Vec2, water: F32, per_metre: F32, fibre: F32, wind: Vec2 }
 
@@ -146,8 +147,9 @@ fn Slope.share(self, way: Vec2, neighbour: Cell) -> Share {
 
   // A coarser grid trades less, so that paint runs about as far on any screen.
   fineness = @per_metre / most_cells_per_metre
-  mingling = mix(looseness(shallower), looseness(@water), 0.75) * 0.075 * fineness
-  blown = max(@wind.dot(way), 0) * smoothstep(0, 0.25, shallower) * 0.085
+  calm = 1 - @wind.length() * 0.7
+  mingling = mix(looseness(shallower), looseness(@water), 0.75) * calm * 0.07 * fineness
+  blown = max(@wind.dot(way), 0) * smoothstep(0, 0.02, shallower) * 0.24
   u8(((mingling + blown) * fineness * 1024).to_int_clamped(0, 255))
 }
 
