@@ -44,7 +44,7 @@ pub fn Storm.new(sheet: Sheet, bearing: F32, seed: Int) -> Storm { Storm { sheet
 pub fn Storm.wind(self) -> Vec2 { -direction(@bearing) }
 
 // How long the sheet is, when it's measured in some direction.
-fn Storm.span(self, way: Vec2) -> F32 { way.abs().dot(@sheet.size) }
+pub fn Storm.span(self, way: Vec2) -> F32 { way.abs().dot(@sheet.size) }
 
 // How far downwind of the home the heaviest rain is falling.
 pub fn Storm.middle(self, beat: F32) -> F32 {

@@ -5,7 +5,7 @@ import math { pi }
 import shading { Quad, Rgb, Vec2, direction, noise, rgb, saturate, smoothstep, vec2, white }
 import ../camp { Camp }
 import ../palette { paint }
-import ../storm { Drop }
+import ../storm { Drop, beats_to_cross }
 import ./sketch { Sketch }
 
 const beats_to_fall = 12
@@ -23,14 +23,28 @@ const curls: [(Vec2, F32); 8] = [
   (vec2(-0.45, -0.3), 0.52),
 ]
 
-// The cloud is curled, like those on a painted chest, and swells as the carts fill.
+// The cloud swells a little as the carts fill. As it crosses it swells far more, and two others
+// come out from behind it, to make a bank across the rain.
 pub fn add_cloud(edit sketch: Sketch, camp: Camp) {
+  (wind, swelling) = (camp.storm.wind(), smoothstep(0, 0.55, camp.exact_beat() / beats_to_cross))
   bob = vec2(0, (camp.seconds() * 0.9).sin() * 0.1)
-  facing: F32 = if camp.storm.wind().x < 0 { -1 } else { 1 }
-  sketch.stand_at(camp.cloud_at() + bob, facing: facing, size: 1 + camp.progress() * 0.3)
+
+  // It draws ahead as it grows, so that it has still gone by the time the rain has passed.
+  at = camp.cloud_at() + bob + wind * (swelling * 3)
+  size = 1 + camp.progress() * 0.3 + swelling * 1.7
 
   // Until the storm breaks, it keeps behind any cart that waits on the same side.
-  sketch.depth = if camp.is_packed() { 300 } else { -120 }
+  if not camp.is_packed() { return add_curls(edit sketch, camp, at, size, -120) }
+  aside = wind.perpendicular() * (camp.storm.span(wind.perpendicular()) * 0.26 * swelling)
+  add_curls(edit sketch, camp, at - aside - wind * (swelling * 2), size * 0.7, 280)
+  add_curls(edit sketch, camp, at + aside - wind * swelling, size * 0.75, 290)
+  add_curls(edit sketch, camp, at, size, 300)
+}
+
+// A cloud is curled, like those on a painted chest.
+fn add_curls(edit sketch: Sketch, camp: Camp, middle: Vec2, size: F32, depth: F32) {
+  sketch.stand_at(middle, facing: if camp.storm.wind().x < 0 { -1 } else { 1 }, size: size)
+  sketch.depth = depth
   for k, (at, radius) in curls {
     sketch.depth += 1
     sketch.disc(at, radius, paint(0x4c5884).mix(paint(0x8494b8), F32(k) / 7))
@@ -40,8 +54,8 @@ pub fn add_cloud(edit sketch: Sketch, camp: Camp) {
 
 fn add_curl(edit sketch: Sketch, middle: Vec2, radius: F32, turn: F32) {
   var from = middle
-  for k in 1..=22 {
-    along = F32(k) / 22
+  for k in 1..=36 {
+    along = F32(k) / 36
     to = middle + direction(turn + along * 3.3 * pi) * (radius * along.pow(0.8))
     sketch.stroke(from, to, 0.028, paint(0xdfe6f2))
     from = to
