@@ -76,6 +76,7 @@ pub type Camp {
   claim every method {
     if old @is_packed() { have_same_goals(@yard.carts, old @yard.carts) }
   }
+  claim every method { @ticks >= old @ticks }
   // No mark is ever changed or rubbed out, and each new one carries on somebody's own trail.
   claim every method {
     @marks.size >= old @marks.size
@@ -87,9 +88,10 @@ pub type Camp {
     }
   }
 
-// Every mark is still there, and every drop that the viewer added.
+// Every moment is still there, every mark, and every drop that the viewer added.
 pub spec fn Camp.keeps_painting_of(self, earlier: Camp) -> Bool {
-  @marks.size >= earlier.marks.size
+  @ticks >= earlier.ticks
+    and @marks.size >= earlier.marks.size
     and (every k in 0..earlier.marks.size { identical(@marks[k], earlier.marks[k]) })
     and are_all_kept(earlier.storm.sprinkles, @storm.sprinkles)
 }
