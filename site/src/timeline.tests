@@ -12,7 +12,7 @@ fn view_of(tab: BrowserTab) -> List<TestColor> { colours_near(tab, Vec2.zero(), 
 
 fn is_paused(tab: BrowserTab) -> Bool { tab.attribute("Pause", "aria-pressed") == "true" }
 
-test "a finished day can be seen at 0:10, where nothing can be moved, and comes back as it was" {
+test "a finished day can be seen at 0:10 but not touched, and comes back as it was, at rest" {
   set_time_limit(15m)
   tab = open_steppe()
   wait(9400ms)
@@ -45,6 +45,15 @@ test "a finished day can be seen at 0:10, where nothing can be moved, and comes 
   is_the_painting = save(tab) == painting
   expect is_the_painting and view_of(tab) == last_view and is_paused(tab)
   expect tab.is_disabled("Back to now")
+
+  // Five more minutes add nothing to the slider, but a drop does.
+  end = times(tab)
+  tab.set_gpu_drawing(false)
+  tab.click("8×")
+  wait(38s)
+  expect times(tab) == end
+  tap(tab, vec2(9, 0))
+  expect times(tab) > end and tab.is_disabled("Back to now")
 }
 
 test "a replay at 8× has the viewer's moves and drops, and ends in the same picture" {
