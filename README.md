@@ -20,7 +20,8 @@ It's written in Stet, and needs a browser that has WebGPU.
 ## Limits
 
 - **A painting doesn't survive a reload.** The page has the browser ask first, but some browsers won't, especially on phones or if the page has never been touched.
-- **People, and carts on the move, may pass through one another.**
+- **People, and carts on the move, may pass through one another.** When carts close up on the road, a grown-up may take a second to drop back past a load.
+- **A jump into the rain takes a frame or two,** and more in a day with many minutes of drops. The last picture stays up meanwhile, and Save waits.
 - **The trodden floor takes no marks.** That keeps the circle pale, so the first steps with a chest or a rug leave no stroke.
 - **The cloud waits behind the carts,** so one may hide it. The bar can still move the storm.
 
@@ -43,7 +44,7 @@ It's written in Stet, and needs a browser that has WebGPU.
 - Only tested: the first drop follows within a second, and the page paints the drops by that clock.
 
 **Every stroke follows a journey that somebody made** (brush.stet, worker.stet, camp.stet).
-- Proved: a camp starts with no marks, and none is ever changed or rubbed out. Each new one runs from where someone's own brush last touched to where they now stand. A grown-up's brush gives the pigment of a piece in their own hands, or dust if they have none.
+- Proved: a camp starts with no marks, and as it goes on none is ever changed or rubbed out. Each new one runs from where someone's own brush last touched to where they now stand. A grown-up's brush gives the pigment of a piece in their own hands, or dust if they have none.
 - Only tested: nobody jumps, nobody strays off the paper before the last knot, no journey goes unmarked, and a mark is kept in the pigment that it was given. Ropes make wide dark loops, felts broad cream sweeps, poles fine orange rays and the lattice a crosshatch. The picture has strokes where the marks are, and bare ground elsewhere.
 
 **Pigment runs only where rain has landed** (wet_paper.stet).
@@ -56,24 +57,25 @@ It's written in Stet, and needs a browser that has WebGPU.
 - The rain comes from the side that's chosen, and leaves no dry speck. The cloud swells as it crosses. The paint trails downwind, the flower stays legible, and the circle stays pale.
 - The family all leave by one side. The child and the dog scribble as they go, and the grown-ups walk clear of the loads.
 
-**A moment looks as it first did.**
-- The slider runs from the camp's start to the latest moment, in whole seconds. Its far end is always now, even partway through a second.
-- A moment is shown as it first arrived. Whatever the viewer did in it, as during a pause, comes after it, so a change from that moment discards that too.
-- The day's clock stops while the paper is dry and the family has gone, and a new drop starts it again.
-- Looking back never changes what happens next.
+**A moment looks as it first did** (day.stet, camp.stet, draw/watercolour.stet).
+
+The slider moves in whole seconds, but its far end is always now, even partway through one. A past moment is shown as it first arrived. Whatever the viewer did in it, as during a pause, comes after it, so a change from that moment discards that too. The day's clock stops while the paper is dry and the family has gone, and a new drop starts it again.
+- Proved: moving the slider leaves the latest moment exactly as it was. So does any drag, tap or choice of side while looking back, and each tick of a replay. The rules above on the yurt's order and on loading before the rain hold at any moment that's shown, and after any change.
+- Only tested: the moment that's shown is the one that was lived, with just the strokes, moves and drops made by then, and it gives the same picture at any pace, from earlier or later, and after a lost GPU. A day ends the same whether or not it was looked back on. A change keeps all that came before its moment, and nothing that came after.
+- Only tested: the clock stops and starts as it should, and the slider and its buttons fit a phone.
 
 **What the viewer makes isn't lost** (storm.stet, day.stet, app.stet).
-- Proved: within a day, nothing that the viewer does and no time that passes removes a mark, or a drop that they added. The page's `move_on` is only called after a yes.
+- Proved: within a day, nothing that the viewer does and no time that passes shortens it, or removes a mark or a drop that they added, except for `Day.change`. The page's `move_on` and `cut_short` are only called after a yes. That nothing else leads to a new camp or a change is only tested.
 - Only tested: each touch becomes a drop and lands, and a pinch changes nothing but the view.
-- Only tested: Save gives the whole sheet as it stands, in its own shape and at least as sharp as the window would show it, and changes neither the painting nor the view. It waits while the picture is blank or half repainted.
+- Only tested: Save gives the whole sheet at the moment that's shown, in its own shape and at least as sharp as the window would show it, and changes neither the painting nor the view. It waits while the picture is blank or half repainted.
 - Only tested: once work has begun, the browser is told to ask before the page is reloaded, closed or left, unless the picture was saved after the rain had passed, with every drop landed, and there's been no new drop or change since. That goes by the latest moment, and a save that's made while looking back counts neither way. The tests leave by reloading.
 
-Most of the claims are on a type, so they cover any method that's added to change it. They don't cover a plain function in the type's own file, a new method that returns a Cell as `run` does, or code that replaces a whole Cell or Day.
+Most of the claims are on a type, so they cover any method that's added to change it. They don't cover a plain function in the type's own file, a new method that returns a Cell as `run` does, or code that replaces a whole Cell, Camp or Day, as going back to a bookmark does.
 
-Nothing about the drawing is proved. app.tests looks in the picture for the yurt, the family, the carts, the strokes, the cloud and the wet paint, and reads the bar. dry_picture.tests and wet_picture.tests look more closely at the strokes and the finished painting. tall_picture.tests does so on a phone's tall sheet, and saving.tests reads the saved file back. They sample the first camp's painting, and have only been run on a software GPU.
+Nothing about the drawing is proved. app.tests looks in the picture for the yurt, the family, the carts, the strokes, the cloud and the wet paint, and reads the bar. dry_picture.tests and wet_picture.tests look more closely at the strokes and the finished painting. tall_picture.tests does so on a phone's tall sheet, and saving.tests reads the saved file back. timeline.tests and changing.tests compare saved files byte for byte. They sample the first camp's painting, and have only been run on a software GPU.
 
 ## The code
 
-It's all in site/src. camp.stet plays one moving day, with no GPU: chores.stet and routes.stet plan the trips, worker.stet and play.stet walk them, parking.stet finds the carts their places, and storm.stet says where the drops land. day.stet adds the viewer, whose wishes come from pointers.stet and keys.stet, and app.stet is the page. In draw/, start with picture.stet, which lays chalk.stet's dry strokes and watercolour.stet's wet paint on the paper, and then sketches the scene over them. There are no image files.
+It's all in site/src. camp.stet plays one moving day, with no GPU: chores.stet and routes.stet plan the trips, worker.stet and play.stet walk them, parking.stet finds the carts their places, and storm.stet says where the drops land. day.stet adds the viewer, whose wishes come from pointers.stet and keys.stet, and app.stet is the page. To look back, a day starts from one of its bookmarks and retraces the viewer's deeds, and the wet paint starts from a copy of its cells. milestones.stet keeps both few. In draw/, start with picture.stet, which lays chalk.stet's dry strokes and watercolour.stet's wet paint on the paper, and then sketches the scene over them. There are no image files.
 
-The page uses Stet's look, icons, tooltips, dialog and extra/gestures. It leaves out extra/zoomable, which zooms markup, since the figures have to be drawn afresh at each scale and a drag may belong to a cart. It leaves out widgets/shortcuts, since the bar's controls can be reached by Tab, and the picture has to hear when a key is released.
+The page uses Stet's look, icons, tooltips, dialog and extra/gestures. It leaves out extra/zoomable, which zooms markup, since the figures have to be drawn afresh at each scale and a drag may belong to a cart. It leaves out widgets/shortcuts, since the bar's controls can be reached by Tab, and the picture has to hear when a key is released. The slider is the browser's own, since widgets/range_slider has two thumbs. It leaves out extra/undo, which steps between whole copies, since a day has to be replayed between them.
