@@ -381,7 +381,9 @@ test "the keyboard alone can call the carts, add a drop and lean in" {
   wait(250ms)
   expect tab.value("Carts") == "west"
 
+  // The carts wait under the ring, so the family is given time to walk on.
   skip_to_the_rain(tab)
+  wait(3500ms)
   before = colours_near(tab, vec2(-7.2, 0), 0.5)
   tab.press_in(css(".stage"), "space")
   wait(2s)
