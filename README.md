@@ -3,9 +3,10 @@
 From high above the steppe, a family takes down their yurt, and whatever they carry draws its colour along the way they walk. Ropes make dark loops, felts cream sweeps, poles orange rays and the lattice a crosshatch, while a child and a dog scribble through it all. They take a last look first, which is your time to place the carts, and after some three to five minutes the last knot is tied. The family sets off, and rain turns the chalky flower into a watercolour, around the pale circle where their home stood.
 
 - **Drag a cart,** or tap the grass to call all three. Each takes its own sort of load, which a banner shows while it's empty, and the trips that are still to come lean toward it. The ropes go first, so to bend their loops, place the carts during the last look.
+- **Tap a piece of the home** to ask for it, since later trips paint over earlier ones. It gets a ribbon, and the family fetches it as soon as they can. Tap another to move the ribbon, or the same one to take it off.
 - **Drag the cloud** round the edge. The rain comes from there, and the paint runs downwind.
 - **Touch the paper** once the rain has begun, to add drops of your own. Any that you add during a pause land when it ends.
-- **Scroll or pinch** to lean in. Two fingers look around, and until the rain so does a drag on the grass.
+- **Scroll or pinch** to lean in. Two fingers look around, and until the rain so does a drag on the grass or the yurt.
 - **Without a pointer,** Tab to the picture. The arrows move a ring, Space or Enter taps or drags with it, and + and − lean in and out.
 - The bar can also place the carts and the storm. It pauses, hurries, skips to the rain, saves the whole sheet, and moves on to the next camp, in another season and at 1×. It asks before that, since a painting isn't kept.
 - **Move the slider** to look back through the day, and choose a pace or skip to replay it from there. You can lean in and look around, but change nothing until you're back at now.
@@ -37,7 +38,13 @@ It's written in Stet, and needs a browser that has WebGPU.
 
 **The yurt comes apart in a sensible order** (packing.stet, camp.stet).
 - Proved: the yurt starts with every piece. No felt is taken while a rope is on, no pole, crown, door or lattice while a rope or a felt is, and the crown, door and lattice stay while any pole does. A piece counts as on the yurt until it has been pulled clear. No method of a Packing moves a piece except into or out of someone's hands, and moving one disturbs no other. Nothing that happens in a camp loses a piece, puts it back on the yurt, takes it off its cart or undoes a knot.
-- Only tested: whoever picks a piece up, lays it down, loads it or ties its cart is standing there, and each piece is pulled far enough before it counts as clear, since the proofs know nothing of distances. The family always finishes, wherever and however often the carts are sent, since a cart that's been chased for 8 seconds slows down until it's loaded. The poles come out evenly, and while any of the wall stands the only way in is the door.
+- Only tested: whoever picks a piece up, lays it down, loads it or ties its cart is standing there, and each piece is pulled far enough before it counts as clear, since the proofs know nothing of distances. The family always finishes, wherever and however often the carts are sent, since a cart that's been chased for 8 seconds slows down until it's loaded. The poles come out evenly, but for any that are asked for, and while any of the wall stands the only way in is the door.
+
+**The viewer can ask for one piece at a time.**
+- A tap asks for the piece that's seen under it, or else the nearest within half a metre, and doesn't call the carts. A cart comes first. A piece that's carried, on the grass or loaded can't be asked for.
+- The ribbon and the bar's words go when the piece is picked up.
+- The next grown-up to come free goes for it, by the usual trip. The yurt still comes apart in order, so whatever covers it is taken first.
+- Whatever is asked for, and however often, the family finishes. If nothing is, every trip is as it would have been.
 
 **Every piece is loaded before the first drop** (packing.stet, camp.stet).
 - Proved: the rain's clock can't start until every piece is loaded and every cart is tied, and then it goes on whenever it's asked to. By that clock no drop lands before then, the storm's or the viewer's, and a touch that comes too early isn't kept for later. After the last knot, the storm can't be turned or a cart sent elsewhere.
@@ -54,7 +61,7 @@ It's written in Stet, and needs a browser that has WebGPU.
 **The viewer shapes the painting.** All of this is only tested.
 - A drag, a tap or the bar sends the carts where it says, and the keys can make the same taps and drags as a mouse. Each cart draws the routes of its own load toward it, and no others.
 - The bar names the carts' side if all three were last placed together, and otherwise says "scattered".
-- The rain comes from the side that's chosen, and leaves no dry speck. The cloud swells as it crosses. The paint trails downwind, the flower stays legible, and the circle stays pale.
+- The rain comes from the side that's chosen, and leaves no dry speck. The cloud swells as it crosses. From any side, the paint's trails thin and fade as they go downwind, and don't pile up at the far edge. The flower stays legible, and the circle stays pale.
 - The family all leave by one side. The child and the dog scribble as they go, and the grown-ups walk clear of the loads.
 
 **A moment looks as it first did** (day.stet, camp.stet, draw/watercolour.stet).
