@@ -7,7 +7,7 @@ import ./packing { Packing }
 import ./parking { are_apart, free_place, line_up }
 import ./pieces { Adult, Cargo }
 import ./play { Play }
-import ./routes { Lean }
+import ./routes { Lean, by_the_wall }
 import ./sheet { Sheet, door_bearing }
 import ./storm { Storm, are_all_kept, ticks_per_beat }
 import ./walker { Walker, tick_seconds, ticks_per_second }
@@ -18,12 +18,16 @@ const shortest_look = 15 * ticks_per_second
 const longest_look = 60 * ticks_per_second
 const look_after_a_cart = 8 * ticks_per_second
 
+// It marks the piece that the viewer has asked for, and is tied `at` a place in the picture.
+pub data Ribbon { id: Size, at: Vec2 }
+
 // All that the viewer can do to a camp. A finger that rests on a cart may yet begin a pinch.
 pub type Deed =
   | send_cart(Cargo, Vec2)
   | gather_carts(Vec2)
   | hold_a_cart
   | rest_on_a_cart
+  | ask_for(Ribbon)
   | turn_storm(bearing: F32)
   | sprinkle(Vec2)
 
@@ -40,6 +44,7 @@ pub type Camp {
   pub readonly ticks: Int = 0,
   pub readonly work_begins: Int = shortest_look,
   pub readonly are_carts_scattered: Bool = false,
+  pub readonly ribbon: Ribbon? = none,
   pub readonly deeds: Map<Int, List<Deed>> = Map(),
   mark_counts: List<Size> = [],
   chores: List<Chore>,
@@ -61,6 +66,8 @@ pub type Camp {
       are_apart(@yard.carts[earlier].goal, @yard.carts[later].goal)
     }
   }
+  // Only a piece that nobody has picked up can have the ribbon.
+  claim if @ribbon is some(ribbon) { @yard.packing.is_standing(ribbon.id) }
   // Workers can reach the Packing, but nothing that they or the viewer do can undo any of the work.
   claim every method { @yard.packing.follows(old @yard.packing) }
   // Nobody can add a drop before the last knot, or lose one or turn the storm after it.
@@ -171,6 +178,7 @@ pub fn Camp.apply(edit self, deed: Deed) {
 
     // For now the look only has to outlast the coming tick.
     :rest_on_a_cart => @keep_looking_for(2)
+    :ask_for(ribbon) => @ask_for(ribbon)
     :turn_storm(bearing) => @turn_storm(bearing)
     :sprinkle(at) => @sprinkle(at)
   }
@@ -259,6 +267,13 @@ fn Camp.gather_carts(edit self, at: Vec2) {
   @allow_time_for_carts()
 }
 
+// Asking for the same piece again takes its ribbon off. A piece may have been picked up since the
+// viewer reached for it, and then nothing happens.
+fn Camp.ask_for(edit self, ribbon: Ribbon) {
+  if not @yard.packing.is_standing(ribbon.id) { return }
+  @ribbon = if @ribbon?.id == ribbon.id { none } else { ribbon }
+}
+
 // The number of beats for which it has rained.
 pub fn Camp.beat(self) -> Int {
   claim if result != 0 {
@@ -311,6 +326,8 @@ fn Camp.work(edit self) {
     worker.tick(edit @yard)
     if worker.paint(@yard.packing) is some(mark) { @marks.push(mark) }
   }
+
+  if @ribbon is some(ribbon) and not @yard.packing.is_standing(ribbon.id) { @ribbon = none }
 }
 
 // They're called in when only the last few chores are left.
@@ -330,11 +347,23 @@ fn Camp.let_the_young_play(edit self) {
 // A route is planned as its chore begins, so moving a cart bends all the trips that are yet to
 // come.
 fn Camp.hand_out_a_chore(edit self) {
-  free = @workers.find_where(worker => worker.is_free()) else return
+  var free = @workers.find_where(worker => worker.is_free()) else return
   if @chores.is_empty() { return }
   pieces = @yard.packing.pieces
-  chore = @chores.remove(chores.next_for(@workers[free].walker.at, @chores, pieces))
+  chore = @chores.remove(chores.next_for(@workers[free].walker.at, @chores, pieces, @ribbon?.id))
+
+  // When work begins everyone is free, and the nearest will get to the ribbon soonest.
+  if @ribbon is some(ribbon) and chore.takes_down() == ribbon.id {
+    free = @nearest_free_to(by_the_wall(pieces[ribbon.id].bearing()))
+  }
+
   cart = @yard.carts[Int(chore.cargo(pieces))]
   lean = Lean { sheet: @sheet, cart: cart.goal, swirl: random(@seed - 1) * 0.6 - 0.3 }
   @workers[free].begin(chore.steps(pieces, lean, @seed))
+}
+
+fn Camp.nearest_free_to(self, place: Vec2) -> Size {
+  nearest = @workers.min_by(worker => (not worker.is_free(), worker.walker.distance_to(place)))
+    else panic("a family has five grown-ups")
+  Int(nearest.adult)
 }

@@ -40,9 +40,19 @@ fn pole_chores(first: Size) -> List<Chore> {
     + List.filled_by(count / poles_in_a_bundle, k => Chore.gather(first + k * poles_in_a_bundle))
 }
 
-// The position of the chore that someone at this place should do next. That's the first, except
-// that they pick the nearest of the next few poles.
-pub fn next_for(at: Vec2, chores: [Chore], pieces: [Piece]) -> Size {
+// The position of the chore that someone at this place should do next. A piece that's `asked` for
+// comes first, once people have been sent for all that covers it. Any sooner, and the whole family
+// could end up waiting beside pieces that nobody is left to uncover.
+pub fn next_for(at: Vec2, chores: [Chore], pieces: [Piece], asked: Size?) -> Size {
+  id = asked else return next_in_turn(at, chores, pieces)
+  own = chores.find_where(chore => chore.takes_down() == id)
+    else return next_in_turn(at, chores, pieces)
+  covering = chores.find_where(chore => chore.uncovers(pieces[id], pieces)) else return own
+  covering + next_in_turn(at, chores[covering..], pieces)
+}
+
+// That's the first, except that they pick the nearest of the next few poles.
+fn next_in_turn(at: Vec2, chores: [Chore], pieces: [Piece]) -> Size {
   var best = 0, least: F32 = 1000
   for k, chore in chores[..min(chores.size, 5)] {
     :lay_out(id) = chore else break
@@ -51,6 +61,15 @@ pub fn next_for(at: Vec2, chores: [Chore], pieces: [Piece]) -> Size {
   }
 
   best
+}
+
+// The piece that a chore takes off the yurt.
+pub fn Chore.takes_down(self) -> Size? {
+  if self is :carry(id) | :lay_out(id) { id } else { none }
+}
+
+fn Chore.uncovers(self, piece: Piece, pieces: [Piece]) -> Bool {
+  @takes_down() is some(id) and pieces[id].kind.layer < piece.kind.layer
 }
 
 pub fn Chore.cargo(self, pieces: [Piece]) -> Cargo {

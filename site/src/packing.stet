@@ -126,6 +126,10 @@ pub fn Packing.can_move(self, id: Size, to: Place) -> Bool {
   }
 }
 
+pub fn Packing.is_standing(self, id: Size) -> Bool {
+  id < @pieces.size and @pieces[id].place == :standing
+}
+
 fn Packing.is_uncovered(self, kind: Kind) -> Bool {
   @pieces.all(piece => not piece.is_on_the_yurt or piece.kind.layer >= kind.layer)
 }
