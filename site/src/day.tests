@@ -122,3 +122,13 @@ test "the clock stops once the paper is dry and the family has gone, until a dro
   day.pass(300.0, 1)
   expect (day.camp.ticks - end) / 60 == 16
 }
+
+test "after leaning in, a drag from the yurt moves the view, and asks for nothing" {
+  var day = Day(1.6)
+  day.grant(:slide(Slide { at: vec2(0.5, 0.5), by: Vec2.zero(), scale: 2 }), 1.6)
+  day.grant(:point(vec2(0.5, 0.5)), 1.6)
+  expect day.hand.over(day.camp) is :piece(_)
+  drag(edit day, vec2(0.5, 0.5), vec2(0.25, 0.5))
+  expect day.camera(1.6).top_left == vec2(-6, -7.5)
+  expect day.camp.ribbon is none and day.camp.yard == Day(1.6).camp.yard
+}

@@ -1,11 +1,12 @@
 // What the viewer's pointer does to the camp.
 import shading { Vec2, vec2 }
-import ./camp { Camp }
+import ./camp { Camp, Ribbon }
 import ./carts { Cart }
+import ./draw/scene { ribbon_for }
 import ./pieces { Cargo }
 import ./sheet { bearing_of }
 
-pub type Grip = cart(Cargo) | cloud | ground | rain
+pub type Grip = cart(Cargo) | cloud | piece(Ribbon) | ground | rain
 
 // `offset` is from the hand to the cart that it holds, so that the cart doesn't jump when it's
 // taken. `is_resting_on_a_cart` is for a finger that has landed there, but has yet to press.
@@ -25,7 +26,8 @@ pub fn Hand.over(self, camp: Camp) -> Grip {
     else panic("a camp has three carts")
   if cart.covers(@at) { return :cart(cart.cargo) }
   if ((@at - camp.cloud_at()) / vec2(2.4, 1.5)).length() < 1 { return :cloud }
-  if @reach_to(cart) < 1 { :cart(cart.cargo) } else { :ground }
+  if @reach_to(cart) < 1 { return :cart(cart.cargo) }
+  if ribbon_for(camp, @at) is some(ribbon) { :piece(ribbon) } else { :ground }
 }
 
 // It's 0 midway between a cart and its camel, and 1 at the edge of an oval round the two.
@@ -63,6 +65,7 @@ pub fn Hand.hold(self, edit camp: Camp) {
 
 pub fn Hand.lift(edit self, is_tap: Bool, edit camp: Camp) {
   if is_tap and @grip == :ground { camp.apply(:gather_carts(@at)) }
+  if is_tap and @grip is some(:piece(ribbon)) { camp.apply(:ask_for(ribbon)) }
   if @grip is some(:cart(_)) { camp.apply(:hold_a_cart) }
   (@grip, @is_resting_on_a_cart) = (none, false)
 }

@@ -1,3 +1,5 @@
+import shading { direction }
+import ./pieces { Kind, Piece }
 import ./sheet { Sheet }
 
 fn new_camp() -> Camp { Camp(Sheet(1.6), vec2(16, 0), 3, 1) }
@@ -97,7 +99,8 @@ test "a hand that rests on the wet paper adds one drop on each beat" {
   expect List.filled_by(5, k => camp.storm.drops(700 + k).size) == [0, 1, 1, 1, 0]
 }
 
-// The hand comes down on a cart, the cloud or the grass, moves, and stays a while before it lifts.
+// The hand comes down on a cart, the cloud, the grass or the yurt, moves, and stays a while before
+// it lifts.
 data Gesture { after: u8, target: u8, to: (i8, i8), lasting: u8, is_tap: Bool, only_rests: Bool }
 
 test "whatever the hand does, a camp that retraces the day is the same at every tick" (
@@ -110,8 +113,9 @@ test "whatever the hand does, a camp that retraces the day is the same at every 
   var again = copy camp
   for gesture in gestures {
     for _ in 0..Int(gesture.after) * 3 { tick_both(edit camp, edit again) }
-    places = camp.yard.carts.map(cart => cart.walker.at) + [camp.cloud_at(), vec2(-9, 4)]
-    at = places[gesture.target % 5]
+    places = camp.yard.carts.map(cart => cart.walker.at)
+      + [camp.cloud_at(), vec2(-9, 4), vec2(-2, -2), vec2(0, 2.4)]
+    at = places[gesture.target % 7]
     if gesture.only_rests { hand.rest(at, camp) } else { hand.press(at, edit camp) }
     hand.move_to(vec2(F32(gesture.to.0), F32(gesture.to.1)) / 5, edit camp)
     for _ in 0..gesture.lasting {
@@ -129,4 +133,115 @@ fn tick_both(edit camp: Camp, edit again: Camp) {
   camp.tick()
   again.retrace(camp)
   expect again.yard == camp.yard and again.work_begins == camp.work_begins
+  expect again.ribbon == camp.ribbon
+}
+
+// The first camp in a window of 1200 by 800.
+fn camp_at(second: Int) -> Camp {
+  var camp = Camp(Sheet(1200.0 / 700), vec2(19, 6), 3.6, 1)
+  while camp.ticks < second * 60 { camp.tick() }
+  camp
+}
+
+fn tap(edit camp: Camp, at: Vec2) {
+  var hand = Hand()
+  hand.press(at, edit camp)
+  hand.lift(true, edit camp)
+}
+
+fn asked_for(camp: Camp) -> Piece? {
+  camp.ribbon.map(ribbon => camp.yard.packing.pieces[ribbon.id])
+}
+
+// The roof is drawn above the floor, so several pieces lie behind one another at most of these.
+test "a tap asks for the piece that's in front, and calls no cart" {
+  (second, at, kind, number) = each(
+    (0, vec2(0.2, -2.6), Kind.flap, 0),
+    (0, vec2(-1.6, -3.6), Kind.roof_felt, 6),
+    (0, vec2(-2.1, -2.4), Kind.roof_felt, 5),
+    (0, vec2(-1.5, 2), Kind.wall_felt, 0),
+    (0, vec2(-1.5, 2.32), Kind.rope, 1),
+    (0, vec2(0, 2.1), Kind.door, 0),
+    (140, vec2(0, -2.45), Kind.crown, 0),
+    (140, vec2(-1.6, 0.6), Kind.rug, 0),
+    (222, vec2(0, -2.6), Kind.chest, 1),
+  )
+  var camp = camp_at(second)
+  (carts, work_begins) = (goals(camp), camp.work_begins)
+  tap(edit camp, at)
+  expect asked_for(camp) == Piece { kind, number }
+  expect goals(camp) == carts and camp.work_begins == work_begins
+}
+
+// With its outline, the door ends at 3.26 and the roof at -4.81.
+test "a tap may miss a piece by half a metre, and any farther it calls the carts" {
+  (edge, way, kind) =
+    each((vec2(0, 3.26), 1.0, Kind.door), (vec2(-0.1, -4.81), -1.0, Kind.roof_felt))
+  miss = each(0.1, 0.47, 0.53)
+  var camp = camp_at(0)
+  tap(edit camp, edge + vec2(0, F32(way * miss)))
+  expect asked_for(camp)?.kind == if miss < 0.5 { kind } else { none }
+  expect (goals(camp) == goals(camp_at(0))) == (miss < 0.5)
+  if camp.ribbon is some(ribbon) { expect (ribbon.at - edge).length() < 0.1 }
+}
+
+test "no tap on the whole yurt, or beside it, asks for what its felts hide" {
+  set_time_limit(3m)
+  camp = camp_at(0)
+  for k in 0..4000 {
+    at = vec2(0, -0.8) + direction(F32(k) * 2.4) * (F32(k) / 4000).sqrt() * vec2(3.9, 4.7)
+    if ribbon_for(camp, at) is some(ribbon) {
+      expect camp.yard.packing.pieces[ribbon.id].kind is :rope | :flap | :roof_felt | :wall_felt
+        | :door
+    }
+  }
+}
+
+test "a tap on a felt that's sliding off calls the carts, and asks for nothing that's under it" {
+  var camp = camp_at(62)
+  while camp.yard.packing.pieces[9].place == :standing { camp.tick() }
+  tap(edit camp, vec2(0.3, 0.6))
+  expect camp.ribbon is none and goals(camp)[1].y > 7
+}
+
+test "a tap on a pole that lies on the grass calls the carts there" {
+  var camp = camp_at(196)
+  id = camp.yard.packing.pieces.find_where(piece => piece.place == :on_grass)
+    else panic("every pole has been gathered")
+  pole = camp.yard.laid.get(id) else panic("it was never laid down")
+  tap(edit camp, pole)
+  expect camp.ribbon is none and (goals(camp)[1] - pole).length() < 2
+}
+
+test "a tap on any part of the ribbon takes it off, even where it hangs over the grass" {
+  var camp = camp_at(0)
+  tap(edit camp, vec2(0, 3.2))
+  expect asked_for(camp)?.kind == :door
+  tap(edit camp, vec2(0.25, 3.9))
+  expect camp.ribbon is none and goals(camp) == goals(camp_at(0))
+}
+
+test "a piece that's picked up between the press and the lift isn't asked for, and no cart comes" {
+  var camp = camp_at(58), hand = Hand()
+  hand.press(vec2(0.3, 0.6), edit camp)
+  expect hand.grip is some(:piece(_))
+  for _ in 0..5 * 60 { camp.tick() }
+  hand.lift(true, edit camp)
+  expect camp.ribbon is none and goals(camp) == goals(camp_at(0))
+}
+
+test "however near the yurt the carts wait, a cart comes before a piece" (
+  side: u8,
+  spots: [(i8, i8); 8],
+) {
+  var camp = new_camp(), hand = Hand()
+  camp.apply(:gather_carts(direction(F32(side))))
+  for _ in 0..14 * 60 { camp.tick() }
+  for cart in camp.yard.carts {
+    for (x, y) in spots {
+      at = cart.walker.at + vec2(F32(x), F32(y)) / 50
+      hand.rest(at, camp)
+      if cart.covers(at) { expect hand.over(camp) is :cart(_) }
+    }
+  }
 }

@@ -55,8 +55,8 @@ test "whatever a mouse can tap or drag, the keys can too" (
   }
 
   var by_keys = copy by_mouse
-  (cloud, cart) = (Spot { x: 2, y: 6 }, Spot { x: 36, y: 26 })
-  from = [cloud, cart, anywhere[0]][start % 3]
+  (cloud, cart, felt) = (Spot { x: 2, y: 6 }, Spot { x: 36, y: 26 }, Spot { x: 18, y: 17 })
+  from = [cloud, cart, felt, anywhere[0]][start % 4]
   to = if is_tap { from } else { anywhere[1] }
 
   grant(edit by_mouse, pointers.press(mouse_at(from)))
@@ -68,7 +68,7 @@ test "whatever a mouse can tap or drag, the keys can too" (
   steer(edit by_keys, edit keys, from, to)
   grant(edit by_keys, keys.release(KeyEvent { key: " " }))
 
-  expect by_keys.camp.storm == by_mouse.camp.storm
+  expect by_keys.camp.storm == by_mouse.camp.storm and by_keys.camp.ribbon == by_mouse.camp.ribbon
   expect by_keys.camp.work_begins == by_mouse.camp.work_begins
   expect by_keys.camp.yard.carts == by_mouse.camp.yard.carts and by_keys.hand.grip is none
 }

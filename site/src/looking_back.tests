@@ -20,6 +20,7 @@ type Act =
   | turn_storm(Compass)
   | drag_cart(to: (i8, i8))
   | touch(at: (i8, i8))
+  | tap_the_yurt(at: (i8, i8))
   | let_go
 
 fn place_of(spot: (i8, i8)) -> Vec2 { uv_of(vec2(F32(spot.0) / 6, F32(spot.1) / 9)) }
@@ -31,6 +32,7 @@ fn wishes_for(act: Act, day: Day) -> List<Wish> {
     :turn_storm(side) => [:bring_storm_from(side)]
     :drag_cart(to) => [:press(uv_of(day.camp.yard.cart(:felts).walker.at)), :point(place_of(to))]
     :touch(at) => [:press(place_of(at)), :lift(true)]
+    :tap_the_yurt(at) => [:press(uv_of(vec2(F32(at.0), F32(at.1)) / 32)), :lift(true)]
     :let_go => [:lift(false)]
   }
 }

@@ -29,7 +29,8 @@ test "wherever a pinch begins and ends, it changes nothing in the camp" (
   var day = day_in(is_raining), pointers = Pointers()
   var untouched = copy day.camp
   places = way.map(((x, y)) => vec2(F32(x), F32(y)) / 9)
-  first = [day.camp.cloud_at(), day.camp.yard.cart(:felts).walker.at, places[0]][start % 3]
+  first =
+    [day.camp.cloud_at(), day.camp.yard.cart(:felts).walker.at, vec2(-2, -2), places[0]][start % 4]
 
   // No finger keeps quite still while the other is coming down.
   grant(edit day, pointers.press(finger(1, first)))
@@ -42,6 +43,7 @@ test "wherever a pinch begins and ends, it changes nothing in the camp" (
 
   while untouched.ticks < day.camp.ticks { untouched.tick() }
   expect day.camp.storm == untouched.storm and day.camp.yard == untouched.yard
+  expect day.camp.ribbon is none
 }
 
 test "one finger drags a cart by the place where it landed" {

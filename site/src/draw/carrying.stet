@@ -9,6 +9,7 @@ import ./sketch { Sketch, ink }
 import ./yurt
 
 pub fn add_worker(edit sketch: Sketch, worker: Worker, load: [Piece]) {
+  sketch.piece = none
   add_person(edit sketch, worker.walker, outfit_of(worker.adult), pose_of(worker, load))
   sketch.depth -= 0.005
   for k, piece in load { add_load(edit sketch, worker, piece, F32(k)) }
@@ -28,6 +29,7 @@ fn pose_of(worker: Worker, load: [Piece]) -> Pose {
 
 // `rank` is the piece's position in a bundle.
 fn add_load(edit sketch: Sketch, worker: Worker, piece: Piece, rank: F32) {
+  sketch.piece = piece
   match piece.kind {
     :rope => add_dragged(edit sketch, worker, 0, ink)
     :roof_felt | :wall_felt => add_dragged(edit sketch, worker, 0.75, yurt.felt)
