@@ -6,6 +6,7 @@
   --font-sans: "Iowan Old Style", "Palatino Linotype", Palatino, Georgia, serif;
   --font-heading: var(--font-sans);
   --paper: #f7f1e3;
+  --ribbon: #1468c0;
 }
 
 main { position: fixed; inset: 0; display: grid; grid-template: minmax(0, 1fr) auto / minmax(0, 1fr); background: var(--paper); }
@@ -14,8 +15,10 @@ main { position: fixed; inset: 0; display: grid; grid-template: minmax(0, 1fr) a
 canvas { position: absolute; inset: 0; width: 100%; height: 100%; }
 .handle { cursor: grab; }
 .handle:active { cursor: grabbing; }
+.piece { cursor: pointer; }
 .hint { position: absolute; inset: auto 0 0.25rem; width: fit-content; max-width: 92%; margin: auto; padding: 0.2rem 0.9rem; border-radius: 1rem; background: var(--paper); font-style: italic; text-align: center; pointer-events: none; }
 .ring { position: absolute; width: 22px; height: 22px; translate: -50% -50%; border: 3px solid #3a2c2a; border-radius: 50%; box-shadow: 0 0 0 2px var(--paper); pointer-events: none; }
+.piece .ring { width: 44px; height: 44px; border-color: var(--ribbon); }
 #keys { inset: 0.25rem 0 auto; }
 .stage:not(:focus-visible) :is(.ring, #keys) { display: none; }
 
@@ -43,6 +46,9 @@ h1, hgroup p { margin: 0; overflow: hidden; white-space: nowrap; text-overflow: 
 h1 { font-size: 1.15rem; font-weight: normal; }
 h1 small { font-size: 0.8rem; font-style: italic; color: var(--primary-text); }
 .count::before { content: " · "; }
+hgroup { display: grid; grid-template-columns: minmax(0, max-content) minmax(max-content, 1fr); column-gap: 12px; }
+h1 { grid-column: 1 / -1; }
+hgroup .asked { color: var(--ribbon); }
 
 @media (max-width: 1100px) {
   footer { grid-template-columns: auto auto; justify-content: space-between; height: 140px; }
@@ -51,7 +57,9 @@ h1 small { font-size: 0.8rem; font-style: italic; color: var(--primary-text); }
 
 @media (max-width: 760px) {
   footer { grid-template-columns: minmax(0, 1fr); height: 210px; padding-inline: 10px; }
-  .timeline { grid-template-columns: minmax(0, 1fr); }
+  .timeline, hgroup { grid-template-columns: minmax(0, 1fr); }
+  hgroup { grid-template-rows: auto 17px 17px; }
+  hgroup p { line-height: 17px; }
   footer .row { justify-content: space-between; gap: 4px; }
   footer .onward { min-width: 0; }
   footer button { padding-inline: 9px; }

@@ -191,7 +191,11 @@ fn aspect_of(canvas: HTMLCanvasElement) -> F32 {
 
 view Page() {
   <main class="light">
-    <Stage is_over_a_handle={@report.is_over_a_handle} on.wishes={@wishes += value}>
+    <Stage
+      is_over_a_handle={@report.is_over_a_handle}
+      is_over_a_piece={@report.is_over_a_piece}
+      on.wishes={@wishes += value}
+    >
       <canvas
         role="img"
         aria-label="A family takes down their yurt, seen from high above the steppe. Each trip leaves a stroke of colour, until rain turns them all into a watercolour."

@@ -25,6 +25,9 @@ pub view Bar(
         <span role="status">{report.doing}</span>
         <span class="count">"{report.loaded} of {report.total} loaded"</span>
       </p>
+      <p class="asked" aria-live="polite">
+        if report.asked_for is some(piece) { "Asked for: {piece}" }
+      </p>
     </hgroup>
     <div class="row">
       <Side

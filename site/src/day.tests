@@ -132,3 +132,19 @@ test "after leaning in, a drag from the yurt moves the view, and asks for nothin
   expect day.camera(1.6).top_left == vec2(-6, -7.5)
   expect day.camp.ribbon is none and day.camp.yard == Day(1.6).camp.yard
 }
+
+test "a ribbon that's moved and taken off during a pause leaves the painting as it would have been" {
+  set_time_limit(3m)
+  aspect: F32 = 1200.0 / 700
+  var day = Day(aspect), untouched = Day(aspect)
+  day.pass(58.0, 1)
+  for (at, id) in [(vec2(-1.6, -3.6), 12), (vec2(-2.3, -2.2), 11), (vec2(-2.3, -2.2), -1)] {
+    for wish in [Wish.press(day.camp.sheet.uv(at)), :lift(true)] { day.grant(wish, aspect) }
+    expect (day.camp.ribbon?.id else -1) == id
+  }
+
+  day.pass(600.0, 1)
+  untouched.pass(600.0, 1)
+  expect day.camp.is_at_rest() and day.camp.ticks == untouched.camp.ticks
+  expect day.camp.marks == untouched.camp.marks and day.camp.storm == untouched.camp.storm
+}

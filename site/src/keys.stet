@@ -34,6 +34,9 @@ pub fn Keys.press(edit self, event: KeyEvent) -> List<Wish>? {
 }
 
 pub fn Keys.release(edit self, event: KeyEvent) -> List<Wish> {
+  // The Tab that brings the ring into sight is released here, and the mouse may have been
+  // elsewhere.
+  if @button == :up and event.key == "Tab" { return [:point(@ring())] }
   if @button == :up or event.key is not " " | "Enter" { return [] }
   [:lift(replace(edit @button, :up) == :pressed)]
 }

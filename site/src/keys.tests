@@ -95,6 +95,11 @@ test "a key that repeats presses once, and lets go without a tap when the focus 
   expect keys.lose_focus() == [:lift(false)] and keys.release(KeyEvent { key: " " }).is_empty()
 }
 
+test "the Tab that brings the ring into sight points at what's under it" {
+  var keys = Keys()
+  expect keys.release(KeyEvent { key: "Tab" }) == [:point(vec2(0.5, 0.5))]
+}
+
 test "Tab and the browser's own zoom are left alone" {
   var keys = Keys()
   expect keys.press(each(KeyEvent { key: "Tab" }, KeyEvent { key: "+", ctrl: true })) is none

@@ -17,11 +17,13 @@ pub data Finished { camp: Int, changes: Int, drops: Int }
 pub data Report {
   season: Season,
   doing: Text,
+  asked_for: Text?,
   loaded: Size,
   total: Size,
   has_work_begun: Bool,
   is_packed: Bool,
   is_over_a_handle: Bool,
+  is_over_a_piece: Bool,
   hint: Text?,
   carts: Compass?,
   storm: Compass,
@@ -34,14 +36,17 @@ pub data Report {
 
 pub fn Report.new(day: Day) -> Report {
   camp = day.shown()
+  under_hand = if day.is_looking_back() { none } else { day.hand.over(camp) }
   Report {
     season: day.season,
     doing: doing(camp),
+    asked_for: camp.ribbon.map(ribbon => name_of(camp.yard.packing.pieces[ribbon.id].kind)),
     loaded: camp.yard.packing.loaded_count(),
     total: camp.yard.packing.pieces.size,
     has_work_begun: not day.camp.is_looking(),
     is_packed: camp.is_packed(),
-    is_over_a_handle: not day.is_looking_back() and day.hand.over(camp) is :cart(_) | :cloud,
+    is_over_a_handle: under_hand is some(:cart(_) | :cloud),
+    is_over_a_piece: under_hand is some(:piece(_)),
     hint: hint(day),
     carts: side_of_carts(camp),
     storm: Compass.nearest(camp.storm.bearing),
@@ -103,6 +108,10 @@ fn hint(day: Day) -> Text? {
     return "Drag the carts to bend the flower, and the cloud to steer the storm."
   }
 
+  if camp.ticks - camp.work_begins < 10 * ticks_per_second {
+    return "Tap a piece of the home to have it fetched sooner."
+  }
+
   if 0 < camp.beat() - beats_to_cross < 12 * beats_per_second {
     return "Touch the painting to add a little more rain."
   }
@@ -117,6 +126,20 @@ fn doing(camp: Camp) -> Text {
   if camp.progress() == 1 { return "Tying the last knots" }
   latest = camp.yard.packing.pieces.last_where(piece => piece.place != :standing)
   work_on(latest?.kind else :rope)
+}
+
+table name_of(kind: Kind) -> Str {
+  :rope      => "a rope"
+  :flap      => "the roof flap"
+  :roof_felt => "a roof felt"
+  :wall_felt => "a wall felt"
+  :pole      => "a roof pole"
+  :crown     => "the crown"
+  :door      => "the door"
+  :lattice   => "a lattice wall"
+  :stove     => "the stove"
+  :chest     => "a chest"
+  :rug       => "a rug"
 }
 
 table work_on(kind: Kind) -> Str {

@@ -137,3 +137,34 @@ test "a save from before a change doesn't make the new painting safe, even with 
     day.change(:rain_again)
   }
 }
+
+test "for ten seconds after work begins, a hint tells of tapping a piece" {
+  var day = Day(1.6), seconds = List<Int>()
+  delay = each(0, 5)
+  day.pass(F64(7 + delay), 1)
+  day.grant(:gather_carts(:west), 1.6)
+  for _ in 0..300 {
+    day.pass(1.0, 1)
+    if Report(day).hint == "Tap a piece of the home to have it fetched sooner." {
+      seconds.push(day.camp.ticks / 60)
+    }
+  }
+
+  expect seconds == List.filled_by(10, k => 15 + delay + k)
+}
+
+test "what's asked for is told of the moment that's shown, and nothing in the past can be tapped" {
+  var day = Day(1.6)
+  day.pass(5.0, 1)
+  for wish in [Wish.press(vec2(0.5, 0.58)), :lift(true)] { day.grant(wish, 1.6) }
+  day.pass(5.0, 1)
+  expect Report(day).asked_for == "the door" and Report(day).is_over_a_piece
+
+  for (second, asked_for) in [(4, none), (6, some("the door"))] {
+    for wish in [Wish.look_at(second), :press(vec2(0.45, 0.42)), :lift(true)] {
+      day.grant(wish, 1.6)
+    }
+
+    expect Report(day).asked_for == asked_for and not Report(day).is_over_a_piece
+  }
+}

@@ -3,7 +3,12 @@ import ./day { Wish }
 import ./keys { Keys }
 import ./pointers { Pointers, wheel }
 
-pub view Stage(is_over_a_handle: Bool, children: view(), on.wishes: List<Wish>) {
+pub view Stage(
+  is_over_a_handle: Bool,
+  is_over_a_piece: Bool,
+  children: view(),
+  on.wishes: List<Wish>,
+) {
   var pointers = Pointers()
   var keys = Keys()
 
@@ -16,6 +21,7 @@ pub view Stage(is_over_a_handle: Bool, children: view(), on.wishes: List<Wish>) 
   <div
     class="stage"
     class.handle={is_over_a_handle}
+    class.piece={is_over_a_piece}
     tabindex="0"
     role="application"
     aria-label="The steppe"

@@ -6,8 +6,7 @@ import ./sketch { Sketch }
 const silk: Rgb = paint(0x1c8cf5)
 const hem: Rgb = paint(0xffffff)
 
-// It's drawn over everything, and a white hem sets it off from any piece. Its tails hang far enough
-// to be seen outside the keyboard's ring.
+// It's drawn over everything, and a white hem sets it off from any piece.
 pub fn add_ribbon(edit sketch: Sketch, knot: Vec2, seconds: F32) {
   sketch.stand_at(knot)
   for k, (colour, radius) in [(hem, F32(0.11)), (silk, F32(0.05))] {
