@@ -51,12 +51,15 @@ pub fn Storm.middle(self, beat: F32) -> F32 {
   (beat / beats_to_cross - 0.5) * (@span(@wind()) + depth * 0.6)
 }
 
+// How far the rain advances in each beat.
+pub fn Storm.speed(self) -> F32 { @middle(1) - @middle(0) }
+
 pub fn Storm.drops(self, beat: Int) -> List<Drop> {
   // Nothing lands until the rain's clock has started.
   claim if beat <= 0 { result.is_empty() }
 
   wind = @wind()
-  area = @span(wind.perpendicular()) * (@middle(1) - @middle(0))
+  area = @span(wind.perpendicular()) * @speed()
   count = if 0 < beat <= beats_to_cross {
     (area * drops_per_square_metre).to_int_clamped(0, 63)
   } else {
@@ -97,7 +100,7 @@ fn Storm.drop(self, beat: Int, seed: Int) -> Drop {
 fn Storm.steady_drops(self, beat: Int) -> List<Drop> {
   wind = @wind()
   width = @span(wind.perpendicular())
-  beats_apart = (lane_width / (@middle(1) - @middle(0))).to_int_clamped(1, beats_to_cross)
+  beats_apart = (lane_width / @speed()).to_int_clamped(1, beats_to_cross)
   var drops = List<Drop>()
   for lane in 0..=(width / lane_width).ceil().to_int_clamped() {
     seed = @seed - 2 - lane * 2

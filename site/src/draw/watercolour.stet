@@ -1,6 +1,6 @@
 // The wet paint. A grid of cells on the GPU catches the rain, dissolves the chalk and lets it run.
 import graphics as g
-import shading { Rgb, Vec2, mix, saturate, smoothstep, vec2 }
+import shading { Rgb, Rgba, Vec2, mix, saturate, smoothstep, vec2 }
 import ../camp { Camp }
 import ../milestones { Milestones }
 import ../sheet { Sheet, home_radius }
@@ -55,8 +55,9 @@ pub fn Watercolour.catch_up_with(edit self, camp: Camp, paper: Paper, edit chalk
     @beat += 1
     if camp.storm.is_wet(@beat) {
       chalk.show(camp.marks_by(@beat), paper)
-      wind = Wind { way: camp.storm.wind(), middle: camp.storm.middle(F32(@beat)) }
-      @soak(camp.storm.drops(@beat), wind, paper, chalk.wet)
+      storm = camp.storm
+      wind = Wind { way: storm.wind(), middle: storm.middle(F32(@beat)), speed: storm.speed() }
+      @soak(storm.drops(@beat), wind, paper, chalk.wet)
       @run()
       painted += 1
     }
@@ -83,15 +84,20 @@ fn Watercolour.soak(edit self, drops: [Drop], wind: Wind, paper: Paper, strokes:
     cell.catch_rain(amount(rain_at(at + (grain.gb() - 0.5) * 0.6, drops)))
     if cell.water == 0 { return }
 
-    // In a streak a stroke gives up more pigment, a little at a time, which makes an unbroken
-    // trail.
+    // In a streak the chalk dissolves a little at a time, which makes an unbroken trail. What goes
+    // first is blown farthest, so it gives the least pigment, and the trail fades toward its tip.
     (water, chalk, streak) = (F32(cell.water) / unit, strokes.sample(uv), wind.streak_at(at))
-    loose = paper.stain_at(at, chalk).loose + chalk.rgb() * (streak * 0.9)
-    rate = mix(min(7 + water * 40, 28), 1, saturate(streak * 2))
-    cell.dissolve(pigment(loose), u32(rate.to_int_clamped(1, 28)))
+    if cell.lifted < fully_lifted {
+      slowness = saturate(streak * 3)
+      strength = mix(1, F32(cell.lifted) / fully_lifted * 2, slowness)
+      loose = Source { at, chalk, streak, way: wind.way }.loose_colour(paper, strokes)
+      rate = mix(min(7 + water * 40, 28), 1, slowness)
+      cell.dissolve(pigment(loose * strength), u32(rate.to_int_clamped(1, 28)))
+    }
+
     cell.evaporate(amount(0.0012 + water * 0.016))
 
-    exposure = streak * (1 - chalk.a * 0.25) * smoothstep(0.3, 5, paper.sheet.depth_of(at))
+    exposure = streak * (1 - chalk.a * 0.25) * saturate((paper.sheet.depth_of(at) - 0.3) / 6)
     gust = wind.push_at(at, water) * exposure
     slope = Slope { at, water, per_metre, fibre: grain.g, wind: gust }
     cell.offer(Shares {
@@ -134,6 +140,29 @@ fn rain_at(at: Vec2, drops: [Drop]) -> F32 {
 
   depth
 }
+
+// A place that a trail may start from. `way` is where the wind blows.
+data Source { at: Vec2, chalk: Rgba, streak: F32, way: Vec2 }
+
+// All the colour that comes loose here. In a streak a stroke gives more, and the ground less.
+fn Source.loose_colour(self, paper: Paper, strokes: g.Texture) -> Rgb {
+  usual = paper.stain_at(@at, @chalk).loose
+  if @streak == 0 { return usual }
+
+  // Paint can't leave the sheet, so wherever the far edge would heap it up, there's less to blow.
+  room = smoothstep(-3, 4, paper.sheet.depth_of(@at + @way * 4))
+  blown =
+    usual * (1 - @streak * (1 - @chalk.a * room) * 0.5) + @chalk.rgb() * (@streak * room * 0.9)
+
+  // Little of a cool colour is blown onto a petal, which it would turn brown.
+  near = strokes.sample(paper.sheet.uv(@at + @way * 0.9))
+  far = strokes.sample(paper.sheet.uv(@at + @way * 2.2))
+  mud = saturate(blown.r * 6) * max(warmth_of(near), warmth_of(far))
+  blown * (1 - saturate(@streak * 1.5) * mud * 0.85)
+}
+
+// A warm stroke takes no red out of the light.
+fn warmth_of(chalk: Rgba) -> F32 { saturate(chalk.a - chalk.r * 2) }
 
 // What makes pigment leave one cell. `fibre` is how open the paper is there.
 data Slope { at: Vec2, water: F32, per_metre: F32, fibre: F32, wind: Vec2 }
