@@ -170,6 +170,13 @@ pub fn Camp.apply(edit self, deed: Deed) {
     old @is_packed() or @has_allowed_time_since(old self)
   }
 
+  // Asking calls no cart and interrupts nobody, and nothing else moves the ribbon.
+  claim if deed is :ask_for(_) {
+    identical(self, Camp { ..old self, ribbon: @ribbon, deeds: @deeds })
+  } else {
+    identical(@ribbon, old @ribbon)
+  }
+
   @deeds.get_or_insert(@ticks, []).push(deed)
   match deed {
     :send_cart(cargo, to) => @send_cart(cargo, to)
@@ -270,6 +277,14 @@ fn Camp.gather_carts(edit self, at: Vec2) {
 // Asking for the same piece again takes its ribbon off. A piece may have been picked up since the
 // viewer reached for it, and then nothing happens.
 fn Camp.ask_for(edit self, ribbon: Ribbon) {
+  claim if not old @yard.packing.is_standing(ribbon.id) {
+    identical(@ribbon, old @ribbon)
+  } else if (old @ribbon) is some(before) and before.id == ribbon.id {
+    @ribbon is none
+  } else {
+    identical(@ribbon, some(ribbon))
+  }
+
   if not @yard.packing.is_standing(ribbon.id) { return }
   @ribbon = if @ribbon?.id == ribbon.id { none } else { ribbon }
 }
@@ -304,6 +319,13 @@ fn Camp.sprinkle(edit self, at: Vec2) {
 }
 
 pub fn Camp.tick(edit self) {
+  // The ribbon stays until its piece is picked up, and none appears by itself.
+  claim if (old @ribbon) is some(ribbon) and @yard.packing.is_standing(ribbon.id) {
+    identical(@ribbon, old @ribbon)
+  } else {
+    @ribbon is none
+  }
+
   @ticks += 1
   (is_packed, way) = (@is_packed(), way_out(@yard.carts))
   for edit cart in @yard.carts {

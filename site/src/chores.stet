@@ -44,6 +44,18 @@ fn pole_chores(first: Size) -> List<Chore> {
 // comes first, once people have been sent for all that covers it. Any sooner, and the whole family
 // could end up waiting beside pieces that nobody is left to uncover.
 pub fn next_for(at: Vec2, chores: [Chore], pieces: [Piece], asked: Size?) -> Size {
+  claim if asked is none { result == next_in_turn(at, chores, pieces) }
+  claim if asked is some(id)
+      and are_for_the_yurt(chores, pieces)
+      and (any chore in chores { chore.takes_down() == id }) {
+    chores[result].takes_down() is some(next)
+      and if is_still_covered(pieces[id], chores, pieces) {
+        pieces[next].kind.layer < pieces[id].kind.layer
+      } else {
+        next == id
+      }
+  }
+
   id = asked else return next_in_turn(at, chores, pieces)
   own = chores.find_where(chore => chore.takes_down() == id)
     else return next_in_turn(at, chores, pieces)
@@ -51,8 +63,29 @@ pub fn next_for(at: Vec2, chores: [Chore], pieces: [Piece], asked: Size?) -> Siz
   covering + next_in_turn(at, chores[covering..], pieces)
 }
 
+// Each piece that they take down is one of these, and only poles are laid out.
+spec fn are_for_the_yurt(chores: [Chore], pieces: [Piece]) -> Bool {
+  every chore in chores {
+    match chore {
+      :carry(id) => id < pieces.size
+      :lay_out(id) => id < pieces.size and pieces[id].kind == :pole
+      else => true
+    }
+  }
+}
+
+// Nobody has yet been sent for something that has to come off first.
+spec fn is_still_covered(piece: Piece, chores: [Chore], pieces: [Piece]) -> Bool {
+  any chore in chores {
+    chore is :carry(id) | :lay_out(id) and pieces[id].kind.layer < piece.kind.layer
+  }
+}
+
 // That's the first, except that they pick the nearest of the next few poles.
 fn next_in_turn(at: Vec2, chores: [Chore], pieces: [Piece]) -> Size {
+  claim result == 0
+    or (result < chores.size and chores[0] is :lay_out(_) and chores[result] is :lay_out(_))
+
   var best = 0, least: F32 = 1000
   for k, chore in chores[..min(chores.size, 5)] {
     :lay_out(id) = chore else break
