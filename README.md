@@ -38,13 +38,15 @@ It's written in Stet, and needs a browser that has WebGPU.
 
 **The yurt comes apart in a sensible order** (packing.stet, camp.stet).
 - Proved: the yurt starts with every piece. No felt is taken while a rope is on, no pole, crown, door or lattice while a rope or a felt is, and the crown, door and lattice stay while any pole does. A piece counts as on the yurt until it has been pulled clear. No method of a Packing moves a piece except into or out of someone's hands, and moving one disturbs no other. Nothing that happens in a camp loses a piece, puts it back on the yurt, takes it off its cart or undoes a knot.
-- Only tested: whoever picks a piece up, lays it down, loads it or ties its cart is standing there, and each piece is pulled far enough before it counts as clear, since the proofs know nothing of distances. The family always finishes, wherever and however often the carts are sent, since a cart that's been chased for 8 seconds slows down until it's loaded. The poles come out evenly, but for any that are asked for, and while any of the wall stands the only way in is the door.
+- Only tested: whoever picks a piece up, lays it down, loads it or ties its cart is standing there, and each piece is pulled far enough before it counts as clear, since the proofs know nothing of distances. The family always finishes, wherever and however often the carts are sent, since a cart that's been chased for 8 seconds slows down until it's loaded. The poles come out evenly, unless the viewer asks for them in another order, and while any of the wall stands the only way in is the door.
 
-**The viewer can ask for one piece at a time.**
-- A tap asks for the piece that's seen under it, or else the nearest within half a metre, and doesn't call the carts. A cart comes first. A piece that's carried, on the grass or loaded can't be asked for.
-- The ribbon and the bar's words go when the piece is picked up.
-- The next grown-up to come free goes for it, by the usual trip. The yurt still comes apart in order, so whatever covers it is taken first.
-- Whatever is asked for, and however often, the family finishes. If nothing is, every trip is as it would have been.
+**The viewer can ask for one piece at a time** (camp.stet, chores.stet, hand.stet, draw/scene.stet).
+
+The yurt still comes apart in order, so a piece that's covered, such as the door, keeps its ribbon until all that has to go first is off. The family does just that work meanwhile, and leaves any poles on the grass for afterward. Nobody is called back from a trip, even if the ribbon is taken off. A piece can be asked for during the last look, which doesn't draw that out. The ribbon is tied where the piece was tapped, and counts as part of it.
+- Proved: there's at most one ribbon, on a piece that nobody has picked up. Asking for such a piece moves the ribbon there, or takes it off if it's there already, and otherwise it stays until that piece is picked up. Asking sends no cart, and takes nothing out of anyone's hands.
+- Proved: while the asked piece's chore is waiting, it's the one that's chosen next, unless nobody has been sent for something that covers it, and then such a chore is. This takes the list of chores on trust, and that the chosen one goes to the next grown-up to come free is only tested.
+- Only tested: whatever is asked for, and however often, the family finishes. If nothing is, every trip is as it was before pieces could be asked for, in three camps that are compared by a checksum of their marks.
+- Only tested: a tap, by mouse, finger or keys, asks for the piece that's seen under it, or else the nearest that's seen within half a metre. A cart comes first. A tap on a piece that's carried or on the grass calls the carts, and a drag or a pinch asks for nothing. The piece's trip and stroke are the usual ones. The ribbon, the bar, the pointer and the hint show what they should.
 
 **Every piece is loaded before the first drop** (packing.stet, camp.stet).
 - Proved: the rain's clock can't start until every piece is loaded and every cart is tied, and then it goes on whenever it's asked to. By that clock no drop lands before then, the storm's or the viewer's, and a touch that comes too early isn't kept for later. After the last knot, the storm can't be turned or a cart sent elsewhere.
@@ -61,7 +63,7 @@ It's written in Stet, and needs a browser that has WebGPU.
 **The viewer shapes the painting.** All of this is only tested.
 - A drag, a tap or the bar sends the carts where it says, and the keys can make the same taps and drags as a mouse. Each cart draws the routes of its own load toward it, and no others.
 - The bar names the carts' side if all three were last placed together, and otherwise says "scattered".
-- The rain comes from the side that's chosen, and leaves no dry speck. The cloud swells as it crosses. From any side, the paint's trails thin and fade as they go downwind, and don't pile up at the far edge. The flower stays legible, and the circle stays pale.
+- The rain comes from the side that's chosen, and leaves no dry speck. The cloud swells as it crosses. From any side, the paint's trails thin and fade as they go downwind, and don't pile up at the far edge or turn the petals brown. That fading is measured for storms from the south and the west. The flower stays legible, and the circle stays pale.
 - The family all leave by one side. The child and the dog scribble as they go, and the grown-ups walk clear of the loads.
 
 **A moment looks as it first did** (day.stet, camp.stet, draw/watercolour.stet).
@@ -79,10 +81,10 @@ The slider moves in whole seconds, but its far end is always now, even partway t
 
 Most of the claims are on a type, so they cover any method that's added to change it. They don't cover a plain function in the type's own file, a new method that returns a Cell as `run` does, or code that replaces a whole Cell, Camp or Day, as going back to a bookmark does.
 
-Nothing about the drawing is proved. app.tests looks in the picture for the yurt, the family, the carts, the strokes, the cloud and the wet paint, and reads the bar. dry_picture.tests and wet_picture.tests look more closely at the strokes and the finished painting. tall_picture.tests does so on a phone's tall sheet, and saving.tests reads the saved file back. timeline.tests and changing.tests compare saved files byte for byte. They sample the first camp's painting, and have only been run on a software GPU.
+Nothing about the drawing is proved. app.tests looks in the picture for the yurt, the family, the carts, the strokes, the cloud and the wet paint, and reads the bar. dry_picture.tests and wet_picture.tests look more closely at the strokes and the finished painting. tall_picture.tests does so on a phone's tall sheet, trails.tests looks at the wind's trails, asking.tests at the ribbon, and saving.tests reads the saved file back. timeline.tests and changing.tests compare saved files byte for byte. They mostly sample the first camp's painting, and have only been run on a software GPU.
 
 ## The code
 
-It's all in site/src. camp.stet plays one moving day, with no GPU: chores.stet and routes.stet plan the trips, worker.stet and play.stet walk them, parking.stet finds the carts their places, and storm.stet says where the drops land. day.stet adds the viewer, whose wishes come from pointers.stet and keys.stet, and app.stet is the page. To look back, a day starts from one of its bookmarks and retraces the viewer's deeds, and the wet paint starts from a copy of its cells. milestones.stet keeps both few. In draw/, start with picture.stet, which lays chalk.stet's dry strokes and watercolour.stet's wet paint on the paper, and then sketches the scene over them. There are no image files.
+It's all in site/src. camp.stet plays one moving day, with no GPU: chores.stet and routes.stet plan the trips, worker.stet and play.stet walk them, parking.stet finds the carts their places, and storm.stet says where the drops land. day.stet adds the viewer, whose wishes come from pointers.stet and keys.stet, and app.stet is the page. To look back, a day starts from one of its bookmarks and retraces the viewer's deeds, and the wet paint starts from a copy of its cells. milestones.stet keeps both few. In draw/, start with picture.stet, which lays chalk.stet's dry strokes and watercolour.stet's wet paint on the paper, and then sketches the scene over them. scene.stet also finds the piece under a tap, from those same shapes. There are no image files.
 
 The page uses Stet's look, icons, tooltips, dialog and extra/gestures. It leaves out extra/zoomable, which zooms markup, since the figures have to be drawn afresh at each scale and a drag may belong to a cart. It leaves out widgets/shortcuts, since the bar's controls can be reached by Tab, and the picture has to hear when a key is released. The slider is the browser's own, since widgets/range_slider has two thumbs. It leaves out extra/undo, which steps between whole copies, since a day has to be replayed between them.
