@@ -170,9 +170,10 @@ pub fn Camp.apply(edit self, deed: Deed) {
     old @is_packed() or @has_allowed_time_since(old self)
   }
 
-  // Asking calls no cart and interrupts nobody, and nothing else moves the ribbon.
-  claim if deed is :ask_for(_) {
-    identical(self, Camp { ..old self, ribbon: @ribbon, deeds: @deeds })
+  // Asking only moves the ribbon, so it calls no cart and interrupts nobody. No other deed moves
+  // it.
+  claim if deed is :ask_for(asked) {
+    identical(self, Camp { ..old self, ribbon: (old self).ribbon_after(asked), deeds: @deeds })
   } else {
     identical(@ribbon, old @ribbon)
   }
@@ -189,6 +190,12 @@ pub fn Camp.apply(edit self, deed: Deed) {
     :turn_storm(bearing) => @turn_storm(bearing)
     :sprinkle(at) => @sprinkle(at)
   }
+}
+
+spec fn Camp.ribbon_after(self, asked: Ribbon) -> Ribbon? {
+  pieces = @yard.packing.pieces
+  if asked.id >= pieces.size or pieces[asked.id].place != :standing { return @ribbon }
+  if @ribbon is some(tied) and tied.id == asked.id { none } else { asked }
 }
 
 // Lives one more tick just as it was lived on the way to `later`.
@@ -277,14 +284,6 @@ fn Camp.gather_carts(edit self, at: Vec2) {
 // Asking for the same piece again takes its ribbon off. A piece may have been picked up since the
 // viewer reached for it, and then nothing happens.
 fn Camp.ask_for(edit self, ribbon: Ribbon) {
-  claim if not old @yard.packing.is_standing(ribbon.id) {
-    identical(@ribbon, old @ribbon)
-  } else if (old @ribbon) is some(before) and before.id == ribbon.id {
-    @ribbon is none
-  } else {
-    identical(@ribbon, some(ribbon))
-  }
-
   if not @yard.packing.is_standing(ribbon.id) { return }
   @ribbon = if @ribbon?.id == ribbon.id { none } else { ribbon }
 }
