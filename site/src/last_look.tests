@@ -6,8 +6,8 @@ import ./report { Report }
 
 const second = 60
 
-// The last has nothing to do with the carts.
-type Means = bar | tap | mouse_hold | mouse_drag | finger_hold | finger_drag | storm
+// The last two have nothing to do with the carts.
+type Means = bar | tap | mouse_hold | mouse_drag | finger_hold | finger_drag | storm | ask
 
 // The viewer waits, and then acts for a while. Both are in twentieths of a second.
 data Act { after: u8, means: Means, lasting: u8 }
@@ -46,7 +46,8 @@ fn Watch.act(edit self, means: Means, ticks: Int) {
   from = pointer_at(cart.walker.at + vec2(cart.facing, -1), touch: touch)
   match means {
     :bar => grant(edit @day, [:gather_carts(:west)])
-    :tap => grant(edit @day, [:press(vec2(0.5, 0.5)), :lift(true)])
+    :tap => grant(edit @day, [:press(vec2(0.5, 0.2)), :lift(true)])
+    :ask => return grant(edit @day, [:press(vec2(0.5, 0.5)), :lift(true)])
     :storm => return grant(edit @day, [:bring_storm_from(:north_west)])
     else => {
       to = if means is :mouse_drag | :finger_drag {
@@ -82,7 +83,8 @@ test "left alone, the family is still looking at 14 seconds, and is at the ropes
   expect Report(day).doing == "Taking a last look" and Report(day).hint is not none
   expect day.camp.yard.packing.pieces.all(piece => piece.place == :standing)
   day.pass(2.0, 1)
-  expect Report(day).doing == "Unwinding the ropes" and Report(day).hint is none
+  expect Report(day).doing == "Unwinding the ropes"
+  expect Report(day).hint == "Tap a piece of the home to have it fetched sooner."
 }
 
 test "with the carts sent at 12 seconds, the family is still looking at 19, and has begun at 21" {
