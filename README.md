@@ -33,32 +33,33 @@ It's written in Stet, and needs a browser that has WebGPU.
 - Only tested: holding a cart does the same, by mouse, finger or keys. Nothing else draws the look out, except that it won't end under a finger that rests on a cart. Work begins as soon as it's over.
 
 **Waiting carts don't overlap** (parking.stet, camp.stet).
-- Proved: no two carts are ever bound for places where their outlines would overlap, and sending one leaves the others as they were. Each place is checked as it's chosen, and that a free one is always found is only tested.
-- Only tested: a cart stops at its place, and it fits its outline with its camel and its load. One that's sent to a taken place stops at about the nearest free one, and all three line up when they're called. They stay on the paper and clear of the yurt.
+- Proved: each place that a cart is sent to has passed a check for overlap with the other two carts' places. Sending one cart leaves the others as they were.
+- Only tested: that check is right for a cart as it's drawn, with its camel and its load, and a free place is always found. A cart stops at its place. One that's sent to a taken place stops at about the nearest free one, and all three line up when they're called. They stay on the paper and clear of the yurt.
 
 **The yurt comes apart in a sensible order** (packing.stet, camp.stet).
-- Proved: the yurt starts with every piece. No felt is taken while a rope is on, no pole, crown, door or lattice while a rope or a felt is, and the crown, door and lattice stay while any pole does. A piece counts as on the yurt until it has been pulled clear. No method of a Packing moves a piece except into or out of someone's hands, and moving one disturbs no other. Nothing that happens in a camp loses a piece, puts it back on the yurt, takes it off its cart or undoes a knot.
+- Proved: the yurt starts with every piece. No felt is taken while a rope is on, no pole, crown, door or lattice while a rope or a felt is, and the crown, door and lattice stay while any pole does. A piece counts as on the yurt until it has been pulled clear. A piece only moves by being picked up or put down, which disturbs no other. Nothing that happens in a camp loses a piece, puts it back on the yurt, takes it off its cart or undoes a knot.
 - Only tested: whoever picks a piece up, lays it down, loads it or ties its cart is standing there, and each piece is pulled far enough before it counts as clear, since the proofs know nothing of distances. The family always finishes, wherever and however often the carts are sent, since a cart that's been chased for 8 seconds slows down until it's loaded. The poles come out evenly, unless the viewer asks for them in another order, and while any of the wall stands the only way in is the door.
 
 **The viewer can ask for one piece at a time** (camp.stet, chores.stet, hand.stet, draw/scene.stet).
 
-The yurt still comes apart in order, so a piece that's covered, such as the door, keeps its ribbon until all that has to go first is off. The family does just that work meanwhile, and leaves any poles on the grass for afterward. Nobody is called back from a trip, even if the ribbon is taken off. A piece can be asked for during the last look, which doesn't draw that out. The ribbon is tied where the piece was tapped, and counts as part of it.
+The yurt still comes apart in order: ropes, roof flap, roof felts, wall felts, poles, crown, door, lattice, stove and chests, and then rugs. A piece keeps its ribbon until every piece of the earlier sorts is off, even if it's in plain sight, as the door is. The family does just that work meanwhile, and leaves any poles on the grass for afterward. Nobody is called back from a trip, even if the ribbon is taken off. A piece can be asked for during the last look, which doesn't draw that out. The ribbon is tied where the piece was tapped, and counts as part of it.
 - Proved: there's at most one ribbon, on a piece that nobody has picked up. Asking for such a piece moves the ribbon there, or takes it off if it's there already, and otherwise it stays until that piece is picked up. Asking sends no cart, and takes nothing out of anyone's hands.
-- Proved: while the asked piece's chore is waiting, it's the one that's chosen next, unless nobody has been sent for something that covers it, and then such a chore is. This takes the list of chores on trust, and that the chosen one goes to the next grown-up to come free is only tested.
+- Proved: the rule that picks the next job picks the piece that's asked for, if nobody has been sent for it yet. But while a piece of an earlier sort still needs someone, it picks one of those.
+- Only tested: the family uses that rule, with the ribbon's piece and a true list of the jobs that are left. The next grown-up to come free then goes for the piece that it picks.
 - Only tested: whatever is asked for, and however often, the family finishes. If nothing is, every trip is as it was before pieces could be asked for, in three camps that are compared by a checksum of their marks.
 - Only tested: a tap, by mouse, finger or keys, asks for the piece that's seen under it, or else the nearest that's seen within half a metre. A cart comes first. A tap on a piece that's carried or on the grass calls the carts, and a drag or a pinch asks for nothing. The piece's trip and stroke are the usual ones. The ribbon, the bar, the pointer and the hint show what they should.
 
 **Every piece is loaded before the first drop** (packing.stet, camp.stet).
-- Proved: the rain's clock can't start until every piece is loaded and every cart is tied, and then it goes on whenever it's asked to. By that clock no drop lands before then, the storm's or the viewer's, and a touch that comes too early isn't kept for later. After the last knot, the storm can't be turned or a cart sent elsewhere.
-- Only tested: the first drop follows within a second, and the page paints the drops by that clock.
+- Proved: no drop is due, the storm's or the viewer's, until every piece is loaded and every cart is tied. A touch that comes too early isn't kept for later. After the last knot, the storm can't be turned or a cart sent elsewhere.
+- Only tested: the rain does come, within a second of the last knot, and the page paints no drop before it's due.
 
 **Every stroke follows a journey that somebody made** (brush.stet, worker.stet, camp.stet).
 - Proved: a camp starts with no marks, and as it goes on none is ever changed or rubbed out. Each new one runs from where someone's own brush last touched to where they now stand. A grown-up's brush gives the pigment of a piece in their own hands, or dust if they have none.
 - Only tested: nobody jumps, nobody strays off the paper before the last knot, no journey goes unmarked, and a mark is kept in the pigment that it was given. Ropes make wide dark loops, felts broad cream sweeps, poles fine orange rays and the lattice a crosshatch. The picture has strokes where the marks are, and bare ground elsewhere.
 
 **Pigment runs only where rain has landed** (wet_paper.stet).
-- Proved: a cell of the paper starts with no loose pigment, and none of its methods dissolves its chalk or lets pigment in until it has been given rain. Pigment passes only between two cells that have both had rain, and what one loses the other gains, up to the most that a cell can hold. These are the methods that the GPU runs.
-- Only tested: the shaders that call them, since the proofs stop at a cell and the neighbours that it's given. They wet the paper under a drop, and leave the rest as it was. The paper's fibres fray a wet edge and the grid is smoothed for the screen, so that edge is good to about half a metre.
+- Proved: the paper is a grid of small cells, and until a cell has had rain, none of its chalk dissolves and no pigment runs into it. Pigment passes only between two cells that have both had rain, and what one loses the other gains, up to the most that a cell can hold. The GPU runs this same code.
+- Only tested: rain is given to just the cells under a drop, each cell trades with its real neighbours, and the picture shows what the cells hold. The paper's fibres fray a wet edge and the grid is smoothed for the screen, so that edge is good to about half a metre.
 
 **The viewer shapes the painting.** All of this is only tested.
 - A drag, a tap or the bar sends the carts where it says, and the keys can make the same taps and drags as a mouse. Each cart draws the routes of its own load toward it, and no others.
@@ -74,14 +75,17 @@ The slider moves in whole seconds, but its far end is always now, even partway t
 - Only tested: the clock stops and starts as it should, and the slider and its buttons fit a phone.
 
 **What the viewer makes isn't lost** (storm.stet, day.stet, app.stet).
-- Proved: within a day, nothing that the viewer does and no time that passes shortens it, or removes a mark or a drop that they added, except for `Day.change`. The page's `move_on` and `cut_short` are only called after a yes. That nothing else leads to a new camp or a change is only tested.
+- Proved: no tap, drag, move of the slider or passing time shortens the day, rubs out a mark or removes one of the viewer's drops. "Next camp", "Change it from here" and "Rain again" do discard work, and they only go ahead after a yes.
+- Only tested: nothing but those three buttons starts a new camp or cuts the day short.
 - Only tested: each touch becomes a drop and lands, and a pinch changes nothing but the view.
 - Only tested: Save gives the whole sheet at the moment that's shown, in its own shape and at least as sharp as the window would show it, and changes neither the painting nor the view. It waits while the picture is blank or half repainted.
 - Only tested: once work has begun, the browser is told to ask before the page is reloaded, closed or left, unless the picture was saved after the rain had passed, with every drop landed, and there's been no new drop or change since. That goes by the latest moment, and a save that's made while looking back counts neither way. The tests leave by reloading.
 
-Most of the claims are on a type, so they cover any method that's added to change it. They don't cover a plain function in the type's own file, a new method that returns a Cell as `run` does, or code that replaces a whole Cell, Camp or Day, as going back to a bookmark does.
+**What the proofs leave out.** They're about a day that goes forward. "Change it from here" and "Rain again" put an earlier moment in its place, and so do undo work and rub out marks. Nothing is proved about how the mouse, fingers and keys become taps and drags, about the words in the bar, or about the drawing.
 
-Nothing about the drawing is proved. app.tests looks in the picture for the yurt, the family, the carts, the strokes, the cloud and the wet paint, and reads the bar. dry_picture.tests and wet_picture.tests look more closely at the strokes and the finished painting. tall_picture.tests does so on a phone's tall sheet, trails.tests looks at the wind's trails, asking.tests at the ribbon, and saving.tests reads the saved file back. timeline.tests and changing.tests compare saved files byte for byte. They mostly sample the first camp's painting, and have only been run on a software GPU.
+For whoever changes the code: most of the claims are on a type, so they cover any method that's added to change it. They don't cover a plain function in the type's own file, a new method that returns a Cell as `run` does, or code that replaces a whole Cell, Camp or Day.
+
+To test the drawing, app.tests looks in the picture for the yurt, the family, the carts, the strokes, the cloud and the wet paint, and reads the bar. dry_picture.tests and wet_picture.tests look more closely at the strokes and the finished painting. tall_picture.tests does so on a phone's tall sheet, trails.tests looks at the wind's trails, asking.tests at the ribbon, and saving.tests reads the saved file back. timeline.tests and changing.tests compare saved files byte for byte. They mostly sample the first camp's painting, and have only been run on a software GPU.
 
 ## The code
 
