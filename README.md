@@ -78,6 +78,7 @@ The slider moves in whole seconds, but its far end is always now, even partway t
 - Proved: no tap, drag, move of the slider or passing time shortens the day, rubs out a mark or removes one of the viewer's drops. "Next camp", "Change it from here" and "Rain again" do discard work, and they only go ahead after a yes.
 - Only tested: nothing but those three buttons starts a new camp or cuts the day short.
 - Only tested: each touch becomes a drop and lands, and a pinch changes nothing but the view.
+- Only tested: a double click or double tap on an answer does just what a single one does. For half a second after it, a press within 100 pixels of it does nothing.
 - Only tested: Save gives the whole sheet at the moment that's shown, in its own shape and at least as sharp as the window would show it, and changes neither the painting nor the view. It waits while the picture is blank or half repainted.
 - Only tested: once work has begun, the browser is told to ask before the page is reloaded, closed or left, unless the picture was saved after the rain had passed, with every drop landed, and there's been no new drop or change since. That goes by the latest moment, and a save that's made while looking back counts neither way. The tests leave by reloading.
 

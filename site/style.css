@@ -22,6 +22,9 @@ canvas { position: absolute; inset: 0; width: 100%; height: 100%; }
 #keys { inset: 0.25rem 0 auto; }
 .stage:not(:focus-visible) :is(.ring, #keys) { display: none; }
 
+/* The two halves of a double tap may land as far as 100 pixels apart. */
+.shield { position: fixed; width: 200px; height: 200px; translate: -50% -50%; touch-action: none; }
+
 /* The bar's height mustn't depend on what it says, or the picture above it would jump. */
 footer { display: grid; grid-template-columns: minmax(0, 1fr) auto auto; align-items: center; gap: 0 24px; height: 100px; padding: 0 20px 4px; }
 footer > * { margin: 0; }

@@ -8,6 +8,7 @@ import widgets/tooltips
 import ./controls { Bar }
 import ./day { Change, Day, Wish }
 import ./draw/picture { Picture, sharpness_for }
+import ./questions { Questions }
 import ./report { Finished, Report, as_time }
 import ./stage { Stage }
 import ./timeline { Timeline }
@@ -225,7 +226,7 @@ view Page() {
         on.change={await ask_to_change(value)}
       />
     </Bar>
-    <dialog.ConfirmDialog/>
+    <Questions/>
     <tooltips.Tooltips/>
   </main>
 }
