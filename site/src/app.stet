@@ -57,6 +57,8 @@ fn play(canvas: HTMLCanvasElement) {
   loop {
     now = await Window.next_frame()
     if @has_gpu != true {
+      // The picture can't be touched meanwhile, but a press that began before still ends.
+      if @wishes.any(wish => wish is :lift(_)) { day.grant(:lift(false), aspect_of(canvas)) }
       @wishes.retain(wish => wish is :look_at(_))
       continue
     }

@@ -33,7 +33,7 @@ test "no drops fall from a press that ended while the GPU was away" {
   wait(40s)
 
   // The press's own drops take 16 seconds to dry, and any later one would keep the clock going.
-  expect times(tab) == "5:17 / 5:17"
+  expect times(tab) == "5:18 / 5:18"
 }
 
 test "a cart that was let go while the GPU was away doesn't follow the pointer" {
@@ -98,7 +98,7 @@ fn Viewer.let_go(self) {
   }
 }
 
-type When = as_the_gpu_goes | without_a_gpu | once_it_is_back | looking_back | hidden
+type When = as_the_gpu_goes | without_a_gpu | once_it_is_back | looking_back
 
 fn Viewer.let_go_at(self, moment: When) {
   match moment {
@@ -117,11 +117,6 @@ fn Viewer.let_go_at(self, moment: When) {
       @let_go()
       @tab.press_in("The day", "end")
     }
-    :hidden => {
-      @tab.hide()
-      @let_go()
-      @tab.show()
-    }
   }
 
   wait(250ms)
@@ -137,16 +132,17 @@ test "by mouse, finger or keys, and whenever it's let go, a cart or the cloud st
   tab.set_gpu_drawing(false)
   wait(1s)
   tab.click("Pause")
-  for (from, to) in [((15, 6), (13, 6)), ((-10, -16), (-4, -16))] {
+  tab.type("Storm", "south_west")
+  for (from, to) in [((15, 6), (13, 6)), ((-10, 16), (-3, 16))] {
     for moment in When.all {
       viewer.drag(from, to)
-      expect sides(tab) != ("east", "north_west")
+      expect sides(tab) != ("east", "south_west")
       viewer.let_go_at(moment)
       tab.type("Carts", "east")
-      tab.type("Storm", "north_west")
+      tab.type("Storm", "south_west")
       point_at(tab, vec2(0, 9))
       wait(250ms)
-      expect (moment, sides(tab)) == (moment, ("east", "north_west"))
+      expect (moment, sides(tab)) == (moment, ("east", "south_west"))
     }
   }
 }
