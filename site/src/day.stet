@@ -16,10 +16,11 @@ const skipping_pace = 100
 const ticks_between_bookmarks = 5 * ticks_per_second
 const most_bookmarks = 64
 
-// A pointer's place runs from (0, 0) to (1, 1) across the canvas. A finger rests before it presses.
-// To look at the last whole second that has been reached is to come back to now.
+// A pointer's place runs from (0, 0) to (1, 1) across the canvas. A finger presses in two steps: it
+// rests, and later takes hold. To look at the last whole second that has been reached is to come back to now.
 pub type Wish =
   | rest(Vec2)
+  | take_hold
   | press(Vec2)
   | point(Vec2)
   | lift(is_tap: Bool)
@@ -82,6 +83,7 @@ pub fn Day.grant(edit self, wish: Wish, aspect: F32) {
     :look_at(second) => @look_at(second)
     _ if @is_looking_back() => {}
     :rest(uv) => @hand.rest(camera.top_left + camera.size * uv, @camp)
+    :take_hold => @hand.take_hold(edit @camp)
     :press(uv) => @hand.press(camera.top_left + camera.size * uv, edit @camp)
     :point(uv) => @hand.move_to(camera.top_left + camera.size * uv, edit @camp)
     :lift(is_tap) => @hand.lift(is_tap, edit @camp)

@@ -8,13 +8,16 @@ import ./sheet { bearing_of }
 
 pub type Grip = cart(Cargo) | cloud | piece(Ribbon) | ground | rain
 
+// Where a hand came down, and what was there at that moment.
+data Landing { at: Vec2, on: Grip, offset: Vec2 }
+
 // `offset` is from the hand to the cart that it holds, so that the cart doesn't jump when it's
-// taken. `is_resting_on_a_cart` is for a finger that has landed there, but has yet to press.
+// taken. `landing` is for a finger that rests, and has yet to take hold.
 pub type Hand {
   at: Vec2 = Vec2.zero(),
   pub readonly grip: Grip? = none,
   offset: Vec2 = Vec2.zero(),
-  is_resting_on_a_cart: Bool = false,
+  landing: Landing? = none,
 }
 
 pub fn Hand.new() -> Hand { Hand {} }
@@ -38,14 +41,21 @@ fn Hand.reach_to(self, cart: Cart) -> F32 {
 
 pub fn Hand.rest(edit self, at: Vec2, camp: Camp) {
   @at = at
-  @is_resting_on_a_cart = @over(camp) is :cart(_)
+  on = @over(camp)
+  offset = if on is :cart(cargo) { camp.yard.cart(cargo).walker.at - at } else { Vec2.zero() }
+  @landing = Landing { at, on, offset }
+}
+
+// It takes what it landed on, wherever that has gone since.
+pub fn Hand.take_hold(edit self, edit camp: Camp) {
+  landing = @landing.take() else return
+  (@at, @grip, @offset) = (landing.at, landing.on, landing.offset)
+  if @grip == :rain { camp.apply(:sprinkle(@at)) }
 }
 
 pub fn Hand.press(edit self, at: Vec2, edit camp: Camp) {
-  (@at, @is_resting_on_a_cart) = (at, false)
-  @grip = @over(camp)
-  if @grip is some(:cart(cargo)) { @offset = camp.yard.cart(cargo).walker.at - at }
-  if @grip == :rain { camp.apply(:sprinkle(at)) }
+  @rest(at, camp)
+  @take_hold(edit camp)
 }
 
 pub fn Hand.move_to(edit self, at: Vec2, edit camp: Camp) {
@@ -57,7 +67,7 @@ pub fn Hand.move_to(edit self, at: Vec2, edit camp: Camp) {
 // What the hand does before each tick, just by staying down.
 pub fn Hand.hold(self, edit camp: Camp) {
   if camp.is_looking() and @grip is some(:cart(_)) { camp.apply(:hold_a_cart) }
-  if camp.is_looking() and @is_resting_on_a_cart { camp.apply(:rest_on_a_cart) }
+  if camp.is_looking() and @landing?.on is some(:cart(_)) { camp.apply(:rest_on_a_cart) }
 
   // Drops keep falling, one on each beat.
   if @grip == :rain and not camp.storm.sprinkles.has(camp.beat() + 1) { camp.apply(:sprinkle(@at)) }
@@ -67,5 +77,5 @@ pub fn Hand.lift(edit self, is_tap: Bool, edit camp: Camp) {
   if is_tap and @grip == :ground { camp.apply(:gather_carts(@at)) }
   if is_tap and @grip is some(:piece(ribbon)) { camp.apply(:ask_for(ribbon)) }
   if @grip is some(:cart(_)) { camp.apply(:hold_a_cart) }
-  (@grip, @is_resting_on_a_cart) = (none, false)
+  (@grip, @landing) = (none, none)
 }

@@ -4,36 +4,29 @@ import extra/gestures
 import ./day { Wish }
 import ./lens { Slide }
 
-// A finger may be the first of a pinch, so it doesn't press until it has tapped or dragged. Till
-// then, `resting_at` is where it landed.
-pub type Pointers { down: gestures.Pointers, resting_at: Vec2? = none }
+// A finger may be the first of a pinch, so it only rests until it has tapped or dragged.
+pub type Pointers { down: gestures.Pointers }
 
 pub fn Pointers.new() -> Pointers { Pointers { down: gestures.Pointers() } }
 
 pub fn Pointers.press(edit self, event: PointerEvent) -> List<Wish> {
   if event.button != 0 { return [] }
   @down.press(event)
-  @resting_at = none
 
   // A second finger begins a pinch, so the first lets go of whatever it held.
   if @down.count() > 1 { return [:lift(false)] }
   at = share_of(event, event.x, event.y)
-  @resting_at = at
-  if event.touch { [:rest(at)] } else { @take_hold() }
-}
-
-fn Pointers.take_hold(edit self) -> List<Wish> {
-  if @resting_at.take() is some(at) { [:press(at)] } else { [] }
+  if event.touch { [:rest(at)] } else { [:press(at)] }
 }
 
 pub fn Pointers.move(edit self, event: PointerEvent) -> List<Wish> {
   point = Wish.point(share_of(event, event.x, event.y))
   motion = @down.move(event) else return [point]
-  @take_hold() + [slide_of(motion, event), point]
+  [:take_hold, slide_of(motion, event), point]
 }
 
 pub fn Pointers.lift(edit self, event: PointerEvent) -> List<Wish> {
-  if @down.lift(event) { @take_hold() + [:lift(true)] } else { [:lift(false)] }
+  if @down.lift(event) { [:take_hold, :lift(true)] } else { [:lift(false)] }
 }
 
 pub fn Pointers.cancel(edit self, event: PointerEvent) -> List<Wish> {
