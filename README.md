@@ -78,6 +78,7 @@ The slider moves in whole seconds, but its far end is always now, even partway t
 
 **What the viewer makes isn't lost** (storm.stet, day.stet, app.stet).
 - Proved: no tap, drag, move of the slider or passing time shortens the day, rubs out a mark or removes one of the viewer's drops. "Next camp", "Change it from here" and "Rain again" do discard work, and they only go ahead after a yes.
+- Proved: once the hand has let go, it changes nothing in the camp, by moving or by waiting, until it comes down again. That the page tells it of each letting go is only tested.
 - Only tested: nothing but those three buttons starts a new camp or cuts the day short.
 - Only tested: each touch becomes a drop and lands, and a pinch changes nothing but the view.
 - Only tested: a double click or double tap on an answer does just what a single one does. For half a second after it, a press within 100 pixels of it does nothing.

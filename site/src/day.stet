@@ -17,7 +17,8 @@ const ticks_between_bookmarks = 5 * ticks_per_second
 const most_bookmarks = 64
 
 // A pointer's place runs from (0, 0) to (1, 1) across the canvas. A finger presses in two steps: it
-// rests, and later takes hold. To look at the last whole second that has been reached is to come back to now.
+// rests, and later takes hold. To look at the last whole second that has been reached is to come
+// back to now.
 pub type Wish =
   | rest(Vec2)
   | take_hold

@@ -22,6 +22,13 @@ pub type Hand {
 
 pub fn Hand.new() -> Hand { Hand {} }
 
+spec fn Hand.is_up(self) -> Bool { @grip is none and @landing is none }
+
+// A hand that has let go does nothing to the camp, until it comes down again.
+spec fn Hand.has_stayed_up(self, camp: Camp, earlier_camp: Camp) -> Bool {
+  @is_up() and identical(camp, earlier_camp)
+}
+
 // What a press would take hold of.
 pub fn Hand.over(self, camp: Camp) -> Grip {
   if camp.is_packed() { return :rain }
@@ -48,6 +55,8 @@ pub fn Hand.rest(edit self, at: Vec2, camp: Camp) {
 
 // It takes what it landed on, wherever that has gone since.
 pub fn Hand.take_hold(edit self, edit camp: Camp) {
+  claim if old @is_up() { @has_stayed_up(camp, old camp) }
+
   landing = @landing.take() else return
   (@at, @grip, @offset) = (landing.at, landing.on, landing.offset)
   if @grip == :rain { camp.apply(:sprinkle(@at)) }
@@ -59,6 +68,8 @@ pub fn Hand.press(edit self, at: Vec2, edit camp: Camp) {
 }
 
 pub fn Hand.move_to(edit self, at: Vec2, edit camp: Camp) {
+  claim if old @is_up() { @has_stayed_up(camp, old camp) }
+
   @at = at
   if @grip is some(:cart(cargo)) { camp.apply(:send_cart(cargo, at + @offset)) }
   if @grip == :cloud { camp.apply(:turn_storm(bearing_of(at))) }
@@ -66,6 +77,8 @@ pub fn Hand.move_to(edit self, at: Vec2, edit camp: Camp) {
 
 // What the hand does before each tick, just by staying down.
 pub fn Hand.hold(self, edit camp: Camp) {
+  claim if @is_up() { @has_stayed_up(camp, old camp) }
+
   if camp.is_looking() and @grip is some(:cart(_)) { camp.apply(:hold_a_cart) }
   if camp.is_looking() and @landing?.on is some(:cart(_)) { camp.apply(:rest_on_a_cart) }
 
@@ -74,6 +87,9 @@ pub fn Hand.hold(self, edit camp: Camp) {
 }
 
 pub fn Hand.lift(edit self, is_tap: Bool, edit camp: Camp) {
+  claim @is_up()
+  claim if old @is_up() { @has_stayed_up(camp, old camp) }
+
   if is_tap and @grip == :ground { camp.apply(:gather_carts(@at)) }
   if is_tap and @grip is some(:piece(ribbon)) { camp.apply(:ask_for(ribbon)) }
   if @grip is some(:cart(_)) { camp.apply(:hold_a_cart) }
