@@ -12,8 +12,9 @@ pub fn open_steppe(pixel_ratio: F64 = 1.0) -> BrowserTab { open_window(576, 570,
 // The canvas is 390 by 660, so the sheet is 30 by about 51 metres, at 13 pixels to the metre.
 pub fn open_phone() -> BrowserTab { open_window(390, 870, 1.0) }
 
-pub fn open_window(width: Int, height: Int, pixel_ratio: F64) -> BrowserTab {
+pub fn open_window(width: Int, height: Int, pixel_ratio: F64, has_touch_screen: Bool = false) -> BrowserTab {
   tab = open_blank_tab()
+  if has_touch_screen { tab.add_touch_screen() }
   tab.add_gpu()
   tab.resize(width, height, pixel_ratio: pixel_ratio)
   tab.set_frame_rate(4)

@@ -1,0 +1,60 @@
+// Measures the bar in windows of many sizes, with and without a touch screen.
+import shading { Vec2, vec2 }
+import test_tabs { BoundingBox, BrowserTab, becomes_true, css, wait }
+import ./day { Day }
+import ./looking { Sight, open_window, skip_to_the_rain }
+
+with test_tabs
+
+// The day is played in the smallest window, where it's quickest.
+const smallest: (Int, Int) = (320, 568)
+const windows: [(Int, Int)] = [smallest, (390, 800), (1101, 800), (1180, 820)]
+
+// Returns the picture's box in each window.
+fn expect_a_whole_bar(tab: BrowserTab) -> List<BoundingBox> {
+  pictures = windows.map(((width, height)) => {
+    tab.resize(width, height)
+    picture = tab.bounding_box(css("canvas"))
+    boxes = tab.bounding_boxes(css("footer :is(button, select, input, .time, h1, p:not(:empty))"))
+    outside = boxes.filter(box => {
+      box.x < 0.0
+        or box.x + box.width > F64(width)
+        or box.y < picture.height
+        or box.y + box.height > F64(height)
+    })
+
+    overlapping = boxes.filter(box => boxes.count(other => other.overlaps(box)) > 1)
+    is_cut_off = tab.overflows_horizontally(css("footer, footer :is(div, h1, p, label, button)"))
+    expect (width, outside, overlapping, is_cut_off) == (width, [], [], false)
+
+    // A select that's squeezed cuts its words short without overflowing.
+    expect boxes.size >= 15 and tab.bounding_box("Storm").width >= 96.0
+    picture
+  })
+
+  tab.resize(smallest.0, smallest.1)
+  pictures
+}
+
+fn ask_for(tab: BrowserTab, at: Vec2, name: Str) {
+  box = tab.bounding_box(css("canvas"))
+  (x, y) = Sight(tab, Day(F32(box.width / box.height)).camp.sheet.size).pixel_of(at)
+  tab.finger_down(css("canvas"), x, y)
+  tab.finger_up()
+  wait(250ms)
+  expect tab.is_visible("Asked for: {name}")
+}
+
+test "all day, every control and word is whole and in sight, and the picture keeps its size" {
+  set_time_limit(10m)
+  tab = open_window(smallest.0, smallest.1, 1.0, has_touch_screen: each(true, false))
+  tab.set_gpu_drawing(false)
+  pictures = expect_a_whole_bar(tab)
+  ask_for(tab, vec2(-1.6, -3.6), "a roof felt")
+  expect expect_a_whole_bar(tab) == pictures
+
+  skip_to_the_rain(tab)
+  tab.click("8×")
+  expect becomes_true(10s, () => tab.is_visible("The rain has passed"))
+  expect expect_a_whole_bar(tab) == pictures
+}
