@@ -25,12 +25,15 @@ canvas { position: absolute; inset: 0; width: 100%; height: 100%; }
 /* The two halves of a double tap may land as far as 100 pixels apart. */
 .shield { position: fixed; width: 200px; height: 200px; translate: -50% -50%; touch-action: none; }
 
-/* The bar's height mustn't depend on what it says, or the picture above it would jump. */
-footer { display: grid; grid-template-columns: minmax(0, 1fr) auto auto; align-items: center; gap: 0 24px; height: 100px; padding: 0 20px 4px; }
+/* The bar's height mustn't depend on what it says, or the picture above it would jump. Each of its
+   layouts has one height for a mouse, and one for a touch screen, whose controls are taller. */
+footer { display: grid; grid-template-columns: minmax(0, 1fr) auto auto; align-items: center; gap: 0 24px; height: 100px; padding: 0 20px 4px; font-size: min(14px, 4.2vw); }
 footer > * { margin: 0; }
 footer .row { flex-wrap: nowrap; }
-footer label { display: flex; align-items: center; gap: 6px; margin: 0; font-weight: normal; }
-footer select { width: auto; background-color: transparent; }
+footer label { display: flex; align-items: center; gap: 6px; margin: 0; font-size: inherit; font-weight: normal; }
+footer button { font-size: inherit; }
+.timeline button, .onward { flex-shrink: 1; min-width: min-content; padding-block: 0; line-height: 1; white-space: normal; }
+footer select { flex: none; width: auto; font-size: 14px; background-color: transparent; }
 footer .onward { min-width: 9.5em; border: 1px solid var(--input); }
 footer button:not(.primary, [aria-pressed=true], :hover) { background-color: transparent; }
 
@@ -45,25 +48,43 @@ footer button:not(.primary, [aria-pressed=true], :hover) { background-color: tra
 .marks { position: absolute; inset: 0 8px; pointer-events: none; }
 .knot { position: absolute; top: 19px; translate: -100%; padding: 2px 3px 0; border-right: 2px solid; color: var(--primary-text); font-size: 0.75rem; font-style: italic; line-height: 1; }
 
-h1, hgroup p { margin: 0; overflow: hidden; white-space: nowrap; text-overflow: ellipsis; }
-h1 { font-size: 1.15rem; font-weight: normal; }
-h1 small { font-size: 0.8rem; font-style: italic; color: var(--primary-text); }
+hgroup { display: flex; flex-wrap: wrap; align-content: center; gap: 0 12px; }
+hgroup > * { margin: 0; white-space: nowrap; }
+hgroup p { font-size: inherit; line-height: 17px; }
+h1 { width: 100%; font-size: 1.15rem; font-weight: normal; line-height: 20px; }
+h1 small { font-size: 0.8rem; font-style: italic; line-height: 1; color: var(--primary-text); }
 .count::before { content: " · "; }
-hgroup { display: grid; grid-template-columns: minmax(0, max-content) minmax(max-content, 1fr); column-gap: 12px; }
-h1 { grid-column: 1 / -1; }
 hgroup .asked { color: var(--ribbon); }
+
+@media (pointer: coarse) {
+  footer { height: 108px; }
+
+  /* Some phones zoom the page for a field whose words are any smaller. */
+  footer select { font-size: 16px; }
+}
 
 @media (max-width: 1100px) {
   footer { grid-template-columns: auto auto; justify-content: space-between; height: 140px; }
   hgroup { grid-column: 1 / -1; }
 }
 
-@media (max-width: 760px) {
-  footer { grid-template-columns: minmax(0, 1fr); height: 210px; padding-inline: 10px; }
-  .timeline, hgroup { grid-template-columns: minmax(0, 1fr); }
-  hgroup { grid-template-rows: auto 17px 17px; }
-  hgroup p { line-height: 17px; }
-  footer .row { justify-content: space-between; gap: 4px; }
-  footer .onward { min-width: 0; }
-  footer button { padding-inline: 9px; }
+@media (max-width: 820px) {
+  footer { column-gap: 8px; padding-inline: min(10px, 2vw); }
+  footer .row { gap: 4px; }
+  footer .onward { min-width: min-content; }
+  footer button:not(.icon) { padding-inline: 9px; }
+  footer label { gap: 4px; }
+  footer select { padding-inline: 5px 24px; }
+}
+
+/* A phone on its side keeps the layout above, since it has no height to spare. */
+@media (max-width: 639px), (max-width: 760px) and (not (pointer: coarse)) {
+  footer { grid-template-columns: minmax(0, 1fr); height: 210px; }
+  .timeline { grid-template-columns: minmax(0, 1fr); }
+  hgroup p { width: 100%; height: 17px; }
+  footer .row { justify-content: space-between; }
+}
+
+@media (max-width: 639px) and (pointer: coarse) {
+  footer { height: 240px; }
 }

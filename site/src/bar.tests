@@ -22,6 +22,8 @@ const windows: List<(Int, Int)> = [
 
 // Returns the picture's box in each window.
 fn expect_a_whole_bar(tab: BrowserTab) -> List<BoundingBox> {
+  tab.resize(620, 560)
+  roomy = tab.bounding_box("Storm").width
   pictures = windows.map(((width, height)) => {
     tab.resize(width, height)
     picture = tab.bounding_box(css("canvas"))
@@ -38,7 +40,7 @@ fn expect_a_whole_bar(tab: BrowserTab) -> List<BoundingBox> {
     expect (width, outside, overlapping, is_cut_off) == (width, [], [], false)
 
     // A select that's squeezed cuts its words short without overflowing.
-    expect boxes.size >= 15 and tab.bounding_box("Storm").width >= 96.0
+    expect boxes.size >= 15 and tab.bounding_box("Storm").width >= roomy
     picture
   })
 
