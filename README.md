@@ -66,6 +66,7 @@ The yurt still comes apart in order: ropes, roof flap, roof felts, wall felts, p
 - A finger takes what it landed on, as a mouse does, even if that has moved on before the finger lifts or drags.
 - A press ends when it's let go, by mouse, finger or keys. If the GPU is away then, it ends without a tap.
 - Every control and word of the bar is whole and in sight, from 320 pixels wide upward, with or without a touch screen, and the picture keeps its size as the words change. That's measured in one typeface.
+- Hints are in the bar, so none hides any of the picture. A narrow window gets shorter ones. The keyboard's hint gives way to the words about what's asked for, if there's no room for both.
 - The bar names the carts' side if all three were last placed together, and otherwise says "scattered".
 - The rain comes from the side that's chosen, and leaves no dry speck. The cloud swells as it crosses. From any side, the paint's trails thin and fade as they go downwind, and don't pile up at the far edge or turn the petals brown. That fading is measured for storms from the south and the west. The flower stays legible, and the circle stays pale.
 - The family all leave by one side. The child and the dog scribble as they go, and the grown-ups walk clear of the loads.

@@ -8,6 +8,7 @@ import widgets/tooltips
 import ./controls { Bar }
 import ./day { Change, Day, Wish }
 import ./draw/picture { Picture, sharpness_for }
+import ./hints { HintLine, waiting_for_the_gpu }
 import ./questions { Questions }
 import ./report { Finished, Report, as_time }
 import ./stage { Stage }
@@ -204,15 +205,6 @@ view Page() {
         aria-label="A family takes down their yurt, seen from high above the steppe. Each trip leaves a stroke of colour, until rain turns them all into a watercolour."
         on.mount={await play(element)}
       ></canvas>
-      if @has_gpu != true and @gpus_lost > 0 {
-        <p class="hint" role="alert">
-          "Waiting for the GPU. Your painting will come back with it."
-        </p>
-      } else if @has_gpu == false {
-        <p class="hint" role="alert">"This page needs WebGPU."</p>
-      } else if @report.hint is some(hint) {
-        <p class="hint">{hint}</p>
-      }
     </Stage>
     <Bar
       report={@report}
@@ -222,6 +214,15 @@ view Page() {
       on.save={@is_save_wanted = true}
       on.move_on={await ask_to_move_on()}
     >
+      <div class="hints">
+        if @has_gpu != true and @gpus_lost > 0 {
+          <HintLine hint={waiting_for_the_gpu} role="alert"/>
+        } else if @has_gpu == false {
+          <p class="hint" role="alert">"This page needs WebGPU."</p>
+        } else if @report.hint is some(hint) {
+          <HintLine hint={hint}/>
+        }
+      </div>
       <Timeline
         report={@report}
         on.look_at={look_at(value)}

@@ -2,6 +2,7 @@
 import icons { Icon }
 import ./compass { Compass }
 import ./day { Wish }
+import ./hints { HintLine, how_to_use_the_keys }
 import ./report { Report }
 
 const paces = [1, 3, 8]
@@ -28,6 +29,7 @@ pub view Bar(
       <p class="asked" aria-live="polite">
         if report.asked_for is some(piece) { "Asked for: {piece}" }
       </p>
+      <HintLine hint={how_to_use_the_keys} id="keys"/>
     </hgroup>
     <div class="row">
       <Side

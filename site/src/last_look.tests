@@ -84,7 +84,7 @@ test "left alone, the family is still looking at 14 seconds, and is at the ropes
   expect day.camp.yard.packing.pieces.all(piece => piece.place == :standing)
   day.pass(2.0, 1)
   expect Report(day).doing == "Unwinding the ropes"
-  expect Report(day).hint == "Tap a piece of the home to have it fetched sooner."
+  expect Report(day).hint?.words == "Tap a piece of the home to have it fetched sooner."
 }
 
 test "with the carts sent at 12 seconds, the family is still looking at 19, and has begun at 21" {

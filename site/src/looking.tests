@@ -12,7 +12,12 @@ pub fn open_steppe(pixel_ratio: F64 = 1.0) -> BrowserTab { open_window(576, 570,
 // The canvas is 390 by 660, so the sheet is 30 by about 51 metres, at 13 pixels to the metre.
 pub fn open_phone() -> BrowserTab { open_window(390, 870, 1.0) }
 
-pub fn open_window(width: Int, height: Int, pixel_ratio: F64, has_touch_screen: Bool = false) -> BrowserTab {
+pub fn open_window(
+  width: Int,
+  height: Int,
+  pixel_ratio: F64,
+  has_touch_screen: Bool = false,
+) -> BrowserTab {
   tab = open_blank_tab()
   if has_touch_screen { tab.add_touch_screen() }
   tab.add_gpu()

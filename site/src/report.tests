@@ -145,7 +145,7 @@ test "for ten seconds after work begins, a hint tells of tapping a piece" {
   day.grant(:gather_carts(:west), 1.6)
   for _ in 0..300 {
     day.pass(1.0, 1)
-    if Report(day).hint == "Tap a piece of the home to have it fetched sooner." {
+    if Report(day).hint?.words == "Tap a piece of the home to have it fetched sooner." {
       seconds.push(day.camp.ticks / 60)
     }
   }

@@ -41,8 +41,5 @@ pub view Stage(
       style.left="{@keys.ring().x * 100}%"
       style.top="{@keys.ring().y * 100}%"
     ></span>
-    <p id="keys" class="hint">
-      "Arrows move the ring. Space taps, or drags while it's held. + and − zoom."
-    </p>
   </div>
 }
