@@ -1,7 +1,10 @@
 // Whether the bar names work that somebody is doing.
-import shading { Vec2, vec2 }
+import shading { Vec2, direction, vec2 }
+import ./camp { Camp, Ribbon }
 import ./day { Day, Wish }
-import ./report { Report, as_time }
+import ./pieces { Adult, Kind }
+import ./report { Report, as_time, words_about }
+import ./sheet { Sheet }
 
 // This is the picture's shape in a window of 1200 by 800.
 const aspect: F32 = 1200.0 / 700
@@ -53,4 +56,81 @@ test "left alone, the bar names each job once, and the day ends on time" {
   ]
   expect day.camp.last_knot().map(tick => as_time(tick / 60)) == "4:22"
   expect as_time(day.camp.ticks / 60) == "5:08"
+}
+
+table is_about(words: Str, kind: Kind) -> Bool {
+  "Unwinding the ropes"         | :rope               => true
+  "Sliding off the roof felts"  | :flap or :roof_felt => true
+  "Unwrapping the walls"        | :wall_felt          => true
+  "Drawing out the roof poles"  | :pole               => true
+  "Lowering the crown"          | :crown              => true
+  "Taking out the door"         | :door               => true
+  "Folding the lattice walls"   | :lattice            => true
+  "Carrying out the stove"      | :stove              => true
+  "Loading the chests and rugs" | :chest or :rug      => true
+  _                             | _                   => false
+}
+
+// What the bar says on one tick, and what each grown-up has in hand.
+data Glance { words: Text, loads: List<Kind?> }
+
+// The viewer waits for some quarters of a second, and then asks for a piece of some kind.
+data Request { after: u8, kind: Kind, number: u8 }
+
+fn watch_the_work(edit camp: Camp, requests: [Request]) -> List<Glance> {
+  var glances = List<Glance>(), asked = 0, waited = 0
+  while camp.progress() < 1 {
+    if not camp.is_looking() {
+      loads = Adult.all.map(adult => camp.yard.packing.carried_by(adult).first()?.kind)
+      glances.push(Glance { words: words_about(camp), loads })
+    }
+
+    if requests.get(asked) is some(request) and waited >= Int(request.after) * 15 {
+      first = camp.yard.packing.pieces.count(piece => Int(piece.kind) < Int(request.kind))
+      camp.apply(:ask_for(Ribbon {
+        id: first + request.number % request.kind.count,
+        at: Vec2.zero(),
+      }))
+
+      (asked, waited) = (asked + 1, 0)
+    }
+
+    camp.tick()
+    waited += 1
+  }
+
+  glances
+}
+
+test "whatever is asked for, the bar names somebody's work, and holds still for three seconds" (
+  shape: u8,
+  side: u8,
+  requests: [Request; 10],
+) {
+  set_time_limit(5m)
+  var camp = Camp(Sheet(F32(shape) / 100), direction(F32(side)) * 20, 0, side)
+  var glances = watch_the_work(edit camp, requests)
+
+  // Someone whose hands are empty is going for whatever they pick up next.
+  for tick in reverse 0..glances.size - 1 {
+    for who in 0..5 {
+      if glances[tick].loads[who] is none {
+        glances[tick].loads[who] = glances[tick + 1].loads[who]
+      }
+    }
+  }
+
+  var first_said = 0, last_true = -1000
+  for tick, glance in glances {
+    if glance.words != glances[first_said].words {
+      expect tick - first_said >= 3 * 60
+      (first_said, last_true) = (tick, -1000)
+    }
+
+    if glance.loads.any(load => load is some(kind) and is_about(glance.words, kind)) {
+      last_true = tick
+    }
+
+    expect tick - last_true <= 3 * 60
+  }
 }

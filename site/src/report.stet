@@ -42,7 +42,7 @@ pub fn Report.new(day: Day) -> Report {
   under_hand = if day.is_looking_back() { none } else { day.hand.over(camp) }
   Report {
     season: day.season,
-    doing: doing(camp),
+    doing: words_about(camp),
     asked_for: camp.ribbon.map(ribbon => name_of(camp.yard.packing.pieces[ribbon.id].kind)),
     loaded: camp.yard.packing.loaded_count(),
     total: camp.yard.packing.pieces.size,
@@ -128,7 +128,7 @@ fn hint(day: Day) -> Hint? {
   none
 }
 
-fn doing(camp: Camp) -> Text {
+pub fn words_about(camp: Camp) -> Text {
   if camp.is_looking() { return "Taking a last look" }
   if has_rain_passed(camp) { return "The rain has passed" }
   if camp.is_packed() { return "Here comes the rain" }
