@@ -71,6 +71,12 @@ The yurt still comes apart in order: ropes, roof flap, roof felts, wall felts, p
 - The rain comes from the side that's chosen, and leaves no dry speck. The cloud swells as it crosses. From any side, the paint's trails thin and fade as they go downwind, and don't pile up at the far edge or turn the petals brown. That fading is measured for storms from the south and the west. The flower stays legible, and the circle stays pale.
 - The family all leave by one side. The child and the dog scribble as they go, and the grown-ups walk clear of the loads.
 
+**The bar names work that somebody is doing** (headline.stet, worker.stet).
+
+Carrying a piece, going for one that's uncovered and gathering poles all count. The bar keeps to a job while that goes on, until a piece that's farther in is picked up. The door and the stove are only named when there's no other work.
+- Proved: the rule that picks the job keeps to one for three seconds at least. After that it picks one of the jobs that it's told are going on, if there are any.
+- Only tested: it's told truly, and the bar has the right words for each job, so they lag by three seconds at most. Left alone, the first camp's jobs are each named once, in order.
+
 **A moment looks as it first did** (day.stet, camp.stet, draw/watercolour.stet).
 
 The slider moves in whole seconds, but its far end is always now, even partway through one. A past moment is shown as it first arrived. Whatever the viewer did in it, as during a pause, comes after it, so a change from that moment discards that too. The day's clock stops while the paper is dry and the family has gone, and a new drop starts it again.
@@ -87,7 +93,7 @@ The slider moves in whole seconds, but its far end is always now, even partway t
 - Only tested: Save gives the whole sheet at the moment that's shown, in its own shape and at least as sharp as the window would show it, and changes neither the painting nor the view. It waits while the picture is blank or half repainted.
 - Only tested: once work has begun, the browser is told to ask before the page is reloaded, closed or left, unless the picture was saved after the rain had passed, with every drop landed, and there's been no new drop or change since. That goes by the latest moment, and a save that's made while looking back counts neither way. The tests leave by reloading.
 
-**What the proofs leave out.** They're about a day that goes forward. "Change it from here" and "Rain again" put an earlier moment in its place, and so do undo work and rub out marks. Nothing is proved about how the mouse, fingers and keys become taps and drags, about the words in the bar, or about the drawing.
+**What the proofs leave out.** They're about a day that goes forward. "Change it from here" and "Rain again" put an earlier moment in its place, and so do undo work and rub out marks. Nothing is proved about how the mouse, fingers and keys become taps and drags, about the bar's own words, or about the drawing.
 
 For whoever changes the code: most of the claims are on a type, so they cover any method that's added to change it. They don't cover a plain function in the type's own file, a new method that returns a Cell as `run` does, or code that replaces a whole Cell, Camp or Day.
 

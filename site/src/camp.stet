@@ -3,6 +3,7 @@ import shading { Vec2, direction, random }
 import ./brush { Mark }
 import ./carts { Cart, way_out }
 import ./chores { Chore }
+import ./headline { Headline }
 import ./packing { Packing }
 import ./parking { are_apart, free_place, line_up }
 import ./pieces { Adult, Cargo }
@@ -45,6 +46,7 @@ pub type Camp {
   pub readonly work_begins: Int = shortest_look,
   pub readonly are_carts_scattered: Bool = false,
   pub readonly ribbon: Ribbon? = none,
+  pub readonly headline: Headline = Headline(),
   pub readonly deeds: Map<Int, List<Deed>> = Map(),
   mark_counts: List<Size> = [],
   chores: List<Chore>,
@@ -343,6 +345,7 @@ fn Camp.work(edit self) {
   claim every k in old @marks.size..@marks.size { is_from_work(@marks[k], old @workers, @workers) }
 
   @hand_out_a_chore()
+  @headline.tick(@workers.filter_map(worker => worker.piece_at_work(@yard.packing)))
   for edit worker in @workers {
     worker.tick(edit @yard)
     if worker.paint(@yard.packing) is some(mark) { @marks.push(mark) }

@@ -133,8 +133,7 @@ pub fn words_about(camp: Camp) -> Text {
   if has_rain_passed(camp) { return "The rain has passed" }
   if camp.is_packed() { return "Here comes the rain" }
   if camp.progress() == 1 { return "Tying the last knots" }
-  latest = camp.yard.packing.pieces.last_where(piece => piece.place != :standing)
-  work_on(latest?.kind else :rope)
+  camp.headline.job.words
 }
 
 table name_of(kind: Kind) -> Str {
@@ -149,14 +148,4 @@ table name_of(kind: Kind) -> Str {
   :stove     => "the stove"
   :chest     => "a chest"
   :rug       => "a rug"
-}
-
-table work_on(kind: Kind) -> Str {
-  :rope                    => "Unwinding the ropes"
-  :flap or :roof_felt      => "Sliding off the roof felts"
-  :wall_felt               => "Unwrapping the walls"
-  :pole                    => "Drawing out the roof poles"
-  :crown or :door          => "Lowering the crown"
-  :lattice                 => "Folding the lattice walls"
-  :stove or :chest or :rug => "Loading the chests and rugs"
 }

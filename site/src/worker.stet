@@ -4,7 +4,7 @@ import ./brush { Brush, Mark, Pigment, pigment_of }
 import ./carts { Cart }
 import ./chores { Step }
 import ./packing { Packing }
-import ./pieces { Adult, Cargo, Place }
+import ./pieces { Adult, Cargo, Piece, Place }
 import ./walker { Walker, near_enough, ticks_per_second }
 
 const speed: F32 = 3.4
@@ -38,6 +38,13 @@ pub fn Worker.new(adult: Adult, walker: Walker) -> Worker {
 }
 
 pub fn Worker.is_free(self) -> Bool { @steps.is_empty() }
+
+// The piece that this chore ends with. Waiting for it to be uncovered isn't work on it.
+pub fn Worker.piece_at_work(self, packing: Packing) -> Piece? {
+  some(:load(id) | :lay_down(id)) = @steps.last() else return none
+  is_covered = packing.is_standing(id) and not packing.can_move(id, :carried(@adult))
+  if is_covered { none } else { packing.pieces[id] }
+}
 
 pub fn Worker.begin(edit self, take steps: List<Step>) { (@steps, @chased) = (steps, 0) }
 
