@@ -25,6 +25,14 @@ It's written in Stet, and needs a browser that has WebGPU.
 - **A jump into the rain takes a frame or two,** and more in a day with many minutes of drops. The last picture stays up meanwhile, and Save waits.
 - **The trodden floor takes no marks.** That keeps the circle pale, so the first steps with a chest or a rug leave no stroke.
 - **The cloud waits behind the carts,** so one may hide it. The bar can still move the storm.
+- **The keyboard's ring can show a piece on bare grass,** after a replay or after leaning back out, until it's moved. Enter then calls the carts.
+- **A second "Move on" while the GPU is away skips a season.** The first seems to do nothing until the picture is back.
+- **Pause doesn't stop a skip.** The slider does.
+- **A pole is hard to tap without leaning in.** On a phone it's about a pixel wide, and a near miss asks for what's behind it.
+- **Asking can delay a pole** by a few seconds, since the next grown-up to come free goes for it, even from the far side.
+- **A larger window repaints a little differently.** The trails of a finished painting may come out narrower or darker.
+- **Narrow brown trails may cross the petals.**
+- **A phone on its side gets a small picture,** about 175 pixels high at 667 by 331, and less if it's under 640 wide.
 
 ## The rules
 
@@ -68,7 +76,7 @@ The yurt still comes apart in order: ropes, roof flap, roof felts, wall felts, p
 - Every control and word of the bar is whole and in sight, from 320 pixels wide upward, with or without a touch screen, and the picture keeps its size as the words change. That's measured in one typeface.
 - Hints are in the bar, so none hides any of the picture. A narrow window gets shorter ones. The keyboard's hint gives way to the words about what's asked for, if there's no room for both.
 - The bar names the carts' side if all three were last placed together, and otherwise says "scattered".
-- The rain comes from the side that's chosen, and leaves no dry speck. The cloud swells as it crosses. From any side, the paint's trails thin and fade as they go downwind, and don't pile up at the far edge or turn the petals brown. That fading is measured for storms from the south and the west. The flower stays legible, and the circle stays pale.
+- The rain comes from the side that's chosen, and leaves no dry speck. The cloud swells as it crosses. From any side, the paint's trails thin and fade as they go downwind, and don't pile up at the far edge or turn whole petals brown. That fading is measured for storms from the south and the west. The flower stays legible, and the circle stays pale.
 - The family all leave by one side. The child and the dog scribble as they go, and the grown-ups walk clear of the loads.
 
 **The bar names work that somebody is doing** (headline.stet, worker.stet).
@@ -97,10 +105,10 @@ The slider moves in whole seconds, but its far end is always now, even partway t
 
 For whoever changes the code: most of the claims are on a type, so they cover any method that's added to change it. They don't cover a plain function in the type's own file, a new method that returns a Cell as `run` does, or code that replaces a whole Cell, Camp or Day.
 
-To test the drawing, app.tests looks in the picture for the yurt, the family, the carts, the strokes, the cloud and the wet paint, and reads the bar. dry_picture.tests and wet_picture.tests look more closely at the strokes and the finished painting. tall_picture.tests does so on a phone's tall sheet, trails.tests looks at the wind's trails, asking.tests at the ribbon, and saving.tests reads the saved file back. timeline.tests and changing.tests compare saved files byte for byte. They mostly sample the first camp's painting, and have only been run on a software GPU.
+To test the drawing, app.tests looks in the picture for the yurt, the family, the carts, the strokes, the cloud and the wet paint, and reads the bar. dry_picture.tests and wet_picture.tests look more closely at the strokes and the finished painting. tall_picture.tests does so on a phone's tall sheet, trails.tests looks at the wind's trails, asking.tests at the ribbon, and saving.tests reads the saved file back. bar.tests measures the bar and the hints in 23 windows, with an emulated touch screen and without. timeline.tests and changing.tests compare saved files byte for byte. They mostly sample the first camp's painting, and have only been run on a software GPU.
 
 ## The code
 
-It's all in site/src. camp.stet plays one moving day, with no GPU: chores.stet and routes.stet plan the trips, worker.stet and play.stet walk them, parking.stet finds the carts their places, and storm.stet says where the drops land. day.stet adds the viewer, whose wishes come from pointers.stet and keys.stet, and app.stet is the page. To look back, a day starts from one of its bookmarks and retraces the viewer's deeds, and the wet paint starts from a copy of its cells. milestones.stet keeps both few. In draw/, start with picture.stet, which lays chalk.stet's dry strokes and watercolour.stet's wet paint on the paper, and then sketches the scene over them. scene.stet also finds the piece under a tap, from those same shapes. There are no image files.
+It's all in site/src. camp.stet plays one moving day, with no GPU: chores.stet and routes.stet plan the trips, worker.stet and play.stet walk them, parking.stet finds the carts their places, and storm.stet says where the drops land. day.stet adds the viewer, whose wishes come from pointers.stet and keys.stet, and app.stet is the page. report.stet has what it says, and questions.stet shows what it asks. To look back, a day starts from one of its bookmarks and retraces the viewer's deeds, and the wet paint starts from a copy of its cells. milestones.stet keeps both few. In draw/, start with picture.stet, which lays chalk.stet's dry strokes and watercolour.stet's wet paint on the paper, and then sketches the scene over them. scene.stet also finds the piece under a tap, from those same shapes. There are no image files.
 
 The page uses Stet's look, icons, tooltips, dialog and extra/gestures. It leaves out extra/zoomable, which zooms markup, since the figures have to be drawn afresh at each scale and a drag may belong to a cart. It leaves out widgets/shortcuts, since the bar's controls can be reached by Tab, and the picture has to hear when a key is released. The slider is the browser's own, since widgets/range_slider has two thumbs. It leaves out extra/undo, which steps between whole copies, since a day has to be replayed between them.
