@@ -102,6 +102,7 @@ hgroup .asked { color: var(--ribbon); }
 @media (max-width: 639px), (max-width: 760px) and (not (pointer: coarse)) {
   footer { grid-template-columns: minmax(0, 1fr); height: 210px; }
   .timeline { grid-template-columns: minmax(0, 1fr); }
+  hgroup { align-content: start; height: 50px; }
   h1 + p { width: 100%; }
   footer .row { justify-content: space-between; }
 }
