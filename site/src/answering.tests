@@ -98,3 +98,20 @@ test "on any answer, whatever is behind it, a double click or tap does just what
   doubles = all_answers(height, by_finger, [150ms, 450ms, 0ms, 300ms, 450ms, 150ms])
   for k, page in doubles { expect page == singles[k] }
 }
+
+test "Escape closes a question, and counts as a no" {
+  set_time_limit(10m)
+  tab = open_steppe()
+  tab.set_gpu_drawing(false)
+  skip_to_the_rain(tab)
+  finish_the_day(tab)
+  for (button, no) in [("Next camp", "Stay"), ("Rain again", "Keep it")] {
+    tab.click(button)
+    wait(750ms)
+    expect tab.is_visible(no)
+    tab.press("escape")
+    wait(750ms)
+    expect not tab.is_visible(no)
+    expect tab.texts(css("small")) == ["Late summer"] and times(tab) == "5:01 / 5:01"
+  }
+}

@@ -4,7 +4,7 @@ import test_tabs { BrowserTab, css, wait }
 import ./camp { Camp, Ribbon }
 import ./compass { Compass }
 import ./day { Day }
-import ./looking { Sight, is_like, open_window, skip_to_the_rain, wait_unseen }
+import ./looking { Sight, is_like, open_steppe, open_window, skip_to_the_rain, wait_unseen }
 
 with test_tabs
 
@@ -190,5 +190,22 @@ test "the pointer shows when it's over a piece, and a hint tells of it once work
   ] {
     point_at(sight, at)
     expect sight.tab.attribute(css(".stage"), "class") == classes
+  }
+}
+
+test "a right click asks for nothing and calls no cart, and a left click asks for what's under it" {
+  set_time_limit(3m)
+  tab = open_steppe()
+  tab.set_gpu_drawing(false)
+  tab.click("Pause")
+  tab.right_click(css("canvas"))
+  wait(250ms)
+  expect words(tab) == "" and tab.value("Carts") == "east"
+  for (x, y, piece) in [(290.0, 149.0, "the roof flap"), (270.0, 204.0, "a wall felt")] {
+    tab.point_at(css("canvas"), x, y)
+    tab.pointer_down()
+    tab.pointer_up()
+    wait(250ms)
+    expect words(tab) == "Asked for: {piece}"
   }
 }

@@ -1,3 +1,5 @@
+import test_tabs { css, role, wait }
+import ./looking { open_steppe, times }
 import ./report { Report }
 
 test "time goes at the pace that's asked for" {
@@ -147,4 +149,27 @@ test "a ribbon that's moved and taken off during a pause leaves the painting as 
   untouched.pass(600.0, 1)
   expect day.camp.is_at_rest() and day.camp.ticks == untouched.camp.ticks
   expect day.camp.marks == untouched.camp.marks and day.camp.storm == untouched.camp.storm
+}
+
+test "a second press of Pause goes on at 1×, whatever the pace was" with test_tabs {
+  set_time_limit(3m)
+  tab = open_steppe()
+  tab.set_gpu_drawing(false)
+  for button in ["8×", "Pause", "Pause"] { tab.click(button) }
+  expect times(tab) == "0:00 / 0:00" and tab.texts(css("[aria-pressed=true]")) == ["1×"]
+  wait(4s)
+  expect times(tab) == "0:04 / 0:04"
+}
+
+test "a minute in a hidden tab counts as half a second" with test_tabs {
+  set_time_limit(3m)
+  tab = open_steppe()
+  tab.set_gpu_drawing(false)
+  wait(5s)
+  expect times(tab) == "0:05 / 0:05"
+  tab.hide()
+  wait(1m)
+  tab.show()
+  wait(500ms)
+  expect times(tab) == "0:06 / 0:06" and tab.texts(role(:status)) == ["Taking a last look"]
 }

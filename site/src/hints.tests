@@ -3,10 +3,9 @@ import shading { Vec2, vec2 }
 import test_tabs { BoundingBox, BrowserTab, css, wait }
 import ./camp { Camp }
 import ./day { Day }
-import ./looking { Sight, ask_and_answer, open_window, skip_to_the_rain, wait_unseen }
+import ./looking { Sight, ask_and_answer, open_steppe, open_window, skip_to_the_rain, wait_unseen }
 import ./parking { Outline }
-
-with test_tabs
+import ./report { Report, as_time }
 
 fn box_of(sight: Sight, north_west: Vec2, south_east: Vec2) -> BoundingBox {
   (x, y) = sight.pixel_of(north_west)
@@ -28,7 +27,8 @@ fn expect_all_in_sight(tab: BrowserTab, camp: Camp) {
   expect ["Drag", "carts", "cloud"].all(word => tab.has_text(css(".hint"), word))
 }
 
-test "on a phone, the hint hides neither the carts in summer nor the southern cloud in spring" {
+test "on a phone, the hint hides neither the carts in summer nor the southern cloud in spring"
+    with test_tabs {
   set_time_limit(8m)
   tab = open_window(390, 800, 1.0, has_touch_screen: true)
   picture = tab.bounding_box(css("canvas"))
@@ -44,4 +44,34 @@ test "on a phone, the hint hides neither the carts in summer nor the southern cl
   wait_unseen(tab, 500ms)
   expect tab.value("Storm") == "south"
   expect_all_in_sight(tab, Day(aspect).next(aspect).next(aspect).camp)
+}
+
+test "left alone, there's no hint from 0:25 until the rain passes, and then one for 12 seconds" {
+  // Each change in the hint, and the time on the clock when it came.
+  var day = Day(1.6), changes = List<(Text, Text)>()
+  while not day.camp.is_at_rest() {
+    words = Report(day).hint?.words else ""
+    if changes.last()?.1 != words { changes.push((as_time(Report(day).second()), words)) }
+    day.pass(1.0 / 60.0, 1)
+  }
+
+  expect changes[2..]
+    == [("0:25", ""), ("4:45", "Touch the painting to add a little more rain."), ("4:57", "")]
+}
+
+test "the bar shows the hint about more rain as the rain passes, and then takes it away"
+    with test_tabs {
+  set_time_limit(8m)
+  tab = open_steppe()
+  tab.set_gpu_drawing(false)
+  skip_to_the_rain(tab)
+  tab.click("8×")
+  while tab.is_visible("Here comes the rain") {
+    expect tab.texts(css(".hints .hint")) == []
+    wait(250ms)
+  }
+
+  expect tab.texts(css(".hints .hint")) == ["Touch the painting to add a little more rain."]
+  wait(1500ms)
+  expect tab.texts(css(".hints .hint")) == []
 }

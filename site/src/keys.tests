@@ -1,5 +1,10 @@
 import shading { Vec2, vec2 }
+import test_tabs { css, wait }
 import ./day { Day }
+import ./looking {
+  ask_and_answer, colour_at, colours_near, is_like, open_steppe, shows, skip_to_the_rain,
+  wait_unseen,
+}
 import ./pointers { Pointers }
 
 // A place in the box, in fortieths of its width and height.
@@ -103,4 +108,35 @@ test "the Tab that brings the ring into sight points at what's under it" {
 test "Tab and the browser's own zoom are left alone" {
   var keys = Keys()
   expect keys.press(each(KeyEvent { key: "Tab" }, KeyEvent { key: "+", ctrl: true })) is none
+}
+
+test "= leans in as + does, and stops at three and a half times the size" {
+  var by_equals = Day(1.6), by_plus = Day(1.6), keys = Keys()
+  for _ in 0..12 {
+    press(edit by_equals, edit keys, "=")
+    press(edit by_plus, edit keys, "+")
+    expect by_equals.camera(1.6) == by_plus.camera(1.6)
+  }
+
+  expect (by_equals.camera(1.6).size * 3.5 - vec2(48, 30)).length() < 0.001
+}
+
+test "after leaning right in with =, the next camp shows the whole sheet" with test_tabs {
+  set_time_limit(8m)
+  tab = open_steppe()
+  tab.click("Pause")
+  while not tab.is_focused(css(".stage")) { tab.press("tab") }
+  for _ in 0..12 { tab.press("=") }
+  wait(250ms)
+
+  // The door is 2.4 metres below the middle.
+  expect shows(colours_near(tab, vec2(0, 2.4 * 3.5), 1), 0x2a8f94, slack: 12)
+  tab.set_gpu_drawing(false)
+  skip_to_the_rain(tab)
+  ask_and_answer(tab, "Next camp", "Move on")
+  wait_unseen(tab, 500ms)
+  expect shows(colours_near(tab, vec2(0, 2.4), 0.4), 0x2a8f94)
+  for corner in [vec2(-23.9, -14.9), vec2(23.9, 14.9)] {
+    expect is_like(colour_at(tab, corner), 0xf7f1e3, slack: 4)
+  }
 }

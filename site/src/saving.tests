@@ -2,8 +2,8 @@
 import shading { Vec2, vec2 }
 import test_tabs { BrowserTab, TestColor, becomes_true, css, wait }
 import ./looking {
-  Sight, colours_near, open_phone, open_steppe, packed_camp, save, shows, skip_to_the_rain,
-  slide_to, wait_unseen,
+  Sight, colours_near, open_phone, open_steppe, open_window, packed_camp, save, shows,
+  skip_to_the_rain, slide_to, wait_unseen,
 }
 import ./png_file { Png }
 
@@ -166,4 +166,13 @@ test "at the last second before the last knot, the file is the whole dry flower,
   petals = List.filled_by(156, k => file.colour_at(72 + k, 180))
   expect shows(petals, 0x33282c, slack: 40) and shows(petals, 0xfbf3dc)
   expect petals[..40].all(colour => colour.b < colour.r + 20)
+}
+
+test "the file is named for the page, and is at most twice as wide as it's high" {
+  set_time_limit(5m)
+  tab = open_window(1600, 600, 1.0)
+  tab.click("Pause")
+  file = Png(save(tab))
+  expect tab.downloads()[0].name == "footsteps-before-the-rain.png"
+  expect (file.width, file.height) == (1000, 500)
 }
