@@ -10,7 +10,8 @@ const paces = [1, 3, 8]
 pub view Bar(
   report: Report,
   can_save: Bool,
-  edit pace: Int,
+  pace: Int,
+  on.pace: Int,
   on.wish: Wish,
   on.save,
   on.move_on,
@@ -46,7 +47,7 @@ pub view Bar(
       />
     </div>
     <div class="row">
-      <Paces pace={edit @pace}/>
+      <Paces pace={pace} on.choose={on.pace(value)}/>
       <button
         class="ghost icon"
         aria-label="Save the picture"
@@ -83,18 +84,18 @@ view Side(label: Str, side: Compass?, is_fixed: Bool, on.choose: Compass) {
   </label>
 }
 
-view Paces(edit pace: Int) {
+view Paces(pace: Int, on.choose: Int) {
   <div class="segmented" role="group" aria-label="Pace">
     <button
       aria-label="Pause"
       data-tip="Pause"
-      aria-pressed={@pace == 0}
-      on.click={@pace = if @pace == 0 { 1 } else { 0 }}
+      aria-pressed={pace == 0}
+      on.click={on.choose(if pace == 0 { 1 } else { 0 })}
     >
       <Icon name={icons.pause}/>
     </button>
     for choice in paces {
-      <button aria-pressed={@pace == choice} on.click={@pace = choice}>"{choice}×"</button>
+      <button aria-pressed={pace == choice} on.click={on.choose(choice)}>"{choice}×"</button>
     }
   </div>
 }
