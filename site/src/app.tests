@@ -2,9 +2,10 @@ import shading { vec2 }
 import test_tabs { becomes_true, css, open_tab, role, wait }
 import ./day { Day }
 import ./draw/people { outfit_of }
+import ./helpers/days { camp_at, phone }
 import ./looking {
-  Sight, camp_after, colour_at, colours_along, colours_near, drag, is_like, open_phone, open_steppe,
-  pixel_of, shows, skip_to_the_rain, tap, vividness, wait_unseen,
+  Sight, colour_at, colours_along, colours_near, drag, is_like, open_phone, open_steppe, pixel_of,
+  shows, skip_to_the_rain, tap, vividness, wait_unseen,
 }
 import ./parking { away_from_home, line_up }
 
@@ -23,7 +24,7 @@ test "each of the family is drawn where they stand, in their own deel" {
   set_time_limit(3m)
   tab = open_steppe()
   wait(19s)
-  camp = camp_after(19)
+  camp = camp_at(19.5)
   expect shows(
     colours_near(tab, camp.play.child.walker.at - vec2(0, 0.6), 0.4),
     0xe0447c,
@@ -48,7 +49,7 @@ test "with the roof off, the frame and the furniture show, and poles lie where t
 
   // The strokes of this time aren't drawn, so nothing here can be mistaken for one.
   wait_unseen(tab, 15s)
-  camp = camp_after(123)
+  camp = camp_at(123.5)
   expect shows(colours_along(tab, vec2(0, -3.4), vec2(0, -2.8)), 0xf4bf45, slack: 30)
   expect shows(colours_near(tab, vec2(-1.2, 1.2), 0.7), 0xbd3440, slack: 30)
   expect shows(colours_near(tab, vec2(-1.6, 2.2), 0.4), 0x96502f, slack: 30)
@@ -65,7 +66,7 @@ test "with the roof off, the frame and the furniture show, and poles lie where t
 test "the carts wait empty behind their camels, and end up piled with their own loads" {
   set_time_limit(3m)
   tab = open_steppe()
-  carts = camp_after(0).yard.carts.map(cart => cart.walker.at)
+  carts = camp_at(0.5).yard.carts.map(cart => cart.walker.at)
 
   // The timber is looked for to one side, since its banner has a lattice on the other.
   loads = [(vec2(0, -1.6), 0xf6dcb4), (vec2(-0.6, -1.6), 0x96502f), (vec2(0, -1.6), 0x2f9a9c)]
@@ -134,7 +135,7 @@ test "a wet rope bleeds into the paper beside it, but nothing runs into the circ
   set_time_limit(8m)
   tab = open_steppe()
   skip_to_the_rain(tab)
-  ropes = camp_after(71).marks.filter(mark => mark.pigment == :horsehair)
+  ropes = camp_at(71.5).marks.filter(mark => mark.pigment == :horsehair)
   rope = (ropes.max_by(mark => mark.to.at.y) else panic("no rope was carried")).to.at
   for at in [rope, vec2(3.4, 0)] {
     drag(tab, at, at)
@@ -158,7 +159,7 @@ test "a felt is seen trailing behind whoever drags it" {
   tab.click("Pause")
   wait_unseen(tab, 500ms)
 
-  camp = camp_after(67)
+  camp = camp_at(67.5)
   draggers = camp.workers.filter(worker => {
     worker.walker.at.length() > 7
       and camp.yard.packing.carried_by(worker.adult).any(piece => piece.kind == :roof_felt)
@@ -219,7 +220,7 @@ test "a finger that rests on a cart keeps the family looking, for 8 seconds afte
   set_time_limit(5m)
   tab = open_steppe()
   tab.set_gpu_drawing(false)
-  (x, y) = pixel_of(camp_after(0).yard.cart(:felts).walker.at)
+  (x, y) = pixel_of(camp_at(0.5).yard.cart(:felts).walker.at)
   wait(13s)
   tab.finger_down(css("canvas"), x, y)
   wait(10s)
@@ -270,7 +271,7 @@ test "a cart that's dragged walks to its pennant, and the cloud can be dragged t
   set_time_limit(5m)
   tab = open_steppe()
   expect tab.is_visible("Drag the carts to bend the flower, and the cloud to steer the storm.")
-  drag(tab, camp_after(0).yard.cart(:felts).walker.at - vec2(0, 1), vec2(-17, 7))
+  drag(tab, camp_at(0.5).yard.cart(:felts).walker.at - vec2(0, 1), vec2(-17, 7))
   expect shows(colours_near(tab, vec2(-16.7, 6.5), 0.3), 0x3f9fe0)
   drag(tab, vec2(-21, -10.5), vec2(0, -8))
   expect shows(colours_near(tab, vec2(0, -12.2), 1), 0x8494b8, slack: 12)
@@ -282,7 +283,7 @@ test "a cart that's dragged walks to its pennant, and the cloud can be dragged t
 
 test "on a phone, a cart that's dragged away scatters them, and their old side lines them up again" {
   set_time_limit(5m)
-  (tab, camp) = (open_phone(), Day(390.0 / 660).camp)
+  (tab, camp) = (open_phone(), Day(phone).camp)
   sight = Sight(tab, camp.sheet.size)
   expect tab.value("Carts") == "south" and tab.count(css("option", text: "scattered")) == 0
   sight.drag(camp.yard.cart(:felts).walker.at - vec2(0, 1), vec2(9, -9))
@@ -303,7 +304,7 @@ test "on a phone, a cart that's dragged away scatters them, and their old side l
 test "three carts that are dragged to the cloud's corner of a phone can all be seen there" {
   set_time_limit(8m)
   (tab, corner) = (open_phone(), vec2(-9.6, -21.7))
-  var camp = Day(390.0 / 660).camp
+  var camp = Day(phone).camp
   sight = Sight(tab, camp.sheet.size)
   tab.click("Pause")
   for cart in copy camp.yard.carts {
@@ -399,7 +400,7 @@ test "a pause holds the picture still, and it can be saved" {
   set_time_limit(5m)
   tab = open_steppe()
   tab.click("Pause")
-  child = camp_after(0).play.child.walker.at - vec2(0, 0.6)
+  child = camp_at(0.5).play.child.walker.at - vec2(0, 0.6)
   before = colours_near(tab, child, 0.5)
   tab.click("Save the picture")
   wait(1s)

@@ -1,9 +1,10 @@
 // Taps the pieces of the home on the page, and reads back the ribbon and the bar.
 import shading { Vec2, direction, vec2 }
 import test_tabs { BrowserTab, css, wait }
-import ./camp { Camp, Ribbon }
+import ./camp { Ribbon }
 import ./compass { Compass }
 import ./day { Day }
+import ./helpers/days { camp_at, desk }
 import ./looking { Sight, is_like, open_steppe, open_window, skip_to_the_rain, wait_unseen }
 
 with test_tabs
@@ -31,13 +32,6 @@ fn paused_at(second: Int, width: Int = 1200) -> Sight {
 fn aspect_of(tab: BrowserTab) -> F32 {
   box = tab.bounding_box(css("canvas"))
   F32(box.width) / F32(box.height)
-}
-
-// The same camp, played here so that a test knows where to look.
-fn camp_at(sight: Sight, second: Int) -> Camp {
-  var camp = Day(aspect_of(sight.tab)).camp
-  while camp.ticks < second * 60 { camp.tick() }
-  camp
 }
 
 fn point_at(sight: Sight, at: Vec2) {
@@ -71,7 +65,7 @@ test "a tapped roof felt gets the ribbon and the words, until it's fetched ahead
   expect words(tab) == "Asked for: a roof felt" and tab.value("Carts") == "east"
   expect silk_at(sight, [north_west_felt])[0] > 100
 
-  var camp = camp_at(sight, 58)
+  var camp = camp_at(58, aspect: desk)
   camp.apply(:ask_for(Ribbon { id: 12, at: north_west_felt }))
   while camp.yard.packing.is_standing(12) { camp.tick() }
   :carried(adult) = camp.yard.packing.pieces[12].place else panic("nobody picked it up")
@@ -135,7 +129,7 @@ test "the northern chest can be asked for by the keys, and the day ends with all
 test "a pole on the grass calls the carts, and a drag from the yurt only looks around" {
   set_time_limit(10m)
   sight = paused_at(196)
-  (tab, camp) = (sight.tab, camp_at(sight, 196))
+  (tab, camp) = (sight.tab, camp_at(196, aspect: desk))
   lying = camp.yard.laid.filter((id, _) => camp.yard.packing.pieces[id].place == :on_grass)
   pole = lying.values().min_by(at => at.x) else panic("every pole has been gathered")
   tap(sight, pole)
@@ -154,7 +148,7 @@ test "a pole on the grass calls the carts, and a drag from the yurt only looks a
 test "on a phone, a finger can ask for a pole, and the picture and the bar keep their places" {
   set_time_limit(10m)
   sight = paused_at(138, width: 390)
-  (tab, packing) = (sight.tab, camp_at(sight, 138).yard.packing)
+  (tab, packing) = (sight.tab, camp_at(138, aspect: aspect_of(sight.tab)).yard.packing)
   poles = packing.pieces.filter(piece => piece.kind == :pole and piece.place == :standing)
   expect 20 < poles.size < 30
   pole = poles.min_by(piece => piece.bearing().sin()) else panic("no pole stands")

@@ -1,6 +1,7 @@
 import math { tau }
 import shading { vec2 }
 import ./brush { Pigment, pigment_of }
+import ./helpers/days { camp_at, desk }
 import ./pieces { Kind, Place, whole_yurt }
 import ./sheet { bearing_of, home_radius, turn_between }
 import ./walker { tick_seconds, ticks_per_second }
@@ -409,12 +410,6 @@ fn id_of(kind: Kind, number: Int) -> Size {
 
 fn ask(edit camp: Camp, id: Size) { camp.apply(:ask_for(Ribbon { id, at: Vec2.zero() })) }
 
-fn camp_at(second: Int) -> Camp {
-  var camp = Camp(Sheet(1200.0 / 700), vec2(19, 6), 3.6, 1)
-  while camp.ticks < second * ticks_per_second { camp.tick() }
-  camp
-}
-
 // Plays on until a piece is picked up, and returns the chores that were begun meanwhile.
 fn chores_until_taken(edit camp: Camp, id: Size) -> List<Chore> {
   var begun = List<Chore>()
@@ -451,14 +446,14 @@ test "if nothing is asked for, every trip is as it was before pieces could be" {
 test "the next grown-up to come free goes for the felt, the pole or the chest that's asked for" {
   set_time_limit(3m)
   (second, id) = each((58, id_of(:roof_felt, 6)), (140, id_of(:pole, 47)), (222, id_of(:chest, 1)))
-  var camp = camp_at(second)
+  var camp = camp_at(F64(second), aspect: desk)
   ask(edit camp, id)
   expect chores_until_taken(edit camp, id)[0].takes_down() == id
 }
 
 test "a rope that's asked for during the last look is in hand as soon as any other" {
   id = id_of(:rope, each(0..5))
-  var camp = camp_at(5)
+  var camp = camp_at(5, aspect: desk)
   ask(edit camp, id)
   expect chores_until_taken(edit camp, id)[0] == :carry(id)
   expect camp.work_begins == 15 * ticks_per_second and camp.seconds() < 16.7
@@ -466,7 +461,7 @@ test "a rope that's asked for during the last look is in hand as soon as any oth
 
 test "a piece that's covered waits for just what covers it, and not for the poles on the grass" {
   set_time_limit(3m)
-  var camp = camp_at(160)
+  var camp = camp_at(160, aspect: desk)
   ask(edit camp, id_of(:chest, 2))
   begun = chores_until_taken(edit camp, id_of(:chest, 2))
   ahead = begun[..begun.find(:carry(id_of(:chest, 2))) else panic("nobody was sent")]
@@ -476,7 +471,7 @@ test "a piece that's covered waits for just what covers it, and not for the pole
 }
 
 test "there's one ribbon, which only a standing piece can have, and asking again takes it off" {
-  var camp = camp_at(58)
+  var camp = camp_at(58, aspect: desk)
   (loaded, carried) = (id_of(:rope, 0), id_of(:roof_felt, 0))
   (west, north_west) = (id_of(:roof_felt, 5), id_of(:roof_felt, 6))
   asks = [loaded, north_west, carried, west, loaded, west, north_west]
@@ -515,7 +510,7 @@ test "whatever is asked for, and however often, the family finishes, by hand and
 test "the family finishes for a viewer who always asks for the innermost piece, or the last pole" {
   set_time_limit(5m)
   kinds = each([Kind.rug, :chest], [Kind.pole, :pole], [Kind.door, :lattice])
-  var camp = camp_at(0)
+  var camp = camp_at(0, aspect: desk)
   while not camp.is_packed() {
     waiting = camp.chores.filter_map(chore => chore.takes_down())
     wanted = waiting.last_where(id => kinds.has(camp.yard.packing.pieces[id].kind))

@@ -1,11 +1,12 @@
 // Paints the day another way, on the page.
 import shading { vec2 }
 import test_tabs { BrowserTab, css, wait }
-import ./png_file { Png }
+import ./helpers/days { packed_camp }
 import ./looking {
-  ask_and_answer, colours_along, difference, is_like, finish_the_day, open_steppe, open_window,
-  packed_camp, save, shows, skip_to_the_rain, slide_to, tap, times, wait_until_painted,
+  ask_and_answer, colours_along, difference, finish_the_day, is_like, open_steppe, open_window,
+  save, shows, skip_to_the_rain, slide_to, tap, times, wait_until_painted,
 }
+import ./png_file { Png }
 
 with test_tabs
 

@@ -1,4 +1,5 @@
 import test_tabs { css, role, wait }
+import ./helpers/days { desk, grant }
 import ./looking { open_steppe, times }
 import ./report { Report }
 
@@ -23,7 +24,7 @@ test "each touch that's made during a pause becomes a drop" {
   day.grant(:skip_to_rain, 1.6)
   day.pass(60.0, 1)
   for uv in [vec2(0.75, 0.5), vec2(0.5, 0.75)] {
-    for wish in [Wish.press(uv), :lift(true)] { day.grant(wish, 1.6) }
+    grant(edit day, [:press(uv), :lift(true)])
     day.pass(1.0, 0)
   }
 
@@ -72,7 +73,7 @@ test "after leaning in, a tap calls the carts to the grass that's under it" {
 
   // This leaves the sheet's north-west quarter in view.
   day.grant(:slide(Slide { at: Vec2.zero(), by: Vec2.zero(), scale: 2 }), 1.6)
-  for wish in [Wish.press(vec2(0.5, 0.5)), :lift(true)] { day.grant(wish, 1.6) }
+  grant(edit day, [:press(vec2(0.5, 0.5)), :lift(true)])
   expect (day.camp.yard.cart(:timber).goal - vec2(-12, -7.5)).length() < 0.01
 }
 
@@ -90,7 +91,7 @@ test "after leaning in, dragging the cloud moves it alone, and dragging the gras
 
 fn drag(edit day: Day, from: Vec2, to: Vec2) {
   slide = Slide { at: to, by: to - from, scale: 1 }
-  for wish in [Wish.press(from), :slide(slide), :point(to), :lift(false)] { day.grant(wish, 1.6) }
+  grant(edit day, [:press(from), :slide(slide), :point(to), :lift(false)])
 }
 
 // How far the ropes' loops reach to the west and to the east. The way to the cart is left out.
@@ -118,7 +119,7 @@ test "the clock stops once the paper is dry and the family has gone, until a dro
   day.pass(300.0, 1)
   expect day.camp.ticks == end
 
-  for wish in [Wish.press(vec2(0.7, 0.5)), :lift(true)] { day.grant(wish, 1.6) }
+  grant(edit day, [:press(vec2(0.7, 0.5)), :lift(true)])
   day.pass(1.0, 1)
   expect day.camp.ticks == end + 60
   day.pass(300.0, 1)
@@ -137,11 +138,10 @@ test "after leaning in, a drag from the yurt moves the view, and asks for nothin
 
 test "a ribbon that's moved and taken off during a pause leaves the painting as it would have been" {
   set_time_limit(3m)
-  aspect: F32 = 1200.0 / 700
-  var day = Day(aspect), untouched = Day(aspect)
+  var day = Day(desk), untouched = Day(desk)
   day.pass(58.0, 1)
   for (at, id) in [(vec2(-1.6, -3.6), 12), (vec2(-2.3, -2.2), 11), (vec2(-2.3, -2.2), -1)] {
-    for wish in [Wish.press(day.camp.sheet.uv(at)), :lift(true)] { day.grant(wish, aspect) }
+    grant(edit day, [:press(day.camp.sheet.uv(at)), :lift(true)])
     expect (day.camp.ribbon?.id else -1) == id
   }
 

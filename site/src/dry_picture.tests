@@ -1,8 +1,9 @@
 // Looks closely at the strokes as they're drawn, before the rain.
-import shading { Vec2, vec2 }
+import shading { vec2 }
 import test_tabs { BrowserTab }
 import ./brush { Mark }
-import ./looking { colour_at, is_like, open_steppe, packed_camp, places_all_over, skip_to_the_rain }
+import ./helpers/days { packed_camp }
+import ./looking { colour_at, is_like, open_steppe, places_all_over, skip_to_the_rain }
 
 with test_tabs
 

@@ -1,4 +1,5 @@
 import shading { direction }
+import ./helpers/days { camp_at, desk }
 import ./pieces { Kind, Piece }
 import ./sheet { Sheet }
 
@@ -136,13 +137,6 @@ fn tick_both(edit camp: Camp, edit again: Camp) {
   expect again.ribbon == camp.ribbon
 }
 
-// The first camp in a window of 1200 by 800.
-fn camp_at(second: Int) -> Camp {
-  var camp = Camp(Sheet(1200.0 / 700), vec2(19, 6), 3.6, 1)
-  while camp.ticks < second * 60 { camp.tick() }
-  camp
-}
-
 fn tap(edit camp: Camp, at: Vec2) {
   var hand = Hand()
   hand.press(at, edit camp)
@@ -166,7 +160,7 @@ test "a tap asks for the piece that's in front, and calls no cart" {
     (140, vec2(-1.6, 0.6), Kind.rug, 0),
     (222, vec2(0, -2.6), Kind.chest, 1),
   )
-  var camp = camp_at(second)
+  var camp = camp_at(F64(second), aspect: desk)
   (carts, work_begins) = (goals(camp), camp.work_begins)
   tap(edit camp, at)
   expect asked_for(camp) == Piece { kind, number }
@@ -178,16 +172,16 @@ test "a tap may miss a piece by half a metre, and any farther it calls the carts
   (edge, way, kind) =
     each((vec2(0, 3.26), 1.0, Kind.door), (vec2(-0.1, -4.81), -1.0, Kind.roof_felt))
   miss = each(0.1, 0.47, 0.53)
-  var camp = camp_at(0)
+  var camp = camp_at(0, aspect: desk)
   tap(edit camp, edge + vec2(0, F32(way * miss)))
   expect asked_for(camp)?.kind == if miss < 0.5 { kind } else { none }
-  expect (goals(camp) == goals(camp_at(0))) == (miss < 0.5)
+  expect (goals(camp) == goals(camp_at(0, aspect: desk))) == (miss < 0.5)
   if camp.ribbon is some(ribbon) { expect (ribbon.at - edge).length() < 0.1 }
 }
 
 test "no tap on the whole yurt, or beside it, asks for what its felts hide" {
   set_time_limit(3m)
-  camp = camp_at(0)
+  camp = camp_at(0, aspect: desk)
   for k in 0..4000 {
     at = vec2(0, -0.8) + direction(F32(k) * 2.4) * (F32(k) / 4000).sqrt() * vec2(3.9, 4.7)
     if ribbon_for(camp, at) is some(ribbon) {
@@ -198,14 +192,14 @@ test "no tap on the whole yurt, or beside it, asks for what its felts hide" {
 }
 
 test "a tap on a felt that's sliding off calls the carts, and asks for nothing that's under it" {
-  var camp = camp_at(62)
+  var camp = camp_at(62, aspect: desk)
   while camp.yard.packing.pieces[9].place == :standing { camp.tick() }
   tap(edit camp, vec2(0.3, 0.6))
   expect camp.ribbon is none and goals(camp)[1].y > 7
 }
 
 test "a tap on a pole that lies on the grass calls the carts there" {
-  var camp = camp_at(196)
+  var camp = camp_at(196, aspect: desk)
   id = camp.yard.packing.pieces.find_where(piece => piece.place == :on_grass)
     else panic("every pole has been gathered")
   pole = camp.yard.laid.get(id) else panic("it was never laid down")
@@ -214,20 +208,20 @@ test "a tap on a pole that lies on the grass calls the carts there" {
 }
 
 test "a tap on any part of the ribbon takes it off, even where it hangs over the grass" {
-  var camp = camp_at(0)
+  var camp = camp_at(0, aspect: desk)
   tap(edit camp, vec2(0, 3.2))
   expect asked_for(camp)?.kind == :door
   tap(edit camp, vec2(0.25, 3.9))
-  expect camp.ribbon is none and goals(camp) == goals(camp_at(0))
+  expect camp.ribbon is none and goals(camp) == goals(camp_at(0, aspect: desk))
 }
 
 test "a piece that's picked up between the press and the lift isn't asked for, and no cart comes" {
-  var camp = camp_at(58), hand = Hand()
+  var camp = camp_at(58, aspect: desk), hand = Hand()
   hand.press(vec2(0.3, 0.6), edit camp)
   expect hand.grip is some(:piece(_))
   for _ in 0..5 * 60 { camp.tick() }
   hand.lift(true, edit camp)
-  expect camp.ribbon is none and goals(camp) == goals(camp_at(0))
+  expect camp.ribbon is none and goals(camp) == goals(camp_at(0, aspect: desk))
 }
 
 test "however near the yurt the carts wait, a cart comes before a piece" (

@@ -1,18 +1,16 @@
 // Whether the bar names work that somebody is doing.
 import shading { Vec2, direction, vec2 }
 import ./camp { Camp, Ribbon }
-import ./day { Day, Wish }
+import ./day { Day }
+import ./helpers/days { desk, grant }
 import ./pieces { Adult, Kind }
 import ./report { Report, as_time, words_about }
 import ./sheet { Sheet }
 
-// This is the picture's shape in a window of 1200 by 800.
-const aspect: F32 = 1200.0 / 700
-
 fn day_with_a_tap(second: Int, at: Vec2, piece: Str) -> Day {
-  var day = Day(aspect)
+  var day = Day(desk)
   day.pass(F64(second), 1)
-  for wish in [Wish.press(day.camp.sheet.uv(at)), :lift(true)] { day.grant(wish, aspect) }
+  grant(edit day, [:press(day.camp.sheet.uv(at)), :lift(true)])
   expect Report(day).asked_for == piece
   day
 }
@@ -43,7 +41,7 @@ test "after a rug that was asked for, the bar speaks of the poles, and then of t
 }
 
 test "left alone, the bar names each job once, and the day ends on time" {
-  var day = Day(aspect)
+  var day = Day(desk)
   expect all_that_is_said(edit day)[1..9] == [
     "Unwinding the ropes",
     "Sliding off the roof felts",

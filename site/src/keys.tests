@@ -1,6 +1,7 @@
-import shading { Vec2, vec2 }
+import shading { vec2 }
 import test_tabs { css, wait }
 import ./day { Day }
+import ./helpers/days { grant, pointer_on_pixel }
 import ./looking {
   ask_and_answer, colour_at, colours_near, is_like, open_steppe, shows, skip_to_the_rain,
   wait_unseen,
@@ -10,20 +11,6 @@ import ./pointers { Pointers }
 // A place in the box, in fortieths of its width and height.
 type Steps = Int where 0 <= it <= 40
 data Spot { x: Steps, y: Steps }
-
-fn mouse_at(spot: Spot) -> PointerEvent {
-  PointerEvent {
-    x: F64(spot.x) * 24,
-    y: F64(spot.y) * 15,
-    width: 960.0,
-    height: 600.0,
-    pressure: 0.5,
-  }
-}
-
-fn grant(edit day: Day, wishes: [Wish]) {
-  for wish in wishes { day.grant(wish, 1.6) }
-}
 
 fn press(edit day: Day, edit keys: Keys, key: Str, times: Int = 1) {
   for _ in 0..times { grant(edit day, keys.press(KeyEvent { key }) else []) }
@@ -64,9 +51,11 @@ test "whatever a mouse can tap or drag, the keys can too" (
   from = [cloud, cart, felt, anywhere[0]][start % 4]
   to = if is_tap { from } else { anywhere[1] }
 
-  grant(edit by_mouse, pointers.press(mouse_at(from)))
-  if to != from { grant(edit by_mouse, pointers.move(mouse_at(to))) }
-  grant(edit by_mouse, pointers.lift(mouse_at(to)))
+  down = pointer_on_pixel(F64(from.x) * 24, F64(from.y) * 15)
+  up = pointer_on_pixel(F64(to.x) * 24, F64(to.y) * 15)
+  grant(edit by_mouse, pointers.press(down))
+  if to != from { grant(edit by_mouse, pointers.move(up)) }
+  grant(edit by_mouse, pointers.lift(up))
 
   steer(edit by_keys, edit keys, Spot { x: 20, y: 20 }, from)
   press(edit by_keys, edit keys, " ")

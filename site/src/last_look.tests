@@ -1,6 +1,7 @@
 // The family's last look, and how the viewer draws it out.
-import shading { Vec2, vec2 }
-import ./day { Day, Wish }
+import shading { vec2 }
+import ./day { Day }
+import ./helpers/days { grant, pointer_at }
 import ./pointers { Pointers }
 import ./report { Report }
 
@@ -11,16 +12,6 @@ type Means = bar | tap | mouse_hold | mouse_drag | finger_hold | finger_drag | s
 
 // The viewer waits, and then acts for a while. Both are in twentieths of a second.
 data Act { after: u8, means: Means, lasting: u8 }
-
-// A pointer at a place on the sheet, in a box that shows all of it at 20 pixels to the metre.
-fn pointer_at(at: Vec2, touch: Bool = false) -> PointerEvent {
-  (x, y) = (F64(at.x) * 20 + 480, F64(at.y) * 20 + 300)
-  PointerEvent { x, y, width: 960.0, height: 600.0, touch, pressure: 0.5 }
-}
-
-fn grant(edit day: Day, wishes: [Wish]) {
-  for wish in wishes { day.grant(wish, 1.6) }
-}
 
 fn has_begun(day: Day) -> Bool { day.camp.workers.any(worker => not worker.is_free()) }
 
@@ -42,8 +33,9 @@ fn Watch.pass(edit self, ticks: Int, is_holding: Bool) {
 
 fn Watch.act(edit self, means: Means, ticks: Int) {
   var pointers = Pointers()
-  (cart, touch) = (@day.camp.yard.cart(:timber), means is :finger_hold | :finger_drag)
-  from = pointer_at(cart.walker.at + vec2(cart.facing, -1), touch: touch)
+  cart = @day.camp.yard.cart(:timber)
+  finger = if means is :finger_hold | :finger_drag { some(1) } else { none }
+  from = pointer_at(cart.walker.at + vec2(cart.facing, -1), finger: finger)
   match means {
     :bar => grant(edit @day, [:gather_carts(:west)])
     :tap => grant(edit @day, [:press(vec2(0.5, 0.2)), :lift(true)])
@@ -51,7 +43,7 @@ fn Watch.act(edit self, means: Means, ticks: Int) {
     :storm => return grant(edit @day, [:bring_storm_from(:north_west)])
     else => {
       to = if means is :mouse_drag | :finger_drag {
-        pointer_at(vec2(1, 9), touch: touch)
+        pointer_at(vec2(1, 9), finger: finger)
       } else {
         from
       }
@@ -109,14 +101,14 @@ test "the look goes by the camp's time, so a pause holds it and hurrying shorten
 test "a cart that's never let go holds the family for 60 seconds, and a skip still finds the rain" {
   var day = Day(1.6), pointers = Pointers()
   cart = day.camp.yard.cart(:felts).walker.at
-  grant(edit day, pointers.press(pointer_at(cart, touch: each(false, true))) + [:skip_to_rain])
+  grant(edit day, pointers.press(pointer_at(cart, finger: each(none, some(1)))) + [:skip_to_rain])
   day.pass(60.0, 1)
   expect day.camp.work_begins == 60 * second and Report(day).doing == "Here comes the rain"
 }
 
 test "a pinch that begins on a cart doesn't draw the look out" {
   var day = Day(1.6), pointers = Pointers()
-  first = pointer_at(day.camp.yard.cart(:felts).walker.at, touch: true)
+  first = pointer_at(day.camp.yard.cart(:felts).walker.at, finger: 1)
   day.pass(12.0, 1)
   grant(edit day, pointers.press(first))
   day.pass(0.5, 1)

@@ -1,9 +1,9 @@
 // Whether the browser asks before the page is left.
 import shading { vec2 }
 import test_tabs { BrowserTab, wait }
+import ./helpers/days { packed_camp }
 import ./looking {
-  ask_and_answer, open_steppe, packed_camp, save, skip_to_the_rain, slide_to, tap,
-  wait_until_painted,
+  ask_and_answer, open_steppe, save, skip_to_the_rain, slide_to, tap, wait_until_painted,
 }
 
 with test_tabs

@@ -1,8 +1,9 @@
 // Lets go of the picture while the page is busy with something else.
 import shading { Vec2, vec2 }
 import test_tabs { BrowserTab, css, role, wait }
+import ./helpers/days { camp_at }
 import ./looking {
-  camp_after, finish_the_day, open_steppe, pixel_of, skip_to_the_rain, times, wait_until_painted,
+  finish_the_day, open_steppe, pixel_of, skip_to_the_rain, times, wait_until_painted,
 }
 
 with test_tabs
@@ -41,7 +42,7 @@ test "a cart that was let go while the GPU was away doesn't follow the pointer" 
   tab = open_steppe()
   tab.set_gpu_drawing(false)
   wait(500ms)
-  press_and_let_go_without_a_gpu(tab, camp_after(0).yard.cart(:felts).walker.at - vec2(0, 1))
+  press_and_let_go_without_a_gpu(tab, camp_at(0.5).yard.cart(:felts).walker.at - vec2(0, 1))
   point_at(tab, vec2(-12, 0))
   while times(tab) < "0:30" { wait(1s) }
   expect tab.value("Carts") == "east" and tab.texts(role(:status)) == ["Unwinding the ropes"]

@@ -1,8 +1,6 @@
 // Helpers for tests that open the page on a GPU, and look at what it draws.
 import shading { Vec2, direction, vec2 }
 import test_tabs { BrowserTab, TestColor, becomes_true, css, open_blank_tab, wait }
-import ./camp { Camp }
-import ./day { Day }
 
 with test_tabs
 
@@ -12,6 +10,7 @@ pub fn open_steppe(pixel_ratio: F64 = 1.0) -> BrowserTab { open_window(576, 570,
 // The canvas is 390 by 660, so the sheet is 30 by about 51 metres, at 13 pixels to the metre.
 pub fn open_phone() -> BrowserTab { open_window(390, 870, 1.0) }
 
+// The camp is half a second old when this returns.
 pub fn open_window(
   width: Int,
   height: Int,
@@ -26,21 +25,6 @@ pub fn open_window(
   tab.visit("/")
   wait(600ms)
   tab
-}
-
-// The page's first camp, played here so that a test knows where to look. It's half a second old
-// when open_steppe returns.
-pub fn camp_after(seconds: F64) -> Camp {
-  var camp = Day(1.6).camp
-  while F64(camp.ticks) < (seconds + 0.5) * 60 { camp.tick() }
-  camp
-}
-
-// The same camp, at its last knot.
-pub fn packed_camp() -> Camp {
-  var camp = Day(1.6).camp
-  while not camp.is_packed() { camp.tick() }
-  camp
 }
 
 // A place every two metres, over all of the sheet but its bare margin.

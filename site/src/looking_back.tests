@@ -3,12 +3,9 @@ import shading { Vec2, vec2 }
 import ./camp { Camp }
 import ./compass { Compass }
 import ./day { Day, Wish }
+import ./helpers/days { grant }
 import ./lens { Slide }
 import ./report { Report }
-
-fn grant(edit day: Day, wishes: [Wish]) {
-  for wish in wishes { day.grant(wish, 1.6) }
-}
 
 fn uv_of(at: Vec2) -> Vec2 { at / vec2(48, 30) + 0.5 }
 

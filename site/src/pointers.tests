@@ -1,16 +1,11 @@
 import shading { direction }
 import ./day { Day }
 import ./hand { Grip }
-
-// A finger at a place on the sheet, in a box that shows all of it at 20 pixels to the metre.
-fn finger(id: Int, at: Vec2) -> PointerEvent {
-  (x, y) = (F64(at.x) * 20 + 480, F64(at.y) * 20 + 300)
-  PointerEvent { id, x, y, width: 960.0, height: 600.0, touch: true, pressure: 0.5 }
-}
+import ./helpers/days { grant, pointer_at }
 
 // Time goes on between one event and the next.
-fn grant(edit day: Day, wishes: [Wish]) {
-  for wish in wishes { day.grant(wish, 1.6) }
+fn grant_slowly(edit day: Day, wishes: [Wish]) {
+  grant(edit day, wishes)
   day.pass(0.1, 1)
 }
 
@@ -35,13 +30,13 @@ test "wherever a pinch begins and ends, it changes nothing in the camp" (
     [day.camp.cloud_at(), day.camp.yard.cart(:felts).walker.at, vec2(-2, -2), places[0]][start % 4]
 
   // No finger keeps quite still while the other is coming down.
-  grant(edit day, pointers.press(finger(1, first)))
-  grant(edit day, pointers.move(finger(1, first + vec2(0, 0.1))))
-  grant(edit day, pointers.press(finger(2, places[1])))
-  grant(edit day, pointers.move(finger(2, places[2])))
-  grant(edit day, pointers.lift(finger(2, places[2])))
-  grant(edit day, pointers.move(finger(1, places[3])))
-  grant(edit day, pointers.lift(finger(1, places[3])))
+  grant_slowly(edit day, pointers.press(pointer_at(first, finger: 1)))
+  grant_slowly(edit day, pointers.move(pointer_at(first + vec2(0, 0.1), finger: 1)))
+  grant_slowly(edit day, pointers.press(pointer_at(places[1], finger: 2)))
+  grant_slowly(edit day, pointers.move(pointer_at(places[2], finger: 2)))
+  grant_slowly(edit day, pointers.lift(pointer_at(places[2], finger: 2)))
+  grant_slowly(edit day, pointers.move(pointer_at(places[3], finger: 1)))
+  grant_slowly(edit day, pointers.lift(pointer_at(places[3], finger: 1)))
 
   while untouched.ticks < day.camp.ticks { untouched.tick() }
   expect day.camp.storm == untouched.storm and day.camp.yard == untouched.yard
@@ -50,17 +45,18 @@ test "wherever a pinch begins and ends, it changes nothing in the camp" (
 
 test "one finger drags a cart by the place where it landed" {
   var day = Day(1.6), pointers = Pointers()
-  grant(edit day, pointers.press(finger(1, day.camp.yard.cart(:felts).walker.at + vec2(1, -1))))
-  grant(edit day, pointers.move(finger(1, vec2(-9, 4))))
+  on_the_cart = day.camp.yard.cart(:felts).walker.at + vec2(1, -1)
+  grant_slowly(edit day, pointers.press(pointer_at(on_the_cart, finger: 1)))
+  grant_slowly(edit day, pointers.move(pointer_at(vec2(-9, 4), finger: 1)))
   expect (day.camp.yard.cart(:felts).goal - vec2(-10, 5)).length() < 0.01
 }
 
 test "a finger's tap adds one drop, and a touch that's interrupted adds none" {
   var day = day_in(true), pointers = Pointers()
-  grant(edit day, pointers.press(finger(1, vec2(-12, 0))))
-  grant(edit day, pointers.cancel(finger(1, vec2(-12, 0))))
-  grant(edit day, pointers.press(finger(2, vec2(12, 0))))
-  grant(edit day, pointers.lift(finger(2, vec2(12, 0))))
+  grant_slowly(edit day, pointers.press(pointer_at(vec2(-12, 0), finger: 1)))
+  grant_slowly(edit day, pointers.cancel(pointer_at(vec2(-12, 0), finger: 1)))
+  grant_slowly(edit day, pointers.press(pointer_at(vec2(12, 0), finger: 2)))
+  grant_slowly(edit day, pointers.lift(pointer_at(vec2(12, 0), finger: 2)))
   expect day.camp.storm.sprinkles.values() == [[vec2(12, 0)]]
 }
 
@@ -70,7 +66,7 @@ type Scene = carts_on_the_move | at_work(second: u8) | at_the_last_knot | in_a_r
 fn day_at(scene: Scene) -> Day {
   var day = Day(1.6)
   match scene {
-    :carts_on_the_move => grant(edit day, [:gather_carts(:north_west)])
+    :carts_on_the_move => grant_slowly(edit day, [:gather_carts(:north_west)])
     :at_work(second) => day.pass(F64(second), 1)
     :at_the_last_knot => day.pass(254.0, 1)
     :in_a_replay => {
@@ -87,19 +83,19 @@ fn day_at(scene: Scene) -> Day {
 data Touch { target: u8, miss: (i8, i8), lasting: u8, drag: u8? }
 
 // Returns what's in hand after a drag.
-fn Touch.make(self, edit day: Day, touch: Bool) -> Grip? {
+fn Touch.make(self, edit day: Day, finger: Int?) -> Grip? {
   var pointers = Pointers(), held: Grip? = none
   targets = day.camp.yard.carts.map(cart => cart.walker.at) + [day.camp.cloud_at(), vec2(0, -1)]
   var at = targets[min(@target % 8, 4)] + vec2(F32(@miss.0), F32(@miss.1)) / 40
-  grant(edit day, pointers.press(PointerEvent { ..finger(1, at), touch }))
+  grant_slowly(edit day, pointers.press(pointer_at(at, finger: finger)))
   day.pass(F64(@lasting % 80) / 10.0, 1)
   if @drag is some(way) {
     at += direction(F32(way)) * (2 + F32(way) / 20)
-    grant(edit day, pointers.move(PointerEvent { ..finger(1, at), touch }))
+    grant_slowly(edit day, pointers.move(pointer_at(at, finger: finger)))
     held = day.hand.grip
   }
 
-  grant(edit day, pointers.lift(PointerEvent { ..finger(1, at), touch }))
+  grant_slowly(edit day, pointers.lift(pointer_at(at, finger: finger)))
   held
 }
 
@@ -110,7 +106,7 @@ test "a finger and a mouse, put down and lifted at the same places and times, ta
   set_time_limit(5m)
   var by_mouse = day_at(scene)
   var by_finger = copy by_mouse
-  expect touch.make(edit by_finger, true) == touch.make(edit by_mouse, false)
+  expect touch.make(edit by_finger, 1) == touch.make(edit by_mouse, none)
   expect by_finger.camp.yard.carts == by_mouse.camp.yard.carts
   expect by_finger.camp.ribbon == by_mouse.camp.ribbon
   expect by_finger.camp.storm.bearing == by_mouse.camp.storm.bearing

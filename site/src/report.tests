@@ -1,5 +1,6 @@
 import shading { Vec2, vec2 }
-import ./day { Change, Wish }
+import ./day { Change }
+import ./helpers/days { grant }
 import ./pieces { Cargo }
 
 test "the day is told in order, and each thing is said once" {
@@ -52,7 +53,7 @@ test "there's something to lose from the first work on, unless the finished pain
       :wait(seconds) => day.pass(F64(seconds) / 4, 1)
       :skip | :back_to_now => {}
       :touch => {
-        for wish in [Wish.press(vec2(0.7, 0.5)), :lift(false)] { day.grant(wish, 1.6) }
+        grant(edit day, [:press(vec2(0.7, 0.5)), :lift(false)])
         if not day.is_looking_back() { (is_safe, last_drop) = (false, day.camp.ticks) }
       }
       :save | :finish_and_save => {
@@ -92,7 +93,7 @@ fn drag_cart(edit day: Day, cargo: Cargo, to: Vec2) {
   uvs = [day.camp.yard.cart(cargo).walker.at, to].map(
     at => (at - vec2(0, 1) - camera.top_left) / camera.size
   )
-  for wish in [Wish.press(uvs[0]), :point(uvs[1]), :lift(false)] { day.grant(wish, 1.6) }
+  grant(edit day, [:press(uvs[0]), :point(uvs[1]), :lift(false)])
 }
 
 test "the carts are scattered unless all three were last placed together" {
@@ -103,7 +104,7 @@ test "the carts are scattered unless all three were last placed together" {
   drag_cart(edit day, :household, vec2(-16, 4))
   expect Report(day).carts is none and day.camp.yard.cart(:timber).goal.x > 0
 
-  for wish in [Wish.press(vec2(0.5, 0.2)), :lift(true)] { day.grant(wish, 1.6) }
+  grant(edit day, [:press(vec2(0.5, 0.2)), :lift(true)])
   expect Report(day).carts == :north
   drag_cart(edit day, :timber, vec2(16, 0))
   expect Report(day).carts is none
@@ -118,7 +119,7 @@ test "a save doesn't keep the painting while looking back, or until the last dro
   day.grant(:look_at(day.camp.ticks / 60 - 1), 1.6)
   expect Report(day).doing == "The rain has passed" and Report(day).kept_by_a_save() is none
 
-  for wish in [Wish.look_at(10_000), :press(vec2(0.7, 0.5)), :lift(false)] { day.grant(wish, 1.6) }
+  grant(edit day, [:look_at(10_000), :press(vec2(0.7, 0.5)), :lift(false)])
   expect Report(day).kept_by_a_save() is none
   day.pass(0.05, 1)
   expect not Report(day).has_something_to_lose(Report(day).kept_by_a_save())
@@ -129,7 +130,7 @@ test "a save from before a change doesn't make the new painting safe, even with 
   for _ in 0..2 {
     day.grant(:skip_to_rain, 1.6)
     day.pass(60.0, 1)
-    for wish in [Wish.press(vec2(0.7, 0.5)), :lift(false)] { day.grant(wish, 1.6) }
+    grant(edit day, [:press(vec2(0.7, 0.5)), :lift(false)])
     day.pass(60.0, 1)
     expect Report(day).has_something_to_lose(saved)
     saved = Report(day).kept_by_a_save()
@@ -156,14 +157,12 @@ test "for ten seconds after work begins, a hint tells of tapping a piece" {
 test "what's asked for is told of the moment that's shown, and nothing in the past can be tapped" {
   var day = Day(1.6)
   day.pass(5.0, 1)
-  for wish in [Wish.press(vec2(0.5, 0.58)), :lift(true)] { day.grant(wish, 1.6) }
+  grant(edit day, [:press(vec2(0.5, 0.58)), :lift(true)])
   day.pass(5.0, 1)
   expect Report(day).asked_for == "the door" and Report(day).is_over_a_piece
 
   for (second, asked_for) in [(4, none), (6, some("the door"))] {
-    for wish in [Wish.look_at(second), :press(vec2(0.45, 0.42)), :lift(true)] {
-      day.grant(wish, 1.6)
-    }
+    grant(edit day, [:look_at(second), :press(vec2(0.45, 0.42)), :lift(true)])
 
     expect Report(day).asked_for == asked_for and not Report(day).is_over_a_piece
   }

@@ -1,9 +1,10 @@
 // Looks at the files that Save gives.
 import shading { Vec2, vec2 }
 import test_tabs { BrowserTab, TestColor, becomes_true, css, wait }
+import ./helpers/days { packed_camp }
 import ./looking {
-  Sight, colours_near, open_phone, open_steppe, open_window, packed_camp, save, shows,
-  skip_to_the_rain, slide_to, wait_unseen,
+  Sight, colours_near, open_phone, open_steppe, open_window, save, shows, skip_to_the_rain,
+  slide_to, wait_unseen,
 }
 import ./png_file { Png }
 

@@ -3,18 +3,12 @@ import math { tau }
 import shading { Vec2, direction, vec2 }
 import test_tabs { TestColor }
 import ./camp { Camp }
-import ./day { Day }
+import ./helpers/days { packed_camp, phone }
 import ./looking { Sight, difference, is_like, open_phone, skip_to_the_rain, wait_unseen }
 
 with test_tabs
 
 const size: Vec2 = vec2(30, 660.0 / 13)
-
-fn packed_camp() -> Camp {
-  var camp = Day(390.0 / 660).camp
-  while not camp.is_packed() { camp.tick() }
-  camp
-}
 
 fn colours_round(sight: Sight, at: Vec2, radius: F32) -> List<TestColor> {
   List.filled_by(32, k => sight.colour_at(at + direction(F32(k) * tau / 32) * radius))
@@ -60,7 +54,7 @@ test "on a phone, the ground fills the sheet, and the pale circle lies where the
 
 test "on a phone, strokes are drawn where somebody walked, and nowhere else" {
   set_time_limit(8m)
-  (sight, camp) = (Sight(open_phone(), size), packed_camp())
+  (sight, camp) = (Sight(open_phone(), size), packed_camp(aspect: phone))
 
   // The storm's shadow is kept to the far end, from the places that have to stay as they were.
   (storm, way) = each(("south", -1), ("north", 1))
@@ -98,7 +92,7 @@ test "on a phone, a drop at the far end wets the paper to within half a metre of
   set_time_limit(8m)
   (storm, at) = each(("south", vec2(7, -21)), ("north", vec2(-10, 21)))
   sight = Sight(open_phone(), size)
-  var camp = packed_camp()
+  var camp = packed_camp(aspect: phone)
   camp.apply(:sprinkle(at))
   drop = camp.storm.drops(1).first_where(drop => drop.at == at) else panic("the drop never fell")
 
@@ -120,7 +114,7 @@ test "on a phone, a drop at the far end wets the paper to within half a metre of
 
 test "on a phone, the rain wets all of the sheet, and leaves the circle and the ropes in place" {
   set_time_limit(10m)
-  (sight, camp) = (Sight(open_phone(), size), packed_camp())
+  (sight, camp) = (Sight(open_phone(), size), packed_camp(aspect: phone))
   skip_to_the_rain(sight.tab)
   places = places_all_over().filter(at => at.length() > 3.5)
   dry = places.map(at => (at, sight.colour_at(at)))

@@ -1,9 +1,10 @@
 // Goes back through the day on the page, and compares what's shown with what was first seen.
 import shading { Vec2, vec2 }
 import test_tabs { BrowserTab, TestColor, css, role, wait }
+import ./helpers/days { camp_at, packed_camp }
 import ./looking {
-  camp_after, colour_at, colours_along, colours_near, drag, finish_the_day, is_like, open_steppe,
-  packed_camp, save, shows, skip_to_the_rain, slide_to, tap, times, wait_until_painted,
+  colour_at, colours_along, colours_near, drag, finish_the_day, is_like, open_steppe, save, shows,
+  skip_to_the_rain, slide_to, tap, times, wait_until_painted,
 }
 
 with test_tabs
@@ -30,7 +31,7 @@ test "a finished day can be seen at 0:10 but not touched, and comes back as it w
   expect is_like(colour_at(tab, vec2(0, -2.45)), 0xe2651f)
   expect not shows(colours_along(tab, vec2(5, 0), vec2(12, 0)), 0xfbf3dc)
 
-  drag(tab, camp_after(0).yard.cart(:felts).walker.at - vec2(0, 1), vec2(-17, 7))
+  drag(tab, camp_at(0.5).yard.cart(:felts).walker.at - vec2(0, 1), vec2(-17, 7))
   tap(tab, vec2(-8, -8))
   is_as_it_first_was = save(tab) == first_file
   expect is_as_it_first_was and view_of(tab) == first_view and tab.value("Carts") == "east"

@@ -3,9 +3,10 @@ import math { tau }
 import shading { Vec2, direction, vec2 }
 import test_tabs { BrowserTab, TestColor }
 import ./brush { Mark }
+import ./helpers/days { packed_camp }
 import ./looking {
-  colour_at, colours_near, difference, is_like, open_steppe, packed_camp, places_all_over,
-  skip_to_the_rain, tap, vividness, wait_unseen,
+  colour_at, colours_near, difference, is_like, open_steppe, places_all_over, skip_to_the_rain, tap,
+  vividness, wait_unseen,
 }
 
 with test_tabs
