@@ -1,9 +1,10 @@
 // Answers the page's questions with a double click, whose second half finds the question gone.
 import shading { vec2 }
 import test_tabs { BrowserTab, css, wait }
-import ./looking {
-  finish_the_day, open_steppe, open_window, save, skip_to_the_rain, slide_to, tap, times,
+import ./helpers/page {
+  finish_the_day, open_steppe, open_window, save, skip_to_the_rain, slide_to, times,
 }
+import ./helpers/sight { Sight }
 
 with test_tabs
 
@@ -27,7 +28,7 @@ test "a double click on a no leaves the painting as it was, and a click a second
 
   // This is where the answer was.
   is_the_painting = save(tab) == painting
-  tap(tab, vec2(6, 11.5))
+  Sight(tab).tap(vec2(6, 11.5))
   expect is_the_painting and times(tab) > "5:01 / 5:01"
 }
 

@@ -3,9 +3,9 @@ import shading { Vec2, direction, vec2 }
 import test_tabs { BrowserTab, css, wait }
 import ./camp { Ribbon }
 import ./compass { Compass }
-import ./day { Day }
 import ./helpers/days { camp_at, desk }
-import ./looking { Sight, is_like, open_steppe, open_window, skip_to_the_rain, wait_unseen }
+import ./helpers/page { open_steppe, open_window, skip_to_the_rain, wait_unseen }
+import ./helpers/sight { Sight, is_like }
 
 with test_tabs
 
@@ -26,24 +26,7 @@ fn paused_at(second: Int, width: Int = 1200) -> Sight {
   wait(1s * ((second - 1) % 2))
   tab.click("Pause")
   expect tab.value("The day") == "{second}"
-  Sight(tab, Day(aspect_of(tab)).camp.sheet.size)
-}
-
-fn aspect_of(tab: BrowserTab) -> F32 {
-  box = tab.bounding_box(css("canvas"))
-  F32(box.width) / F32(box.height)
-}
-
-fn point_at(sight: Sight, at: Vec2) {
-  sight.tab.point_at(css("canvas"), sight.pixel_of(at).0, sight.pixel_of(at).1)
-  wait(250ms)
-}
-
-fn tap(sight: Sight, at: Vec2) {
-  point_at(sight, at)
-  sight.tab.pointer_down()
-  sight.tab.pointer_up()
-  wait(250ms)
+  Sight(tab)
 }
 
 fn words(tab: BrowserTab) -> Text { tab.texts(css(".asked")).join("") }
@@ -61,7 +44,7 @@ test "a tapped roof felt gets the ribbon and the words, until it's fetched ahead
   sight = paused_at(58)
   tab = sight.tab
   expect words(tab) == "" and silk_at(sight, [north_west_felt]) == [0]
-  tap(sight, north_west_felt)
+  sight.tap(north_west_felt)
   expect words(tab) == "Asked for: a roof felt" and tab.value("Carts") == "east"
   expect silk_at(sight, [north_west_felt])[0] > 100
 
@@ -99,10 +82,10 @@ test "a tapped roof felt gets the ribbon and the words, until it's fetched ahead
 test "a tap on another felt moves the ribbon, and a second tap there takes it off" {
   set_time_limit(10m)
   (sight, felts) = (paused_at(58), [north_west_felt, west_felt])
-  for at in felts { tap(sight, at) }
+  for at in felts { sight.tap(at) }
   expect words(sight.tab) == "Asked for: a roof felt"
   expect silk_at(sight, felts) is [0, on_the_west] and on_the_west > 100
-  tap(sight, west_felt)
+  sight.tap(west_felt)
   expect words(sight.tab) == "" and silk_at(sight, felts) == [0, 0]
   expect sight.tab.value("Carts") == "east"
 }
@@ -132,14 +115,14 @@ test "a pole on the grass calls the carts, and a drag from the yurt only looks a
   (tab, camp) = (sight.tab, camp_at(196, aspect: desk))
   lying = camp.yard.laid.filter((id, _) => camp.yard.packing.pieces[id].place == :on_grass)
   pole = lying.values().min_by(at => at.x) else panic("every pole has been gathered")
-  tap(sight, pole)
+  sight.tap(pole)
   expect words(tab) == "" and silk_at(sight, [pole]) == [0]
   expect tab.value("Carts") == Compass.nearest(pole.y.atan2(pole.x)).name
   expect tab.value("Carts") != "east"
 
   // This leans in by 1.25³, so the door's teal is then 4.7 below the middle.
   for _ in 0..3 { tab.press_in(css(".stage"), "+") }
-  sight.drag(Vec2.zero(), vec2(8, 0))
+  sight.drag(Vec2.zero(), vec2(8, 0), held: 0s)
   wait_unseen(tab, 500ms)
   expect words(tab) == ""
   expect [F32(0), 8].map(x => sight.count(vec2(x, 4.7), vec2(1, 1), 0x2a8f94) > 50) == [false, true]
@@ -148,7 +131,7 @@ test "a pole on the grass calls the carts, and a drag from the yurt only looks a
 test "on a phone, a finger can ask for a pole, and the picture and the bar keep their places" {
   set_time_limit(10m)
   sight = paused_at(138, width: 390)
-  (tab, packing) = (sight.tab, camp_at(138, aspect: aspect_of(sight.tab)).yard.packing)
+  (tab, packing) = (sight.tab, camp_at(138, aspect: sight.aspect()).yard.packing)
   poles = packing.pieces.filter(piece => piece.kind == :pole and piece.place == :standing)
   expect 20 < poles.size < 30
   pole = poles.min_by(piece => piece.bearing().sin()) else panic("no pole stands")
@@ -182,7 +165,8 @@ test "the pointer shows when it's over a piece, and a hint tells of it once work
     (west_felt, "stage piece"),
     (vec2(19, 5), "stage handle"),
   ] {
-    point_at(sight, at)
+    sight.point_at(at)
+    wait(250ms)
     expect sight.tab.attribute(css(".stage"), "class") == classes
   }
 }

@@ -1,8 +1,8 @@
 // Measures the bar and the hints in windows of many sizes, with and without a touch screen.
 import shading { Vec2, vec2 }
 import test_tabs { BoundingBox, BrowserTab, becomes_true, css, role, wait }
-import ./day { Day }
-import ./looking { Sight, ask_and_answer, open_window, skip_to_the_rain }
+import ./helpers/page { ask_and_answer, open_window, skip_to_the_rain }
+import ./helpers/sight { Sight }
 
 with test_tabs
 
@@ -52,9 +52,7 @@ fn expect_a_whole_bar(tab: BrowserTab, hints: Int) -> List<BoundingBox> {
 }
 
 fn ask_for(tab: BrowserTab, at: Vec2, name: Str) {
-  box = tab.bounding_box(css("canvas"))
-  (x, y) = Sight(tab, Day(F32(box.width / box.height)).camp.sheet.size).pixel_of(at)
-  tab.finger_down(css("canvas"), x, y)
+  Sight(tab).finger_down(at)
   tab.finger_up()
   wait(250ms)
   expect tab.is_visible("Asked for: {name}")

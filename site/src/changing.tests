@@ -2,11 +2,12 @@
 import shading { vec2 }
 import test_tabs { BrowserTab, css, wait }
 import ./helpers/days { packed_camp }
-import ./looking {
-  ask_and_answer, colours_along, difference, finish_the_day, is_like, open_steppe, open_window,
-  save, shows, skip_to_the_rain, slide_to, tap, times, wait_until_painted,
+import ./helpers/page {
+  ask_and_answer, finish_the_day, open_steppe, open_window, save, skip_to_the_rain, slide_to, times,
+  wait_until_painted,
 }
-import ./png_file { Png }
+import ./helpers/png_file { Png }
+import ./helpers/sight { Sight, difference, is_like, shows }
 
 with test_tabs
 
@@ -14,6 +15,7 @@ test "a no keeps the whole day, and a yes at 0:05 leaves no trace of the old flo
   set_time_limit(15m)
   files = [true, false].map(changes => {
     tab = open_steppe()
+    sight = Sight(tab)
     wait(4400ms)
     if changes {
       skip_to_the_rain(tab)
@@ -30,8 +32,8 @@ test "a no keeps the whole day, and a yes at 0:05 leaves no trace of the old flo
     tab.type("Carts", "west")
     if not changes { tab.click("Pause") }
     skip_to_the_rain(tab)
-    expect shows(colours_along(tab, vec2(-21, -3), vec2(-17, -3)), 0x33282c, slack: 40)
-    expect not shows(colours_along(tab, vec2(17, -3), vec2(21, -3)), 0x33282c, slack: 40)
+    expect shows(sight.colours_along(vec2(-21, -3), vec2(-17, -3)), 0x33282c, slack: 40)
+    expect not shows(sight.colours_along(vec2(17, -3), vec2(21, -3)), 0x33282c, slack: 40)
     tab.click("8×")
     wait(750ms)
     tab.click("Pause")
@@ -104,8 +106,8 @@ fn dry_specks(wet: Png, dry_ones: [Png]) -> Int {
 }
 
 // How much the green changes over a third of a metre from north to south, on average, in the
-// columns between these.
-fn streakiness(painting: Png, left: Int, right: Int) -> F64 {
+// columns between these. Only bands that run from east to west add up to much.
+fn banding(painting: Png, left: Int, right: Int) -> F64 {
   var total = 0
   for y in 40..320 {
     steps = List.filled_by(
@@ -122,7 +124,7 @@ fn streakiness(painting: Png, left: Int, right: Int) -> F64 {
 fn finish_with_a_drop(tab: BrowserTab) -> List<u8> {
   tab.click("1×")
   wait(1500ms)
-  tap(tab, vec2(0, 12))
+  Sight(tab).tap(vec2(0, 12))
   finish_the_day(tab)
   save(tab)
 }
@@ -153,7 +155,7 @@ test "one flower under a west wind and an east one trails each way, and neither 
     (40, from_the_east, from_the_west),
     (470, from_the_west, from_the_east),
   ] {
-    expect streakiness(lee, left, left + 70) > max(8.0, streakiness(weather, left, left + 70) * 2.0)
+    expect banding(lee, left, left + 70) > max(8.0, banding(weather, left, left + 70) * 2.0)
   }
 
   // Nothing of the first rain is found on the way back through the second.

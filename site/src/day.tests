@@ -1,6 +1,6 @@
 import test_tabs { css, role, wait }
 import ./helpers/days { desk, grant }
-import ./looking { open_steppe, times }
+import ./helpers/page { open_steppe, times }
 import ./report { Report }
 
 test "time goes at the pace that's asked for" {

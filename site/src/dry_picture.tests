@@ -1,32 +1,34 @@
 // Looks closely at the strokes as they're drawn, before the rain.
 import shading { vec2 }
-import test_tabs { BrowserTab }
+import test_tabs
 import ./brush { Mark }
 import ./helpers/days { packed_camp }
-import ./looking { colour_at, is_like, open_steppe, places_all_over, skip_to_the_rain }
+import ./helpers/page { open_steppe, skip_to_the_rain }
+import ./helpers/sight { Sight, is_like }
 
 with test_tabs
 
 test "strokes are drawn where somebody walked, and nowhere else" {
   set_time_limit(8m)
   (tab, camp) = (open_steppe(), packed_camp())
+  sight = Sight(tab)
 
   // This leaves out the storm's shadow in the west, the carts in the east, and the yurt.
-  untrodden = places_all_over().filter(at => {
+  untrodden = sight.places_all_over().filter(at => {
     at.x > -12
       and (at - vec2(20, 5)).length() > 7
       and at.length() > 9
       and camp.marks.all(mark => (mark.to.at - at).length() > mark.to.side.length() + 0.3)
   })
 
-  bare = untrodden.map(at => colour_at(tab, at))
+  bare = untrodden.map(at => sight.colour_at(at))
   skip_to_the_rain(tab)
   expect untrodden.size > 30
-  for k, at in untrodden { expect (at, colour_at(tab, at)) == (at, bare[k]) }
+  for k, at in untrodden { expect (at, sight.colour_at(at)) == (at, bare[k]) }
 
   // Out here a rope's stroke shows, except where the chalk skips or a scribble crosses it.
   ropes = camp.marks.filter(mark => mark.pigment == :horsehair and mark.to.at.x < -11.5)
-  dark = ropes.count(mark => is_like(colour_at(tab, mark.to.at), 0x33282c, slack: 50))
+  dark = ropes.count(mark => is_like(sight.colour_at(mark.to.at), 0x33282c, slack: 50))
   expect ropes.size > 50 and dark > ropes.size * 3 / 4
 }
 
@@ -40,9 +42,9 @@ fn is_clearly_seen(mark: Mark, marks: [Mark]) -> Bool {
 }
 
 // Which of eleven points across a mark are dark. They're about half a mark's length apart.
-fn dark_row(tab: BrowserTab, mark: Mark, along: F32) -> List<Bool> {
+fn dark_row(sight: Sight, mark: Mark, along: F32) -> List<Bool> {
   middle = mark.from.at.mix(mark.to.at, along)
-  List.filled_by(11, k => colour_at(tab, middle + mark.to.side * (F32(k - 5) / 8)).r < 190)
+  List.filled_by(11, k => sight.colour_at(middle + mark.to.side * (F32(k - 5) / 8)).r < 190)
 }
 
 // How many dark points have another in the next row, this far to one side.
@@ -53,10 +55,11 @@ fn lines_leading(rows: [(List<Bool>, List<Bool>)], aside: Int) -> Int {
 test "a lattice's stroke is drawn as lines that cross it on both slants" {
   set_time_limit(8m)
   (tab, marks) = (open_steppe(pixel_ratio: 2.0), packed_camp().marks)
+  sight = Sight(tab)
   skip_to_the_rain(tab)
   rows = marks
     .filter(mark => mark.pigment == :willow and is_clearly_seen(mark, marks))
-    .map(mark => (dark_row(tab, mark, 0.5), dark_row(tab, mark, 1)))
+    .map(mark => (dark_row(sight, mark, 0.5), dark_row(sight, mark, 1)))
 
   // Bristles would draw their lines straight along the stroke.
   expect min(lines_leading(rows, -1), lines_leading(rows, 1)) > lines_leading(rows, 0) * 5 / 4

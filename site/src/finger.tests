@@ -1,6 +1,6 @@
 // Puts a finger on things that move away before it lifts.
 import test_tabs { becomes_true, css, wait }
-import ./looking { open_steppe, times }
+import ./helpers/page { open_steppe, times }
 
 with test_tabs
 

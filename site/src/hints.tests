@@ -3,7 +3,8 @@ import shading { Vec2, vec2 }
 import test_tabs { BoundingBox, BrowserTab, css, wait }
 import ./camp { Camp }
 import ./day { Day }
-import ./looking { Sight, ask_and_answer, open_steppe, open_window, skip_to_the_rain, wait_unseen }
+import ./helpers/page { ask_and_answer, open_steppe, open_window, skip_to_the_rain, wait_unseen }
+import ./helpers/sight { Sight }
 import ./parking { Outline }
 import ./report { Report, as_time }
 
@@ -14,7 +15,7 @@ fn box_of(sight: Sight, north_west: Vec2, south_east: Vec2) -> BoundingBox {
 }
 
 fn expect_all_in_sight(tab: BrowserTab, camp: Camp) {
-  (sight, cloud) = (Sight(tab, camp.sheet.size), camp.cloud_at())
+  (sight, cloud) = (Sight(tab), camp.cloud_at())
   expect sight.count(cloud, vec2(2, 1), 0x8494b8) > 10
   boxes = [box_of(sight, cloud - vec2(2.5, 1.5), cloud + vec2(2.5, 1.5))]
     + camp.yard.carts.map(cart => {
@@ -31,8 +32,7 @@ test "on a phone, the hint hides neither the carts in summer nor the southern cl
     with test_tabs {
   set_time_limit(8m)
   tab = open_window(390, 800, 1.0, has_touch_screen: true)
-  picture = tab.bounding_box(css("canvas"))
-  aspect = F32(picture.width) / F32(picture.height)
+  aspect = Sight(tab).aspect()
   expect_all_in_sight(tab, Day(aspect).camp)
 
   tab.set_gpu_drawing(false)

@@ -2,10 +2,8 @@ import shading { vec2 }
 import test_tabs { css, wait }
 import ./day { Day }
 import ./helpers/days { grant, pointer_on_pixel }
-import ./looking {
-  ask_and_answer, colour_at, colours_near, is_like, open_steppe, shows, skip_to_the_rain,
-  wait_unseen,
-}
+import ./helpers/page { ask_and_answer, open_steppe, skip_to_the_rain, wait_unseen }
+import ./helpers/sight { Sight, is_like, shows }
 import ./pointers { Pointers }
 
 // A place in the box, in fortieths of its width and height.
@@ -113,19 +111,20 @@ test "= leans in as + does, and stops at three and a half times the size" {
 test "after leaning right in with =, the next camp shows the whole sheet" with test_tabs {
   set_time_limit(8m)
   tab = open_steppe()
+  sight = Sight(tab)
   tab.click("Pause")
   while not tab.is_focused(css(".stage")) { tab.press("tab") }
   for _ in 0..12 { tab.press("=") }
   wait(250ms)
 
   // The door is 2.4 metres below the middle.
-  expect shows(colours_near(tab, vec2(0, 2.4 * 3.5), 1), 0x2a8f94, slack: 12)
+  expect shows(sight.colours_near(vec2(0, 2.4 * 3.5), 1), 0x2a8f94, slack: 12)
   tab.set_gpu_drawing(false)
   skip_to_the_rain(tab)
   ask_and_answer(tab, "Next camp", "Move on")
   wait_unseen(tab, 500ms)
-  expect shows(colours_near(tab, vec2(0, 2.4), 0.4), 0x2a8f94)
+  expect shows(sight.colours_near(vec2(0, 2.4), 0.4), 0x2a8f94)
   for corner in [vec2(-23.9, -14.9), vec2(23.9, 14.9)] {
-    expect is_like(colour_at(tab, corner), 0xf7f1e3, slack: 4)
+    expect is_like(sight.colour_at(corner), 0xf7f1e3, slack: 4)
   }
 }

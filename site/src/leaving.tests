@@ -2,9 +2,10 @@
 import shading { vec2 }
 import test_tabs { BrowserTab, wait }
 import ./helpers/days { packed_camp }
-import ./looking {
-  ask_and_answer, open_steppe, save, skip_to_the_rain, slide_to, tap, wait_until_painted,
+import ./helpers/page {
+  ask_and_answer, open_steppe, save, skip_to_the_rain, slide_to, wait_until_painted,
 }
+import ./helpers/sight { Sight }
 
 with test_tabs
 
@@ -46,7 +47,7 @@ test "once the rain has passed, a reload doesn't ask after a save, until a drop 
 
   _ = save(tab)
   adds_a_drop = each(false, true)
-  if adds_a_drop { tap(tab, vec2(9, 0)) }
+  if adds_a_drop { Sight(tab).tap(vec2(9, 0)) }
   expect asks_at_a_reload(tab) == adds_a_drop
 }
 
@@ -56,7 +57,7 @@ test "after raining again, a reload asks until the new painting is saved" {
   saves_again = each(false, true)
   for is_first in [true, false] {
     skip_to_the_rain(tab)
-    tap(tab, vec2(9, 0))
+    Sight(tab).tap(vec2(9, 0))
     tab.click("8×")
     wait(4s)
     if is_first or saves_again { _ = save(tab) }

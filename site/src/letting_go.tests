@@ -2,18 +2,13 @@
 import shading { Vec2, vec2 }
 import test_tabs { BrowserTab, css, role, wait }
 import ./helpers/days { camp_at }
-import ./looking {
-  finish_the_day, open_steppe, pixel_of, skip_to_the_rain, times, wait_until_painted,
-}
+import ./helpers/page { finish_the_day, open_steppe, skip_to_the_rain, times, wait_until_painted }
+import ./helpers/sight { Sight }
 
 with test_tabs
 
-fn point_at(tab: BrowserTab, at: Vec2) {
-  tab.point_at(css("canvas"), pixel_of(at).0, pixel_of(at).1)
-}
-
 fn press_and_let_go_without_a_gpu(tab: BrowserTab, at: Vec2) {
-  point_at(tab, at)
+  Sight(tab).point_at(at)
   tab.pointer_down()
   wait(250ms)
   tab.lose_gpu(missing_for: 1s)
@@ -30,7 +25,7 @@ test "no drops fall from a press that ended while the GPU was away" {
   finish_the_day(tab)
   tab.click("1×")
   press_and_let_go_without_a_gpu(tab, vec2(-19, 9))
-  point_at(tab, vec2(9, 0))
+  Sight(tab).point_at(vec2(9, 0))
   wait(40s)
 
   // The press's own drops take 16 seconds to dry, and any later one would keep the clock going.
@@ -43,7 +38,7 @@ test "a cart that was let go while the GPU was away doesn't follow the pointer" 
   tab.set_gpu_drawing(false)
   wait(500ms)
   press_and_let_go_without_a_gpu(tab, camp_at(0.5).yard.cart(:felts).walker.at - vec2(0, 1))
-  point_at(tab, vec2(-12, 0))
+  Sight(tab).point_at(vec2(-12, 0))
   while times(tab) < "0:30" { wait(1s) }
   expect tab.value("Carts") == "east" and tab.texts(role(:status)) == ["Unwinding the ropes"]
 }
@@ -70,15 +65,17 @@ fn Viewer.steer_to(edit self, steps: (Int, Int)) {
 
 // Presses and drags, without letting go.
 fn Viewer.drag(edit self, from: (Int, Int), to: (Int, Int)) {
+  sight = Sight(@tab)
   match @means {
     :mouse => {
-      point_at(@tab, place_of(from))
+      sight.point_at(place_of(from))
       @tab.pointer_down()
-      point_at(@tab, place_of(to))
+      sight.point_at(place_of(to))
     }
     :finger => {
-      @tab.finger_down(css("canvas"), pixel_of(place_of(from)).0, pixel_of(place_of(from)).1)
-      @tab.finger_move(css("canvas"), pixel_of(place_of(to)).0, pixel_of(place_of(to)).1)
+      sight.finger_down(place_of(from))
+      (x, y) = sight.pixel_of(place_of(to))
+      @tab.finger_move(css("canvas"), x, y)
     }
     :keys => {
       @tab.focus(css(".stage"))
@@ -141,7 +138,7 @@ test "by mouse, finger or keys, and whenever it's let go, a cart or the cloud st
       viewer.let_go_at(moment)
       tab.type("Carts", "east")
       tab.type("Storm", "south_west")
-      point_at(tab, vec2(0, 9))
+      Sight(tab).point_at(vec2(0, 9))
       wait(250ms)
       expect (moment, sides(tab)) == (moment, ("east", "south_west"))
     }

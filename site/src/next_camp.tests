@@ -1,6 +1,6 @@
 // Moving on, and what the next camp starts with.
 import test_tabs { css }
-import ./looking { ask_and_answer, open_steppe, skip_to_the_rain }
+import ./helpers/page { ask_and_answer, open_steppe, skip_to_the_rain }
 
 with test_tabs
 

@@ -2,11 +2,11 @@
 import shading { Vec2, vec2 }
 import test_tabs { BrowserTab, TestColor, becomes_true, css, wait }
 import ./helpers/days { packed_camp }
-import ./looking {
-  Sight, colours_near, open_phone, open_steppe, open_window, save, shows, skip_to_the_rain,
-  slide_to, wait_unseen,
+import ./helpers/page {
+  open_phone, open_steppe, open_window, save, skip_to_the_rain, slide_to, wait_unseen,
 }
-import ./png_file { Png }
+import ./helpers/png_file { Png }
+import ./helpers/sight { Sight, shows }
 
 with test_tabs
 
@@ -22,18 +22,19 @@ fn lean_in_on_a_corner(tab: BrowserTab) {
 test "leaning in on a finished painting changes nothing in the file, and saving leaves the view" {
   set_time_limit(12m)
   tab = open_steppe()
+  sight = Sight(tab)
   skip_to_the_rain(tab)
   wait_unseen(tab, 31s)
   tab.click("Pause")
   expect tab.is_visible("The rain has passed")
-  (whole_view, whole_file) = (colours_near(tab, Vec2.zero(), 14), save(tab))
+  (whole_view, whole_file) = (sight.colours_near(Vec2.zero(), 14), save(tab))
 
   lean_in_on_a_corner(tab)
-  corner = colours_near(tab, Vec2.zero(), 14)
+  corner = sight.colours_near(Vec2.zero(), 14)
   expect corner != whole_view
 
   is_the_same_file = save(tab) == whole_file
-  expect is_the_same_file and colours_near(tab, Vec2.zero(), 14) == corner
+  expect is_the_same_file and sight.colours_near(Vec2.zero(), 14) == corner
 
   tab.resize(390, 870)
   wait(250ms)
@@ -43,11 +44,8 @@ test "leaning in on a finished painting changes nothing in the file, and saving 
 
 test "in any window and any view, the file is the whole sheet, in its own shape and no less sharp" {
   set_time_limit(15m)
-  (tab, size) = if each(true, false) {
-    (open_steppe(), vec2(48, 30))
-  } else {
-    (open_phone(), vec2(30, 660.0 / 13))
-  }
+  tab = if each(true, false) { open_steppe() } else { open_phone() }
+  at_first = Sight(tab)
 
   tab.click("Pause")
   skip_to_the_rain(tab)
@@ -57,7 +55,7 @@ test "in any window and any view, the file is the whole sheet, in its own shape 
   (width, height, ratio) = each((576, 570, 1.0), (390, 870, 1.0), (700, 650, 1.0), (440, 970, 1.5))
   tab.resize(width, height, pixel_ratio: ratio)
   wait(750ms)
-  sight = Sight(tab, size)
+  (sight, size) = (at_first.refitted(), at_first.size)
   shares = List.filled_by(144, k => vec2(F32(k % 12), F32(k / 12)) * 0.089 + 0.01)
   seen = shares.map(share => (share, sight.colour_at((share - 0.5) * size)))
 
@@ -112,12 +110,13 @@ test "saving in the rain changes nothing in the painting, or in any frame" {
   set_time_limit(8m)
   frames = [false, true].map(saves => {
     tab = open_steppe()
+    sight = Sight(tab)
     skip_to_the_rain(tab)
     wait_unseen(tab, 8s)
     if saves { tab.click("Save the picture") }
     colours = List.filled_by(4, _ => {
       wait(250ms)
-      colours_near(tab, Vec2.zero(), 14)
+      sight.colours_near(Vec2.zero(), 14)
     })
 
     expect not saves or becomes_true(5s, () => tab.downloads().size == 1)

@@ -1,23 +1,12 @@
 // Looks at the picture in a phone's window, where the sheet is tall.
-import math { tau }
-import shading { Vec2, direction, vec2 }
-import test_tabs { TestColor }
+import shading { Vec2, vec2 }
+import test_tabs
 import ./camp { Camp }
 import ./helpers/days { packed_camp, phone }
-import ./looking { Sight, difference, is_like, open_phone, skip_to_the_rain, wait_unseen }
+import ./helpers/page { open_phone, skip_to_the_rain, wait_unseen }
+import ./helpers/sight { Sight, difference, is_like }
 
 with test_tabs
-
-const size: Vec2 = vec2(30, 660.0 / 13)
-
-fn colours_round(sight: Sight, at: Vec2, radius: F32) -> List<TestColor> {
-  List.filled_by(32, k => sight.colour_at(at + direction(F32(k) * tau / 32) * radius))
-}
-
-// A place every two metres or so, over all of the sheet but its bare margin.
-fn places_all_over() -> List<Vec2> {
-  List.filled_by(11 * 21, k => vec2(F32(k % 11 - 5) * 2.6, F32(k / 11 - 10) * 2.35))
-}
 
 // Both ends of the sheet are tried, since a slip in its height may leave one of them as it was.
 fn at_each_end(places: [Vec2]) -> List<List<Vec2>> {
@@ -27,18 +16,19 @@ fn at_each_end(places: [Vec2]) -> List<List<Vec2>> {
 // The floor is pale right out to where the wall stood, and on no side is it pale beyond that.
 fn expect_a_round_pale_circle(sight: Sight, pale: Int) {
   for radius in [0.0, 1.5, 2.85] {
-    expect colours_round(sight, Vec2.zero(), F32(radius))
+    expect sight.colours_round(Vec2.zero(), F32(radius))
       .all(colour => is_like(colour, pale, slack: 10))
   }
 
-  for side in colours_round(sight, Vec2.zero(), 3.4).chunks(4) {
+  for side in sight.colours_round(Vec2.zero(), 3.4).chunks(5) {
     expect side.count(colour => is_like(colour, pale, slack: 10)) <= 1
   }
 }
 
 test "on a phone, the ground fills the sheet, and the pale circle lies where the yurt stood" {
   set_time_limit(8m)
-  sight = Sight(open_phone(), size)
+  sight = Sight(open_phone())
+  size = vec2(30, 660.0 / 13)
   expect sight.scale == 13
   expect is_like(sight.colour_at(vec2(0, -2.8)), 0xe2651f)
     and is_like(sight.colour_at(vec2(0, 2.45)), 0x2a8f94)
@@ -54,13 +44,13 @@ test "on a phone, the ground fills the sheet, and the pale circle lies where the
 
 test "on a phone, strokes are drawn where somebody walked, and nowhere else" {
   set_time_limit(8m)
-  (sight, camp) = (Sight(open_phone(), size), packed_camp(aspect: phone))
+  (sight, camp) = (Sight(open_phone()), packed_camp(aspect: phone))
 
   // The storm's shadow is kept to the far end, from the places that have to stay as they were.
   (storm, way) = each(("south", -1), ("north", 1))
   sight.tab.type("Storm", storm)
   wait_unseen(sight.tab, 500ms)
-  untrodden = places_all_over().filter(at => {
+  untrodden = sight.places_all_over().filter(at => {
     at.y * F32(way) > 9
       and camp.yard.carts.all(cart => cart.walker.distance_to(at) > 5)
       and camp.marks.all(mark => (mark.to.at - at).length() > mark.to.side.length() + 0.3)
@@ -91,7 +81,7 @@ fn ropes_in_the_open(camp: Camp) -> List<Vec2> {
 test "on a phone, a drop at the far end wets the paper to within half a metre of its own edge" {
   set_time_limit(8m)
   (storm, at) = each(("south", vec2(7, -21)), ("north", vec2(-10, 21)))
-  sight = Sight(open_phone(), size)
+  sight = Sight(open_phone())
   var camp = packed_camp(aspect: phone)
   camp.apply(:sprinkle(at))
   drop = camp.storm.drops(1).first_where(drop => drop.at == at) else panic("the drop never fell")
@@ -100,23 +90,23 @@ test "on a phone, a drop at the far end wets the paper to within half a metre of
   sight.tab.type("Storm", storm)
   sight.tab.click("Pause")
   skip_to_the_rain(sight.tab)
-  inside = colours_round(sight, at, drop.radius - 0.3)
-  outside = colours_round(sight, at, drop.radius + 0.5)
-  sight.drag(at, at)
+  inside = sight.colours_round(at, drop.radius - 0.3)
+  outside = sight.colours_round(at, drop.radius + 0.5)
+  sight.drag(at, at, held: 0s)
   sight.tab.click("1×")
   wait_unseen(sight.tab, 4s)
 
-  expect colours_round(sight, at, drop.radius + 0.5) == outside
-  for k, colour in colours_round(sight, at, drop.radius - 0.3) {
+  expect sight.colours_round(at, drop.radius + 0.5) == outside
+  for k, colour in sight.colours_round(at, drop.radius - 0.3) {
     expect difference(colour, inside[k]) > 20
   }
 }
 
 test "on a phone, the rain wets all of the sheet, and leaves the circle and the ropes in place" {
   set_time_limit(10m)
-  (sight, camp) = (Sight(open_phone(), size), packed_camp(aspect: phone))
+  (sight, camp) = (Sight(open_phone()), packed_camp(aspect: phone))
   skip_to_the_rain(sight.tab)
-  places = places_all_over().filter(at => at.length() > 3.5)
+  places = sight.places_all_over().filter(at => at.length() > 3.5)
   dry = places.map(at => (at, sight.colour_at(at)))
 
   wait_unseen(sight.tab, 40s)
@@ -133,8 +123,8 @@ test "on a phone, the rain wets all of the sheet, and leaves the circle and the 
   // The ground's own wash is deep blue round the flower, and thins to pale green at the corners.
   // The north-east one is left out, since a drift of blue happens to reach it.
   for corner in [vec2(12.5, 23), vec2(-12.5, 23), vec2(-12.5, -23)] {
-    expect colours_round(sight, corner, 0.8).all(colour => colour.g > colour.b and colour.r > 140)
+    expect sight.colours_round(corner, 0.8).all(colour => colour.g > colour.b and colour.r > 140)
   }
 
-  expect colours_round(sight, vec2(3, -15), 1).all(colour => colour.b > colour.r + 50)
+  expect sight.colours_round(vec2(3, -15), 1).all(colour => colour.b > colour.r + 50)
 }

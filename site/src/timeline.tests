@@ -2,49 +2,50 @@
 import shading { Vec2, vec2 }
 import test_tabs { BrowserTab, TestColor, css, role, wait }
 import ./helpers/days { camp_at, packed_camp }
-import ./looking {
-  colour_at, colours_along, colours_near, drag, finish_the_day, is_like, open_steppe, save, shows,
-  skip_to_the_rain, slide_to, tap, times, wait_until_painted,
+import ./helpers/page {
+  finish_the_day, open_steppe, save, skip_to_the_rain, slide_to, times, wait_until_painted,
 }
+import ./helpers/sight { Sight, is_like, shows }
 
 with test_tabs
 
-fn view_of(tab: BrowserTab) -> List<TestColor> { colours_near(tab, Vec2.zero(), 14) }
+fn view_of(sight: Sight) -> List<TestColor> { sight.colours_near(Vec2.zero(), 14) }
 
 fn is_paused(tab: BrowserTab) -> Bool { tab.attribute("Pause", "aria-pressed") == "true" }
 
 test "a finished day can be seen at 0:10 but not touched, and comes back as it was, at rest" {
   set_time_limit(15m)
   tab = open_steppe()
+  sight = Sight(tab)
   wait(9400ms)
   tab.click("Pause")
-  (first_file, first_view) = (save(tab), view_of(tab))
+  (first_file, first_view) = (save(tab), view_of(sight))
   skip_to_the_rain(tab)
   finish_the_day(tab)
-  (painting, last_view) = (save(tab), view_of(tab))
+  (painting, last_view) = (save(tab), view_of(sight))
 
   tab.click("1×")
   slide_to(tab, 10)
   expect is_paused(tab) and times(tab).starts_with("0:10 / ")
   expect tab.texts(css("hgroup span")) == ["Taking a last look", "0 of 84 loaded"]
   expect tab.is_disabled("Carts") and tab.is_disabled("Storm")
-  expect is_like(colour_at(tab, vec2(0, -2.45)), 0xe2651f)
-  expect not shows(colours_along(tab, vec2(5, 0), vec2(12, 0)), 0xfbf3dc)
+  expect is_like(sight.colour_at(vec2(0, -2.45)), 0xe2651f)
+  expect not shows(sight.colours_along(vec2(5, 0), vec2(12, 0)), 0xfbf3dc)
 
-  drag(tab, camp_at(0.5).yard.cart(:felts).walker.at - vec2(0, 1), vec2(-17, 7))
-  tap(tab, vec2(-8, -8))
+  sight.drag(camp_at(0.5).yard.cart(:felts).walker.at - vec2(0, 1), vec2(-17, 7))
+  sight.tap(vec2(-8, -8))
   is_as_it_first_was = save(tab) == first_file
-  expect is_as_it_first_was and view_of(tab) == first_view and tab.value("Carts") == "east"
+  expect is_as_it_first_was and view_of(sight) == first_view and tab.value("Carts") == "east"
 
   // On the way back, each frame shows one moment or the other.
   tab.click("Back to now")
   for _ in 0..3 {
     wait(250ms)
-    expect [first_view, last_view].has(view_of(tab))
+    expect [first_view, last_view].has(view_of(sight))
   }
 
   is_the_painting = save(tab) == painting
-  expect is_the_painting and view_of(tab) == last_view and is_paused(tab)
+  expect is_the_painting and view_of(sight) == last_view and is_paused(tab)
   expect tab.is_disabled("Back to now")
 
   // Five more minutes add nothing to the slider, but a drop does.
@@ -53,7 +54,7 @@ test "a finished day can be seen at 0:10 but not touched, and comes back as it w
   tab.click("8×")
   wait(38s)
   expect times(tab) == end
-  tap(tab, vec2(9, 0))
+  sight.tap(vec2(9, 0))
   expect times(tab) > end and tab.is_disabled("Back to now")
 }
 
@@ -68,7 +69,7 @@ test "a replay at 8× has the viewer's moves and drops, and ends in the same pic
   skip_to_the_rain(tab)
   for x in [-15, 0, 15] {
     wait(1s)
-    tap(tab, vec2(F32(x), 11))
+    Sight(tab).tap(vec2(F32(x), 11))
   }
 
   finish_the_day(tab)

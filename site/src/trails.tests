@@ -1,7 +1,8 @@
 // Looks at the trails that the wind leaves, in a window of 1000 by 700.
-import shading { Vec2, vec2 }
+import shading { vec2 }
 import test_tabs { BrowserTab, TestColor, wait }
-import ./looking { Sight, open_window, skip_to_the_rain, wait_unseen }
+import ./helpers/page { open_window, skip_to_the_rain, wait_unseen }
+import ./helpers/sight { Sight }
 
 with test_tabs
 
@@ -11,13 +12,7 @@ fn finished_under(tab: BrowserTab, storm_from: Str) -> Sight {
   tab.click("8×")
   wait_unseen(tab, 6s)
   expect tab.is_visible("The rain has passed")
-  Sight(tab, vec2(30 * 1000.0 / 560, 30))
-}
-
-// The colour at every tenth of a metre on a line.
-fn colours_along(sight: Sight, from: Vec2, to: Vec2) -> List<TestColor> {
-  count = ((to - from).length() * 10).round().to_int_clamped(1, 1000)
-  List.filled_by(count, k => sight.colour_at(from.mix(to, F32(k) / F32(count))))
+  Sight(tab)
 }
 
 // For a line across some trails, this is how light their cores are.
@@ -26,19 +21,19 @@ fn lightness_of_trails(colours: [TestColor]) -> Int {
 }
 
 // And this is how much they stand out from the paper between them.
-fn streakiness(colours: [TestColor]) -> Int {
+fn contrast(colours: [TestColor]) -> Int {
   List.filled_by(colours.size - 2, k => (colours[k].g - colours[k + 2].g).abs()).sum()
     / colours.size
 }
 
 // Each line is farther downwind than the last.
 fn expect_plain_trails_that_fade(lines: [List<TestColor>]) {
-  expect streakiness(lines[0]) >= 12
+  expect contrast(lines[0]) >= 12
   for k in 1..lines.size {
     expect lightness_of_trails(lines[k]) > lightness_of_trails(lines[k - 1]) + 5
   }
 
-  expect streakiness(lines[lines.size - 1]) < 7
+  expect contrast(lines[lines.size - 1]) < 7
 }
 
 test "a storm from the south leaves trails that fade to the top, and petals that aren't brown" {
@@ -55,15 +50,18 @@ test "a storm from the south leaves trails that fade to the top, and petals that
 
   // The ropes reach to -13.3, and only their trails lie beyond that.
   for y in [F32(-13.7), -14, -14.4] {
-    expect colours_along(sight, vec2(-22, y), vec2(22, y)).count(colour => colour.g < 70) < 5
+    row = sight.colours_along(vec2(-22, y), vec2(22, y), per_metre: 10)
+    expect row.count(colour => colour.g < 70) < 5
   }
 
   rows = [F32(-11), -12, -13, -13.7, -14.4].list()
-  expect_plain_trails_that_fade(rows.map(y => colours_along(sight, vec2(-21, y), vec2(-15, y))))
-  expect streakiness(colours_along(sight, vec2(-21, 12), vec2(-15, 12))) < 7
+  expect_plain_trails_that_fade(
+    rows.map(y => sight.colours_along(vec2(-21, y), vec2(-15, y), per_metre: 10))
+  )
+  expect contrast(sight.colours_along(vec2(-21, 12), vec2(-15, 12), per_metre: 10)) < 7
 
   petal = [F32(-10.2), -10.7, -11.2, -11.7].flat_map(
-    y => colours_along(sight, vec2(-11, y), vec2(-7.5, y))
+    y => sight.colours_along(vec2(-11, y), vec2(-7.5, y), per_metre: 10)
   )
   expect petal.count(colour => colour.r > 215 and colour.r > colour.b + 60) > petal.size * 85 / 100
 }
@@ -72,6 +70,8 @@ test "a storm from the west leaves plain trails to the east, which fade too" {
   set_time_limit(20m)
   sight = finished_under(open_window(1000, 700, 1.0), "west")
   columns = [F32(22), 23, 24, 25, 26].list()
-  expect_plain_trails_that_fade(columns.map(x => colours_along(sight, vec2(x, -10), vec2(x, 5))))
-  expect streakiness(colours_along(sight, vec2(-22, -10), vec2(-22, 5))) < 7
+  expect_plain_trails_that_fade(
+    columns.map(x => sight.colours_along(vec2(x, -10), vec2(x, 5), per_metre: 10))
+  )
+  expect contrast(sight.colours_along(vec2(-22, -10), vec2(-22, 5), per_metre: 10)) < 7
 }

@@ -1,23 +1,17 @@
 // Looks closely at what the rain makes of the strokes.
-import math { tau }
-import shading { Vec2, direction, vec2 }
-import test_tabs { BrowserTab, TestColor }
+import shading { Vec2, vec2 }
+import test_tabs
 import ./brush { Mark }
 import ./helpers/days { packed_camp }
-import ./looking {
-  colour_at, colours_near, difference, is_like, open_steppe, places_all_over, skip_to_the_rain, tap,
-  vividness, wait_unseen,
-}
+import ./helpers/page { open_steppe, skip_to_the_rain, wait_unseen }
+import ./helpers/sight { Sight, difference, is_like, vividness }
 
 with test_tabs
-
-fn colours_round(tab: BrowserTab, at: Vec2, radius: F32) -> List<TestColor> {
-  List.filled_by(40, k => colour_at(tab, at + direction(F32(k) * tau / 40) * radius))
-}
 
 test "one drop wets the paper to within half a metre of its own edge" {
   set_time_limit(8m)
   (tab, at) = (open_steppe(), vec2(8, -3))
+  sight = Sight(tab)
   var camp = packed_camp()
   camp.apply(:sprinkle(at))
   drop = camp.storm.drops(1).first_where(drop => drop.at == at) else panic("the drop never fell")
@@ -25,14 +19,14 @@ test "one drop wets the paper to within half a metre of its own edge" {
   // The pause makes sure that the page's drop falls on the first beat too.
   tab.click("Pause")
   skip_to_the_rain(tab)
-  inside = colours_round(tab, at, drop.radius - 0.3)
-  outside = colours_round(tab, at, drop.radius + 0.5)
-  tap(tab, at)
+  inside = sight.colours_round(at, drop.radius - 0.3)
+  outside = sight.colours_round(at, drop.radius + 0.5)
+  sight.tap(at)
   tab.click("1×")
   wait_unseen(tab, 4s)
 
-  expect colours_round(tab, at, drop.radius + 0.5) == outside
-  for k, colour in colours_round(tab, at, drop.radius - 0.3) {
+  expect sight.colours_round(at, drop.radius + 0.5) == outside
+  for k, colour in sight.colours_round(at, drop.radius - 0.3) {
     expect difference(colour, inside[k]) > 20
   }
 }
@@ -40,16 +34,17 @@ test "one drop wets the paper to within half a metre of its own edge" {
 test "the finished painting is wet all over, around a pale circle" {
   set_time_limit(8m)
   tab = open_steppe()
+  sight = Sight(tab)
   skip_to_the_rain(tab)
-  places = places_all_over().filter(at => at.length() > 3.5)
-  dry = places.map(at => (at, colour_at(tab, at)))
-  dry_petals = colours_round(tab, Vec2.zero(), 7)
+  places = sight.places_all_over().filter(at => at.length() > 3.5)
+  dry = places.map(at => (at, sight.colour_at(at)))
+  dry_petals = sight.colours_round(Vec2.zero(), 7)
 
   wait_unseen(tab, 40s)
   expect tab.is_visible("The rain has passed")
-  expect dry.count(((at, colour)) => difference(colour_at(tab, at), colour) < 25) < dry.size / 20
-  expect colours_round(tab, Vec2.zero(), 7).sum(vividness) > dry_petals.sum(vividness) * 5 / 4
-  floor = colours_near(tab, Vec2.zero(), 2.5) + colours_round(tab, Vec2.zero(), 2.85)
+  expect dry.count(((at, colour)) => difference(sight.colour_at(at), colour) < 25) < dry.size / 20
+  expect sight.colours_round(Vec2.zero(), 7).sum(vividness) > dry_petals.sum(vividness) * 5 / 4
+  floor = sight.colours_near(Vec2.zero(), 2.5) + sight.colours_round(Vec2.zero(), 2.85)
   expect floor.all(colour => is_like(colour, 0xf4ecda, slack: 10))
 }
 
@@ -57,25 +52,26 @@ test "the finished painting is wet all over, around a pale circle" {
 // west of it, and just south than just north, on average.
 fn lightening_across_ropes(storm_from: Str) -> Vec2 {
   tab = open_steppe()
+  sight = Sight(tab)
   tab.type("Storm", storm_from)
   skip_to_the_rain(tab)
   wait_unseen(tab, 36s)
 
   ropes = packed_camp().marks.filter(mark => mark.pigment == :horsehair)
-  across = vec2(lightening(tab, ropes, vec2(1, 0)), lightening(tab, ropes, vec2(0, 1)))
+  across = vec2(lightening(sight, ropes, vec2(1, 0)), lightening(sight, ropes, vec2(0, 1)))
   tab.close()
   across
 }
 
 // Only the stretches that lie across this way count, and that are clear of the petals.
-fn lightening(tab: BrowserTab, ropes: [Mark], way: Vec2) -> F32 {
+fn lightening(sight: Sight, ropes: [Mark], way: Vec2) -> F32 {
   places = ropes
     .filter(
       mark => mark.to.at.length() > 11 and mark.to.side.normalize_or_zero().dot(way).abs() > 0.9
     )
     .chunks(3)
     .map(marks => marks[0].to.at)
-  total = places.sum(at => colour_at(tab, at + way * 0.3).g - colour_at(tab, at - way * 0.3).g)
+  total = places.sum(at => sight.colour_at(at + way * 0.3).g - sight.colour_at(at - way * 0.3).g)
   F32(total) / F32(places.size)
 }
 
