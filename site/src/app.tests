@@ -479,13 +479,6 @@ test "during a repainting, the picture can be saved only if it has the latest dr
   expect tab.is_enabled("Save the picture")
 }
 
-test "the controls fit a phone" {
-  set_time_limit(3m)
-  tab = open_tab("/")
-  tab.resize(360, 700)
-  expect not tab.overflows_horizontally(css("footer, footer .row"))
-}
-
 test "a browser without WebGPU is told so, and has nothing to save" {
   tab = open_tab("/")
   expect tab.is_visible("This page needs WebGPU.") and tab.is_disabled("Save the picture")

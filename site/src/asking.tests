@@ -4,7 +4,7 @@ import test_tabs { BrowserTab, css, wait }
 import ./camp { Ribbon }
 import ./compass { Compass }
 import ./helpers/days { camp_at, desk }
-import ./helpers/page { open_steppe, open_window, skip_to_the_rain, wait_unseen }
+import ./helpers/page { open_steppe, paused_at, skip_to_the_rain, wait_unseen }
 import ./helpers/sight { Sight, is_like }
 
 with test_tabs
@@ -14,20 +14,6 @@ const silk = 0x1c8cf5
 // These are on the roof, which is drawn above the floor.
 const north_west_felt: Vec2 = vec2(-1.6, -3.6)
 const west_felt: Vec2 = vec2(-2.3, -2.2)
-
-// The first camp, left alone until it's paused. The strokes made so far aren't drawn.
-fn paused_at(second: Int, width: Int = 1200) -> Sight {
-  tab = open_window(width, 800, 1.0)
-  tab.set_gpu_drawing(false)
-  wait(400ms)
-  tab.click("8×")
-  wait(250ms * ((second - 1) / 2))
-  tab.click("1×")
-  wait(1s * ((second - 1) % 2))
-  tab.click("Pause")
-  expect tab.value("The day") == "{second}"
-  Sight(tab)
-}
 
 fn words(tab: BrowserTab) -> Text { tab.texts(css(".asked")).join("") }
 
@@ -41,7 +27,7 @@ fn silk_at(sight: Sight, places: [Vec2]) -> List<Int> {
 
 test "a tapped roof felt gets the ribbon and the words, until it's fetched ahead of its turn" {
   set_time_limit(10m)
-  sight = paused_at(58)
+  sight = Sight(paused_at(58))
   tab = sight.tab
   expect words(tab) == "" and silk_at(sight, [north_west_felt]) == [0]
   sight.tap(north_west_felt)
@@ -81,7 +67,7 @@ test "a tapped roof felt gets the ribbon and the words, until it's fetched ahead
 
 test "a tap on another felt moves the ribbon, and a second tap there takes it off" {
   set_time_limit(10m)
-  (sight, felts) = (paused_at(58), [north_west_felt, west_felt])
+  (sight, felts) = (Sight(paused_at(58)), [north_west_felt, west_felt])
   for at in felts { sight.tap(at) }
   expect words(sight.tab) == "Asked for: a roof felt"
   expect silk_at(sight, felts) is [0, on_the_west] and on_the_west > 100
@@ -92,7 +78,7 @@ test "a tap on another felt moves the ribbon, and a second tap there takes it of
 
 test "the northern chest can be asked for by the keys, and the day ends with all loaded" {
   set_time_limit(10m)
-  sight = paused_at(222)
+  sight = Sight(paused_at(222))
   tab = sight.tab
   for key in ["up", "up", "up", "enter"] { tab.press_in(css(".stage"), key) }
   wait(250ms)
@@ -111,7 +97,7 @@ test "the northern chest can be asked for by the keys, and the day ends with all
 
 test "a pole on the grass calls the carts, and a drag from the yurt only looks around" {
   set_time_limit(10m)
-  sight = paused_at(196)
+  sight = Sight(paused_at(196))
   (tab, camp) = (sight.tab, camp_at(196, aspect: desk))
   lying = camp.yard.laid.filter((id, _) => camp.yard.packing.pieces[id].place == :on_grass)
   pole = lying.values().min_by(at => at.x) else panic("every pole has been gathered")
@@ -128,17 +114,15 @@ test "a pole on the grass calls the carts, and a drag from the yurt only looks a
   expect [F32(0), 8].map(x => sight.count(vec2(x, 4.7), vec2(1, 1), 0x2a8f94) > 50) == [false, true]
 }
 
-test "on a phone, a finger can ask for a pole, and the picture and the bar keep their places" {
+test "on a phone, a finger can ask for a pole, and a pinch on it asks for nothing" {
   set_time_limit(10m)
-  sight = paused_at(138, width: 390)
+  sight = Sight(paused_at(138, width: 390))
   (tab, packing) = (sight.tab, camp_at(138, aspect: sight.aspect()).yard.packing)
   poles = packing.pieces.filter(piece => piece.kind == :pole and piece.place == :standing)
   expect 20 < poles.size < 30
   pole = poles.min_by(piece => piece.bearing().sin()) else panic("no pole stands")
   at = direction(pole.bearing()) * 2.43 - vec2(0, 1.82)
   (x, y) = sight.pixel_of(at)
-  targets = [css("canvas"), css(".onward"), css(".segmented"), css(".timeline"), css("h1")]
-  boxes = targets.map(target => tab.bounding_box(target))
 
   tab.finger_down(css("canvas"), x, y)
   tab.finger_down(css("canvas"), x + 60.0, y, finger: 2)
@@ -151,14 +135,11 @@ test "on a phone, a finger can ask for a pole, and the picture and the bar keep 
   tab.finger_up()
   wait(250ms)
   expect words(tab) == "Asked for: a roof pole" and silk_at(sight, [at])[0] > 30
-  expect targets.map(target => tab.bounding_box(target)) == boxes
-  expect boxes[0].height == 590.0 and boxes.all(box => box.y + box.height <= 800.0)
-  expect not tab.overflows_horizontally(css("footer, footer .row, hgroup p"))
 }
 
 test "the pointer shows when it's over a piece, and a hint tells of it once work has begun" {
   set_time_limit(10m)
-  sight = paused_at(17)
+  sight = Sight(paused_at(17))
   expect sight.tab.is_visible("Tap a piece of the home to have it fetched sooner.")
   for (at, classes) in [
     (vec2(-8, 0), "stage"),

@@ -1,7 +1,8 @@
-// Measures the bar and the hints in windows of many sizes, with and without a touch screen.
+// Whether the bar and its hints fit, in windows of many sizes, with and without a touch screen.
 import shading { Vec2, vec2 }
-import test_tabs { BoundingBox, BrowserTab, becomes_true, css, role, wait }
-import ./helpers/page { ask_and_answer, open_window, skip_to_the_rain }
+import test_tabs { BoundingBox, BrowserTab, becomes_true, css, open_tab, role, wait }
+import ./helpers/days { packed_camp }
+import ./helpers/page { ask_and_answer, open_window, paused_at, skip_to_the_rain, slide_to }
 import ./helpers/sight { Sight }
 
 with test_tabs
@@ -95,4 +96,45 @@ test "all day, each control, word and hint is whole and off the picture, which k
   tab.lose_gpu()
   wait(250ms)
   expect tab.count(role(:alert)) == 1 and expect_a_whole_bar(tab, 1) == pictures
+}
+
+test "the controls fit a phone" {
+  set_time_limit(3m)
+  tab = open_tab("/")
+  tab.resize(360, 700)
+  expect not tab.overflows_horizontally(css("footer, footer .row"))
+}
+
+test "at 390 by 800 every control is in sight, and the picture keeps its size" {
+  set_time_limit(8m)
+  tab = open_window(390, 800, 1.0)
+  tab.set_gpu_drawing(false)
+  picture = tab.bounding_box(css("canvas"))
+  skip_to_the_rain(tab)
+  for second in [100, packed_camp().ticks / 60] {
+    slide_to(tab, second)
+    expect tab.bounding_box(css("canvas")) == picture
+    boxes = tab.bounding_boxes(css("footer :is(button, select, input, .time, hgroup)"))
+    expect boxes.size == 14 and not tab.overflows_horizontally(css("footer, footer .row, .slider"))
+    for k, box in boxes {
+      expect box.x >= 0.0 and box.x + box.width <= 390.0
+      expect box.y >= picture.height and box.y + box.height <= 800.0
+      expect boxes[..k].all(other => not other.overlaps(box))
+    }
+  }
+
+  ask_and_answer(tab, "Rain again", "Go back")
+  expect tab.is_visible("Move the cloud, and then choose a pace.")
+  expect tab.bounding_box(css("canvas")) == picture
+}
+
+test "on a phone, the picture and the bar keep their places when a piece is asked for" {
+  set_time_limit(10m)
+  tab = paused_at(138, width: 390)
+  targets = [css("canvas"), css(".onward"), css(".segmented"), css(".timeline"), css("h1")]
+  boxes = targets.map(target => tab.bounding_box(target))
+  ask_for(tab, vec2(0.62, -4.17), "a roof pole")
+  expect targets.map(target => tab.bounding_box(target)) == boxes
+  expect boxes[0].height == 590.0 and boxes.all(box => box.y + box.height <= 800.0)
+  expect not tab.overflows_horizontally(css("footer, footer .row, hgroup p"))
 }

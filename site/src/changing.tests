@@ -3,7 +3,7 @@ import shading { vec2 }
 import test_tabs { BrowserTab, css, wait }
 import ./helpers/days { packed_camp }
 import ./helpers/page {
-  ask_and_answer, finish_the_day, open_steppe, open_window, save, skip_to_the_rain, slide_to, times,
+  ask_and_answer, finish_the_day, open_steppe, save, skip_to_the_rain, slide_to, times,
   wait_until_painted,
 }
 import ./helpers/png_file { Png }
@@ -60,29 +60,6 @@ test "a yes during a replay cuts the day where the question was asked" {
   tab.click("Change it")
   wait(2s)
   expect times(tab) == "0:06 / 0:06" and tab.is_enabled("Carts")
-}
-
-test "at 390 by 800 every control is in sight, and the picture keeps its size" {
-  set_time_limit(8m)
-  tab = open_window(390, 800, 1.0)
-  tab.set_gpu_drawing(false)
-  picture = tab.bounding_box(css("canvas"))
-  skip_to_the_rain(tab)
-  for second in [100, packed_camp().ticks / 60] {
-    slide_to(tab, second)
-    expect tab.bounding_box(css("canvas")) == picture
-    boxes = tab.bounding_boxes(css("footer :is(button, select, input, .time, hgroup)"))
-    expect boxes.size == 14 and not tab.overflows_horizontally(css("footer, footer .row, .slider"))
-    for k, box in boxes {
-      expect box.x >= 0.0 and box.x + box.width <= 390.0
-      expect box.y >= picture.height and box.y + box.height <= 800.0
-      expect boxes[..k].all(other => not other.overlaps(box))
-    }
-  }
-
-  ask_and_answer(tab, "Rain again", "Go back")
-  expect tab.is_visible("Move the cloud, and then choose a pace.")
-  expect tab.bounding_box(css("canvas")) == picture
 }
 
 // How many places of two pixels by two are just as they were when dry, though they had some tone.

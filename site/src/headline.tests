@@ -1,9 +1,9 @@
-// Whether the bar names work that somebody is doing.
+// What the bar says that the family is doing, and in what order.
 import shading { Vec2, direction, vec2 }
 import ./camp { Camp, Ribbon }
 import ./day { Day }
-import ./helpers/days { desk, grant }
-import ./pieces { Adult, Kind }
+import ./helpers/days { desk, grant, steppe }
+import ./pieces { Adult }
 import ./report { Report, as_time, words_about }
 import ./sheet { Sheet }
 
@@ -15,10 +15,10 @@ fn day_with_a_tap(second: Int, at: Vec2, piece: Str) -> Day {
   day
 }
 
-// Lives the rest of the day, and returns each thing that the bar says.
+// Lives on until well after the day has ended, and returns each thing that the bar says.
 fn all_that_is_said(edit day: Day) -> List<Text> {
   var said = List<Text>()
-  while not day.camp.is_at_rest() {
+  for _ in 0..1500 {
     if said.last() != Report(day).doing { said.push(Report(day).doing) }
     day.pass(0.25, 1)
   }
@@ -40,9 +40,10 @@ test "after a rug that was asked for, the bar speaks of the poles, and then of t
   expect all_that_is_said(edit day)[1..3] == ["Loading the chests and rugs", "Tying the last knots"]
 }
 
-test "left alone, the bar names each job once, and the day ends on time" {
-  var day = Day(desk)
-  expect all_that_is_said(edit day)[1..9] == [
+test "the day is told in order, and each thing is said once" {
+  var day = Day(each(steppe, desk))
+  expect all_that_is_said(edit day) == [
+    "Taking a last look",
     "Unwinding the ropes",
     "Sliding off the roof felts",
     "Unwrapping the walls",
@@ -51,9 +52,16 @@ test "left alone, the bar names each job once, and the day ends on time" {
     "Folding the lattice walls",
     "Loading the chests and rugs",
     "Tying the last knots",
+    "Here comes the rain",
+    "The rain has passed",
   ]
+}
+
+test "left alone, the day ends on time" {
+  var day = Day(desk)
+  day.pass(600.0, 1)
   expect day.camp.last_knot().map(tick => as_time(tick / 60)) == "4:22"
-  expect as_time(day.camp.ticks / 60) == "5:08"
+  expect day.camp.is_at_rest() and as_time(day.camp.ticks / 60) == "5:08"
 }
 
 table is_about(words: Str, kind: Kind) -> Bool {

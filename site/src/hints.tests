@@ -1,4 +1,4 @@
-// Whether what a hint tells of can be seen.
+// When each hint is shown, and whether what it tells of can be seen.
 import shading { Vec2, vec2 }
 import test_tabs { BoundingBox, BrowserTab, css, wait }
 import ./camp { Camp }
@@ -74,4 +74,19 @@ test "the bar shows the hint about more rain as the rain passes, and then takes 
   expect tab.texts(css(".hints .hint")) == ["Touch the painting to add a little more rain."]
   wait(1500ms)
   expect tab.texts(css(".hints .hint")) == []
+}
+
+test "for ten seconds after work begins, a hint tells of tapping a piece" {
+  var day = Day(1.6), seconds = List<Int>()
+  delay = each(0, 5)
+  day.pass(F64(7 + delay), 1)
+  day.grant(:gather_carts(:west), 1.6)
+  for _ in 0..300 {
+    day.pass(1.0, 1)
+    if Report(day).hint?.words == "Tap a piece of the home to have it fetched sooner." {
+      seconds.push(day.camp.ticks / 60)
+    }
+  }
+
+  expect seconds == List.filled_by(10, k => 15 + delay + k)
 }

@@ -26,6 +26,21 @@ pub fn open_window(
   tab
 }
 
+// The first camp in a window 800 high, left alone until it's paused. Its strokes so far aren't
+// drawn.
+pub fn paused_at(second: Int, width: Int = 1200) -> BrowserTab {
+  tab = open_window(width, 800, 1.0)
+  tab.set_gpu_drawing(false)
+  wait(400ms)
+  tab.click("8×")
+  wait(250ms * ((second - 1) / 2))
+  tab.click("1×")
+  wait(1s * ((second - 1) % 2))
+  tab.click("Pause")
+  expect tab.value("The day") == "{second}"
+  tab
+}
+
 pub fn skip_to_the_rain(tab: BrowserTab) {
   tab.click("Skip to the rain")
   expect becomes_true(10s, () => tab.is_visible("Here comes the rain"))
