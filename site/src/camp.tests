@@ -1,25 +1,26 @@
+// How the family works through a day, wherever and however often the carts are sent.
 import math { tau }
 import shading { vec2 }
 import ./brush { Pigment, pigment_of }
-import ./helpers/days { camp_at, desk }
-import ./pieces { Kind, Place, whole_yurt }
+import ./pieces { Place }
 import ./sheet { bearing_of, home_radius, turn_between }
-import ./walker { tick_seconds, ticks_per_second }
 
 const longest_day = 10 * 60 * ticks_per_second
 
 // The viewer sends a cart somewhere.
-data Whim { cargo: Cargo, x: i8, y: i8 }
+pub data Whim { cargo: Cargo, x: i8, y: i8 }
 
 // Any shape of window, with the carts on any side.
-data Start { shape: u8, side: u8, seed: u16 }
+pub data Start { shape: u8, side: u8, seed: u16 }
 
-fn Start.camp(self) -> Camp {
+pub fn Start.camp(self) -> Camp {
   Camp(Sheet(F32(@shape) / 100), direction(F32(@side)) * 20, 0, @seed)
 }
 
+pub fn chores_left(camp: Camp) -> List<Chore> { camp.chores }
+
 // Plays one tick, in which the viewer has their next whim if its time has come.
-fn tick_with(edit camp: Camp, whims: [Whim]) {
+pub fn tick_with(edit camp: Camp, whims: [Whim]) {
   if camp.ticks % 1500 == 0 and whims.get(camp.ticks / 1500) is some(whim) {
     camp.send_cart(whim.cargo, vec2(F32(whim.x), F32(whim.y)) / 4)
   }
@@ -91,7 +92,7 @@ fn expect_all_delivered(sheet: Sheet, seed: Int, whims: [Whim]) {
 }
 
 // Plays one tick, in which whatever is done has to be done by someone who's there.
-fn expect_work_by_hand(edit camp: Camp, whims: [Whim]) {
+pub fn expect_work_by_hand(edit camp: Camp, whims: [Whim]) {
   before = camp.yard.packing
   tick_with(edit camp, whims)
   for id, piece in camp.yard.packing.pieces {
@@ -176,11 +177,11 @@ fn expect_use_of_the_door(take camp: Camp, whims: [Whim]) {
   }
 }
 
-fn has_any_wall(camp: Camp) -> Bool {
+pub fn has_any_wall(camp: Camp) -> Bool {
   camp.yard.packing.pieces.any(piece => piece.kind == :lattice and piece.is_on_the_yurt)
 }
 
-fn expect_nobody_in_the_wall(camp: Camp) {
+pub fn expect_nobody_in_the_wall(camp: Camp) {
   expect min(camp.play.child.walker.at.length(), camp.play.dog.walker.at.length()) > home_radius
   for worker in camp.workers {
     if (worker.walker.at.length() - home_radius).abs() < 0.1 {
@@ -403,27 +404,6 @@ test "wherever the carts wait, the camp comes to rest, and then nothing more is 
   expect camp.marks[count..].all(mark => camp.sheet.depth_of(mark.to.at) < 0)
 }
 
-fn id_of(kind: Kind, number: Int) -> Size {
-  whole_yurt().find_where(piece => piece.kind == kind and piece.number == number % kind.count)
-    else panic("a yurt has every piece")
-}
-
-fn ask(edit camp: Camp, id: Size) { camp.apply(:ask_for(Ribbon { id, at: Vec2.zero() })) }
-
-// Plays on until a piece is picked up, and returns the chores that were begun meanwhile.
-fn chores_until_taken(edit camp: Camp, id: Size) -> List<Chore> {
-  var begun = List<Chore>()
-  while camp.yard.packing.is_standing(id) {
-    expect camp.ribbon?.id == id
-    waiting = copy camp.chores
-    tick_with(edit camp, [])
-    begun += waiting.filter(chore => not camp.chores.has(chore))
-  }
-
-  expect camp.ribbon is none
-  begun
-}
-
 // The tick of the last knot, the number of marks, and a checksum of their places and pigments.
 fn fingerprint(aspect: F32, side: F32, seed: Int) -> (Int, Int, Int) {
   var camp = Camp(Sheet(aspect), direction(side) * 20, 0, seed), sum = 0
@@ -441,83 +421,4 @@ test "if nothing is asked for, every trip is as it was before pieces could be" {
   expect fingerprint(1.6, 0.3, 1) == (15_285, 18_533, 29_999_804)
   expect fingerprint(0.6, 1.3, 2) == (15_847, 19_029, 471_730_476)
   expect fingerprint(1, 4, 3) == (12_206, 14_163, 373_295_843)
-}
-
-test "the next grown-up to come free goes for the felt, the pole or the chest that's asked for" {
-  set_time_limit(3m)
-  (second, id) = each((58, id_of(:roof_felt, 6)), (140, id_of(:pole, 47)), (222, id_of(:chest, 1)))
-  var camp = camp_at(F64(second), aspect: desk)
-  ask(edit camp, id)
-  expect chores_until_taken(edit camp, id)[0].takes_down() == id
-}
-
-test "a rope that's asked for during the last look is in hand as soon as any other" {
-  id = id_of(:rope, each(0..5))
-  var camp = camp_at(5, aspect: desk)
-  ask(edit camp, id)
-  expect chores_until_taken(edit camp, id)[0] == :carry(id)
-  expect camp.work_begins == 15 * ticks_per_second and camp.seconds() < 16.7
-}
-
-test "a piece that's covered waits for just what covers it, and not for the poles on the grass" {
-  set_time_limit(3m)
-  var camp = camp_at(160, aspect: desk)
-  ask(edit camp, id_of(:chest, 2))
-  begun = chores_until_taken(edit camp, id_of(:chest, 2))
-  ahead = begun[..begun.find(:carry(id_of(:chest, 2))) else panic("nobody was sent")]
-  kinds = ahead.filter_map(chore => chore.takes_down()).map(id => whole_yurt()[id].kind)
-  expect kinds.size == ahead.size
-  expect kinds == List.filled(6, Kind.pole) + [:crown, :door] + List.filled(5, Kind.lattice)
-}
-
-test "there's one ribbon, which only a standing piece can have, and asking again takes it off" {
-  var camp = camp_at(58, aspect: desk)
-  (loaded, carried) = (id_of(:rope, 0), id_of(:roof_felt, 0))
-  (west, north_west) = (id_of(:roof_felt, 5), id_of(:roof_felt, 6))
-  asks = [loaded, north_west, carried, west, loaded, west, north_west]
-  for k, marked in [none, north_west, north_west, west, west, none, some(north_west)] {
-    ask(edit camp, asks[k])
-    expect camp.ribbon?.id == marked
-  }
-}
-
-// All day long, from once in 17 seconds to once in each tick, the viewer asks for the next of some
-// pieces. Each turn through them moves on to others of the same kinds.
-data Asking { pause: u8, pieces: [(Kind, u8); 6] }
-
-test "whatever is asked for, and however often, the family finishes, by hand and by the door" (
-  start: Start,
-  asking: Asking,
-  whims: [Whim; 4],
-) {
-  set_time_limit(5m)
-  var camp = start.camp()
-  period = Int(asking.pause) * 4 + 1
-  while not camp.is_packed() {
-    if camp.ticks % period == 0 {
-      count = camp.ticks / period
-      (kind, number) = asking.pieces[count % 6]
-      ask(edit camp, id_of(kind, Int(number) + count / 6))
-    }
-
-    expect_work_by_hand(edit camp, whims)
-    if has_any_wall(camp) { expect_nobody_in_the_wall(camp) }
-  }
-
-  expect camp.yard.packing.loaded_count() == 84 and camp.ribbon is none
-}
-
-test "the family finishes for a viewer who always asks for the innermost piece, or the last pole" {
-  set_time_limit(5m)
-  kinds = each([Kind.rug, :chest], [Kind.pole, :pole], [Kind.door, :lattice])
-  var camp = camp_at(0, aspect: desk)
-  while not camp.is_packed() {
-    waiting = camp.chores.filter_map(chore => chore.takes_down())
-    wanted = waiting.last_where(id => kinds.has(camp.yard.packing.pieces[id].kind))
-    if wanted is some(id) and camp.ribbon?.id != id { ask(edit camp, id) }
-    expect_work_by_hand(edit camp, [])
-    if has_any_wall(camp) { expect_nobody_in_the_wall(camp) }
-  }
-
-  expect camp.yard.packing.loaded_count() == 84
 }

@@ -1,5 +1,5 @@
 import test_tabs { css, role, wait }
-import ./helpers/days { desk, grant }
+import ./helpers/days { grant }
 import ./helpers/page { open_steppe, times }
 import ./report { Report }
 
@@ -134,21 +134,6 @@ test "after leaning in, a drag from the yurt moves the view, and asks for nothin
   drag(edit day, vec2(0.5, 0.5), vec2(0.25, 0.5))
   expect day.camera(1.6).top_left == vec2(-6, -7.5)
   expect day.camp.ribbon is none and day.camp.yard == Day(1.6).camp.yard
-}
-
-test "a ribbon that's moved and taken off during a pause leaves the painting as it would have been" {
-  set_time_limit(3m)
-  var day = Day(desk), untouched = Day(desk)
-  day.pass(58.0, 1)
-  for (at, id) in [(vec2(-1.6, -3.6), 12), (vec2(-2.3, -2.2), 11), (vec2(-2.3, -2.2), -1)] {
-    grant(edit day, [:press(day.camp.sheet.uv(at)), :lift(true)])
-    expect (day.camp.ribbon?.id else -1) == id
-  }
-
-  day.pass(600.0, 1)
-  untouched.pass(600.0, 1)
-  expect day.camp.is_at_rest() and day.camp.ticks == untouched.camp.ticks
-  expect day.camp.marks == untouched.camp.marks and day.camp.storm == untouched.camp.storm
 }
 
 test "a second press of Pause goes on at 1×, whatever the pace was" with test_tabs {

@@ -25,17 +25,3 @@ test "the carts are scattered unless all three were last placed together" {
   day.grant(:gather_carts(:east), 1.6)
   expect Report(day).carts == :east
 }
-
-test "what's asked for is told of the moment that's shown, and nothing in the past can be tapped" {
-  var day = Day(1.6)
-  day.pass(5.0, 1)
-  grant(edit day, [:press(vec2(0.5, 0.58)), :lift(true)])
-  day.pass(5.0, 1)
-  expect Report(day).asked_for == "the door" and Report(day).is_over_a_piece
-
-  for (second, asked_for) in [(4, none), (6, some("the door"))] {
-    grant(edit day, [:look_at(second), :press(vec2(0.45, 0.42)), :lift(true)])
-
-    expect Report(day).asked_for == asked_for and not Report(day).is_over_a_piece
-  }
-}

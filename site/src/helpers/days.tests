@@ -1,7 +1,8 @@
 // Helpers that play a day without a page.
-import shading { Vec2 }
+import shading { Vec2, vec2 }
 import ../camp { Camp }
 import ../day { Day, Wish }
+import ../sheet { Sheet }
 
 // The picture's shape in windows of 576 by 570, 390 by 870 and 1200 by 800.
 pub const steppe: F32 = 576.0 / 360
@@ -21,6 +22,12 @@ pub fn packed_camp(aspect: F32 = steppe) -> Camp {
   while not camp.is_packed() { camp.tick() }
   camp
 }
+
+// A new camp in round numbers, with the timber's cart 16 metres due east.
+pub fn bare_camp() -> Camp { Camp(Sheet(1.6), vec2(16, 0), 3, 1) }
+
+// Where each cart has been sent.
+pub fn goals(camp: Camp) -> List<Vec2> { camp.yard.carts.map(cart => cart.goal) }
 
 // The picture is taken to have the sheet's own shape.
 pub fn grant(edit day: Day, wishes: [Wish]) {
