@@ -1,5 +1,5 @@
 import shading { vec2 }
-import test_tabs { becomes_true, css, open_tab, role, wait }
+import test_tabs { css, wait }
 import ./day { Day }
 import ./draw/people { outfit_of }
 import ./helpers/days { camp_at, phone }
@@ -188,72 +188,6 @@ test "each drop splashes where it lands" {
   expect sight.colours_near(vec2(-19, 9), 0.6).any(colour => colour.b > 210)
 }
 
-test "the bar follows the day, and leads on to the next camp" {
-  set_time_limit(5m)
-  tab = open_steppe()
-  sight = Sight(tab)
-  expect tab.texts(css("h1, hgroup span"))
-    == ["Footsteps Before the Rain Late summer", "Taking a last look", "0 of 84 loaded"]
-  expect tab.value("Carts") == "east" and tab.value("Storm") == "north_west"
-  tab.type("Storm", "south")
-  wait(250ms)
-  expect shows(sight.colours_near(vec2(0, 12.2), 1), 0x8494b8, slack: 12)
-
-  skip_to_the_rain(tab)
-  expect tab.is_visible("84 of 84 loaded") and tab.is_disabled("Carts") and tab.is_disabled("Storm")
-
-  tab.click("Next camp")
-  tab.click("Move on")
-  wait(1s)
-  expect tab.texts(css("small, hgroup span")) == ["Autumn", "Taking a last look", "0 of 84 loaded"]
-  expect sight.colours_near(vec2(12, 0), 2)
-    .all(colour => colour.r > colour.g + 10 and colour.r < 215)
-}
-
-test "whatever the pace was, the next camp starts at 1×, with all of its last look to come" {
-  set_time_limit(8m)
-  tab = open_steppe()
-  tab.set_gpu_drawing(false)
-  skip_to_the_rain(tab)
-  tab.click(each("8×", "3×", "Pause"))
-  tab.click("Next camp")
-  tab.click("Move on")
-  wait(14s)
-  expect tab.texts(css("small, [role=status]")) == ["Autumn", "Taking a last look"]
-  expect tab.texts(css("[aria-pressed=true]")) == ["1×"]
-  wait(2s)
-  expect tab.texts(role(:status)) == ["Unwinding the ropes"]
-}
-
-test "a finger that rests on a cart keeps the family looking, for 8 seconds after it lifts" {
-  set_time_limit(5m)
-  tab = open_steppe()
-  tab.set_gpu_drawing(false)
-  wait(13s)
-  Sight(tab).finger_down(camp_at(0.5).yard.cart(:felts).walker.at)
-  wait(10s)
-  tab.finger_up()
-  wait(7500ms)
-  expect tab.texts(role(:status)) == ["Taking a last look"]
-  wait(1s)
-  expect tab.texts(role(:status)) == ["Unwinding the ropes"]
-}
-
-test "a second click on the way to the rain doesn't throw the painting away" {
-  set_time_limit(8m)
-  tab = open_steppe()
-  skip_to_the_rain(tab)
-  tab.click(css(".onward"))
-  wait(1s)
-  expect tab.texts(css("small, .count")) == ["Late summer", "84 of 84 loaded"]
-
-  // Nor does one Enter too many.
-  expect tab.is_focused("Stay")
-  tab.press("enter")
-  wait(500ms)
-  expect tab.texts(css("small, .count")) == ["Late summer", "84 of 84 loaded"]
-}
-
 test "carts that the bar sends west wait there, and the flower reaches out to them" {
   set_time_limit(5m)
   tab = open_steppe()
@@ -342,144 +276,4 @@ test "once it's raining, a touch wets the paper under it and nowhere else" {
   wait(2s)
   expect sight.colours_near(vec2(9, 0), 0.5).sum(vividness) > under.sum(vividness) * 5 / 4
   expect sight.colours_near(vec2(9, 3), 0.5) == beside
-}
-
-test "a pinch leans in on the yurt" {
-  set_time_limit(5m)
-  tab = open_steppe()
-  sight = Sight(tab)
-  tab.finger_down(css("canvas"), 258.0, 180.0)
-  tab.finger_down(css("canvas"), 318.0, 180.0, finger: 2)
-  tab.finger_move(css("canvas"), 198.0, 180.0)
-  tab.finger_move(css("canvas"), 378.0, 180.0, finger: 2)
-  wait(250ms)
-
-  // The door is now three times as far from the middle.
-  expect shows(sight.colours_near(vec2(0, 7.2), 1), 0x2a8f94, slack: 12)
-}
-
-test "a pinch leaves no blot on the painting" {
-  set_time_limit(8m)
-  tab = open_steppe()
-  sight = Sight(tab)
-  skip_to_the_rain(tab)
-  before = sight.colours_near(vec2(6, 0), 0.5)
-  tab.finger_down(css("canvas"), 360.0, 180.0)
-  tab.finger_down(css("canvas"), 460.0, 180.0, finger: 2)
-  tab.finger_move(css("canvas"), 420.0, 180.0, finger: 2)
-  tab.finger_up()
-  tab.finger_up(finger: 2)
-  wait(1s)
-  expect sight.colours_near(vec2(6, 0), 0.5) == before
-
-  tab.finger_down(css("canvas"), 360.0, 180.0)
-  tab.finger_up()
-  wait(1s)
-  expect sight.colours_near(vec2(6, 0), 0.5).sum(vividness) > before.sum(vividness) * 5 / 4
-}
-
-test "the wheel leans in, and back out" {
-  set_time_limit(20m)
-  tab = open_steppe()
-  sight = Sight(tab)
-  for _ in 0..20 { tab.scroll_by(css("canvas"), 0.0, -100.0) }
-  wait(250ms)
-  expect shows(sight.colours_near(vec2(0, 8.4), 1), 0x2a8f94, slack: 12)
-  for _ in 0..20 { tab.scroll_by(css("canvas"), 0.0, 100.0) }
-  wait(250ms)
-  expect shows(sight.colours_near(vec2(0, 2.4), 0.4), 0x2a8f94)
-}
-
-test "the keyboard alone can call the carts, add a drop and lean in" {
-  set_time_limit(8m)
-  tab = open_steppe()
-  sight = Sight(tab)
-  for key in ["tab", "left", "left", "left", "left", "left", "left", "enter"] { tab.press(key) }
-  wait(250ms)
-  expect tab.value("Carts") == "west"
-
-  // The carts wait under the ring, so the family is given time to walk on.
-  skip_to_the_rain(tab)
-  wait(3500ms)
-  before = sight.colours_near(vec2(-7.2, 0), 0.5)
-  tab.press_in(css(".stage"), "space")
-  wait(2s)
-  expect sight.colours_near(vec2(-7.2, 0), 0.5).sum(vividness) > before.sum(vividness) * 5 / 4
-
-  for _ in 0..6 { tab.press("right") }
-  for _ in 0..8 { tab.press("+") }
-  wait(250ms)
-  expect sight.colours_near(vec2(3, 0), 6).count(colour => is_like(colour, 0xf0ead9)) > 30
-}
-
-test "a pause holds the picture still, and it can be saved" {
-  set_time_limit(5m)
-  tab = open_steppe()
-  sight = Sight(tab)
-  tab.click("Pause")
-  child = camp_at(0.5).play.child.walker.at - vec2(0, 0.6)
-  before = sight.colours_near(child, 0.5)
-  tab.click("Save the picture")
-  wait(1s)
-  expect shows(before, 0xe0447c) and sight.colours_near(child, 0.5) == before
-
-  // A blank picture would pack into a few kilobytes.
-  expect becomes_true(5s, () => tab.downloads().size == 1)
-  expect tab.downloads()[0].body[1..].starts_with("PNG") and tab.downloads()[0].body.size > 100_000
-}
-
-test "strokes and rain are painted again when a lost GPU comes back" {
-  set_time_limit(8m)
-  tab = open_steppe()
-  sight = Sight(tab)
-  skip_to_the_rain(tab)
-  sight.drag(vec2(-8, 0), vec2(-8, 0))
-  wait(1s)
-  tab.click("Pause")
-  before = sight.colours_near(vec2(-8, 0), 3)
-  tab.lose_gpu(missing_for: 1s)
-  wait(4s)
-  expect sight.colours_near(vec2(-8, 0), 3) == before
-}
-
-test "while the GPU is away, no blank picture is saved, and the viewer is asked to wait" {
-  set_time_limit(8m)
-  tab = open_steppe()
-  tab.lose_gpu(missing_for: 3s)
-  wait(2500ms)
-  if tab.is_enabled("Save the picture") { tab.click("Save the picture") }
-  wait(500ms)
-  expect tab.downloads().map(file => file.body.size) == []
-  expect tab.texts(role(:alert)) == ["Waiting for the GPU. Your painting will come back with it."]
-}
-
-test "during a repainting, the picture can be saved only if it has the latest drop" {
-  set_time_limit(15m)
-  (tab, at) = (open_steppe(), vec2(9, 0))
-  sight = Sight(tab)
-  skip_to_the_rain(tab)
-  wait_unseen(tab, 4500ms)
-  dry = sight.colours_near(at, 0.5).sum(vividness)
-  sight.tap(at)
-  wait_unseen(tab, 2s)
-  tab.click("Pause")
-
-  if each(true, false) {
-    tab.lose_gpu(missing_for: 1s)
-  } else {
-    tab.resize(576, 570, pixel_ratio: 1.5)
-  }
-
-  for _ in 0..14 {
-    is_wet = sight.colours_near(at, 0.5).sum(vividness) > dry * 5 / 4
-    expect is_wet or tab.is_disabled("Save the picture")
-    wait(250ms)
-  }
-
-  expect tab.is_enabled("Save the picture")
-}
-
-test "a browser without WebGPU is told so, and has nothing to save" {
-  tab = open_tab("/")
-  expect tab.is_visible("This page needs WebGPU.") and tab.is_disabled("Save the picture")
 }

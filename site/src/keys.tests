@@ -1,9 +1,9 @@
-import shading { vec2 }
+// The keyboard, on the picture.
 import test_tabs { css, wait }
 import ./day { Day }
 import ./helpers/days { grant, pointer_on_pixel }
 import ./helpers/page { ask_and_answer, open_steppe, skip_to_the_rain, wait_unseen }
-import ./helpers/sight { Sight, is_like, shows }
+import ./helpers/sight { Sight, is_like, shows, vividness }
 import ./pointers { Pointers }
 
 // A place in the box, in fortieths of its width and height.
@@ -127,4 +127,26 @@ test "after leaning right in with =, the next camp shows the whole sheet" with t
   for corner in [vec2(-23.9, -14.9), vec2(23.9, 14.9)] {
     expect is_like(sight.colour_at(corner), 0xf7f1e3, slack: 4)
   }
+}
+
+test "the keyboard alone can call the carts, add a drop and lean in" with test_tabs {
+  set_time_limit(8m)
+  tab = open_steppe()
+  sight = Sight(tab)
+  for key in ["tab", "left", "left", "left", "left", "left", "left", "enter"] { tab.press(key) }
+  wait(250ms)
+  expect tab.value("Carts") == "west"
+
+  // The carts wait under the ring, so the family is given time to walk on.
+  skip_to_the_rain(tab)
+  wait(3500ms)
+  before = sight.colours_near(vec2(-7.2, 0), 0.5)
+  tab.press_in(css(".stage"), "space")
+  wait(2s)
+  expect sight.colours_near(vec2(-7.2, 0), 0.5).sum(vividness) > before.sum(vividness) * 5 / 4
+
+  for _ in 0..6 { tab.press("right") }
+  for _ in 0..8 { tab.press("+") }
+  wait(250ms)
+  expect sight.colours_near(vec2(3, 0), 6).count(colour => is_like(colour, 0xf0ead9)) > 30
 }

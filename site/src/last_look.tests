@@ -1,7 +1,10 @@
 // The family's last look, and how the viewer draws it out.
 import shading { vec2 }
+import test_tabs { role, wait }
 import ./day { Day }
-import ./helpers/days { grant, pointer_at }
+import ./helpers/days { camp_at, grant, pointer_at }
+import ./helpers/page { open_steppe }
+import ./helpers/sight { Sight }
 import ./pointers { Pointers }
 import ./report { Report }
 
@@ -115,4 +118,19 @@ test "a pinch that begins on a cart doesn't draw the look out" {
   grant(edit day, pointers.press(PointerEvent { ..first, id: 2, x: 100.0 }))
   day.pass(2.5, 1)
   expect has_begun(day)
+}
+
+test "a finger that rests on a cart keeps the family looking, for 8 seconds after it lifts"
+    with test_tabs {
+  set_time_limit(5m)
+  tab = open_steppe()
+  tab.set_gpu_drawing(false)
+  wait(13s)
+  Sight(tab).finger_down(camp_at(0.5).yard.cart(:felts).walker.at)
+  wait(10s)
+  tab.finger_up()
+  wait(7500ms)
+  expect tab.texts(role(:status)) == ["Taking a last look"]
+  wait(1s)
+  expect tab.texts(role(:status)) == ["Unwinding the ropes"]
 }

@@ -1,7 +1,11 @@
+// Fingers, pinches and the wheel.
 import shading { direction }
+import test_tabs { becomes_true, css, wait }
 import ./day { Day }
 import ./hand { Grip }
 import ./helpers/days { grant, pointer_at }
+import ./helpers/page { open_steppe, skip_to_the_rain, times }
+import ./helpers/sight { Sight, shows, vividness }
 
 // Time goes on between one event and the next.
 fn grant_slowly(edit day: Day, wishes: [Wish]) {
@@ -117,3 +121,82 @@ test "a finger and a mouse, put down and lifted at the same places and times, ta
 }
 
 fn first_drop(day: Day) -> Vec2? { day.camp.storm.sprinkles.values().first().map(at => at[0]) }
+
+test "a finger on a felt that's picked up before it lifts calls no cart, and asks for nothing"
+    with test_tabs {
+  set_time_limit(5m)
+  tab = open_steppe()
+  tab.set_gpu_drawing(false)
+  wait(400ms)
+  tab.click("8×")
+  wait(9250ms)
+  tab.click("1×")
+  expect times(tab) == "1:15 / 1:15"
+  tab.finger_down(css("canvas"), 269.0, 137.0)
+  wait(250ms)
+  expect tab.attribute(css(".stage"), "class") == "stage piece"
+  expect becomes_true(3s, () => tab.attribute(css(".stage"), "class") == "stage")
+  tab.finger_up()
+  wait(250ms)
+  expect tab.value("Carts") == "east" and tab.texts(css(".asked")).join("") == ""
+}
+
+test "a cart that walks out from under a finger follows it all the same" with test_tabs {
+  set_time_limit(5m)
+  tab = open_steppe()
+  tab.set_gpu_drawing(false)
+  tab.type("Carts", "north_east")
+  wait(1s)
+  tab.finger_down(css("canvas"), 457.0, 214.0)
+  wait(500ms)
+  tab.finger_move(css("canvas"), 150.0, 290.0)
+  tab.finger_up()
+  wait(250ms)
+  expect tab.value("Carts") == "" and tab.count(css("option", text: "scattered")) == 1
+}
+
+test "a pinch leans in on the yurt" with test_tabs {
+  set_time_limit(5m)
+  tab = open_steppe()
+  sight = Sight(tab)
+  tab.finger_down(css("canvas"), 258.0, 180.0)
+  tab.finger_down(css("canvas"), 318.0, 180.0, finger: 2)
+  tab.finger_move(css("canvas"), 198.0, 180.0)
+  tab.finger_move(css("canvas"), 378.0, 180.0, finger: 2)
+  wait(250ms)
+
+  // The door is now three times as far from the middle.
+  expect shows(sight.colours_near(vec2(0, 7.2), 1), 0x2a8f94, slack: 12)
+}
+
+test "a pinch leaves no blot on the painting" with test_tabs {
+  set_time_limit(8m)
+  tab = open_steppe()
+  sight = Sight(tab)
+  skip_to_the_rain(tab)
+  before = sight.colours_near(vec2(6, 0), 0.5)
+  tab.finger_down(css("canvas"), 360.0, 180.0)
+  tab.finger_down(css("canvas"), 460.0, 180.0, finger: 2)
+  tab.finger_move(css("canvas"), 420.0, 180.0, finger: 2)
+  tab.finger_up()
+  tab.finger_up(finger: 2)
+  wait(1s)
+  expect sight.colours_near(vec2(6, 0), 0.5) == before
+
+  tab.finger_down(css("canvas"), 360.0, 180.0)
+  tab.finger_up()
+  wait(1s)
+  expect sight.colours_near(vec2(6, 0), 0.5).sum(vividness) > before.sum(vividness) * 5 / 4
+}
+
+test "the wheel leans in, and back out" with test_tabs {
+  set_time_limit(20m)
+  tab = open_steppe()
+  sight = Sight(tab)
+  for _ in 0..20 { tab.scroll_by(css("canvas"), 0.0, -100.0) }
+  wait(250ms)
+  expect shows(sight.colours_near(vec2(0, 8.4), 1), 0x2a8f94, slack: 12)
+  for _ in 0..20 { tab.scroll_by(css("canvas"), 0.0, 100.0) }
+  wait(250ms)
+  expect shows(sight.colours_near(vec2(0, 2.4), 0.4), 0x2a8f94)
+}

@@ -1,12 +1,12 @@
-// Looks at the files that Save gives.
+// When Save can be used, and the files that it gives.
 import shading { Vec2, vec2 }
 import test_tabs { BrowserTab, TestColor, becomes_true, css, wait }
-import ./helpers/days { packed_camp }
+import ./helpers/days { camp_at, packed_camp }
 import ./helpers/page {
   open_phone, open_steppe, open_window, save, skip_to_the_rain, slide_to, wait_unseen,
 }
 import ./helpers/png_file { Png }
-import ./helpers/sight { Sight, shows }
+import ./helpers/sight { Sight, shows, vividness }
 
 with test_tabs
 
@@ -127,26 +127,6 @@ test "saving in the rain changes nothing in the painting, or in any frame" {
   expect frames[0] == frames[1]
 }
 
-// The family is leaving all this while, so their trail is laid on paper that's wet.
-test "a painting comes back just as it was after a lost GPU, even in a window that has shrunk" {
-  set_time_limit(12m)
-  tab = open_steppe()
-  tab.type("Carts", "west")
-  skip_to_the_rain(tab)
-  tab.click("8×")
-  wait(1500ms)
-  tab.click("Pause")
-  tab.resize(500, 550)
-  wait(250ms)
-  painting = save(tab)
-
-  tab.lose_gpu(missing_for: 1s)
-  wait(1s)
-  expect becomes_true(10s, () => tab.is_enabled("Save the picture"))
-  is_the_same_file = save(tab) == painting
-  expect is_the_same_file and painting.size > 100_000
-}
-
 test "at the last second before the last knot, the file is the whole dry flower, with no rain" {
   set_time_limit(12m)
   tab = open_steppe()
@@ -175,4 +155,46 @@ test "the file is named for the page, and is at most twice as wide as it's high"
   file = Png(save(tab))
   expect tab.downloads()[0].name == "footsteps-before-the-rain.png"
   expect (file.width, file.height) == (1000, 500)
+}
+
+test "a pause holds the picture still, and it can be saved" {
+  set_time_limit(5m)
+  tab = open_steppe()
+  sight = Sight(tab)
+  tab.click("Pause")
+  child = camp_at(0.5).play.child.walker.at - vec2(0, 0.6)
+  before = sight.colours_near(child, 0.5)
+  tab.click("Save the picture")
+  wait(1s)
+  expect shows(before, 0xe0447c) and sight.colours_near(child, 0.5) == before
+
+  // A blank picture would pack into a few kilobytes.
+  expect becomes_true(5s, () => tab.downloads().size == 1)
+  expect tab.downloads()[0].body[1..].starts_with("PNG") and tab.downloads()[0].body.size > 100_000
+}
+
+test "during a repainting, the picture can be saved only if it has the latest drop" {
+  set_time_limit(15m)
+  (tab, at) = (open_steppe(), vec2(9, 0))
+  sight = Sight(tab)
+  skip_to_the_rain(tab)
+  wait_unseen(tab, 4500ms)
+  dry = sight.colours_near(at, 0.5).sum(vividness)
+  sight.tap(at)
+  wait_unseen(tab, 2s)
+  tab.click("Pause")
+
+  if each(true, false) {
+    tab.lose_gpu(missing_for: 1s)
+  } else {
+    tab.resize(576, 570, pixel_ratio: 1.5)
+  }
+
+  for _ in 0..14 {
+    is_wet = sight.colours_near(at, 0.5).sum(vividness) > dry * 5 / 4
+    expect is_wet or tab.is_disabled("Save the picture")
+    wait(250ms)
+  }
+
+  expect tab.is_enabled("Save the picture")
 }

@@ -1,4 +1,4 @@
-// Answers the page's questions with a double click, whose second half finds the question gone.
+// Answering the page's questions. The second half of a double click finds its question gone.
 import shading { vec2 }
 import test_tabs { BrowserTab, css, wait }
 import ./helpers/page {
@@ -115,4 +115,19 @@ test "Escape closes a question, and counts as a no" {
     expect not tab.is_visible(no)
     expect tab.texts(css("small")) == ["Late summer"] and times(tab) == "5:01 / 5:01"
   }
+}
+
+test "a second click on the way to the rain doesn't throw the painting away" {
+  set_time_limit(8m)
+  tab = open_steppe()
+  skip_to_the_rain(tab)
+  tab.click(css(".onward"))
+  wait(1s)
+  expect tab.texts(css("small, .count")) == ["Late summer", "84 of 84 loaded"]
+
+  // Nor does one Enter too many.
+  expect tab.is_focused("Stay")
+  tab.press("enter")
+  wait(500ms)
+  expect tab.texts(css("small, .count")) == ["Late summer", "84 of 84 loaded"]
 }
