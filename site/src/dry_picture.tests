@@ -4,7 +4,7 @@ import test_tabs
 import ./brush { Mark }
 import ./helpers/days { packed_camp }
 import ./helpers/page { open_steppe, skip_to_the_rain }
-import ./helpers/sight { Sight, is_like }
+import ./helpers/sight { Sight, is_like, shows }
 
 with test_tabs
 
@@ -63,4 +63,19 @@ test "a lattice's stroke is drawn as lines that cross it on both slants" {
 
   // Bristles would draw their lines straight along the stroke.
   expect min(lines_leading(rows, -1), lines_leading(rows, 1)) > lines_leading(rows, 0) * 5 / 4
+}
+
+test "the packing draws a flower of dry strokes, around a pale circle" {
+  set_time_limit(3m)
+  tab = open_steppe()
+  sight = Sight(tab)
+  expect not shows(sight.colours_along(vec2(-18, 0), vec2(-5, 0)), 0xfbf3dc)
+
+  skip_to_the_rain(tab)
+  petals = sight.colours_along(vec2(-18, 0), vec2(-5, 0))
+  expect shows(petals, 0x33282c, slack: 40) and shows(petals, 0xfbf3dc)
+  expect shows(petals, 0x8a4038, slack: 40)
+  expect shows(sight.colours_along(vec2(13, -4), vec2(13, 2)), 0xe8681f)
+  expect sight.colours_near(vec2(0, 0), 2.9).all(colour => is_like(colour, 0xf0ead9, slack: 10))
+  expect is_like(sight.colour_at(vec2(-21, 11)), 0xa8aa8a)
 }

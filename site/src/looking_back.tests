@@ -3,7 +3,8 @@ import shading { Vec2, vec2 }
 import ./camp { Camp }
 import ./compass { Compass }
 import ./day { Day, Wish }
-import ./helpers/days { grant }
+import ./hand { Hand }
+import ./helpers/days { bare_camp, grant }
 import ./lens { Slide }
 import ./report { Report }
 
@@ -224,4 +225,41 @@ test "raining again goes back to the last whole second before the last knot, wit
   expect Report(day).hint?.words == "Move the cloud, and then choose a pace."
   day.pass(1.0, 1)
   expect Report(day).hint is none and Report(day).storm == :east and day.camp.last_knot() == knot
+}
+
+// The hand comes down on a cart, the cloud, the grass or the yurt, moves, and stays a while before
+// it lifts.
+data Gesture { after: u8, target: u8, to: (i8, i8), lasting: u8, is_tap: Bool, only_rests: Bool }
+
+test "whatever the hand does, a camp that retraces the day is the same at every tick" (
+  gestures: [Gesture; 8],
+  starts_in_the_rain: Bool,
+) {
+  set_time_limit(3m)
+  var camp = bare_camp(), hand = Hand()
+  while starts_in_the_rain and not camp.is_packed() { camp.tick() }
+  var again = copy camp
+  for gesture in gestures {
+    for _ in 0..Int(gesture.after) * 3 { tick_both(edit camp, edit again) }
+    places = camp.yard.carts.map(cart => cart.walker.at)
+      + [camp.cloud_at(), vec2(-9, 4), vec2(-2, -2), vec2(0, 2.4)]
+    at = places[gesture.target % 7]
+    if gesture.only_rests { hand.rest(at, camp) } else { hand.press(at, edit camp) }
+    hand.move_to(vec2(F32(gesture.to.0), F32(gesture.to.1)) / 5, edit camp)
+    for _ in 0..gesture.lasting {
+      hand.hold(edit camp)
+      tick_both(edit camp, edit again)
+    }
+
+    hand.lift(gesture.is_tap, edit camp)
+    tick_both(edit camp, edit again)
+    expect again == camp
+  }
+}
+
+fn tick_both(edit camp: Camp, edit again: Camp) {
+  camp.tick()
+  again.retrace(camp)
+  expect again.yard == camp.yard and again.work_begins == camp.work_begins
+  expect again.ribbon == camp.ribbon
 }

@@ -1,7 +1,12 @@
+import test_tabs { wait }
 import ./camp { Camp }
 import ./carts { Cart }
+import ./day { Day }
 import ./draw/caravan { add_cart }
 import ./draw/sketch { Sketch, corners_of }
+import ./helpers/days { phone }
+import ./helpers/page { open_phone, wait_unseen }
+import ./helpers/sight { Sight }
 import ./pieces { Cargo }
 import ./sheet { home_radius }
 
@@ -30,9 +35,9 @@ fn let_the_carts_stop(edit camp: Camp) {
 }
 
 test "of three carts that are sent to one place, the first stops there and the others nearby" {
-  phone = Sheet(390.0 / 660)
+  tall = Sheet(phone)
   (sheet, place) =
-    each((Sheet(1.6), vec2(-14, 0)), (phone, vec2(-9.6, -21.7)), (phone, vec2(9.6, 21.7)))
+    each((Sheet(1.6), vec2(-14, 0)), (tall, vec2(-9.6, -21.7)), (tall, vec2(9.6, 21.7)))
 
   var camp = Camp(sheet, vec2(19, 6), 0, 1)
   for cargo in Cargo.all { camp.apply(:send_cart(cargo, place)) }
@@ -103,5 +108,26 @@ test "carts that are called together wait in a line, in order and in plain sight
     // A line that bends round the far corner of a tall sheet is drawn out along its side.
     longest = if middle.y.abs() > 15 { 12 } else { 8 }
     expect max((first - middle).length(), (last - middle).length()) < F32(longest)
+  }
+}
+
+test "three carts that are dragged to the cloud's corner of a phone can all be seen there"
+    with test_tabs {
+  set_time_limit(8m)
+  (tab, corner) = (open_phone(), vec2(-9.6, -21.7))
+  var camp = Day(phone).camp
+  sight = Sight(tab)
+  tab.click("Pause")
+  for cart in copy camp.yard.carts {
+    sight.drag(cart.walker.at - vec2(0, 1), corner - vec2(0, 1), held: 0s)
+    camp.apply(:send_cart(cart.cargo, corner))
+  }
+
+  tab.click("1×")
+  wait_unseen(tab, 13s)
+  for k, (banner, coat) in [(0x6f9fd0, 0xc98f52), (0xfdf6e4, 0xead6b0), (0xe9a7a0, 0xa06a42)] {
+    at = camp.yard.carts[k].goal
+    expect sight.count(at + vec2(0, -1.7), vec2(2.2, 1.2), banner) > 60
+    expect sight.count(at + vec2(-2.6, -1.2), vec2(1.2, 0.3), coat) > 10
   }
 }

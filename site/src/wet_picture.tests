@@ -2,7 +2,7 @@
 import shading { Vec2, vec2 }
 import test_tabs
 import ./brush { Mark }
-import ./helpers/days { packed_camp }
+import ./helpers/days { camp_at, packed_camp }
 import ./helpers/page { open_steppe, skip_to_the_rain, wait_unseen }
 import ./helpers/sight { Sight, difference, is_like, vividness }
 
@@ -80,4 +80,38 @@ test "the paint runs downwind, and leaves a rope's upwind side the lighter" {
   set_time_limit(12m)
   upwind = lightening_across_ropes("north_east") - lightening_across_ropes("south_west")
   expect upwind.x > 5 and upwind.y < -5
+}
+
+test "the rain wets the strokes on its own side first, and leaves the rest exactly as they were" {
+  set_time_limit(8m)
+  tab = open_steppe()
+  sight = Sight(tab)
+  skip_to_the_rain(tab)
+  far_side = sight.colours_along(vec2(12, 1), vec2(12, 6))
+  near_side = sight.colours_along(vec2(-10.4, -0.8), vec2(-10.4, 1.4))
+
+  wait_unseen(tab, 12s)
+  expect sight.colours_along(vec2(12, 1), vec2(12, 6)) == far_side
+  soaked = sight.colours_along(vec2(-10.4, -0.8), vec2(-10.4, 1.4))
+  expect soaked.sum(vividness) > near_side.sum(vividness) * 5 / 4
+  expect sight.colours_near(vec2(-15, -5), 1.5).count(colour => colour.b > colour.r + 40) > 30
+}
+
+test "a wet rope bleeds into the paper beside it, but nothing runs into the circle" {
+  set_time_limit(8m)
+  tab = open_steppe()
+  sight = Sight(tab)
+  skip_to_the_rain(tab)
+  ropes = camp_at(71.5).marks.filter(mark => mark.pigment == :horsehair)
+  rope = (ropes.max_by(mark => mark.to.at.y) else panic("no rope was carried")).to.at
+  for at in [rope, vec2(3.4, 0)] {
+    sight.drag(at, at)
+    sight.drag(at, at)
+  }
+
+  wait_unseen(tab, 4s)
+
+  expect sight.colour_at(rope + vec2(0, 0.25)).g < sight.colour_at(rope + vec2(0, 0.7)).g - 15
+  expect sight.colours_along(vec2(1.6, 0), vec2(3.02, 0))
+    .all(colour => is_like(colour, 0xf4ecda, slack: 10))
 }
