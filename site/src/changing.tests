@@ -1,17 +1,20 @@
-// Paints the day another way, on the page.
+// Painting the day another way, by "Change it from here" and "Rain again".
 import shading { vec2 }
 import test_tabs { BrowserTab, css, wait }
-import ./helpers/days { packed_camp }
+import ./compass { Compass }
+import ./day { Day }
+import ./helpers/days { grant, packed_camp }
 import ./helpers/page {
-  ask_and_answer, finish_the_day, open_steppe, save, skip_to_the_rain, slide_to, times,
+  ask_and_answer, finish_the_day, is_paused, open_steppe, save, skip_to_the_rain, slide_to, times,
   wait_until_painted,
 }
 import ./helpers/png_file { Png }
 import ./helpers/sight { Sight, difference, is_like, shows }
+import ./looking_back { Act, Diary }
+import ./report { Report }
 
-with test_tabs
-
-test "a no keeps the whole day, and a yes at 0:05 leaves no trace of the old flower" {
+test "a no keeps the whole day, and a yes at 0:05 leaves no trace of the old flower"
+    with test_tabs {
   set_time_limit(15m)
   files = [true, false].map(changes => {
     tab = open_steppe()
@@ -25,7 +28,7 @@ test "a no keeps the whole day, and a yes at 0:05 leaves no trace of the old flo
       ask_and_answer(tab, "Change it from here", "Keep it")
       expect times(tab) == whole_day and whole_day.starts_with("0:05 / 4:")
       ask_and_answer(tab, "Change it from here", "Change it")
-      expect tab.attribute("Pause", "aria-pressed") == "true" and tab.count(css(".knot")) == 0
+      expect is_paused(tab) and tab.count(css(".knot")) == 0
     }
 
     expect times(tab) == "0:05 / 0:05" and tab.is_disabled("Rain again")
@@ -46,7 +49,7 @@ test "a no keeps the whole day, and a yes at 0:05 leaves no trace of the old flo
   expect is_the_same_file
 }
 
-test "a yes during a replay cuts the day where the question was asked" {
+test "a yes during a replay cuts the day where the question was asked" with test_tabs {
   set_time_limit(5m)
   tab = open_steppe()
   tab.set_gpu_drawing(false)
@@ -106,7 +109,8 @@ fn finish_with_a_drop(tab: BrowserTab) -> List<u8> {
   save(tab)
 }
 
-test "one flower under a west wind and an east one trails each way, and neither has a dry speck" {
+test "one flower under a west wind and an east one trails each way, and neither has a dry speck"
+    with test_tabs {
   set_time_limit(25m)
   tab = open_steppe()
   tab.type("Storm", "west")
@@ -141,4 +145,61 @@ test "one flower under a west wind and an east one trails each way, and neither 
   wait_until_painted(tab)
   is_the_second_painting = save(tab) == second_file
   expect is_the_second_painting
+}
+
+test "after a change, the day is the one that the viewer would have had by acting so at first" (
+  first: [Act; 6],
+  second: [Act; 6],
+  place: u16,
+) {
+  set_time_limit(5m)
+  var diary = Diary()
+  diary.live([Act.wait(2)] + first + [Act.wait(255), :wait(200)] + first)
+  from = place % (diary.seconds.size - 1)
+  diary.day.grant(:look_at(from), 1.6)
+  diary.day.change(:from_tick(from * 60))
+  diary.seconds.truncate(from + 1)
+  expect not diary.day.is_looking_back() and diary.day.camp == diary.seconds[from]
+
+  // Nothing of the old day comes back, however the new one is looked at.
+  diary.live(second + [Act.wait(40)])
+  for at in max(from - 1, 0)..diary.seconds.size - 1 by 7 {
+    diary.day.grant(:look_at(at), 1.6)
+    expect diary.day.shown() == diary.seconds[at]
+  }
+}
+
+test "a change can be made partway through a second, but not from a moment that has gone" {
+  var day = Day(1.6)
+  day.pass(30.0, 1)
+  day.grant(:look_at(10), 1.6)
+  day.pass(0.5, 1)
+  shown = copy day.shown()
+  day.change(:from_tick(Report(day).past_tick else panic("it isn't looking back")))
+  expect day.camp == shown and shown.ticks == 630
+
+  day.change(:from_tick(20 * 60))
+  day.change(:rain_again)
+  expect day.camp == shown and day.changes == 1
+}
+
+test "raining again goes back to the last whole second before the last knot, with a hint" {
+  var day = Day(1.6), knot = 0
+  day.grant(:gather_carts(Compass.all[each(0..8)]), 1.6)
+  while not day.camp.is_packed() {
+    day.pass(1.0 / 60.0, 1)
+    knot += 1
+  }
+
+  grant(edit day, [:press(vec2(0.7, 0.5)), :lift(true)])
+  day.pass(each(0.0, 40.0), 1)
+  day.grant(:look_at(each(5, 1000)), 1.6)
+  day.change(:rain_again)
+  expect day.camp.ticks % 60 == 0 and knot - 60 <= day.camp.ticks < knot
+  expect day.shown().storm.sprinkle_count() == 0 and not day.shown().is_packed()
+
+  day.grant(:bring_storm_from(:east), 1.6)
+  expect Report(day).hint?.words == "Move the cloud, and then choose a pace."
+  day.pass(1.0, 1)
+  expect Report(day).hint is none and Report(day).storm == :east and day.camp.last_knot() == knot
 }

@@ -1,18 +1,23 @@
-// Going back through the day, without a picture.
+// Going back through the day, and comparing what's shown with what was first seen.
 import shading { Vec2, vec2 }
+import test_tabs { BrowserTab, TestColor, css, role, wait }
 import ./camp { Camp }
 import ./compass { Compass }
 import ./day { Day, Wish }
 import ./hand { Hand }
-import ./helpers/days { bare_camp, grant }
+import ./helpers/days { bare_camp, camp_at, grant, packed_camp }
+import ./helpers/page {
+  finish_the_day, is_paused, open_steppe, save, skip_to_the_rain, slide_to, times,
+  wait_until_painted,
+}
+import ./helpers/sight { Sight, is_like, shows }
 import ./lens { Slide }
-import ./report { Report }
 
 fn uv_of(at: Vec2) -> Vec2 { at / vec2(48, 30) + 0.5 }
 
 fn finish(edit day: Day) { day.pass(600.0, 1) }
 
-type Act =
+pub type Act =
   | wait(seconds: u8)
   | call_carts(Compass)
   | turn_storm(Compass)
@@ -36,11 +41,11 @@ fn wishes_for(act: Act, day: Day) -> List<Wish> {
 }
 
 // A day, and a copy of each of its whole seconds as that first arrived.
-data Diary { day: Day, seconds: List<Camp> }
+pub data Diary { day: Day, seconds: List<Camp> }
 
-fn Diary.new() -> Diary { Diary { day: Day(1.6), seconds: [Day(1.6).camp] } }
+pub fn Diary.new() -> Diary { Diary { day: Day(1.6), seconds: [Day(1.6).camp] } }
 
-fn Diary.live(edit self, acts: [Act]) {
+pub fn Diary.live(edit self, acts: [Act]) {
   for act in acts {
     grant(edit @day, wishes_for(act, @day))
     for _ in 0..(if act is :wait(seconds) { Int(seconds) * 30 } else { 17 }) {
@@ -170,63 +175,6 @@ test "the slider leaves the view as it is, and while looking back any drag looks
   expect (day.camera(1.6).top_left - vec2(-21.6, -15)).length() < 0.01
 }
 
-test "after a change, the day is the one that the viewer would have had by acting so at first" (
-  first: [Act; 6],
-  second: [Act; 6],
-  place: u16,
-) {
-  set_time_limit(5m)
-  var diary = Diary()
-  diary.live([Act.wait(2)] + first + [Act.wait(255), :wait(200)] + first)
-  from = place % (diary.seconds.size - 1)
-  diary.day.grant(:look_at(from), 1.6)
-  diary.day.change(:from_tick(from * 60))
-  diary.seconds.truncate(from + 1)
-  expect not diary.day.is_looking_back() and diary.day.camp == diary.seconds[from]
-
-  // Nothing of the old day comes back, however the new one is looked at.
-  diary.live(second + [Act.wait(40)])
-  for at in max(from - 1, 0)..diary.seconds.size - 1 by 7 {
-    diary.day.grant(:look_at(at), 1.6)
-    expect diary.day.shown() == diary.seconds[at]
-  }
-}
-
-test "a change can be made partway through a second, but not from a moment that has gone" {
-  var day = Day(1.6)
-  day.pass(30.0, 1)
-  day.grant(:look_at(10), 1.6)
-  day.pass(0.5, 1)
-  shown = copy day.shown()
-  day.change(:from_tick(Report(day).past_tick else panic("it isn't looking back")))
-  expect day.camp == shown and shown.ticks == 630
-
-  day.change(:from_tick(20 * 60))
-  day.change(:rain_again)
-  expect day.camp == shown and day.changes == 1
-}
-
-test "raining again goes back to the last whole second before the last knot, with a hint" {
-  var day = Day(1.6), knot = 0
-  day.grant(:gather_carts(Compass.all[each(0..8)]), 1.6)
-  while not day.camp.is_packed() {
-    day.pass(1.0 / 60.0, 1)
-    knot += 1
-  }
-
-  grant(edit day, [:press(vec2(0.7, 0.5)), :lift(true)])
-  day.pass(each(0.0, 40.0), 1)
-  day.grant(:look_at(each(5, 1000)), 1.6)
-  day.change(:rain_again)
-  expect day.camp.ticks % 60 == 0 and knot - 60 <= day.camp.ticks < knot
-  expect day.shown().storm.sprinkle_count() == 0 and not day.shown().is_packed()
-
-  day.grant(:bring_storm_from(:east), 1.6)
-  expect Report(day).hint?.words == "Move the cloud, and then choose a pace."
-  day.pass(1.0, 1)
-  expect Report(day).hint is none and Report(day).storm == :east and day.camp.last_knot() == knot
-}
-
 // The hand comes down on a cart, the cloud, the grass or the yurt, moves, and stays a while before
 // it lifts.
 data Gesture { after: u8, target: u8, to: (i8, i8), lasting: u8, is_tap: Bool, only_rests: Bool }
@@ -262,4 +210,142 @@ fn tick_both(edit camp: Camp, edit again: Camp) {
   again.retrace(camp)
   expect again.yard == camp.yard and again.work_begins == camp.work_begins
   expect again.ribbon == camp.ribbon
+}
+
+fn view_of(sight: Sight) -> List<TestColor> { sight.colours_near(Vec2.zero(), 14) }
+
+test "a finished day can be seen at 0:10 but not touched, and comes back as it was, at rest"
+    with test_tabs {
+  set_time_limit(15m)
+  tab = open_steppe()
+  sight = Sight(tab)
+  wait(9400ms)
+  tab.click("Pause")
+  (first_file, first_view) = (save(tab), view_of(sight))
+  skip_to_the_rain(tab)
+  finish_the_day(tab)
+  (painting, last_view) = (save(tab), view_of(sight))
+
+  tab.click("1×")
+  slide_to(tab, 10)
+  expect is_paused(tab) and times(tab).starts_with("0:10 / ")
+  expect tab.texts(css("hgroup span")) == ["Taking a last look", "0 of 84 loaded"]
+  expect tab.is_disabled("Carts") and tab.is_disabled("Storm")
+  expect is_like(sight.colour_at(vec2(0, -2.45)), 0xe2651f)
+  expect not shows(sight.colours_along(vec2(5, 0), vec2(12, 0)), 0xfbf3dc)
+
+  sight.drag(camp_at(0.5).yard.cart(:felts).walker.at - vec2(0, 1), vec2(-17, 7))
+  sight.tap(vec2(-8, -8))
+  is_as_it_first_was = save(tab) == first_file
+  expect is_as_it_first_was and view_of(sight) == first_view and tab.value("Carts") == "east"
+
+  // On the way back, each frame shows one moment or the other.
+  tab.click("Back to now")
+  for _ in 0..3 {
+    wait(250ms)
+    expect [first_view, last_view].has(view_of(sight))
+  }
+
+  is_the_painting = save(tab) == painting
+  expect is_the_painting and view_of(sight) == last_view and is_paused(tab)
+  expect tab.is_disabled("Back to now")
+
+  // Five more minutes add nothing to the slider, but a drop does.
+  end = times(tab)
+  tab.set_gpu_drawing(false)
+  tab.click("8×")
+  wait(38s)
+  expect times(tab) == end
+  sight.tap(vec2(9, 0))
+  expect times(tab) > end and tab.is_disabled("Back to now")
+}
+
+test "a replay at 8× has the viewer's moves and drops, and ends in the same picture"
+    with test_tabs {
+  set_time_limit(20m)
+  tab = open_steppe()
+  wait(11400ms)
+  tab.type("Carts", "west")
+  tab.click("8×")
+  wait(6s)
+  tab.type("Storm", "south")
+  skip_to_the_rain(tab)
+  for x in [-15, 0, 15] {
+    wait(1s)
+    Sight(tab).tap(vec2(F32(x), 11))
+  }
+
+  finish_the_day(tab)
+  painting = save(tab)
+
+  tab.press_in("The day", "home")
+  tab.click("8×")
+  wait(1500ms)
+  expect tab.value("The day") == "12" and tab.value("Carts") == "east"
+  wait(750ms)
+  expect tab.value("Carts") == "west" and tab.texts(role(:status)) == ["Taking a last look"]
+  wait(250ms)
+  expect tab.value("The day") == "20" and tab.texts(role(:status)) == ["Unwinding the ropes"]
+  wait(5s)
+  expect tab.value("The day") == "60" and tab.value("Storm") == "north_west"
+  wait(250ms)
+  expect tab.value("Storm") == "south"
+
+  skip_to_the_rain(tab)
+  finish_the_day(tab)
+  is_the_painting = save(tab) == painting
+  expect is_the_painting and tab.is_disabled("Back to now")
+}
+
+// Lives on to a whole second, the last twelve of them at 1× if it's to be `slowly`.
+fn live_until(tab: BrowserTab, second: Int, slowly: Bool) {
+  ahead = second - (tab.value("The day").to_int() else panic("the slider has no value"))
+  at_one = if slowly { 12 } else { 0 }
+  tab.click("8×")
+  wait(125ms * (ahead - at_one))
+  tab.click("1×")
+  wait(1s * at_one)
+  tab.click("Pause")
+  expect tab.value("The day") == "{second}"
+}
+
+test "a moment is the same at 1× or 8×, from earlier or later, and after a lost GPU"
+    with test_tabs {
+  set_time_limit(25m)
+  moments = [121, packed_camp().ticks / 60 + 10]
+  var firsts = List<List<u8>>()
+  for slowly in [true, false] {
+    tab = open_steppe()
+    wait(400ms)
+    for k, second in moments {
+      live_until(tab, second, slowly)
+      expect tab.texts(role(:status)) == [["Drawing out the roof poles", "Here comes the rain"][k]]
+      if slowly { firsts.push(save(tab)) } else { expect_to_save(tab, firsts[k]) }
+    }
+
+    if not slowly {
+      live_until(tab, moments[1] + 4, false)
+      for k, second in moments {
+        for from in [second + 3, second - 1] {
+          slide_to(tab, from)
+          slide_to(tab, second)
+          expect_to_save(tab, firsts[k])
+        }
+
+        before = times(tab)
+        tab.lose_gpu(missing_for: 1s)
+        wait(1s)
+        wait_until_painted(tab)
+        expect_to_save(tab, firsts[k])
+        expect times(tab) == before
+      }
+    }
+
+    tab.close()
+  }
+}
+
+fn expect_to_save(tab: BrowserTab, file: [u8]) {
+  is_the_same_file = save(tab) == file
+  expect is_the_same_file and file.size > 100_000
 }

@@ -2,7 +2,7 @@
 import shading { vec2 }
 import test_tabs { BrowserTab, css, wait }
 import ./helpers/page {
-  finish_the_day, open_steppe, open_window, save, skip_to_the_rain, slide_to, times,
+  finish_the_day, is_paused, open_steppe, open_window, save, skip_to_the_rain, slide_to, times,
 }
 import ./helpers/sight { Sight }
 
@@ -39,7 +39,7 @@ test "a double click on a yes calls no cart" {
   wait(8s)
   slide_to(tab, 5)
   ask_and_double_click(tab, "Change it from here", "Change it")
-  expect times(tab) == "0:05 / 0:05" and tab.attribute("Pause", "aria-pressed") == "true"
+  expect times(tab) == "0:05 / 0:05" and is_paused(tab)
   expect tab.value("Carts") == "east"
 }
 

@@ -74,6 +74,8 @@ pub fn slide_to(tab: BrowserTab, second: Int) {
 // The time that's shown, and the time at the slider's end.
 pub fn times(tab: BrowserTab) -> Text { tab.texts(css(".time"))[0] }
 
+pub fn is_paused(tab: BrowserTab) -> Bool { tab.attribute("Pause", "aria-pressed") == "true" }
+
 // Hurries on until the paper is dry and the family has gone, and pauses there.
 pub fn finish_the_day(tab: BrowserTab) {
   tab.click("8×")
