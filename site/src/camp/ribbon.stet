@@ -17,7 +17,12 @@ spec fn Camp.ribbon_after(self, asked: Ribbon) -> Ribbon? {
   if @ribbon is some(tied) and tied.id == asked.id { none } else { asked }
 }
 
-fn Camp.nearest_free_to(self, place: Vec2) -> Size {
+// Who goes, if this chore is for the ribbon's piece. When work begins everyone is free, and the
+// nearest will get there soonest.
+fn Camp.runner_for_the_ribbon(self, chore: Chore) -> Size? {
+  ribbon = try @ribbon
+  if chore.takes_down() != ribbon.id { return none }
+  place = by_the_wall(@yard.packing.pieces[ribbon.id].bearing())
   nearest = @workers.min_by(worker => (not worker.is_free(), worker.walker.distance_to(place)))
     else panic("a family has five grown-ups")
   Int(nearest.adult)

@@ -19,19 +19,16 @@ fn Camp.work(edit self) {
 // A route is planned as its chore begins, so moving a cart bends all the trips that are yet to
 // come.
 fn Camp.hand_out_a_chore(edit self) {
-  var free = @workers.find_where(worker => worker.is_free()) else return
+  first_free = @workers.find_where(worker => worker.is_free()) else return
   if @chores.is_empty() { return }
   pieces = @yard.packing.pieces
-  chore = @chores.remove(chores.next_for(@workers[free].walker.at, @chores, pieces, @ribbon?.id))
-
-  // When work begins everyone is free, and the nearest will get to the ribbon soonest.
-  if @ribbon is some(ribbon) and chore.takes_down() == ribbon.id {
-    free = @nearest_free_to(by_the_wall(pieces[ribbon.id].bearing()))
-  }
+  next = chores.next_for(@workers[first_free].walker.at, @chores, pieces, @ribbon?.id)
+  chore = @chores.remove(next)
+  who = @runner_for_the_ribbon(chore) else first_free
 
   cart = @yard.carts[Int(chore.cargo(pieces))]
   lean = Lean { sheet: @sheet, cart: cart.goal, swirl: random(@seed - 1) * 0.6 - 0.3 }
-  @workers[free].begin(chore.steps(pieces, lean, @seed))
+  @workers[who].begin(chore.steps(pieces, lean, @seed))
 }
 
 // They're called in when only the last few chores are left.
