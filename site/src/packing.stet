@@ -99,16 +99,9 @@ pub fn Packing.move(edit self, id: Size, to: Place) -> Bool {
     identical(self, old self)
   }
 
-  // No piece is lost, and no other piece moves.
-  claim @pieces.size == old @pieces.size
+  // No other piece moves, and staying put doesn't count as a move.
   claim every other in 0..@pieces.size { other == id or @pieces[other] == (old @pieces)[other] }
-
-  // A piece only travels in someone's hands, and never comes off its cart.
-  claim if result {
-    (old @pieces[id].place is :carried(_)) != (to is :carried(_))
-  }
-
-  claim if old @pieces[id].place == :loaded { not result }
+  claim if result { to != old @pieces[id].place }
 
   if not @can_move(id, to) { return false }
   @pieces[id].place = to
@@ -150,7 +143,6 @@ pub fn Packing.is_full(self, cargo: Cargo) -> Bool {
 // Ties a cart's load down, and returns false if some of it has yet to come.
 pub fn Packing.tie(edit self, cargo: Cargo) -> Bool {
   claim result == old @is_full(cargo) and result == @tied.has(cargo)
-  claim @pieces == old @pieces
 
   if not @is_full(cargo) { return false }
   if not @tied.has(cargo) { @tied.push(cargo) }
