@@ -7,7 +7,7 @@ import ./controls { Bar }
 import ./day { Change }
 import ./device
 import ./frames
-import ./hints { HintLine, waiting_for_the_gpu }
+import ./hint_line { Hints }
 import ./questions { Questions }
 import ./report { as_time }
 import ./saving
@@ -85,15 +85,7 @@ view Page() {
       on.save={saving.ask()}
       on.move_on={await ask_to_move_on()}
     >
-      <div class="hints">
-        if device.current == :away {
-          <HintLine hint={waiting_for_the_gpu} role="alert"/>
-        } else if device.current == :missing {
-          <p class="hint" role="alert">"This page needs WebGPU."</p>
-        } else if frames.report.hint is some(hint) {
-          <HintLine hint={hint}/>
-        }
-      </div>
+      <Hints device={device.current} about_the_day={frames.report.hint}/>
       <Timeline
         report={frames.report}
         on.look_at={frames.look_at(value)}

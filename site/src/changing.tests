@@ -10,6 +10,7 @@ import ./helpers/page {
 }
 import ./helpers/png_file { Png }
 import ./helpers/sight { Sight, difference, is_like, shows }
+import ./hints { hint_words }
 import ./looking_back { Act, Diary }
 import ./report { Report }
 
@@ -199,7 +200,7 @@ test "raining again goes back to the last whole second before the last knot, wit
   expect day.shown().storm.sprinkle_count() == 0 and not day.shown().is_packed()
 
   day.grant(:bring_storm_from(:east), 1.6)
-  expect Report(day).hint?.words == "Move the cloud, and then choose a pace."
+  expect hint_words(day) == "Move the cloud, and then choose a pace."
   day.pass(1.0, 1)
   expect Report(day).hint is none and Report(day).storm == :east and day.camp.last_knot() == knot
 }

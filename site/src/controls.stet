@@ -2,7 +2,7 @@
 import icons { Icon }
 import ./compass { Compass }
 import ./day { Wish }
-import ./hints { HintLine, how_to_use_the_keys }
+import ./hint_line { HintLine }
 import ./report { Report }
 
 const paces = [1, 3, 8]
@@ -30,7 +30,7 @@ pub view Bar(
       <p class="asked" aria-live="polite">
         if report.asked_for is some(piece) { "Asked for: {piece}" }
       </p>
-      <HintLine hint={how_to_use_the_keys} id="keys"/>
+      <HintLine hint={:use_keys} id="keys"/>
     </hgroup>
     <div class="row">
       <Side

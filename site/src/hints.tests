@@ -2,11 +2,12 @@
 import shading { Vec2, vec2 }
 import test_tabs { BoundingBox, BrowserTab, css, wait }
 import ./camp { Camp }
-import ./day { Day }
 import ./helpers/page { ask_and_answer, open_steppe, open_window, skip_to_the_rain, wait_unseen }
 import ./helpers/sight { Sight }
 import ./parking { Outline }
 import ./report { Report, as_time }
+
+pub fn hint_words(day: Day) -> Str? { Report(day).hint.map(hint => words_of(hint)) }
 
 fn box_of(sight: Sight, north_west: Vec2, south_east: Vec2) -> BoundingBox {
   (x, y) = sight.pixel_of(north_west)
@@ -50,7 +51,7 @@ test "left alone, there's no hint from 0:25 until the rain passes, and then one 
   // Each change in the hint, and the time on the clock when it came.
   var day = Day(1.6), changes = List<(Text, Text)>()
   while not day.camp.is_at_rest() {
-    words = Report(day).hint?.words else ""
+    words = hint_words(day) else ""
     if changes.last()?.1 != words { changes.push((as_time(Report(day).second()), words)) }
     day.pass(1.0 / 60.0, 1)
   }
@@ -83,7 +84,7 @@ test "for ten seconds after work begins, a hint tells of tapping a piece" {
   day.grant(:gather_carts(:west), 1.6)
   for _ in 0..300 {
     day.pass(1.0, 1)
-    if Report(day).hint?.words == "Tap a piece of the home to have it fetched sooner." {
+    if hint_words(day) == "Tap a piece of the home to have it fetched sooner." {
       seconds.push(day.camp.ticks / 60)
     }
   }

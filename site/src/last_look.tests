@@ -5,6 +5,7 @@ import ./day { Day }
 import ./helpers/days { camp_at, grant, pointer_at }
 import ./helpers/page { open_steppe }
 import ./helpers/sight { Sight }
+import ./hints { hint_words }
 import ./pointers { Pointers }
 import ./report { Report }
 
@@ -79,7 +80,7 @@ test "left alone, the family is still looking at 14 seconds, and is at the ropes
   expect day.camp.yard.packing.pieces.all(piece => piece.place == :standing)
   day.pass(2.0, 1)
   expect Report(day).doing == "Unwinding the ropes"
-  expect Report(day).hint?.words == "Tap a piece of the home to have it fetched sooner."
+  expect hint_words(day) == "Tap a piece of the home to have it fetched sooner."
 }
 
 test "with the carts sent at 12 seconds, the family is still looking at 19, and has begun at 21" {

@@ -2,17 +2,15 @@
 import ./camp { Camp }
 import ./compass { Compass }
 import ./day { Day }
+import ./hints { Hint, hint_about }
 import ./palette { Season }
 import ./pieces { Kind }
 import ./sheet { bearing_of }
-import ./storm { beats_per_second, beats_to_cross }
+import ./storm { beats_to_cross }
 import ./walker { ticks_per_second }
 
 // Once the rain has passed, a camp's painting only differs by the viewer's changes and drops.
 pub data Finished { camp: Int, changes: Int, drops: Int }
-
-// A hint has one line, so a long one also has `brief` words, for a narrow window.
-pub data Hint { words: Text, brief: Text? = none }
 
 // It tells of the moment that's shown, except that `has_work_begun`, `finished`, `latest_second`
 // and `last_knot` go by the latest. `carts` is none while they're scattered. `past_tick` is none
@@ -50,7 +48,7 @@ pub fn Report.new(day: Day) -> Report {
     is_packed: camp.is_packed(),
     is_over_a_handle: under_hand is some(:cart(_) | :cloud),
     is_over_a_piece: under_hand is some(:piece(_)),
-    hint: hint(day),
+    hint: hint_about(day),
     carts: side_of_carts(camp),
     storm: Compass.nearest(camp.storm.bearing),
     finished: finished(day),
@@ -101,32 +99,6 @@ fn side_of_carts(camp: Camp) -> Compass? {
 }
 
 fn has_rain_passed(camp: Camp) -> Bool { camp.beat() > beats_to_cross }
-
-// Each is about something to do, and nothing can be done in the past.
-fn hint(day: Day) -> Hint? {
-  if day.is_looking_back() { return none }
-  if day.is_about_to_rain_again {
-    return Hint { words: "Move the cloud, and then choose a pace." }
-  }
-
-  camp = day.camp
-  if camp.is_looking() {
-    return Hint {
-      words: "Drag the carts to bend the flower, and the cloud to steer the storm.",
-      brief: "Drag the carts and cloud to shape the painting.",
-    }
-  }
-
-  if camp.ticks - camp.work_begins < 10 * ticks_per_second {
-    return Hint { words: "Tap a piece of the home to have it fetched sooner." }
-  }
-
-  if 0 < camp.beat() - beats_to_cross < 12 * beats_per_second {
-    return Hint { words: "Touch the painting to add a little more rain." }
-  }
-
-  none
-}
 
 pub fn words_about(camp: Camp) -> Text {
   if camp.is_looking() { return "Taking a last look" }
