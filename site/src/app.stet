@@ -16,7 +16,7 @@ import ./timeline { Timeline }
 import ./walker { ticks_per_second }
 
 task ask_before_leaving {
-  run while frames.report.has_something_to_lose(saving.saved)
+  run while frames.painting.would_be_lost(saving.saved)
 
   await router.ask_before_leaving("Leave this painting behind?")
 }

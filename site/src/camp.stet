@@ -12,7 +12,7 @@ import ./pieces { Adult, Cargo }
 import ./play { Play }
 import ./routes { Lean, by_the_wall }
 import ./sheet { Sheet, door_bearing }
-import ./storm { Storm, are_all_kept, ticks_per_beat }
+import ./storm { Storm, are_all_kept, beats_to_cross, ticks_per_beat }
 import ./walker { Walker, tick_seconds, ticks_per_second }
 import ./worker { Worker, Yard }
 
@@ -198,6 +198,8 @@ pub fn Camp.beat(self) -> Int {
 }
 
 pub fn Camp.exact_beat(self) -> F32 { F32(@yard.packing.rain_ticks) / ticks_per_beat }
+
+pub fn Camp.has_rain_passed(self) -> Bool { @beat() > beats_to_cross }
 
 // The cloud waits at the edge of the sheet, and then crosses with the heaviest rain.
 pub fn Camp.cloud_at(self) -> Vec2 {

@@ -5,6 +5,7 @@ import ./day { Change, Day, Wish }
 import ./device { Device }
 import ./draw/picture { sharpness_for }
 import ./easel { Easel, aspect_of }
+import ./leaving { Painting, painting_of }
 import ./report { Report }
 import ./requests { Requests }
 import ./saving
@@ -19,6 +20,7 @@ var painted_on: Device? = none
 
 pub var pace = 1
 pub var report = Report(Day(1))
+pub var painting = Painting.nothing
 pub live is_painted = @painted_on == device.current
 
 pub fn choose_pace(choice: Int) { @pace = choice }
@@ -93,4 +95,5 @@ fn pass_time(edit day: Day, frame_ms: F64) {
   day.pass(min(frame_ms, longest_frame_ms) / 1000.0, @pace)
   latest = Report(day)
   if latest != @report { @report = latest }
+  @painting = painting_of(day)
 }

@@ -1,13 +1,13 @@
 // Whether there's a painting to lose, so that the browser asks before the page is left.
 import shading { vec2 }
 import test_tabs { BrowserTab, wait }
-import ./day { Change, Day }
+import ./day { Change }
 import ./helpers/days { grant, packed_camp }
 import ./helpers/page {
   ask_and_answer, open_steppe, save, skip_to_the_rain, slide_to, wait_until_painted,
 }
 import ./helpers/sight { Sight }
-import ./report { Finished, Report }
+import ./report { Report }
 
 // Nothing here looks at the picture.
 fn open_undrawn() -> BrowserTab {
@@ -123,7 +123,7 @@ test "there's something to lose from the first work on, unless the finished pain
         if not day.is_looking_back() { (is_safe, last_drop) = (false, day.camp.ticks) }
       }
       :save | :finish_and_save => {
-        if Report(day).kept_by_a_save() is some(painting) { saved = painting }
+        if kept_by_a_save(day) is some(painting) { saved = painting }
         is_finished = Report(day).doing == "The rain has passed" and last_drop < day.camp.ticks
         if is_finished and not day.is_looking_back() { is_safe = true }
       }
@@ -139,7 +139,7 @@ test "there's something to lose from the first work on, unless the finished pain
     }
 
     has_begun = day.camp.ticks >= 15 * 60
-    expect Report(day).has_something_to_lose(saved) == (has_begun and not is_safe)
+    expect painting_of(day).would_be_lost(saved) == (has_begun and not is_safe)
   }
 }
 
@@ -148,8 +148,8 @@ test "saving one camp's painting doesn't make the next one's safe" {
   for _ in 0..2 {
     day.grant(:skip_to_rain, 1.6)
     for _ in 0..2 { day.pass(60.0, 1) }
-    expect Report(day).has_something_to_lose(saved)
-    saved = Report(day).kept_by_a_save()
+    expect painting_of(day).would_be_lost(saved)
+    saved = kept_by_a_save(day)
     day = day.next(1.6)
   }
 }
@@ -159,12 +159,12 @@ test "a save doesn't keep the painting while looking back, or until the last dro
   day.grant(:skip_to_rain, 1.6)
   for _ in 0..2 { day.pass(60.0, 1) }
   day.grant(:look_at(day.camp.ticks / 60 - 1), 1.6)
-  expect Report(day).doing == "The rain has passed" and Report(day).kept_by_a_save() is none
+  expect Report(day).doing == "The rain has passed" and kept_by_a_save(day) is none
 
   grant(edit day, [:look_at(10_000), :press(vec2(0.7, 0.5)), :lift(false)])
-  expect Report(day).kept_by_a_save() is none
+  expect kept_by_a_save(day) is none
   day.pass(0.05, 1)
-  expect not Report(day).has_something_to_lose(Report(day).kept_by_a_save())
+  expect not painting_of(day).would_be_lost(kept_by_a_save(day))
 }
 
 test "a save from before a change doesn't make the new painting safe, even with as many drops" {
@@ -174,9 +174,9 @@ test "a save from before a change doesn't make the new painting safe, even with 
     day.pass(60.0, 1)
     grant(edit day, [:press(vec2(0.7, 0.5)), :lift(false)])
     day.pass(60.0, 1)
-    expect Report(day).has_something_to_lose(saved)
-    saved = Report(day).kept_by_a_save()
-    expect not Report(day).has_something_to_lose(saved)
+    expect painting_of(day).would_be_lost(saved)
+    saved = kept_by_a_save(day)
+    expect not painting_of(day).would_be_lost(saved)
     day.change(:rain_again)
   }
 }

@@ -1,4 +1,4 @@
-// What the page says in words about the day.
+// What the page shows and says about the day.
 import ./camp { Camp }
 import ./compass { Compass }
 import ./day { Day }
@@ -6,30 +6,23 @@ import ./hints { Hint, hint_about }
 import ./palette { Season }
 import ./pieces { Kind }
 import ./sheet { bearing_of }
-import ./storm { beats_to_cross }
 import ./walker { ticks_per_second }
 
-// Once the rain has passed, a camp's painting only differs by the viewer's changes and drops.
-pub data Finished { camp: Int, changes: Int, drops: Int }
-
-// It tells of the moment that's shown, except that `has_work_begun`, `finished`, `latest_second`
-// and `last_knot` go by the latest. `carts` is none while they're scattered. `past_tick` is none
-// unless the viewer is looking back.
+// It tells of the moment that's shown, except that `latest_second` and `last_knot` go by the
+// latest. `carts` is none while they're scattered. `past_tick` is none unless the viewer is looking
+// back.
 pub data Report {
   season: Season,
   doing: Text,
   asked_for: Text?,
   loaded: Size,
   total: Size,
-  has_work_begun: Bool,
   is_packed: Bool,
   is_over_a_handle: Bool,
   is_over_a_piece: Bool,
   hint: Hint?,
   carts: Compass?,
   storm: Compass,
-  finished: Finished?,
-  is_drop_falling: Bool,
   past_tick: Int?,
   latest_second: Int,
   last_knot: Int?,
@@ -44,15 +37,12 @@ pub fn Report.new(day: Day) -> Report {
     asked_for: camp.ribbon.map(ribbon => name_of(camp.yard.packing.pieces[ribbon.id].kind)),
     loaded: camp.yard.packing.loaded_count(),
     total: camp.yard.packing.pieces.size,
-    has_work_begun: not day.camp.is_looking(),
     is_packed: camp.is_packed(),
     is_over_a_handle: under_hand is some(:cart(_) | :cloud),
     is_over_a_piece: under_hand is some(:piece(_)),
     hint: hint_about(day),
     carts: side_of_carts(camp),
     storm: Compass.nearest(camp.storm.bearing),
-    finished: finished(day),
-    is_drop_falling: camp.storm.sprinkles.has(camp.beat() + 1),
     past_tick: if day.is_looking_back() { camp.ticks } else { none },
     latest_second: day.camp.ticks / ticks_per_second,
     last_knot: day.camp.last_knot(),
@@ -78,31 +68,14 @@ test as_time {
   3600 => "60:00"
 }
 
-// The finished painting that a save would keep, if it's all in the picture that's shown.
-pub fn Report.kept_by_a_save(self) -> Finished? {
-  if @is_looking_back() or @is_drop_falling { none } else { @finished }
-}
-
-// `saved` is the last finished painting that was kept.
-pub fn Report.has_something_to_lose(self, saved: Finished?) -> Bool {
-  @has_work_begun and (@finished is none or @finished != saved)
-}
-
-fn finished(day: Day) -> Finished? {
-  if not has_rain_passed(day.camp) { return none }
-  Finished { camp: day.number, changes: day.changes, drops: day.camp.storm.sprinkle_count() }
-}
-
 fn side_of_carts(camp: Camp) -> Compass? {
   if camp.are_carts_scattered { return none }
   Compass.nearest(bearing_of(camp.yard.cart(:timber).goal))
 }
 
-fn has_rain_passed(camp: Camp) -> Bool { camp.beat() > beats_to_cross }
-
 pub fn words_about(camp: Camp) -> Text {
   if camp.is_looking() { return "Taking a last look" }
-  if has_rain_passed(camp) { return "The rain has passed" }
+  if camp.has_rain_passed() { return "The rain has passed" }
   if camp.is_packed() { return "Here comes the rain" }
   if camp.progress() == 1 { return "Tying the last knots" }
   camp.headline.job.words

@@ -3,7 +3,7 @@ import browser
 import ./day { Day }
 import ./device { Device }
 import ./easel { Easel }
-import ./report { Finished, Report }
+import ./leaving { Finished, kept_by_a_save }
 import ./requests { Saving }
 
 var is_wanted = false
@@ -22,7 +22,7 @@ pub fn begin_if_ready(easel: Easel, day: Day) {
   if not (@is_wanted and easel.picture.has_caught_up_with(day.shown())) { return }
   @is_wanted = false
   sheet = easel.picture.whole_sheet(easel.canvas, day.shown())
-  make_file(sheet, easel.device, Report(day).kept_by_a_save())
+  make_file(sheet, easel.device, kept_by_a_save(day))
 }
 
 // The day goes on while the file is made.
