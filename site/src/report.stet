@@ -2,6 +2,7 @@
 import ./camp { Camp }
 import ./compass { Compass }
 import ./day { Day }
+import ./headline { Activity }
 import ./hints { Hint, hint_about }
 import ./palette { Season }
 import ./pieces { Kind }
@@ -78,7 +79,19 @@ pub fn words_about(camp: Camp) -> Text {
   if camp.has_rain_passed() { return "The rain has passed" }
   if camp.is_packed() { return "Here comes the rain" }
   if camp.progress() == 1 { return "Tying the last knots" }
-  camp.headline.job.words
+  words_for(camp.headline.activity)
+}
+
+table words_for(activity: Activity) -> Str {
+  :ropes     => "Unwinding the ropes"
+  :roof      => "Sliding off the roof felts"
+  :walls     => "Unwrapping the walls"
+  :poles     => "Drawing out the roof poles"
+  :crown     => "Lowering the crown"
+  :door      => "Taking out the door"
+  :lattice   => "Folding the lattice walls"
+  :stove     => "Carrying out the stove"
+  :furniture => "Loading the chests and rugs"
 }
 
 table name_of(kind: Kind) -> Str {
