@@ -100,7 +100,7 @@ test "a tap on any part of the ribbon takes it off, even where it hangs over the
 test "a piece that's picked up between the press and the lift isn't asked for, and no cart comes" {
   var camp = camp_at(58, aspect: desk), hand = Hand()
   hand.press(vec2(0.3, 0.6), edit camp)
-  expect hand.grip is some(:piece(_))
+  expect hand.grip() is some(:piece(_))
   for _ in 0..5 * 60 { camp.tick() }
   hand.lift(true, edit camp)
   expect camp.ribbon is none and goals(camp) == goals(camp_at(0, aspect: desk))

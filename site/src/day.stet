@@ -79,7 +79,9 @@ pub fn Day.grant(edit self, wish: Wish, aspect: F32) {
 
   camera = @camera(aspect)
   match wish {
-    :slide(slide) => if @hand.grip is none | some(:ground) | some(:piece(_)) { @lens.follow(slide) }
+    :slide(slide) => if @hand.grip() is none | some(:ground) | some(:piece(_)) {
+      @lens.follow(slide)
+    }
     :skip_to_rain => @is_skipping = not @shown().is_packed()
     :look_at(second) => @look_at(second)
     _ if @is_looking_back() => {}

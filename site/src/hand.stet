@@ -8,21 +8,19 @@ import ./sheet { bearing_of }
 
 pub type Grip = cart(Cargo) | cloud | piece(Ribbon) | ground | rain
 
-// Where a hand came down, and what was there at that moment.
+// Where a hand came down, and what was there at that moment. `offset` is from there to a cart, so
+// that the cart doesn't jump when it's taken.
 data Landing { at: Vec2, on: Grip, offset: Vec2 }
 
-// `offset` is from the hand to the cart that it holds, so that the cart doesn't jump when it's
-// taken. `landing` is for a finger that rests, and has yet to take hold.
-pub type Hand {
-  at: Vec2 = Vec2.zero(),
-  pub readonly grip: Grip? = none,
-  offset: Vec2 = Vec2.zero(),
-  landing: Landing? = none,
-}
+// `at` is where it is now. A landing is `resting` until the hand takes hold, and then it's `held`.
+// There may be one of each, since a finger can come down while the keys are holding something.
+pub type Hand { at: Vec2 = Vec2.zero(), resting: Landing? = none, held: Landing? = none }
 
 pub fn Hand.new() -> Hand { Hand {} }
 
-spec fn Hand.is_up(self) -> Bool { @grip is none and @landing is none }
+pub fn Hand.grip(self) -> Grip? { @held?.on }
+
+spec fn Hand.is_up(self) -> Bool { @held is none and @resting is none }
 
 // A hand that has let go does nothing to the camp, until it comes down again.
 spec fn Hand.has_stayed_up(self, camp: Camp, earlier_camp: Camp) -> Bool {
@@ -50,16 +48,16 @@ pub fn Hand.rest(edit self, at: Vec2, camp: Camp) {
   @at = at
   on = @over(camp)
   offset = if on is :cart(cargo) { camp.yard.cart(cargo).walker.at - at } else { Vec2.zero() }
-  @landing = Landing { at, on, offset }
+  @resting = Landing { at, on, offset }
 }
 
 // It takes what it landed on, wherever that has gone since.
 pub fn Hand.take_hold(edit self, edit camp: Camp) {
   claim if old @is_up() { @has_stayed_up(camp, old camp) }
 
-  landing = @landing.take() else return
-  (@at, @grip, @offset) = (landing.at, landing.on, landing.offset)
-  if @grip == :rain { camp.apply(:sprinkle(@at)) }
+  landing = @resting.take() else return
+  (@at, @held) = (landing.at, landing)
+  if landing.on == :rain { camp.apply(:sprinkle(@at)) }
 }
 
 pub fn Hand.press(edit self, at: Vec2, edit camp: Camp) {
@@ -71,27 +69,30 @@ pub fn Hand.move_to(edit self, at: Vec2, edit camp: Camp) {
   claim if old @is_up() { @has_stayed_up(camp, old camp) }
 
   @at = at
-  if @grip is some(:cart(cargo)) { camp.apply(:send_cart(cargo, at + @offset)) }
-  if @grip == :cloud { camp.apply(:turn_storm(bearing_of(at))) }
+  landing = @held else return
+  if landing.on is :cart(cargo) { camp.apply(:send_cart(cargo, at + landing.offset)) }
+  if landing.on == :cloud { camp.apply(:turn_storm(bearing_of(at))) }
 }
 
 // What the hand does before each tick, just by staying down.
 pub fn Hand.hold(self, edit camp: Camp) {
   claim if @is_up() { @has_stayed_up(camp, old camp) }
 
-  if camp.is_looking() and @grip is some(:cart(_)) { camp.apply(:hold_a_cart) }
-  if camp.is_looking() and @landing?.on is some(:cart(_)) { camp.apply(:rest_on_a_cart) }
+  if camp.is_looking() and @grip() is some(:cart(_)) { camp.apply(:hold_a_cart) }
+  if camp.is_looking() and @resting?.on is some(:cart(_)) { camp.apply(:rest_on_a_cart) }
 
   // Drops keep falling, one on each beat.
-  if @grip == :rain and not camp.storm.sprinkles.has(camp.beat() + 1) { camp.apply(:sprinkle(@at)) }
+  if @grip() == :rain and not camp.storm.sprinkles.has(camp.beat() + 1) {
+    camp.apply(:sprinkle(@at))
+  }
 }
 
 pub fn Hand.lift(edit self, is_tap: Bool, edit camp: Camp) {
   claim @is_up()
   claim if old @is_up() { @has_stayed_up(camp, old camp) }
 
-  if is_tap and @grip == :ground { camp.apply(:gather_carts(@at)) }
-  if is_tap and @grip is some(:piece(ribbon)) { camp.apply(:ask_for(ribbon)) }
-  if @grip is some(:cart(_)) { camp.apply(:hold_a_cart) }
-  (@grip, @landing) = (none, none)
+  if is_tap and @grip() == :ground { camp.apply(:gather_carts(@at)) }
+  if is_tap and @grip() is some(:piece(ribbon)) { camp.apply(:ask_for(ribbon)) }
+  if @grip() is some(:cart(_)) { camp.apply(:hold_a_cart) }
+  (@resting, @held) = (none, none)
 }

@@ -62,7 +62,7 @@ test "whatever a mouse can tap or drag, the keys can too" (
 
   expect by_keys.camp.storm == by_mouse.camp.storm and by_keys.camp.ribbon == by_mouse.camp.ribbon
   expect by_keys.camp.work_begins == by_mouse.camp.work_begins
-  expect by_keys.camp.yard.carts == by_mouse.camp.yard.carts and by_keys.hand.grip is none
+  expect by_keys.camp.yard.carts == by_mouse.camp.yard.carts and by_keys.hand.grip() is none
 }
 
 test "the keys lean in on the ring, drag the view, and lean back out" {

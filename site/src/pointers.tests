@@ -55,6 +55,15 @@ test "one finger drags a cart by the place where it landed" {
   expect (day.camp.yard.cart(:felts).goal - vec2(-10, 5)).length() < 0.01
 }
 
+test "a finger that rests leaves a cart in the keys' hands, until it takes hold itself" {
+  var day = Day(1.6)
+  (sheet, on_the_cart) = (day.camp.sheet, day.camp.yard.cart(:felts).walker.at + vec2(1, -1))
+  grant(edit day, [:press(sheet.uv(on_the_cart)), :rest(sheet.uv(day.camp.cloud_at()))])
+  grant(edit day, [:point(sheet.uv(vec2(-9, 4))), :take_hold, :point(sheet.uv(vec2(0, -9)))])
+  expect (day.camp.yard.cart(:felts).goal - vec2(-10, 5)).length() < 0.01
+  expect (day.camp.cloud_at() - vec2(0, -12.2)).length() < 0.01
+}
+
 test "a finger's tap adds one drop, and a touch that's interrupted adds none" {
   var day = day_in(true), pointers = Pointers()
   grant_slowly(edit day, pointers.press(pointer_at(vec2(-12, 0), finger: 1)))
@@ -96,7 +105,7 @@ fn Touch.make(self, edit day: Day, finger: Int?) -> Grip? {
   if @drag is some(way) {
     at += direction(F32(way)) * (2 + F32(way) / 20)
     grant_slowly(edit day, pointers.move(pointer_at(at, finger: finger)))
-    held = day.hand.grip
+    held = day.hand.grip()
   }
 
   grant_slowly(edit day, pointers.lift(pointer_at(at, finger: finger)))

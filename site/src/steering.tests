@@ -28,7 +28,7 @@ test "a press on a cart takes it, and not one that's parked behind it" {
   camp.apply(:send_cart(:felts, vec2(16, -0.6)))
   for _ in 0..300 { camp.tick() }
   hand.press(vec2(16, -0.5), edit camp)
-  expect hand.grip == :cart(:timber)
+  expect hand.grip() == :cart(:timber)
 }
 
 test "however closely the carts are parked, each can be taken by its middle" (
@@ -42,7 +42,7 @@ test "however closely the carts are parked, each can be taken by its middle" (
   for _ in 0..300 { camp.tick() }
   for cart in copy camp.yard.carts {
     hand.press(cart.walker.at + vec2(1.3, -0.9), edit camp)
-    expect hand.grip is some(:cart(cargo)) and camp.yard.cart(cargo).walker.at == cart.walker.at
+    expect hand.grip() is some(:cart(cargo)) and camp.yard.cart(cargo).walker.at == cart.walker.at
   }
 }
 
@@ -53,7 +53,7 @@ test "a cart can be taken by any corner of its banner" {
     camp.yard.cart(cargo).walker.at + vec2(each(-1.25, 1.25), each(-1.0, -2.45)),
     edit camp,
   )
-  expect hand.grip == :cart(cargo)
+  expect hand.grip() == :cart(cargo)
 }
 
 test "a tap on the grass calls all three carts, and a drag across it calls none" {
@@ -79,7 +79,7 @@ test "wherever the cloud waits, a cart that's in front of it is taken first" (si
   for cart in copy camp.yard.carts {
     for ahead in [0.0, 2.6] {
       hand.press(cart.walker.at + vec2(cart.facing * F32(ahead), -1.2), edit camp)
-      expect hand.grip == :cart(cart.cargo)
+      expect hand.grip() == :cart(cart.cargo)
     }
   }
 }
