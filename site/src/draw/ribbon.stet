@@ -1,6 +1,7 @@
 // The ribbon on the piece that's been asked for. It's the sky blue of a khadag.
 import shading { Rgb, Vec2, vec2 }
 import ../palette { paint }
+import ./depths
 import ./sketch { Sketch }
 
 const silk: Rgb = paint(0x1c8cf5)
@@ -10,7 +11,7 @@ const hem: Rgb = paint(0xffffff)
 pub fn add_ribbon(edit sketch: Sketch, knot: Vec2, seconds: F32) {
   sketch.stand_at(knot)
   for k, (colour, radius) in [(hem, F32(0.11)), (silk, F32(0.05))] {
-    sketch.depth = 200 + F32(k)
+    sketch.depth = depths.ribbon + F32(k)
     for side in [F32(-1), 1] {
       (top, bottom) = (vec2(side * 0.4, 0.24), vec2(side * 0.42, -0.1))
       sketch.patch([Vec2.zero(), Vec2.zero(), top, bottom], colour, radius: radius)

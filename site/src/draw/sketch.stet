@@ -7,6 +7,7 @@ import shading { Quad, Rgb, Rgba, Vec2, saturate, smoothstep, vec2 }
 import ../palette { paint, to_light }
 import ../pieces { Piece }
 import ../sheet { home_radius }
+import ./depths
 import ./paper { Paper }
 
 pub const ink: Rgb = paint(0x3a2c2a)
@@ -31,14 +32,16 @@ pub type Sketch {
 
 pub fn Sketch.new() -> Sketch { Sketch {} }
 
-// Depths from -50 to 50 are kept for the yurt and what's in it.
 pub fn Sketch.stand_at(edit self, at: Vec2, facing: F32 = 1, size: F32 = 1) {
   (@origin, @scale) = (at, vec2(facing, -1) * size)
-  @depth = at.y + (if at.length() < home_radius { 0 } else if at.y < 0 { -50 } else { 50 })
+  room = if at.length() < home_radius { 0 } else { depths.room_for_the_yurt }
+  @depth = if at.y < 0 { at.y - room } else { at.y + room }
 }
 
 // The same for something that lies flat, under everyone's feet.
-pub fn Sketch.lie_at(edit self, at: Vec2) { (@origin, @scale, @depth) = (at, vec2(1, 1), -200) }
+pub fn Sketch.lie_at(edit self, at: Vec2) {
+  (@origin, @scale, @depth) = (at, vec2(1, 1), depths.on_the_grass)
+}
 
 pub fn Sketch.patch(edit self, corners: [Vec2; 4], colour: Rgb, radius: F32 = 0.03) {
   @add(corners, radius + 0.03, ink.with_alpha(0.8), @depth - 0.001)
@@ -63,7 +66,7 @@ pub fn Sketch.stroke(edit self, from: Vec2, to: Vec2, radius: F32, colour: Rgb) 
 }
 
 pub fn Sketch.shadow(edit self, from: Vec2, to: Vec2, radius: F32) {
-  @add([from, from, to, to], radius, paint(0x2c3050).with_alpha(0.3), -150)
+  @add([from, from, to, to], radius, paint(0x2c3050).with_alpha(0.3), depths.shadow)
 }
 
 fn Sketch.add(edit self, corners: [Vec2; 4], radius: F32, colour: Rgba, depth: F32) {

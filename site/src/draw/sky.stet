@@ -6,6 +6,7 @@ import shading { Quad, Rgb, Vec2, direction, noise, rgb, saturate, smoothstep, v
 import ../camp { Camp }
 import ../palette { paint }
 import ../storm { Drop, beats_to_cross }
+import ./depths
 import ./sketch { Sketch }
 
 const beats_to_fall = 12
@@ -33,12 +34,15 @@ pub fn add_cloud(edit sketch: Sketch, camp: Camp) {
   at = camp.cloud_at() + bob + wind * (swelling * 3)
   size = 1 + camp.progress() * 0.3 + swelling * 1.7
 
-  // Until the storm breaks, it keeps behind any cart that waits on the same side.
-  if not camp.is_packed() { return add_curls(edit sketch, camp, at, size, -120) }
+  if not camp.is_packed() {
+    return add_curls(edit sketch, camp, at, size, depths.waiting_cloud)
+  }
+
   aside = wind.perpendicular() * (camp.storm.span(wind.perpendicular()) * 0.26 * swelling)
-  add_curls(edit sketch, camp, at - aside - wind * (swelling * 2), size * 0.7, 280)
-  add_curls(edit sketch, camp, at + aside - wind * swelling, size * 0.75, 290)
-  add_curls(edit sketch, camp, at, size, 300)
+  (farthest, middle) = (at - aside - wind * (swelling * 2), at + aside - wind * swelling)
+  add_curls(edit sketch, camp, farthest, size * 0.7, depths.farthest_cloud)
+  add_curls(edit sketch, camp, middle, size * 0.75, depths.middle_cloud)
+  add_curls(edit sketch, camp, at, size, depths.nearest_cloud)
 }
 
 // A cloud is curled, like those on a painted chest.
