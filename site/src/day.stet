@@ -12,6 +12,11 @@ import ./walker { ticks_per_second }
 // Skipping to the rain plays the rest of the work as a time lapse of a few seconds.
 const skipping_pace = 100
 
+// A frame lasts about one tick, or half of one on a fast screen. Counted from 0, the ticks that are
+// due would hover at a whole number, and the least jitter would give one frame none and the next
+// two. So the count starts this far into a tick, which keeps it clear on both sorts of screen.
+const head_start = 0.25
+
 // Looking back starts from a bookmark, and lives the day again from there.
 const ticks_between_bookmarks = 5 * ticks_per_second
 const most_bookmarks = 64
@@ -47,7 +52,7 @@ pub type Day {
   bookmarks: Milestones<Bookmark>,
   lens: Lens = Lens(),
   is_skipping: Bool = false,
-  ticks_due: F64 = 0.25,
+  ticks_due: F64 = head_start,
 }
   // No wish, and no time that passes, loses any of the painting.
   claim every method except [change] { @camp.keeps_painting_of(old @camp) }
@@ -102,7 +107,7 @@ fn Day.look_at(edit self, second: Int) {
 
 // A jump to another moment ends any skip, and the hand lets go.
 fn Day.show(edit self, take past: Camp?) {
-  (@past, @hand, @is_skipping, @ticks_due) = (past, Hand(), false, 0.25)
+  (@past, @hand, @is_skipping, @ticks_due) = (past, Hand(), false, head_start)
 }
 
 // Discards all that came after a moment, which becomes the latest. That moment may itself have gone
@@ -148,7 +153,7 @@ pub fn Day.pass(edit self, seconds: F64, pace: Int) {
 
     @tick()
     @ticks_due -= 1.0
-    if @is_skipping and @shown().is_packed() { (@is_skipping, @ticks_due) = (false, 0.25) }
+    if @is_skipping and @shown().is_packed() { (@is_skipping, @ticks_due) = (false, head_start) }
   }
 }
 

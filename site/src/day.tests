@@ -11,6 +11,16 @@ test "time goes at the pace that's asked for" {
   expect day.camp.ticks == 360
 }
 
+test "frames that come a little early or late still get their ticks evenly" {
+  frames_per_tick = each(1, 2)
+  var day = Day(1.6)
+  for frame in 1..=600 {
+    jitter = [-0.001, 0.002, -0.001][frame % 3]
+    day.pass(1.0 / F64(60 * frames_per_tick) + jitter, 1)
+    expect day.camp.ticks == frame / frames_per_tick
+  }
+}
+
 test "skipping stops at the last knot, and makes just the marks that watching would" {
   var skipped = Day(1.6), watched = Day(1.6)
   skipped.grant(:skip_to_rain, 1.6)

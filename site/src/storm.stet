@@ -15,6 +15,12 @@ const depth: F32 = 20
 const drops_per_square_metre: F32 = 3.4
 const share_of_stragglers: F32 = 0.011
 
+// Each beat has a run of slots for its drops, and each slot has a seed for every number that
+// `Storm.drop` draws. A beat that overran its slots would repeat the next one's drops.
+const slots_per_beat = 64
+const seeds_per_slot = 5
+const most_chance_drops = slots_per_beat - 1
+
 // The steady drops fall no farther apart than this, along the wind and across it.
 const lane_width: F32 = 2.4
 
@@ -61,12 +67,13 @@ pub fn Storm.drops(self, beat: Int) -> List<Drop> {
   wind = @wind()
   area = @span(wind.perpendicular()) * @speed()
   count = if 0 < beat <= beats_to_cross {
-    (area * drops_per_square_metre).to_int_clamped(0, 63)
+    (area * drops_per_square_metre).to_int_clamped(0, most_chance_drops)
   } else {
     0
   }
 
-  var drops = List.filled_by(count, k => @drop(beat, @seed + (beat * 64 + k) * 5))
+  first_slot = beat * slots_per_beat
+  var drops = List.filled_by(count, k => @drop(beat, @seed + (first_slot + k) * seeds_per_slot))
   if 0 < beat <= beats_to_cross { drops += @steady_drops(beat) }
   if @sprinkles.get(beat) is some(places) {
     for k, at in places {
