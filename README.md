@@ -1,22 +1,108 @@
 # Footsteps Before the Rain
 
-From high above the steppe, a family takes down their yurt, and whatever they carry draws its colour along the way they walk. Ropes make dark loops, felts cream sweeps, poles orange rays and the lattice a crosshatch, while a child and a dog scribble through it all. They take a last look first, which is your time to place the carts, and after some three to five minutes the last knot is tied. The family sets off, and rain turns the chalky flower into a watercolour, around the pale circle where their home stood.
+This is a web page that paints a watercolour, with your help. From high above the steppe, you watch a family take down their yurt, and whatever they carry draws its colour along the way they walk. You choose where their carts wait, which bends the picture, and where the storm comes from. After three to five minutes the last knot is tied and the family sets off. Rain then turns their chalky flower into wet colour, around the pale circle where the home stood.
 
-- **Drag a cart,** or tap the grass to call all three. Each takes its own sort of load, which a banner shows while it's empty, and the trips that are still to come lean toward it. The ropes go first, so to bend their loops, place the carts during the last look.
-- **Tap a piece of the home** to ask for it, since later trips paint over earlier ones. It gets a ribbon, and the family fetches it as soon as they can. Tap another to move the ribbon, or the same one to take it off.
+## Make a first painting
+
+You need Stet, and a browser that has WebGPU. Run this in the project's folder:
+
+    stet run
+
+1. Open http://127.0.0.1:8080. The bar under the picture says "Taking a last look".
+2. Within 15 seconds, set **Carts** to west and **Storm** to south.
+3. Choose **Skip to the rain**. In a few seconds a dry flower grows toward the carts, and the bar says "Here comes the rain".
+4. Wait half a minute, until it says "The rain has passed".
+5. Choose **Save the picture**, the button with the arrow. The browser downloads footsteps-before-the-rain.png.
+
+## What else you can do
+
+- **Drag a cart,** or tap the grass to call all three. Each takes its own sort of load, which a banner shows while it's empty. The ropes go first, so place the carts early to bend their loops.
 - **Drag the cloud** round the edge. The rain comes from there, and the paint runs downwind.
+- **Tap a piece of the home** to have it fetched sooner, since later trips paint over earlier ones.
 - **Touch the paper** once the rain has begun, to add drops of your own. Any that you add during a pause land when it ends.
 - **Scroll or pinch** to lean in. Two fingers look around, and until the rain so does a drag on the grass or the yurt.
-- **Without a pointer,** Tab to the picture. The arrows move a ring, Space or Enter taps or drags with it, and + and − lean in and out.
-- The bar can also place the carts and the storm. It pauses, hurries, skips to the rain, saves the whole sheet, and moves on to the next camp, in another season and at 1×. It asks before that, since a painting isn't kept.
-- **Move the slider** to look back through the day, and choose a pace or skip to replay it from there. You can lean in and look around, but change nothing until you're back at now.
-- **Paint it another way.** "Change it from here" discards all that came after the moment that's shown, and "Rain again" all since the last whole second before the last knot. Both ask first.
+- **Tab to the picture** if you have no pointer. The arrows move a ring, Space or Enter taps or drags with it, and + and − lean in and out.
+- **Pause or hurry** the day from the bar. "Next camp" starts another day, in another season and at 1×.
+- **Move the slider** to look back, and choose a pace or skip to replay the day from there. You can lean in and look around, but you can't change anything until you're back at now.
+- **Paint it another way.** "Change it from here" discards all that came after the moment that's shown. "Rain again" goes back to the last whole second before the last knot.
 
-It's written in Stet, and needs a browser that has WebGPU.
+## What is proved, and what is only tested
 
-    stet run      # serves it at http://127.0.0.1:8080
-    stet prove    # proves the claims
-    stet test     # runs the tests, some of them on a GPU that's drawn in software
+A proved rule holds for every input. A tested one has held for the inputs that were tried. `stet prove` checks the first sort in under a minute, and `stet test` checks the second in about half an hour. Each heading below names the files in site/src that have its tests.
+
+### There's time to place the carts (last_look.tests)
+
+It's **proved** that no piece is touched during the family's last look, which lasts from 15 to 60 seconds of the camp's time. The look is never cut short, and never starts again. Sending one cart or calling all three during it leaves at least 8 more seconds, up to the 60.
+
+It's **only tested** that holding a cart does the same, and that work begins as soon as the look is over. Nothing else draws the look out, except that it won't end under a finger that rests on a cart.
+
+### Waiting carts don't overlap (parking.tests, carts.tests)
+
+It's **proved** that each place that a cart is sent to has passed a check for overlap with the other two, and that sending one cart leaves the others as they were.
+
+It's **only tested** that the check is right for a cart as it's drawn, with its camel and its load, and that a free place is always found. A cart stops at its place, or at about the nearest free one if that's taken, and all three line up when they're called. They stay on the paper and clear of the yurt.
+
+### The yurt comes apart in order, and is loaded before the rain (packing.tests, camp.tests)
+
+The order is ropes, roof flap, roof felts, wall felts, poles, crown, door, lattice, stove and chests, and then rugs. A piece counts as on the yurt until it has been pulled clear.
+
+It's **proved** that the yurt starts with every piece, and that coverings come off before the frame. No felt is taken while a rope is on, none of the frame while a rope or a felt is, and the crown, door and lattice stay while any pole does. A piece only moves by being picked up or put down, which disturbs no other. Nothing that happens in a camp loses a piece, puts it back on the yurt, takes it off its cart or undoes a knot. No drop is due, the storm's or yours, until every piece is loaded and every cart is tied, and a touch that comes too early isn't kept. After the last knot, the storm can't be turned or a cart sent elsewhere.
+
+The proofs know nothing of distances. So it's **only tested** that whoever picks up, lays down, loads or ties something is standing there, and that a piece is pulled far enough before it counts as clear. The rest is only tested too. The family always finishes, however the carts are sent and whatever is asked for, since a cart that's been chased for 8 seconds slows down until it's loaded. The poles come out evenly, unless you ask for another order. While any of the wall stands, the only way in is the door. The rain comes within a second of the last knot, and no drop is painted before it's due. The family all leave by one side, with the child and the dog scribbling and the grown-ups clear of the loads.
+
+### You can ask for one piece at a time (asking.tests)
+
+A ribbon is tied where you tap, even during the last look, and counts as part of that piece. The piece still waits until every earlier sort is off, even if it's in plain sight, as the door is. Meanwhile the family does just that work, and leaves any poles on the grass for afterward. Nobody is called back from a trip, even if the ribbon is taken off.
+
+It's **proved** that there's at most one ribbon, on a piece that nobody has picked up. Asking for such a piece moves the ribbon there, or takes it off if it's there already. Otherwise it stays until the piece is picked up. Asking sends no cart, and takes nothing out of anyone's hands. The rule that picks the next chore picks that piece, if nobody has been sent for it, but first any piece of an earlier sort that still needs someone.
+
+It's **only tested** that the family gives that rule the ribbon's piece and the chores that are really left, and that the next grown-up to come free then makes the usual trip and stroke. A tap asks for the piece that's seen under it, or else the nearest that's seen within half a metre, but a cart comes first. A tap on a piece that's carried or on the grass calls the carts, and a drag asks for nothing. The ribbon, the bar, the pointer and the hint show what they should.
+
+### Every stroke follows a journey (camp.tests, strokes.tests, dry_picture.tests)
+
+It's **proved** that a camp starts with no marks, and that none is ever changed or rubbed out. Each new one runs from where someone's own brush last touched to where they now stand. A grown-up's brush gives the pigment of a piece in their own hands, or dust if they have none.
+
+It's **only tested** that nobody jumps, or strays off the paper before the last knot, that no journey goes unmarked, and that a mark keeps the pigment that it was given. Ropes make wide dark loops, felts broad cream sweeps, poles fine orange rays and the lattice a crosshatch. The picture has strokes where the marks are, and bare ground elsewhere.
+
+### Pigment runs only where rain has landed (wet_paper.tests, storm.tests, wet_picture.tests, trails.tests)
+
+The paper is a grid of small cells, whose code also runs on the GPU. It's **proved** that until a cell has had rain, none of its chalk dissolves. Pigment passes only between two cells that have both had rain, and what one loses the other gains, up to the most that a cell can hold.
+
+It's **only tested** that just the cells under a drop get rain, that each trades with its real neighbours, and that the picture shows what they hold. A wet edge is frayed and smoothed, so it's good to about half a metre. The rain comes from the side that's chosen, under a cloud that swells as it crosses, and leaves no dry speck. The paint's trails thin and fade downwind, and don't pile up at the far edge or turn whole petals brown. That fading is measured for storms from the south and the west. The flower stays legible, and the circle stays pale.
+
+### The picture answers your hand (steering.tests, drops.tests, pointers.tests, keys.tests, letting_go.tests)
+
+It's **proved** that once the hand has let go, it changes nothing in the camp until it comes down again.
+
+It's **only tested** that a drag, a tap or the bar sends the carts where it says, and that each cart draws the routes of its own load toward it, and no others. In the rain, each touch becomes a drop and lands. A mouse, a finger and the keys make the same taps, holds and drags. Each takes what it landed on, even if that has since moved, and each press ends when it's let go. If the GPU is away then, it ends without a tap. A pinch changes nothing but the view.
+
+### The bar tells the truth, and fits (headline.tests, hints.tests, bar.tests)
+
+The bar names an activity, such as drawing out the poles, which may take many chores. Carrying a piece, going for one that's uncovered and gathering poles all count. It keeps to an activity while that goes on, until a piece that's farther in is picked up. The door and the stove are only named when there's no other work.
+
+It's **proved** that the rule that picks the activity keeps to one for three seconds at least. After that it picks one of those that it's told are going on, if there are any.
+
+It's **only tested** that the rule is told truly and the bar has the right words, so that they lag by three seconds at most. Left alone, the first camp's activities are each named once, in order. The bar names the carts' side if all three were last placed together, and otherwise says "scattered". From 320 pixels wide, with or without a touch screen, every control and word is whole and in sight, and the picture keeps its size as the words change. That's measured in one typeface. Hints are in the bar, so they hide none of the picture, and a narrow window gets shorter ones. The keyboard's hint gives way to what's asked for, if there's no room for both.
+
+### A moment looks as it first did (looking_back.tests, changing.tests, timeline.tests, day.tests, device.tests)
+
+The slider moves in whole seconds, but its far end is always now. A past moment is shown as it first arrived. Whatever you did in it, as during a pause, comes after it, so a change from that moment discards that too.
+
+It's **proved** that the latest moment is left exactly as it was by the slider, by any drag, tap or choice of side while looking back, and by each tick of a replay. The rules on the yurt's order and on loading before the rain hold at any moment that's shown, and after any change.
+
+It's **only tested** that the moment that's shown has just the strokes, moves and drops that were made by then. It gives the same picture at any pace, from earlier or later, and after a lost GPU. A day ends the same whether or not it was looked back on. A change keeps all that came before its moment, and nothing that came after. The clock stops while the paper is dry and the family has gone, and a new drop starts it again.
+
+### What you make isn't lost (questions.tests, next_camp.tests, saving.tests, leaving.tests)
+
+It's **proved** that no tap, drag, move of the slider or passing time shortens the day, rubs out a mark or removes one of your drops. "Next camp", "Change it from here" and "Rain again" do discard work, and they only go ahead after a yes.
+
+It's **only tested** that nothing else starts a new camp or cuts the day short. A double click or tap on an answer does just what a single one does, since for half a second a press within 100 pixels of it does nothing. Save gives the whole sheet at the moment that's shown, in its own shape and at least as sharp as the window would show it. It changes neither the painting nor the view, and it waits while the picture is blank or half repainted.
+
+The warning on leaving is only tested too, by reloading. Once work has begun, the browser is told to ask before the page is reloaded, closed or left. It doesn't ask if you saved after the rain had passed, with every drop landed, and have made no drop or change since. That goes by the latest moment, and a save that's made while looking back counts neither way.
+
+### What the checks leave out
+
+The proofs are about a day that goes forward. "Change it from here" and "Rain again" put an earlier moment in its place, and so do undo work and rub out marks. Nothing is proved about how the mouse, fingers and keys become taps and drags, about the bar's own words, or about the drawing. The tests of the drawing mostly sample the first camp's painting, and have only been run on a software GPU, with an emulated touch screen.
 
 ## Limits
 
@@ -34,81 +120,16 @@ It's written in Stet, and needs a browser that has WebGPU.
 - **Narrow brown trails may cross the petals.**
 - **A phone on its side gets a small picture,** about 175 pixels high at 667 by 331, and less if it's under 640 wide.
 
-## The rules
+## Finding your way in the code
 
-**There's time to place the carts** (camp.stet, hand.stet).
-- Proved: no piece is touched during the last look, which lasts from 15 to 60 seconds of the camp's time. It's never cut short, and never starts again. Sending one cart or calling all three during it leaves at least 8 more seconds, up to the 60.
-- Only tested: holding a cart does the same, by mouse, finger or keys. Nothing else draws the look out, except that it won't end under a finger that rests on a cart. Work begins as soon as it's over.
+It's all in site/src, and there are no image files.
 
-**Waiting carts don't overlap** (parking.stet, camp.stet).
-- Proved: each place that a cart is sent to has passed a check for overlap with the other two carts' places. Sending one cart leaves the others as they were.
-- Only tested: that check is right for a cart as it's drawn, with its camel and its load, and a free place is always found. A cart stops at its place. One that's sent to a taken place stops at about the nearest free one, and all three line up when they're called. They stay on the paper and clear of the yurt.
+- **The camp** is in camp.stet and its parts in camp/, and needs no GPU. packing.stet has the yurt's rules, chores.stet and routes.stet plan the trips, and worker.stet and play.stet walk them. parking.stet places the carts, and storm.stet the drops.
+- **The viewer** is added by day.stet and hand.stet, whose wishes come from pointers.stet and keys.stet. To look back, a day starts from a bookmark and retraces the viewer's deeds.
+- **The page** is app.stet. frames.stet plays the day for it, and requests.stet says what waits for what. report.stet and hints.stet have what the bar says, and leaving.stet says when a painting would be lost.
+- **The drawing** starts at draw/picture.stet, which lays the dry strokes and the wet paint on the paper, and sketches the scene over them in the order of draw/depths.stet.
+- **The tests** share the files in helpers/. Beside those named above, draw/scene.tests looks for the figures, tall_picture.tests looks at a phone's sheet, and first_painting.tests follows the five steps at the top.
 
-**The yurt comes apart in a sensible order** (packing.stet, camp.stet).
-- Proved: the yurt starts with every piece. No felt is taken while a rope is on, no pole, crown, door or lattice while a rope or a felt is, and the crown, door and lattice stay while any pole does. A piece counts as on the yurt until it has been pulled clear. A piece only moves by being picked up or put down, which disturbs no other. Nothing that happens in a camp loses a piece, puts it back on the yurt, takes it off its cart or undoes a knot.
-- Only tested: whoever picks a piece up, lays it down, loads it or ties its cart is standing there, and each piece is pulled far enough before it counts as clear, since the proofs know nothing of distances. The family always finishes, wherever and however often the carts are sent, since a cart that's been chased for 8 seconds slows down until it's loaded. The poles come out evenly, unless the viewer asks for them in another order, and while any of the wall stands the only way in is the door.
+Most of the claims are on a type, so they cover any method that you add to change it. They don't cover a plain function in the type's own module, a new method that returns a Cell as `run` does, or code that replaces a whole Cell, Camp or Day.
 
-**The viewer can ask for one piece at a time** (camp.stet, chores.stet, hand.stet, draw/scene.stet).
-
-The yurt still comes apart in order: ropes, roof flap, roof felts, wall felts, poles, crown, door, lattice, stove and chests, and then rugs. A piece keeps its ribbon until every piece of the earlier sorts is off, even if it's in plain sight, as the door is. The family does just that work meanwhile, and leaves any poles on the grass for afterward. Nobody is called back from a trip, even if the ribbon is taken off. A piece can be asked for during the last look, which doesn't draw that out. The ribbon is tied where the piece was tapped, and counts as part of it.
-- Proved: there's at most one ribbon, on a piece that nobody has picked up. Asking for such a piece moves the ribbon there, or takes it off if it's there already, and otherwise it stays until that piece is picked up. Asking sends no cart, and takes nothing out of anyone's hands.
-- Proved: the rule that picks the next job picks the piece that's asked for, if nobody has been sent for it yet. But while a piece of an earlier sort still needs someone, it picks one of those.
-- Only tested: the family uses that rule, with the ribbon's piece and a true list of the jobs that are left. The next grown-up to come free then goes for the piece that it picks.
-- Only tested: whatever is asked for, and however often, the family finishes. If nothing is, every trip is as it was before pieces could be asked for, in three camps that are compared by a checksum of their marks.
-- Only tested: a tap, by mouse, finger or keys, asks for the piece that's seen under it, or else the nearest that's seen within half a metre. A cart comes first. A tap on a piece that's carried or on the grass calls the carts, and a drag or a pinch asks for nothing. The piece's trip and stroke are the usual ones. The ribbon, the bar, the pointer and the hint show what they should.
-
-**Every piece is loaded before the first drop** (packing.stet, camp.stet).
-- Proved: no drop is due, the storm's or the viewer's, until every piece is loaded and every cart is tied. A touch that comes too early isn't kept for later. After the last knot, the storm can't be turned or a cart sent elsewhere.
-- Only tested: the rain does come, within a second of the last knot, and the page paints no drop before it's due.
-
-**Every stroke follows a journey that somebody made** (brush.stet, worker.stet, camp.stet).
-- Proved: a camp starts with no marks, and as it goes on none is ever changed or rubbed out. Each new one runs from where someone's own brush last touched to where they now stand. A grown-up's brush gives the pigment of a piece in their own hands, or dust if they have none.
-- Only tested: nobody jumps, nobody strays off the paper before the last knot, no journey goes unmarked, and a mark is kept in the pigment that it was given. Ropes make wide dark loops, felts broad cream sweeps, poles fine orange rays and the lattice a crosshatch. The picture has strokes where the marks are, and bare ground elsewhere.
-
-**Pigment runs only where rain has landed** (wet_paper.stet).
-- Proved: the paper is a grid of small cells, and until a cell has had rain, none of its chalk dissolves and no pigment runs into it. Pigment passes only between two cells that have both had rain, and what one loses the other gains, up to the most that a cell can hold. The GPU runs this same code.
-- Only tested: rain is given to just the cells under a drop, each cell trades with its real neighbours, and the picture shows what the cells hold. The paper's fibres fray a wet edge and the grid is smoothed for the screen, so that edge is good to about half a metre.
-
-**The viewer shapes the painting.** All of this is only tested.
-- A drag, a tap or the bar sends the carts where it says, and the keys can make the same taps and drags as a mouse. Each cart draws the routes of its own load toward it, and no others.
-- A finger takes what it landed on, as a mouse does, even if that has moved on before the finger lifts or drags.
-- A press ends when it's let go, by mouse, finger or keys. If the GPU is away then, it ends without a tap.
-- Every control and word of the bar is whole and in sight, from 320 pixels wide upward, with or without a touch screen, and the picture keeps its size as the words change. That's measured in one typeface.
-- Hints are in the bar, so none hides any of the picture. A narrow window gets shorter ones. The keyboard's hint gives way to the words about what's asked for, if there's no room for both.
-- The bar names the carts' side if all three were last placed together, and otherwise says "scattered".
-- The rain comes from the side that's chosen, and leaves no dry speck. The cloud swells as it crosses. From any side, the paint's trails thin and fade as they go downwind, and don't pile up at the far edge or turn whole petals brown. That fading is measured for storms from the south and the west. The flower stays legible, and the circle stays pale.
-- The family all leave by one side. The child and the dog scribble as they go, and the grown-ups walk clear of the loads.
-
-**The bar names work that somebody is doing** (headline.stet, worker.stet).
-
-Carrying a piece, going for one that's uncovered and gathering poles all count. The bar keeps to a job while that goes on, until a piece that's farther in is picked up. The door and the stove are only named when there's no other work.
-- Proved: the rule that picks the job keeps to one for three seconds at least. After that it picks one of the jobs that it's told are going on, if there are any.
-- Only tested: it's told truly, and the bar has the right words for each job, so they lag by three seconds at most. Left alone, the first camp's jobs are each named once, in order.
-
-**A moment looks as it first did** (day.stet, camp.stet, draw/watercolour.stet).
-
-The slider moves in whole seconds, but its far end is always now, even partway through one. A past moment is shown as it first arrived. Whatever the viewer did in it, as during a pause, comes after it, so a change from that moment discards that too. The day's clock stops while the paper is dry and the family has gone, and a new drop starts it again.
-- Proved: moving the slider leaves the latest moment exactly as it was. So does any drag, tap or choice of side while looking back, and each tick of a replay. The rules above on the yurt's order and on loading before the rain hold at any moment that's shown, and after any change.
-- Only tested: the moment that's shown is the one that was lived, with just the strokes, moves and drops made by then, and it gives the same picture at any pace, from earlier or later, and after a lost GPU. A day ends the same whether or not it was looked back on. A change keeps all that came before its moment, and nothing that came after.
-- Only tested: the clock stops and starts as it should, and the slider and its buttons fit a phone.
-
-**What the viewer makes isn't lost** (storm.stet, day.stet, app.stet).
-- Proved: no tap, drag, move of the slider or passing time shortens the day, rubs out a mark or removes one of the viewer's drops. "Next camp", "Change it from here" and "Rain again" do discard work, and they only go ahead after a yes.
-- Proved: once the hand has let go, it changes nothing in the camp, by moving or by waiting, until it comes down again. That the page tells it of each letting go is only tested.
-- Only tested: nothing but those three buttons starts a new camp or cuts the day short.
-- Only tested: each touch becomes a drop and lands, and a pinch changes nothing but the view.
-- Only tested: a double click or double tap on an answer does just what a single one does. For half a second after it, a press within 100 pixels of it does nothing.
-- Only tested: Save gives the whole sheet at the moment that's shown, in its own shape and at least as sharp as the window would show it, and changes neither the painting nor the view. It waits while the picture is blank or half repainted.
-- Only tested: once work has begun, the browser is told to ask before the page is reloaded, closed or left, unless the picture was saved after the rain had passed, with every drop landed, and there's been no new drop or change since. That goes by the latest moment, and a save that's made while looking back counts neither way. The tests leave by reloading.
-
-**What the proofs leave out.** They're about a day that goes forward. "Change it from here" and "Rain again" put an earlier moment in its place, and so do undo work and rub out marks. Nothing is proved about how the mouse, fingers and keys become taps and drags, about the bar's own words, or about the drawing.
-
-For whoever changes the code: most of the claims are on a type, so they cover any method that's added to change it. They don't cover a plain function in the type's own file, a new method that returns a Cell as `run` does, or code that replaces a whole Cell, Camp or Day.
-
-To test the drawing, app.tests looks in the picture for the yurt, the family, the carts, the strokes, the cloud and the wet paint, and reads the bar. dry_picture.tests and wet_picture.tests look more closely at the strokes and the finished painting. tall_picture.tests does so on a phone's tall sheet, trails.tests looks at the wind's trails, asking.tests at the ribbon, and saving.tests reads the saved file back. bar.tests measures the bar and the hints in 23 windows, with an emulated touch screen and without. timeline.tests and changing.tests compare saved files byte for byte. They mostly sample the first camp's painting, and have only been run on a software GPU.
-
-## The code
-
-It's all in site/src. camp.stet plays one moving day, with no GPU: chores.stet and routes.stet plan the trips, worker.stet and play.stet walk them, parking.stet finds the carts their places, and storm.stet says where the drops land. day.stet adds the viewer, whose wishes come from pointers.stet and keys.stet, and app.stet is the page. report.stet has what it says, and questions.stet shows what it asks. To look back, a day starts from one of its bookmarks and retraces the viewer's deeds, and the wet paint starts from a copy of its cells. milestones.stet keeps both few. In draw/, start with picture.stet, which lays chalk.stet's dry strokes and watercolour.stet's wet paint on the paper, and then sketches the scene over them. scene.stet also finds the piece under a tap, from those same shapes. There are no image files.
-
-The page uses Stet's look, icons, tooltips, dialog and extra/gestures. It leaves out extra/zoomable, which zooms markup, since the figures have to be drawn afresh at each scale and a drag may belong to a cart. It leaves out widgets/shortcuts, since the bar's controls can be reached by Tab, and the picture has to hear when a key is released. The slider is the browser's own, since widgets/range_slider has two thumbs. It leaves out extra/undo, which steps between whole copies, since a day has to be replayed between them.
+The page uses Stet's look, icons, tooltips, dialog and extra/gestures. It leaves out extra/zoomable, which zooms markup, since the figures are drawn afresh at each scale and a drag may belong to a cart. It leaves out widgets/shortcuts, since Tab reaches the bar's controls, and the picture has to hear when a key is released. The slider is the browser's own, since widgets/range_slider has two thumbs. It leaves out extra/undo, which steps between whole copies, since a day has to be replayed between them.
