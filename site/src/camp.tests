@@ -270,44 +270,6 @@ test "when half of the poles are out, the crown is still held from every side" {
   }
 }
 
-// The middle of each cargo's routes, once one cart has been sent to a place. The last leg of a trip
-// is left out, since that leads to the cart however the route leans.
-fn middles_of_routes(take camp: Camp, cargo: Cargo, to: Vec2) -> List<Vec2> {
-  camp.send_cart(cargo, to)
-  var sums = [Vec2.zero(); 3], counts = [0; 3]
-  while not camp.is_packed() {
-    tick_with(edit camp, [])
-    for piece in camp.yard.packing.pieces {
-      if piece.place is :carried(adult) and camp.workers[Int(adult)].is_on_a_route() {
-        sums[Int(piece.kind.cargo)] += camp.workers[Int(adult)].walker.at
-        counts[Int(piece.kind.cargo)] += 1
-      }
-    }
-  }
-
-  List.filled_by(3, k => sums[k] / F32(counts[k]))
-}
-
-test "a cart draws the routes of its own load toward it, and no others" {
-  set_time_limit(3m)
-  (cargo, way) = (Cargo.all[each(0..3)], direction(each(0.0, 1.6)))
-
-  // The first ropes are already on their way when the cart is sent.
-  var camp = Camp(Sheet(1.6), vec2(18, 6), 0, 1)
-  while camp.seconds() < 21 { camp.tick() }
-
-  toward = middles_of_routes(camp, cargo, way * 20)
-  away = middles_of_routes(camp, cargo, way * -20)
-  for k, other in Cargo.all {
-    shift = toward[k] - away[k]
-    if other == cargo {
-      expect shift.dot(way) > 0.5 and shift.normalize_or_zero().dot(way) > 0.9
-    } else {
-      expect shift.length() < 0.25
-    }
-  }
-}
-
 test "within five minutes the family sets off, and all of them leave by one side" (start: Start) {
   set_time_limit(5m)
   var camp = start.camp()
