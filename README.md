@@ -28,7 +28,7 @@ You need Stet, and a browser that has WebGPU. Run this in the project's folder:
 
 ## What is proved, and what is only tested
 
-A proved rule holds for every input. A tested one has held for the inputs that were tried. `stet prove` checks the first sort in under a minute, and `stet test` checks the second in about half an hour. Each heading below names the files in site/src that have its tests.
+A proved rule holds for every input. A tested one has held for the inputs that were tried. `stet prove` checks the first sort in under a minute, and `stet test` checks the second in up to half an hour. Each heading below names the files in site/src that have its tests.
 
 ### There's time to place the carts (last_look.tests)
 
